@@ -1,0 +1,59 @@
+// The stored data, and the rules that every change to it has to pass.
+import error
+import json { Json }
+import server/saved_state { Tx }
+import server/store
+
+const name_characters = ascii_set("abcdefghijklmnopqrstuvwxyz0123456789._-")
+
+// A name has no capitals, so nobody can be given the league's own, which is LEAGUE_TOKEN.
+pub type Name = Text
+  where is_name(it), "must be 1 to 40 of a-z, 0-9, '.', '_' and '-', starting with a letter"
+
+fn is_name(text: Str) -> Bool {
+  1 <= text.size <= 40 and text[0] is 'a'..='z' and text.bytes.all(c => name_characters.has(c))
+}
+
+pub type Role = coach | scorer | referee
+pub Role is Json
+
+// The league's role at sign-in. Everyone else signs in with 0.
+pub const league_rank = 1
+
+// `token_hash` is none while their token is revoked.
+pub data Person { role: Role, token_hash: Text? }
+
+pub data PersonIndexes { token_hash: store.Index<Text> }
+
+PersonIndexes is store.Indexes<Text, Person> {
+  fn add_keys(edit self, _name: Text, person: Person) {
+    if person.token_hash is some(hash) { @token_hash.add_unique(hash) }
+  }
+}
+
+pub type State {
+  pub people: store.Table<Text, Person, store.InMemory, PersonIndexes> = store.Table(),  // by name
+}
+
+pub State is store.Tables
+
+pub const database = saved_state.Database<State>.new()
+
+pub State is saved_state.Stored {
+  // A token may be revoked between a request's sign-in and its change.
+  fn check_caller(self, user: saved_state.AppUser, _now: Moment) {
+    hash = user.key_hash else return
+    if @people.get(user.id)?.token_hash != hash { fail error.new(401, code: "token_revoked") }
+  }
+
+  fn rules(before: State, after: State, edit tx: Tx) {
+    State { people } = after
+
+    by_league = tx.role == league_rank
+    people_in_order = people.all_changes(before.people, (_, was, now) => {
+      by_league and (was is none or was?.role == now?.role)
+    })
+
+    tx.guard_rule("only the league manages people, who keep their roles", people_in_order)
+  }
+}
