@@ -37,3 +37,19 @@ test "only the league adds people, and each name only once" {
     expect add_person(league(), "sam", "league").status() == 400
   })
 }
+
+// Only the league may look a person up, so a working token gets 403 and any other gets 401.
+fn is_signed_in(client: TestClient) -> Bool { client.get("/people/rita").status() == 403 }
+
+test "a token stops working once it's replaced or revoked" {
+  with_server(() => {
+    first = enroll("rita", "referee")
+    expect is_signed_in(first)
+    second = bearing("rita", league().post("/people/rita/token", "").text_at("token"))
+    expect is_signed_in(second) and not is_signed_in(first)
+    expect league().delete("/people/rita/token").status() == 204
+    expect not is_signed_in(second)
+    expect league().get("/people/rita").json_at("has_token") == "false"
+    expect league().delete("/people/nobody/token").status() == 404
+  })
+}
