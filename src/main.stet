@@ -8,11 +8,13 @@ import system
 import server/config
 import server/http
 import server/saved_state
+import ./games
 import ./people
 import ./state { database, league_rank }
 
 fn add_routes(edit router: http.Router<Text>) {
   people.add_routes(edit router)
+  games.add_routes(edit router)
   router.health("/healthz", () => true)
 }
 

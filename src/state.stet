@@ -3,6 +3,7 @@ import error
 import json { Json }
 import server/saved_state { Tx }
 import server/store
+import ./setup { Setup }
 
 const name_characters = ascii_set("abcdefghijklmnopqrstuvwxyz0123456789._-")
 
@@ -31,13 +32,26 @@ PersonIndexes is store.Indexes<Text, Person> {
   }
 }
 
+pub data Crew is Json { lead_scorer: Name, second_scorer: Name, referee: Name }
+  where lead_scorer != second_scorer, "needs two different scorers"
+
+pub data Game { setup: Setup, crew: Crew }
+
 pub type State {
   pub people: store.Table<Text, Person, store.InMemory, PersonIndexes> = store.Table(),  // by name
+  pub games: store.Table<Text, Game> = store.Table(),                                    // by id
 }
 
 pub State is store.Tables
 
 pub const database = saved_state.Database<State>.new()
+
+// Returns whether everyone in the crew has the role that their job calls for.
+pub fn State.is_qualified(self, crew: Crew) -> Bool {
+  @people.get(crew.lead_scorer)?.role == :scorer
+    and @people.get(crew.second_scorer)?.role == :scorer
+    and @people.get(crew.referee)?.role == :referee
+}
 
 pub State is saved_state.Stored {
   // A token may be revoked between a request's sign-in and its change.
@@ -47,7 +61,7 @@ pub State is saved_state.Stored {
   }
 
   fn rules(before: State, after: State, edit tx: Tx) {
-    State { people } = after
+    State { people, games } = after
 
     by_league = tx.role == league_rank
     people_in_order = people.all_changes(before.people, (_, was, now) => {
@@ -55,5 +69,11 @@ pub State is saved_state.Stored {
     })
 
     tx.guard_rule("only the league manages people, who keep their roles", people_in_order)
+
+    games_in_order = games.all_changes(before.games, (_, was, now) => {
+      by_league and was is none and now is some(game) and after.is_qualified(game.crew)
+    })
+
+    tx.guard_rule("the league sets a game up once, with a qualified crew", games_in_order)
   }
 }

@@ -1,4 +1,5 @@
 // Each test breaks a rule in `State.rules` on purpose, so that it's noticed if one is weakened.
+import ./samples
 
 fn allows(before: State, user: Str, rank: Int, change: fn(edit State)) -> Bool {
   var after = copy before, tx = saved_state.fake_tx(user, Moment.epoch(), rank)
@@ -16,5 +17,34 @@ test "only the league manages people, who keep their roles" {
   expect not allows(before, "league", league_rank, state => state.people.remove("cal"))
   expect not allows(before, "league", league_rank, state => {
     state.people.put("cal", Person { ..coach, role: :referee })
+  })
+}
+
+fn sample_game() -> Game {
+  crew = Crew { lead_scorer: "lee", second_scorer: "sam", referee: "rita" }
+  Game { setup: samples.small_game(), crew }
+}
+
+fn state_with_game() -> State {
+  var state = State {}
+  state.people.insert("lee", Person { role: :scorer, token_hash: none })
+  state.people.insert("sam", Person { role: :scorer, token_hash: none })
+  state.people.insert("rita", Person { role: :referee, token_hash: none })
+  state.people.insert("cal", Person { role: :coach, token_hash: none })
+  state.games.insert("g", sample_game())
+  state
+}
+
+test "the league sets a game up once, with a qualified crew" {
+  (before, game) = (state_with_game(), sample_game())
+  expect allows(before, "league", league_rank, state => state.games.put("new", game))
+  expect not allows(before, "rita", 0, state => state.games.put("new", game))
+  expect not allows(before, "league", league_rank, state => state.games.remove("g"))
+  expect not allows(before, "league", league_rank, state => {
+    state.games.put("new", Game { ..game, crew: Crew { ..game.crew, referee: "cal" } })
+  })
+
+  expect not allows(before, "league", league_rank, state => {
+    _ = state.games.update("g", stored => { stored.setup.limits.team_fouls = 9 })
   })
 }
