@@ -1,4 +1,5 @@
 // Values that several modules' tests share.
+import ./play { Action, Basket, Foul, Period, Play, Points, SecondsLeft, Substitution }
 import ./setup { Jersey, Limits, Setup, Team }
 
 // The limits are low, so that a few plays reach them.
@@ -10,3 +11,21 @@ pub fn small_game() -> Setup {
     limits: Limits { player_fouls: 2, team_fouls: 2 },
   }
 }
+
+// These make the home team's plays in the first period.
+fn home_play(clock: SecondsLeft, take action: Action) -> Play {
+  Play { period: 1, clock, team: :home, action }
+}
+
+pub fn basket(clock: SecondsLeft, player: Jersey, points: Points = 2) -> Play {
+  home_play(clock, :basket(Basket { player, points }))
+}
+
+pub fn foul(clock: SecondsLeft, player: Jersey) -> Play { home_play(clock, :foul(Foul { player })) }
+
+pub fn substitution(clock: SecondsLeft, leaving: Jersey, entering: Jersey) -> Play {
+  home_play(clock, :substitution(Substitution { leaving, entering }))
+}
+
+pub fn by_away(take play: Play) -> Play { Play { ..play, team: :away } }
+pub fn in_period(period: Period, take play: Play) -> Play { Play { ..play, period } }

@@ -1,0 +1,33 @@
+// One thing that happened in a game, as a scorer or the referee describes it.
+import json { Json }
+import ./setup { Jersey, Setup, Side }
+
+pub type Period = Int where 1 <= it <= 99
+pub type SecondsLeft = Int where 0 <= it <= 3600
+pub type Points = Int where 1 <= it <= 3
+
+pub data Basket { player: Jersey, points: Points }
+pub data Foul { player: Jersey }
+
+pub data Substitution { leaving: Jersey, entering: Jersey }
+  where leaving != entering, "needs two different players"
+
+pub type Action = basket(Basket) | foul(Foul) | substitution(Substitution)
+pub Action is Json { tag = :member("type") }
+
+// `team` is the team of the players that the action names, so a foul's is the one that commits it.
+pub data Play is Json { period: Period, clock: SecondsLeft, team: Side, action: Action }
+
+// The game clock counts down.
+pub fn Play.is_before(self, other: Play) -> Bool {
+  @period < other.period or (@period == other.period and @clock > other.clock)
+}
+
+pub fn Play.is_on_roster(self, setup: Setup) -> Bool {
+  roster = setup.team(@team)
+  match @action {
+    :basket(basket) => roster.has(basket.player)
+    :foul(foul) => roster.has(foul.player)
+    :substitution(change) => roster.has(change.leaving) and roster.has(change.entering)
+  }
+}
