@@ -31,3 +31,19 @@ pub fn Play.is_on_roster(self, setup: Setup) -> Bool {
     :substitution(change) => roster.has(change.leaving) and roster.has(change.entering)
   }
 }
+
+// Two people who look up at the game clock don't read quite the same time.
+const agreeing_seconds = 5
+
+// Returns whether two descriptions count as the same play.
+pub fn Play.agrees_with(self, other: Play) -> Bool {
+  @is_within(agreeing_seconds, other) and @has_same_action(other)
+}
+
+pub fn Play.is_within(self, seconds: Int, other: Play) -> Bool {
+  @period == other.period and (@clock - other.clock).abs() <= seconds
+}
+
+pub fn Play.has_same_action(self, other: Play) -> Bool {
+  @team == other.team and @action == other.action
+}

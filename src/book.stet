@@ -1,0 +1,86 @@
+// A game's scorebook: the official record, and the entries that haven't reached it. An entry is
+// moved and never copied, so it can't stand behind two plays.
+import json { Json }
+import server/store
+import ./play { Play }
+import ./setup { Setup }
+
+// A real game has about a quarter as many.
+pub const max_entries_per_scorer = 1_000
+
+pub type Seat = lead | second
+pub Seat is Json
+
+pub data Entry { id: Int, seat: Seat, play: Play }
+
+// A play in the official record, with each scorer's entry for it. It has the id of the entry whose
+// description it took.
+pub data Recorded { id: Int, play: Play, entries: List<Entry> }
+
+pub type Book {
+  pub readonly record: List<Recorded> = [],  // in the order that they happened
+  pub readonly waiting: List<Entry> = [],    // oldest first
+  last_id: Int = 0,
+}
+
+pub Book is store.Row
+pub Book is Equal
+
+pub type Refusal = not_on_roster | too_many_entries
+
+pub fn Book.new() -> Book { Book {} }
+
+pub fn Recorded.lacks(self, seat: Seat) -> Bool { not @entries.any(entry => entry.seat == seat) }
+
+// Returns whether this entry is a late report of this play. It may describe the play as it stands,
+// or as the other scorer did before it was corrected.
+fn Recorded.is_confirmed_by(self, entry: Entry) -> Bool {
+  @lacks(entry.seat)
+    and (@play.agrees_with(entry.play) or @entries.any(it => it.play.agrees_with(entry.play)))
+}
+
+fn Entry.pairs_with(self, other: Entry) -> Bool {
+  @seat != other.seat and @play.agrees_with(other.play)
+}
+
+fn Book.entries_from(self, seat: Seat) -> Int {
+  @record.count(it => not it.lacks(seat)) + @waiting.count(it => it.seat == seat)
+}
+
+// Takes a scorer's entry, and returns its id.
+pub fn Book.enter(edit self, setup: Setup, seat: Seat, play: Play) -> Int {
+  if not play.is_on_roster(setup) { fail Refusal.not_on_roster }
+  if @entries_from(seat) >= max_entries_per_scorer { fail Refusal.too_many_entries }
+
+  @last_id += 1
+  entry = Entry { id: @last_id, seat, play }
+
+  // Entries pair off oldest first. Taking the nearest clock instead could pair one scorer's first
+  // free throw with the other's second, and strand the remaining two.
+  if @record.find_where(it => it.is_confirmed_by(entry)) is some(at) {
+    @record[at].entries.push(entry)
+  } else if @waiting.find_where(it => it.pairs_with(entry)) is some(at) {
+    recorded = agreed(@waiting.remove(at), entry)
+    @record.insert(place_by_time(@record, recorded), recorded)
+  } else {
+    @waiting.push(entry)
+  }
+
+  @last_id
+}
+
+// The lead scorer's clock is always the official one. A mix of two clocks could put a foul after
+// the substitution that followed it.
+fn agreed(take earlier: Entry, take later: Entry) -> Recorded {
+  lead = if earlier.seat is :lead { earlier } else { later }
+  Recorded { id: lead.id, play: lead.play, entries: [earlier, later] }
+}
+
+// Plays at the same time go in the order that they were entered.
+fn place_by_time(record: [Recorded], new: Recorded) -> Size {
+  record.find_where(it => {
+    new.play.is_before(it.play) or (not it.play.is_before(new.play) and new.id < it.id)
+  }) else record.size
+}
+
+pub fn Book.plays(self) -> List<Play> { @record.map(it => it.play) }

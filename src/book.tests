@@ -1,0 +1,68 @@
+import ./samples { basket, by_away, foul, in_period, small_game, substitution }
+
+fn Book.send(edit self, seat: Seat, plays: [Play]) {
+  for play in plays { _ = @enter(small_game(), seat, play) }
+}
+
+fn book_of(by_lead: [Play], by_second: [Play]) -> Book {
+  var book = Book()
+  book.send(:lead, by_lead)
+  book.send(:second, by_second)
+  book
+}
+
+test "entries that agree become one play, at the lead scorer's time" {
+  var book = Book()
+  reports = [(Seat.lead, basket(500, "1")), (Seat.second, basket(each(495, 500, 505), "1"))]
+  for (seat, play) in each(reports, [reports[1], reports[0]]) { book.send(seat, [play]) }
+  expect book.plays() == [basket(500, "1")] and book.waiting.is_empty()
+}
+
+test "entries that differ in anything else both wait" {
+  other = each(
+    basket(494, "1"),
+    basket(506, "1"),
+    basket(500, "2"),
+    basket(500, "1", 3),
+    by_away(basket(500, "1")),
+    in_period(2, basket(500, "1")),
+    foul(500, "1"),
+  )
+
+  book = book_of([basket(500, "1")], [other])
+  expect book.record.is_empty() and book.waiting.size == 2
+}
+
+test "a scorer can't agree with themselves, or confirm a play twice" {
+  shot = basket(500, "1", 1)
+  expect book_of([shot, shot], []).record.is_empty()
+  expect book_of([shot, shot], [shot, shot]).plays() == [shot, shot]
+
+  book = book_of([shot], [shot, shot])
+  expect book.plays() == [shot] and book.waiting.size == 1
+}
+
+test "two like plays close together pair off in order" {
+  book = book_of([basket(300, "1"), basket(296, "1")], [basket(297, "1"), basket(293, "1")])
+  expect book.record.size == 2 and book.waiting.is_empty()
+}
+
+test "the record is in game order, and then in the lead scorer's" {
+  (early, late) = (basket(590, "1"), in_period(2, basket(599, "1")))
+  (whistle, change) = (foul(300, "2"), substitution(300, "2", "6"))
+  book = book_of([late, whistle, change, early], [change, early, late, whistle])
+  expect book.plays() == [early, whistle, change, late]
+}
+
+test "an entry has to name players on the roster" {
+  var book = Book()
+  play = each(basket(9, "8"), foul(9, "01"), substitution(9, "1", "8"), substitution(9, "8", "6"))
+  expect book.enter(small_game(), :lead, play) fails :not_on_roster
+}
+
+test "one scorer can't use up the other's entries" {
+  var book = book_of(List.filled(max_entries_per_scorer, foul(9, "1")), [foul(9, "1")])
+  expect book.enter(small_game(), :lead, foul(9, "1")) fails :too_many_entries
+  book.send(:second, [foul(9, "1")])
+  expect book.record.size == 2
+}
