@@ -30,6 +30,8 @@ pub type Refusal = not_on_roster | too_many_entries
 
 pub fn Book.new() -> Book { Book {} }
 
+pub fn Book.is_blank(self) -> Bool { @last_id == 0 }
+
 pub fn Recorded.lacks(self, seat: Seat) -> Bool { not @entries.any(entry => entry.seat == seat) }
 
 // Returns whether this entry is a late report of this play. It may describe the play as it stands,

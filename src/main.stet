@@ -10,11 +10,13 @@ import server/http
 import server/saved_state
 import ./games
 import ./people
+import ./scoring
 import ./state { database, league_rank }
 
 fn add_routes(edit router: http.Router<Text>) {
   people.add_routes(edit router)
   games.add_routes(edit router)
+  scoring.add_routes(edit router)
   router.health("/healthz", () => true)
 }
 

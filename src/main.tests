@@ -1,6 +1,10 @@
 // These tests run the real server on a simulated network, disk and clock.
 import json
+import tasks
 import server/scenarios { Reply, TestClient, anonymous, as_user, kill, start }
+
+import ./play { Play }
+import ./samples { basket, by_away, foul, in_period, substitution }
 
 with scenarios
 
@@ -105,5 +109,93 @@ test "a game needs five starters, different numbers, limits and a proper crew" {
     ] {
       expect league().post("/games", new_game.replace(right, wrong)).status() == status
     }
+  })
+}
+
+fn Gym.send(self, scorer: TestClient, play: Play) -> Reply {
+  scorer.post("{@path}/entries", json.encode(play))
+}
+
+// Has both scorers report a play, and returns its id in the record.
+fn Gym.agree(self, play: Play) -> Int {
+  expect @send(@lee, play).status() == 201
+  @send(@sam, play).int_at("play_id")
+}
+
+fn Gym.read(self, part: Str) -> Reply { @coach.get("{@path}/{part}") }
+
+test "a basket counts once both scorers have sent it" {
+  with_server(() => {
+    gym = open_gym()
+    sent =
+      `{"period":1,"clock":540,"team":"home","action":{"type":"basket","player":"4","points":3}}`
+    expect gym.lee.post("{gym.path}/entries", sent).text_at("status") == "waiting"
+    expect gym.read("scoreboard").int_at("home.points") == 0
+    expect gym.send(gym.sam, basket(538, "4", 3)).text_at("status") == "recorded"
+
+    board = gym.read("scoreboard")
+    expect (board.int_at("home.points"), board.int_at("home.players.3.points")) == (3, 3)
+    expect (board.int_at("away.points"), board.int_at("waiting_entries")) == (0, 0)
+    expect gym.read("plays").json_at("plays.0.play") == sent
+    expect gym.read("entries").int_at("entries.1.play_id") == 1
+  })
+}
+
+test "the scoreboard shows who is in the bonus and who has to leave" {
+  with_server(() => {
+    gym = open_gym()
+    for clock in [500, 400] { _ = gym.agree(foul(clock, "1")) }
+    board = gym.read("scoreboard")
+    expect (board.json_at("home.in_bonus"), board.json_at("away.in_bonus")) == ("false", "true")
+    expect board.json_at("home.must_leave") == `["1"]`
+
+    _ = gym.agree(in_period(2, substitution(600, "1", "00")))
+    later = gym.read("scoreboard")
+    expect later.json_at("home.on_court") == `["00","2","3","4","5"]`
+    expect later.json_at("home.must_leave") == "[]" and later.json_at("away.in_bonus") == "false"
+    expect later.json_at("home.periods.0") == `{"period":1,"fouls":2,"in_bonus":false}`
+    expect later.json_at("away.periods.0") == `{"period":1,"fouls":0,"in_bonus":true}`
+  })
+}
+
+test "only the game's own scorers send entries, and only ones that make sense" {
+  with_server(() => {
+    gym = open_gym()
+    for outsider in [gym.coach, gym.rita, league(), enroll("otto", "scorer")] {
+      expect gym.send(outsider, foul(9, "1")).status() == 403
+    }
+
+    expect gym.send(gym.lee, by_away(foul(9, "1"))).text_at("error") == "not_on_roster"
+    for (play, right, wrong) in [
+      (basket(9, "1"), `"points":2`, `"points":4`),
+      (foul(9, "1"), `"clock":9`, `"clock":-1`),
+      (foul(9, "1"), `"period":1`, `"period":0`),
+      (substitution(9, "1", "6"), `"6"`, `"1"`),
+    ] {
+      body = json.encode(play).replace(right, wrong)
+      expect gym.lee.post("{gym.path}/entries", body).status() == 400
+    }
+
+    expect gym.read("entries").int_at("entries.size") == 0
+  })
+}
+
+// Each scorer sends two free throws, all at the same time.
+fn Gym.send_free_throws(self) -> List<Reply> {
+  tasks.map_index(4, i => {
+    scorer = if i % 2 == 0 { @lee } else { @sam }
+    @send(scorer.with_header("idempotency-key", "shot-{i}"), basket(300, "1", 1))
+  })
+}
+
+test "whatever fails, an acknowledged entry is kept, and a retry doesn't count twice" {
+  set_time_limit(5m)
+  with_server(() => {
+    gym = open_gym()
+    replies = simulate(() => gym.send_free_throws())
+    expect gym.read("entries").int_at("entries.size") >= replies.count(it => it.end is :status(201))
+    expect gym.send_free_throws().all(reply => reply.status() == 201)
+    board = gym.read("scoreboard")
+    expect (board.int_at("home.points"), board.int_at("waiting_entries")) == (2, 0)
   })
 }

@@ -3,6 +3,7 @@ import error
 import json { Json }
 import server/saved_state { Tx }
 import server/store
+import ./book { Book, Seat }
 import ./setup { Setup }
 
 const name_characters = ascii_set("abcdefghijklmnopqrstuvwxyz0123456789._-")
@@ -35,7 +36,11 @@ PersonIndexes is store.Indexes<Text, Person> {
 pub data Crew is Json { lead_scorer: Name, second_scorer: Name, referee: Name }
   where lead_scorer != second_scorer, "needs two different scorers"
 
-pub data Game { setup: Setup, crew: Crew }
+pub fn Crew.seat_of(self, name: Str) -> Seat? {
+  if name == @lead_scorer { :lead } else if name == @second_scorer { :second } else { none }
+}
+
+pub data Game { setup: Setup, crew: Crew, book: Book = Book() }
 
 pub type State {
   pub people: store.Table<Text, Person, store.InMemory, PersonIndexes> = store.Table(),  // by name
@@ -71,9 +76,22 @@ pub State is saved_state.Stored {
     tx.guard_rule("only the league manages people, who keep their roles", people_in_order)
 
     games_in_order = games.all_changes(before.games, (_, was, now) => {
-      by_league and was is none and now is some(game) and after.is_qualified(game.crew)
+      game = now else return false
+      if was is some(earlier) {
+        return game.setup == earlier.setup and game.crew == earlier.crew
+      }
+
+      by_league and after.is_qualified(game.crew) and game.book.is_blank()
     })
 
     tx.guard_rule("the league sets a game up once, with a qualified crew", games_in_order)
+
+    by_crew = games.all_old_rows(before.games, game => {
+      tx.user_id == game.crew.lead_scorer
+        or tx.user_id == game.crew.second_scorer
+        or tx.user_id == game.crew.referee
+    })
+
+    tx.guard_rule("only a game's crew writes in its book", by_crew)
   }
 }

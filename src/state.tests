@@ -44,7 +44,19 @@ test "the league sets a game up once, with a qualified crew" {
     state.games.put("new", Game { ..game, crew: Crew { ..game.crew, referee: "cal" } })
   })
 
-  expect not allows(before, "league", league_rank, state => {
+  expect not allows(before, "rita", 0, state => {
     _ = state.games.update("g", stored => { stored.setup.limits.team_fouls = 9 })
   })
+}
+
+fn may_write_book(user: Str, rank: Int = 0) -> Bool {
+  var game = sample_game()
+  _ = game.book.enter(game.setup, :lead, samples.foul(9, "1"))
+  allows(state_with_game(), user, rank, state => state.games.put("g", game))
+}
+
+test "only a game's crew writes in its book" {
+  expect may_write_book("lee") and may_write_book("sam") and may_write_book("rita")
+  expect not may_write_book("cal") and not may_write_book("")
+  expect not may_write_book("league", league_rank)
 }

@@ -1,0 +1,64 @@
+// The routes that write a game's scorebook and read it.
+import error
+import json { Json }
+import server/http { Created, Request, Response, SignedIn }
+import server/verbs { Verbs }
+import ./book { Refusal }
+import ./play { Play }
+import ./state { database }
+import ./views { EntryView, PlayView, Scoreboard }
+
+pub fn add_routes(edit router: http.Router<Text>) {
+  router.write("POST /games/:id/entries", enter)
+  router.read("GET /games/:id/entries", list_entries)
+  router.read("GET /games/:id/plays", list_plays)
+  router.read("GET /games/:id/scoreboard", show_scoreboard)
+}
+
+fn error_for(refusal: Refusal) -> error.Error {
+  code: error.Sentence = "{refusal}"
+  match refusal {
+    :not_on_roster => error.new(422, "That player isn't on the team's roster.", code)
+    :too_many_entries => error.conflict("You have sent as many entries as a game allows.", code)
+  }
+}
+
+fn enter(caller: SignedIn<Text>, request: Request, id: Str, play: Play) -> Response {
+  database.write(request, caller, (state, tx) => {
+    var game = error.found(state.games.get(id))
+    seat = game.crew.seat_of(tx.user_id)
+      else fail error.forbidden("Only this game's scorers can send entries.")
+
+    entry_id = game.book.enter(game.setup, seat, play) catch refusal { fail error_for(refusal) }
+    view = views.entries(game.book).first_where(it => it.id == entry_id) else {
+      panic("an entry that was taken is in the book")
+    }
+
+    state.games.put(id, game)
+    Created(view).respond()
+  })
+}
+
+data Entries is Json { entries: List<EntryView> }
+
+fn list_entries(_: SignedIn<Text>, request: Request, id: Str) -> Entries {
+  database.read(request, state => Entries {
+    entries: views.entries(error.found(state.games.get(id)).book),
+  })
+}
+
+data Plays is Json { plays: List<PlayView> }
+
+fn list_plays(_: SignedIn<Text>, request: Request, id: Str) -> Plays {
+  database.read(request, state => {
+    game = error.found(state.games.get(id))
+    Plays { plays: views.plays(game.setup, game.book) }
+  })
+}
+
+fn show_scoreboard(_: SignedIn<Text>, request: Request, id: Str) -> Scoreboard {
+  database.read(request, state => {
+    game = error.found(state.games.get(id))
+    views.scoreboard(game.setup, game.book)
+  })
+}
