@@ -199,3 +199,17 @@ test "whatever fails, an acknowledged entry is kept, and a retry doesn't count t
     expect (board.int_at("home.points"), board.int_at("waiting_entries")) == (2, 0)
   })
 }
+
+test "conflicting and unmatched entries are listed as disputes, and don't count" {
+  with_server(() => {
+    gym = open_gym()
+    _ = gym.send(gym.lee, basket(500, "1", 2))
+    _ = gym.send(gym.sam, foul(450, "2"))
+    _ = gym.send(gym.sam, basket(500, "1", 3))
+    listed = gym.read("disputes")
+    expect listed.text_at("disputes.0.kind") == "conflict"
+    expect listed.int_at("disputes.0.entries.1.id") == 3
+    expect listed.text_at("disputes.1.kind") == "unmatched"
+    expect gym.read("plays").int_at("plays.size") == 0
+  })
+}

@@ -4,6 +4,7 @@ import json { Json }
 import server/http { Created, Request, Response, SignedIn }
 import server/verbs { Verbs }
 import ./book { Refusal }
+import ./disputes { Dispute }
 import ./play { Play }
 import ./state { database }
 import ./views { EntryView, PlayView, Scoreboard }
@@ -11,6 +12,7 @@ import ./views { EntryView, PlayView, Scoreboard }
 pub fn add_routes(edit router: http.Router<Text>) {
   router.write("POST /games/:id/entries", enter)
   router.read("GET /games/:id/entries", list_entries)
+  router.read("GET /games/:id/disputes", list_disputes)
   router.read("GET /games/:id/plays", list_plays)
   router.read("GET /games/:id/scoreboard", show_scoreboard)
 }
@@ -44,6 +46,14 @@ data Entries is Json { entries: List<EntryView> }
 fn list_entries(_: SignedIn<Text>, request: Request, id: Str) -> Entries {
   database.read(request, state => Entries {
     entries: views.entries(error.found(state.games.get(id)).book),
+  })
+}
+
+data Disputes is Json { disputes: List<Dispute> }
+
+fn list_disputes(_: SignedIn<Text>, request: Request, id: Str) -> Disputes {
+  database.read(request, state => Disputes {
+    disputes: disputes.list(error.found(state.games.get(id)).book),
   })
 }
 

@@ -1,0 +1,32 @@
+import ./samples { basket, by_away, foul, in_period, small_game }
+
+fn book_of(by_lead: [Play], by_second: [Play]) -> Book {
+  var book = Book()
+  for play in by_lead { _ = book.enter(small_game(), :lead, play) }
+  for play in by_second { _ = book.enter(small_game(), :second, play) }
+  book
+}
+
+fn groups(book: Book) -> List<List<Int>> { list(book).map(it => it.entries.map(entry => entry.id)) }
+
+test "a conflict says where the two entries differ" {
+  (other, difference) = each(
+    (basket(500, "2"), Difference.action),
+    (by_away(basket(500, "1")), Difference.team),
+    (basket(440, "1"), Difference.clock),
+    (in_period(2, basket(500, "1")), Difference.period),
+  )
+
+  disputes = list(book_of([basket(500, "1")], [other]))
+  expect disputes is [only] and only.kind is :conflict and only.differences == [difference]
+}
+
+test "entries of different kinds, far apart or from one scorer are unmatched" {
+  expect groups(book_of([basket(500, "1")], [foul(500, "1"), basket(484, "2")])) == [[1], [2], [3]]
+  expect groups(book_of([basket(500, "1"), basket(500, "2")], [])) == [[1], [2]]
+}
+
+test "an entry is set against the likeliest rival" {
+  book = book_of([foul(500, "1")], [foul(100, "1"), by_away(foul(500, "2")), foul(498, "3")])
+  expect groups(book) == [[1, 4], [2], [3]]
+}
