@@ -1,8 +1,11 @@
 // A game's scorebook: the official record, and the entries that haven't reached it. An entry is
 // moved and never copied, so it can't stand behind two plays.
+part rulings
+
 import json { Json }
 import server/store
 import ./play { Play }
+import ./replay { Outcome, replay }
 import ./setup { Setup }
 
 // A real game has about a quarter as many.
@@ -20,13 +23,20 @@ pub data Recorded { id: Int, play: Play, entries: List<Entry> }
 pub type Book {
   pub readonly record: List<Recorded> = [],  // in the order that they happened
   pub readonly waiting: List<Entry> = [],    // oldest first
+  pub readonly dismissed: List<Entry> = [],
   last_id: Int = 0,
 }
 
 pub Book is store.Row
 pub Book is Equal
 
-pub type Refusal = not_on_roster | too_many_entries
+pub type Refusal =
+  | not_on_roster
+  | too_many_entries
+  | not_waiting
+  | same_scorer
+  | not_simultaneous
+  | impossible_substitution
 
 pub fn Book.new() -> Book { Book {} }
 
@@ -46,7 +56,9 @@ fn Entry.pairs_with(self, other: Entry) -> Bool {
 }
 
 fn Book.entries_from(self, seat: Seat) -> Int {
-  @record.count(it => not it.lacks(seat)) + @waiting.count(it => it.seat == seat)
+  @record.count(it => not it.lacks(seat))
+    + @waiting.count(it => it.seat == seat)
+    + @dismissed.count(it => it.seat == seat)
 }
 
 // Takes a scorer's entry, and returns its id.

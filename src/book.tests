@@ -66,3 +66,51 @@ test "one scorer can't use up the other's entries" {
   book.send(:second, [foul(9, "1")])
   expect book.record.size == 2
 }
+
+fn Book.decide(edit self, ruling: Ruling) { _ = @rule(small_game(), ruling) }
+
+fn accepting(entry: Int, over: Int? = none, before: Int? = none) -> Ruling {
+  :accept(Accept { entry, over, before })
+}
+
+test "accepting one side of a conflict settles both" {
+  var book = book_of([basket(500, "1")], [basket(500, "2")])
+  book.decide(accepting(2, over: 1))
+  expect book.plays() == [basket(500, "2")] and book.waiting.is_empty()
+  expect book.decide(accepting(each(1, 2))) fails :not_waiting
+}
+
+test "a late report of an accepted play doesn't count again" {
+  var book = book_of([basket(500, "1")], [])
+  book.decide(accepting(1))
+  book.send(:second, [basket(497, "1")])
+  expect book.plays() == [basket(500, "1")] and book.waiting.is_empty()
+}
+
+test "a dismissed entry no longer matches" {
+  var book = book_of([basket(500, "1")], [])
+  book.decide(:dismiss(Dismiss { entry: 1 }))
+  book.send(:second, [basket(500, "1")])
+  expect book.record.is_empty() and book.waiting.size == 1
+}
+
+test "the referee can order plays at the same time" {
+  var book = book_of([substitution(300, "2", "6")], [substitution(300, "2", "6"), foul(300, "2")])
+  book.decide(accepting(3, before: 1))
+  expect book.plays() == [foul(300, "2"), substitution(300, "2", "6")]
+}
+
+test "a refused ruling changes nothing" {
+  (ruling, refusal) = each(
+    (accepting(9), Refusal.not_waiting),
+    (accepting(2, over: 2), Refusal.not_waiting),
+    (accepting(2, over: 3), Refusal.same_scorer),
+    (accepting(2, before: 1), Refusal.not_simultaneous),
+    (accepting(3), Refusal.impossible_substitution),
+  )
+
+  before = book_of([foul(500, "1"), foul(400, "2"), substitution(300, "6", "7")], [foul(500, "1")])
+  var book = copy before
+  expect book.decide(ruling) fails e and e == refusal
+  expect book == before
+}

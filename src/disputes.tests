@@ -1,3 +1,4 @@
+import ./book { Accept }
 import ./samples { basket, by_away, foul, in_period, small_game }
 
 fn book_of(by_lead: [Play], by_second: [Play]) -> Book {
@@ -29,4 +30,12 @@ test "entries of different kinds, far apart or from one scorer are unmatched" {
 test "an entry is set against the likeliest rival" {
   book = book_of([foul(500, "1")], [foul(100, "1"), by_away(foul(500, "2")), foul(498, "3")])
   expect groups(book) == [[1, 4], [2], [3]]
+}
+
+test "a late and different account of an accepted play points to that play" {
+  var book = book_of([basket(500, "1")], [])
+  _ = book.rule(small_game(), :accept(Accept { entry: 1, over: none, before: none }))
+  _ = book.enter(small_game(), :second, basket(500, "2"))
+  _ = book.enter(small_game(), :lead, basket(100, "1"))
+  expect list(book).map(it => it.may_repeat) == [[1], []]
 }

@@ -213,3 +213,42 @@ test "conflicting and unmatched entries are listed as disputes, and don't count"
     expect gym.read("plays").int_at("plays.size") == 0
   })
 }
+
+fn Gym.rule(self, ruling: Str) -> Reply { @rita.post("{@path}/rulings", ruling) }
+
+test "only the game's referee settles disputes, and each ruling is logged" {
+  with_server(() => {
+    gym = open_gym()
+    _ = gym.send(gym.lee, basket(500, "1", 2))
+    _ = gym.send(gym.sam, basket(500, "1", 3))
+    _ = gym.send(gym.sam, foul(450, "2"))
+    accept = `{"type":"accept","entry":2,"over":1}`
+    for outsider in [gym.coach, gym.lee, league(), enroll("otto", "referee")] {
+      expect outsider.post("{gym.path}/rulings", accept).status() == 403
+    }
+
+    expect gym.rule(accept).int_at("play_id") == 2
+    expect gym.rule(`{"type":"dismiss","entry":3}`).status() == 201
+    expect gym.read("scoreboard").int_at("home.points") == 3
+    expect gym.read("disputes").int_at("disputes.size") == 0
+    expect gym.read("entries").text_at("entries.2.status") == "dismissed"
+    expect gym.read("rulings").json_at("rulings.0.ruling") == accept
+  })
+}
+
+test "a play counts once when the referee accepts it just as the second scorer reports it" {
+  with_server(() => {
+    gym = open_gym()
+    _ = gym.send(gym.lee, basket(500, "1"))
+    _ = simulate(only: [], () => tasks.map_index(3, i => {
+      if i == 0 {
+        gym.send(gym.sam, basket(500, "1"))
+      } else {
+        gym.rule(`{"type":"accept","entry":1}`)
+      }
+    }))
+
+    board = gym.read("scoreboard")
+    expect (board.int_at("home.points"), board.int_at("waiting_entries")) == (2, 0)
+  })
+}

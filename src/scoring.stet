@@ -3,14 +3,19 @@ import error
 import json { Json }
 import server/http { Created, Request, Response, SignedIn }
 import server/verbs { Verbs }
-import ./book { Refusal }
+import ./book { Refusal, Ruling }
 import ./disputes { Dispute }
 import ./play { Play }
-import ./state { database }
+import ./state { database, LoggedRuling }
 import ./views { EntryView, PlayView, Scoreboard }
+
+// A game needs a few dozen. This also limits how many plays the referee can add.
+const max_rulings = 3_000
 
 pub fn add_routes(edit router: http.Router<Text>) {
   router.write("POST /games/:id/entries", enter)
+  router.write("POST /games/:id/rulings", rule)
+  router.read("GET /games/:id/rulings", list_rulings)
   router.read("GET /games/:id/entries", list_entries)
   router.read("GET /games/:id/disputes", list_disputes)
   router.read("GET /games/:id/plays", list_plays)
@@ -22,6 +27,11 @@ fn error_for(refusal: Refusal) -> error.Error {
   match refusal {
     :not_on_roster => error.new(422, "That player isn't on the team's roster.", code)
     :too_many_entries => error.conflict("You have sent as many entries as a game allows.", code)
+    :not_waiting => error.conflict("No entry with that id is waiting.", code)
+    :same_scorer => error.new(422, "Those two entries are from the same scorer.", code)
+    :not_simultaneous => error.conflict("`before` has to be another play at the same time.", code)
+    :impossible_substitution =>
+      error.conflict("That substitution wouldn't leave five eligible players on court.", code)
   }
 }
 
@@ -38,6 +48,39 @@ fn enter(caller: SignedIn<Text>, request: Request, id: Str, play: Play) -> Respo
 
     state.games.put(id, game)
     Created(view).respond()
+  })
+}
+
+// `flagged` has the id of every play that looks wrong once the ruling has been made.
+data Ruled is Json { play_id: Int?, flagged: List<Int> }
+
+fn rule(caller: SignedIn<Text>, request: Request, id: Str, ruling: Ruling) -> Response {
+  database.write(request, caller, (state, tx) => {
+    var game = error.found(state.games.get(id))
+    if tx.user_id != game.crew.referee {
+      fail error.forbidden("Only this game's referee can make rulings.")
+    }
+
+    made = state.rulings.count_under(id)
+    if made >= max_rulings {
+      fail error.conflict("You have made as many rulings as a game allows.", "too_many_rulings")
+    }
+
+    play_id = game.book.rule(game.setup, ruling) catch refusal { fail error_for(refusal) }
+    flagged =
+      views.plays(game.setup, game.book).filter(it => not it.flags.is_empty()).map(it => it.id)
+    state.games.put(id, game)
+    state.rulings.insert((id, made), LoggedRuling { at: tx.now, ruling, play_id })
+    Created(Ruled { play_id, flagged }).respond()
+  })
+}
+
+data Rulings is Json { rulings: List<LoggedRuling> }
+
+fn list_rulings(_: SignedIn<Text>, request: Request, id: Str) -> Rulings {
+  database.read(request, state => {
+    if not state.games.has(id) { fail error.not_found() }
+    Rulings { rulings: state.rulings.all().under(id).values() }
   })
 }
 

@@ -3,7 +3,7 @@ import error
 import json { Json }
 import server/saved_state { Tx }
 import server/store
-import ./book { Book, Seat }
+import ./book { Book, Ruling, Seat }
 import ./setup { Setup }
 
 const name_characters = ascii_set("abcdefghijklmnopqrstuvwxyz0123456789._-")
@@ -42,9 +42,13 @@ pub fn Crew.seat_of(self, name: Str) -> Seat? {
 
 pub data Game { setup: Setup, crew: Crew, book: Book = Book() }
 
+// `play_id` is the play that the ruling wrote, if it wrote one.
+pub data LoggedRuling is Json { at: Moment, ruling: Ruling, play_id: Int? }
+
 pub type State {
   pub people: store.Table<Text, Person, store.InMemory, PersonIndexes> = store.Table(),  // by name
-  pub games: store.Table<Text, Game> = store.Table(),                                    // by id
+  pub games: store.Table<Text, Game> = store.Table(),  // by id
+  pub rulings: store.Table<(Text, Int), LoggedRuling> = store.Table(),  // by game, then in order
 }
 
 pub State is store.Tables
@@ -66,7 +70,7 @@ pub State is saved_state.Stored {
   }
 
   fn rules(before: State, after: State, edit tx: Tx) {
-    State { people, games } = after
+    State { people, games, rulings } = after
 
     by_league = tx.role == league_rank
     people_in_order = people.all_changes(before.people, (_, was, now) => {
@@ -93,5 +97,11 @@ pub State is saved_state.Stored {
     })
 
     tx.guard_rule("only a game's crew writes in its book", by_crew)
+
+    by_referee = rulings.all_changes(before.rulings, ((game_id, _), was, _) => {
+      was is none and before.games.get(game_id)?.crew.referee == tx.user_id
+    })
+
+    tx.guard_rule("only a game's referee adds rulings, and none is ever changed", by_referee)
   }
 }

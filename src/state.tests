@@ -1,4 +1,5 @@
 // Each test breaks a rule in `State.rules` on purpose, so that it's noticed if one is weakened.
+import ./book { Dismiss }
 import ./samples
 
 fn allows(before: State, user: Str, rank: Int, change: fn(edit State)) -> Bool {
@@ -59,4 +60,18 @@ test "only a game's crew writes in its book" {
   expect may_write_book("lee") and may_write_book("sam") and may_write_book("rita")
   expect not may_write_book("cal") and not may_write_book("")
   expect not may_write_book("league", league_rank)
+}
+
+test "only a game's referee adds rulings, and none is ever changed" {
+  logged = LoggedRuling {
+    at: Moment.epoch(),
+    ruling: :dismiss(Dismiss { entry: 1 }),
+    play_id: none,
+  }
+
+  var before = state_with_game()
+  before.rulings.insert(("g", 0), logged)
+  expect allows(before, "rita", 0, state => state.rulings.put(("g", 1), logged))
+  expect not allows(before, "lee", 0, state => state.rulings.put(("g", 1), logged))
+  expect not allows(before, "rita", 0, state => state.rulings.remove(("g", 0)))
 }

@@ -5,7 +5,7 @@ import ./play { Play }
 import ./replay { Flag, Outcome, Tally, replay }
 import ./setup { Jersey, Setup, Team }
 
-pub type EntryStatus = waiting | recorded
+pub type EntryStatus = waiting | recorded | dismissed
 
 pub data EntryView is Json { id: Int, seat: Seat, play: Play, status: EntryStatus, play_id: Int? }
 
@@ -16,6 +16,7 @@ fn entry_view(entry: Entry, status: EntryStatus, play_id: Int? = none) -> EntryV
 // Returns every entry, oldest first, with what became of it.
 pub fn entries(book: Book) -> List<EntryView> {
   var views = book.waiting.map(entry => entry_view(entry, :waiting))
+  for entry in book.dismissed { views.push(entry_view(entry, :dismissed)) }
   for recorded in book.record {
     for entry in recorded.entries { views.push(entry_view(entry, :recorded, recorded.id)) }
   }

@@ -1,0 +1,70 @@
+// What the referee can do to a scorebook.
+part of book
+
+// Makes a waiting entry official. `over` is the other scorer's losing account of the same play.
+// Here and below, `before` is an official play at the same time that this one has to precede.
+pub data Accept { entry: Int, over: Int?, before: Int? }
+
+pub data Dismiss { entry: Int }
+
+pub type Ruling = accept(Accept) | dismiss(Dismiss)
+pub Ruling is Json { tag = :member("type") }
+
+// Carries out a ruling, and returns the id of the play that it wrote, if it wrote one. A ruling
+// that's refused changes nothing.
+pub fn Book.rule(edit self, setup: Setup, ruling: Ruling) -> Int? {
+  var draft = copy self
+  written = match ruling {
+    :accept(accept) => some(draft.accept(setup, accept))
+    :dismiss(dismiss) => {
+      draft.dismiss(dismiss.entry)
+      none
+    }
+  }
+
+  self = draft
+  written
+}
+
+fn Book.take_waiting(edit self, id: Int) -> Entry {
+  at = @waiting.find_where(entry => entry.id == id) else fail Refusal.not_waiting
+  @waiting.remove(at)
+}
+
+fn Book.accept(edit self, setup: Setup, accept: Accept) -> Int {
+  winner = @take_waiting(accept.entry)
+  var recorded = Recorded { id: winner.id, play: winner.play, entries: [winner] }
+  if accept.over is some(id) {
+    loser = @take_waiting(id)
+    if loser.seat == winner.seat { fail Refusal.same_scorer }
+    recorded.entries.push(loser)
+  }
+
+  at = place_for(@record, recorded, accept.before)
+  @write(setup, recorded, at)
+  winner.id
+}
+
+fn Book.dismiss(edit self, id: Int) {
+  entry = @take_waiting(id)
+  @dismissed.push(entry)
+}
+
+fn place_for(record: [Recorded], new: Recorded, before: Int?) -> Size {
+  id = before else return place_by_time(record, new)
+  record.find_where(it => it.id == id and it.play.is_within(0, new.play))
+    else fail Refusal.not_simultaneous
+}
+
+// Puts a play into the record on the referee's word.
+fn Book.write(edit self, setup: Setup, take recorded: Recorded, at: Size) {
+  outcome = outcome_after(setup, @record[..at], recorded.play)
+  if not outcome.is_applied { fail Refusal.impossible_substitution }
+  @record.insert(at, recorded)
+}
+
+fn outcome_after(setup: Setup, earlier: [Recorded], play: Play) -> Outcome {
+  var plays = earlier.map(it => it.play)
+  plays.push(play)
+  replay(setup, plays).outcomes[earlier.size]
+}
