@@ -17,7 +17,7 @@ pub Seat is Json
 pub data Entry { id: Int, seat: Seat, play: Play }
 
 // A play in the official record, with each scorer's entry for it. It has the id of the entry whose
-// description it took.
+// description it took, or a new one from the same series if the referee added it.
 pub data Recorded { id: Int, play: Play, entries: List<Entry> }
 
 pub type Book {
@@ -34,6 +34,7 @@ pub type Refusal =
   | not_on_roster
   | too_many_entries
   | not_waiting
+  | no_such_play
   | same_scorer
   | not_simultaneous
   | impossible_substitution

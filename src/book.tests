@@ -73,6 +73,9 @@ fn accepting(entry: Int, over: Int? = none, before: Int? = none) -> Ruling {
   :accept(Accept { entry, over, before })
 }
 
+fn adding(play: Play) -> Ruling { :add(Add { play, before: none }) }
+fn correcting(id: Int, play: Play) -> Ruling { :correct(Correct { id, play, before: none }) }
+
 test "accepting one side of a conflict settles both" {
   var book = book_of([basket(500, "1")], [basket(500, "2")])
   book.decide(accepting(2, over: 1))
@@ -107,10 +110,48 @@ test "a refused ruling changes nothing" {
     (accepting(2, over: 3), Refusal.same_scorer),
     (accepting(2, before: 1), Refusal.not_simultaneous),
     (accepting(3), Refusal.impossible_substitution),
+    (adding(foul(9, "99")), Refusal.not_on_roster),
+    (correcting(1, foul(9, "99")), Refusal.not_on_roster),
+    (correcting(1, substitution(9, "1", "2")), Refusal.impossible_substitution),
+    (correcting(2, foul(9, "1")), Refusal.no_such_play),
+    (Ruling.strike(Strike { id: 2 }), Refusal.no_such_play),
   )
 
   before = book_of([foul(500, "1"), foul(400, "2"), substitution(300, "6", "7")], [foul(500, "1")])
   var book = copy before
   expect book.decide(ruling) fails e and e == refusal
   expect book == before
+}
+
+test "a play that the referee adds counts once, whenever the scorers report it" {
+  shot = basket(500, "1")
+  var book = book_of(each(List<Play>(), [shot]), [])
+  is_lead_late = book.waiting.is_empty()
+  book.decide(adding(shot))
+  if is_lead_late { book.send(:lead, [shot]) }
+  book.send(:second, [shot])
+  expect book.plays() == [shot] and book.waiting.is_empty()
+}
+
+test "a late report neither repeats a corrected play nor undoes the correction" {
+  var book = book_of([basket(500, "1")], [])
+  book.decide(accepting(1))
+  book.decide(correcting(1, basket(500, "2")))
+  book.send(:second, [basket(500, each("1", "2"))])
+  expect book.plays() == [basket(500, "2")] and book.waiting.is_empty()
+}
+
+test "a corrected play only moves if its time changes" {
+  var book = book_of([foul(300, "1")], [foul(300, "1"), foul(300, "2")])
+  book.decide(accepting(3, before: 1))
+  book.decide(correcting(3, foul(300, "3")))
+  expect book.plays() == [foul(300, "3"), foul(300, "1")]
+  book.decide(correcting(3, foul(299, "3")))
+  expect book.plays() == [foul(300, "1"), foul(299, "3")]
+}
+
+test "a struck play's entries are dismissed" {
+  var book = book_of([foul(300, "1")], [foul(300, "1")])
+  book.decide(:strike(Strike { id: 1 }))
+  expect book.record.is_empty() and book.waiting.is_empty() and book.dismissed.size == 2
 }

@@ -252,3 +252,56 @@ test "a play counts once when the referee accepts it just as the second scorer r
     expect (board.int_at("home.points"), board.int_at("waiting_entries")) == (2, 0)
   })
 }
+
+fn Gym.correct(self, id: Int, play: Play) -> Reply {
+  @rule(json.object().put("type", "correct").put("id", id).put("play", play).finish())
+}
+
+test "moving a foul to another player moves the disqualification and the flags" {
+  with_server(() => {
+    gym = open_gym()
+    first = gym.agree(foul(550, "1"))
+    _ = gym.agree(foul(500, "2"))
+    later = gym.agree(basket(400, "2"))
+
+    expect gym.correct(first, foul(550, "2")).json_at("flagged") == "[{later}]"
+    expect gym.read("plays").json_at("plays.1.disqualifies") == "true"
+    expect gym.read("plays").json_at("plays.2.flags") == `["fouled_out"]`
+    expect gym.read("scoreboard").json_at("home.must_leave") == `["2"]`
+
+    expect gym.correct(first, foul(550, "1")).json_at("flagged") == "[]"
+    expect gym.read("scoreboard").json_at("home.must_leave") == "[]"
+  })
+}
+
+test "five stay on court when a correction undercuts a later substitution" {
+  with_server(() => {
+    gym = open_gym()
+    first = gym.agree(substitution(500, "1", "6"))
+    second = gym.agree(substitution(400, "6", "1"))
+    expect gym.correct(first, substitution(500, "1", "2")).status() == 409
+
+    expect gym.correct(first, substitution(500, "1", "0")).json_at("flagged") == "[{second}]"
+    expect gym.read("plays").json_at("plays.1.is_applied") == "false"
+    expect gym.read("scoreboard").json_at("home.on_court") == `["0","2","3","4","5"]`
+
+    expect gym.correct(second, substitution(400, "0", "1")).json_at("flagged") == "[]"
+    expect gym.read("scoreboard").json_at("home.on_court") == `["1","2","3","4","5"]`
+  })
+}
+
+test "whatever fails, an acknowledged correction is kept, and is logged once" {
+  set_time_limit(5m)
+  with_server(() => {
+    var gym = open_gym()
+    gym.rita = gym.rita.with_header("idempotency-key", "three")
+    id = gym.agree(basket(500, "1", 2))
+    reply = simulate(() => gym.correct(id, basket(500, "1", 3)))
+    points = gym.read("scoreboard").int_at("home.points")
+    expect points == 2 + gym.read("rulings").int_at("rulings.size")
+    if reply.end is :status(201) { expect points == 3 }
+
+    expect gym.correct(id, basket(500, "1", 3)).status() == 201
+    expect gym.read("rulings").int_at("rulings.size") == 1
+  })
+}

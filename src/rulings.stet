@@ -7,7 +7,16 @@ pub data Accept { entry: Int, over: Int?, before: Int? }
 
 pub data Dismiss { entry: Int }
 
-pub type Ruling = accept(Accept) | dismiss(Dismiss)
+// Records a play that neither scorer got right.
+pub data Add { play: Play, before: Int? }
+
+// Replaces an official play's description.
+pub data Correct { id: Int, play: Play, before: Int? }
+
+// Removes an official play, and dismisses its entries.
+pub data Strike { id: Int }
+
+pub type Ruling = accept(Accept) | dismiss(Dismiss) | add(Add) | correct(Correct) | strike(Strike)
 pub Ruling is Json { tag = :member("type") }
 
 // Carries out a ruling, and returns the id of the play that it wrote, if it wrote one. A ruling
@@ -18,6 +27,12 @@ pub fn Book.rule(edit self, setup: Setup, ruling: Ruling) -> Int? {
     :accept(accept) => some(draft.accept(setup, accept))
     :dismiss(dismiss) => {
       draft.dismiss(dismiss.entry)
+      none
+    }
+    :add(add) => some(draft.add(setup, add))
+    :correct(correct) => some(draft.correct(setup, correct))
+    :strike(strike) => {
+      draft.strike(strike.id)
       none
     }
   }
@@ -50,6 +65,33 @@ fn Book.dismiss(edit self, id: Int) {
   @dismissed.push(entry)
 }
 
+fn Book.add(edit self, setup: Setup, add: Add) -> Int {
+  @last_id += 1
+  recorded = Recorded { id: @last_id, play: add.play, entries: [] }
+  at = place_for(@record, recorded, add.before)
+  @write(setup, recorded, at)
+  @last_id
+}
+
+fn Book.find_play(self, id: Int) -> Size {
+  @record.find_where(it => it.id == id) else fail Refusal.no_such_play
+}
+
+fn Book.correct(edit self, setup: Setup, correct: Correct) -> Int {
+  was_at = @find_play(correct.id)
+  var recorded = @record.remove(was_at)
+  keeps_place = correct.before is none and recorded.play.is_within(0, correct.play)
+  recorded.play = correct.play
+  at = if keeps_place { was_at } else { place_for(@record, recorded, correct.before) }
+  @write(setup, recorded, at)
+  correct.id
+}
+
+fn Book.strike(edit self, id: Int) {
+  struck = @record.remove(@find_play(id))
+  @dismissed.append(struck.entries)
+}
+
 fn place_for(record: [Recorded], new: Recorded, before: Int?) -> Size {
   id = before else return place_by_time(record, new)
   record.find_where(it => it.id == id and it.play.is_within(0, new.play))
@@ -58,8 +100,17 @@ fn place_for(record: [Recorded], new: Recorded, before: Int?) -> Size {
 
 // Puts a play into the record on the referee's word.
 fn Book.write(edit self, setup: Setup, take recorded: Recorded, at: Size) {
+  if not recorded.play.is_on_roster(setup) { fail Refusal.not_on_roster }
   outcome = outcome_after(setup, @record[..at], recorded.play)
   if not outcome.is_applied { fail Refusal.impossible_substitution }
+
+  // An entry that says the same thing mustn't be left to be accepted as a second play.
+  for seat in Seat.all {
+    if @waiting.find_where(it => it.seat == seat and recorded.is_confirmed_by(it)) is some(found) {
+      recorded.entries.push(@waiting.remove(found))
+    }
+  }
+
   @record.insert(at, recorded)
 }
 

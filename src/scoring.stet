@@ -28,6 +28,7 @@ fn error_for(refusal: Refusal) -> error.Error {
     :not_on_roster => error.new(422, "That player isn't on the team's roster.", code)
     :too_many_entries => error.conflict("You have sent as many entries as a game allows.", code)
     :not_waiting => error.conflict("No entry with that id is waiting.", code)
+    :no_such_play => error.conflict("No play with that id is in the record.", code)
     :same_scorer => error.new(422, "Those two entries are from the same scorer.", code)
     :not_simultaneous => error.conflict("`before` has to be another play at the same time.", code)
     :impossible_substitution =>
