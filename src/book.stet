@@ -18,7 +18,15 @@ pub data Entry { id: Int, seat: Seat, play: Play }
 
 // A play in the official record, with each scorer's entry for it. It has the id of the entry whose
 // description it took, or a new one from the same series if the referee added it.
-pub data Recorded { id: Int, play: Play, entries: List<Entry> }
+pub data Recorded {
+  id: Int,
+  play: Play,
+  entries: List<Entry>,
+
+  // Whether it earned bonus free throws when it became official, or when it was last corrected.
+  // That's what the players acted on, so the play is flagged if a replay now says otherwise.
+  was_in_bonus: Bool = false,
+}
 
 pub type Book {
   pub readonly record: List<Recorded> = [],  // in the order that they happened
@@ -75,8 +83,10 @@ pub fn Book.enter(edit self, setup: Setup, seat: Seat, play: Play) -> Int {
   if @record.find_where(it => it.is_confirmed_by(entry)) is some(at) {
     @record[at].entries.push(entry)
   } else if @waiting.find_where(it => it.pairs_with(entry)) is some(at) {
-    recorded = agreed(@waiting.remove(at), entry)
-    @record.insert(place_by_time(@record, recorded), recorded)
+    var recorded = agreed(@waiting.remove(at), entry)
+    place = place_by_time(@record, recorded)
+    recorded.was_in_bonus = outcome_after(setup, @record[..place], recorded.play).earns_free_throws
+    @record.insert(place, recorded)
   } else {
     @waiting.push(entry)
   }
@@ -96,6 +106,12 @@ fn place_by_time(record: [Recorded], new: Recorded) -> Size {
   record.find_where(it => {
     new.play.is_before(it.play) or (not it.play.is_before(new.play) and new.id < it.id)
   }) else record.size
+}
+
+fn outcome_after(setup: Setup, earlier: [Recorded], play: Play) -> Outcome {
+  var plays = earlier.map(it => it.play)
+  plays.push(play)
+  replay(setup, plays).outcomes[earlier.size]
 }
 
 pub fn Book.plays(self) -> List<Play> { @record.map(it => it.play) }

@@ -23,6 +23,8 @@ pub fn Play.is_before(self, other: Play) -> Bool {
   @period < other.period or (@period == other.period and @clock > other.clock)
 }
 
+pub fn Play.is_free_throw(self) -> Bool { @action is :basket(basket) and basket.points == 1 }
+
 pub fn Play.is_on_roster(self, setup: Setup) -> Bool {
   roster = setup.team(@team)
   match @action {
@@ -33,7 +35,7 @@ pub fn Play.is_on_roster(self, setup: Setup) -> Bool {
 }
 
 // Two people who look up at the game clock don't read quite the same time.
-const agreeing_seconds = 5
+pub const agreeing_seconds = 5
 
 // Returns whether two descriptions count as the same play.
 pub fn Play.agrees_with(self, other: Play) -> Bool {

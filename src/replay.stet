@@ -4,8 +4,8 @@ import json { Json }
 import ./play { Action, Period, Play, Substitution }
 import ./setup { Jersey, Limits, Setup, Side, Team }
 
-// Why a play looks wrong.
-pub type Flag = not_on_court | already_on_court | fouled_out
+// Why a play looks wrong. The last three come from review.stet.
+pub type Flag = not_on_court | already_on_court | fouled_out | bonus_gained | bonus_lost | no_foul
 pub Flag is Json
 
 // What a play came to, given the plays before it.

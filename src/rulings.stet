@@ -103,6 +103,7 @@ fn Book.write(edit self, setup: Setup, take recorded: Recorded, at: Size) {
   if not recorded.play.is_on_roster(setup) { fail Refusal.not_on_roster }
   outcome = outcome_after(setup, @record[..at], recorded.play)
   if not outcome.is_applied { fail Refusal.impossible_substitution }
+  recorded.was_in_bonus = outcome.earns_free_throws
 
   // An entry that says the same thing mustn't be left to be accepted as a second play.
   for seat in Seat.all {
@@ -112,10 +113,4 @@ fn Book.write(edit self, setup: Setup, take recorded: Recorded, at: Size) {
   }
 
   @record.insert(at, recorded)
-}
-
-fn outcome_after(setup: Setup, earlier: [Recorded], play: Play) -> Outcome {
-  var plays = earlier.map(it => it.play)
-  plays.push(play)
-  replay(setup, plays).outcomes[earlier.size]
 }

@@ -4,6 +4,10 @@ import json { Json }
 pub type Side = home | away
 pub Side is Json
 
+pub fn Side.opponent(self) -> Side {
+  if self is :home { :away } else { :home }
+}
+
 // A jersey number is text, since 0 and 00 are different players.
 pub type Jersey = Text where is_jersey(it), "must be one or two digits"
 

@@ -3,6 +3,7 @@ import json { Json }
 import ./book { Book, Entry, Recorded, Seat }
 import ./play { Play }
 import ./replay { Flag, Outcome, Tally, replay }
+import ./review
 import ./setup { Jersey, Setup, Team }
 
 pub type EntryStatus = waiting | recorded | dismissed
@@ -48,7 +49,7 @@ fn play_view(recorded: Recorded, outcome: Outcome) -> PlayView {
 }
 
 pub fn plays(setup: Setup, book: Book) -> List<PlayView> {
-  outcomes = replay(setup, book.plays()).outcomes
+  outcomes = review.outcomes(setup, book)
   List.filled_by(book.record.size, at => play_view(book.record[at], outcomes[at]))
 }
 

@@ -1,0 +1,43 @@
+import ./book { Add, Correct, Seat, Strike }
+import ./samples { basket, by_away, foul, in_period, small_game }
+
+// The plays get the ids 1, 3, 5 and so on.
+fn agreed_book(plays: [Play]) -> Book {
+  var book = Book()
+  for play in plays {
+    for seat in Seat.all { _ = book.enter(small_game(), seat, play) }
+  }
+
+  book
+}
+
+fn flags(book: Book) -> List<List<Flag>> { outcomes(small_game(), book).map(it => it.flags) }
+
+test "striking an early foul flags the later one that's out of the bonus, and its free throw" {
+  var book =
+    agreed_book([foul(500, "1"), foul(400, "2"), foul(300, "3"), by_away(basket(300, "1", 1))])
+  expect flags(book) == [[], [], [], []]
+  _ = book.rule(small_game(), :strike(Strike { id: 1 }))
+  expect flags(book) == [[], [:bonus_lost], [:bonus_lost]]
+
+  // The referee lets it stand, as they would a foul on a shooter.
+  _ = book.rule(small_game(), :correct(Correct { id: 5, play: foul(300, "3"), before: none }))
+  expect flags(book) == [[], [], []]
+}
+
+test "adding an early foul flags the later one that should have earned free throws" {
+  var book = agreed_book([foul(400, "2"), foul(300, "3"), foul(200, "4")])
+  _ = book.rule(small_game(), :add(Add { play: foul(500, "1"), before: none }))
+  expect flags(book) == [[], [], [:bonus_gained], []]
+  _ = book.rule(small_game(), :strike(Strike { id: 7 }))
+  expect flags(book) == [[], [], []]
+}
+
+test "a free throw needs a foul by the other team at about the same time" {
+  shot = by_away(basket(300, "1", 1))
+  expect flags(agreed_book([foul(each(295, 300, 305), "1"), shot])) == [[], []]
+
+  other =
+    each(foul(306, "1"), foul(294, "1"), by_away(foul(300, "2")), in_period(2, foul(300, "1")))
+  expect flags(agreed_book([other, shot])).has([:no_foul])
+}
