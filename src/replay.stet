@@ -2,7 +2,7 @@
 // it can't be out of date after a correction.
 import json { Json }
 import ./play { Action, Period, Play, Substitution }
-import ./setup { Jersey, Limits, Setup, Side, Team }
+import ./setup { Jersey, Limits, Setup, Side, Team, are_different }
 
 // Why a play looks wrong. The last three come from review.stet.
 pub type Flag = not_on_court | already_on_court | fouled_out | bonus_gained | bonus_lost | no_foul
@@ -21,39 +21,72 @@ pub type Tally {
   pub readonly limits: Limits,
   pub readonly on_court: List<Jersey>,
   pub readonly points: Int = 0,
-  player_points: Map<Text, Int> = Map(),
-  player_fouls: Map<Text, Int> = Map(),
+  player_points: Map<Jersey, Int>,  // in the roster's order
+  player_fouls: Map<Jersey, Int> = Map(),
   period_fouls: Map<Int, Int> = Map(),
 }
+  // Five different players are on court.
+  claim @on_court.size == 5 and are_different(@on_court)
 
-fn Tally.new(team: Team, limits: Limits) -> Tally { Tally { limits, on_court: team.starters } }
+  // The team's total is the sum of its players' points.
+  claim @points == @player_points.values().sum()
 
-pub fn Tally.points_of(self, player: Str) -> Int { @player_points.get(player) else 0 }
-pub fn Tally.fouls_of(self, player: Str) -> Int { @player_fouls.get(player) else 0 }
+fn Tally.new(team: Team, limits: Limits) -> Tally {
+  claim result.limits == limits and result.on_court == team.starters
+  claim result.player_fouls.is_empty() and result.period_fouls.is_empty()
+  claim every _, points in result.player_points { points == 0 }
+
+  var player_points = Map<Jersey, Int>()
+  for player in team.starters + team.bench {
+    invariant player_points.values().sum() == 0 and every _, points in player_points { points == 0 }
+
+    player_points[player] = 0
+  }
+
+  Tally { limits, on_court: team.starters, player_points }
+}
+
+pub fn Tally.points_of(self, player: Jersey) -> Int { @player_points.get(player) else 0 }
+pub fn Tally.fouls_of(self, player: Jersey) -> Int { @player_fouls.get(player) else 0 }
 pub fn Tally.fouls_in(self, period: Int) -> Int { @period_fouls.get(period) else 0 }
 
-pub fn Tally.has_fouled_out(self, player: Str) -> Bool { @fouls_of(player) >= @limits.player_fouls }
+pub fn Tally.has_fouled_out(self, player: Jersey) -> Bool {
+  @fouls_of(player) >= @limits.player_fouls
+}
 
 pub fn Tally.puts_opponent_in_bonus(self, period: Int) -> Bool {
   @fouls_in(period) >= @limits.team_fouls
 }
 
+pub data PlayerLine { number: Jersey, points: Int, fouls: Int, fouled_out: Bool }
+
+pub fn Tally.lines(self) -> List<PlayerLine> {
+  claim result.sum(line => line.points) == @points
+
+  @player_points.entry_list().map(entry => PlayerLine {
+    number: entry.key,
+    points: entry.value,
+    fouls: @fouls_of(entry.key),
+    fouled_out: @has_fouled_out(entry.key),
+  })
+}
+
 // Returns the reasons why this player shouldn't be scoring or fouling now.
-fn Tally.doubts_about(self, player: Str) -> List<Flag> {
+fn Tally.doubts_about(self, player: Jersey) -> List<Flag> {
   var flags = List<Flag>()
   if not @on_court.has(player) { flags.push(:not_on_court) }
   if @has_fouled_out(player) { flags.push(:fouled_out) }
   flags
 }
 
-fn Tally.score(edit self, player: Str, points: Int) -> Outcome {
+fn Tally.score(edit self, player: Jersey, points: Int) -> Outcome {
   flags = @doubts_about(player)
   @player_points[player] = @points_of(player) + points
   @points += points
   Outcome { flags }
 }
 
-fn Tally.foul(edit self, player: Str, period: Period) -> Outcome {
+fn Tally.foul(edit self, player: Jersey, period: Period) -> Outcome {
   flags = @doubts_about(player)
   earns_free_throws = @puts_opponent_in_bonus(period)
   @player_fouls[player] = @fouls_of(player) + 1
@@ -78,6 +111,33 @@ fn Tally.substitute(edit self, change: Substitution) -> Outcome {
 }
 
 fn Tally.apply(edit self, play: Play) -> Outcome {
+  // Nobody who has fouled out comes onto the court.
+  claim every player in @on_court {
+    (old @on_court).has(player) or (old self).fouls_of(player) < @limits.player_fouls
+  }
+
+  // A basket or a foul is flagged just if its player is off the court or has fouled out.
+  claim if actor(play) is some(player) {
+    result.flags.is_empty()
+      == ((old @on_court).has(player) and (old self).fouls_of(player) < @limits.player_fouls)
+  }
+
+  // A substitution is either made as reported, or flagged and not made.
+  claim if play.action is :substitution(change) {
+    result.is_applied == result.flags.is_empty()
+      and result.is_applied
+        == ((old @on_court).has(change.leaving)
+          and not (old @on_court).has(change.entering)
+          and (old self).fouls_of(change.entering) < @limits.player_fouls)
+      and @on_court == (old @on_court).map(it => if result.is_applied and it == change.leaving {
+        change.entering
+      } else {
+        it
+      })
+  } else {
+    @on_court == old @on_court
+  }
+
   match play.action {
     :basket(basket) => @score(basket.player, basket.points)
     :foul(foul) => @foul(foul.player, play.period)
@@ -88,17 +148,65 @@ fn Tally.apply(edit self, play: Play) -> Outcome {
 // `outcomes` has one for each play, in the same order.
 pub data Replay { home: Tally, away: Tally, outcomes: List<Outcome> }
 
-pub fn Replay.tally(self, side: Side) -> read Tally {
-  match side {
-    :home => @home
-    :away => @away
+spec fn actor(play: Play) -> Jersey? {
+  match play.action {
+    :basket(basket) => basket.player
+    :foul(foul) => foul.player
+    :substitution(_) => none
   }
 }
 
+spec fn points_by(plays: [Play], side: Side, player: Jersey) -> Int {
+  plays.sum(
+    play => if play.team == side and play.action is :basket(basket) and basket.player == player {
+      basket.points
+    } else {
+      0
+    }
+  )
+}
+
+spec fn fouls_by(plays: [Play], side: Side, player: Jersey) -> Int {
+  plays.count(play => play.team == side and play.action is :foul(foul) and foul.player == player)
+}
+
+spec fn team_fouls(plays: [Play], side: Side, period: Int) -> Int {
+  plays.count(play => play.team == side and play.period == period and play.action is :foul(_))
+}
+
+// The tally has just what these plays add up to.
+spec fn adds_up(tally: Tally, plays: [Play], side: Side) -> Bool {
+  (every player: Jersey { tally.points_of(player) == points_by(plays, side, player) })
+    and (every player: Jersey { tally.fouls_of(player) == fouls_by(plays, side, player) })
+    and (every period: Int { tally.fouls_in(period) == team_fouls(plays, side, period) })
+}
+
+// A foul earns free throws once its team has reached the limit for the period, and puts its player
+// out if it's the one that reaches theirs.
+spec fn is_called_right(outcome: Outcome, play: Play, earlier: [Play], limits: Limits) -> Bool {
+  :foul(foul) = play.action else return not outcome.earns_free_throws and not outcome.disqualifies
+  outcome.earns_free_throws == (team_fouls(earlier, play.team, play.period) >= limits.team_fouls)
+    and outcome.disqualifies
+      == (fouls_by(earlier, play.team, foul.player) + 1 == limits.player_fouls)
+}
+
 pub fn replay(setup: Setup, plays: [Play]) -> Replay {
+  claim adds_up(result.home, plays, :home) and adds_up(result.away, plays, :away)
+  claim result.outcomes.size == plays.size
+  claim every at, play in plays {
+    is_called_right(result.outcomes[at], play, plays[..at], setup.limits)
+  }
+
   var home = Tally(setup.home, setup.limits), away = Tally(setup.away, setup.limits)
   var outcomes = List<Outcome>()
-  for play in plays {
+  for done, play in plays {
+    invariant home.limits == setup.limits and away.limits == setup.limits
+    invariant adds_up(home, plays[..done], :home) and adds_up(away, plays[..done], :away)
+    invariant outcomes.size == done
+    invariant every at in 0..done {
+      is_called_right(outcomes[at], plays[at], plays[..at], setup.limits)
+    }
+
     outcomes.push(match play.team {
       :home => home.apply(play)
       :away => away.apply(play)

@@ -26,7 +26,7 @@ pub fn are_different(players: [Jersey]) -> Bool {
   }
 }
 
-pub fn Team.has(self, player: Str) -> Bool { @starters.has(player) or @bench.has(player) }
+pub fn Team.has(self, player: Jersey) -> Bool { @starters.has(player) or @bench.has(player) }
 
 pub type FoulLimit = Int where it >= 1
 

@@ -2,9 +2,9 @@
 import json { Json }
 import ./book { Book, Entry, Recorded, Seat }
 import ./play { Play }
-import ./replay { Flag, Outcome, Tally, replay }
+import ./replay { Flag, Outcome, PlayerLine, Tally, replay }
 import ./review
-import ./setup { Jersey, Setup, Team }
+import ./setup { Jersey, Setup, Team, are_different }
 
 pub type EntryStatus = waiting | recorded | dismissed
 
@@ -53,8 +53,6 @@ pub fn plays(setup: Setup, book: Book) -> List<PlayView> {
   List.filled_by(book.record.size, at => play_view(book.record[at], outcomes[at]))
 }
 
-pub data PlayerLine { number: Jersey, points: Int, fouls: Int, fouled_out: Bool }
-
 // `in_bonus` says that this team gets free throws for the other's further fouls.
 pub data PeriodLine { period: Int, fouls: Int, in_bonus: Bool }
 
@@ -78,12 +76,7 @@ fn team_board(team: Team, own: Tally, opponent: Tally, period: Int) -> TeamBoard
     in_bonus: opponent.puts_opponent_in_bonus(period),
     on_court: own.on_court,
     must_leave: own.on_court.filter(player => own.has_fouled_out(player)),
-    players: (team.starters + team.bench).map(number => PlayerLine {
-      number,
-      points: own.points_of(number),
-      fouls: own.fouls_of(number),
-      fouled_out: own.has_fouled_out(number),
-    }),
+    players: own.lines(),
     periods: List.filled_by(period, at => PeriodLine {
       period: at + 1,
       fouls: own.fouls_in(at + 1),
@@ -93,6 +86,13 @@ fn team_board(team: Team, own: Tally, opponent: Tally, period: Int) -> TeamBoard
 }
 
 pub fn scoreboard(setup: Setup, book: Book) -> Scoreboard {
+  // What's shown adds up, and has five different players on court for each team.
+  claim every team in [result.home, result.away] {
+    team.points == team.players.sum(player => player.points)
+      and team.on_court.size == 5
+      and are_different(team.on_court)
+  }
+
   game = replay(setup, book.plays())
   period = book.record.last()?.play.period else 1
   Scoreboard {
