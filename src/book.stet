@@ -34,6 +34,48 @@ pub type Book {
   pub readonly dismissed: List<Entry> = [],
   last_id: Int = 0,
 }
+  // The record is in game order.
+  claim every at in 1..@record.size { not @record[at].play.is_before(@record[at - 1].play) }
+
+  // No play has two entries from one scorer.
+  claim every recorded in @record { is_one_each(recorded.entries) }
+
+fn is_one_each(entries: [Entry]) -> Bool {
+  entries.size <= 1 or (entries.size == 2 and entries[0].seat != entries[1].seat)
+}
+
+// How many times the book has this entry, whether it's behind a play, waiting or dismissed.
+spec fn Book.copies(self, entry: Entry) -> Int {
+  @record.sum(recorded => recorded.entries.count(it => it == entry))
+    + @waiting.count(it => it == entry)
+    + @dismissed.count(it => it == entry)
+}
+
+spec fn without(record: [Recorded], at: Int) -> [Recorded] {
+  if 0 <= at < record.size { record[..at] + record[at + 1..] } else { record }
+}
+
+// The rule for matching, in the README's words.
+spec fn is_same_play(a: Play, b: Play) -> Bool {
+  a.period == b.period
+    and a.team == b.team
+    and a.action == b.action
+    and -5 <= a.clock - b.clock <= 5
+}
+
+// Whether the other scorer has an entry waiting that says the same.
+spec fn Book.has_partner(self, seat: Seat, play: Play) -> Bool {
+  any other in @waiting { other.seat != seat and is_same_play(other.play, play) }
+}
+
+// Whether this play is official already, and this scorer hasn't reported it yet.
+spec fn Book.awaits(self, seat: Seat, play: Play) -> Bool {
+  any recorded in @record {
+    (every entry in recorded.entries { entry.seat != seat })
+      and (is_same_play(recorded.play, play)
+        or any entry in recorded.entries { is_same_play(entry.play, play) })
+  }
+}
 
 pub Book is store.Row
 pub Book is Equal
@@ -72,6 +114,32 @@ fn Book.entries_from(self, seat: Seat) -> Int {
 
 // Takes a scorer's entry, and returns its id.
 pub fn Book.enter(edit self, setup: Setup, seat: Seat, play: Play) -> Int {
+  claim fails
+    == (not play.is_on_roster(setup) or (old self).entries_from(seat) >= max_entries_per_scorer)
+
+  // The entry is kept once, and no other is lost or copied.
+  claim if succeeds {
+    every entry: Entry {
+      @copies(entry) == (old self).copies(entry) + Int(entry == Entry { id: result, seat, play })
+    }
+  }
+
+  // A late report changes no play, an agreed one makes a single play out of two entries, and any
+  // other waits.
+  claim if succeeds {
+    if (old self).awaits(seat, play) {
+      @record.map(it => it.play) == (old @record).map(it => it.play) and @waiting == old @waiting
+    } else if (old self).has_partner(seat, play) {
+      @waiting.size == (old @waiting).size - 1 and any at, new in @record {
+        without(@record, at) == old @record
+          and new.entries.size == 2
+          and is_same_play(new.play, play)
+      }
+    } else {
+      @record == old @record and @waiting.size == (old @waiting).size + 1
+    }
+  }
+
   if not play.is_on_roster(setup) { fail Refusal.not_on_roster }
   if @entries_from(seat) >= max_entries_per_scorer { fail Refusal.too_many_entries }
 

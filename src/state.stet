@@ -72,12 +72,14 @@ pub State is saved_state.Stored {
   fn rules(before: State, after: State, edit tx: Tx) {
     State { people, games, rulings } = after
 
-    by_league = tx.role == league_rank
+    by_league = tx.role >= league_rank
     people_in_order = people.all_changes(before.people, (_, was, now) => {
       by_league and (was is none or was?.role == now?.role)
     })
 
-    tx.guard_rule("only the league manages people, who keep their roles", people_in_order)
+    kept_people =
+      tx.keeps_rule("only the league manages people, who keep their roles", people_in_order)
+    proved require kept_people
 
     games_in_order = games.all_changes(before.games, (_, was, now) => {
       game = now else return false
@@ -88,7 +90,9 @@ pub State is saved_state.Stored {
       by_league and after.is_qualified(game.crew) and game.book.is_blank()
     })
 
-    tx.guard_rule("the league sets a game up once, with a qualified crew", games_in_order)
+    kept_games =
+      tx.keeps_rule("the league sets a game up once, with a qualified crew", games_in_order)
+    proved require kept_games
 
     by_crew = games.all_old_rows(before.games, game => {
       tx.user_id == game.crew.lead_scorer
@@ -96,12 +100,15 @@ pub State is saved_state.Stored {
         or tx.user_id == game.crew.referee
     })
 
-    tx.guard_rule("only a game's crew writes in its book", by_crew)
+    kept_books = tx.keeps_rule("only a game's crew writes in its book", by_crew)
+    proved require kept_books
 
     by_referee = rulings.all_changes(before.rulings, ((game_id, _), was, _) => {
       was is none and before.games.get(game_id)?.crew.referee == tx.user_id
     })
 
-    tx.guard_rule("only a game's referee adds rulings, and none is ever changed", by_referee)
+    kept_rulings =
+      tx.keeps_rule("only a game's referee adds rulings, and none is ever changed", by_referee)
+    proved require kept_rulings
   }
 }
