@@ -1,6 +1,8 @@
 // These tests run the real server on a simulated network, disk and clock.
 import json
 import tasks
+import server/access_test { Customer }
+import server/request_search
 import server/scenarios { Reply, TestClient, anonymous, as_user, kill, start }
 
 import ./play { Play }
@@ -304,4 +306,53 @@ test "whatever fails, an acknowledged correction is kept, and is logged once" {
     expect gym.correct(id, basket(500, "1", 3)).status() == 201
     expect gym.read("rulings").int_at("rulings.size") == 1
   })
+}
+
+// A game under way, with a crew and a coach of its own.
+fn set_up_game(name: Str) -> Customer {
+  // The tests copy these requests, and would otherwise revoke a token that they go on to use.
+  _ = enroll("{name}-spare", "coach")
+  _ = league().post("/people/{name}-spare/token", "")
+  _ = league().delete("/people/{name}-spare/token")
+
+  (lee, sam) = (enroll("{name}-lee", "scorer"), enroll("{name}-sam", "scorer"))
+  (rita, coach) = (enroll("{name}-rita", "referee"), enroll("{name}-cal", "coach"))
+  var game = new_game.replace("Hawks", "{name} Hawks")
+  for person in ["lee", "sam", "rita"] {
+    game = game.replace(`"` + person, `"` + "{name}-{person}")
+  }
+
+  gym = Gym { path: "/games/{league().post("/games", game).text_at("id")}", lee, sam, rita, coach }
+
+  first = gym.agree(foul(500, "1"))
+  _ = gym.agree(substitution(500, "1", "6"))
+  for scorer in [lee, lee] { _ = gym.send(scorer, basket(400, "6")) }
+  _ = gym.send(sam, basket(400, "2"))
+  _ = gym.rule(`{"type":"accept","entry":5,"over":7}`)
+  _ = gym.agree(by_away(foul(300, "11")))
+  for play in [foul(500, "2"), by_away(basket(500, "12")), substitution(550, "2", "0")] {
+    _ = gym.correct(first, play)
+  }
+
+  Customer {
+    people: [rita, lee, sam, coach],
+    staff: [league()],
+    staff_only: ["/people/*", "POST /games"],
+    refused: [
+      (coach, "POST PUT PATCH DELETE /*"),
+      (lee, "POST /games/:id/rulings"),
+      (rita, "POST /games/:id/entries"),
+    ],
+  }
+}
+
+// Everyone in the league may read every game.
+test "no route lets a coach write, or a crew write in another's game" {
+  set_time_limit(5m)
+  access_test.run(with_server, set_up_game, [:shared("GET /games/*")])
+}
+
+test "no sequence of requests breaks a rule" (seed: request_search.Seed) {
+  set_time_limit(5m)
+  request_search.run(with_server, seed, set_up_game)
 }
