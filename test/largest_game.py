@@ -1,0 +1,95 @@
+#!/usr/bin/env python3
+"""Fills a game to its limits in the built server, reads it, and reads it again after a kill."""
+import http.client
+import json
+import os
+import subprocess
+import time
+
+LEAGUE = "a-league-token-for-this-script"
+ENTRIES, RULINGS = 1000, 3000
+PARTS = ["scoreboard", "plays", "entries", "disputes", "rulings"]
+
+
+def start():
+    server = subprocess.Popen(
+        [os.environ["PROGRAM"]],
+        env={**os.environ, "LEAGUE_TOKEN": LEAGUE, "DATA": "data"},
+        stderr=open("server.log", "a"),
+    )
+    for _ in range(600):
+        try:
+            connection.close()
+            connection.connect()
+            return server
+        except OSError:
+            time.sleep(0.05)
+    server.kill()
+    raise SystemExit("the server didn't start")
+
+
+def call(token, path, body=None, status=None):
+    headers = {"authorization": f"Bearer {token}", "content-type": "application/json"}
+    connection.request("POST" if body else "GET", path, body and json.dumps(body), headers)
+    reply = connection.getresponse()
+    text = reply.read()
+    assert reply.status == (status or (201 if body else 200)), (path, reply.status, text)
+    return json.loads(text)
+
+
+def basket(period, clock, player, points):
+    action = {"type": "basket", "player": player, "points": points}
+    return {"period": period, "clock": clock, "team": "home", "action": action}
+
+
+def read_all(token, game):
+    shown = {}
+    for part in PARTS:
+        began = time.monotonic()
+        shown[part] = call(token, f"{game}/{part}")
+        print(f"{part}: {(time.monotonic() - began) * 1000:.0f} ms")
+    return shown
+
+
+connection = http.client.HTTPConnection("127.0.0.1", int(os.environ["PORT"]), timeout=60)
+server = start()
+try:
+    roles = {"lee": "scorer", "sam": "scorer", "rita": "referee", "cal": "coach"}
+    lee, sam, rita, cal = (
+        call(LEAGUE, "/people", {"name": name, "role": role})["token"]
+        for name, role in roles.items()
+    )
+    numbers = [str(n) for n in range(100)] + [f"0{n}" for n in range(10)]
+    team = {"name": "x" * 200, "starters": numbers[:5], "bench": numbers[5:]}
+    game = "/games/" + call(LEAGUE, "/games", {
+        "home": team,
+        "away": team,
+        "limits": {"player_fouls": 5, "team_fouls": 4},
+        "crew": {"lead_scorer": "lee", "second_scorer": "sam", "referee": "rita"},
+    })["id"]
+
+    # Nothing matches or looks alike, so every search goes to the end of its list.
+    began = time.monotonic()
+    for clock in range(ENTRIES):
+        call(lee, f"{game}/entries", basket(1, clock, "1", 2))
+        call(sam, f"{game}/entries", basket(2, clock, "2", 2))
+    refused = call(lee, f"{game}/entries", basket(1, 0, "1", 2), 409)
+    assert refused["error"] == "too_many_entries"
+
+    for clock in range(RULINGS):
+        call(rita, f"{game}/rulings", {"type": "add", "play": basket(99, clock, "3", 1)})
+    refused = call(rita, f"{game}/rulings", {"type": "dismiss", "entry": 1}, 409)
+    assert refused["error"] == "too_many_rulings"
+    print(f"filled in {time.monotonic() - began:.1f} s")
+
+    shown = read_all(cal, game)
+    assert shown["scoreboard"]["home"]["points"] == RULINGS
+    assert len(shown["disputes"]["disputes"]) == 2 * ENTRIES
+
+    server.kill()
+    server.wait()
+    server = start()
+    assert read_all(cal, game) == shown
+finally:
+    server.kill()
+    server.wait()
