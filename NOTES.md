@@ -22,3 +22,20 @@
 
 ## Other rules
 - A person's name and role never change, and a name is never given to anyone else.
+- A game's rosters, limits and crew can't be changed once it's set up, and a game is never closed or
+  deleted. To hand a job to a stand-in, the league replaces that person's token.
+- Anyone who's signed in can read every game, so a scorer can see the other's waiting entries.
+- A scorer can't withdraw an entry. The referee dismisses it.
+- An entry or a ruling that names a player who isn't on the roster gets 422.
+- Jersey numbers are text of one or two digits, so 0 and 00 are different players.
+- Periods run from 1 to 99, and the clock from 3,600 seconds to 0.
+- A substitution that both scorers report is recorded even if it's impossible. It's flagged, and
+  takes effect by itself once the plays before it allow it.
+- Plays at the same time go in the order that the lead scorer sent them. One that the referee
+  accepted goes by when its entry came, and one that they added by when they added it.
+- Two waiting entries are shown as a conflict if they're the same kind of action within 15 seconds,
+  or the very same action at any time.
+- A play that the referee writes takes in a waiting entry from each scorer that agrees with it.
+- Striking a play dismisses its entries, and a dismissed entry never matches again.
+- The scoreboard's period, and so its `in_bonus`, is that of the last official play.
+- A game takes 1,000 entries from each scorer and 3,000 rulings. Any more get 409.

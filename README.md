@@ -1,3 +1,124 @@
 # Scorer Table Reconciler
 
 An HTTP service that reconciles two basketball scorers' live entries into one official record.
+Entries that agree become official, and the rest wait for the referee. The score, fouls,
+disqualifications, bonuses and lineups are replayed from the record on every read, so a correction
+reaches everything after it.
+
+## Running it
+
+`stet build` writes the server to tmp/main. Choose a secret of at least 16 bytes for the league:
+
+```sh
+export LEAGUE_TOKEN=$(od -An -N16 -tx1 /dev/urandom | tr -d ' ')
+tmp/main &
+```
+
+It listens on `HOST` and `PORT` (127.0.0.1 and 8080), and saves to the folder `DATA` (data). Then:
+
+```sh
+call() { curl -s "127.0.0.1:8080$2" -H "authorization: Bearer $1" ${3:+--json} ${3:+"$3"}; echo; }
+field() { sed "s/.*\"$1\":\"\([^\"]*\)\".*/\1/"; }
+
+lee=$(call $LEAGUE_TOKEN /people '{"name":"lee","role":"scorer"}' | field token)
+sam=$(call $LEAGUE_TOKEN /people '{"name":"sam","role":"scorer"}' | field token)
+rita=$(call $LEAGUE_TOKEN /people '{"name":"rita","role":"referee"}' | field token)
+game=/games/$(call $LEAGUE_TOKEN /games '{
+  "home": {"name":"Hawks", "starters":["1","2","3","4","5"], "bench":["6","00"]},
+  "away": {"name":"Owls", "starters":["11","12","13","14","15"], "bench":["16"]},
+  "limits": {"player_fouls":5, "team_fouls":4},
+  "crew": {"lead_scorer":"lee", "second_scorer":"sam", "referee":"rita"}}' | field id)
+
+# The scorers disagree about a shot, and the referee gives the three.
+call $lee $game/entries '{"period":1,"clock":540,"team":"home","action":{"type":"basket","player":"4","points":2}}'
+call $sam $game/entries '{"period":1,"clock":538,"team":"home","action":{"type":"basket","player":"4","points":3}}'
+call $rita $game/disputes
+call $rita $game/rulings '{"type":"accept","entry":2,"over":1}'
+call $rita $game/scoreboard
+```
+
+## Routes
+
+| Route | Who | What it does |
+|-|-|-|
+| `POST /people` | league | Adds a `scorer`, `referee` or `coach`, and shows their token once |
+| `GET /people/:name` | league | Shows their role, and whether they have a token |
+| `POST`, `DELETE /people/:name/token` | league | Replaces or revokes their token |
+| `POST /games` | league | Sets up a game, with its rosters, limits and crew |
+| `POST /games/:id/entries` | its scorers | Reports a play |
+| `POST /games/:id/rulings` | its referee | Settles a dispute, or corrects the record |
+| `GET /games`, `/games/:id` | signed in | Games, newest first. Pass `next` as `?from=` for more |
+| `GET /games/:id/scoreboard` | signed in | Points, fouls, bonuses and who is on court |
+| `GET /games/:id/plays` | signed in | The official record, with each play's flags |
+| `GET /games/:id/disputes` | signed in | What's waiting for the referee |
+| `GET /games/:id/entries`, `/rulings` | signed in | Every entry with what became of it, and every ruling |
+| `GET /healthz` | anyone | Whether the server is up |
+
+**Send an `idempotency-key` header with each write, and repeat it on a retry.** Without one, a
+repeated entry is taken for another play, since two free throws look just the same.
+
+### Plays and matching
+
+A play has a `period`, the seconds left on its `clock`, a `team` (`home` or `away`) and an `action`:
+
+    {"type":"basket", "player":"4", "points":2}      a free throw has 1 point
+    {"type":"foul", "player":"4"}                    `team` is the one that fouled
+    {"type":"substitution", "leaving":"4", "entering":"6"}
+
+Two entries agree if they come from different scorers, have the same period, team and action, and
+their clocks are at most 5 seconds apart. They pair off one to one, oldest first, and the lead
+scorer's clock is the official one. An entry that arrives after the referee has made its play
+official joins that play.
+
+A dispute is a `conflict` between two entries that look like one play, with their `differences`, or
+a single `unmatched` entry. Its `may_repeat` lists up to five official plays that it resembles.
+
+### Rulings
+
+| Ruling | What it does |
+|-|-|
+| `{"type":"accept", "entry":2, "over":1}` | Makes entry 2 official. `over`, which is optional, is the other scorer's losing account |
+| `{"type":"dismiss", "entry":3}` | Drops a waiting entry |
+| `{"type":"add", "play":{…}}` | Records a play that neither scorer got right |
+| `{"type":"correct", "id":2, "play":{…}}` | Replaces an official play. Sent unchanged, it lets a foul's changed bonus stand |
+| `{"type":"strike", "id":2}` | Removes an official play |
+
+To order plays at the same time, give `accept`, `add` or `correct` the id of the one that it comes
+`before`. A ruling that writes an impossible substitution gets 409. The reply lists every play that's
+now `flagged`. A flagged basket or foul still counts, but a flagged substitution isn't made.
+
+| Flag | Meaning |
+|-|-|
+| `not_on_court` | The player who scored, fouled or left wasn't on court |
+| `already_on_court` | The player who came on was there already |
+| `fouled_out` | The player who scored, fouled or came on had fouled out |
+| `bonus_gained` | This foul earns free throws, and didn't when it was recorded |
+| `bonus_lost` | This foul no longer earns free throws, or this free throw was for such a foul |
+| `no_foul` | This free throw has no foul by the other team within 5 seconds |
+
+## What's proved, and what's tested
+
+Proved, for every input, of the calls that return:
+- On the scoreboard, a team's total is the sum of its players' points, and it has five different
+  players on court.
+- A replay gives each player just the points and fouls in the plays that it's given, and each team
+  just its fouls in each period. It marks just the fouls that earn free throws or put a player out.
+- A step of the replay never brings on a player who has fouled out. It flags a basket or a foul just
+  if its player is off the court or out, and either makes a substitution as reported or flags it.
+- An entry that agrees with a waiting one makes one play, a late report of an official play makes
+  none, and any other entry waits. No entry or ruling loses or copies an entry, and no play has two
+  from one scorer.
+- The record stays in game order. A correction replaces its play and leaves the others as they were,
+  and a refused ruling leaves the book unchanged.
+- No route lets anyone but the league change people or set up a game, anyone but a game's crew
+  change its book, or anyone but its referee add to its rulings. This takes the store library's word
+  for how it keeps rows, and is also checked on every write.
+
+Only tested:
+- That a corrected game reads the same as one that was right all along, and the rest of what the
+  scoreboard shows, on generated games and against a plain model.
+- That each play counts once however the scorers' reports interleave, the flags about bonuses and
+  free throws, how disputes are grouped, and which play a ruling other than a correction writes.
+- Sign-in and revoking tokens, and that the referee can't send entries.
+- That acknowledged writes survive crashes and disk faults, and that a retry doesn't count twice.
+- The largest game, through the built server.
