@@ -37,11 +37,7 @@ fn Tally.new(team: Team, limits: Limits) -> Tally {
   claim every _, points in result.player_points { points == 0 }
 
   var player_points = Map<Jersey, Int>()
-  for player in team.starters + team.bench {
-    invariant player_points.values().sum() == 0 and every _, points in player_points { points == 0 }
-
-    player_points[player] = 0
-  }
+  for player in team.starters + team.bench { player_points[player] = 0 }
 
   Tally { limits, on_court: team.starters, player_points }
 }
