@@ -105,9 +105,9 @@ Proved, for every input, of the calls that return:
   just its fouls in each period. It marks just the fouls that earn free throws or put a player out.
 - A step of the replay never brings on a player who has fouled out. It flags a basket or a foul just
   if its player is off the court or out, and either makes a substitution as reported or flags it.
-- An entry that agrees with a waiting one makes one play, a late report of an official play makes
-  none, and any other entry waits. No entry or ruling loses or copies an entry, and no play has two
-  from one scorer.
+- A late report of an official play makes no new one. Any other entry makes one play if it agrees
+  with one of the other scorer's that's waiting, and otherwise waits. No entry is ever lost or
+  copied within the book, and no play has two from one scorer.
 - The record stays in game order. A correction replaces its play and leaves the others as they were,
   and a refused ruling leaves the book unchanged.
 - No route lets anyone but the league change people or set up a game, anyone but a game's crew

@@ -35,7 +35,11 @@ pub type Book {
   last_id: Int = 0,
 }
   // The record is in game order.
-  claim every at in 1..@record.size { not @record[at].play.is_before(@record[at - 1].play) }
+  claim every at in 1..@record.size {
+    @record[at - 1].play.period < @record[at].play.period
+      or (@record[at - 1].play.period == @record[at].play.period
+        and @record[at - 1].play.clock >= @record[at].play.clock)
+  }
 
   // No play has two entries from one scorer.
   claim every recorded in @record { is_one_each(recorded.entries) }

@@ -90,7 +90,9 @@ pub fn scoreboard(setup: Setup, book: Book) -> Scoreboard {
   claim every team in [result.home, result.away] {
     team.points == team.players.sum(player => player.points)
       and team.on_court.size == 5
-      and are_different(team.on_court)
+      and every i in 0..5 {
+        every j in 0..5 { i == j or team.on_court[i] != team.on_court[j] }
+      }
   }
 
   game = replay(setup, book.plays())
