@@ -27,6 +27,11 @@ test "entries of different kinds, far apart or from one scorer are unmatched" {
   expect groups(book_of([basket(500, "1"), basket(500, "2")], [])) == [[1], [2]]
 }
 
+test "different accounts are a conflict up to 15 seconds apart, and no further" {
+  expect groups(book_of([basket(500, "1")], [basket(each(485, 515), "2")])) == [[1, 2]]
+  expect groups(book_of([basket(500, "1")], [basket(each(484, 516), "2")])) == [[1], [2]]
+}
+
 test "an entry is set against the likeliest rival" {
   book = book_of([foul(500, "1")], [foul(100, "1"), by_away(foul(500, "2")), foul(498, "3")])
   expect groups(book) == [[1, 4], [2], [3]]
@@ -38,4 +43,16 @@ test "a late and different account of an accepted play points to that play" {
   _ = book.enter(small_game(), :second, basket(500, "2"))
   _ = book.enter(small_game(), :lead, basket(100, "1"))
   expect list(book).map(it => it.may_repeat) == [[1], []]
+}
+
+test "a dispute lists the first five official plays that it may repeat" {
+  count = each(4, 5, 6)
+  var book = book_of(List.filled(count, basket(500, "1")), [])
+  for entry in 1..=count {
+    _ = book.rule(small_game(), :accept(Accept { entry, over: none, before: none }))
+  }
+
+  _ = book.enter(small_game(), :second, basket(100, "1"))
+  expect list(book).map(it => it.may_repeat)
+    == [if count == 4 { [1, 2, 3, 4] } else { [1, 2, 3, 4, 5] }]
 }

@@ -1,4 +1,4 @@
-import ./book { Add, Correct, Seat, Strike }
+import ./book { Accept, Add, Correct, Ruling, Seat, Strike }
 import ./samples { basket, by_away, foul, in_period, small_game }
 
 // The plays get the ids 1, 3, 5 and so on.
@@ -31,6 +31,27 @@ test "adding an early foul flags the later one that should have earned free thro
   expect flags(book) == [[], [], [:bonus_gained], []]
   _ = book.rule(small_game(), :strike(Strike { id: 7 }))
   expect flags(book) == [[], [], []]
+}
+
+test "a foul that the referee writes isn't flagged, whether or not it's in the bonus" {
+  var book = agreed_book([foul(500, "1"), foul(400, "2"), basket(100, "4")])
+  (clock, is_in_bonus) = each((450, false), (300, true))
+  play = foul(clock, "3")
+  entry = book.enter(small_game(), :lead, play)
+  ruling = each(
+    Ruling.accept(Accept { entry, over: none, before: none }),
+    Ruling.add(Add { play, before: none }),
+    Ruling.correct(Correct { id: 5, play, before: none }),
+  )
+
+  _ = book.rule(small_game(), ruling)
+  expect outcomes(small_game(), book)[if is_in_bonus { 2 } else { 1 }]
+    == Outcome { earns_free_throws: is_in_bonus }
+}
+
+test "a foul that's agreed late is judged by the plays before it, and flags the later one" {
+  book = agreed_book([foul(400, "2"), foul(300, "3"), foul(500, "1")])
+  expect flags(book) == [[], [], [:bonus_gained]]
 }
 
 test "a free throw needs a foul by the other team at about the same time" {
