@@ -1,7 +1,8 @@
 // Generated games, checked against a plain model and against the same game played without mistakes.
-import ./book { Accept, Add, Correct, Dismiss, Ruling, Strike }
+import ./book { Accept, Add, Correct, Dismiss, Refusal, Ruling, Strike }
 import ./disputes
-import ./samples { small_game }
+import ./model { Model }
+import ./samples { by_away, small_game }
 import ./setup { Side }
 
 // There are few players and few times, so that plays often collide and limits are reached.
@@ -36,32 +37,6 @@ fn agreed_book(plays: [Play]) -> Book {
   book
 }
 
-fn model_fouls(plays: [Play], side: Side, player: Str) -> Int {
-  plays.count(
-    play => play.team == side and play.action is :foul(foul) and foul.player[..] == player
-  )
-}
-
-fn model_team_fouls(plays: [Play], side: Side, period: Int) -> Int {
-  plays.count(play => play.team == side and play.period == period and play.action is :foul(_))
-}
-
-fn model_court(plays: [Play], side: Side) -> Set<Jersey> {
-  var court = Set.of(small_game().team(side).starters)
-  for at, play in plays {
-    :substitution(change) = play.action else continue
-    if play.team == side
-        and court.has(change.leaving)
-        and not court.has(change.entering)
-        and model_fouls(plays[..at], side, change.entering) < 2 {
-      _ = court.swap_remove(change.leaving)
-      court.add(change.entering)
-    }
-  }
-
-  court
-}
-
 fn expect_like_model(board: TeamBoard, plays: [Play], side: Side, other: Side) {
   expect board.players.map(it => it.number) == ["1", "2", "3", "4", "5", "6", "7"]
   for line in board.players {
@@ -73,56 +48,124 @@ fn expect_like_model(board: TeamBoard, plays: [Play], side: Side, other: Side) {
       }
     })
 
-    expect line.fouls == model_fouls(plays, side, line.number)
+    expect line.fouls == model.fouls(plays, side, line.number)
     expect line.fouled_out == (line.fouls >= 2)
     expect board.must_leave.has(line.number)
       == (line.fouled_out and board.on_court.has(line.number))
   }
 
-  expect Set.of(board.on_court) == model_court(plays, side)
+  expect Set.of(board.on_court) == model.court(plays, side)
   expect board.periods.size == (plays.map(it => Int(it.period)).max() else 1)
   expect board.periods.last()?.in_bonus == board.in_bonus
   for line in board.periods {
-    expect line.fouls == model_team_fouls(plays, side, line.period)
-    expect line.in_bonus == (model_team_fouls(plays, other, line.period) >= 2)
+    expect line.fouls == model.team_fouls(plays, side, line.period)
+    expect line.in_bonus == (model.team_fouls(plays, other, line.period) >= 2)
   }
 }
 
 type Id = Int where 1 <= it <= 8
+type Drift = Int where -5 <= it <= 5
+
+// A ruling names any id, or else one of those that it could act on, which chance seldom hits.
+type Target = any_id(Id) | nth(Id)
+
+fn Target.among(self, ids: [Int]) -> Int {
+  match self {
+    :any_id(id) => id
+    :nth(n) => if ids.is_empty() { n } else { ids[n % ids.size] }
+  }
+}
 
 type Step =
   | enter(Seat, Sketch)
   | agree(Sketch)
-  | accept(Id, Id?, Id?)
-  | dismiss(Id)
-  | add(Sketch, Id?)
-  | correct(Id, Sketch, Id?)
-  | strike(Id)
+  | echo(Seat, Id, Drift)  // A scorer reports what an earlier entry said.
+  | accept(Target, Target?, Target?)
+  | dismiss(Target)
+  | add(Sketch, Target?)
+  | correct(Target, Sketch, Target?)
+  | strike(Target)
 
-fn take_step(edit book: Book, step: Step) {
-  ruling: Ruling = match step {
-    :enter(seat, sketch) => {
-      _ = book.enter(small_game(), seat, sketch.play())
-      return
+// The real book and the model, which are given the same steps.
+data Twins { book: Book = Book(), plain: Model = Model() }
+
+fn Twins.enter(edit self, seats: [Seat], play: Play) {
+  for seat in seats {
+    id = @book.enter(small_game(), seat, play)
+    @plain.enter(seat, play)
+    expect id == @plain.entries.last()?.id
+  }
+}
+
+// A refused ruling is a step like any other, and both have to refuse it for the same reason.
+fn Twins.rule(edit self, ruling: Ruling) {
+  var refused: Refusal? = none, wanted: Refusal? = none
+  _ = @book.rule(small_game(), ruling) catch refusal { refused = refusal }
+  { @plain = @plain.ruled(ruling) } catch refusal { wanted = refusal }
+  expect refused == wanted
+}
+
+fn Twins.take_step(edit self, step: Step) {
+  (waiting, official) = (@book.waiting.map(it => it.id), @book.record.map(it => it.id))
+  match step {
+    :enter(seat, sketch) => @enter([seat], sketch.play())
+    :agree(sketch) => @enter(Seat.all, sketch.play())
+    :echo(seat, n, drift) => if @plain.entries.last_items(n).first() is some(earlier) {
+      @enter([seat], Play { ..earlier.play, clock: earlier.play.clock + drift })
     }
-    :agree(sketch) => {
-      for seat in Seat.all { _ = book.enter(small_game(), seat, sketch.play()) }
-      return
-    }
-    :accept(entry, over, before) => :accept(Accept { entry, over, before })
-    :dismiss(entry) => :dismiss(Dismiss { entry })
-    :add(sketch, before) => :add(Add { play: sketch.play(), before })
-    :correct(id, sketch, before) => :correct(Correct { id, play: sketch.play(), before })
-    :strike(id) => :strike(Strike { id })
+    :accept(entry, over, before) => @rule(:accept(Accept {
+      entry: entry.among(waiting),
+      over: over.map(it => it.among(waiting)),
+      before: before.map(it => it.among(official)),
+    }))
+    :dismiss(entry) => @rule(:dismiss(Dismiss { entry: entry.among(waiting) }))
+    :add(sketch, before) =>
+      @rule(:add(Add { play: sketch.play(), before: before.map(it => it.among(official)) }))
+    :correct(id, sketch, before) => @rule(:correct(Correct {
+      id: id.among(official),
+      play: sketch.play(),
+      before: before.map(it => it.among(official)),
+    }))
+    :strike(id) => @rule(:strike(Strike { id: id.among(official) }))
+  }
+}
+
+// Generated steps seldom reach the bonus by themselves. Here one team is in it, the other is a foul
+// short, and a foul by each is waiting.
+fn game_under_way() -> Twins {
+  var twins = Twins {}
+  for play in [
+    samples.foul(300, "4"),
+    samples.foul(296, "5"),
+    by_away(samples.foul(296, "5")),
+    samples.foul(292, "4"),
+    by_away(samples.basket(292, "4", 1)),
+    by_away(samples.foul(288, "4")),
+  ] {
+    twins.enter(Seat.all, play)
   }
 
-  _ = book.rule(small_game(), ruling) catch _ {}  // A refused ruling is a step like any other.
+  twins.enter([:lead], samples.foul(288, "5"))
+  twins.enter([:second], by_away(samples.foul(300, "4")))
+  twins
 }
 
 test "after any entries and rulings, what's shown agrees with a plain model" (steps: List<Step>) {
-  var book = Book()
-  for step in steps { take_step(edit book, step) }
+  for start in [Twins {}, game_under_way()] {
+    var twins = copy start
+    for step in steps {
+      twins.take_step(step)
+      expect entries(twins.book) == twins.plain.entries
+      expect plays(small_game(), twins.book)
+          .map(it => PlayView { ..it, entries: it.entries.sorted() })
+        == twins.plain.plays()
+    }
 
+    expect_consistent(twins.book)
+  }
+}
+
+fn expect_consistent(book: Book) {
   shown = plays(small_game(), book)
   official = shown.map(it => it.play)
   board = scoreboard(small_game(), book)
@@ -136,8 +179,6 @@ test "after any entries and rulings, what's shown agrees with a plain model" (st
   disputed = disputes.list(book).flat_map(dispute => dispute.entries.map(it => it.id))
   expect disputed.sorted() == entries(book).filter(it => it.status is :waiting).map(it => it.id)
 }
-
-type Drift = Int where -5 <= it <= 5
 
 test "however two scorers' reports interleave, each play counts once" (
   reports: List<(Sketch, Drift)>,

@@ -1,0 +1,227 @@
+// A slow, plain scorebook, written from README.md and NOTES.md for views.tests to compare with.
+// It shares only types with the real one, so that one slip can't change both.
+import ./book { Refusal, Ruling, Seat }
+import ./play { Play }
+import ./replay { Flag }
+import ./samples { small_game }
+import ./setup { Jersey, Side }
+import ./views { EntryView, PlayView }
+
+// small_game's limits.
+const player_limit = 2
+const team_limit = 2
+
+pub fn fouls(plays: [Play], side: Side, player: Str) -> Int {
+  plays.count(
+    play => play.team == side and play.action is :foul(foul) and foul.player[..] == player
+  )
+}
+
+pub fn team_fouls(plays: [Play], side: Side, period: Int) -> Int {
+  plays.count(play => play.team == side and play.period == period and play.action is :foul(_))
+}
+
+pub fn court(plays: [Play], side: Side) -> Set<Jersey> {
+  var five = Set.of(small_game().team(side).starters)
+  for at, play in plays {
+    :substitution(change) = play.action else continue
+    if play.team == side
+        and five.has(change.leaving)
+        and not five.has(change.entering)
+        and fouls(plays[..at], side, change.entering) < player_limit {
+      _ = five.swap_remove(change.leaving)
+      five.add(change.entering)
+    }
+  }
+
+  five
+}
+
+fn player_flags(earlier: [Play], play: Play) -> List<Flag> {
+  (playing, staying) = match play.action {
+    :basket(basket) => (basket.player, basket.player)
+    :foul(foul) => (foul.player, foul.player)
+    :substitution(change) => (change.leaving, change.entering)
+  }
+
+  five = court(earlier, play.team)
+  var flags = List<Flag>()
+  if not five.has(playing) { flags.push(:not_on_court) }
+  if play.action is :substitution(_) and five.has(staying) { flags.push(:already_on_court) }
+  if fouls(earlier, play.team, staying) >= player_limit { flags.push(:fouled_out) }
+  flags
+}
+
+fn is_impossible(earlier: [Play], play: Play) -> Bool {
+  play.action is :substitution(_) and not player_flags(earlier, play).is_empty()
+}
+
+fn is_bonus_foul(earlier: [Play], play: Play) -> Bool {
+  play.action is :foul(_) and team_fouls(earlier, play.team, play.period) >= team_limit
+}
+
+fn are_near(a: Play, b: Play) -> Bool { a.period == b.period and -5 <= a.clock - b.clock <= 5 }
+fn agree(a: Play, b: Play) -> Bool { are_near(a, b) and a.team == b.team and a.action == b.action }
+fn time_of(play: Play) -> (Int, Int) { (play.period, -play.clock) }
+
+data Official { id: Int, play: Play, was_in_bonus: Bool = false }
+
+pub type Model {
+  pub readonly entries: List<EntryView> = [],  // oldest first
+  record: List<Official> = [],
+  last_id: Int = 0,
+}
+
+pub fn Model.new() -> Model { Model {} }
+
+fn Model.before(self, at: Size) -> List<Play> { @record[..at].map(it => it.play) }
+fn Model.behind(self, id: Int) -> List<EntryView> { @entries.filter(it => it.play_id == id) }
+
+fn Model.attach(edit self, entry_id: Int, play_id: Int) {
+  for edit entry in @entries {
+    if entry.id == entry_id { entry = EntryView { ..entry, status: :recorded, play_id } }
+  }
+}
+
+fn Model.is_late_report(self, entry: EntryView, official: Official) -> Bool {
+  behind = @behind(official.id)
+  behind.all(it => it.seat != entry.seat)
+    and (agree(official.play, entry.play) or behind.any(it => agree(it.play, entry.play)))
+}
+
+fn Model.place(self, id: Int, play: Play, before: Int?) -> Size {
+  if before is some(next) {
+    return @record.find_where(it => it.id == next and time_of(it.play) == time_of(play))
+      else fail Refusal.not_simultaneous
+  }
+
+  @record.find_where(it => (time_of(it.play), it.id) > (time_of(play), id)) else @record.size
+}
+
+fn Model.insert(edit self, at: Size, id: Int, play: Play) {
+  @record.insert(at, Official { id, play, was_in_bonus: is_bonus_foul(@before(at), play) })
+}
+
+pub fn Model.enter(edit self, seat: Seat, play: Play) {
+  @last_id += 1
+  new = EntryView { id: @last_id, seat, play, status: :waiting, play_id: none }
+  @entries.push(new)
+  if @record.first_where(it => @is_late_report(new, it)) is some(official) {
+    return @attach(new.id, official.id)
+  }
+
+  partner = @entries.first_where(
+    it => it.status is :waiting and it.seat != seat and agree(it.play, play)
+  ) else return
+
+  lead = if seat is :lead { new } else { partner }
+  for id in [partner.id, new.id] { @attach(id, lead.id) }
+  @insert(@place(lead.id, lead.play, none), lead.id, lead.play)
+}
+
+fn Model.waiting(self, id: Int) -> EntryView {
+  @entries.first_where(it => it.id == id and it.status is :waiting) else fail Refusal.not_waiting
+}
+
+fn Model.find(self, id: Int) -> Size {
+  @record.find_where(it => it.id == id) else fail Refusal.no_such_play
+}
+
+fn Model.write(edit self, at: Size, id: Int, play: Play) {
+  if is_impossible(@before(at), play) { fail Refusal.impossible_substitution }
+  @insert(at, id, play)
+  for seat in [Seat.lead, Seat.second] {
+    for entry in copy @entries {
+      if entry.status is :waiting and entry.seat == seat and @is_late_report(entry, @record[at]) {
+        @attach(entry.id, id)
+      }
+    }
+  }
+}
+
+fn Model.dismiss_where(edit self, is_dropped: fn(EntryView) -> Bool) {
+  for edit entry in @entries {
+    if is_dropped(entry) {
+      entry = EntryView { ..entry, status: :dismissed, play_id: none }
+    }
+  }
+}
+
+// Returns the model after a ruling, unless it's refused.
+pub fn Model.ruled(self, ruling: Ruling) -> Model {
+  var next = copy self
+  match ruling {
+    :accept(accept) => {
+      winner = next.waiting(accept.entry)
+      next.attach(winner.id, winner.id)
+      if accept.over is some(id) {
+        if next.waiting(id).seat == winner.seat { fail Refusal.same_scorer }
+        next.attach(id, winner.id)
+      }
+
+      next.write(next.place(winner.id, winner.play, accept.before), winner.id, winner.play)
+    }
+    :dismiss(dismiss) => {
+      id = next.waiting(dismiss.entry).id
+      next.dismiss_where(it => it.id == id)
+    }
+    :add(add) => {
+      next.last_id += 1
+      next.write(next.place(next.last_id, add.play, add.before), next.last_id, add.play)
+    }
+    :correct(correct) => {
+      var at = next.find(correct.id)
+      was = next.record.remove(at)
+      if correct.before is not none or time_of(was.play) != time_of(correct.play) {
+        at = next.place(correct.id, correct.play, correct.before)
+      }
+
+      next.write(at, correct.id, correct.play)
+    }
+    :strike(strike) => {
+      next.record.remove(next.find(strike.id))
+      next.dismiss_where(it => it.play_id == strike.id)
+    }
+  }
+
+  next
+}
+
+fn Model.has_lost_bonus(self, at: Size) -> Bool {
+  @record[at].was_in_bonus and not is_bonus_foul(@before(at), @record[at].play)
+}
+
+fn Model.shown_at(self, at: Size) -> PlayView {
+  Official { id, play, was_in_bonus } = @record[at]
+  earlier = @before(at)
+  var flags = player_flags(earlier, play)
+  if is_bonus_foul(earlier, play) and not was_in_bonus { flags.push(:bonus_gained) }
+  if @has_lost_bonus(at) { flags.push(:bonus_lost) }
+  if play.action is :basket(shot) and shot.points == 1 {
+    var causes = List<Size>()
+    for place, other in @record {
+      if other.play.action is :foul(_)
+          and other.play.team != play.team
+          and are_near(other.play, play) {
+        causes.push(place)
+      }
+    }
+
+    if causes.is_empty() { flags.push(:no_foul) }
+    if causes.any(place => @has_lost_bonus(place)) { flags.push(:bonus_lost) }
+  }
+
+  PlayView {
+    id,
+    play,
+    entries: @behind(id).map(it => it.id),
+    is_applied: not is_impossible(earlier, play),
+    earns_free_throws: is_bonus_foul(earlier, play),
+    disqualifies: play.action is :foul(foul)
+      and fouls(earlier, play.team, foul.player) == player_limit - 1,
+    flags,
+  }
+}
+
+// Each play's entries are listed oldest first.
+pub fn Model.plays(self) -> List<PlayView> { List.filled_by(@record.size, at => @shown_at(at)) }
