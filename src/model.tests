@@ -63,6 +63,14 @@ fn is_bonus_foul(earlier: [Play], play: Play) -> Bool {
 fn are_near(a: Play, b: Play) -> Bool { a.period == b.period and -5 <= a.clock - b.clock <= 5 }
 fn agree(a: Play, b: Play) -> Bool { are_near(a, b) and a.team == b.team and a.action == b.action }
 fn time_of(play: Play) -> (Int, Int) { (play.period, -play.clock) }
+fn is_free_throw(play: Play) -> Bool { play.action is :basket(shot) and shot.points == 1 }
+
+pub fn is_shot_for(shot: Play, foul: Play) -> Bool {
+  is_free_throw(shot)
+    and foul.action is :foul(_)
+    and foul.team != shot.team
+    and are_near(foul, shot)
+}
 
 data Official { id: Int, play: Play, was_in_bonus: Bool = false }
 
@@ -197,14 +205,10 @@ fn Model.shown_at(self, at: Size) -> PlayView {
   var flags = player_flags(earlier, play)
   if is_bonus_foul(earlier, play) and not was_in_bonus { flags.push(:bonus_gained) }
   if @has_lost_bonus(at) { flags.push(:bonus_lost) }
-  if play.action is :basket(shot) and shot.points == 1 {
+  if is_free_throw(play) {
     var causes = List<Size>()
     for place, other in @record {
-      if other.play.action is :foul(_)
-          and other.play.team != play.team
-          and are_near(other.play, play) {
-        causes.push(place)
-      }
+      if is_shot_for(play, other.play) { causes.push(place) }
     }
 
     if causes.is_empty() { flags.push(:no_foul) }

@@ -204,8 +204,36 @@ test "a corrected game comes out as if it had been right all along" (
   truth: Sketch,
   later: List<Sketch>,
 ) {
+  expect_put_right(earlier, mistake, truth, later)
+}
+
+// A home foul or an away free throw in the first period, so that the bonus is soon at stake.
+fn Sketch.near_bonus(self) -> Sketch {
+  if @move is :scores(_) {
+    Sketch { ..self, tick: @tick % 4, team: :away, move: :scores(1) }
+  } else {
+    Sketch { ..self, tick: @tick % 4, team: :home, move: :fouls }
+  }
+}
+
+test "a correction flags just the fouls and free throws whose bonus it changes" (
+  earlier: List<Sketch>,
+  mistake: Sketch,
+  truth: Sketch,
+  later: List<Sketch>,
+) {
+  expect_put_right(
+    earlier.map(it => it.near_bonus()),
+    mistake.near_bonus(),
+    truth.near_bonus(),
+    later.map(it => it.near_bonus()),
+  )
+}
+
+fn expect_put_right(earlier: [Sketch], mistake: Sketch, truth: Sketch, later: [Sketch]) {
+  sent = (earlier + [mistake] + later).map(it => it.play())
   right = agreed_book((earlier + [truth] + later).map(it => it.play()))
-  var book = agreed_book((earlier + [mistake] + later).map(it => it.play()))
+  var book = agreed_book(sent)
   id = 2 * earlier.size + 1
   wanted = plays(small_game(), right)
   _ = book.rule(
@@ -218,13 +246,33 @@ test "a corrected game comes out as if it had been right all along" (
   }
 
   expect scoreboard(small_game(), book) == scoreboard(small_game(), right)
-  expect without_history(plays(small_game(), book)) == without_history(wanted)
+  expect plays(small_game(), book) == with_history(wanted, sent, id)
 }
 
-// Two flags say that a bonus has changed, so they rightly depend on how the record came about.
-fn without_history(shown: [PlayView]) -> List<PlayView> {
-  shown.map(view => PlayView {
-    ..view,
-    flags: view.flags.filter(it => it is not (:bonus_gained | :bonus_lost)),
+// Whether the play with this id was a bonus foul, going by the plays that had been sent by then.
+fn was_called_in_bonus(sent: [Play], id: Int) -> Bool {
+  play = sent[id / 2]
+  ahead = sent[..id / 2].filter(it => it.clock >= play.clock)
+  play.action is :foul(_) and model.team_fouls(ahead, play.team, play.period) >= 2
+}
+
+// Two flags say that a bonus has changed, so they rightly depend on how the record came about. This
+// gives a clean game the ones that it should have if `sent` was played and one play was corrected.
+fn with_history(clean: [PlayView], sent: [Play], corrected: Int) -> List<PlayView> {
+  changed = clean.filter(
+    it => it.id != corrected and it.earns_free_throws != was_called_in_bonus(sent, it.id)
+  )
+
+  clean.map(view => {
+    var flags = view.flags.filter(it => it is not (:bonus_gained | :bonus_lost))
+    for foul in changed {
+      if foul.id == view.id {
+        flags.push(if foul.earns_free_throws { :bonus_gained } else { :bonus_lost })
+      } else if not foul.earns_free_throws and model.is_shot_for(view.play, foul.play) {
+        flags.push_unique(:bonus_lost)
+      }
+    }
+
+    PlayView { ..view, flags }
   })
 }
