@@ -324,14 +324,15 @@ fn set_up_game(name: Str) -> Customer {
 
   gym = Gym { path: "/games/{league().post("/games", game).text_at("id")}", lee, sam, rita, coach }
 
-  first = gym.agree(foul(500, "1"))
-  _ = gym.agree(substitution(500, "1", "6"))
+  // The access test varies the first entry, and can't make up a substitution's two players.
+  first = gym.agree(substitution(550, "1", "6"))
+  _ = gym.agree(foul(500, "2"))
+  _ = gym.agree(by_away(foul(300, "11")))
   for scorer in [lee, lee] { _ = gym.send(scorer, basket(400, "6")) }
   _ = gym.send(sam, basket(400, "2"))
-  _ = gym.rule(`{"type":"accept","entry":5,"over":7}`)
-  _ = gym.agree(by_away(foul(300, "11")))
+  expect gym.rule(`{"type":"accept","entry":7,"over":9}`).status() == 201
   for play in [foul(500, "2"), by_away(basket(500, "12")), substitution(550, "2", "0")] {
-    _ = gym.correct(first, play)
+    expect gym.correct(first, play).status() == 201
   }
 
   Customer {
@@ -341,6 +342,7 @@ fn set_up_game(name: Str) -> Customer {
     refused: [
       (coach, "POST PUT PATCH DELETE /*"),
       (lee, "POST /games/:id/rulings"),
+      (sam, "POST /games/:id/rulings"),
       (rita, "POST /games/:id/entries"),
     ],
   }
