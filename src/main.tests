@@ -4,6 +4,7 @@ import tasks
 import server/access_test { Customer }
 import server/request_search
 import server/scenarios { Reply, TestClient, anonymous, as_user, kill, start }
+import server/two_worlds
 
 import ./play { Play }
 import ./samples { basket, by_away, foul, in_period, substitution }
@@ -305,6 +306,53 @@ test "whatever fails, an acknowledged correction is kept, and is logged once" {
 
     expect gym.correct(id, basket(500, "1", 3)).status() == 201
     expect gym.read("rulings").int_at("rulings.size") == 1
+  })
+}
+
+test "a bonus that a ruling changes is flagged, even after a restart" {
+  with_server(() => {
+    gym = open_gym()
+    first = gym.agree(foul(500, "1"))
+    _ = gym.agree(foul(400, "2"))
+    _ = gym.send(gym.lee, foul(300, "3"))
+    expect gym.rule(`{"type":"accept","entry":5}`).json_at("flagged") == "[]"
+    shot = gym.agree(by_away(basket(300, "11", 1)))
+
+    kill()
+    start([])
+    expect gym.correct(first, basket(500, "1")).json_at("flagged") == "[5,{shot}]"
+    for at in [2, 3] {
+      expect gym.read("plays").json_at("plays.{at}.flags") == `["bonus_lost"]`
+    }
+  })
+}
+
+test "an entry that's under way can't be saved once its token has been revoked" {
+  with_server(() => {
+    gym = open_gym()
+    counts = simulate(only: [], () => tasks.map_index(4, i => {
+      if i == 0 {
+        expect league().delete("/people/lee/token").status() == 204
+        gym.read("entries").int_at("entries.size")
+      } else {
+        status = gym.send(gym.lee, foul(9, "1")).status()
+        expect status is 201 | 401
+        Int(status == 201)
+      }
+    }))
+
+    expect counts[0] == counts[1..].sum()
+  })
+}
+
+test "only the league can tell who else it has added, or whose token it has changed" {
+  two_worlds.run(with_server, worlds => {
+    gym = open_gym()
+    _ = gym.agree(foul(500, "1"))
+    outsiders = [gym.lee, gym.rita, gym.coach, anonymous()]
+    _ = worlds.secretly(owner: league(), outsiders, () => add_person(league(), "otto", "referee"))
+    _ = worlds.secretly(owner: league(), outsiders, () => league().delete("/people/sam/token"))
+    worlds.also_get(["/people/otto", "/people/sam"])
   })
 }
 
