@@ -118,6 +118,10 @@ fn Tally.apply(edit self, play: Play) -> Outcome {
       == ((old @on_court).has(player) and (old self).fouls_of(player) < @limits.player_fouls)
   }
 
+  // Each flag is given for just its own reason.
+  claim result.flags == flags_for(play, old @on_court, (old self).has_fouled_out(staying(play)))
+  claim result.is_applied == (play.action is not :substitution(_) or result.flags.is_empty())
+
   // A substitution is either made as reported, or flagged and not made.
   claim if play.action is :substitution(change) {
     result.is_applied == result.flags.is_empty()
@@ -149,6 +153,86 @@ spec fn actor(play: Play) -> Jersey? {
     :basket(basket) => basket.player
     :foul(foul) => foul.player
     :substitution(_) => none
+  }
+}
+
+// The player who has to be on court for this play.
+spec fn playing(play: Play) -> Jersey {
+  match play.action {
+    :basket(basket) => basket.player
+    :foul(foul) => foul.player
+    :substitution(change) => change.leaving
+  }
+}
+
+// The player who mustn't have fouled out before this play.
+spec fn staying(play: Play) -> Jersey {
+  if play.action is :substitution(change) { change.entering } else { playing(play) }
+}
+
+pub spec fn flag_if(holds: Bool, flag: Flag) -> [Flag] {
+  if holds { [flag] } else { [] }
+}
+
+spec fn flags_for(play: Play, court: [Jersey], is_out: Bool) -> [Flag] {
+  flag_if(not court.has(playing(play)), :not_on_court)
+    + flag_if(
+      play.action is :substitution(change) and court.has(change.entering),
+      :already_on_court,
+    )
+    + flag_if(is_out, :fouled_out)
+}
+
+pub spec fn is_out(setup: Setup, plays: [Play], side: Side, player: Jersey) -> Bool {
+  fouls_by(plays, side, player) >= setup.limits.player_fouls
+}
+
+// The starters, changed by each substitution that was possible when it came.
+pub spec fn court_after(setup: Setup, plays: [Play], side: Side) -> [Jersey] {
+  last = plays.last() else return setup.team(side).starters
+  earlier = plays[..plays.size - 1]
+  court = court_after(setup, earlier, side)
+  :substitution(change) = last.action else return court
+  is_made = last.team == side
+    and court.has(change.leaving)
+    and not court.has(change.entering)
+    and not is_out(setup, earlier, side, change.entering)
+
+  if is_made {
+    court.map(it => if it == change.leaving { change.entering } else { it })
+  } else {
+    court
+  }
+}
+
+// What's wrong with this play's players, coming after those plays.
+pub spec fn player_flags(setup: Setup, earlier: [Play], play: Play) -> [Flag] {
+  flags_for(
+    play,
+    court_after(setup, earlier, play.team),
+    is_out(setup, earlier, play.team, staying(play)),
+  )
+}
+
+pub spec fn is_possible(setup: Setup, earlier: [Play], play: Play) -> Bool {
+  play.action is not :substitution(_) or player_flags(setup, earlier, play).is_empty()
+}
+
+// A player who has fouled out and left the court is never on it again, whatever is played later.
+pub proof fn nobody_comes_back(
+  setup: Setup,
+  plays: [Play],
+  done: Size,
+  side: Side,
+  player: Jersey,
+) {
+  require done <= plays.size
+  require is_out(setup, plays[..done], side, player)
+  require not court_after(setup, plays[..done], side).has(player)
+  claim not court_after(setup, plays, side).has(player)
+
+  if done < plays.size {
+    nobody_comes_back(setup, plays[..plays.size - 1], done, side, player)
   }
 }
 
@@ -193,6 +277,15 @@ pub fn replay(setup: Setup, plays: [Play]) -> Replay {
     is_called_right(result.outcomes[at], play, plays[..at], setup.limits)
   }
 
+  // The lineups are those that the plays lead to, and each play is flagged for just what's wrong
+  // with its players at that point.
+  claim result.home.on_court == court_after(setup, plays, :home)
+  claim result.away.on_court == court_after(setup, plays, :away)
+  claim every at, play in plays {
+    result.outcomes[at].flags == player_flags(setup, plays[..at], play)
+      and result.outcomes[at].is_applied == is_possible(setup, plays[..at], play)
+  }
+
   var home = Tally(setup.home, setup.limits), away = Tally(setup.away, setup.limits)
   var outcomes = List<Outcome>()
   for done, play in plays {
@@ -201,6 +294,13 @@ pub fn replay(setup: Setup, plays: [Play]) -> Replay {
     invariant outcomes.size == done
     invariant every at in 0..done {
       is_called_right(outcomes[at], plays[at], plays[..at], setup.limits)
+    }
+
+    invariant home.on_court == court_after(setup, plays[..done], :home)
+    invariant away.on_court == court_after(setup, plays[..done], :away)
+    invariant every at in 0..done {
+      outcomes[at].flags == player_flags(setup, plays[..at], plays[at])
+        and outcomes[at].is_applied == is_possible(setup, plays[..at], plays[at])
     }
 
     outcomes.push(match play.team {
