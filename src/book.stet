@@ -55,6 +55,8 @@ spec fn Book.copies(self, entry: Entry) -> Int {
     + @dismissed.count(it => it == entry)
 }
 
+pub spec fn plays_of(record: [Recorded]) -> [Play] { record.map(it => it.play) }
+
 spec fn without(record: [Recorded], at: Int) -> [Recorded] {
   if 0 <= at < record.size { record[..at] + record[at + 1..] } else { record }
 }

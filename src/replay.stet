@@ -236,7 +236,7 @@ pub proof fn nobody_comes_back(
   }
 }
 
-spec fn points_by(plays: [Play], side: Side, player: Jersey) -> Int {
+pub spec fn points_by(plays: [Play], side: Side, player: Jersey) -> Int {
   plays.sum(
     play => if play.team == side and play.action is :basket(basket) and basket.player == player {
       basket.points
@@ -246,11 +246,11 @@ spec fn points_by(plays: [Play], side: Side, player: Jersey) -> Int {
   )
 }
 
-spec fn fouls_by(plays: [Play], side: Side, player: Jersey) -> Int {
+pub spec fn fouls_by(plays: [Play], side: Side, player: Jersey) -> Int {
   plays.count(play => play.team == side and play.action is :foul(foul) and foul.player == player)
 }
 
-spec fn team_fouls(plays: [Play], side: Side, period: Int) -> Int {
+pub spec fn team_fouls(plays: [Play], side: Side, period: Int) -> Int {
   plays.count(play => play.team == side and play.period == period and play.action is :foul(_))
 }
 
@@ -261,20 +261,27 @@ spec fn adds_up(tally: Tally, plays: [Play], side: Side) -> Bool {
     and (every period: Int { tally.fouls_in(period) == team_fouls(plays, side, period) })
 }
 
-// A foul earns free throws once its team has reached the limit for the period, and puts its player
-// out if it's the one that reaches theirs.
-spec fn is_called_right(outcome: Outcome, play: Play, earlier: [Play], limits: Limits) -> Bool {
-  :foul(foul) = play.action else return not outcome.earns_free_throws and not outcome.disqualifies
-  outcome.earns_free_throws == (team_fouls(earlier, play.team, play.period) >= limits.team_fouls)
-    and outcome.disqualifies
-      == (fouls_by(earlier, play.team, foul.player) + 1 == limits.player_fouls)
+// A foul earns free throws once its team has reached the limit for the period.
+pub spec fn is_bonus_foul(setup: Setup, earlier: [Play], play: Play) -> Bool {
+  play.action is :foul(_) and team_fouls(earlier, play.team, play.period) >= setup.limits.team_fouls
+}
+
+// A foul puts its player out if it's the one that reaches their limit.
+pub spec fn is_last_foul(setup: Setup, earlier: [Play], play: Play) -> Bool {
+  play.action is :foul(foul)
+    and fouls_by(earlier, play.team, foul.player) + 1 == setup.limits.player_fouls
+}
+
+spec fn is_called_right(outcome: Outcome, play: Play, earlier: [Play], setup: Setup) -> Bool {
+  outcome.earns_free_throws == is_bonus_foul(setup, earlier, play)
+    and outcome.disqualifies == is_last_foul(setup, earlier, play)
 }
 
 pub fn replay(setup: Setup, plays: [Play]) -> Replay {
   claim adds_up(result.home, plays, :home) and adds_up(result.away, plays, :away)
   claim result.outcomes.size == plays.size
   claim every at, play in plays {
-    is_called_right(result.outcomes[at], play, plays[..at], setup.limits)
+    is_called_right(result.outcomes[at], play, plays[..at], setup)
   }
 
   // The lineups are those that the plays lead to, and each play is flagged for just what's wrong
@@ -292,9 +299,7 @@ pub fn replay(setup: Setup, plays: [Play]) -> Replay {
     invariant home.limits == setup.limits and away.limits == setup.limits
     invariant adds_up(home, plays[..done], :home) and adds_up(away, plays[..done], :away)
     invariant outcomes.size == done
-    invariant every at in 0..done {
-      is_called_right(outcomes[at], plays[at], plays[..at], setup.limits)
-    }
+    invariant every at in 0..done { is_called_right(outcomes[at], plays[at], plays[..at], setup) }
 
     invariant home.on_court == court_after(setup, plays[..done], :home)
     invariant away.on_court == court_after(setup, plays[..done], :away)

@@ -1,15 +1,87 @@
 // Finds the official plays that look wrong. The replay flags players who shouldn't be playing, and
 // this adds the free throws that shouldn't have been taken, or that should have been.
-import ./book { Book, Recorded }
+import ./book { Book, Recorded, plays_of }
 import ./play { Play, agreeing_seconds }
-import ./replay { Flag, Outcome, replay }
+import ./replay {
+  Flag, Outcome, flag_if, is_bonus_foul, is_last_foul, is_possible, player_flags, replay,
+}
 import ./setup { Setup, Side }
+
+spec fn is_in_bonus(setup: Setup, record: [Recorded], at: Int) -> Bool {
+  0 <= at < record.size and is_bonus_foul(setup, plays_of(record)[..at], record[at].play)
+}
+
+spec fn has_gained_bonus(setup: Setup, record: [Recorded], at: Int) -> Bool {
+  is_in_bonus(setup, record, at) and not record[at].was_in_bonus
+}
+
+spec fn has_lost_bonus(setup: Setup, record: [Recorded], at: Int) -> Bool {
+  0 <= at < record.size
+    and record[at].play.action is :foul(_)
+    and record[at].was_in_bonus
+    and not is_in_bonus(setup, record, at)
+}
+
+spec fn is_shot_for(shot: Play, foul: Play) -> Bool {
+  foul.action is :foul(_)
+    and foul.team != shot.team
+    and foul.period == shot.period
+    and -5 <= foul.clock - shot.clock <= 5
+}
+
+spec fn foul_flags(setup: Setup, record: [Recorded], at: Int) -> [Flag] {
+  flag_if(has_gained_bonus(setup, record, at), :bonus_gained)
+    + flag_if(has_lost_bonus(setup, record, at), :bonus_lost)
+}
+
+spec fn free_throw_flags(setup: Setup, record: [Recorded], play: Play) -> [Flag] {
+  if not (play.action is :basket(basket) and basket.points == 1) { return [] }
+  has_foul = any other in record { is_shot_for(play, other.play) }
+  has_lost = any at, other in record {
+    is_shot_for(play, other.play) and has_lost_bonus(setup, record, at)
+  }
+
+  flag_if(not has_foul, :no_foul) + flag_if(has_lost, :bonus_lost)
+}
+
+// Every flag in README.md's table that this play should have.
+pub spec fn flags_at(setup: Setup, record: [Recorded], at: Int) -> [Flag] {
+  recorded = record.get(at) else return []
+  player_flags(setup, plays_of(record)[..at], recorded.play)
+    + foul_flags(setup, record, at)
+    + free_throw_flags(setup, record, recorded.play)
+}
 
 // Returns an outcome for each play in the record.
 pub fn outcomes(setup: Setup, book: Book) -> List<Outcome> {
+  claim result.size == book.record.size
+  claim every at in 0..result.size { result[at].flags == flags_at(setup, book.record, at) }
+  claim every at, recorded in book.record {
+    earlier = plays_of(book.record)[..at]
+    result[at].is_applied == is_possible(setup, earlier, recorded.play)
+      and result[at].earns_free_throws == is_bonus_foul(setup, earlier, recorded.play)
+      and result[at].disqualifies == is_last_foul(setup, earlier, recorded.play)
+  }
+
   var reviewed = replay(setup, book.plays()).outcomes
+  spec replayed = reviewed
   var fouls = Set<Whistle>(), out_of_bonus = Set<Whistle>()
   for at, recorded in book.record {
+    invariant reviewed.size == replayed.size
+    invariant every i in 0..replayed.size {
+      is_with(reviewed[i], replayed[i], if i < at { foul_flags(setup, book.record, i) } else { [] })
+    }
+
+    invariant every it: Whistle {
+      fouls.has(it) == any i in 0..at { is_blown_for(it, book.record[i].play) }
+    }
+
+    invariant every it: Whistle {
+      out_of_bonus.has(it) == any i in 0..at {
+        is_blown_for(it, book.record[i].play) and has_lost_bonus(setup, book.record, i)
+      }
+    }
+
     play = recorded.play
     if play.action is not :foul(_) { continue }
     whistle = Whistle { against: play.team, period: play.period, clock: play.clock }
@@ -19,8 +91,33 @@ pub fn outcomes(setup: Setup, book: Book) -> List<Outcome> {
     if flag is :bonus_lost { out_of_bonus.add(whistle) }
   }
 
+  spec with_fouls = reviewed
   for at, recorded in book.record {
+    invariant reviewed.size == with_fouls.size
+    invariant every i in 0..with_fouls.size {
+      is_with(
+        reviewed[i],
+        with_fouls[i],
+        if i < at { free_throw_flags(setup, book.record, book.record[i].play) } else { [] },
+      )
+    }
+
     if not recorded.play.is_free_throw() { continue }
+    prove has_whistle_for(fouls, recorded.play)
+        == any other in book.record { is_shot_for(recorded.play, other.play) } by {
+      prove every other in book.record {
+        if other.play.action is :foul(_) { fouls.has(whistle_of(other.play)) }
+      }
+    }
+
+    prove has_whistle_for(out_of_bonus, recorded.play) == any i, other in book.record {
+      is_shot_for(recorded.play, other.play) and has_lost_bonus(setup, book.record, i)
+    } by {
+      prove every i, other in book.record {
+        if has_lost_bonus(setup, book.record, i) { out_of_bonus.has(whistle_of(other.play)) }
+      }
+    }
+
     if not has_whistle_for(fouls, recorded.play) { reviewed[at].flags.push(:no_foul) }
     if has_whistle_for(out_of_bonus, recorded.play) { reviewed[at].flags.push(:bonus_lost) }
   }
@@ -30,6 +127,22 @@ pub fn outcomes(setup: Setup, book: Book) -> List<Outcome> {
 
 data Whistle { against: Side, period: Int, clock: Int }
 
+spec fn whistle_of(play: Play) -> Whistle {
+  Whistle { against: play.team, period: play.period, clock: play.clock }
+}
+
+spec fn is_blown_for(whistle: Whistle, play: Play) -> Bool {
+  play.action is :foul(_) and whistle == whistle_of(play)
+}
+
+// The outcome is as it was, but with these flags added.
+spec fn is_with(now: Outcome, was: Outcome, added: [Flag]) -> Bool {
+  now.flags == was.flags + added
+    and now.is_applied == was.is_applied
+    and now.earns_free_throws == was.earns_free_throws
+    and now.disqualifies == was.disqualifies
+}
+
 fn bonus_change(recorded: Recorded, now: Outcome) -> Flag? {
   if recorded.was_in_bonus == now.earns_free_throws { return none }
   if now.earns_free_throws { :bonus_gained } else { :bonus_lost }
@@ -37,6 +150,10 @@ fn bonus_change(recorded: Recorded, now: Outcome) -> Flag? {
 
 // The clock is stopped for a free throw, so its foul has the same time, give or take a misreading.
 fn has_whistle_for(whistles: Set<Whistle>, shot: Play) -> Bool {
+  claim result == any it in whistles {
+    it.against != shot.team and it.period == shot.period and -5 <= it.clock - shot.clock <= 5
+  }
+
   for clock in shot.clock - agreeing_seconds..=shot.clock + agreeing_seconds {
     if whistles.has(Whistle { against: shot.team.opponent(), period: shot.period, clock }) {
       return true
