@@ -49,7 +49,7 @@ fn is_one_each(entries: [Entry]) -> Bool {
 }
 
 // How many times the book has this entry, whether it's behind a play, waiting or dismissed.
-spec fn Book.copies(self, entry: Entry) -> Int {
+pub spec fn Book.copies(self, entry: Entry) -> Int {
   @record.sum(recorded => recorded.entries.count(it => it == entry))
     + @waiting.count(it => it == entry)
     + @dismissed.count(it => it == entry)

@@ -35,6 +35,7 @@ fn Tally.new(team: Team, limits: Limits) -> Tally {
   claim result.limits == limits and result.on_court == team.starters
   claim result.player_fouls.is_empty() and result.period_fouls.is_empty()
   claim every _, points in result.player_points { points == 0 }
+  claim result.points == 0 and lists_roster(result, team)
 
   var player_points = Map<Jersey, Int>()
   for player in team.starters + team.bench { player_points[player] = 0 }
@@ -54,10 +55,18 @@ pub fn Tally.puts_opponent_in_bonus(self, period: Int) -> Bool {
   @fouls_in(period) >= @limits.team_fouls
 }
 
+pub spec fn Tally.players(self) -> [Jersey] { @player_points.keys() }
+
 pub data PlayerLine { number: Jersey, points: Int, fouls: Int, fouled_out: Bool }
 
 pub fn Tally.lines(self) -> List<PlayerLine> {
   claim result.sum(line => line.points) == @points
+  claim result.map(line => line.number) == @players()
+  claim every line in result {
+    line.points == @points_of(line.number)
+      and line.fouls == @fouls_of(line.number)
+      and line.fouled_out == @has_fouled_out(line.number)
+  }
 
   @player_points.entry_list().map(entry => PlayerLine {
     number: entry.key,
@@ -246,6 +255,14 @@ pub spec fn points_by(plays: [Play], side: Side, player: Jersey) -> Int {
   )
 }
 
+pub spec fn team_points(plays: [Play], side: Side) -> Int {
+  plays.sum(play => if play.team == side and play.action is :basket(basket) {
+    basket.points
+  } else {
+    0
+  })
+}
+
 pub spec fn fouls_by(plays: [Play], side: Side, player: Jersey) -> Int {
   plays.count(play => play.team == side and play.action is :foul(foul) and foul.player == player)
 }
@@ -256,9 +273,14 @@ pub spec fn team_fouls(plays: [Play], side: Side, period: Int) -> Int {
 
 // The tally has just what these plays add up to.
 spec fn adds_up(tally: Tally, plays: [Play], side: Side) -> Bool {
-  (every player: Jersey { tally.points_of(player) == points_by(plays, side, player) })
+  tally.points == team_points(plays, side)
+    and (every player: Jersey { tally.points_of(player) == points_by(plays, side, player) })
     and (every player: Jersey { tally.fouls_of(player) == fouls_by(plays, side, player) })
     and (every period: Int { tally.fouls_in(period) == team_fouls(plays, side, period) })
+}
+
+spec fn lists_roster(tally: Tally, team: Team) -> Bool {
+  every player in team.starters + team.bench { tally.player_points.has(player) }
 }
 
 // A foul earns free throws once its team has reached the limit for the period.
@@ -279,6 +301,8 @@ spec fn is_called_right(outcome: Outcome, play: Play, earlier: [Play], setup: Se
 
 pub fn replay(setup: Setup, plays: [Play]) -> Replay {
   claim adds_up(result.home, plays, :home) and adds_up(result.away, plays, :away)
+  claim result.home.limits == setup.limits and result.away.limits == setup.limits
+  claim lists_roster(result.home, setup.home) and lists_roster(result.away, setup.away)
   claim result.outcomes.size == plays.size
   claim every at, play in plays {
     is_called_right(result.outcomes[at], play, plays[..at], setup)
@@ -298,6 +322,7 @@ pub fn replay(setup: Setup, plays: [Play]) -> Replay {
   for done, play in plays {
     invariant home.limits == setup.limits and away.limits == setup.limits
     invariant adds_up(home, plays[..done], :home) and adds_up(away, plays[..done], :away)
+    invariant lists_roster(home, setup.home) and lists_roster(away, setup.away)
     invariant outcomes.size == done
     invariant every at in 0..done { is_called_right(outcomes[at], plays[at], plays[..at], setup) }
 

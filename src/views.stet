@@ -1,10 +1,13 @@
 // How a scorebook is shown.
 import json { Json }
-import ./book { Book, Entry, Recorded, Seat }
+import ./book { Book, Entry, Recorded, Seat, plays_of }
 import ./play { Play }
-import ./replay { Flag, Outcome, PlayerLine, Tally, replay }
+import ./replay {
+  Flag, Outcome, PlayerLine, Tally, court_after, fouls_by, is_bonus_foul, is_last_foul, is_out,
+  is_possible, points_by, replay, team_fouls, team_points,
+}
 import ./review
-import ./setup { Jersey, Setup, Team, are_different }
+import ./setup { Jersey, Setup, Side, Team, are_different }
 
 pub type EntryStatus = waiting | recorded | dismissed
 
@@ -14,12 +17,54 @@ fn entry_view(entry: Entry, status: EntryStatus, play_id: Int? = none) -> EntryV
   EntryView { id: entry.id, seat: entry.seat, play: entry.play, status, play_id }
 }
 
+spec fn EntryView.entry(self) -> Entry { Entry { id: @id, seat: @seat, play: @play } }
+
+spec fn times_shown(views: [EntryView], entry: Entry) -> Int {
+  views.count(view => view.entry() == entry)
+}
+
+spec fn is_where_shown(book: Book, view: EntryView) -> Bool {
+  match view.status {
+    :waiting => book.waiting.has(view.entry())
+    :dismissed => book.dismissed.has(view.entry())
+    :recorded => any recorded in book.record {
+      view.play_id == recorded.id and recorded.entries.has(view.entry())
+    }
+  }
+}
+
 // Returns every entry, oldest first, with what became of it.
 pub fn entries(book: Book) -> List<EntryView> {
+  // Each entry in the book is shown, and is shown where it is.
+  claim every entry: Entry { times_shown(result, entry) == book.copies(entry) }
+
+  claim every view in result { is_where_shown(book, view) }
+
   var views = book.waiting.map(entry => entry_view(entry, :waiting))
-  for entry in book.dismissed { views.push(entry_view(entry, :dismissed)) }
-  for recorded in book.record {
-    for entry in recorded.entries { views.push(entry_view(entry, :recorded, recorded.id)) }
+  for done, entry in book.dismissed {
+    invariant every it: Entry {
+      times_shown(views, it) == book.waiting.count_of(it) + book.dismissed[..done].count_of(it)
+    }
+
+    views.push(entry_view(entry, :dismissed))
+  }
+
+  for at, recorded in book.record {
+    invariant every it: Entry {
+      times_shown(views, it)
+        == book.waiting.count_of(it)
+          + book.dismissed.count_of(it)
+          + book.record[..at].sum(earlier => earlier.entries.count_of(it))
+    }
+
+    spec so_far = views
+    for done, entry in recorded.entries {
+      invariant every it: Entry {
+        times_shown(views, it) == times_shown(so_far, it) + recorded.entries[..done].count_of(it)
+      }
+
+      views.push(entry_view(entry, :recorded, recorded.id))
+    }
   }
 
   views.sort_by_int(view => view.id)
@@ -49,6 +94,19 @@ fn play_view(recorded: Recorded, outcome: Outcome) -> PlayView {
 }
 
 pub fn plays(setup: Setup, book: Book) -> List<PlayView> {
+  // The record is shown in full, and each play is judged by the record as it now stands.
+  claim result.size == book.record.size
+  claim every at, recorded in book.record {
+    earlier = plays_of(book.record)[..at]
+    result[at].id == recorded.id
+      and result[at].play == recorded.play
+      and result[at].entries == recorded.entries.map(entry => entry.id)
+      and result[at].is_applied == is_possible(setup, earlier, recorded.play)
+      and result[at].earns_free_throws == is_bonus_foul(setup, earlier, recorded.play)
+      and result[at].disqualifies == is_last_foul(setup, earlier, recorded.play)
+      and result[at].flags == review.flags_at(setup, book.record, at)
+  }
+
   outcomes = review.outcomes(setup, book)
   List.filled_by(book.record.size, at => play_view(book.record[at], outcomes[at]))
 }
@@ -70,6 +128,10 @@ pub data TeamBoard {
 pub data Scoreboard is Json { period: Int, home: TeamBoard, away: TeamBoard, waiting_entries: Int }
 
 fn team_board(team: Team, own: Tally, opponent: Tally, period: Int) -> TeamBoard {
+  claim every player in own.players() {
+    result.players.map(line => line.number).count_of(player) == 1
+  }
+
   TeamBoard {
     name: team.name,
     points: own.points,
@@ -85,6 +147,53 @@ fn team_board(team: Team, own: Tally, opponent: Tally, period: Int) -> TeamBoard
   }
 }
 
+// Everyone on the roster has one line, with just their points and fouls in these plays.
+spec fn shows_players(board: TeamBoard, setup: Setup, plays: [Play], side: Side) -> Bool {
+  numbers = board.players.map(line => line.number)
+  (every player in setup.team(side).starters + setup.team(side).bench {
+    numbers.count_of(player) == 1
+  })
+    and every line in board.players {
+      line.points == points_by(plays, side, line.number)
+        and line.fouls == fouls_by(plays, side, line.number)
+        and line.fouled_out == is_out(setup, plays, side, line.number)
+    }
+}
+
+// A team is in the bonus once the other has reached the limit on fouls in that period.
+spec fn has_bonus(setup: Setup, plays: [Play], side: Side, period: Int) -> Bool {
+  team_fouls(plays, if side is :home { :away } else { :home }, period) >= setup.limits.team_fouls
+}
+
+spec fn shows_court(board: TeamBoard, setup: Setup, plays: [Play], side: Side) -> Bool {
+  board.on_court == court_after(setup, plays, side)
+    and board.must_leave == board.on_court.filter(player => is_out(setup, plays, side, player))
+}
+
+spec fn shows_periods(
+  board: TeamBoard,
+  setup: Setup,
+  plays: [Play],
+  side: Side,
+  last: Int,
+) -> Bool {
+  board.in_bonus == has_bonus(setup, plays, side, last)
+    and board.periods.size == last
+    and every at, line in board.periods {
+      line.period == at + 1
+        and line.fouls == team_fouls(plays, side, at + 1)
+        and line.in_bonus == has_bonus(setup, plays, side, at + 1)
+    }
+}
+
+spec fn shows_team(board: TeamBoard, setup: Setup, plays: [Play], side: Side, period: Int) -> Bool {
+  board.name == setup.team(side).name
+    and board.points == team_points(plays, side)
+    and shows_players(board, setup, plays, side)
+    and shows_court(board, setup, plays, side)
+    and shows_periods(board, setup, plays, side, period)
+}
+
 pub fn scoreboard(setup: Setup, book: Book) -> Scoreboard {
   // What's shown adds up, and has five different players on court for each team.
   claim every team in [result.home, result.away] {
@@ -94,6 +203,12 @@ pub fn scoreboard(setup: Setup, book: Book) -> Scoreboard {
         every j in 0..5 { i == j or team.on_court[i] != team.on_court[j] }
       }
   }
+
+  // It's just what the official plays come to, however they came to be official.
+  claim result.period == (plays_of(book.record).last()?.period else 1)
+  claim shows_team(result.home, setup, plays_of(book.record), :home, result.period)
+  claim shows_team(result.away, setup, plays_of(book.record), :away, result.period)
+  claim result.waiting_entries == book.waiting.size
 
   game = replay(setup, book.plays())
   period = book.record.last()?.play.period else 1
