@@ -5,7 +5,7 @@ part rulings
 import json { Json }
 import server/store
 import ./play { Play }
-import ./replay { Outcome, replay }
+import ./replay { Outcome, is_bonus_foul, is_possible, replay }
 import ./setup { Setup }
 
 // A real game has about a quarter as many.
@@ -140,6 +140,7 @@ pub fn Book.enter(edit self, setup: Setup, seat: Seat, play: Play) -> Int {
         without(@record, at) == old @record
           and new.entries.size == 2
           and is_same_play(new.play, play)
+          and new.was_in_bonus == is_bonus_foul(setup, plays_of(old @record)[..at], new.play)
       }
     } else {
       @record == old @record and @waiting.size == (old @waiting).size + 1
@@ -183,6 +184,9 @@ fn place_by_time(record: [Recorded], new: Recorded) -> Size {
 }
 
 fn outcome_after(setup: Setup, earlier: [Recorded], play: Play) -> Outcome {
+  claim result.earns_free_throws == is_bonus_foul(setup, plays_of(earlier), play)
+  claim result.is_applied == is_possible(setup, plays_of(earlier), play)
+
   var plays = earlier.map(it => it.play)
   plays.push(play)
   replay(setup, plays).outcomes[earlier.size]

@@ -27,8 +27,11 @@ pub fn Book.rule(edit self, setup: Setup, ruling: Ruling) -> Int? {
   // No entry is lost or copied.
   claim keeps_entries(old self, self)
 
-  // A correction puts the new description in the record, and leaves the other plays as they were.
-  claim if succeeds and ruling is :correct(correct) { is_corrected(old @record, @record, correct) }
+  // The ruling does what it says, and leaves the other plays as they were.
+  claim if succeeds { is_ruled(setup, old self, self, ruling, result) }
+
+  // A ruling is only refused over its id, its `over` or `before`, the roster or a substitution.
+  claim if is_plainly_valid(setup, old self, ruling) { succeeds }
 
   var draft = copy self
   written = match ruling {
@@ -49,28 +52,18 @@ pub fn Book.rule(edit self, setup: Setup, ruling: Ruling) -> Int? {
   written
 }
 
-spec fn keeps_entries(before: Book, after: Book) -> Bool {
-  every entry: Entry { after.copies(entry) == before.copies(entry) }
-}
-
-spec fn is_corrected(before: [Recorded], after: [Recorded], correct: Correct) -> Bool {
-  any from, was in before {
-    any to, now in after {
-      was.id == correct.id
-        and now.id == correct.id
-        and now.play == correct.play
-        and without(before, from) == without(after, to)
-    }
-  }
-}
-
 fn Book.take_waiting(edit self, id: Int) -> Entry {
   at = @waiting.find_where(entry => entry.id == id) else fail Refusal.not_waiting
   @waiting.remove(at)
 }
 
 fn Book.accept(edit self, setup: Setup, accept: Accept) -> Int {
+  claim if succeeds {
+    result == accept.entry and is_accepted(setup, old self, self, accept)
+  }
+
   claim if succeeds { keeps_entries(old self, self) }
+  claim if is_plainly_valid(setup, old self, :accept(accept)) { succeeds }
 
   winner = @take_waiting(accept.entry)
   var recorded = Recorded { id: winner.id, play: winner.play, entries: [winner] }
@@ -86,6 +79,7 @@ fn Book.accept(edit self, setup: Setup, accept: Accept) -> Int {
 }
 
 fn Book.dismiss(edit self, id: Int) {
+  claim if succeeds { is_dismissed(old self, self, id) }
   claim if succeeds { keeps_entries(old self, self) }
 
   entry = @take_waiting(id)
@@ -93,7 +87,9 @@ fn Book.dismiss(edit self, id: Int) {
 }
 
 fn Book.add(edit self, setup: Setup, add: Add) -> Int {
+  claim if succeeds { result == @last_id and is_added(setup, old self, self, add) }
   claim if succeeds { keeps_entries(old self, self) }
+  claim if is_plainly_valid(setup, old self, :add(add)) { succeeds }
 
   @last_id += 1
   recorded = Recorded { id: @last_id, play: add.play, entries: [] }
@@ -107,8 +103,12 @@ fn Book.find_play(self, id: Int) -> Size {
 }
 
 fn Book.correct(edit self, setup: Setup, correct: Correct) -> Int {
-  claim if succeeds { is_corrected(old @record, @record, correct) }
+  claim if succeeds {
+    result == correct.id and is_corrected(setup, old self, self, correct)
+  }
+
   claim if succeeds { keeps_entries(old self, self) }
+  claim if is_plainly_valid(setup, old self, :correct(correct)) { succeeds }
 
   was_at = @find_play(correct.id)
   var recorded = @record.remove(was_at)
@@ -121,6 +121,7 @@ fn Book.correct(edit self, setup: Setup, correct: Correct) -> Int {
 }
 
 fn Book.strike(edit self, id: Int) {
+  claim if succeeds { is_struck(old self, self, id) }
   claim if succeeds { keeps_entries(old self, self) }
 
   struck = @record.remove(@find_play(id))
@@ -144,9 +145,13 @@ fn Book.write(edit self, setup: Setup, take recorded: Recorded, at: Size) {
   proved require is_one_each(recorded.entries) and fits_at(@record, recorded.play, at)
   claim if succeeds {
     @record == (old @record)[..at] + [@record[at]] + (old @record)[at..]
-      and @record[at].id == old recorded.id
-      and @record[at].play == old recorded.play
+      and is_written(setup, old @record, self, at, old recorded.id, old recorded.play)
+      and (old recorded.entries).is_prefix_of(@record[at].entries)
+      and @dismissed == old @dismissed
+      and @last_id == old @last_id
   }
+
+  claim if is_plain(setup, old recorded.play) { succeeds }
 
   claim if succeeds {
     every entry: Entry {
@@ -160,11 +165,144 @@ fn Book.write(edit self, setup: Setup, take recorded: Recorded, at: Size) {
   recorded.was_in_bonus = outcome.earns_free_throws
 
   // An entry that says the same thing mustn't be left to be accepted as a second play.
-  for seat in Seat.all {
+  for done, seat in Seat.all {
+    invariant every entry in @waiting {
+      if Int(entry.seat) < done and is_same_play(recorded.play, entry.play) {
+        not recorded.lacks(entry.seat)
+      }
+    }
+
     if @waiting.find_where(it => it.seat == seat and recorded.is_confirmed_by(it)) is some(found) {
       recorded.entries.push(@waiting.remove(found))
     }
   }
 
   @record.insert(at, recorded)
+}
+
+// What each ruling has to do, for the claims above and for `State.rules`.
+
+pub spec fn keeps_entries(before: Book, after: Book) -> Bool {
+  every entry: Entry { after.copies(entry) == before.copies(entry) }
+}
+
+// `written` is the id of the play that the ruling is said to have written.
+pub spec fn is_ruled(
+  setup: Setup,
+  before: Book,
+  after: Book,
+  ruling: Ruling,
+  written: Int?,
+) -> Bool {
+  match ruling {
+    :accept(accept) => written == accept.entry and is_accepted(setup, before, after, accept)
+    :dismiss(dismiss) => written is none and is_dismissed(before, after, dismiss.entry)
+    :add(add) => written == after.last_id and is_added(setup, before, after, add)
+    :correct(correct) => written == correct.id and is_corrected(setup, before, after, correct)
+    :strike(strike) => written is none and is_struck(before, after, strike.id)
+  }
+}
+
+// The book's record is `others`, with this play put in at `at`. It isn't an impossible
+// substitution, and its bonus is noted as it stands there, so it isn't flagged until something
+// earlier changes.
+spec fn is_written(
+  setup: Setup,
+  others: [Recorded],
+  book: Book,
+  at: Int,
+  id: Int,
+  play: Play,
+) -> Bool {
+  0 <= at <= others.size
+    and book.record.size == others.size + 1
+    and without(book.record, at) == others
+    and book.record[at].id == id
+    and book.record[at].play == play
+    and book.record[at].was_in_bonus == is_bonus_foul(setup, plays_of(others[..at]), play)
+    and is_possible(setup, plays_of(others[..at]), play)
+    and not is_left_waiting(book.waiting, book.record[at])
+}
+
+// Whether a scorer's report of this play is still waiting, where it could be made a second play.
+spec fn is_left_waiting(waiting: [Entry], recorded: Recorded) -> Bool {
+  any entry in waiting {
+    is_same_play(recorded.play, entry.play)
+      and every it in recorded.entries { it.seat != entry.seat }
+  }
+}
+
+spec fn goes_before(others: [Recorded], at: Int, next: Int?) -> Bool {
+  next is none or others.get(at)?.id == next
+}
+
+spec fn is_accepted(setup: Setup, before: Book, after: Book, accept: Accept) -> Bool {
+  after.dismissed == before.dismissed and any at, new in after.record {
+    is_written(setup, before.record, after, at, accept.entry, new.play)
+      and goes_before(before.record, at, accept.before)
+      and (new.entries.first() is some(winner)
+        and before.waiting.has(winner)
+        and winner.id == accept.entry
+        and winner.play == new.play)
+      and (accept.over is none or new.entries.get(1)?.id == accept.over)
+  }
+}
+
+spec fn is_dismissed(before: Book, after: Book, id: Int) -> Bool {
+  after.record == before.record and any at, entry in before.waiting {
+    entry.id == id
+      and after.waiting == before.waiting.without(at)
+      and after.dismissed == before.dismissed + [entry]
+  }
+}
+
+spec fn is_added(setup: Setup, before: Book, after: Book, add: Add) -> Bool {
+  after.dismissed == before.dismissed and any at in 0..after.record.size {
+    is_written(setup, before.record, after, at, before.last_id + 1, add.play)
+      and after.last_id == before.last_id + 1
+      and goes_before(before.record, at, add.before)
+  }
+}
+
+// The play keeps its entries, and its place too unless it's given a new time or a `before`.
+spec fn is_corrected(setup: Setup, before: Book, after: Book, correct: Correct) -> Bool {
+  after.dismissed == before.dismissed and any from, was in before.record {
+    any to, now in after.record {
+      is_moved = correct.before is not none
+        or was.play.period != now.play.period
+        or was.play.clock != now.play.clock
+      was.id == correct.id
+        and is_written(setup, without(before.record, from), after, to, correct.id, correct.play)
+        and goes_before(without(before.record, from), to, correct.before)
+        and was.entries.is_prefix_of(now.entries)
+        and (is_moved or to == from)
+    }
+  }
+}
+
+spec fn is_struck(before: Book, after: Book, id: Int) -> Bool {
+  after.waiting == before.waiting and any at, struck in before.record {
+    struck.id == id
+      and after.record == without(before.record, at)
+      and after.dismissed == before.dismissed + struck.entries
+  }
+}
+
+spec fn is_plain(setup: Setup, play: Play) -> Bool {
+  play.action is not :substitution(_) and play.is_on_roster(setup)
+}
+
+spec fn is_plainly_valid(setup: Setup, book: Book, ruling: Ruling) -> Bool {
+  match ruling {
+    :accept(accept) => accept.over is none
+      and accept.before is none
+      and book.waiting.first_where(it => it.id == accept.entry) is some(entry)
+      and is_plain(setup, entry.play)
+    :dismiss(dismiss) => book.waiting.any(it => it.id == dismiss.entry)
+    :add(add) => add.before is none and is_plain(setup, add.play)
+    :correct(correct) => correct.before is none
+      and is_plain(setup, correct.play)
+      and book.record.any(it => it.id == correct.id)
+    :strike(strike) => book.record.any(it => it.id == strike.id)
+  }
 }
