@@ -6,6 +6,7 @@ import json { Json }
 import server/store
 import ./play { Play }
 import ./replay { Outcome, is_bonus_foul, is_possible, replay }
+import ./scorers
 import ./setup { Setup }
 
 // A real game has about a quarter as many.
@@ -32,7 +33,7 @@ pub type Book {
   pub readonly record: List<Recorded> = [],  // in the order that they happened
   pub readonly waiting: List<Entry> = [],    // oldest first
   pub readonly dismissed: List<Entry> = [],
-  last_id: Int = 0,
+  pub readonly last_id: Int = 0,
 }
   // The record is in game order.
   claim every at in 1..@record.size {
@@ -128,6 +129,11 @@ pub fn Book.enter(edit self, setup: Setup, seat: Seat, play: Play) -> Int {
     every entry: Entry {
       @copies(entry) == (old self).copies(entry) + Int(entry == Entry { id: result, seat, play })
     }
+  }
+
+  // It does no more than a scorer may.
+  claim if succeeds {
+    result == @last_id and scorers.adds_own_entry(old self, self, seat)
   }
 
   // A late report changes no play, an agreed one makes a single play out of two entries, and any

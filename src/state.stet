@@ -4,6 +4,7 @@ import json { Json }
 import server/saved_state { Tx }
 import server/store
 import ./book { Book, Ruling, Seat }
+import ./scorers
 import ./setup { Setup }
 
 const name_characters = ascii_set("abcdefghijklmnopqrstuvwxyz0123456789._-")
@@ -102,6 +103,20 @@ pub State is saved_state.Stored {
 
     kept_books = tx.keeps_rule("only a game's crew writes in its book", by_crew)
     proved require kept_books
+
+    accounted_for = games.all_changes(before.games, (id, was, now) => {
+      earlier = was else return true
+      game = now else return false
+      crew = earlier.crew
+      (tx.user_id == crew.lead_scorer and scorers.adds_own_entry(earlier.book, game.book, :lead))
+        or (tx.user_id == crew.second_scorer
+          and scorers.adds_own_entry(earlier.book, game.book, :second))
+        or (tx.user_id == crew.referee and rulings.count_under(id) > before.rulings.count_under(id))
+    })
+
+    kept_accounts =
+      tx.keeps_rule("a book changes only by a scorer's own entry or a logged ruling", accounted_for)
+    proved require kept_accounts
 
     by_referee = rulings.all_changes(before.rulings, ((game_id, _), was, _) => {
       was is none and before.games.get(game_id)?.crew.referee == tx.user_id

@@ -1,6 +1,7 @@
 // Each test breaks a rule in `State.rules` on purpose, so that it's noticed if one is weakened.
-import ./book { Dismiss }
-import ./samples
+import ./book { Accept, Add, Correct, Dismiss, Strike }
+import ./play { Play }
+import ./samples { basket, foul, small_game }
 
 fn allows(before: State, user: Str, rank: Int, change: fn(edit State)) -> Bool {
   var after = copy before, tx = saved_state.fake_tx(user, Moment.epoch(), rank)
@@ -23,7 +24,7 @@ test "only the league manages people, who keep their roles" {
 
 fn sample_game() -> Game {
   crew = Crew { lead_scorer: "lee", second_scorer: "sam", referee: "rita" }
-  Game { setup: samples.small_game(), crew }
+  Game { setup: small_game(), crew }
 }
 
 fn state_with_game() -> State {
@@ -50,16 +51,75 @@ test "the league sets a game up once, with a qualified crew" {
   })
 }
 
-fn may_write_book(user: Str, rank: Int = 0) -> Bool {
-  var game = sample_game()
-  _ = game.book.enter(game.setup, :lead, samples.foul(9, "1"))
-  allows(state_with_game(), user, rank, state => state.games.put("g", game))
+fn entered(book: Book, seat: Seat, play: Play) -> Book {
+  var next = copy book
+  _ = next.enter(small_game(), seat, play)
+  next
 }
 
-test "only a game's crew writes in its book" {
-  expect may_write_book("lee") and may_write_book("sam") and may_write_book("rita")
-  expect not may_write_book("cal") and not may_write_book("")
-  expect not may_write_book("league", league_rank)
+fn ruled(book: Book, ruling: Ruling) -> Book {
+  var next = copy book
+  _ = next.rule(small_game(), ruling)
+  next
+}
+
+fn accepting(entry: Int) -> Ruling { :accept(Accept { entry, over: none, before: none }) }
+
+// Play 1 is official on the lead scorer's entry alone, and their entry 2 is waiting.
+fn book_under_way() -> Book {
+  book = entered(Book(), :lead, basket(500, "1"))
+  entered(ruled(book, accepting(1)), :lead, basket(400, "2"))
+}
+
+// Returns whether this user may replace `book_under_way()` with this book.
+fn may_write(user: Str, book: Book, logging: Ruling? = none, rank: Int = 0) -> Bool {
+  var before = state_with_game()
+  before.games.put("g", Game { ..sample_game(), book: book_under_way() })
+  allows(before, user, rank, state => {
+    state.games.put("g", Game { ..sample_game(), book })
+    if logging is some(ruling) {
+      state.rulings.put(("g", 0), LoggedRuling { at: Moment.epoch(), ruling, play_id: none })
+    }
+  })
+}
+
+test "a scorer's entry is written by that scorer, and by nobody else" {
+  (scorer, other, seat) = each(("lee", "sam", Seat.lead), ("sam", "lee", Seat.second))
+  book = entered(book_under_way(), seat, each(basket(500, "1"), basket(400, "2"), foul(9, "1")))
+  expect may_write(scorer, book)
+  for user in [other, "rita", "cal", ""] { expect not may_write(user, book) }
+  expect not may_write("league", book, rank: league_rank)
+}
+
+test "a ruling is written by the referee, and only if it's logged" {
+  ruling = each(
+    accepting(2),
+    Ruling.dismiss(Dismiss { entry: 2 }),
+    Ruling.add(Add { play: foul(9, "1"), before: none }),
+    Ruling.correct(Correct { id: 1, play: foul(9, "1"), before: none }),
+    Ruling.strike(Strike { id: 1 }),
+  )
+
+  book = ruled(book_under_way(), ruling)
+  expect may_write("rita", book, logging: ruling) and not may_write("rita", book)
+  for user in ["lee", "sam", "cal"] {
+    expect not may_write(user, book) and not may_write(user, book, logging: ruling)
+
+    // Nor can it be slipped in along with an entry.
+    for seat in Seat.all {
+      for play in [basket(500, "1"), basket(400, "2"), foul(9, "1"), foul(100, "3")] {
+        // Accepting entry 2 adds nothing if the other scorer then agrees with it.
+        is_agreed = ruling is :accept(_) and seat is :second and play == basket(400, "2")
+        expect may_write(user, entered(book, seat, play)) == (is_agreed and user == "sam")
+      }
+    }
+  }
+}
+
+test "a scorer can't make a play official alone, or empty the book" {
+  alone = entered(book_under_way(), :second, foul(9, "1"))
+  book = each(ruled(alone, accepting(3)), entered(alone, :lead, foul(9, "1")), Book())
+  expect not may_write("lee", book) and not may_write("sam", book)
 }
 
 test "only a game's referee adds rulings, and none is ever changed" {
