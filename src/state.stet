@@ -3,7 +3,7 @@ import error
 import json { Json }
 import server/saved_state { Tx }
 import server/store
-import ./book { Book, Ruling, Seat }
+import ./book { Book, Ruling, Seat, is_ruled, keeps_entries }
 import ./scorers
 import ./setup { Setup }
 
@@ -125,5 +125,23 @@ pub State is saved_state.Stored {
     kept_rulings =
       tx.keeps_rule("only a game's referee adds rulings, and none is ever changed", by_referee)
     proved require kept_rulings
+
+    // This would take a replay to check, so it's only proved. The `if` leaves out the tests that
+    // break a rule on purpose.
+    if not tx.skips_proof {
+      proved require carries_out_rulings(before, after)
+    }
+  }
+}
+
+// A ruling that's added to the log is just what was done to the book, and it loses no entry.
+spec fn carries_out_rulings(before: State, after: State) -> Bool {
+  every key: (Text, Int) {
+    if before.rulings.row(key) is none and after.rulings.row(key) is some(logged) {
+      before.games.row(key.0) is some(was)
+        and after.games.row(key.0) is some(now)
+        and is_ruled(was.setup, was.book, now.book, logged.ruling, logged.play_id)
+        and keeps_entries(was.book, now.book)
+    }
   }
 }
