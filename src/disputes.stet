@@ -1,7 +1,7 @@
 // Groups the waiting entries for the referee. This is only advice: it's worked out on each read,
 // and a ruling names entries and not disputes.
 import json { Json }
-import ./book { Book, Entry }
+import ./book { Book, Entry, Recorded }
 import ./play { Play }
 
 const nearby_seconds = 15
@@ -14,6 +14,28 @@ pub data Dispute is Json {
   entries: List<Entry>,
   differences: List<Difference> = [],
   may_repeat: List<Int>,  // the ids of official plays that an entry may be another account of
+}
+
+// The rule for a conflict, in the words of NOTES.md.
+spec fn resemble(a: Play, b: Play) -> Bool {
+  is_one_kind = (a.action is :basket(_)) == (b.action is :basket(_))
+    and (a.action is :foul(_)) == (b.action is :foul(_))
+  (is_one_kind and a.period == b.period and -15 <= a.clock - b.clock <= 15)
+    or (a.team == b.team and a.action == b.action)
+}
+
+spec fn are_rivals(a: Entry, b: Entry) -> Bool { a.seat != b.seat and resemble(a.play, b.play) }
+
+// The official plays that resemble one of these entries, and have none from its scorer.
+spec fn repeats(record: [Recorded], entries: [Entry]) -> [Int] {
+  record
+    .filter(
+      recorded => entries.any(
+        entry => resemble(entry.play, recorded.play)
+          and recorded.entries.all(it => it.seat != entry.seat)
+      )
+    )
+    .map(recorded => recorded.id)
 }
 
 fn is_same_kind(a: Play, b: Play) -> Bool {
@@ -40,9 +62,14 @@ fn differences(a: Play, b: Play) -> List<Difference> {
 
 // Returns the position of the other scorer's entry that's most like this one.
 fn find_rival(entry: Entry, others: [Entry]) -> Size? {
+  claim (result is none) == not others.any(other => are_rivals(entry, other))
+  claim if result is some(at) { at < others.size and are_rivals(entry, others[at]) }
+
   play = entry.play
   var rivals = List<Size>()
   for at, other in others {
+    invariant every rival in rivals { rival < at and are_rivals(entry, others[rival]) }
+
     if other.seat != entry.seat and look_alike(play, other.play) { rivals.push(at) }
   }
 
@@ -60,8 +87,12 @@ fn find_rival(entry: Entry, others: [Entry]) -> Size? {
 const max_repeats_shown = 5
 
 fn plays_like(book: Book, entries: [Entry]) -> List<Int> {
+  claim result == repeats(book.record, entries).first_items(5)
+
   var ids = List<Int>()
-  for recorded in book.record {
+  for done, recorded in book.record {
+    invariant ids == repeats(book.record[..done], entries) and ids.size < 5
+
     if entries.any(entry => look_alike(entry.play, recorded.play) and recorded.lacks(entry.seat)) {
       ids.push(recorded.id)
       if ids.size == max_repeats_shown { break }
@@ -71,10 +102,52 @@ fn plays_like(book: Book, entries: [Entry]) -> List<Int> {
   ids
 }
 
-// Every waiting entry is in exactly one dispute. The oldest come first.
+spec fn times_listed(disputes: [Dispute], entry: Entry) -> Int {
+  disputes.sum(dispute => dispute.entries.count_of(entry))
+}
+
+spec fn is_described_right(book: Book, dispute: Dispute) -> Bool {
+  dispute.may_repeat == repeats(book.record, dispute.entries).first_items(5)
+    and match dispute.kind {
+      :conflict => dispute.entries is [one, other] and are_rivals(one, other)
+      :unmatched => dispute.entries.size == 1
+    }
+}
+
+spec fn is_unmatched_rival(dispute: Dispute, entry: Entry) -> Bool {
+  dispute.entries is [alone] and are_rivals(alone, entry)
+}
+
+// The oldest come first.
 pub fn list(book: Book) -> List<Dispute> {
+  // Every waiting entry is in exactly one dispute.
+  claim every entry: Entry { times_listed(result, entry) == book.waiting.count_of(entry) }
+  claim every dispute in result { is_described_right(book, dispute) }
+
+  // An entry is only unmatched if no later dispute has a rival for it.
+  claim every at, later in result {
+    every entry in later.entries {
+      every dispute in result[..at] { not is_unmatched_rival(dispute, entry) }
+    }
+  }
+
   var left = copy book.waiting, disputes = List<Dispute>()
   while not left.is_empty() {
+    invariant every entry: Entry {
+      times_listed(disputes, entry) + left.count_of(entry) == book.waiting.count_of(entry)
+    }
+
+    invariant every dispute in disputes { is_described_right(book, dispute) }
+    invariant every entry in left {
+      every dispute in disputes { not is_unmatched_rival(dispute, entry) }
+    }
+
+    invariant every at, later in disputes {
+      every entry in later.entries {
+        every dispute in disputes[..at] { not is_unmatched_rival(dispute, entry) }
+      }
+    }
+
     var entries: List<Entry> = [left.remove(0)]
     if find_rival(entries[0], left) is some(at) { entries.push(left.remove(at)) }
     may_repeat = plays_like(book, entries)
