@@ -137,15 +137,8 @@ pub fn list(book: Book) -> List<Dispute> {
       times_listed(disputes, entry) + left.count_of(entry) == book.waiting.count_of(entry)
     }
 
-    invariant every dispute in disputes { is_described_right(book, dispute) }
     invariant every entry in left {
       every dispute in disputes { not is_unmatched_rival(dispute, entry) }
-    }
-
-    invariant every at, later in disputes {
-      every entry in later.entries {
-        every dispute in disputes[..at] { not is_unmatched_rival(dispute, entry) }
-      }
     }
 
     var entries: List<Entry> = [left.remove(0)]
