@@ -155,3 +155,52 @@ test "a struck play's entries are dismissed" {
   book.decide(:strike(Strike { id: 1 }))
   expect book.record.is_empty() and book.waiting.is_empty() and book.dismissed.size == 2
 }
+
+test "a dismissed entry still counts toward its scorer's limit" {
+  var book = book_of(List.filled(1_000, foul(9, "1")), [])
+  book.decide(:dismiss(Dismiss { entry: 1 }))
+  expect book.enter(small_game(), :lead, foul(9, "1")) fails :too_many_entries
+}
+
+// No method does any of this, so it takes a test that can reach the book's fields.
+test "the rule for scorers refuses an entry that comes with any other change" {
+  var before = book_of([foul(500, "1"), foul(400, "2"), foul(300, "3"), foul(200, "4")], [])
+  before.decide(accepting(1))
+  before.decide(:dismiss(Dismiss { entry: 2 }))
+  var after = copy before
+  after.send(:second, [each(foul(500, "1"), foul(300, "3"), foul(100, "5"))])
+  expect scorers.adds_own_entry(before, after, :second)
+
+  match each(0..6) {
+    0 => after.dismissed.clear()
+    1 => after.waiting.retain(entry => entry.id != 4)
+    2 => after.waiting.push(Entry { id: 2, seat: :lead, play: foul(9, "1") })
+    3 => after.record[0].was_in_bonus = true
+    4 => after.record[0].entries.remove(0)
+    else => after.record[after.record.size - 1].play = foul(9, "1")
+  }
+
+  expect not scorers.adds_own_entry(before, after, :second)
+}
+
+test "the rule for scorers makes a play official only on the other scorer's matching entry" {
+  (seat, play, is_allowed) = each(
+    (Seat.second, foul(295, "1"), true),
+    (Seat.lead, foul(300, "1"), false),
+    (Seat.second, foul(294, "1"), false),
+    (Seat.second, foul(300, "2"), false),
+    (Seat.second, by_away(foul(300, "1")), false),
+    (Seat.second, in_period(2, foul(300, "1")), false),
+  )
+
+  var before = book_of([foul(300, "1")], [])
+  entries: List<Entry> = [before.waiting[0], Entry { id: 2, seat, play }]
+  after = Book { record: [Recorded { id: 1, play: foul(300, "1"), entries }], last_id: 2 }
+  expect scorers.adds_own_entry(before, after, seat) == is_allowed
+
+  // The same goes for joining a play that's official already.
+  before.decide(accepting(1))
+  if seat is :second {
+    expect scorers.adds_own_entry(before, after, seat) == is_allowed
+  }
+}

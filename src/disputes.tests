@@ -1,4 +1,4 @@
-import ./book { Accept }
+import ./book { Accept, Add }
 import ./samples { basket, by_away, foul, in_period, small_game }
 
 fn book_of(by_lead: [Play], by_second: [Play]) -> Book {
@@ -35,6 +35,10 @@ test "different accounts are a conflict up to 15 seconds apart, and no further" 
 test "an entry is set against the likeliest rival" {
   book = book_of([foul(500, "1")], [foul(100, "1"), by_away(foul(500, "2")), foul(498, "3")])
   expect groups(book) == [[1, 4], [2], [3]]
+
+  // One that's close in time comes first, and of those the closest.
+  second = each(foul(100, "1"), by_away(foul(490, "3")))
+  expect groups(book_of([foul(500, "1")], [second, by_away(foul(498, "2"))])) == [[1, 3], [2]]
 }
 
 test "a late and different account of an accepted play points to that play" {
@@ -55,4 +59,11 @@ test "a dispute lists the first five official plays that it may repeat" {
   _ = book.enter(small_game(), :second, basket(100, "1"))
   expect list(book).map(it => it.may_repeat)
     == [if count == 4 { [1, 2, 3, 4] } else { [1, 2, 3, 4, 5] }]
+}
+
+test "an entry that was too far from an added play keeps waiting, and points to that play" {
+  var book = book_of([], [basket(492, "1")])
+  _ = book.rule(small_game(), :add(Add { play: basket(500, "1"), before: none }))
+  _ = book.enter(small_game(), :lead, basket(496, "1"))
+  expect book.plays() == [basket(500, "1")] and list(book).map(it => it.may_repeat) == [[2]]
 }

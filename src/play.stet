@@ -25,7 +25,21 @@ pub fn Play.is_before(self, other: Play) -> Bool {
 
 pub fn Play.is_free_throw(self) -> Bool { @action is :basket(basket) and basket.points == 1 }
 
+spec fn Play.players(self) -> [Jersey] {
+  match @action {
+    :basket(basket) => [basket.player]
+    :foul(foul) => [foul.player]
+    :substitution(change) => [change.leaving, change.entering]
+  }
+}
+
 pub fn Play.is_on_roster(self, setup: Setup) -> Bool {
+  // Other claims call this to say what's refused, so it needs one of its own.
+  claim result == every player in @players() {
+    team = if @team is :home { setup.home } else { setup.away }
+    team.starters.has(player) or team.bench.has(player)
+  }
+
   roster = setup.team(@team)
   match @action {
     :basket(basket) => roster.has(basket.player)

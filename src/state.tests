@@ -46,9 +46,19 @@ test "the league sets a game up once, with a qualified crew" {
     state.games.put("new", Game { ..game, crew: Crew { ..game.crew, referee: "cal" } })
   })
 
+  expect not allows(before, "league", league_rank, state => {
+    state.games.put("new", Game { ..game, book: book_under_way() })
+  })
+
   expect not allows(before, "rita", 0, state => {
     _ = state.games.update("g", stored => { stored.setup.limits.team_fouls = 9 })
   })
+
+  // An entry that's in order doesn't excuse another change to the game.
+  var changed = Game { ..game, book: entered(Book(), :lead, foul(9, "1")) }
+  expect allows(before, "lee", 0, state => state.games.put("g", changed))
+  if each(true, false) { changed.crew.referee = "lee" } else { changed.setup.limits.team_fouls = 9 }
+  expect not allows(before, "lee", 0, state => state.games.put("g", changed))
 }
 
 fn entered(book: Book, seat: Seat, play: Play) -> Book {
