@@ -3,11 +3,16 @@ import json
 import tasks
 import server/access_test { Customer }
 import server/request_search
-import server/scenarios { Reply, TestClient, anonymous, as_user, kill, start }
+import server/scenarios { Reply, TestClient, anonymous, as_user, kill, power_loss, start }
 import server/two_worlds
 
-import ./play { Play }
+import ./book { Accept, Add, Book, Correct, Dismiss, Refusal, Ruling, Seat, Strike }
+import ./disputes
+import ./play { Period, Play, Points, SecondsLeft }
 import ./samples { basket, by_away, foul, in_period, substitution }
+import ./setup { Setup }
+import ./state { LoggedRuling }
+import ./views { EntryView }
 
 with scenarios
 
@@ -82,6 +87,7 @@ test "the league sets up games, which anyone who's signed in can read" {
   with_server(() => {
     gym = open_gym()
     expect gym.coach.get(gym.path).int_at("limits.player_fouls") == 2
+    expect json.decode<Setup>(gym.coach.get(gym.path).body) == json.decode<Setup>(new_game)
     expect gym.coach.get("/games/unknown").status() == 404
     expect anonymous().get(gym.path).status() == 401
     expect gym.rita.post("/games", new_game).status() == 403
@@ -230,6 +236,7 @@ test "only the game's referee settles disputes, and each ruling is logged" {
       expect outsider.post("{gym.path}/rulings", accept).status() == 403
     }
 
+    expect_refused(gym.rule(`{"type":"accept","entry":2,"over":3}`), :same_scorer)
     expect gym.rule(accept).int_at("play_id") == 2
     expect gym.rule(`{"type":"dismiss","entry":3}`).status() == 201
     expect gym.read("scoreboard").int_at("home.points") == 3
@@ -324,6 +331,112 @@ test "a bonus that a ruling changes is flagged, even after a restart" {
     for at in [2, 3] {
       expect gym.read("plays").json_at("plays.{at}.flags") == `["bonus_lost"]`
     }
+  })
+}
+
+// A play at any time in a game. Player 6 is on the home bench, and 7 isn't on a roster.
+type Number = Int where 5 <= it <= 7
+type Move = scores(Points) | fouls | comes_on
+data Sketch { period: Period, clock: SecondsLeft, is_away: Bool, number: Number, move: Move }
+
+fn Sketch.play(self) -> Play {
+  prefix = if @is_away { "1" } else { "" }
+  player = "{prefix}{@number}"
+  play = in_period(@period, match @move {
+    :scores(points) => basket(@clock, player, points)
+    :fouls => foul(@clock, player)
+    :comes_on => substitution(@clock, "{prefix}1", player)
+  })
+
+  if @is_away { by_away(play) } else { play }
+}
+
+type Id = Int where 1 <= it <= 4
+
+type Step =
+  | enter(Seat, Sketch)
+  | agree(Sketch)
+  | accept(Id, Id?)
+  | dismiss(Id)
+  | add(Sketch)
+  | correct(Id, Sketch)
+  | strike(Id)
+  | lose_power
+
+type Steps = List<Step> where it.size <= 12
+
+// What the server should have, going by the requests that it was sent.
+data Shadow { setup: Setup, book: Book = Book(), rulings: List<Ruling> = [] }
+
+fn expect_refused(reply: Reply, refusal: Refusal) {
+  expect reply.text_at("error") == "{refusal}"
+  expect reply.status() == if refusal is :not_on_roster | :same_scorer { 422 } else { 409 }
+}
+
+fn Shadow.enter(edit self, gym: Gym, seat: Seat, play: Play) {
+  reply = gym.send(if seat is :lead { gym.lee } else { gym.sam }, play)
+  id = @book.enter(@setup, seat, play) catch refusal { return expect_refused(reply, refusal) }
+  expect views.entries(@book).first_where(it => it.id == id) == json.decode<EntryView>(reply.body)
+}
+
+fn Shadow.rule(edit self, gym: Gym, ruling: Ruling) {
+  reply = gym.rule(json.encode(ruling))
+  play_id = @book.rule(@setup, ruling) catch refusal { return expect_refused(reply, refusal) }
+  flagged = views.plays(@setup, @book).filter(it => it.flags.size > 0).map(it => it.id)
+  expect reply.status() == 201 and reply.json_at("flagged") == json.encode(flagged)
+  if play_id is some(id) { expect reply.int_at("play_id") == id }
+  @rulings.push(ruling)
+}
+
+fn Shadow.expect_shown(self, gym: Gym) {
+  expect gym.read("scoreboard").body == json.encode(views.scoreboard(@setup, @book))
+  expect gym.read("plays").json_at("plays") == json.encode(views.plays(@setup, @book))
+  expect gym.read("entries").json_at("entries") == json.encode(views.entries(@book))
+  expect gym.read("disputes").json_at("disputes") == json.encode(disputes.list(@book))
+  logged = json.decode<List<LoggedRuling>>(gym.read("rulings").json_at("rulings"))
+  expect logged.map(it => it.ruling) == @rulings
+}
+
+// The claims stop at the book. This covers the routes that feed it and that send what it shows.
+test "the server keeps just what it was sent, in the game that it was sent for" (steps: Steps) {
+  set_time_limit(5m)
+  with_server(() => {
+    gym = open_gym()
+    other = Gym { ..gym, path: "/games/{league().post("/games", new_game).text_at("id")}" }
+    blank = Shadow { setup: json.decode<Setup>(new_game) }
+    var shadow = copy blank
+    for step in steps {
+      match step {
+        :enter(seat, sketch) => shadow.enter(gym, seat, sketch.play())
+        :agree(sketch) => for seat in Seat.all { shadow.enter(gym, seat, sketch.play()) }
+        :accept(entry, over) => shadow.rule(gym, :accept(Accept { entry, over, before: none }))
+        :dismiss(entry) => shadow.rule(gym, :dismiss(Dismiss { entry }))
+        :add(sketch) => shadow.rule(gym, :add(Add { play: sketch.play(), before: none }))
+        :correct(id, sketch) =>
+          shadow.rule(gym, :correct(Correct { id, play: sketch.play(), before: none }))
+        :strike(id) => shadow.rule(gym, :strike(Strike { id }))
+        :lose_power => {
+          power_loss()
+          start([])
+        }
+      }
+    }
+
+    shadow.expect_shown(gym)
+    blank.expect_shown(other)
+  })
+}
+
+test "a ruling's reply lists a play with several flags, and the log has the ruling's time" {
+  with_server(() => {
+    gym = open_gym()
+    id = gym.agree(basket(500, "6", 1))
+    sent_at = Clock.now()
+    expect gym.correct(id, basket(400, "6", 1)).json_at("flagged") == "[{id}]"
+    expect gym.read("plays").json_at("plays.0.flags") == `["not_on_court","no_foul"]`
+    logged = json.decode<LoggedRuling>(gym.read("rulings").json_at("rulings.0"))
+    expect sent_at.ms() <= logged.at.ms() <= Clock.now().ms()
+    expect gym.coach.get("/games/unknown/rulings").status() == 404
   })
 }
 
