@@ -9,6 +9,12 @@
 - **Do team fouls carry into overtime?** No. Every period starts from zero.
 - **Are there kinds of foul, such as technical ones?** No. Every foul counts against its player and
   its team, so one by a player on the bench counts and is flagged.
+- **Should any correction of a foul clear its bonus flag?** It does, and its free throws' too, even
+  if it only changes the player. The referee is taken to have looked at the bonus.
+- **Should a late report bring in a waiting entry that agrees with it, but not with the play?** It
+  doesn't. Say one scorer's basket at 492 is waiting, the referee adds it at 500, and the other
+  reports it at 496. The first keeps waiting, with that play in its `may_repeat`, and would count
+  again if the referee accepted it.
 
 ## What must always hold
 1. A play that both scorers report counts once.
@@ -18,7 +24,8 @@
 5. After a correction, fouls, disqualifications and bonuses are as if the play had been right all
    along, and later plays that now look wrong are flagged.
 6. Only a game's own scorers and referee can change it. A coach can only read.
-7. An entry or a ruling that was acknowledged is never lost.
+7. An entry or a ruling that was acknowledged is never lost, and every change by the referee is
+   logged.
 
 ## Other rules
 - A person's name and role never change, and a name is never given to anyone else.
@@ -34,8 +41,10 @@
 - Plays at the same time go in the order that the lead scorer sent them. One that the referee
   accepted goes by when its entry came, and one that they added by when they added it.
 - Two waiting entries are shown as a conflict if they're the same kind of action within 15 seconds,
-  or the very same action at any time.
+  or the very same action at any time. Of several, one within 15 seconds is preferred, then one for
+  the same team, then the nearest.
 - A play that the referee writes takes in a waiting entry from each scorer that agrees with it.
 - Striking a play dismisses its entries, and a dismissed entry never matches again.
 - The scoreboard's period, and so its `in_bonus`, is that of the last official play.
-- A game takes 1,000 entries from each scorer and 3,000 rulings. Any more get 409.
+- A game takes 1,000 entries from each scorer, counting dismissed ones, and 3,000 rulings. Any more
+  get 409.

@@ -98,27 +98,55 @@ now `flagged`. A flagged basket or foul still counts, but a flagged substitution
 
 ## What's proved, and what's tested
 
-Proved, for every input, of the calls that return:
-- On the scoreboard, a team's total is the sum of its players' points, and it has five different
-  players on court.
-- A replay gives each player just the points and fouls in the plays that it's given, and each team
-  just its fouls in each period. It marks just the fouls that earn free throws or put a player out.
-- A step of the replay never brings on a player who has fouled out. It flags a basket or a foul just
-  if its player is off the court or out, and either makes a substitution as reported or flags it.
+The proofs hold for every input, of the calls that return.
+
+**Proved of what's shown,** for any book:
+- The scoreboard is what the official plays come to, however they came to be official: each
+  player's points and fouls, who has fouled out, who is on court and must leave, and each period's
+  fouls and bonus. So after a correction, it's as if the record had been right all along.
+- A team's total is the sum of its players' points, and it has five different players on court. A
+  player who has fouled out and left is never on court later in the record.
+- Each official play has just the flags that the table above gives it. Just the right fouls earn
+  free throws or put a player out, and just the impossible substitutions aren't made.
+- Every entry is listed once, as waiting, dismissed or behind its play.
+- Every waiting entry is in one dispute. A conflict is two scorers' entries that look alike, and no
+  two such entries are both left unmatched. `may_repeat` is the first five plays that it could be.
+
+**Proved of the book:**
+- An entry is refused just if its player isn't on the roster or its scorer is at the limit. Counting
+  toward that limit is only tested.
 - A late report of an official play makes no new one. Any other entry makes one play if it agrees
   with one of the other scorer's that's waiting, and otherwise waits. No entry is ever lost or
-  copied within the book, and no play has two from one scorer.
-- The record stays in game order. A correction replaces its play and leaves the others as they were,
-  and a refused ruling leaves the book unchanged.
-- No route lets anyone but the league change people or set up a game, anyone but a game's crew
-  change its book, or anyone but its referee add to its rulings. This takes the store library's word
-  for how it keeps rows, and is also checked on every write.
+  copied, and no play has two from one scorer. Which of several it pairs with is only tested.
+- Each ruling writes or removes the play or entry that it names, and leaves the other plays as they
+  were. A refused one changes nothing. The record stays in game order, `before` is obeyed, and a
+  correction that keeps its time keeps its place. Other orders at the same time are only tested.
+- When a play becomes official or is corrected, its bonus is noted from just the plays before it.
+  That's what `bonus_gained` and `bonus_lost` later compare with.
+- The referee never writes an impossible substitution. A play that they write leaves no agreeing
+  entry waiting from a scorer that it lacks. That it takes in no others is only tested.
+- A ruling is carried out if its id exists, it has no `over` or `before`, and any play that it
+  writes is a basket or a foul by a player on the roster. When others are refused is only tested.
 
-Only tested:
-- That a corrected game reads the same as one that was right all along, and the rest of what the
-  scoreboard shows, on generated games and against a plain model.
-- That each play counts once however the scorers' reports interleave, the flags about bonuses and
-  free throws, how disputes are grouped, and which play a ruling other than a correction writes.
-- Sign-in and revoking tokens, and that the referee can't send entries.
+**Proved of every route,** taking the store library's word for how it keeps rows:
+- Only the league changes people or sets up a game, and only a game's crew changes its book.
+- A scorer can only add an entry of their own. That makes a play official only along with an
+  agreeing entry that the other scorer had waiting, and alters or drops no other play or entry.
+- The referee can't change the book without adding to its rulings. Nobody else can add to those,
+  and a ruling is never altered.
+- A ruling that's logged is the one that was made, and it loses or invents no entry.
+
+All but the last of those four are also checked on every write.
+
+**Only tested.** The proofs stop at the functions that change and show a book, and at the stored
+rules, so these rest on tests:
+- That a route gives the book the play or ruling that it was sent, saves an entry that it
+  acknowledges, and sends what the book shows, including a ruling's `flagged`. Generated requests
+  are compared with a book that's kept beside the server.
+- That each play counts once however the scorers' reports interleave, and that no id is used twice.
+  Generated games are also compared, step by step, with a plain scorebook in src/model.tests.
+- Which rival a conflict picks, its `differences`, and the order of entries, disputes and players.
+- Sign-in, revoking a token even as it's being used, and that no reply tells anyone but the league
+  who has been added or whose token has been revoked.
 - That acknowledged writes survive crashes and disk faults, and that a retry doesn't count twice.
 - The largest game, through the built server.
