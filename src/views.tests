@@ -111,7 +111,7 @@ fn Twins.take_step(edit self, step: Step) {
     :enter(seat, sketch) => @enter([seat], sketch.play())
     :agree(sketch) => @enter(Seat.all, sketch.play())
     :echo(seat, n, drift) => if @plain.entries.last_items(n).first() is some(earlier) {
-      @enter([seat], Play { ..earlier.play, clock: earlier.play.clock + drift })
+      @enter([seat], Play { ..earlier.play, clock: (earlier.play.clock + drift).clamp(0, 3600) })
     }
     :accept(entry, over, before) => @rule(:accept(Accept {
       entry: entry.among(waiting),
