@@ -103,6 +103,22 @@ test "the referee can order plays at the same time" {
   expect book.plays() == [foul(300, "2"), substitution(300, "2", "6")]
 }
 
+test "a play that the referee slips in doesn't upset the order of two substitutions" {
+  (off, back_on) = (substitution(300, "1", "6"), substitution(300, "2", "1"))
+  var book = book_of([off, back_on], [off])
+  book.decide(:add(Add { play: foul(300, "1"), before: 1 }))
+  if each(true, false) { book.send(:second, [back_on]) } else { book.decide(accepting(2)) }
+  expect book.plays() == [foul(300, "1"), off, back_on]
+}
+
+test "a play that the referee moves later doesn't take another along" {
+  sent = [foul(300, "1"), foul(300, "2"), foul(300, "3"), foul(300, "4")]
+  var book = book_of(sent, [sent[0], sent[2], sent[3]])
+  book.decide(:correct(Correct { id: 1, play: sent[0], before: 4 }))
+  book.send(:second, [sent[1]])
+  expect book.record.map(it => it.id) == [2, 3, 1, 4]
+}
+
 test "a refused ruling changes nothing" {
   (ruling, refusal) = each(
     (accepting(9), Refusal.not_waiting),
