@@ -27,6 +27,9 @@ pub data Recorded {
   // Whether it earned bonus free throws when it became official, or when it was last corrected.
   // That's what the players acted on, so the play is flagged if a replay now says otherwise.
   was_in_bonus: Bool = false,
+
+  // Whether the referee chose its place among the plays at the same time, with `before`.
+  is_placed: Bool = false,
 }
 
 pub type Book {
@@ -60,6 +63,18 @@ pub spec fn plays_of(record: [Recorded]) -> [Play] { record.map(it => it.play) }
 
 spec fn without(record: [Recorded], at: Int) -> [Recorded] {
   if 0 <= at < record.size { record[..at] + record[at + 1..] } else { record }
+}
+
+// Plays at the same time are in the order that they were entered, apart from those that the referee
+// has placed. It isn't a claim of Book, since a book that an earlier build saved may not meet it.
+spec fn is_in_turn(record: [Recorded]) -> Bool {
+  every at, later in record {
+    every earlier in record[..at] {
+      if earlier.play.period == later.play.period and earlier.play.clock == later.play.clock {
+        earlier.is_placed or later.is_placed or earlier.id <= later.id
+      }
+    }
+  }
 }
 
 // The rule for matching, in the README's words.
@@ -130,6 +145,8 @@ pub fn Book.enter(edit self, setup: Setup, seat: Seat, play: Play) -> Int {
       @copies(entry) == (old self).copies(entry) + Int(entry == Entry { id: result, seat, play })
     }
   }
+
+  claim if is_in_turn(old @record) { is_in_turn(@record) }
 
   // It does no more than a scorer may.
   claim if succeeds {

@@ -27,6 +27,8 @@ pub fn Book.rule(edit self, setup: Setup, ruling: Ruling) -> Int? {
   // No entry is lost or copied.
   claim keeps_entries(old self, self)
 
+  claim if is_in_turn(old @record) { is_in_turn(@record) }
+
   // The ruling does what it says, and leaves the other plays as they were.
   claim if succeeds { is_ruled(setup, old self, self, ruling, result) }
 
@@ -63,10 +65,12 @@ fn Book.accept(edit self, setup: Setup, accept: Accept) -> Int {
   }
 
   claim if succeeds { keeps_entries(old self, self) }
+  claim if succeeds and is_in_turn(old @record) { is_in_turn(@record) }
   claim if is_plainly_valid(setup, old self, :accept(accept)) { succeeds }
 
   winner = @take_waiting(accept.entry)
-  var recorded = Recorded { id: winner.id, play: winner.play, entries: [winner] }
+  is_placed = accept.before is not none
+  var recorded = Recorded { id: winner.id, play: winner.play, entries: [winner], is_placed }
   if accept.over is some(id) {
     loser = @take_waiting(id)
     if loser.seat == winner.seat { fail Refusal.same_scorer }
@@ -89,10 +93,17 @@ fn Book.dismiss(edit self, id: Int) {
 fn Book.add(edit self, setup: Setup, add: Add) -> Int {
   claim if succeeds { result == @last_id and is_added(setup, old self, self, add) }
   claim if succeeds { keeps_entries(old self, self) }
+  claim if succeeds and is_in_turn(old @record) { is_in_turn(@record) }
   claim if is_plainly_valid(setup, old self, :add(add)) { succeeds }
 
   @last_id += 1
-  recorded = Recorded { id: @last_id, play: add.play, entries: [] }
+  recorded = Recorded {
+    id: @last_id,
+    play: add.play,
+    entries: [],
+    is_placed: add.before is not none,
+  }
+
   at = place_for(@record, recorded, add.before)
   @write(setup, recorded, at)
   @last_id
@@ -108,12 +119,14 @@ fn Book.correct(edit self, setup: Setup, correct: Correct) -> Int {
   }
 
   claim if succeeds { keeps_entries(old self, self) }
+  claim if succeeds and is_in_turn(old @record) { is_in_turn(@record) }
   claim if is_plainly_valid(setup, old self, :correct(correct)) { succeeds }
 
   was_at = @find_play(correct.id)
   var recorded = @record.remove(was_at)
   keeps_place = correct.before is none and recorded.play.is_within(0, correct.play)
   recorded.play = correct.play
+  if not keeps_place { recorded.is_placed = correct.before is not none }
   at = if keeps_place { was_at } else { place_for(@record, recorded, correct.before) }
   @write(setup, recorded, at)
   prove without(old @record, was_at) == without(@record, at)
@@ -147,6 +160,7 @@ fn Book.write(edit self, setup: Setup, take recorded: Recorded, at: Size) {
     @record == (old @record)[..at] + [@record[at]] + (old @record)[at..]
       and is_written(setup, old @record, self, at, old recorded.id, old recorded.play)
       and (old recorded.entries).is_prefix_of(@record[at].entries)
+      and @record[at].is_placed == old recorded.is_placed
       and @dismissed == old @dismissed
       and @last_id == old @last_id
   }
@@ -232,14 +246,16 @@ spec fn is_left_waiting(waiting: [Entry], recorded: Recorded) -> Bool {
   }
 }
 
-spec fn goes_before(others: [Recorded], at: Int, next: Int?) -> Bool {
-  next is none or others.get(at)?.id == next
+// The play at `at` is where the referee put it, and is marked as placed just if they did.
+spec fn goes_before(record: [Recorded], at: Int, next: Int?) -> Bool {
+  record.get(at)?.is_placed == (next is not none)
+    and (next is none or record.get(at + 1)?.id == next)
 }
 
 spec fn is_accepted(setup: Setup, before: Book, after: Book, accept: Accept) -> Bool {
   after.dismissed == before.dismissed and any at, new in after.record {
     is_written(setup, before.record, after, at, accept.entry, new.play)
-      and goes_before(before.record, at, accept.before)
+      and goes_before(after.record, at, accept.before)
       and (new.entries.first() is some(winner)
         and before.waiting.has(winner)
         and winner.id == accept.entry
@@ -260,7 +276,7 @@ spec fn is_added(setup: Setup, before: Book, after: Book, add: Add) -> Bool {
   after.dismissed == before.dismissed and any at in 0..after.record.size {
     is_written(setup, before.record, after, at, before.last_id + 1, add.play)
       and after.last_id == before.last_id + 1
-      and goes_before(before.record, at, add.before)
+      and goes_before(after.record, at, add.before)
   }
 }
 
@@ -273,9 +289,12 @@ spec fn is_corrected(setup: Setup, before: Book, after: Book, correct: Correct) 
         or was.play.clock != now.play.clock
       was.id == correct.id
         and is_written(setup, without(before.record, from), after, to, correct.id, correct.play)
-        and goes_before(without(before.record, from), to, correct.before)
         and was.entries.is_prefix_of(now.entries)
-        and (is_moved or to == from)
+        and if is_moved {
+          goes_before(after.record, to, correct.before)
+        } else {
+          to == from and now.is_placed == was.is_placed
+        }
     }
   }
 }
