@@ -39,7 +39,8 @@
 - A substitution that both scorers report is recorded even if it's impossible. It's flagged, and
   takes effect by itself once the plays before it allow it.
 - Plays at the same time go in the order that the lead scorer sent them. One that the referee
-  accepted goes by when its entry came, and one that they added by when they added it.
+  accepted goes by when its entry came, and one that they added by when they added it. `before`
+  moves only the play that the ruling writes.
 - Two waiting entries are shown as a conflict if they're the same kind of action within 15 seconds,
   or the very same action at any time. Of several, one within 15 seconds is preferred, then one for
   the same team, then the nearest.

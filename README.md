@@ -119,8 +119,10 @@ The proofs hold for every input, of the calls that return.
   with one of the other scorer's that's waiting, and otherwise waits. No entry is ever lost or
   copied, and no play has two from one scorer. Which of several it pairs with is only tested.
 - Each ruling writes or removes the play or entry that it names, and leaves the other plays as they
-  were. A refused one changes nothing. The record stays in game order, `before` is obeyed, and a
-  correction that keeps its time keeps its place. Other orders at the same time are only tested.
+  were. A refused one changes nothing.
+- The record stays in game order. Plays at the same time stay in the order that they were entered,
+  apart from those that the referee has placed with `before`. That's obeyed, and a correction that
+  keeps its time keeps its place. Where a later play goes beside a placed one is only tested.
 - When a play becomes official or is corrected, its bonus is noted from just the plays before it.
   That's what `bonus_gained` and `bonus_lost` later compare with.
 - The referee never writes an impossible substitution. A play that they write leaves no agreeing

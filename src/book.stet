@@ -200,10 +200,20 @@ fn agreed(take earlier: Entry, take later: Entry) -> Recorded {
 }
 
 // Plays at the same time go in the order that they were entered.
+fn Recorded.is_due_before(self, other: Recorded) -> Bool {
+  @play.is_before(other.play) or (not other.play.is_before(@play) and @id < other.id)
+}
+
+// A play that the referee placed may be out of turn, so the search starts after the last of the
+// others that the new one has to follow.
 fn place_by_time(record: [Recorded], new: Recorded) -> Size {
-  record.find_where(it => {
-    new.play.is_before(it.play) or (not it.play.is_before(new.play) and new.id < it.id)
-  }) else record.size
+  followed = record.find_last_where(it => not it.is_placed and it.is_due_before(new))
+  start = if followed is some(at) { at + 1 } else { 0 }
+  for at in start..record.size {
+    if new.is_due_before(record[at]) { return at }
+  }
+
+  record.size
 }
 
 fn outcome_after(setup: Setup, earlier: [Recorded], play: Play) -> Outcome {

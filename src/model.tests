@@ -77,6 +77,7 @@ data Official { id: Int, play: Play, was_in_bonus: Bool = false }
 pub type Model {
   pub readonly entries: List<EntryView> = [],  // oldest first
   record: List<Official> = [],
+  placed: Set<Int> = Set(),  // the plays that the referee has put before another
   last_id: Int = 0,
 }
 
@@ -97,13 +98,22 @@ fn Model.is_late_report(self, entry: EntryView, official: Official) -> Bool {
     and (agree(official.play, entry.play) or behind.any(it => agree(it.play, entry.play)))
 }
 
-fn Model.place(self, id: Int, play: Play, before: Int?) -> Size {
+fn Model.place(edit self, id: Int, play: Play, before: Int?) -> Size {
   if before is some(next) {
+    @placed.add(id)
     return @record.find_where(it => it.id == next and time_of(it.play) == time_of(play))
       else fail Refusal.not_simultaneous
   }
 
-  @record.find_where(it => (time_of(it.play), it.id) > (time_of(play), id)) else @record.size
+  _ = @placed.swap_remove(id)
+  turn = (time_of(play), id)
+  for at, next in @record {
+    jumps_queue =
+      @record[at..].any(it => not @placed.has(it.id) and (time_of(it.play), it.id) < turn)
+    if (time_of(next.play), next.id) > turn and not jumps_queue { return at }
+  }
+
+  @record.size
 }
 
 fn Model.insert(edit self, at: Size, id: Int, play: Play) {

@@ -124,10 +124,12 @@ fn Book.correct(edit self, setup: Setup, correct: Correct) -> Int {
 
   was_at = @find_play(correct.id)
   var recorded = @record.remove(was_at)
+  prove if is_in_turn(old @record) { is_in_turn(@record) }
   keeps_place = correct.before is none and recorded.play.is_within(0, correct.play)
   recorded.play = correct.play
   if not keeps_place { recorded.is_placed = correct.before is not none }
   at = if keeps_place { was_at } else { place_for(@record, recorded, correct.before) }
+  prove if is_in_turn(old @record) { is_turn_of(@record, recorded, at) }
   @write(setup, recorded, at)
   prove without(old @record, was_at) == without(@record, at)
   correct.id
@@ -147,7 +149,21 @@ spec fn fits_at(record: [Recorded], play: Play, at: Int) -> Bool {
     and (at == record.size or not record[at].play.is_before(play))
 }
 
+spec fn is_turn_of(record: [Recorded], new: Recorded, at: Int) -> Bool {
+  new.is_placed or every i, it in record {
+    if not it.is_placed and it.play.is_within(0, new.play) {
+      if i < at { it.id <= new.id } else { new.id <= it.id }
+    }
+  }
+}
+
 fn place_for(record: [Recorded], new: Recorded, before: Int?) -> Size {
+  proved require every at, later in record {
+    every earlier in record[..at] { not later.play.is_before(earlier.play) }
+  }
+
+  claim if succeeds and before is none and is_in_turn(record) { is_turn_of(record, new, result) }
+
   id = before else return place_by_time(record, new)
   record.find_where(it => it.id == id and it.play.is_within(0, new.play))
     else fail Refusal.not_simultaneous
@@ -163,6 +179,10 @@ fn Book.write(edit self, setup: Setup, take recorded: Recorded, at: Size) {
       and @record[at].is_placed == old recorded.is_placed
       and @dismissed == old @dismissed
       and @last_id == old @last_id
+  }
+
+  claim if succeeds and is_in_turn(old @record) and is_turn_of(old @record, old recorded, at) {
+    is_in_turn(@record)
   }
 
   claim if is_plain(setup, old recorded.play) { succeeds }
