@@ -33,6 +33,29 @@ test "adding an early foul flags the later one that should have earned free thro
   expect flags(book) == [[], [], []]
 }
 
+fn corrected(take book: Book, id: Int, play: Play) -> Book {
+  _ = book.rule(small_game(), :correct(Correct { id, play, before: none }))
+  book
+}
+
+test "giving a foul to another player doesn't hide that its free throw wasn't due" {
+  book = agreed_book([foul(500, "1"), foul(400, "2"), foul(300, "3"), by_away(basket(300, "1", 1))])
+  early_first = corrected(corrected(book, 1, basket(500, "1")), 5, foul(300, "4"))
+  late_first = corrected(corrected(book, 5, foul(300, "4")), 1, basket(500, "1"))
+  expect flags(each(late_first, early_first)) == [[], [], [:bonus_lost], [:bonus_lost]]
+}
+
+test "a foul that's corrected out of the bonus is flagged, and so is its free throw" {
+  book = agreed_book([foul(500, "1"), foul(302, "2"), foul(300, "3"), by_away(basket(300, "1", 1))])
+  expect flags(corrected(book, 5, foul(304, "3")))
+    == [[], [:bonus_lost], [:bonus_gained], [:bonus_lost]]
+}
+
+test "a foul that's corrected into the bonus is flagged" {
+  book = agreed_book([foul(500, "1"), foul(400, "2"), by_away(foul(300, "3"))])
+  expect flags(corrected(book, 5, foul(300, "3"))) == [[], [], [:bonus_gained]]
+}
+
 test "a foul that the referee writes isn't flagged, whether or not it's in the bonus" {
   var book = agreed_book([foul(500, "1"), foul(400, "2"), basket(100, "4")])
   (clock, is_in_bonus) = each((450, false), (300, true))
