@@ -174,7 +174,7 @@ fn Book.write(edit self, setup: Setup, take recorded: Recorded, at: Size) {
   proved require is_one_each(recorded.entries) and fits_at(@record, recorded.play, at)
   claim if succeeds {
     @record == (old @record)[..at] + [@record[at]] + (old @record)[at..]
-      and is_written(setup, old @record, self, at, old recorded.id, old recorded.play)
+      and is_written(setup, old @record, self, at, old recorded.id, old recorded.play, none)
       and (old recorded.entries).is_prefix_of(@record[at].entries)
       and @record[at].is_placed == old recorded.is_placed
       and @dismissed == old @dismissed
@@ -238,8 +238,8 @@ pub spec fn is_ruled(
 }
 
 // The book's record is `others`, with this play put in at `at`. It isn't an impossible
-// substitution, and its bonus is noted as it stands there, so it isn't flagged until something
-// earlier changes.
+// substitution. Unless it has a `kept_bonus`, its bonus is noted as it stands there, so it isn't
+// flagged until something changes.
 spec fn is_written(
   setup: Setup,
   others: [Recorded],
@@ -247,13 +247,14 @@ spec fn is_written(
   at: Int,
   id: Int,
   play: Play,
+  kept_bonus: Bool?,
 ) -> Bool {
   0 <= at <= others.size
     and book.record.size == others.size + 1
     and without(book.record, at) == others
     and book.record[at].id == id
     and book.record[at].play == play
-    and book.record[at].was_in_bonus == is_bonus_foul(setup, plays_of(others[..at]), play)
+    and book.record[at].was_in_bonus == (kept_bonus else is_bonus_foul(setup, plays_of(others[..at]), play))
     and is_possible(setup, plays_of(others[..at]), play)
     and not is_left_waiting(book.waiting, book.record[at])
 }
@@ -274,7 +275,7 @@ spec fn goes_before(record: [Recorded], at: Int, next: Int?) -> Bool {
 
 spec fn is_accepted(setup: Setup, before: Book, after: Book, accept: Accept) -> Bool {
   after.dismissed == before.dismissed and any at, new in after.record {
-    is_written(setup, before.record, after, at, accept.entry, new.play)
+    is_written(setup, before.record, after, at, accept.entry, new.play, none)
       and goes_before(after.record, at, accept.before)
       and (new.entries.first() is some(winner)
         and before.waiting.has(winner)
@@ -294,21 +295,26 @@ spec fn is_dismissed(before: Book, after: Book, id: Int) -> Bool {
 
 spec fn is_added(setup: Setup, before: Book, after: Book, add: Add) -> Bool {
   after.dismissed == before.dismissed and any at in 0..after.record.size {
-    is_written(setup, before.record, after, at, before.last_id + 1, add.play)
+    is_written(setup, before.record, after, at, before.last_id + 1, add.play, none)
       and after.last_id == before.last_id + 1
       and goes_before(after.record, at, add.before)
   }
 }
 
-// The play keeps its entries, and its place too unless it's given a new time or a `before`.
+// The play keeps its entries, and its place too unless it's given a new time or a `before`. While
+// it's a foul, the bonus that was called for it is only forgotten if it's sent unchanged.
 spec fn is_corrected(setup: Setup, before: Book, after: Book, correct: Correct) -> Bool {
   after.dismissed == before.dismissed and any from, was in before.record {
     any to, now in after.record {
       is_moved = correct.before is not none
         or was.play.period != now.play.period
         or was.play.clock != now.play.clock
+      stays_foul = was.play.action is :foul(_) and correct.play.action is :foul(_)
+      is_unchanged = correct.play == was.play and correct.before is none
+      kept_bonus = if stays_foul and not is_unchanged { some(was.was_in_bonus) } else { none }
+      others = without(before.record, from)
       was.id == correct.id
-        and is_written(setup, without(before.record, from), after, to, correct.id, correct.play)
+        and is_written(setup, others, after, to, correct.id, correct.play, kept_bonus)
         and was.entries.is_prefix_of(now.entries)
         and if is_moved {
           goes_before(after.record, to, correct.before)

@@ -84,10 +84,11 @@ type Step =
   | dismiss(Target)
   | add(Sketch, Target?)
   | correct(Target, Sketch, Target?)
+  | confirm(Target)  // The referee sends a play again, unchanged.
   | strike(Target)
 
 // The real book and the model, which are given the same steps.
-data Twins { book: Book = Book(), plain: Model = Model() }
+data Twins { book: Book = Book(), plain: Model = Model(), last_ruling: Ruling? = none }
 
 fn Twins.enter(edit self, seats: [Seat], play: Play) {
   for seat in seats {
@@ -103,9 +104,11 @@ fn Twins.rule(edit self, ruling: Ruling) {
   _ = @book.rule(small_game(), ruling) catch refusal { refused = refusal }
   { @plain = @plain.ruled(ruling) } catch refusal { wanted = refusal }
   expect refused == wanted
+  if refused is none { @last_ruling = ruling }
 }
 
 fn Twins.take_step(edit self, step: Step) {
+  @last_ruling = none
   (waiting, official) = (@book.waiting.map(it => it.id), @book.record.map(it => it.id))
   match step {
     :enter(seat, sketch) => @enter([seat], sketch.play())
@@ -126,6 +129,10 @@ fn Twins.take_step(edit self, step: Step) {
       play: sketch.play(),
       before: before.map(it => it.among(official)),
     }))
+    :confirm(target) => if @book.record.first_where(it => it.id == target.among(official))
+        is some(it) {
+      @rule(:correct(Correct { id: it.id, play: it.play, before: none }))
+    }
     :strike(id) => @rule(:strike(Strike { id: id.among(official) }))
   }
 }
@@ -162,6 +169,33 @@ test "after any entries and rulings, what's shown agrees with a plain model" (st
     }
 
     expect_consistent(twins.book)
+  }
+}
+
+fn fouls_shown(book: Book) -> List<PlayView> {
+  plays(small_game(), book).filter(it => it.play.action is :foul(_))
+}
+
+// This goes only by what's shown, since that's what the players acted on.
+test "a foul whose bonus has changed is flagged until the referee lets it stand" (
+  steps: List<Step>,
+) {
+  var twins = game_under_way(), called = Map<Int, Bool>()
+  for step in steps {
+    earlier = fouls_shown(twins.book)
+    called = Map.of(earlier, it => (it.id, called.get(it.id) else it.earns_free_throws))
+    twins.take_step(step)
+    for foul in earlier {
+      if twins.last_ruling == :correct(Correct { id: foul.id, play: foul.play, before: none }) {
+        _ = called.swap_remove(foul.id)
+      }
+    }
+
+    for foul in fouls_shown(twins.book) {
+      was_due = called.get(foul.id) else foul.earns_free_throws
+      expect foul.flags.has(:bonus_gained) == (foul.earns_free_throws and not was_due)
+      expect foul.flags.has(:bonus_lost) == (was_due and not foul.earns_free_throws)
+    }
   }
 }
 
