@@ -9,8 +9,6 @@
 - **Do team fouls carry into overtime?** No. Every period starts from zero.
 - **Are there kinds of foul, such as technical ones?** No. Every foul counts against its player and
   its team, so one by a player on the bench counts and is flagged.
-- **Should any correction of a foul clear its bonus flag?** It does, and its free throws' too, even
-  if it only changes the player. The referee is taken to have looked at the bonus.
 - **Should a late report bring in a waiting entry that agrees with it, but not with the play?** It
   doesn't. Say one scorer's basket at 492 is waiting, the referee adds it at 500, and the other
   reports it at 496. The first keeps waiting, with that play in its `may_repeat`, and would count

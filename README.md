@@ -80,7 +80,7 @@ a single `unmatched` entry. Its `may_repeat` lists up to five official plays tha
 | `{"type":"accept", "entry":2, "over":1}` | Makes entry 2 official. `over`, which is optional, is the other scorer's losing account |
 | `{"type":"dismiss", "entry":3}` | Drops a waiting entry |
 | `{"type":"add", "play":{…}}` | Records a play that neither scorer got right |
-| `{"type":"correct", "id":2, "play":{…}}` | Replaces an official play. Sent unchanged, it lets a foul's changed bonus stand |
+| `{"type":"correct", "id":2, "play":{…}}` | Replaces an official play. Only if it's sent unchanged, with no `before`, does it let a foul's changed bonus stand |
 | `{"type":"strike", "id":2}` | Removes an official play |
 
 To order plays at the same time, give `accept`, `add` or `correct` the id of the one that it comes
@@ -123,8 +123,9 @@ The proofs hold for every input, of the calls that return.
 - The record stays in game order. Plays at the same time stay in the order that they were entered,
   apart from those that the referee has placed with `before`. That's obeyed, and a correction that
   keeps its time keeps its place. Where a later play goes beside a placed one is only tested.
-- When a play becomes official or is corrected, its bonus is noted from just the plays before it.
-  That's what `bonus_gained` and `bonus_lost` later compare with.
+- When a foul enters the record or is sent again unchanged, its bonus is noted from just the plays
+  before it. That's what `bonus_gained` and `bonus_lost` compare with, and correcting the foul's
+  player, team or time leaves it as it was.
 - The referee never writes an impossible substitution. A play that they write leaves no agreeing
   entry waiting from a scorer that it lacks. That it takes in no others is only tested.
 - A ruling is carried out if its id exists, it has no `over` or `before`, and any play that it

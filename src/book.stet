@@ -24,7 +24,7 @@ pub data Recorded {
   play: Play,
   entries: List<Entry>,
 
-  // Whether it earned bonus free throws when it became official, or when it was last corrected.
+  // Whether it earned bonus free throws when it became an official foul, or was last let stand.
   // That's what the players acted on, so the play is flagged if a replay now says otherwise.
   was_in_bonus: Bool = false,
 

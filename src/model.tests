@@ -195,6 +195,10 @@ pub fn Model.ruled(self, ruling: Ruling) -> Model {
       }
 
       next.write(at, correct.id, correct.play)
+      is_changed = correct.play != was.play or correct.before is not none
+      if is_changed and [was.play, correct.play].all(it => it.action is :foul(_)) {
+        next.record[at].was_in_bonus = was.was_in_bonus
+      }
     }
     :strike(strike) => {
       next.record.remove(next.find(strike.id))

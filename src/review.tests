@@ -56,7 +56,7 @@ test "a foul that's corrected into the bonus is flagged" {
   expect flags(corrected(book, 5, foul(300, "3"))) == [[], [], [:bonus_gained]]
 }
 
-test "a foul that the referee writes isn't flagged, whether or not it's in the bonus" {
+test "a new foul that the referee writes isn't flagged, whether or not it's in the bonus" {
   var book = agreed_book([foul(500, "1"), foul(400, "2"), basket(100, "4")])
   (clock, is_in_bonus) = each((450, false), (300, true))
   play = foul(clock, "3")

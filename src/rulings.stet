@@ -126,13 +126,22 @@ fn Book.correct(edit self, setup: Setup, correct: Correct) -> Int {
   var recorded = @record.remove(was_at)
   prove if is_in_turn(old @record) { is_in_turn(@record) }
   keeps_place = correct.before is none and recorded.play.is_within(0, correct.play)
+  kept_bonus = bonus_kept_by(correct, recorded)
   recorded.play = correct.play
   if not keeps_place { recorded.is_placed = correct.before is not none }
   at = if keeps_place { was_at } else { place_for(@record, recorded, correct.before) }
   prove if is_in_turn(old @record) { is_turn_of(@record, recorded, at) }
-  @write(setup, recorded, at)
+  @write(setup, recorded, at, kept_bonus)
   prove without(old @record, was_at) == without(@record, at)
   correct.id
+}
+
+// Mending a foul's details doesn't undo the free throws that were taken for it, or weren't. The
+// referee lets those stand by sending the foul unchanged.
+fn bonus_kept_by(correct: Correct, was: Recorded) -> Bool? {
+  if was.play.action is not :foul(_) or correct.play.action is not :foul(_) { return none }
+  if correct.play == was.play and correct.before is none { return none }
+  was.was_in_bonus
 }
 
 fn Book.strike(edit self, id: Int) {
@@ -170,11 +179,17 @@ fn place_for(record: [Recorded], new: Recorded, before: Int?) -> Size {
 }
 
 // Puts a play into the record on the referee's word.
-fn Book.write(edit self, setup: Setup, take recorded: Recorded, at: Size) {
+fn Book.write(
+  edit self,
+  setup: Setup,
+  take recorded: Recorded,
+  at: Size,
+  kept_bonus: Bool? = none,
+) {
   proved require is_one_each(recorded.entries) and fits_at(@record, recorded.play, at)
   claim if succeeds {
     @record == (old @record)[..at] + [@record[at]] + (old @record)[at..]
-      and is_written(setup, old @record, self, at, old recorded.id, old recorded.play, none)
+      and is_written(setup, old @record, self, at, old recorded.id, old recorded.play, kept_bonus)
       and (old recorded.entries).is_prefix_of(@record[at].entries)
       and @record[at].is_placed == old recorded.is_placed
       and @dismissed == old @dismissed
@@ -196,7 +211,7 @@ fn Book.write(edit self, setup: Setup, take recorded: Recorded, at: Size) {
   if not recorded.play.is_on_roster(setup) { fail Refusal.not_on_roster }
   outcome = outcome_after(setup, @record[..at], recorded.play)
   if not outcome.is_applied { fail Refusal.impossible_substitution }
-  recorded.was_in_bonus = outcome.earns_free_throws
+  recorded.was_in_bonus = kept_bonus else outcome.earns_free_throws
 
   // An entry that says the same thing mustn't be left to be accepted as a second play.
   for done, seat in Seat.all {
@@ -254,7 +269,8 @@ spec fn is_written(
     and without(book.record, at) == others
     and book.record[at].id == id
     and book.record[at].play == play
-    and book.record[at].was_in_bonus == (kept_bonus else is_bonus_foul(setup, plays_of(others[..at]), play))
+    and book.record[at].was_in_bonus
+      == (kept_bonus else is_bonus_foul(setup, plays_of(others[..at]), play))
     and is_possible(setup, plays_of(others[..at]), play)
     and not is_left_waiting(book.waiting, book.record[at])
 }

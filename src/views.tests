@@ -280,7 +280,9 @@ fn expect_put_right(earlier: [Sketch], mistake: Sketch, truth: Sketch, later: [S
   }
 
   expect scoreboard(small_game(), book) == scoreboard(small_game(), right)
-  expect plays(small_game(), book) == with_history(wanted, sent, id)
+  is_mended_foul = mistake.move is :fouls and truth.move is :fouls and mistake != truth
+  judged_afresh = if is_mended_foul { none } else { some(id) }
+  expect plays(small_game(), book) == with_history(wanted, sent, judged_afresh)
 }
 
 // Whether the play with this id was a bonus foul, going by the plays that had been sent by then.
@@ -292,9 +294,9 @@ fn was_called_in_bonus(sent: [Play], id: Int) -> Bool {
 
 // Two flags say that a bonus has changed, so they rightly depend on how the record came about. This
 // gives a clean game the ones that it should have if `sent` was played and one play was corrected.
-fn with_history(clean: [PlayView], sent: [Play], corrected: Int) -> List<PlayView> {
+fn with_history(clean: [PlayView], sent: [Play], judged_afresh: Int?) -> List<PlayView> {
   changed = clean.filter(
-    it => it.id != corrected and it.earns_free_throws != was_called_in_bonus(sent, it.id)
+    it => it.id != judged_afresh and it.earns_free_throws != was_called_in_bonus(sent, it.id)
   )
 
   clean.map(view => {
