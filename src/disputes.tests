@@ -41,6 +41,13 @@ test "an entry is set against the likeliest rival" {
   expect groups(book_of([foul(500, "1")], [second, by_away(foul(498, "2"))])) == [[1, 3], [2]]
 }
 
+test "an old unmatched entry doesn't split two accounts of a later play" {
+  stale =
+    each(basket(500, "1"), in_period(3, basket(212, "4")), in_period(3, by_away(basket(200, "4"))))
+  book = book_of([stale, in_period(3, basket(200, "2"))], [in_period(3, basket(200, "1"))])
+  expect groups(book) == [[1], [2, 3]]
+}
+
 test "a late and different account of an accepted play points to that play" {
   var book = book_of([basket(500, "1")], [])
   _ = book.rule(small_game(), :accept(Accept { entry: 1, over: none, before: none }))
