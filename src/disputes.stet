@@ -114,6 +114,26 @@ spec fn is_described_right(book: Book, dispute: Dispute) -> Bool {
     }
 }
 
+// The order of preference in NOTES.md, as one number. The smaller, the likelier it's one play.
+spec fn unlikeness(a: Play, b: Play) -> Int {
+  seconds = (a.clock - b.clock).abs()
+  is_nearby = a.period == b.period and seconds <= 15
+  20_000 * Int(not is_nearby) + 10_000 * Int(a.team != b.team) + seconds
+}
+
+// Whether this dispute is a conflict whose entries are at least as alike as these two.
+spec fn is_as_likely(dispute: Dispute, a: Entry, b: Entry) -> Bool {
+  dispute.entries is [one, other] and unlikeness(one.play, other.play) <= unlikeness(a.play, b.play)
+}
+
+spec fn splits_no_play(one: Dispute, other: Dispute) -> Bool {
+  every a in one.entries {
+    every b in other.entries {
+      if are_rivals(a, b) { is_as_likely(one, a, b) or is_as_likely(other, a, b) }
+    }
+  }
+}
+
 spec fn is_unmatched_rival(dispute: Dispute, entry: Entry) -> Bool {
   dispute.entries is [alone] and are_rivals(alone, entry)
 }
@@ -123,6 +143,11 @@ pub fn list(book: Book) -> List<Dispute> {
   // Every waiting entry is in exactly one dispute.
   claim every entry: Entry { times_listed(result, entry) == book.waiting.count_of(entry) }
   claim every dispute in result { is_described_right(book, dispute) }
+
+  // Two entries that look alike are only kept apart if one of them has as likely a rival.
+  claim every one in result {
+    every other in result { splits_no_play(one, other) }
+  }
 
   // An entry is only unmatched if no later dispute has a rival for it.
   claim every at, later in result {
