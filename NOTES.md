@@ -41,7 +41,8 @@
   moves only the play that the ruling writes.
 - Two waiting entries are shown as a conflict if they're the same kind of action within 15 seconds,
   or the very same action at any time. Of several, one within 15 seconds is preferred, then one for
-  the same team, then the nearest.
+  the same team, then the nearest on the clock, in whatever period. The likeliest pairs are made
+  first, so an entry is left unmatched if each of its rivals has a likelier one.
 - A play that the referee writes takes in a waiting entry from each scorer that agrees with it.
 - Striking a play dismisses its entries, and a dismissed entry never matches again.
 - The scoreboard's period, and so its `in_bonus`, is that of the last official play.

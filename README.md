@@ -109,8 +109,9 @@ The proofs hold for every input, of the calls that return.
 - Each official play has just the flags that the table above gives it. Just the right fouls earn
   free throws or put a player out, and just the impossible substitutions aren't made.
 - Every entry is listed once, as waiting, dismissed or behind its play.
-- Every waiting entry is in one dispute. A conflict is two scorers' entries that look alike, and no
-  two such entries are both left unmatched. `may_repeat` is the first five plays that it could be.
+- Every waiting entry is in one dispute. A conflict is two scorers' entries that look alike. Two
+  such entries are only kept apart if one of them is in a conflict that's at least as close a fit.
+  `may_repeat` is the first five plays that it could be, in game order.
 
 **Proved of the book:**
 - An entry is refused just if its player isn't on the roster or its scorer is at the limit. Counting
@@ -148,7 +149,8 @@ rules, so these rest on tests:
   are compared with a book that's kept beside the server.
 - That each play counts once however the scorers' reports interleave, and that no id is used twice.
   Generated games are also compared, step by step, with a plain scorebook in src/model.tests.
-- Which rival a conflict picks, its `differences`, and the order of entries, disputes and players.
+- Which of two equally close rivals a conflict picks, its `differences`, and the order of entries,
+  disputes and players.
 - Sign-in, revoking a token even as it's being used, and that no reply tells anyone but the league
   who has been added or whose token has been revoked.
 - That acknowledged writes survive crashes and disk faults, and that a retry doesn't count twice.

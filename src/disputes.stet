@@ -26,6 +26,13 @@ spec fn resemble(a: Play, b: Play) -> Bool {
 
 spec fn are_rivals(a: Entry, b: Entry) -> Bool { a.seat != b.seat and resemble(a.play, b.play) }
 
+// The order of preference in NOTES.md, as one number. The smaller, the likelier it's one play.
+spec fn unlikeness(a: Play, b: Play) -> Int {
+  seconds = (a.clock - b.clock).abs()
+  is_nearby = a.period == b.period and seconds <= 15
+  20_000 * Int(not is_nearby) + 10_000 * Int(a.team != b.team) + seconds
+}
+
 // The official plays that resemble one of these entries, and have none from its scorer.
 spec fn repeats(record: [Recorded], entries: [Entry]) -> [Int] {
   record
@@ -60,27 +67,45 @@ fn differences(a: Play, b: Play) -> List<Difference> {
   })
 }
 
-// Returns the position of the other scorer's entry that's most like this one.
+fn distance(a: Play, b: Play) -> (Bool, Bool, Int) {
+  (not a.is_within(nearby_seconds, b), a.team != b.team, (a.clock - b.clock).abs())
+}
+
+// Returns the position of the other scorer's entry that's most like this one, or of the oldest
+// such.
 fn find_rival(entry: Entry, others: [Entry]) -> Size? {
   claim (result is none) == not others.any(other => are_rivals(entry, other))
   claim if result is some(at) { at < others.size and are_rivals(entry, others[at]) }
+  claim if result is some(at) {
+    every other in others {
+      if are_rivals(entry, other) {
+        unlikeness(entry.play, others[at].play) <= unlikeness(entry.play, other.play)
+      }
+    }
+  }
 
   play = entry.play
   var rivals = List<Size>()
   for at, other in others {
     invariant every rival in rivals { rival < at and are_rivals(entry, others[rival]) }
+    invariant every i in 0..at {
+      if are_rivals(entry, others[i]) { rivals.has(i) }
+    }
 
     if other.seat != entry.seat and look_alike(play, other.play) { rivals.push(at) }
   }
 
-  rivals.min_by(at => {
-    rival = others[at].play
-    (
-      not play.is_within(nearby_seconds, rival),
-      play.team != rival.team,
-      (play.clock - rival.clock).abs(),
-    )
-  })
+  rivals.min_by(at => (distance(play, others[at].play), others[at].id))
+}
+
+fn has_likelier_rival(entry: Entry, than: Entry, others: [Entry]) -> Bool {
+  claim result == any other in others {
+    are_rivals(entry, other)
+      and unlikeness(entry.play, other.play) < unlikeness(entry.play, than.play)
+  }
+
+  best = find_rival(entry, others) else return false
+  distance(entry.play, others[best].play) < distance(entry.play, than.play)
 }
 
 // A few are enough to warn the referee, and a full book could have thousands for each entry.
@@ -114,13 +139,6 @@ spec fn is_described_right(book: Book, dispute: Dispute) -> Bool {
     }
 }
 
-// The order of preference in NOTES.md, as one number. The smaller, the likelier it's one play.
-spec fn unlikeness(a: Play, b: Play) -> Int {
-  seconds = (a.clock - b.clock).abs()
-  is_nearby = a.period == b.period and seconds <= 15
-  20_000 * Int(not is_nearby) + 10_000 * Int(a.team != b.team) + seconds
-}
-
 // Whether this dispute is a conflict whose entries are at least as alike as these two.
 spec fn is_as_likely(dispute: Dispute, a: Entry, b: Entry) -> Bool {
   dispute.entries is [one, other] and unlikeness(one.play, other.play) <= unlikeness(a.play, b.play)
@@ -134,8 +152,18 @@ spec fn splits_no_play(one: Dispute, other: Dispute) -> Bool {
   }
 }
 
-spec fn is_unmatched_rival(dispute: Dispute, entry: Entry) -> Bool {
-  dispute.entries is [alone] and are_rivals(alone, entry)
+spec fn needs_none_of(dispute: Dispute, others: [Entry]) -> Bool {
+  every a in dispute.entries {
+    every b in others {
+      if are_rivals(a, b) { is_as_likely(dispute, a, b) }
+    }
+  }
+}
+
+fn describe(book: Book, take entries: List<Entry>) -> Dispute {
+  may_repeat = plays_like(book, entries)
+  [one, other] = entries else return Dispute { kind: :unmatched, entries, may_repeat }
+  Dispute { kind: :conflict, differences: differences(one.play, other.play), entries, may_repeat }
 }
 
 // The oldest come first.
@@ -149,39 +177,37 @@ pub fn list(book: Book) -> List<Dispute> {
     every other in result { splits_no_play(one, other) }
   }
 
-  // An entry is only unmatched if no later dispute has a rival for it.
-  claim every at, later in result {
-    every entry in later.entries {
-      every dispute in result[..at] { not is_unmatched_rival(dispute, entry) }
-    }
-  }
-
   var left = copy book.waiting, disputes = List<Dispute>()
   while not left.is_empty() {
     invariant every entry: Entry {
       times_listed(disputes, entry) + left.count_of(entry) == book.waiting.count_of(entry)
     }
 
-    invariant every entry in left {
-      every dispute in disputes { not is_unmatched_rival(dispute, entry) }
+    invariant every dispute in disputes { is_described_right(book, dispute) }
+    invariant every one in disputes {
+      every other in disputes { splits_no_play(one, other) }
     }
 
-    var entries: List<Entry> = [left.remove(0)]
-    if find_rival(entries[0], left) is some(at) { entries.push(left.remove(at)) }
-    may_repeat = plays_like(book, entries)
-    disputes.push(
-      if entries is [one, other] {
-        Dispute {
-          kind: :conflict,
-          differences: differences(one.play, other.play),
-          entries,
-          may_repeat,
-        }
-      } else {
-        Dispute { kind: :unmatched, entries, may_repeat }
-      }
-    )
+    invariant every dispute in disputes { needs_none_of(dispute, left) }
+
+    entry = left.remove(0)
+    at = find_rival(entry, left) else {
+      disputes.push(describe(book, [entry]))
+      continue
+    }
+
+    rival = left.remove(at)
+    if has_likelier_rival(rival, entry, left) {
+      // The rival chooses first. Each such turn finds a likelier pair, so they come to an end.
+      left.insert(0, entry)
+      left.insert(0, rival)
+    } else {
+      disputes.push(
+        describe(book, if entry.id < rival.id { [entry, rival] } else { [rival, entry] })
+      )
+    }
   }
 
+  disputes.sort_by_int(dispute => dispute.entries[0].id)
   disputes
 }

@@ -48,6 +48,30 @@ test "an old unmatched entry doesn't split two accounts of a later play" {
   expect groups(book) == [[1], [2, 3]]
 }
 
+test "of equally likely rivals, the oldest pair off first" {
+  shots = book_of(
+    [basket(510, "1"), basket(500, "1"), basket(500, "1")],
+    [basket(500, "2"), basket(500, "2")],
+  )
+  expect groups(shots) == [[1], [2, 4], [3, 5]]
+}
+
+// Each entry is nearer to the next than to the last, so only the final two choose each other.
+test "an entry that loses its likeliest rival gets the next" {
+  book = book_of([basket(500, "1"), basket(484, "1")], [basket(490, "2"), basket(482, "2")])
+  expect groups(book) == [[1, 3], [2, 4]]
+}
+
+test "a full book pairs off when all its entries are rivals, and the oldest are the least alike" {
+  book = book_of(
+    List.filled_by(1_000, n => basket(n, "1")),
+    List.filled_by(1_000, n => in_period(2, basket(3600 - n, "1"))),
+  )
+
+  pairs = groups(book)
+  expect pairs.size == 1_000 and pairs.all(ids => ids is [lead, second] and second == lead + 1_000)
+}
+
 test "a late and different account of an accepted play points to that play" {
   var book = book_of([basket(500, "1")], [])
   _ = book.rule(small_game(), :accept(Accept { entry: 1, over: none, before: none }))

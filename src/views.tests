@@ -210,8 +210,12 @@ fn expect_consistent(book: Book) {
   // Ids are never shared, and each waiting entry is in one dispute.
   expect Set.of(shown.map(it => it.id)).size == shown.size
   expect Set.of(entries(book).map(it => it.id)).size == entries(book).size
-  disputed = disputes.list(book).flat_map(dispute => dispute.entries.map(it => it.id))
-  expect disputed.sorted() == entries(book).filter(it => it.status is :waiting).map(it => it.id)
+  groups = disputes.list(book).map(dispute => dispute.entries.map(it => it.id))
+  expect groups.flat_map(ids => ids).sorted()
+    == entries(book).filter(it => it.status is :waiting).map(it => it.id)
+
+  // The oldest come first.
+  expect groups.is_sorted() and groups.all(ids => ids.is_sorted())
 }
 
 test "however two scorers' reports interleave, each play counts once" (
