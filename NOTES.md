@@ -12,7 +12,23 @@
 - **Should a late report bring in a waiting entry that agrees with it, but not with the play?** It
   doesn't. Say one scorer's basket at 492 is waiting, the referee adds it at 500, and the other
   reports it at 496. The first keeps waiting, with that play in its `may_repeat`, and would count
-  again if the referee accepted it.
+  again if the referee accepted it. Bringing it in could lose a real second basket with no dispute.
+- **Should `add` settle the two wrong entries that it replaces?** It doesn't, so a point can be lost
+  with no warning. Both scorers name the wrong shooter for a first free throw, and the referee adds
+  the right one and dismisses theirs. Their reports of the second free throw then join the added
+  one. `accept` with `over`, and then `correct`, avoids that. `add` could take an `over` too.
+- **Should the referee be warned when they add a play that's official already?** They aren't. It
+  counts again, as a second free throw has to, even if the scorers agreed on it a moment before.
+- **Should `may_repeat` list the nearest plays first?** It lists the first five in the game. If a
+  player has five earlier baskets that this scorer missed, the one that's seconds away is left out.
+- **Should a free throw belong to one foul?** It belongs to every foul by the other team within 5
+  seconds. So of two quick fouls, one that loses its bonus flags the other's free throws too, and
+  striking one doesn't flag its own. Nor can the referee clear a `no_foul` without adding a foul.
+- **Should a foul's bonus be noted when it's first reported?** It's noted when it becomes official.
+  If an earlier foul is struck while it's in dispute, its free throws aren't flagged.
+- **Should an entry that's accepted `over` the lead scorer's take that one's turn?** It keeps its
+  own. So a foul can land after the substitution that followed it, and be flagged until the referee
+  moves it with `before`.
 
 ## What must always hold
 1. A play that both scorers report counts once.
@@ -30,6 +46,8 @@
 - A game's rosters, limits and crew can't be changed once it's set up, and a game is never closed or
   deleted. To hand a job to a stand-in, the league replaces that person's token.
 - Anyone who's signed in can read every game, so a scorer can see the other's waiting entries.
+- An `idempotency-key` belongs to its sender for a day, across all games. Using it for a different
+  request gets 409, and so does repeating a request that showed a token.
 - A scorer can't withdraw an entry. The referee dismisses it.
 - An entry or a ruling that names a player who isn't on the roster gets 422.
 - Jersey numbers are text of one or two digits, so 0 and 00 are different players.

@@ -92,8 +92,8 @@ now `flagged`. A flagged basket or foul still counts, but a flagged substitution
 | `not_on_court` | The player who scored, fouled or left wasn't on court |
 | `already_on_court` | The player who came on was there already |
 | `fouled_out` | The player who scored, fouled or came on had fouled out |
-| `bonus_gained` | This foul earns free throws, and didn't when it was recorded |
-| `bonus_lost` | This foul no longer earns free throws, or this free throw was for such a foul |
+| `bonus_gained` | This foul earns free throws, and didn't when it became official or was last let stand |
+| `bonus_lost` | This foul no longer earns free throws, or this free throw is within 5 seconds of such a foul by the other team |
 | `no_foul` | This free throw has no foul by the other team within 5 seconds |
 
 ## What's proved, and what's tested
@@ -116,9 +116,11 @@ The proofs hold for every input, of the calls that return.
 **Proved of the book:**
 - An entry is refused just if its player isn't on the roster or its scorer is at the limit. Counting
   toward that limit is only tested.
-- A late report of an official play makes no new one. Any other entry makes one play if it agrees
-  with one of the other scorer's that's waiting, and otherwise waits. No entry is ever lost or
-  copied, and no play has two from one scorer. Which of several it pairs with is only tested.
+- An entry that agrees with an official play that its scorer hasn't reported is taken for a late
+  report, and makes no new play, even if it was really a second free throw. Any other entry makes
+  one play if it agrees with one of the other scorer's that's waiting, and otherwise waits. No entry
+  is ever lost or copied, and no play has two from one scorer. Which of several it pairs with is
+  only tested.
 - Each ruling writes or removes the play or entry that it names, and leaves the other plays as they
   were. A refused one changes nothing.
 - The record stays in game order. Plays at the same time stay in the order that they were entered,
