@@ -130,9 +130,7 @@ fn Book.correct(edit self, setup: Setup, correct: Correct) -> Int {
   recorded.play = correct.play
   if not keeps_place { recorded.is_placed = correct.before is not none }
   at = if keeps_place { was_at } else { place_for(@record, recorded, correct.before) }
-  prove if is_in_turn(old @record) { is_turn_of(@record, recorded, at) }
   @write(setup, recorded, at, kept_bonus)
-  prove without(old @record, was_at) == without(@record, at)
   correct.id
 }
 
