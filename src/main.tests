@@ -76,10 +76,10 @@ const new_game = """
 // A game that has been set up, and the people at it. `path` is the game's.
 data Gym { path: Text, lee: TestClient, sam: TestClient, rita: TestClient, coach: TestClient }
 
-fn open_gym() -> Gym {
+fn open_gym(game: Str = new_game) -> Gym {
   (lee, sam) = (enroll("lee", "scorer"), enroll("sam", "scorer"))
   (rita, coach) = (enroll("rita", "referee"), enroll("cal", "coach"))
-  id = league().post("/games", new_game).text_at("id")
+  id = league().post("/games", game).text_at("id")
   Gym { path: "/games/{id}", lee, sam, rita, coach }
 }
 
@@ -331,6 +331,49 @@ test "a bonus that a ruling changes is flagged, even after a restart" {
     for at in [2, 3] {
       expect gym.read("plays").json_at("plays.{at}.flags") == `["bonus_lost"]`
     }
+  })
+}
+
+const league_game = """
+  \{"home": \{"name": "Hawks", "starters": ["1","2","3","4","5"], "bench": ["6","7","8","9","10"]},
+   "away": \{"name": "Owls", "starters": ["1","2","3","4","5"], "bench": ["6","7","8","9","10"]},
+   "limits": \{"player_fouls": 5, "team_fouls": 4},
+   "crew": \{"lead_scorer": "lee", "second_scorer": "sam", "referee": "rita"}}
+  """
+
+fn Gym.add_over(self, play: Play, over: List<Int>) -> Reply {
+  @rule(json.object().put("type", "add").put("play", play).put("over", over).finish())
+}
+
+test "a second free throw counts after the first was added over two wrong entries" {
+  with_server(() => {
+    gym = open_gym(league_game)
+    _ = gym.send(gym.lee, basket(300, "2", 1))
+    _ = gym.send(gym.sam, basket(300, "3", 1))
+    expect gym.add_over(basket(300, "4", 1), [1, 2]).int_at("play_id") == 3
+    expect gym.read("plays").json_at("plays.0.entries") == "[1,2]"
+    expect gym.read("scoreboard").int_at("waiting_entries") == 0
+
+    expect gym.agree(basket(300, "4", 1)) == 4
+    board = gym.read("scoreboard")
+    expect (board.int_at("home.points"), board.int_at("home.players.3.points")) == (2, 2)
+    expect board.int_at("waiting_entries") == 0
+  })
+}
+
+test "a play is only added over waiting entries, and one from each scorer" {
+  with_server(() => {
+    gym = open_gym(league_game)
+    for player in ["2", "3"] { _ = gym.send(gym.lee, basket(300, player, 1)) }
+    shot = basket(300, "4", 1)
+    expect_refused(gym.add_over(shot, [1, 2]), :same_scorer)
+    expect_refused(gym.add_over(shot, [1, 9]), :not_waiting)
+    expect_refused(gym.add_over(shot, [1, 1]), :not_waiting)
+    expect_refused(gym.add_over(shot, [1, 2, 9]), :not_waiting)
+
+    board = gym.read("scoreboard")
+    expect (board.int_at("home.points"), board.int_at("waiting_entries")) == (0, 2)
+    expect gym.read("rulings").int_at("rulings.size") == 0
   })
 }
 
