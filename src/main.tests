@@ -395,13 +395,14 @@ fn Sketch.play(self) -> Play {
 }
 
 type Id = Int where 1 <= it <= 4
+type Ids = List<Id> where it.size <= 3
 
 type Step =
   | enter(Seat, Sketch)
   | agree(Sketch)
   | accept(Id, Id?)
   | dismiss(Id)
-  | add(Sketch)
+  | add(Sketch, Ids?)
   | correct(Id, Sketch)
   | strike(Id)
   | lose_power
@@ -454,7 +455,10 @@ test "the server keeps just what it was sent, in the game that it was sent for" 
         :agree(sketch) => for seat in Seat.all { shadow.enter(gym, seat, sketch.play()) }
         :accept(entry, over) => shadow.rule(gym, :accept(Accept { entry, over, before: none }))
         :dismiss(entry) => shadow.rule(gym, :dismiss(Dismiss { entry }))
-        :add(sketch) => shadow.rule(gym, :add(Add { play: sketch.play(), before: none }))
+        :add(sketch, named) => {
+          over = named.map(ids => ids.map(id => Int(id)))
+          shadow.rule(gym, :add(Add { play: sketch.play(), over, before: none }))
+        }
         :correct(id, sketch) =>
           shadow.rule(gym, :correct(Correct { id, play: sketch.play(), before: none }))
         :strike(id) => shadow.rule(gym, :strike(Strike { id }))

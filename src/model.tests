@@ -185,6 +185,9 @@ pub fn Model.ruled(self, ruling: Ruling) -> Model {
     }
     :add(add) => {
       next.last_id += 1
+      for id in add.over else [] { next.attach(next.waiting(id).id, next.last_id) }
+      seats = next.behind(next.last_id).map(it => it.seat)
+      if Set.of(seats).size < seats.size { fail Refusal.same_scorer }
       next.write(next.place(next.last_id, add.play, add.before), next.last_id, add.play)
     }
     :correct(correct) => {

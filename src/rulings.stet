@@ -7,8 +7,8 @@ pub data Accept { entry: Int, over: Int?, before: Int? }
 
 pub data Dismiss { entry: Int }
 
-// Records a play that neither scorer got right.
-pub data Add { play: Play, before: Int? }
+// Records a play that neither scorer got right. `over` is their waiting accounts of it.
+pub data Add { play: Play, over: List<Int>? = none, before: Int? }
 
 // Replaces an official play's description.
 pub data Correct { id: Int, play: Play, before: Int? }
@@ -312,7 +312,14 @@ spec fn is_added(setup: Setup, before: Book, after: Book, add: Add) -> Bool {
     is_written(setup, before.record, after, at, before.last_id + 1, add.play, none)
       and after.last_id == before.last_id + 1
       and goes_before(after.record, at, add.before)
+      and (if add.over is some(ids) { starts_with_waiting(after.record[at].entries, ids, before) })
   }
+}
+
+// The first of these entries are the ones with these ids, which were waiting in this book.
+spec fn starts_with_waiting(entries: [Entry], ids: [Int], book: Book) -> Bool {
+  ids.size <= entries.size
+    and every at, id in ids { entries[at].id == id and book.waiting.has(entries[at]) }
 }
 
 // The play keeps its entries, and its place too unless it's given a new time or a `before`. While
@@ -358,7 +365,7 @@ spec fn is_plainly_valid(setup: Setup, book: Book, ruling: Ruling) -> Bool {
       and book.waiting.first_where(it => it.id == accept.entry) is some(entry)
       and is_plain(setup, entry.play)
     :dismiss(dismiss) => book.waiting.any(it => it.id == dismiss.entry)
-    :add(add) => add.before is none and is_plain(setup, add.play)
+    :add(add) => add.over is none and add.before is none and is_plain(setup, add.play)
     :correct(correct) => correct.before is none
       and is_plain(setup, correct.play)
       and book.record.any(it => it.id == correct.id)

@@ -76,6 +76,8 @@ fn Target.among(self, ids: [Int]) -> Int {
   }
 }
 
+type Targets = List<Target> where it.size <= 3
+
 type Step =
   | enter(Seat, Sketch)
   | agree(Sketch)
@@ -83,6 +85,7 @@ type Step =
   | accept(Target, Target?, Target?)
   | dismiss(Target)
   | add(Sketch, Target?)
+  | add_over(Sketch, Targets, Target?)
   | correct(Target, Sketch, Target?)
   | confirm(Target)  // The referee sends a play again, unchanged.
   | strike(Target)
@@ -124,6 +127,11 @@ fn Twins.take_step(edit self, step: Step) {
     :dismiss(entry) => @rule(:dismiss(Dismiss { entry: entry.among(waiting) }))
     :add(sketch, before) =>
       @rule(:add(Add { play: sketch.play(), before: before.map(it => it.among(official)) }))
+    :add_over(sketch, over, before) => @rule(:add(Add {
+      play: sketch.play(),
+      over: over.map(it => it.among(waiting)),
+      before: before.map(it => it.among(official)),
+    }))
     :correct(id, sketch, before) => @rule(:correct(Correct {
       id: id.among(official),
       play: sketch.play(),
@@ -169,6 +177,27 @@ test "after any entries and rulings, what's shown agrees with a plain model" (st
     }
 
     expect_consistent(twins.book)
+  }
+}
+
+test "an entry that's named in `over` belongs to that play, and its scorer has no other there" (
+  steps: List<Step>,
+) {
+  var twins = game_under_way(), owners = Map<Int, Int>()
+  for step in steps {
+    twins.take_step(step)
+    match twins.last_ruling {
+      some(:accept(accept)) => if accept.over is some(id) { owners[id] = accept.entry }
+      some(:add(add)) => for id in add.over else [] { owners[id] = twins.book.last_id }
+      some(:strike(strike)) => owners.retain((_, owner) => owner != strike.id)
+      else => {}
+    }
+
+    shown = entries(twins.book)
+    for id, owner in owners {
+      seat = shown.first_where(it => it.id == id)?.seat
+      expect shown.filter(it => it.play_id == owner and it.seat == seat).map(it => it.id) == [id]
+    }
   }
 }
 
