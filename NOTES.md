@@ -13,10 +13,6 @@
   doesn't. Say one scorer's basket at 492 is waiting, the referee adds it at 500, and the other
   reports it at 496. The first keeps waiting, with that play in its `may_repeat`, and would count
   again if the referee accepted it. Bringing it in could lose a real second basket with no dispute.
-- **Should `add` settle the two wrong entries that it replaces?** It doesn't, so a point can be lost
-  with no warning. Both scorers name the wrong shooter for a first free throw, and the referee adds
-  the right one and dismisses theirs. Their reports of the second free throw then join the added
-  one. `accept` with `over`, and then `correct`, avoids that. `add` could take an `over` too.
 - **Should the referee be warned when they add a play that's official already?** They aren't. It
   counts again, as a second free throw has to, even if the scorers agreed on it a moment before.
 - **Should `may_repeat` list the nearest plays first?** It lists the first five in the game. If a
@@ -31,7 +27,8 @@
   moves it with `before`.
 
 ## What must always hold
-1. A play that both scorers report counts once.
+1. A play that both scorers report counts once, and an entry that's named in `over` belongs to that
+   play and no other.
 2. Nothing is official on one scorer's word. It takes both scorers, or the referee.
 3. A team's total is the sum of its players' points.
 4. A team always has five different players on court, and one who has fouled out never comes back.

@@ -79,9 +79,15 @@ a single `unmatched` entry. Its `may_repeat` lists up to five official plays tha
 |-|-|
 | `{"type":"accept", "entry":2, "over":1}` | Makes entry 2 official. `over`, which is optional, is the other scorer's losing account |
 | `{"type":"dismiss", "entry":3}` | Drops a waiting entry |
-| `{"type":"add", "play":{…}}` | Records a play that neither scorer got right |
+| `{"type":"add", "play":{…}, "over":[1,2]}` | Records a play that neither scorer got right. `over`, which is optional, lists their wrong entries for it, at most one from each |
 | `{"type":"correct", "id":2, "play":{…}}` | Replaces an official play. Only if it's sent unchanged, with no `before`, does it let a foul's changed bonus stand |
 | `{"type":"strike", "id":2}` | Removes an official play |
+
+**When you add a play in place of wrong entries, name them in `over`, and don't dismiss them.** They
+become its entries, so those scorers' later reports never join it. Without `over`, the play still
+awaits their reports. If it's a first free throw, their reports of the second are taken for those,
+and a point is lost with no warning. An id in `over` that isn't waiting, or is given twice, gets
+409. Failing that, two entries from one scorer get 422.
 
 To order plays at the same time, give `accept`, `add` or `correct` the id of the one that it comes
 `before`. A ruling that writes an impossible substitution gets 409. The reply lists every play that's
@@ -122,7 +128,8 @@ The proofs hold for every input, of the calls that return.
   is ever lost or copied, and no play has two from one scorer. Which of several it pairs with is
   only tested.
 - Each ruling writes or removes the play or entry that it names, and leaves the other plays as they
-  were. A refused one changes nothing.
+  were. A refused one changes nothing. An entry that's named in `over` was waiting, and is moved to
+  the play that the ruling writes.
 - The record stays in game order. Plays at the same time stay in the order that they were entered,
   apart from those that the referee has placed with `before`. That's obeyed, and a correction that
   keeps its time keeps its place. Where a later play goes beside a placed one is only tested.

@@ -59,6 +59,34 @@ fn Book.take_waiting(edit self, id: Int) -> Entry {
   @waiting.remove(at)
 }
 
+// Takes these entries as the scorers' accounts of one play.
+fn Book.take_accounts(edit self, ids: [Int]) -> List<Entry> {
+  claim if succeeds {
+    is_one_each(result) and result.size == ids.size and starts_with_waiting(result, ids, old self)
+  }
+
+  claim if succeeds {
+    every entry: Entry {
+      @copies(entry) + result.count_of(entry) == (old self).copies(entry)
+    }
+  }
+
+  claim if ids.is_empty() { succeeds }
+
+  var entries = List<Entry>()
+  for done, id in ids {
+    invariant entries.size == done and starts_with_waiting(entries, ids[..done], old self)
+    invariant every entry: Entry {
+      @waiting.count_of(entry) + entries.count_of(entry) == (old @waiting).count_of(entry)
+    }
+
+    entries.push(@take_waiting(id))
+  }
+
+  if not is_one_each(entries) { fail Refusal.same_scorer }
+  entries
+}
+
 fn Book.accept(edit self, setup: Setup, accept: Accept) -> Int {
   claim if succeeds {
     result == accept.entry and is_accepted(setup, old self, self, accept)
@@ -96,14 +124,9 @@ fn Book.add(edit self, setup: Setup, add: Add) -> Int {
   claim if succeeds and is_in_turn(old @record) { is_in_turn(@record) }
   claim if is_plainly_valid(setup, old self, :add(add)) { succeeds }
 
+  entries = @take_accounts(add.over else [])
   @last_id += 1
-  recorded = Recorded {
-    id: @last_id,
-    play: add.play,
-    entries: [],
-    is_placed: add.before is not none,
-  }
-
+  recorded = Recorded { id: @last_id, play: add.play, entries, is_placed: add.before is not none }
   at = place_for(@record, recorded, add.before)
   @write(setup, recorded, at)
   @last_id
