@@ -377,6 +377,44 @@ test "a play is only added over waiting entries, and one from each scorer" {
   })
 }
 
+// These become plays 1, 3, 5 and 7, and put the home team in the bonus.
+fn Gym.agree_four_fouls(self) {
+  for at, player in ["1", "2", "3", "4"] { _ = @agree(by_away(foul(500 - 50 * at, player))) }
+}
+
+test "a foul that lost its bonus while in dispute is flagged, even after a restart" {
+  with_server(() => {
+    gym = open_gym(league_game)
+    gym.agree_four_fouls()
+    _ = gym.send(gym.lee, by_away(foul(300, "5")))
+    _ = gym.send(gym.sam, by_away(foul(300, "1")))
+    _ = gym.agree(basket(300, "4", 1))
+    expect gym.rule(`{"type":"strike","id":1}`).status() == 201
+
+    kill()
+    start([])
+    expect gym.rule(`{"type":"accept","entry":9,"over":10}`).json_at("flagged") == "[9,11]"
+    for at in [3, 4] {
+      expect gym.read("plays").json_at("plays.{at}.flags") == `["bonus_lost"]`
+    }
+  })
+}
+
+test "a scorer who's merely behind causes no flag" {
+  with_server(() => {
+    gym = open_gym(league_game)
+    for scorer in [gym.lee, gym.sam] {
+      for at in 0..5 {
+        _ = gym.send(scorer, by_away(foul(500 - 50 * at, "{at + 1}")))
+      }
+    }
+
+    shown = gym.read("plays")
+    expect shown.json_at("plays.4.earns_free_throws") == "true"
+    for at in 0..5 { expect shown.json_at("plays.{at}.flags") == "[]" }
+  })
+}
+
 // A play at any time in a game. Player 6 is on the home bench, and 7 isn't on a roster.
 type Number = Int where 5 <= it <= 7
 type Move = scores(Points) | fouls | comes_on

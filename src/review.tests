@@ -1,4 +1,4 @@
-import ./book { Accept, Add, Correct, Ruling, Seat, Strike }
+import ./book { Accept, Add, Correct, Dismiss, Ruling, Seat, Strike }
 import ./samples { basket, by_away, foul, in_period, small_game }
 
 // The plays get the ids 1, 3, 5 and so on.
@@ -75,6 +75,95 @@ test "a new foul that the referee writes isn't flagged, whether or not it's in t
 test "a foul that's agreed late is judged by the plays before it, and flags the later one" {
   book = agreed_book([foul(400, "2"), foul(300, "3"), foul(500, "1")])
   expect flags(book) == [[], [], [:bonus_gained]]
+}
+
+fn Book.send(edit self, seat: Seat, play: Play) -> Int { @enter(small_game(), seat, play) }
+fn Book.decide(edit self, ruling: Ruling) -> Int? { @rule(small_game(), ruling) }
+
+fn accepting(entry: Int, over: Int? = none) -> Ruling {
+  :accept(Accept { entry, over, before: none })
+}
+
+fn adding(play: Play, over: List<Int>? = none) -> Ruling { :add(Add { play, over, before: none }) }
+fn correcting(id: Int, play: Play) -> Ruling { :correct(Correct { id, play, before: none }) }
+
+// The third foul, which is the lead's entry 5, lost its bonus while it waited.
+fn lost_while_waiting() -> Book {
+  var book = agreed_book([foul(500, "1"), foul(400, "2")])
+  _ = book.send(:lead, foul(300, "3"))
+  _ = book.decide(each(Ruling.strike(Strike { id: 1 }), correcting(1, by_away(foul(500, "1")))))
+  book
+}
+
+test "a foul that lost its bonus while it waited is flagged, however it becomes official" {
+  var book = lost_while_waiting()
+  (right, other) = (foul(300, "3"), foul(299, "4"))
+  match each(0..7) {
+    0 => _ = book.send(:second, right)
+    1 => _ = book.decide(accepting(5))
+    2 => _ = book.decide(accepting(book.send(:second, other), over: 5))
+    3 => _ = book.decide(adding(right))
+    4 => _ = book.decide(adding(other, over: [5]))
+    5 => {
+      _ = book.decide(adding(each(other, by_away(other), basket(300, "3"))))
+      _ = book.decide(correcting(6, right))
+    }
+    else => {
+      _ = book.decide(adding(each(by_away(other), basket(300, "3")), over: [5]))
+      expect flags(book).last() == some([])
+      _ = book.decide(correcting(6, other))
+    }
+  }
+
+  expect flags(book).last() == some([:bonus_lost]) and book.waiting.is_empty()
+}
+
+test "once the referee lets a waiting foul's lost bonus stand, it stays unflagged" {
+  var book = lost_while_waiting()
+  _ = book.decide(adding(foul(300, "3")))
+  for play in [foul(300, "3"), foul(300, "4"), by_away(foul(300, "4")), foul(300, "4")] {
+    _ = book.decide(correcting(6, play))
+    expect flags(book).last() == some([])
+  }
+}
+
+test "a waiting foul is compared with what it would have earned before the first ruling" {
+  var book = agreed_book([basket(500, "1"), foul(400, "2")])
+  _ = book.send(:lead, foul(300, "3"))
+  _ = book.decide(correcting(1, foul(500, "1")))
+  _ = book.send(:second, foul(300, "4"))
+  is_undone = each(false, true)
+  if is_undone { _ = book.decide(:strike(Strike { id: 1 })) }
+  _ = book.decide(each(accepting(5, over: 6), accepting(6, over: 5)))
+  expect flags(book).last() == some(if is_undone { [] } else { [:bonus_gained] })
+}
+
+test "a second account of a foul that was official already doesn't change its bonus" {
+  var book = agreed_book([foul(500, "1")])
+  _ = book.decide(adding(foul(300, "2")))
+  _ = book.send(:second, foul(300, "3"))
+  _ = book.decide(:strike(Strike { id: 1 }))
+  _ = book.decide(correcting(3, foul(300, "3")))
+  expect flags(book) == [[]] and book.waiting.is_empty()
+}
+
+test "a foul that was waiting ahead of another only counts toward its bonus if it's real" {
+  var book = agreed_book([foul(500, "1")])
+  for play in [foul(400, "2"), foul(300, "3")] { _ = book.send(:lead, play) }
+  _ = book.decide(:strike(Strike { id: 1 }))
+  is_real = each(true, false)
+  _ = book.decide(if is_real { accepting(3) } else { :dismiss(Dismiss { entry: 3 }) })
+  _ = book.decide(accepting(4))
+  expect flags(book) == if is_real { [[], [:bonus_lost]] } else { [[]] }
+}
+
+test "a strike that leaves a waiting foul's bonus as it was causes no flag" {
+  var book = agreed_book([foul(500, "1")])
+  _ = book.send(:lead, foul(300, "3"))
+  _ = book.decide(:strike(Strike { id: 1 }))
+  for play in [foul(450, "1"), foul(400, "2")] { _ = book.decide(adding(play)) }
+  _ = book.decide(accepting(3))
+  expect flags(book) == [[], [], []]
 }
 
 test "a free throw needs a foul by the other team at about the same time" {
