@@ -228,6 +228,102 @@ test "a foul whose bonus has changed is flagged until the referee lets it stand"
   }
 }
 
+type Rewrite = strike(Id) | correct(Id, Sketch)
+
+// Strikes or corrects one of the official plays, if there are any and it's allowed.
+fn rewrite(edit book: Book, change: Rewrite) {
+  official = book.record.map(it => it.id)
+  ruling = match change {
+    :strike(n) => Ruling.strike(Strike { id: Target.nth(n).among(official) })
+    :correct(n, sketch) =>
+      :correct(Correct { id: Target.nth(n).among(official), play: sketch.play(), before: none })
+  }
+
+  _ = book.rule(small_game(), ruling) catch _ {}
+}
+
+type Route = agreed | accepted | outvoted | added | added_over
+
+fn made_official(take book: Book, entry: Entry, route: Route) -> PlayView {
+  other_seat = if entry.seat is :lead { Seat.second } else { Seat.lead }
+  other_account = Play { ..entry.play, action: samples.foul(0, "1").action }
+  setup = small_game()
+  _ = match route {
+    :agreed => some(book.enter(setup, other_seat, entry.play))
+    :accepted => book.rule(setup, :accept(Accept { entry: entry.id, over: none, before: none }))
+    :outvoted => {
+      rival = book.enter(setup, other_seat, other_account)
+      book.rule(setup, :accept(Accept { entry: rival, over: entry.id, before: none }))
+    }
+    :added => book.rule(setup, :add(Add { play: entry.play, before: none }))
+    :added_over =>
+      book.rule(setup, :add(Add { play: other_account, over: [entry.id], before: none }))
+  }
+
+  plays(setup, book).first_where(it => it.entries.has(entry.id)) else panic("it's now official")
+}
+
+test "a waiting foul is flagged just if strikes and corrections have changed its bonus" (
+  played: List<Sketch>,
+  seat: Seat,
+  clock: Tick,
+  changes: List<Rewrite>,
+  route: Route,
+) {
+  var book = agreed_book(played.last_items(4).map(it => it.near_bonus().play()))
+  _ = book.enter(small_game(), seat, samples.foul(300 - 2 * clock, "2"))
+  entry = copy book.waiting[0]
+  was_due = made_official(book, entry, :accepted).earns_free_throws
+  for change in changes { rewrite(edit book, change) }
+
+  foul = made_official(book, entry, route)
+  expect foul.flags.has(:bonus_gained) == (foul.earns_free_throws and not was_due)
+  expect foul.flags.has(:bonus_lost) == (was_due and not foul.earns_free_throws)
+}
+
+// The plays are too far apart to be mistaken for each other.
+fn nth_play(n: Int, is_foul: Bool) -> Play {
+  clock = 3600 - 10 * n
+  if is_foul { samples.foul(clock, "4") } else { samples.basket(clock, "4") }
+}
+
+type Beat = play(Bool) | catch_up | strike(Id) | correct(Id, Bool)
+type Beats = List<Beat> where it.size <= 300
+
+fn Beat.ruling_on(self, recorded: Recorded) -> Ruling {
+  :correct(_, is_foul) = self else return :strike(Strike { id: recorded.id })
+  play = Play { ..recorded.play, action: nth_play(0, is_foul).action }
+  :correct(Correct { id: recorded.id, play, before: none })
+}
+
+test "a scorer who's behind changes no flag, whatever is struck or corrected meanwhile" (
+  slow: Seat,
+  beats: Beats,
+) {
+  (setup, quick) = (small_game(), if slow is :lead { Seat.second } else { Seat.lead })
+  var in_step = Book(), behind = Book()
+  opening: List<Beat> = [:play(true), :play(false), :catch_up, :catch_up]
+  for n, beat in opening + beats {
+    match beat {
+      :play(is_foul) => {
+        for seat in Seat.all { _ = in_step.enter(setup, seat, nth_play(n, is_foul)) }
+        _ = behind.enter(setup, quick, nth_play(n, is_foul))
+      }
+      :catch_up => if behind.waiting.first() is some(next) {
+        _ = behind.enter(setup, slow, next.play)
+      }
+      :strike(nth) | :correct(nth, _) => if not behind.record.is_empty() {
+        at = nth % behind.record.size
+        _ = in_step.rule(setup, beat.ruling_on(in_step.record[at]))
+        _ = behind.rule(setup, beat.ruling_on(behind.record[at]))
+      }
+    }
+  }
+
+  for entry in copy behind.waiting { _ = behind.enter(setup, slow, entry.play) }
+  expect plays(setup, behind).map(it => it.flags) == plays(setup, in_step).map(it => it.flags)
+}
+
 fn expect_consistent(book: Book) {
   shown = plays(small_game(), book)
   official = shown.map(it => it.play)
