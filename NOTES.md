@@ -20,8 +20,6 @@
 - **Should a free throw belong to one foul?** It belongs to every foul by the other team within 5
   seconds. So of two quick fouls, one that loses its bonus flags the other's free throws too, and
   striking one doesn't flag its own. Nor can the referee clear a `no_foul` without adding a foul.
-- **Should a foul's bonus be noted when it's first reported?** It's noted when it becomes official.
-  If an earlier foul is struck while it's in dispute, its free throws aren't flagged.
 - **Should an entry that's accepted `over` the lead scorer's take that one's turn?** It keeps its
   own. So a foul can land after the substitution that followed it, and be flagged until the referee
   moves it with `before`.
@@ -33,7 +31,8 @@
 3. A team's total is the sum of its players' points.
 4. A team always has five different players on court, and one who has fouled out never comes back.
 5. After a correction, fouls, disqualifications and bonuses are as if the play had been right all
-   along, and later plays that now look wrong are flagged.
+   along, and later plays that now look wrong are flagged. A foul whose bonus a strike or a
+   correction changed is flagged, whether it was official or waiting at the time.
 6. Only a game's own scorers and referee can change it. A coach can only read.
 7. An entry or a ruling that was acknowledged is never lost, and every change by the referee is
    logged.
@@ -59,6 +58,13 @@
   the same team, then the nearest on the clock, in whatever period. The likeliest pairs are made
   first, so an entry is left unmatched if each of its rivals has a likelier one.
 - A play that the referee writes takes in a waiting entry from each scorer that agrees with it.
+- What a waiting foul would earn goes by the official fouls ahead of it. Those that its scorer had
+  waiting ahead of it count too, once they're agreed, accepted or added. So a scorer who's behind
+  changes no flag.
+- If both entries of a foul have a remembered bonus, the earlier counts, or the accepted one's if no
+  entry or added play came between the two. An official foul that's corrected, and so takes in an
+  entry for the team that it had already, only takes a bonus that was remembered before it got its id.
+- A remembered bonus follows its entry, so it's lost if that's dismissed and not named in `over`.
 - Striking a play dismisses its entries, and a dismissed entry never matches again.
 - The scoreboard's period, and so its `in_bonus`, is that of the last official play.
 - A game takes 1,000 entries from each scorer, counting dismissed ones, and 3,000 rulings. Any more

@@ -98,9 +98,14 @@ now `flagged`. A flagged basket or foul still counts, but a flagged substitution
 | `not_on_court` | The player who scored, fouled or left wasn't on court |
 | `already_on_court` | The player who came on was there already |
 | `fouled_out` | The player who scored, fouled or came on had fouled out |
-| `bonus_gained` | This foul earns free throws, and didn't when it became official or was last let stand |
+| `bonus_gained` | This foul earns free throws, and didn't when it was called or last let stand |
 | `bonus_lost` | This foul no longer earns free throws, or this free throw is within 5 seconds of such a foul by the other team |
 | `no_foul` | This free throw has no foul by the other team within 5 seconds |
+
+A foul's bonus counts as called when it becomes official. But if a strike or a correction changes
+whether a waiting foul would earn free throws, what it would have earned before the first such ruling
+is remembered. Once it's official for that team, by any route and on either scorer's account,
+`bonus_gained` and `bonus_lost` compare with that.
 
 ## What's proved, and what's tested
 
@@ -133,9 +138,11 @@ The proofs hold for every input, of the calls that return.
 - The record stays in game order. Plays at the same time stay in the order that they were entered,
   apart from those that the referee has placed with `before`. That's obeyed, and a correction that
   keeps its time keeps its place. Where a later play goes beside a placed one is only tested.
-- When a foul enters the record or is sent again unchanged, its bonus is noted from just the plays
-  before it. That's what `bonus_gained` and `bonus_lost` compare with, and correcting the foul's
-  player, team or time leaves it as it was.
+- When a foul enters the record, its bonus is noted as it was first remembered for one of its
+  entries for that team, or else from just the plays before it, as it is when it's sent again
+  unchanged. That's what `bonus_gained` and `bonus_lost` compare with. Correcting the foul's player,
+  team or time leaves it as it was, unless that brings in a remembered one. That the right bonuses
+  are remembered, kept and then used only once is only tested.
 - The referee never writes an impossible substitution. A play that they write leaves no agreeing
   entry waiting from a scorer that it lacks. That it takes in no others is only tested.
 - A ruling is carried out if its id exists, it has no `over` or `before`, and any play that it

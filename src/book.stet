@@ -1,6 +1,6 @@
 // A game's scorebook: the official record, and the entries that haven't reached it. An entry is
 // moved and never copied, so it can't stand behind two plays.
-part rulings
+part recalls, rulings
 
 import json { Json }
 import server/store
@@ -24,8 +24,9 @@ pub data Recorded {
   play: Play,
   entries: List<Entry>,
 
-  // Whether it earned bonus free throws when it became an official foul, or was last let stand.
-  // That's what the players acted on, so the play is flagged if a replay now says otherwise.
+  // Whether it earned bonus free throws when it became an official foul, or by its recall, or when
+  // it was last let stand. That's what the players acted on, so the play is flagged if a replay now
+  // says otherwise.
   was_in_bonus: Bool = false,
 
   // Whether the referee chose its place among the plays at the same time, with `before`.
@@ -37,6 +38,7 @@ pub type Book {
   pub readonly waiting: List<Entry> = [],    // oldest first
   pub readonly dismissed: List<Entry> = [],
   pub readonly last_id: Int = 0,
+  pub readonly recalls: List<Recall> = [],
 }
   // The record is in game order.
   claim every at in 1..@record.size {
@@ -163,7 +165,14 @@ pub fn Book.enter(edit self, setup: Setup, seat: Seat, play: Play) -> Int {
         without(@record, at) == old @record
           and new.entries.size == 2
           and is_same_play(new.play, play)
-          and new.was_in_bonus == is_bonus_foul(setup, plays_of(old @record)[..at], new.play)
+          and is_called_bonus(
+            setup,
+            old @recalls,
+            new.play,
+            new.entries,
+            is_bonus_foul(setup, plays_of(old @record)[..at], new.play),
+            new.was_in_bonus,
+          )
       }
     } else {
       @record == old @record and @waiting.size == (old @waiting).size + 1
@@ -183,8 +192,11 @@ pub fn Book.enter(edit self, setup: Setup, seat: Seat, play: Play) -> Int {
   } else if @waiting.find_where(it => it.pairs_with(entry)) is some(at) {
     var recorded = agreed(@waiting.remove(at), entry)
     place = place_by_time(@record, recorded)
-    recorded.was_in_bonus = outcome_after(setup, @record[..place], recorded.play).earns_free_throws
+    earns = outcome_after(setup, @record[..place], recorded.play).earns_free_throws
+    recorded.was_in_bonus = called_bonus(setup, @recalls, recorded, earns)
+    @recalls.retain(it => not it.is_for(recorded))
     @record.insert(place, recorded)
+    count_in(edit @recalls, @waiting, @record, place)
   } else {
     @waiting.push(entry)
   }

@@ -200,6 +200,15 @@ test "the rule for scorers refuses an entry that comes with any other change" {
   expect not scorers.adds_own_entry(before, after, :second)
 }
 
+test "the rule for scorers keeps the recalls, unless a play becomes official" {
+  var before = book_of([foul(500, "1")], [])
+  before.decide(accepting(1))
+  var after = copy before
+  after.send(:second, [each(foul(500, "1"), foul(100, "5"))])
+  after.recalls.push(Recall { entry: 2, fouls_ahead: 9, last_id: 2 })
+  expect not scorers.adds_own_entry(before, after, :second)
+}
+
 test "the rule for scorers makes a play official only on the other scorer's matching entry" {
   (seat, play, is_allowed) = each(
     (Seat.second, foul(295, "1"), true),

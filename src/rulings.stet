@@ -50,6 +50,7 @@ pub fn Book.rule(edit self, setup: Setup, ruling: Ruling) -> Int? {
     }
   }
 
+  if ruling is :correct(_) | :strike(_) { draft.recalls.append(draft.new_recalls(setup, @record)) }
   self = draft
   written
 }
@@ -106,7 +107,8 @@ fn Book.accept(edit self, setup: Setup, accept: Accept) -> Int {
   }
 
   at = place_for(@record, recorded, accept.before)
-  @write(setup, recorded, at)
+  @write(setup, recorded, at, @recalls)
+  count_in(edit @recalls, @waiting, @record, at)
   winner.id
 }
 
@@ -128,7 +130,8 @@ fn Book.add(edit self, setup: Setup, add: Add) -> Int {
   @last_id += 1
   recorded = Recorded { id: @last_id, play: add.play, entries, is_placed: add.before is not none }
   at = place_for(@record, recorded, add.before)
-  @write(setup, recorded, at)
+  @write(setup, recorded, at, @recalls)
+  count_in(edit @recalls, @waiting, @record, at)
   @last_id
 }
 
@@ -150,10 +153,11 @@ fn Book.correct(edit self, setup: Setup, correct: Correct) -> Int {
   prove if is_in_turn(old @record) { is_in_turn(@record) }
   keeps_place = correct.before is none and recorded.play.is_within(0, correct.play)
   kept_bonus = bonus_kept_by(correct, recorded)
+  recalls = @recalls.filter(it => it.outranks(recorded, correct))
   recorded.play = correct.play
   if not keeps_place { recorded.is_placed = correct.before is not none }
   at = if keeps_place { was_at } else { place_for(@record, recorded, correct.before) }
-  @write(setup, recorded, at, kept_bonus)
+  @write(setup, recorded, at, recalls, kept_bonus)
   correct.id
 }
 
@@ -163,6 +167,13 @@ fn bonus_kept_by(correct: Correct, was: Recorded) -> Bool? {
   if was.play.action is not :foul(_) or correct.play.action is not :foul(_) { return none }
   if correct.play == was.play and correct.before is none { return none }
   was.was_in_bonus
+}
+
+// A play that's already this team's foul has a bonus of its own, so a recall only counts if it's
+// older than the play, and the referee isn't letting the play stand.
+fn Recall.outranks(self, was: Recorded, correct: Correct) -> Bool {
+  if was.play.action is not :foul(_) or was.play.team != correct.play.team { return true }
+  @last_id < was.id and (correct.play != was.play or correct.before is not none)
 }
 
 fn Book.strike(edit self, id: Int) {
@@ -205,12 +216,22 @@ fn Book.write(
   setup: Setup,
   take recorded: Recorded,
   at: Size,
+  recalls: [Recall],
   kept_bonus: Bool? = none,
 ) {
   proved require is_one_each(recorded.entries) and fits_at(@record, recorded.play, at)
   claim if succeeds {
     @record == (old @record)[..at] + [@record[at]] + (old @record)[at..]
-      and is_written(setup, old @record, self, at, old recorded.id, old recorded.play, kept_bonus)
+      and is_written(
+        setup,
+        old @record,
+        self,
+        at,
+        old recorded.id,
+        old recorded.play,
+        recalls,
+        kept_bonus,
+      )
       and (old recorded.entries).is_prefix_of(@record[at].entries)
       and @record[at].is_placed == old recorded.is_placed
       and @dismissed == old @dismissed
@@ -232,7 +253,6 @@ fn Book.write(
   if not recorded.play.is_on_roster(setup) { fail Refusal.not_on_roster }
   outcome = outcome_after(setup, @record[..at], recorded.play)
   if not outcome.is_applied { fail Refusal.impossible_substitution }
-  recorded.was_in_bonus = kept_bonus else outcome.earns_free_throws
 
   // An entry that says the same thing mustn't be left to be accepted as a second play.
   for done, seat in Seat.all {
@@ -247,6 +267,9 @@ fn Book.write(
     }
   }
 
+  usual = kept_bonus else outcome.earns_free_throws
+  recorded.was_in_bonus = called_bonus(setup, recalls, recorded, usual)
+  @recalls.retain(it => not it.is_for(recorded))
   @record.insert(at, recorded)
 }
 
@@ -274,8 +297,8 @@ pub spec fn is_ruled(
 }
 
 // The book's record is `others`, with this play put in at `at`. It isn't an impossible
-// substitution. Unless it has a `kept_bonus`, its bonus is noted as it stands there, so it isn't
-// flagged until something changes.
+// substitution. Unless it has one of these recalls or a `kept_bonus`, its bonus is noted as it
+// stands there, so it isn't flagged until something changes.
 spec fn is_written(
   setup: Setup,
   others: [Recorded],
@@ -283,6 +306,7 @@ spec fn is_written(
   at: Int,
   id: Int,
   play: Play,
+  recalls: [Recall],
   kept_bonus: Bool?,
 ) -> Bool {
   0 <= at <= others.size
@@ -290,8 +314,14 @@ spec fn is_written(
     and without(book.record, at) == others
     and book.record[at].id == id
     and book.record[at].play == play
-    and book.record[at].was_in_bonus
-      == (kept_bonus else is_bonus_foul(setup, plays_of(others[..at]), play))
+    and is_called_bonus(
+      setup,
+      recalls,
+      play,
+      book.record[at].entries,
+      kept_bonus else is_bonus_foul(setup, plays_of(others[..at]), play),
+      book.record[at].was_in_bonus,
+    )
     and is_possible(setup, plays_of(others[..at]), play)
     and not is_left_waiting(book.waiting, book.record[at])
 }
@@ -312,7 +342,7 @@ spec fn goes_before(record: [Recorded], at: Int, next: Int?) -> Bool {
 
 spec fn is_accepted(setup: Setup, before: Book, after: Book, accept: Accept) -> Bool {
   after.dismissed == before.dismissed and any at, new in after.record {
-    is_written(setup, before.record, after, at, accept.entry, new.play, none)
+    is_written(setup, before.record, after, at, accept.entry, new.play, before.recalls, none)
       and goes_before(after.record, at, accept.before)
       and (new.entries.first() is some(winner)
         and before.waiting.has(winner)
@@ -332,7 +362,7 @@ spec fn is_dismissed(before: Book, after: Book, id: Int) -> Bool {
 
 spec fn is_added(setup: Setup, before: Book, after: Book, add: Add) -> Bool {
   after.dismissed == before.dismissed and any at in 0..after.record.size {
-    is_written(setup, before.record, after, at, before.last_id + 1, add.play, none)
+    is_written(setup, before.record, after, at, before.last_id + 1, add.play, before.recalls, none)
       and after.last_id == before.last_id + 1
       and goes_before(after.record, at, add.before)
       and (if add.over is some(ids) { starts_with_waiting(after.record[at].entries, ids, before) })
@@ -346,7 +376,8 @@ spec fn starts_with_waiting(entries: [Entry], ids: [Int], book: Book) -> Bool {
 }
 
 // The play keeps its entries, and its place too unless it's given a new time or a `before`. While
-// it's a foul, the bonus that was called for it is only forgotten if it's sent unchanged.
+// it's a foul, the bonus that was called for it is only forgotten if it's sent unchanged, or gives
+// way to an entry's recall.
 spec fn is_corrected(setup: Setup, before: Book, after: Book, correct: Correct) -> Bool {
   after.dismissed == before.dismissed and any from, was in before.record {
     any to, now in after.record {
@@ -356,9 +387,13 @@ spec fn is_corrected(setup: Setup, before: Book, after: Book, correct: Correct) 
       stays_foul = was.play.action is :foul(_) and correct.play.action is :foul(_)
       is_unchanged = correct.play == was.play and correct.before is none
       kept_bonus = if stays_foul and not is_unchanged { some(was.was_in_bonus) } else { none }
+      is_same_team_foul = was.play.action is :foul(_) and was.play.team == correct.play.team
+      recalls = before.recalls.filter(
+        it => not is_same_team_foul or (it.last_id < was.id and not is_unchanged)
+      )
       others = without(before.record, from)
       was.id == correct.id
-        and is_written(setup, others, after, to, correct.id, correct.play, kept_bonus)
+        and is_written(setup, others, after, to, correct.id, correct.play, recalls, kept_bonus)
         and was.entries.is_prefix_of(now.entries)
         and if is_moved {
           goes_before(after.record, to, correct.before)

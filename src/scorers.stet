@@ -34,12 +34,13 @@ fn waits(before: Book, after: Book, seat: Seat) -> Bool {
     and is_newest(own, after, seat)
     and has_extra_at(after.waiting, before.waiting, before.waiting.size)
     and after.record == before.record
+    and after.recalls == before.recalls
 }
 
 // The entry is added to a play that was official already, and which is otherwise as it was.
 fn joins(before: Book, after: Book, seat: Seat) -> Bool {
   if after.record.size != before.record.size or after.waiting != before.waiting { return false }
-  any at, now in after.record {
+  after.recalls == before.recalls and any at, now in after.record {
     now.entries.last() is some(own)
       and is_newest(own, after, seat)
       and is_confirmed(before.record[at], now, own)

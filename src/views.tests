@@ -213,7 +213,17 @@ test "a foul whose bonus has changed is flagged until the referee lets it stand"
   for step in steps {
     earlier = fouls_shown(twins.book)
     called = Map.of(earlier, it => (it.id, called.get(it.id) else it.earns_free_throws))
+    recalled = twins.book.recalls.map(it => it.entry)
     twins.take_step(step)
+
+    // A foul that has just used up an entry's recall starts from that. The next tests check it.
+    for foul in fouls_shown(twins.book) {
+      if foul.entries.any(id => recalled.has(id) and twins.book.recalls.all(it => it.entry != id)) {
+        is_flagged = foul.flags.any(it => it is :bonus_gained | :bonus_lost)
+        called[foul.id] = foul.earns_free_throws != is_flagged
+      }
+    }
+
     for foul in earlier {
       if twins.last_ruling == :correct(Correct { id: foul.id, play: foul.play, before: none }) {
         _ = called.swap_remove(foul.id)
