@@ -119,6 +119,38 @@ test "a play that the referee moves later doesn't take another along" {
   expect book.record.map(it => it.id) == [2, 3, 1, 4]
 }
 
+test "a play that's added over the lead's entry takes its turn, at the referee's time" {
+  change = substitution(300, "5", "6")
+  var book = book_of([foul(200, "4"), change], [change, foul(200, "3")])
+  (over, ids) =
+    each(([1, 4][..], [5, 2]), ([4, 1][..], [5, 2]), ([1][..], [5, 2]), ([4][..], [2, 5]))
+  book.decide(:add(Add { play: foul(300, "5"), over: copy over, before: none }))
+  expect book.record.map(it => it.id) == ids and book.record.all(it => it.play.clock == 300)
+}
+
+test "a play keeps the lead's turn when others come later, and when its time is corrected" {
+  change = substitution(300, "5", "6")
+  var book = book_of([foul(300, "4"), change], [foul(298, "5")])
+  book.decide(accepting(3, over: 1))
+  book.send(:second, [change])
+  expect book.record.map(it => it.id) == [3, 2]
+  for clock in [200, 300] { book.decide(correcting(3, foul(clock, "5"))) }
+  expect book.record.map(it => it.id) == [3, 2]
+}
+
+test "`before` overrides the lead's turn, at the lead's time" {
+  var book = book_of([foul(300, "1"), foul(300, "2")], [foul(300, "1"), foul(298, "3")])
+  book.decide(accepting(4, over: 2, before: 1))
+  expect book.plays() == [foul(300, "3"), foul(300, "1")]
+}
+
+test "an entry that's accepted over the lead's in another period keeps its own time and turn" {
+  change = substitution(300, "5", "6")
+  var book = book_of([in_period(2, foul(300, "5")), change], [change, foul(300, "5")])
+  book.decide(accepting(4, over: 1))
+  expect book.plays() == [change, foul(300, "5")]
+}
+
 test "a refused ruling changes nothing" {
   (ruling, refusal) = each(
     (accepting(9), Refusal.not_waiting),

@@ -415,6 +415,26 @@ test "a scorer who's merely behind causes no flag" {
   })
 }
 
+test "a foul that's accepted over the lead's takes its time and turn, if the clocks agree" {
+  with_server(() => {
+    gym = open_gym(league_game)
+    clock = each(298, 295, 305, 294)
+    for play in [foul(300, "4"), substitution(300, "5", "6")] { _ = gym.send(gym.lee, play) }
+    for play in [foul(clock, "5"), substitution(298, "5", "6")] { _ = gym.send(gym.sam, play) }
+    flagged = gym.rule(`{"type":"accept","entry":3,"over":1}`).json_at("flagged")
+
+    shown = gym.read("plays")
+    ids = [shown.int_at("plays.0.id"), shown.int_at("plays.1.id")]
+    if clock == 294 {
+      expect ids == [2, 3] and shown.json_at("plays.1.play") == json.encode(foul(294, "5"))
+      expect flagged == "[3]" and shown.json_at("plays.1.flags") == `["not_on_court"]`
+    } else {
+      expect ids == [3, 2] and shown.json_at("plays.0.play") == json.encode(foul(300, "5"))
+      expect flagged == "[]"
+    }
+  })
+}
+
 // A play at any time in a game. Player 6 is on the home bench, and 7 isn't on a roster.
 type Number = Int where 5 <= it <= 7
 type Move = scores(Points) | fouls | comes_on
