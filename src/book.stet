@@ -31,7 +31,13 @@ pub data Recorded {
 
   // Whether the referee chose its place among the plays at the same time, with `before`.
   is_placed: Bool = false,
+
+  // The id of the lead scorer's entry, if this play was ruled over it and took its turn.
+  lead_turn: Int? = none,
 }
+
+// Plays at the same time go in this order.
+fn Recorded.turn(self) -> Int { @lead_turn else @id }
 
 pub type Book {
   pub readonly record: List<Recorded> = [],  // in the order that they happened
@@ -67,13 +73,13 @@ spec fn without(record: [Recorded], at: Int) -> [Recorded] {
   if 0 <= at < record.size { record[..at] + record[at + 1..] } else { record }
 }
 
-// Plays at the same time are in the order that they were entered, apart from those that the referee
-// has placed. It isn't a claim of Book, since a book that an earlier build saved may not meet it.
+// Plays at the same time are in turn, apart from those that the referee has placed. It isn't a claim
+// of Book, since a book that an earlier build saved may not meet it.
 spec fn is_in_turn(record: [Recorded]) -> Bool {
   every at, later in record {
     every earlier in record[..at] {
       if earlier.play.period == later.play.period and earlier.play.clock == later.play.clock {
-        earlier.is_placed or later.is_placed or earlier.id <= later.id
+        earlier.is_placed or later.is_placed or earlier.turn() <= later.turn()
       }
     }
   }

@@ -219,13 +219,14 @@ test "the rule for scorers refuses an entry that comes with any other change" {
   after.send(:second, [each(foul(500, "1"), foul(300, "3"), foul(100, "5"))])
   expect scorers.adds_own_entry(before, after, :second)
 
-  match each(0..7) {
+  match each(0..8) {
     0 => after.dismissed.clear()
     1 => after.waiting.retain(entry => entry.id != 4)
     2 => after.waiting.push(Entry { id: 2, seat: :lead, play: foul(9, "1") })
     3 => after.record[0].was_in_bonus = true
     4 => after.record[0].entries.remove(0)
     5 => after.record[0].is_placed = true
+    6 => after.record[after.record.size - 1].lead_turn = 9
     else => after.record[after.record.size - 1].play = foul(9, "1")
   }
 

@@ -82,6 +82,7 @@ pub type Model {
   pub readonly entries: List<EntryView> = [],  // oldest first
   record: List<Official> = [],
   placed: Set<Int> = Set(),            // the plays that the referee has put before another
+  turns: Map<Int, Int> = Map(),  // the plays that took the turn of one of the lead's entries
   memories: Map<Int, Memory> = Map(),  // by entry
   last_id: Int = 0,
 }
@@ -103,6 +104,10 @@ fn Model.is_late_report(self, entry: EntryView, official: Official) -> Bool {
     and (agree(official.play, entry.play) or behind.any(it => agree(it.play, entry.play)))
 }
 
+fn Model.turn(self, id: Int, play: Play) -> ((Int, Int), Int) {
+  (time_of(play), @turns.get(id) else id)
+}
+
 fn Model.place(edit self, id: Int, play: Play, before: Int?) -> Size {
   if before is some(next) {
     @placed.add(id)
@@ -111,11 +116,11 @@ fn Model.place(edit self, id: Int, play: Play, before: Int?) -> Size {
   }
 
   _ = @placed.swap_remove(id)
-  turn = (time_of(play), id)
+  turn = @turn(id, play)
   for at, next in @record {
     jumps_queue =
-      @record[at..].any(it => not @placed.has(it.id) and (time_of(it.play), it.id) < turn)
-    if (time_of(next.play), next.id) > turn and not jumps_queue { return at }
+      @record[at..].any(it => not @placed.has(it.id) and @turn(it.id, it.play) < turn)
+    if @turn(next.id, next.play) > turn and not jumps_queue { return at }
   }
 
   @record.size
@@ -236,12 +241,18 @@ pub fn Model.ruled(self, ruling: Ruling) -> Model {
     :accept(accept) => {
       winner = next.waiting(accept.entry)
       next.attach(winner.id, winner.id)
+      var play = copy winner.play
       if accept.over is some(id) {
-        if next.waiting(id).seat == winner.seat { fail Refusal.same_scorer }
+        loser = next.waiting(id)
+        if loser.seat == winner.seat { fail Refusal.same_scorer }
         next.attach(id, winner.id)
+        if winner.seat is :second and are_near(play, loser.play) {
+          play.clock = loser.play.clock
+          next.turns[winner.id] = id
+        }
       }
 
-      next.write(next.place(winner.id, winner.play, accept.before), winner.id, winner.play)
+      next.write(next.place(winner.id, play, accept.before), winner.id, play)
       next.follow_new_play(winner.id)
     }
     :dismiss(dismiss) => {
@@ -253,6 +264,10 @@ pub fn Model.ruled(self, ruling: Ruling) -> Model {
       for id in add.over else [] { next.attach(next.waiting(id).id, next.last_id) }
       seats = next.behind(next.last_id).map(it => it.seat)
       if Set.of(seats).size < seats.size { fail Refusal.same_scorer }
+      for entry in next.behind(next.last_id) {
+        if entry.seat is :lead { next.turns[next.last_id] = entry.id }
+      }
+
       next.write(next.place(next.last_id, add.play, add.before), next.last_id, add.play)
       next.follow_new_play(next.last_id)
     }

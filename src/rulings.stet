@@ -193,7 +193,7 @@ spec fn fits_at(record: [Recorded], play: Play, at: Int) -> Bool {
 spec fn is_turn_of(record: [Recorded], new: Recorded, at: Int) -> Bool {
   new.is_placed or every i, it in record {
     if not it.is_placed and it.play.is_within(0, new.play) {
-      if i < at { it.id <= new.id } else { new.id <= it.id }
+      if i < at { it.turn() <= new.turn() } else { new.turn() <= it.turn() }
     }
   }
 }
@@ -234,6 +234,7 @@ fn Book.write(
       )
       and (old recorded.entries).is_prefix_of(@record[at].entries)
       and @record[at].is_placed == old recorded.is_placed
+      and @record[at].lead_turn == old recorded.lead_turn
       and @dismissed == old @dismissed
       and @last_id == old @last_id
   }
@@ -347,8 +348,21 @@ spec fn is_accepted(setup: Setup, before: Book, after: Book, accept: Accept) -> 
       and (new.entries.first() is some(winner)
         and before.waiting.has(winner)
         and winner.id == accept.entry
-        and winner.play == new.play)
+        and is_timed_right(new, winner, if accept.over is none { none } else { new.entries.get(1) }))
       and (accept.over is none or new.entries.get(1)?.id == accept.over)
+  }
+}
+
+// The play is the winner's. If that beat an entry of the lead's that's within 5 seconds, it has the
+// lead's clock and turn.
+spec fn is_timed_right(new: Recorded, winner: Entry, loser: Entry?) -> Bool {
+  if loser is some(lead)
+      and lead.seat is :lead
+      and lead.play.period == winner.play.period
+      and -5 <= lead.play.clock - winner.play.clock <= 5 {
+    new.play == Play { ..winner.play, clock: lead.play.clock } and new.turn() == lead.id
+  } else {
+    new.play == winner.play and new.turn() == winner.id
   }
 }
 
@@ -365,8 +379,15 @@ spec fn is_added(setup: Setup, before: Book, after: Book, add: Add) -> Bool {
     is_written(setup, before.record, after, at, before.last_id + 1, add.play, before.recalls, none)
       and after.last_id == before.last_id + 1
       and goes_before(after.record, at, add.before)
+      and has_lead_turn(after.record[at], (add.over?.size else 0))
       and (if add.over is some(ids) { starts_with_waiting(after.record[at].entries, ids, before) })
   }
+}
+
+// The play has the turn of the lead's entry if that's one of those that were named, or else its own.
+spec fn has_lead_turn(new: Recorded, named: Size) -> Bool {
+  lead = new.entries.first_items(named).first_where(it => it.seat is :lead)
+  new.turn() == (lead?.id else new.id)
 }
 
 // The first of these entries are the ones with these ids, which were waiting in this book.
@@ -375,9 +396,9 @@ spec fn starts_with_waiting(entries: [Entry], ids: [Int], book: Book) -> Bool {
     and every at, id in ids { entries[at].id == id and book.waiting.has(entries[at]) }
 }
 
-// The play keeps its entries, and its place too unless it's given a new time or a `before`. While
-// it's a foul, the bonus that was called for it is only forgotten if it's sent unchanged, or gives
-// way to an entry's recall.
+// The play keeps its entries and its turn, and its place too unless it's given a new time or a
+// `before`. While it's a foul, the bonus that was called for it is only forgotten if it's sent
+// unchanged, or gives way to an entry's recall.
 spec fn is_corrected(setup: Setup, before: Book, after: Book, correct: Correct) -> Bool {
   after.dismissed == before.dismissed and any from, was in before.record {
     any to, now in after.record {
@@ -395,6 +416,7 @@ spec fn is_corrected(setup: Setup, before: Book, after: Book, correct: Correct) 
       was.id == correct.id
         and is_written(setup, others, after, to, correct.id, correct.play, recalls, kept_bonus)
         and was.entries.is_prefix_of(now.entries)
+        and now.turn() == was.turn()
         and if is_moved {
           goes_before(after.record, to, correct.before)
         } else {

@@ -54,6 +54,7 @@ fn is_confirmed(was: Recorded, now: Recorded, own: Entry) -> Bool {
     and now.play == was.play
     and now.was_in_bonus == was.was_in_bonus
     and now.is_placed == was.is_placed
+    and now.lead_turn == was.lead_turn
     and has_extra_at(now.entries, was.entries, was.entries.size)
     and (agree(was.play, own.play) or was.entries.any(it => agree(it.play, own.play)))
 }
@@ -65,6 +66,7 @@ fn pairs(before: Book, after: Book, seat: Seat) -> Bool {
     new.entries is [theirs, own]
       and is_newest(own, after, seat)
       and not new.is_placed
+      and new.lead_turn is none
       and theirs.seat != seat
       and agree(theirs.play, own.play)
       and new.entries.any(it => it.seat is :lead and it.id == new.id and it.play == new.play)

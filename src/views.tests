@@ -371,6 +371,41 @@ test "however two scorers' reports interleave, each play counts once" (
   expect book.plays() == in_game_order(played) and book.waiting.is_empty()
 }
 
+type Settling = agreed | lead_wins | second_wins | added
+data Report { tick: Tick, drift: Drift, settling: Settling, settled_at: Id }
+
+// Each play has a player of its own, as does each wrong account, so no entries pair by chance.
+test "however disputes over who did it are settled, the plays stay in the lead scorer's order" (
+  reports: List<Report>,
+) {
+  var setup = small_game(), book = Book(), played = List<Play>(), rulings = List<(Id, Ruling)>()
+  setup.home.bench = List.filled_by(90, n => "{n + 10}")
+  for n, report in reports.first_items(30) {
+    clock = 300 - report.tick % 2 * 4
+    (right, settling) = ("{n + 10}", report.settling)
+    by_lead = if settling is :agreed | :lead_wins { right } else { "{n + 40}" }
+    by_second = if settling is :agreed | :second_wins { right } else { "{n + 70}" }
+    lead = book.enter(setup, :lead, samples.foul(clock, by_lead))
+    second = book.enter(setup, :second, samples.foul(clock + report.drift, by_second))
+    play = samples.foul(clock, right)
+    played.push(play)
+    rulings.push(
+      (
+        report.settled_at,
+        match settling {
+          :agreed => continue
+          :lead_wins => :accept(Accept { entry: lead, over: second, before: none })
+          :second_wins => :accept(Accept { entry: second, over: lead, before: none })
+          :added => :add(Add { play, over: [second, lead], before: none })
+        },
+      )
+    )
+  }
+
+  for (_, ruling) in rulings.sorted_by(it => it.0) { _ = book.rule(setup, ruling) }
+  expect book.plays() == in_game_order(played)
+}
+
 test "a corrected game comes out as if it had been right all along" (
   earlier: List<Sketch>,
   mistake: Sketch,
