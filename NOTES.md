@@ -20,9 +20,6 @@
 - **Should a free throw belong to one foul?** It belongs to every foul by the other team within 5
   seconds. So of two quick fouls, one that loses its bonus flags the other's free throws too, and
   striking one doesn't flag its own. Nor can the referee clear a `no_foul` without adding a foul.
-- **Should an entry that's accepted `over` the lead scorer's take that one's turn?** It keeps its
-  own. So a foul can land after the substitution that followed it, and be flagged until the referee
-  moves it with `before`.
 
 ## What must always hold
 1. A play that both scorers report counts once, and an entry that's named in `over` belongs to that
@@ -51,8 +48,9 @@
 - A substitution that both scorers report is recorded even if it's impossible. It's flagged, and
   takes effect by itself once the plays before it allow it.
 - Plays at the same time go in the order that the lead scorer sent them. One that the referee
-  accepted goes by when its entry came, and one that they added by when they added it. `before`
-  moves only the play that the ruling writes.
+  accepted goes by when its entry came, and one that they added by when they added it, unless it took
+  a lead's turn. A play keeps its turn when it's corrected. `before` moves only the play that the
+  ruling writes.
 - Two waiting entries are shown as a conflict if they're the same kind of action within 15 seconds,
   or the very same action at any time. Of several, one within 15 seconds is preferred, then one for
   the same team, then the nearest on the clock, in whatever period. The likeliest pairs are made

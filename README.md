@@ -89,9 +89,14 @@ awaits their reports. If it's a first free throw, their reports of the second ar
 and a point is lost with no warning. An id in `over` that isn't waiting, or is given twice, gets
 409. Failing that, two entries from one scorer get 422.
 
-To order plays at the same time, give `accept`, `add` or `correct` the id of the one that it comes
-`before`. A ruling that writes an impossible substitution gets 409. The reply lists every play that's
-now `flagged`. A flagged basket or foul still counts, but a flagged substitution isn't made.
+An entry that's accepted `over` the lead scorer's takes the lead's clock, and that entry's turn among
+the plays at that time, if the two are in one period and at most 5 seconds apart. Otherwise it keeps
+its own. Either way the play has the accepted entry's id. A play that's added `over` a lead's entry
+takes that entry's turn, at the time that the referee gave. To override a turn, give `accept`, `add`
+or `correct` the id of the play at the same time that it comes `before`.
+
+A ruling that writes an impossible substitution gets 409. The reply lists every play that's now
+`flagged`. A flagged basket or foul still counts, but a flagged substitution isn't made.
 
 | Flag | Meaning |
 |-|-|
@@ -136,8 +141,9 @@ The proofs hold for every input, of the calls that return.
   were. A refused one changes nothing. An entry that's named in `over` was waiting, and is moved to
   the play that the ruling writes.
 - The record stays in game order. Plays at the same time stay in the order that they were entered,
-  apart from those that the referee has placed with `before`. That's obeyed, and a correction that
-  keeps its time keeps its place. Where a later play goes beside a placed one is only tested.
+  and one that's ruled `over` the lead's entry takes its clock or turn just as described above. The
+  exceptions are those that the referee has placed with `before`. That's obeyed, and a correction
+  that keeps its time keeps its place. Where a later play goes beside a placed one is only tested.
 - When a foul enters the record, its bonus is noted as it was first remembered for one of its
   entries for that team, or else from just the plays before it, as it is when it's sent again
   unchanged. That's what `bonus_gained` and `bonus_lost` compare with. Correcting the foul's player,

@@ -4,7 +4,7 @@ part recalls, rulings
 
 import json { Json }
 import server/store
-import ./play { Play }
+import ./play { Play, agreeing_seconds }
 import ./replay { Outcome, is_bonus_foul, is_possible, replay }
 import ./scorers
 import ./setup { Setup }
@@ -73,8 +73,8 @@ spec fn without(record: [Recorded], at: Int) -> [Recorded] {
   if 0 <= at < record.size { record[..at] + record[at + 1..] } else { record }
 }
 
-// Plays at the same time are in turn, apart from those that the referee has placed. It isn't a claim
-// of Book, since a book that an earlier build saved may not meet it.
+// Plays at the same time are in turn, apart from those that the referee has placed. It isn't a
+// claim of Book, since a book that an earlier build saved may not meet it.
 spec fn is_in_turn(record: [Recorded]) -> Bool {
   every at, later in record {
     every earlier in record[..at] {
@@ -217,9 +217,8 @@ fn agreed(take earlier: Entry, take later: Entry) -> Recorded {
   Recorded { id: lead.id, play: lead.play, entries: [earlier, later] }
 }
 
-// Plays at the same time go in the order that they were entered.
 fn Recorded.is_due_before(self, other: Recorded) -> Bool {
-  @play.is_before(other.play) or (not other.play.is_before(@play) and @id < other.id)
+  @play.is_before(other.play) or (not other.play.is_before(@play) and @turn() < other.turn())
 }
 
 // A play that the referee placed may be out of turn, so the search starts after the last of the

@@ -82,7 +82,7 @@ pub type Model {
   pub readonly entries: List<EntryView> = [],  // oldest first
   record: List<Official> = [],
   placed: Set<Int> = Set(),            // the plays that the referee has put before another
-  turns: Map<Int, Int> = Map(),  // the plays that took the turn of one of the lead's entries
+  turns: Map<Int, Int> = Map(),        // the plays that took the turn of one of the lead's entries
   memories: Map<Int, Memory> = Map(),  // by entry
   last_id: Int = 0,
 }
@@ -118,8 +118,7 @@ fn Model.place(edit self, id: Int, play: Play, before: Int?) -> Size {
   _ = @placed.swap_remove(id)
   turn = @turn(id, play)
   for at, next in @record {
-    jumps_queue =
-      @record[at..].any(it => not @placed.has(it.id) and @turn(it.id, it.play) < turn)
+    jumps_queue = @record[at..].any(it => not @placed.has(it.id) and @turn(it.id, it.play) < turn)
     if @turn(next.id, next.play) > turn and not jumps_queue { return at }
   }
 

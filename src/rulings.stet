@@ -103,6 +103,13 @@ fn Book.accept(edit self, setup: Setup, accept: Accept) -> Int {
   if accept.over is some(id) {
     loser = @take_waiting(id)
     if loser.seat == winner.seat { fail Refusal.same_scorer }
+
+    // Unless the time itself was in dispute, the lead's is the official one, as when they agree.
+    if loser.seat is :lead and loser.play.is_within(agreeing_seconds, winner.play) {
+      recorded.play.clock = loser.play.clock
+      recorded.lead_turn = loser.id
+    }
+
     recorded.entries.push(loser)
   }
 
@@ -128,7 +135,14 @@ fn Book.add(edit self, setup: Setup, add: Add) -> Int {
 
   entries = @take_accounts(add.over else [])
   @last_id += 1
-  recorded = Recorded { id: @last_id, play: add.play, entries, is_placed: add.before is not none }
+  recorded = Recorded {
+    id: @last_id,
+    play: add.play,
+    is_placed: add.before is not none,
+    lead_turn: entries.first_where(it => it.seat is :lead)?.id,
+    entries,
+  }
+
   at = place_for(@record, recorded, add.before)
   @write(setup, recorded, at, @recalls)
   count_in(edit @recalls, @waiting, @record, at)
@@ -348,7 +362,11 @@ spec fn is_accepted(setup: Setup, before: Book, after: Book, accept: Accept) -> 
       and (new.entries.first() is some(winner)
         and before.waiting.has(winner)
         and winner.id == accept.entry
-        and is_timed_right(new, winner, if accept.over is none { none } else { new.entries.get(1) }))
+        and is_timed_right(
+          new,
+          winner,
+          if accept.over is none { none } else { new.entries.get(1) },
+        ))
       and (accept.over is none or new.entries.get(1)?.id == accept.over)
   }
 }
@@ -384,7 +402,8 @@ spec fn is_added(setup: Setup, before: Book, after: Book, add: Add) -> Bool {
   }
 }
 
-// The play has the turn of the lead's entry if that's one of those that were named, or else its own.
+// The play has the turn of the lead's entry if that's one of those that were named, or else its
+// own.
 spec fn has_lead_turn(new: Recorded, named: Size) -> Bool {
   lead = new.entries.first_items(named).first_where(it => it.seat is :lead)
   new.turn() == (lead?.id else new.id)
