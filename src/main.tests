@@ -341,6 +341,10 @@ const league_game = """
    "crew": \{"lead_scorer": "lee", "second_scorer": "sam", "referee": "rita"}}
   """
 
+fn Gym.add(self, play: Play) -> Reply {
+  @rule(json.object().put("type", "add").put("play", play).finish())
+}
+
 fn Gym.add_over(self, play: Play, over: List<Int>) -> Reply {
   @rule(json.object().put("type", "add").put("play", play).put("over", over).finish())
 }
@@ -432,6 +436,29 @@ test "a foul that's accepted over the lead's takes its time and turn, if the clo
       expect ids == [3, 2] and shown.json_at("plays.0.play") == json.encode(foul(300, "5"))
       expect flagged == "[]"
     }
+  })
+}
+
+test "adding a play that's official already counts, with a warning" {
+  with_server(() => {
+    gym = open_gym(league_game)
+    _ = gym.agree(basket(300, "4"))
+    expect gym.add(basket(302, "4")).json_at("may_repeat") == "[1]"
+    expect gym.read("scoreboard").int_at("home.points") == 4
+    expect gym.add(basket(200, "4")).json_at("may_repeat") == "[]"
+  })
+}
+
+test "the warning lists the first five like plays within 5 seconds, in game order" {
+  with_server(() => {
+    gym = open_gym(league_game)
+    shot = basket(305, "4")
+    for other in [basket(306, "4"), basket(305, "3"), by_away(shot), in_period(2, shot)] {
+      _ = gym.add(other)
+    }
+
+    for clock in [295, 296, 297, 298, 299, 305] { _ = gym.add(basket(clock, "4")) }
+    expect gym.add(basket(300, "4")).json_at("may_repeat") == "[10,9,8,7,6]"
   })
 }
 
