@@ -480,6 +480,7 @@ fn Sketch.play(self) -> Play {
 }
 
 type Id = Int where 1 <= it <= 4
+type Drift = Int where 0 <= it <= 6
 type Ids = List<Id> where it.size <= 3
 
 type Step =
@@ -488,6 +489,7 @@ type Step =
   | accept(Id, Id?)
   | dismiss(Id)
   | add(Sketch, Ids?)
+  | add_again(Id, Drift)
   | correct(Id, Sketch)
   | strike(Id)
   | lose_power
@@ -510,10 +512,18 @@ fn Shadow.enter(edit self, gym: Gym, seat: Seat, play: Play) {
 
 fn Shadow.rule(edit self, gym: Gym, ruling: Ruling) {
   reply = gym.rule(json.encode(ruling))
+  earlier = views.plays(@setup, @book)
   play_id = @book.rule(@setup, ruling) catch refusal { return expect_refused(reply, refusal) }
   flagged = views.plays(@setup, @book).filter(it => it.flags.size > 0).map(it => it.id)
   expect reply.status() == 201 and reply.json_at("flagged") == json.encode(flagged)
   if play_id is some(id) { expect reply.int_at("play_id") == id }
+  if ruling is :add(add) {
+    alike = earlier.filter(it => it.play.agrees_with(add.play)).map(it => it.id)
+    expect json.decode<List<Int>>(reply.json_at("may_repeat")) == alike.first_items(5)
+  } else {
+    expect not reply.body.contains("may_repeat")
+  }
+
   @rulings.push(ruling)
 }
 
@@ -543,6 +553,10 @@ test "the server keeps just what it was sent, in the game that it was sent for" 
         :add(sketch, named) => {
           over = named.map(ids => ids.map(id => Int(id)))
           shadow.rule(gym, :add(Add { play: sketch.play(), over, before: none }))
+        }
+        :add_again(nth, drift) => if shadow.book.plays().first_items(nth).last() is some(last) {
+          play = Play { ..last, clock: (last.clock - drift).abs() }
+          shadow.rule(gym, :add(Add { play, before: none }))
         }
         :correct(id, sketch) =>
           shadow.rule(gym, :correct(Correct { id, play: sketch.play(), before: none }))
