@@ -13,8 +13,6 @@
   doesn't. Say one scorer's basket at 492 is waiting, the referee adds it at 500, and the other
   reports it at 496. The first keeps waiting, with that play in its `may_repeat`, and would count
   again if the referee accepted it. Bringing it in could lose a real second basket with no dispute.
-- **Should the referee be warned when they add a play that's official already?** They aren't. It
-  counts again, as a second free throw has to, even if the scorers agreed on it a moment before.
 - **Should `may_repeat` list the nearest plays first?** It lists the first five in the game. If a
   player has five earlier baskets that this scorer missed, the one that's seconds away is left out.
 - **Should a free throw belong to one foul?** It belongs to every foul by the other team within 5

@@ -89,6 +89,10 @@ awaits their reports. If it's a first free throw, their reports of the second ar
 and a point is lost with no warning. An id in `over` that isn't waiting, or is given twice, gets
 409. Failing that, two entries from one scorer get 422.
 
+An added play counts even if it's official already, as a second free throw must. So the reply to `add`
+warns with `may_repeat`: the first five other official plays, in game order, that have the same
+period, team and action and are within 5 seconds.
+
 An entry that's accepted `over` the lead scorer's takes the lead's clock, and that entry's turn among
 the plays at that time, if the two are in one period and at most 5 seconds apart. Otherwise it keeps
 its own. Either way the play has the accepted entry's id. A play that's added `over` a lead's entry
@@ -128,6 +132,7 @@ The proofs hold for every input, of the calls that return.
 - Every waiting entry is in one dispute. A conflict is two scorers' entries that look alike. Two
   such entries are only kept apart if one of them is in a conflict that's at least as close a fit.
   `may_repeat` is the first five plays that it could be, in game order.
+- An added play's `may_repeat` is just the plays described above.
 
 **Proved of the book:**
 - An entry is refused just if its player isn't on the roster or its scorer is at the limit. Counting
@@ -167,8 +172,8 @@ All but the last of those four are also checked on every write.
 **Only tested.** The proofs stop at the functions that change and show a book, and at the stored
 rules, so these rest on tests:
 - That a route gives the book the play or ruling that it was sent, saves an entry that it
-  acknowledges, and sends what the book shows, including a ruling's `flagged`. Generated requests
-  are compared with a book that's kept beside the server.
+  acknowledges, and sends what the book shows, including a ruling's `flagged` and `may_repeat`.
+  Generated requests are compared with a book that's kept beside the server.
 - That each play counts once however the scorers' reports interleave, and that no id is used twice.
   Generated games are also compared, step by step, with a plain scorebook in src/model.tests.
 - Which of two equally close rivals a conflict picks, its `differences`, and the order of entries,

@@ -127,6 +127,25 @@ fn plays_like(book: Book, entries: [Entry]) -> List<Int> {
   ids
 }
 
+// Returns the official plays that the referee may have repeated by adding this one.
+pub fn repeated_by(book: Book, id: Int, play: Play) -> List<Int> {
+  claim result
+    == book.record
+      .filter(
+        it => it.id != id
+          and it.play.period == play.period
+          and it.play.team == play.team
+          and it.play.action == play.action
+          and -5 <= it.play.clock - play.clock <= 5
+      )
+      .map(it => it.id)
+      .first_items(5)
+
+  var ids = book.record.filter(it => it.id != id and it.play.agrees_with(play)).map(it => it.id)
+  ids.truncate(max_repeats_shown)
+  ids
+}
+
 spec fn times_listed(disputes: [Dispute], entry: Entry) -> Int {
   disputes.sum(dispute => dispute.entries.count_of(entry))
 }

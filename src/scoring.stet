@@ -52,8 +52,9 @@ fn enter(caller: SignedIn<Text>, request: Request, id: Str, play: Play) -> Respo
   })
 }
 
-// `flagged` has the id of every play that looks wrong once the ruling has been made.
-data Ruled is Json { play_id: Int?, flagged: List<Int> }
+// `flagged` has the id of every play that looks wrong once the ruling has been made. Only an
+// `add` has `may_repeat`.
+data Ruled is Json { play_id: Int?, flagged: List<Int>, may_repeat: List<Int>? }
 
 fn rule(caller: SignedIn<Text>, request: Request, id: Str, ruling: Ruling) -> Response {
   database.write(request, caller, (state, tx) => {
@@ -70,9 +71,15 @@ fn rule(caller: SignedIn<Text>, request: Request, id: Str, ruling: Ruling) -> Re
     play_id = game.book.rule(game.setup, ruling) catch refusal { fail error_for(refusal) }
     flagged =
       views.plays(game.setup, game.book).filter(it => not it.flags.is_empty()).map(it => it.id)
+    may_repeat = if ruling is :add(add) and play_id is some(added) {
+      some(disputes.repeated_by(game.book, added, add.play))
+    } else {
+      none
+    }
+
     state.games.put(id, game)
     state.rulings.insert((id, made), LoggedRuling { at: tx.now, ruling, play_id })
-    Created(Ruled { play_id, flagged }).respond()
+    Created(Ruled { play_id, flagged, may_repeat }).respond()
   })
 }
 
