@@ -462,6 +462,23 @@ test "the warning lists the first five like plays within 5 seconds, in game orde
   })
 }
 
+test "of two quick fouls, the one that loses its bonus flags only its own free throw" {
+  with_server(() => {
+    gym = open_gym(league_game)
+    gym.agree_four_fouls()
+    for play in [
+      by_away(foul(20, "5")),
+      basket(20, "4", 1),
+      by_away(foul(17, "1")),
+      basket(17, "3", 1),
+    ] {
+      _ = gym.agree(play)
+    }
+
+    expect gym.rule(`{"type":"strike","id":1}`).json_at("flagged") == "[9,11]"
+  })
+}
+
 // A play at any time in a game. Player 6 is on the home bench, and 7 isn't on a roster.
 type Number = Int where 5 <= it <= 7
 type Move = scores(Points) | fouls | comes_on

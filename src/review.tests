@@ -166,6 +166,23 @@ test "a strike that leaves a waiting foul's bonus as it was causes no flag" {
   expect flags(book) == [[], [], []]
 }
 
+test "a free throw belongs to the nearest foul, or on a tie the earliest" {
+  (later_foul, shot, is_flagged) =
+    each((296, 299, true), (296, 298, true), (296, 297, false), (300, 300, true), (300, 295, true))
+
+  var book = agreed_book([
+    foul(500, "1"),
+    foul(400, "2"),
+    foul(300, "3"),
+    foul(later_foul, "4"),
+    by_away(basket(shot, "1", 1)),
+  ])
+
+  _ = book.decide(:strike(Strike { id: 1 }))
+  at = book.record.find_where(it => it.id == 9) else panic("the free throw is official")
+  expect flags(book)[at] == if is_flagged { [:bonus_lost] } else { [] }
+}
+
 test "a free throw needs a foul by the other team at about the same time" {
   shot = by_away(basket(300, "1", 1))
   expect flags(agreed_book([foul(each(295, 300, 305), "1"), shot])) == [[], []]
