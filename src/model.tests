@@ -65,11 +65,21 @@ fn agree(a: Play, b: Play) -> Bool { are_near(a, b) and a.team == b.team and a.a
 fn time_of(play: Play) -> (Int, Int) { (play.period, -play.clock) }
 fn is_free_throw(play: Play) -> Bool { play.action is :basket(shot) and shot.points == 1 }
 
-pub fn is_shot_for(shot: Play, foul: Play) -> Bool {
+fn is_shot_for(shot: Play, foul: Play) -> Bool {
   is_free_throw(shot)
     and foul.action is :foul(_)
     and foul.team != shot.team
     and are_near(foul, shot)
+}
+
+// The position of the foul that this free throw belongs to.
+pub fn foul_for(shot: Play, plays: [Play]) -> Size? {
+  for gap in 0..=5 {
+    at = plays.find_where(it => is_shot_for(shot, it) and (it.clock - shot.clock).abs() == gap)
+    if at is not none { return at }
+  }
+
+  none
 }
 
 data Official { id: Int, play: Play, was_in_bonus: Bool = false }
@@ -312,13 +322,10 @@ fn Model.shown_at(self, at: Size) -> PlayView {
   if is_bonus_foul(earlier, play) and not was_in_bonus { flags.push(:bonus_gained) }
   if @has_lost_bonus(at) { flags.push(:bonus_lost) }
   if is_free_throw(play) {
-    var causes = List<Size>()
-    for place, other in @record {
-      if is_shot_for(play, other.play) { causes.push(place) }
+    match foul_for(play, @record.map(it => it.play)) {
+      some(cause) => if @has_lost_bonus(cause) { flags.push(:bonus_lost) }
+      none => flags.push(:no_foul)
     }
-
-    if causes.is_empty() { flags.push(:no_foul) }
-    if causes.any(place => @has_lost_bonus(place)) { flags.push(:bonus_lost) }
   }
 
   PlayView {

@@ -29,6 +29,17 @@ spec fn is_shot_for(shot: Play, foul: Play) -> Bool {
     and -5 <= foul.clock - shot.clock <= 5
 }
 
+// The free throw belongs to the foul at `at`, which is the nearest, or on a tie the earliest.
+spec fn belongs_to(shot: Play, record: [Recorded], at: Int) -> Bool {
+  0 <= at < record.size and is_shot_for(shot, record[at].play) and every i, other in record {
+    if is_shot_for(shot, other.play) {
+      gap = (record[at].play.clock - shot.clock).abs()
+      other_gap = (other.play.clock - shot.clock).abs()
+      gap < other_gap or (gap == other_gap and at <= i)
+    }
+  }
+}
+
 spec fn foul_flags(setup: Setup, record: [Recorded], at: Int) -> [Flag] {
   flag_if(has_gained_bonus(setup, record, at), :bonus_gained)
     + flag_if(has_lost_bonus(setup, record, at), :bonus_lost)
@@ -37,8 +48,8 @@ spec fn foul_flags(setup: Setup, record: [Recorded], at: Int) -> [Flag] {
 spec fn free_throw_flags(setup: Setup, record: [Recorded], play: Play) -> [Flag] {
   if not (play.action is :basket(basket) and basket.points == 1) { return [] }
   has_foul = any other in record { is_shot_for(play, other.play) }
-  has_lost = any at, other in record {
-    is_shot_for(play, other.play) and has_lost_bonus(setup, record, at)
+  has_lost = any at in 0..record.size {
+    belongs_to(play, record, at) and has_lost_bonus(setup, record, at)
   }
 
   flag_if(not has_foul, :no_foul) + flag_if(has_lost, :bonus_lost)

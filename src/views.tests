@@ -475,11 +475,12 @@ fn with_history(clean: [PlayView], sent: [Play], judged_afresh: Int?) -> List<Pl
 
   clean.map(view => {
     var flags = view.flags.filter(it => it is not (:bonus_gained | :bonus_lost))
+    cause = model.foul_for(view.play, clean.map(it => it.play)).map(at => clean[at].id)
     for foul in changed {
       if foul.id == view.id {
         flags.push(if foul.earns_free_throws { :bonus_gained } else { :bonus_lost })
-      } else if not foul.earns_free_throws and model.is_shot_for(view.play, foul.play) {
-        flags.push_unique(:bonus_lost)
+      } else if not foul.earns_free_throws and cause == foul.id {
+        flags.push(:bonus_lost)
       }
     }
 
