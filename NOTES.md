@@ -15,9 +15,6 @@
   again if the referee accepted it. Bringing it in could lose a real second basket with no dispute.
 - **Should `may_repeat` list the nearest plays first?** It lists the first five in the game. If a
   player has five earlier baskets that this scorer missed, the one that's seconds away is left out.
-- **Should a free throw belong to one foul?** It belongs to every foul by the other team within 5
-  seconds. So of two quick fouls, one that loses its bonus flags the other's free throws too, and
-  striking one doesn't flag its own. Nor can the referee clear a `no_foul` without adding a foul.
 
 ## What must always hold
 1. A play that both scorers report counts once, and an entry that's named in `over` belongs to that
@@ -61,6 +58,7 @@
   entry or added play came between the two. An official foul that's corrected, and so takes in an
   entry for the team that it had already, only takes a bonus that was remembered before it got its id.
 - A remembered bonus follows its entry, so it's lost if that's dismissed and not named in `over`.
+- The referee can't let a `no_foul` stand. It lasts until there's a foul near the free throw.
 - Striking a play dismisses its entries, and a dismissed entry never matches again.
 - The scoreboard's period, and so its `in_bonus`, is that of the last official play.
 - A game takes 1,000 entries from each scorer, counting dismissed ones, and 3,000 rulings. Any more

@@ -108,8 +108,12 @@ A ruling that writes an impossible substitution gets 409. The reply lists every 
 | `already_on_court` | The player who came on was there already |
 | `fouled_out` | The player who scored, fouled or came on had fouled out |
 | `bonus_gained` | This foul earns free throws, and didn't when it was called or last let stand |
-| `bonus_lost` | This foul no longer earns free throws, or this free throw is within 5 seconds of such a foul by the other team |
+| `bonus_lost` | This foul no longer earns free throws, or this free throw belongs to such a foul |
 | `no_foul` | This free throw has no foul by the other team within 5 seconds |
+
+A free throw belongs to one foul: the other team's nearest on the clock within 5 seconds, or on a tie
+the earliest in the record. That goes only by the clock, so striking one of two quick fouls may not
+flag its free throws, which then belong to the other.
 
 A foul's bonus counts as called when it becomes official. But if a strike or a correction changes
 whether a waiting foul would earn free throws, what it would have earned before the first such ruling

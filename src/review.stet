@@ -76,30 +76,20 @@ pub fn outcomes(setup: Setup, book: Book) -> List<Outcome> {
 
   var reviewed = replay(setup, book.plays()).outcomes
   spec replayed = reviewed
-  var fouls = Set<Whistle>(), out_of_bonus = Set<Whistle>()
+  var fouls = Map<Whistle, Size>()
   for at, recorded in book.record {
     invariant reviewed.size == replayed.size
     invariant every i in 0..replayed.size {
       is_with(reviewed[i], replayed[i], if i < at { foul_flags(setup, book.record, i) } else { [] })
     }
 
-    invariant every it: Whistle {
-      fouls.has(it) == any i in 0..at { is_blown_for(it, book.record[i].play) }
-    }
-
-    invariant every it: Whistle {
-      out_of_bonus.has(it) == any i in 0..at {
-        is_blown_for(it, book.record[i].play) and has_lost_bonus(setup, book.record, i)
-      }
-    }
+    invariant has_first_fouls(fouls, book.record, at)
 
     play = recorded.play
     if play.action is not :foul(_) { continue }
     whistle = Whistle { against: play.team, period: play.period, clock: play.clock }
-    fouls.add(whistle)
-    flag = bonus_change(recorded, reviewed[at]) else continue
-    reviewed[at].flags.push(flag)
-    if flag is :bonus_lost { out_of_bonus.add(whistle) }
+    if not fouls.has(whistle) { fouls[whistle] = at }
+    if bonus_change(recorded, reviewed[at]) is some(flag) { reviewed[at].flags.push(flag) }
   }
 
   spec with_fouls = reviewed
@@ -114,23 +104,19 @@ pub fn outcomes(setup: Setup, book: Book) -> List<Outcome> {
     }
 
     if not recorded.play.is_free_throw() { continue }
-    prove has_whistle_for(fouls, recorded.play)
-        == any other in book.record { is_shot_for(recorded.play, other.play) } by {
-      prove every other in book.record {
-        if other.play.action is :foul(_) { fouls.has(whistle_of(other.play)) }
-      }
+    foul = find_foul(fouls, recorded.play, book.record) else {
+      reviewed[at].flags.push(:no_foul)
+      continue
     }
 
-    prove has_whistle_for(out_of_bonus, recorded.play) == any i, other in book.record {
-      is_shot_for(recorded.play, other.play) and has_lost_bonus(setup, book.record, i)
-    } by {
-      prove every i, other in book.record {
-        if has_lost_bonus(setup, book.record, i) { out_of_bonus.has(whistle_of(other.play)) }
-      }
+    has_lost = bonus_change(book.record[foul], reviewed[foul]) == :bonus_lost
+    prove has_lost == has_lost_bonus(setup, book.record, foul)
+    prove every i in 0..book.record.size {
+      belongs_to(recorded.play, book.record, i) == (i == foul)
     }
 
-    if not has_whistle_for(fouls, recorded.play) { reviewed[at].flags.push(:no_foul) }
-    if has_whistle_for(out_of_bonus, recorded.play) { reviewed[at].flags.push(:bonus_lost) }
+    prove free_throw_flags(setup, book.record, recorded.play) == flag_if(has_lost, :bonus_lost)
+    if has_lost { reviewed[at].flags.push(:bonus_lost) }
   }
 
   reviewed
@@ -144,6 +130,19 @@ spec fn whistle_of(play: Play) -> Whistle {
 
 spec fn is_blown_for(whistle: Whistle, play: Play) -> Bool {
   play.action is :foul(_) and whistle == whistle_of(play)
+}
+
+// For each whistle in the first `done` plays, `fouls` has the position of its earliest foul.
+spec fn has_first_fouls(fouls: Map<Whistle, Size>, record: [Recorded], done: Int) -> Bool {
+  0 <= done <= record.size
+    and (every whistle: Whistle {
+      if fouls.get(whistle) is some(at) { at < done and is_blown_for(whistle, record[at].play) }
+    })
+    and every at in 0..done {
+      if record[at].play.action is :foul(_) {
+        fouls.get(whistle_of(record[at].play)) is some(first) and first <= at
+      }
+    }
 }
 
 // The outcome is as it was, but with these flags added.
@@ -160,16 +159,25 @@ fn bonus_change(recorded: Recorded, now: Outcome) -> Flag? {
 }
 
 // The clock is stopped for a free throw, so its foul has the same time, give or take a misreading.
-fn has_whistle_for(whistles: Set<Whistle>, shot: Play) -> Bool {
-  claim result == any it in whistles {
-    it.against != shot.team and it.period == shot.period and -5 <= it.clock - shot.clock <= 5
+fn find_foul(fouls: Map<Whistle, Size>, shot: Play, record: [Recorded]) -> Size? {
+  proved require has_first_fouls(fouls, record, record.size)
+  proved require every at, later in record {
+    every earlier in record[..at] { not later.play.is_before(earlier.play) }
   }
 
-  for clock in shot.clock - agreeing_seconds..=shot.clock + agreeing_seconds {
-    if whistles.has(Whistle { against: shot.team.opponent(), period: shot.period, clock }) {
-      return true
+  claim (result is none) == not any other in record { is_shot_for(shot, other.play) }
+  claim if result is some(at) { belongs_to(shot, record, at) }
+
+  whistle = Whistle { against: shot.team.opponent(), period: shot.period, clock: shot.clock }
+  for gap in 0..agreeing_seconds + 1 {
+    invariant every other in record {
+      if is_shot_for(shot, other.play) { (other.play.clock - shot.clock).abs() >= gap }
     }
+
+    // The clock counts down, so the first of these is the earlier in the record.
+    if fouls.get(Whistle { ..whistle, clock: shot.clock + gap }) is some(at) { return at }
+    if fouls.get(Whistle { ..whistle, clock: shot.clock - gap }) is some(at) { return at }
   }
 
-  false
+  none
 }

@@ -45,10 +45,13 @@ test "giving a foul to another player doesn't hide that its free throw wasn't du
   expect flags(each(late_first, early_first)) == [[], [], [:bonus_lost], [:bonus_lost]]
 }
 
-test "a foul that's corrected out of the bonus is flagged, and so is its free throw" {
-  book = agreed_book([foul(500, "1"), foul(302, "2"), foul(300, "3"), by_away(basket(300, "1", 1))])
-  expect flags(corrected(book, 5, foul(304, "3")))
-    == [[], [:bonus_lost], [:bonus_gained], [:bonus_lost]]
+test "a foul that's corrected out of the bonus is flagged, and so is a free throw that's nearest it" {
+  shot = by_away(basket(300, "1", 1))
+  book = agreed_book([foul(500, "1"), foul(302, "2"), foul(300, "3"), shot])
+  moved = corrected(book, 5, foul(304, "3"))
+  expect flags(moved) == [[], [:bonus_lost], [:bonus_gained], []]
+  expect flags(corrected(moved, 7, Play { ..shot, clock: 304 }))
+    == [[], [:bonus_lost], [:bonus_lost], [:bonus_gained]]
 }
 
 test "a foul that's corrected into the bonus is flagged" {
