@@ -92,6 +92,23 @@ test "a dispute lists the first five official plays that it may repeat" {
     == [if count == 4 { [1, 2, 3, 4] } else { [1, 2, 3, 4, 5] }]
 }
 
+test "plays within 15 seconds of either entry in a conflict come first, in game order" {
+  var book = Book()
+  for play in [
+    basket(416, "1"),
+    basket(415, "1"),
+    basket(300, "1"),
+    basket(110, "1"),
+    in_period(2, basket(100, "1")),
+  ] {
+    _ = book.rule(small_game(), :add(Add { play, before: none }))
+  }
+
+  _ = book.enter(small_game(), :lead, basket(400, "1"))
+  _ = book.enter(small_game(), :second, basket(100, "1"))
+  expect list(book).map(it => it.may_repeat) == [[2, 4, 1, 3, 5]]
+}
+
 test "an entry that was too far from an added play keeps waiting, and points to that play" {
   var book = book_of([], [basket(492, "1")])
   _ = book.rule(small_game(), :add(Add { play: basket(500, "1"), before: none }))

@@ -479,6 +479,15 @@ test "of two quick fouls, the one that loses its bonus flags only its own free t
   })
 }
 
+test "a dispute lists the play that's seconds away before five earlier ones" {
+  with_server(() => {
+    gym = open_gym(league_game)
+    for clock in [550, 500, 450, 400, 350, 300] { _ = gym.add(basket(clock, "4")) }
+    _ = gym.send(gym.sam, basket(292, "4"))
+    expect gym.read("disputes").json_at("disputes.0.may_repeat") == "[6,1,2,3,4]"
+  })
+}
+
 // A play at any time in a game. Player 6 is on the home bench, and 7 isn't on a roster.
 type Number = Int where 5 <= it <= 7
 type Move = scores(Points) | fouls | comes_on
