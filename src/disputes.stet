@@ -33,16 +33,25 @@ spec fn unlikeness(a: Play, b: Play) -> Int {
   20_000 * Int(not is_nearby) + 10_000 * Int(a.team != b.team) + seconds
 }
 
-// The official plays that resemble one of these entries, and have none from its scorer.
-spec fn repeats(record: [Recorded], entries: [Entry]) -> [Int] {
+// The official plays that resemble one of these entries and have none from its scorer, and that are
+// within 15 seconds of any of the entries, or else aren't.
+spec fn repeats_where(record: [Recorded], entries: [Entry], is_near: Bool) -> [Int] {
   record
     .filter(
       recorded => entries.any(
         entry => resemble(entry.play, recorded.play)
           and recorded.entries.all(it => it.seat != entry.seat)
       )
+        and is_near == entries.any(
+          entry => entry.play.period == recorded.play.period
+            and -15 <= entry.play.clock - recorded.play.clock <= 15
+        )
     )
     .map(recorded => recorded.id)
+}
+
+spec fn repeats(record: [Recorded], entries: [Entry]) -> [Int] {
+  repeats_where(record, entries, is_near: true) + repeats_where(record, entries, is_near: false)
 }
 
 fn is_same_kind(a: Play, b: Play) -> Bool {
