@@ -13,8 +13,6 @@
   doesn't. Say one scorer's basket at 492 is waiting, the referee adds it at 500, and the other
   reports it at 496. The first keeps waiting, with that play in its `may_repeat`, and would count
   again if the referee accepted it. Bringing it in could lose a real second basket with no dispute.
-- **Should `may_repeat` list the nearest plays first?** It lists the first five in the game. If a
-  player has five earlier baskets that this scorer missed, the one that's seconds away is left out.
 
 ## What must always hold
 1. A play that both scorers report counts once, and an entry that's named in `over` belongs to that

@@ -71,7 +71,9 @@ scorer's clock is the official one. An entry that arrives after the referee has 
 official joins that play.
 
 A dispute is a `conflict` between two entries that look like one play, with their `differences`, or
-a single `unmatched` entry. Its `may_repeat` lists up to five official plays that it resembles.
+a single `unmatched` entry. Its `may_repeat` lists up to five official plays that it resembles:
+first those in the same period as one of its entries and within 15 seconds of it, and then the rest,
+each group in game order.
 
 ### Rulings
 
@@ -135,7 +137,7 @@ The proofs hold for every input, of the calls that return.
 - Every entry is listed once, as waiting, dismissed or behind its play.
 - Every waiting entry is in one dispute. A conflict is two scorers' entries that look alike. Two
   such entries are only kept apart if one of them is in a conflict that's at least as close a fit.
-  `may_repeat` is the first five plays that it could be, in game order.
+  `may_repeat` is the first five plays that it could be, with those within 15 seconds first.
 - An added play's `may_repeat` is just the plays described above.
 
 **Proved of the book:**

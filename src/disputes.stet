@@ -123,17 +123,21 @@ const max_repeats_shown = 5
 fn plays_like(book: Book, entries: [Entry]) -> List<Int> {
   claim result == repeats(book.record, entries).first_items(5)
 
-  var ids = List<Int>()
+  var near = List<Int>(), far = List<Int>()
   for done, recorded in book.record {
-    invariant ids == repeats(book.record[..done], entries) and ids.size < 5
+    invariant near == repeats_where(book.record[..done], entries, is_near: true) and near.size < 5
+    invariant far == repeats_where(book.record[..done], entries, is_near: false).first_items(5)
 
+    is_near = entries.any(entry => entry.play.is_within(nearby_seconds, recorded.play))
+    if not is_near and far.size == max_repeats_shown { continue }
     if entries.any(entry => look_alike(entry.play, recorded.play) and recorded.lacks(entry.seat)) {
-      ids.push(recorded.id)
-      if ids.size == max_repeats_shown { break }
+      if is_near { near.push(recorded.id) } else { far.push(recorded.id) }
+      if near.size == max_repeats_shown { return near }
     }
   }
 
-  ids
+  near.extend(far.first_items(max_repeats_shown - near.size))
+  near
 }
 
 // Returns the official plays that the referee may have repeated by adding this one.
