@@ -1,19 +1,5 @@
 # Notes
 
-## Open questions
-- **Should a correction be refused if it makes a later substitution impossible?** It's accepted.
-  The later substitution is flagged and has no effect, so five stay on court.
-- **Does a flagged basket or foul still count?** Yes, until the referee corrects or strikes it.
-- **Is a player who has fouled out one of the five?** Yes, until the scorers report the
-  substitution. The scoreboard lists them under `must_leave`.
-- **Do team fouls carry into overtime?** No. Every period starts from zero.
-- **Are there kinds of foul, such as technical ones?** No. Every foul counts against its player and
-  its team, so one by a player on the bench counts and is flagged.
-- **Should a late report bring in a waiting entry that agrees with it, but not with the play?** It
-  doesn't. Say one scorer's basket at 492 is waiting, the referee adds it at 500, and the other
-  reports it at 496. The first keeps waiting, with that play in its `may_repeat`, and would count
-  again if the referee accepted it. Bringing it in could lose a real second basket with no dispute.
-
 ## What must always hold
 1. A play that both scorers report counts once, and an entry that's named in `over` belongs to that
    play and no other.
@@ -38,8 +24,15 @@
 - An entry or a ruling that names a player who isn't on the roster gets 422.
 - Jersey numbers are text of one or two digits, so 0 and 00 are different players.
 - Periods run from 1 to 99, and the clock from 3,600 seconds to 0.
-- A substitution that both scorers report is recorded even if it's impossible. It's flagged, and
-  takes effect by itself once the plays before it allow it.
+- A substitution that both scorers report is recorded even if it's impossible, and a correction is
+  accepted even if it makes a later one so. It's flagged, and takes effect by itself once the plays
+  before it allow it.
+- A player who has fouled out is one of the five, and under `must_leave`, until they're substituted.
+- Team fouls start from zero in every period, including overtime.
+- There are no kinds of foul, such as technical ones. Every foul counts against its player and its
+  team, so one by a player on the bench counts and is flagged.
+- A late report doesn't bring in a waiting entry that agrees with it but not with the play. That
+  keeps waiting, and would count again if the referee accepted it.
 - Plays at the same time go in the order that the lead scorer sent them. One that the referee
   accepted goes by when its entry came, and one that they added by when they added it, unless it took
   a lead's turn. A play keeps its turn when it's corrected. `before` moves only the play that the
