@@ -42,6 +42,11 @@ def basket(period, clock, player, points):
     return {"period": period, "clock": clock, "team": "home", "action": action}
 
 
+def foul(period, clock, player):
+    action = {"type": "foul", "player": player}
+    return {"period": period, "clock": clock, "team": "home", "action": action}
+
+
 def read_all(token, game):
     shown = {}
     for part in PARTS:
@@ -71,20 +76,30 @@ try:
     # Nothing matches or looks alike, so every search goes to the end of its list.
     began = time.monotonic()
     for clock in range(ENTRIES):
-        call(lee, f"{game}/entries", basket(1, clock, "1", 2))
-        call(sam, f"{game}/entries", basket(2, clock, "2", 2))
+        call(lee, f"{game}/entries", foul(1, clock, "1"))
+        call(sam, f"{game}/entries", foul(2, clock, "2"))
     refused = call(lee, f"{game}/entries", basket(1, 0, "1", 2), 409)
     assert refused["error"] == "too_many_entries"
 
-    for clock in range(RULINGS):
-        call(rita, f"{game}/rulings", {"type": "add", "play": basket(99, clock, "3", 1)})
+    def rule(**ruling):
+        return call(rita, f"{game}/rulings", ruling)
+
+    for clock in range(RULINGS - 7):
+        rule(type="add", play=basket(99, clock, "3", 1))
+
+    # The strike takes the bonus from the lead's waiting fouls, and a play is added over one.
+    early = [rule(type="add", play=foul(1, 3600, player))["play_id"] for player in "0123"]
+    rule(type="strike", id=early[0])
+    late = rule(type="add", play=foul(1, 0, "4"), over=[1, 2])
+    assert late["play_id"] in late["flagged"]
+    assert len(rule(type="add", play=basket(99, 100, "3", 1))["may_repeat"]) == 5
     refused = call(rita, f"{game}/rulings", {"type": "dismiss", "entry": 1}, 409)
     assert refused["error"] == "too_many_rulings"
     print(f"filled in {time.monotonic() - began:.1f} s")
 
     shown = read_all(cal, game)
-    assert shown["scoreboard"]["home"]["points"] == RULINGS
-    assert len(shown["disputes"]["disputes"]) == 2 * ENTRIES
+    assert shown["scoreboard"]["home"]["points"] == RULINGS - 6
+    assert len(shown["disputes"]["disputes"]) == 2 * ENTRIES - 2
 
     server.kill()
     server.wait()
