@@ -34,20 +34,21 @@
 - A late report doesn't bring in a waiting entry that agrees with it but not with the play. That
   keeps waiting, and would count again if the referee accepted it.
 - Plays at the same time go in the order that the lead scorer sent them. One that the referee
-  accepted goes by when its entry came, and one that they added by when they added it, unless it took
-  a lead's turn. A play keeps its turn when it's corrected. `before` moves only the play that the
-  ruling writes.
+  accepted goes by when its entry came, and one that they added by when they added it, unless it
+  took a lead's turn. A play keeps its turn when it's corrected. `before` moves only the play that
+  the ruling writes.
 - Two waiting entries are shown as a conflict if they're the same kind of action within 15 seconds,
   or the very same action at any time. Of several, one within 15 seconds is preferred, then one for
   the same team, then the nearest on the clock, in whatever period. The likeliest pairs are made
   first, so an entry is left unmatched if each of its rivals has a likelier one.
 - A play that the referee writes takes in a waiting entry from each scorer that agrees with it.
 - What a waiting foul would earn goes by the official fouls ahead of it. Those that its scorer had
-  waiting ahead of it count too, once they're agreed, accepted or added. So a scorer who's behind
-  changes no flag.
+  waiting ahead of it count too, once they're agreed, accepted or added. So a strike or a correction
+  flags the same fouls when one scorer is behind, once they've caught up.
 - If both entries of a foul have a remembered bonus, the earlier counts, or the accepted one's if no
-  entry or added play came between the two. An official foul that's corrected, and so takes in an
-  entry for the team that it had already, only takes a bonus that was remembered before it got its id.
+  entry or added play came between the two rulings.
+- A correction can make a team's official foul take in a waiting entry. That entry's bonus only
+  replaces the foul's own if it was remembered before the foul was reported or added.
 - A remembered bonus follows its entry, so it's lost if that's dismissed and not named in `over`.
 - The referee can't let a `no_foul` stand. It lasts until there's a foul near the free throw.
 - Striking a play dismisses its entries, and a dismissed entry never matches again.

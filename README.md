@@ -88,18 +88,18 @@ each group in game order.
 **When you add a play in place of wrong entries, name them in `over`, and don't dismiss them.** They
 become its entries, so those scorers' later reports never join it. Without `over`, the play still
 awaits their reports. If it's a first free throw, their reports of the second are taken for those,
-and a point is lost with no warning. An id in `over` that isn't waiting, or is given twice, gets
-409. Failing that, two entries from one scorer get 422.
+and a point is lost with no warning. An id in `over` that isn't waiting, or is given twice,
+gets 409. Failing that, two entries from one scorer get 422.
 
-An added play counts even if it's official already, as a second free throw must. So the reply to `add`
-warns with `may_repeat`: the first five other official plays, in game order, that have the same
-period, team and action and are within 5 seconds.
+An added play counts even if it's official already, as a second free throw must. So the reply to
+`add` warns with `may_repeat`: the first five other official plays, in game order, that have the
+same period, team and action and are within 5 seconds.
 
-An entry that's accepted `over` the lead scorer's takes the lead's clock, and that entry's turn among
-the plays at that time, if the two are in one period and at most 5 seconds apart. Otherwise it keeps
-its own. Either way the play has the accepted entry's id. A play that's added `over` a lead's entry
-takes that entry's turn, at the time that the referee gave. To override a turn, give `accept`, `add`
-or `correct` the id of the play at the same time that it comes `before`.
+An entry that's accepted `over` the lead scorer's takes the lead's clock, and that entry's turn
+among the plays at that time, if the two are in one period and at most 5 seconds apart. Otherwise it
+keeps its own. Either way the play has the accepted entry's id. A play that's added `over` a lead's
+entry takes that entry's turn, at the time that the referee gave. To override a turn, give `accept`,
+`add` or `correct` the id of the play at the same time that it comes `before`.
 
 A ruling that writes an impossible substitution gets 409. The reply lists every play that's now
 `flagged`. A flagged basket or foul still counts, but a flagged substitution isn't made.
@@ -113,13 +113,13 @@ A ruling that writes an impossible substitution gets 409. The reply lists every 
 | `bonus_lost` | This foul no longer earns free throws, or this free throw belongs to such a foul |
 | `no_foul` | This free throw has no foul by the other team within 5 seconds |
 
-A free throw belongs to one foul: the other team's nearest on the clock within 5 seconds, or on a tie
-the earliest in the record. That goes only by the clock, so striking one of two quick fouls may not
-flag its free throws, which then belong to the other.
+A free throw belongs to one foul: the other team's nearest on the clock within 5 seconds, or on a
+tie the earliest in the record. That goes only by the clock, so striking one of two quick fouls may
+not flag its free throws, which then belong to the other.
 
 A foul's bonus counts as called when it becomes official. But if a strike or a correction changes
-whether a waiting foul would earn free throws, what it would have earned before the first such ruling
-is remembered. Once it's official for that team, by any route and on either scorer's account,
+whether a waiting foul would earn free throws, what it would have earned before the first such
+ruling is remembered. Once it's official for that team, by any route and on either scorer's account,
 `bonus_gained` and `bonus_lost` compare with that.
 
 ## What's proved, and what's tested
@@ -155,11 +155,11 @@ The proofs hold for every input, of the calls that return.
   and one that's ruled `over` the lead's entry takes its clock or turn just as described above. The
   exceptions are those that the referee has placed with `before`. That's obeyed, and a correction
   that keeps its time keeps its place. Where a later play goes beside a placed one is only tested.
-- When a foul enters the record, its bonus is noted as it was first remembered for one of its
-  entries for that team, or else from just the plays before it, as it is when it's sent again
-  unchanged. That's what `bonus_gained` and `bonus_lost` compare with. Correcting the foul's player,
-  team or time leaves it as it was, unless that brings in a remembered one. That the right bonuses
-  are remembered, kept and then used only once is only tested.
+- When a foul enters the record, its bonus is noted as it was remembered for one of its entries for
+  that team, or else from just the plays before it, as it is when it's sent again unchanged. That's
+  what `bonus_gained` and `bonus_lost` compare with. Correcting the foul's player, team or time
+  leaves it as it was, unless that brings in a remembered one. That the right bonuses are
+  remembered, kept and used only once is only tested, as is a tie between two.
 - The referee never writes an impossible substitution. A play that they write leaves no agreeing
   entry waiting from a scorer that it lacks. That it takes in no others is only tested.
 - A ruling is carried out if its id exists, it has no `over` or `before`, and any play that it

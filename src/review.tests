@@ -45,7 +45,7 @@ test "giving a foul to another player doesn't hide that its free throw wasn't du
   expect flags(each(late_first, early_first)) == [[], [], [:bonus_lost], [:bonus_lost]]
 }
 
-test "a foul that's corrected out of the bonus is flagged, and so is a free throw that's nearest it" {
+test "a foul that's corrected out of the bonus is flagged, and so is its own free throw" {
   shot = by_away(basket(300, "1", 1))
   book = agreed_book([foul(500, "1"), foul(302, "2"), foul(300, "3"), shot])
   moved = corrected(book, 5, foul(304, "3"))
@@ -139,6 +139,17 @@ test "a waiting foul is compared with what it would have earned before the first
   if is_undone { _ = book.decide(:strike(Strike { id: 1 })) }
   _ = book.decide(each(accepting(5, over: 6), accepting(6, over: 5)))
   expect flags(book).last() == some(if is_undone { [] } else { [:bonus_gained] })
+}
+
+test "if one ruling changes both accounts of a foul, the accepted one's bonus counts" {
+  later = in_period(2, foul(500, "4"))
+  var book = agreed_book([foul(500, "1"), foul(400, "2"), later])
+  _ = book.send(:lead, foul(300, "3"))
+  _ = book.send(:second, in_period(2, foul(300, "3")))
+  _ = book.decide(correcting(1, in_period(2, foul(550, "1"))))
+  (winner, loser, flag) = each((7, 8, Flag.bonus_lost), (8, 7, Flag.bonus_gained))
+  _ = book.decide(accepting(winner, over: loser))
+  expect flags(book).flat_map(it => it) == [flag]
 }
 
 test "a second account of a foul that was official already doesn't change its bonus" {
