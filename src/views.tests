@@ -209,8 +209,28 @@ fn fouls_shown(book: Book) -> List<PlayView> {
 test "a foul whose bonus has changed is flagged until the referee lets it stand" (
   steps: List<Step>,
 ) {
+  expect_changes_flagged(steps)
+}
+
+// Each of the last two entries pairs with a different one, and the second pair puts the first in
+// the bonus.
+test "a bonus that changes between two scorers' like entries is flagged" {
+  foul = Sketch { tick: 0, team: :away, player: 5, move: :fouls }
+  expect_changes_flagged([
+    :enter(:lead, foul),
+    :enter(:second, Sketch { ..foul, tick: 2 }),
+    :agree(Sketch { ..foul, tick: 1 }),
+  ])
+}
+
+fn Step.requests(self) -> List<Step> {
+  :agree(sketch) = self else return [self]
+  Seat.all.map(seat => Step.enter(seat, sketch))
+}
+
+fn expect_changes_flagged(steps: [Step]) {
   var twins = game_under_way(), called = Map<Int, Bool>()
-  for step in steps {
+  for step in steps.flat_map(it => it.requests()) {
     earlier = fouls_shown(twins.book)
     called = Map.of(earlier, it => (it.id, called.get(it.id) else it.earns_free_throws))
     recalled = twins.book.recalls.map(it => it.entry)
