@@ -2,10 +2,13 @@
 
 ## What must always hold
 1. A play that both scorers report counts once, and an entry that's named in `over` belongs to that
-   play and no other.
-2. Nothing is official on one scorer's word. It takes both scorers, or the referee.
+   play and no other. A stoppage whose accounts agree counts once, however the scorers paired, split
+   or interleaved their entries.
+2. Nothing is official on one scorer's word. It takes both scorers, or the referee. So without the
+   referee, nobody leaves or comes on unless both scorers said so.
 3. A team's total is the sum of its players' points.
 4. A team always has five different players on court, and one who has fouled out never comes back.
+   No substitution is ever partly made.
 5. After a correction, fouls, disqualifications and bonuses are as if the play had been right all
    along, and later plays that now look wrong are flagged. A foul whose bonus a strike or a
    correction changed is flagged, whether it was official or waiting at the time.
@@ -41,7 +44,16 @@
   or the very same action at any time. Of several, one within 15 seconds is preferred, then one for
   the same team, then the nearest on the clock, in whatever period. The likeliest pairs are made
   first, so an entry is left unmatched if each of its rivals has a likelier one.
-- A play that the referee writes takes in a waiting entry from each scorer that agrees with it.
+- A play that the referee writes takes in the waiting entries that would join it as late reports:
+  the lead's and then the second scorer's, oldest first. So if a scorer sent a part and then the
+  whole substitution, the part is taken in, and the whole keeps waiting.
+- A part is kept out of a play by any entry there from its scorer that has one of its numbers. That
+  includes a basket, a foul or an entry for the other team that was named in `over`.
+- A player who comes on and leaves again in one account is named twice, so it agrees with no other.
+- In `add`'s `over`, each scorer is judged alone. One's several substitutions may be listed beside
+  the other's single basket or foul.
+- Disputes set single entries against each other, and not accounts. A dispute's `may_repeat` leaves
+  out a play that has any entry from that scorer, even a part.
 - What a waiting foul would earn goes by the official fouls ahead of it. Those that its scorer had
   waiting ahead of it count too, once they're agreed, accepted or added. So a strike or a correction
   flags the same fouls when one scorer is behind, once they've caught up.
