@@ -64,6 +64,11 @@ A play has a `period`, the seconds left on its `clock`, a `team` (`home` or `awa
     {"type":"basket", "player":"4", "points":2}      a free throw has 1 point
     {"type":"foul", "player":"4"}                    `team` is the one that fouled
     {"type":"substitution", "leaving":"4", "entering":"6"}
+    {"type":"lineup_change", "leaving":["4","5"], "entering":["6","7"]}
+
+A `lineup_change` has two lists of one length, from 1 to 5, with no number twice. Below,
+"substitution" means either form. It's made whole or not at all, judged by the court just before it,
+and in `on_court` each entering player takes the place of the leaving one at the same position.
 
 Two entries agree if they come from different scorers, have the same period, team and action, and
 their clocks are at most 5 seconds apart. They pair off one to one, oldest first, and the lead
@@ -106,9 +111,9 @@ A ruling that writes an impossible substitution gets 409. The reply lists every 
 
 | Flag | Meaning |
 |-|-|
-| `not_on_court` | The player who scored, fouled or left wasn't on court |
-| `already_on_court` | The player who came on was there already |
-| `fouled_out` | The player who scored, fouled or came on had fouled out |
+| `not_on_court` | A player who scored, fouled or left wasn't on court |
+| `already_on_court` | A player who came on was there already |
+| `fouled_out` | A player who scored, fouled or came on had fouled out |
 | `bonus_gained` | This foul earns free throws, and didn't when it was called or last let stand |
 | `bonus_lost` | This foul no longer earns free throws, or this free throw belongs to such a foul |
 | `no_foul` | This free throw has no foul by the other team within 5 seconds |

@@ -58,7 +58,7 @@ fn is_same_kind(a: Play, b: Play) -> Bool {
   match a.action {
     :basket(_) => b.action is :basket(_)
     :foul(_) => b.action is :foul(_)
-    :substitution(_) => b.action is :substitution(_)
+    :substitution(_) | :lineup_change(_) => b.action.is_substitution()
   }
 }
 

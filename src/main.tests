@@ -9,10 +9,10 @@ import server/two_worlds
 import ./book { Accept, Add, Book, Correct, Dismiss, Refusal, Ruling, Seat, Strike }
 import ./disputes
 import ./play { Period, Play, Points, SecondsLeft }
-import ./samples { basket, by_away, foul, in_period, substitution }
+import ./samples { basket, by_away, foul, in_period, lineup_change, substitution }
 import ./setup { Setup }
 import ./state { LoggedRuling }
-import ./views { EntryView }
+import ./views { EntryView, PlayView }
 
 with scenarios
 
@@ -488,6 +488,68 @@ test "a dispute lists the play that's seconds away before five earlier ones" {
   })
 }
 
+fn Gym.plays(self) -> List<PlayView> {
+  json.decode<List<PlayView>>(@read("plays").json_at("plays"))
+}
+
+fn Gym.has_on_court(self, numbers: [Int]) -> Bool {
+  @read("scoreboard").json_at("home.on_court") == json.encode(samples.jerseys(numbers))
+}
+
+test "a lineup change needs lists of one length, from 1 to 5, of different players on the roster" {
+  with_server(() => {
+    gym = open_gym(league_game)
+    sample = json.encode(lineup_change(300, [4], [6]))
+    for (lists, status) in [
+      (`[],"entering":[]`, 400),
+      (`["4","5"],"entering":["6"]`, 400),
+      (`["4","4"],"entering":["6","7"]`, 400),
+      (`["4","5"],"entering":["6","6"]`, 400),
+      (`["4","5"],"entering":["5","6"]`, 400),
+      (`["1","2","3","4","5","11"],"entering":["6","7","8","9","10","12"]`, 400),
+      (`["4","5"],"entering":["6","77"]`, 422),
+      (`["4","77"],"entering":["6","7"]`, 422),
+      (`["1","2","3","4","5"],"entering":["6","7","8","9","10"]`, 201),
+    ] {
+      play = sample.replace(`["4"],"entering":["6"]`, lists)
+      expect gym.lee.post("{gym.path}/entries", play).status() == status
+      expect gym.rule(`{"type":"add","play":` + play + "}").status() == status
+    }
+
+    expect gym.plays().map(it => it.entries) == [[1]] and gym.has_on_court([6, 7, 8, 9, 10])
+  })
+}
+
+test "a lineup change that a correction undercuts isn't made, even in part" {
+  with_server(() => {
+    gym = open_gym(league_game)
+    expect gym.agree(substitution(400, "1", "6")) == 1
+    expect gym.agree(lineup_change(300, [4, 5], [7, 8])) == 3
+    expect gym.correct(1, substitution(400, "1", "8")).json_at("flagged") == "[3]"
+    expect gym.plays() is [_, change]
+      and change.flags == [:already_on_court]
+      and not change.is_applied
+    expect gym.has_on_court([8, 2, 3, 4, 5])
+    expect_refused(gym.add(lineup_change(200, [1, 2], [9, 10])), :impossible_substitution)
+
+    expect gym.correct(1, substitution(400, "1", "6")).json_at("flagged") == "[]"
+    expect gym.has_on_court([6, 2, 3, 7, 8])
+  })
+}
+
+test "an impossible lineup change that both scorers report is recorded with all its flags" {
+  with_server(() => {
+    gym = open_gym(league_game)
+    for clock in [550, 500, 450, 400, 350] { _ = gym.agree(foul(clock, "1")) }
+    expect gym.agree(substitution(350, "1", "6")) == 11
+    expect gym.agree(lineup_change(300, [2, 7, 8], [1, 3, 9])) == 13
+    expect gym.plays().last() is some(change)
+      and change.flags == [:not_on_court, :already_on_court, :fouled_out]
+      and not change.is_applied
+    expect gym.has_on_court([6, 2, 3, 4, 5])
+  })
+}
+
 // A play at any time in a game. Player 6 is on the home bench, and 7 isn't on a roster.
 type Number = Int where 5 <= it <= 7
 type Move = scores(Points) | fouls | comes_on
@@ -663,8 +725,10 @@ fn set_up_game(name: Str) -> Customer {
   _ = gym.agree(by_away(foul(300, "11")))
   for scorer in [lee, lee] { _ = gym.send(scorer, basket(400, "6")) }
   _ = gym.send(sam, basket(400, "2"))
+  change = lineup_change(550, [2, 3], [0, 6])
+  expect gym.send(lee, change).status() == 201
   expect gym.rule(`{"type":"accept","entry":7,"over":9}`).status() == 201
-  for play in [foul(500, "2"), by_away(basket(500, "12")), substitution(550, "2", "0")] {
+  for play in [foul(500, "2"), by_away(basket(500, "12")), change, substitution(550, "2", "0")] {
     expect gym.correct(first, play).status() == 201
   }
 

@@ -21,16 +21,33 @@ pub fn team_fouls(plays: [Play], side: Side, period: Int) -> Int {
   plays.count(play => play.team == side and play.period == period and play.action is :foul(_))
 }
 
+// Who leaves and who enters, if it's a substitution in either form.
+pub fn moves(play: Play) -> (List<Jersey>, List<Jersey>)? {
+  match play.action {
+    :substitution(change) => ([change.leaving], [change.entering])
+    :lineup_change(change) => (change.leaving, change.entering)
+    else => none
+  }
+}
+
+pub fn named(play: Play) -> List<Jersey> {
+  match play.action {
+    :basket(basket) => [basket.player]
+    :foul(foul) => [foul.player]
+    :substitution(change) => [change.leaving, change.entering]
+    :lineup_change(change) => change.leaving + change.entering
+  }
+}
+
 pub fn court(plays: [Play], side: Side) -> Set<Jersey> {
   var five = Set.of(small_game().team(side).starters)
   for at, play in plays {
-    :substitution(change) = play.action else continue
+    (leaving, entering) = moves(play) else continue
     if play.team == side
-        and five.has(change.leaving)
-        and not five.has(change.entering)
-        and fouls(plays[..at], side, change.entering) < player_limit {
-      _ = five.swap_remove(change.leaving)
-      five.add(change.entering)
+        and leaving.all(it => five.has(it))
+        and entering.all(it => not five.has(it) and fouls(plays[..at], side, it) < player_limit) {
+      five.retain(it => not leaving.has(it))
+      five.extend(entering)
     }
   }
 
@@ -38,22 +55,17 @@ pub fn court(plays: [Play], side: Side) -> Set<Jersey> {
 }
 
 fn player_flags(earlier: [Play], play: Play) -> List<Flag> {
-  (playing, staying) = match play.action {
-    :basket(basket) => (basket.player, basket.player)
-    :foul(foul) => (foul.player, foul.player)
-    :substitution(change) => (change.leaving, change.entering)
-  }
-
+  (playing, staying) = moves(play) else (named(play), named(play))
   five = court(earlier, play.team)
   var flags = List<Flag>()
-  if not five.has(playing) { flags.push(:not_on_court) }
-  if play.action is :substitution(_) and five.has(staying) { flags.push(:already_on_court) }
-  if fouls(earlier, play.team, staying) >= player_limit { flags.push(:fouled_out) }
+  if playing.any(it => not five.has(it)) { flags.push(:not_on_court) }
+  if moves(play) is not none and staying.any(it => five.has(it)) { flags.push(:already_on_court) }
+  if staying.any(it => fouls(earlier, play.team, it) >= player_limit) { flags.push(:fouled_out) }
   flags
 }
 
 fn is_impossible(earlier: [Play], play: Play) -> Bool {
-  play.action is :substitution(_) and not player_flags(earlier, play).is_empty()
+  moves(play) is not none and not player_flags(earlier, play).is_empty()
 }
 
 fn is_bonus_foul(earlier: [Play], play: Play) -> Bool {

@@ -1,6 +1,6 @@
 // One thing that happened in a game, as a scorer or the referee describes it.
 import json { Json }
-import ./setup { Jersey, Setup, Side }
+import ./setup { Jersey, Setup, Side, are_different }
 
 pub type Period = Int where 1 <= it <= 99
 pub type SecondsLeft = Int where 0 <= it <= 3600
@@ -12,8 +12,39 @@ pub data Foul { player: Jersey }
 pub data Substitution { leaving: Jersey, entering: Jersey }
   where leaving != entering, "needs two different players"
 
-pub type Action = basket(Basket) | foul(Foul) | substitution(Substitution)
+// Several players are substituted at once.
+pub data LineupChange { leaving: List<Jersey>, entering: List<Jersey> }
+  where 1 <= leaving.size <= 5 and entering.size == leaving.size,
+    "needs 1 to 5 players leaving, and as many entering",
+    are_different(leaving) and are_different(entering) and not entering.any(it => leaving.has(it)),
+    "lists a number twice"
+
+pub type Action =
+  | basket(Basket)
+  | foul(Foul)
+  | substitution(Substitution)
+  | lineup_change(LineupChange)
+
 pub Action is Json { tag = :member("type") }
+
+// Here and elsewhere, a substitution is either form.
+pub fn Action.is_substitution(self) -> Bool { self is :substitution(_) | :lineup_change(_) }
+
+pub spec fn Action.leavers(self) -> [Jersey] {
+  match self {
+    :basket(_) | :foul(_) => []
+    :substitution(change) => [change.leaving]
+    :lineup_change(change) => change.leaving
+  }
+}
+
+pub spec fn Action.entrants(self) -> [Jersey] {
+  match self {
+    :basket(_) | :foul(_) => []
+    :substitution(change) => [change.entering]
+    :lineup_change(change) => change.entering
+  }
+}
 
 // `team` is the team of the players that the action names, so a foul's is the one that commits it.
 pub data Play is Json { period: Period, clock: SecondsLeft, team: Side, action: Action }
@@ -30,6 +61,7 @@ spec fn Play.players(self) -> [Jersey] {
     :basket(basket) => [basket.player]
     :foul(foul) => [foul.player]
     :substitution(change) => [change.leaving, change.entering]
+    :lineup_change(change) => change.leaving + change.entering
   }
 }
 
@@ -45,6 +77,8 @@ pub fn Play.is_on_roster(self, setup: Setup) -> Bool {
     :basket(basket) => roster.has(basket.player)
     :foul(foul) => roster.has(foul.player)
     :substitution(change) => roster.has(change.leaving) and roster.has(change.entering)
+    :lineup_change(change) =>
+      change.leaving.all(it => roster.has(it)) and change.entering.all(it => roster.has(it))
   }
 }
 

@@ -1,7 +1,7 @@
 // Works out the score, the fouls and the lineups from a list of plays. None of this is stored, so
 // it can't be out of date after a correction.
 import json { Json }
-import ./play { Action, Period, Play, Substitution }
+import ./play { Action, Period, Play }
 import ./setup { Jersey, Limits, Setup, Side, Team, are_different }
 
 // Why a play looks wrong. The last three come from review.stet.
@@ -99,20 +99,19 @@ fn Tally.foul(edit self, player: Jersey, period: Period) -> Outcome {
   Outcome { flags, earns_free_throws, disqualifies: @fouls_of(player) == @limits.player_fouls }
 }
 
-// A substitution that looks wrong isn't made, which is what keeps five players on court.
-fn Tally.substitute(edit self, change: Substitution) -> Outcome {
-  place = @on_court.find(change.leaving)
+// A substitution that looks wrong isn't made, even in part, which is what keeps five players on
+// court.
+fn Tally.substitute(edit self, leaving: [Jersey], entering: [Jersey]) -> Outcome {
+  proved require leaving.size == entering.size and are_different(entering)
+
   var flags = List<Flag>()
-  if place is none { flags.push(:not_on_court) }
-  if @on_court.has(change.entering) { flags.push(:already_on_court) }
-  if @has_fouled_out(change.entering) { flags.push(:fouled_out) }
+  if not leaving.all(it => @on_court.has(it)) { flags.push(:not_on_court) }
+  if entering.any(it => @on_court.has(it)) { flags.push(:already_on_court) }
+  if entering.any(it => @has_fouled_out(it)) { flags.push(:fouled_out) }
+  if not flags.is_empty() { return Outcome { flags, is_applied: false } }
 
-  if flags.is_empty() and place is some(at) {
-    @on_court[at] = change.entering
-    return Outcome {}
-  }
-
-  Outcome { flags, is_applied: false }
+  @on_court = @on_court.map(it => if leaving.find(it) is some(at) { entering[at] } else { it })
+  Outcome {}
 }
 
 fn Tally.apply(edit self, play: Play) -> Outcome {
@@ -128,29 +127,34 @@ fn Tally.apply(edit self, play: Play) -> Outcome {
   }
 
   // Each flag is given for just its own reason.
-  claim result.flags == flags_for(play, old @on_court, (old self).has_fouled_out(staying(play)))
-  claim result.is_applied == (play.action is not :substitution(_) or result.flags.is_empty())
+  claim result.flags
+    == flags_for(play, old @on_court, staying(play).any(it => (old self).has_fouled_out(it)))
+  claim result.is_applied == (not play.action.is_substitution() or result.flags.is_empty())
 
   // A substitution is either made as reported, or flagged and not made.
-  claim if play.action is :substitution(change) {
+  claim if play.action.is_substitution() {
     result.is_applied == result.flags.is_empty()
       and result.is_applied
-        == ((old @on_court).has(change.leaving)
-          and not (old @on_court).has(change.entering)
-          and (old self).fouls_of(change.entering) < @limits.player_fouls)
-      and @on_court == (old @on_court).map(it => if result.is_applied and it == change.leaving {
-        change.entering
-      } else {
-        it
-      })
+        == (play.action.leavers().all(it => (old @on_court).has(it))
+          and play.action.entrants().all(
+            it => not (old @on_court).has(it) and (old self).fouls_of(it) < @limits.player_fouls
+          ))
+      and @on_court
+        == if result.is_applied { changed(old @on_court, play.action) } else { old @on_court }
   } else {
     @on_court == old @on_court
   }
 
+  // It's never partly made.
+  claim @on_court == old @on_court
+    or (play.action.leavers().all(it => not @on_court.has(it))
+      and play.action.entrants().all(it => @on_court.has(it)))
+
   match play.action {
     :basket(basket) => @score(basket.player, basket.points)
     :foul(foul) => @foul(foul.player, play.period)
-    :substitution(change) => @substitute(change)
+    :substitution(change) => @substitute([change.leaving], [change.entering])
+    :lineup_change(change) => @substitute(change.leaving, change.entering)
   }
 }
 
@@ -161,22 +165,18 @@ spec fn actor(play: Play) -> Jersey? {
   match play.action {
     :basket(basket) => basket.player
     :foul(foul) => foul.player
-    :substitution(_) => none
+    :substitution(_) | :lineup_change(_) => none
   }
 }
 
-// The player who has to be on court for this play.
-spec fn playing(play: Play) -> Jersey {
-  match play.action {
-    :basket(basket) => basket.player
-    :foul(foul) => foul.player
-    :substitution(change) => change.leaving
-  }
+// The players who have to be on court for this play.
+spec fn playing(play: Play) -> [Jersey] {
+  if actor(play) is some(player) { [player] } else { play.action.leavers() }
 }
 
-// The player who mustn't have fouled out before this play.
-spec fn staying(play: Play) -> Jersey {
-  if play.action is :substitution(change) { change.entering } else { playing(play) }
+// The players who mustn't have fouled out before this play.
+spec fn staying(play: Play) -> [Jersey] {
+  if actor(play) is some(player) { [player] } else { play.action.entrants() }
 }
 
 pub spec fn flag_if(holds: Bool, flag: Flag) -> [Flag] {
@@ -184,11 +184,8 @@ pub spec fn flag_if(holds: Bool, flag: Flag) -> [Flag] {
 }
 
 spec fn flags_for(play: Play, court: [Jersey], is_out: Bool) -> [Flag] {
-  flag_if(not court.has(playing(play)), :not_on_court)
-    + flag_if(
-      play.action is :substitution(change) and court.has(change.entering),
-      :already_on_court,
-    )
+  flag_if(not playing(play).all(it => court.has(it)), :not_on_court)
+    + flag_if(play.action.entrants().any(it => court.has(it)), :already_on_court)
     + flag_if(is_out, :fouled_out)
 }
 
@@ -196,22 +193,22 @@ pub spec fn is_out(setup: Setup, plays: [Play], side: Side, player: Jersey) -> B
   fouls_by(plays, side, player) >= setup.limits.player_fouls
 }
 
+// Each entering player takes the place of the leaving one at the same position.
+spec fn changed(court: [Jersey], action: Action) -> [Jersey] {
+  court.map(it => if action.leavers().find(it) is some(at) { action.entrants()[at] } else { it })
+}
+
 // The starters, changed by each substitution that was possible when it came.
 pub spec fn court_after(setup: Setup, plays: [Play], side: Side) -> [Jersey] {
   last = plays.last() else return setup.team(side).starters
   earlier = plays[..plays.size - 1]
   court = court_after(setup, earlier, side)
-  :substitution(change) = last.action else return court
-  is_made = last.team == side
-    and court.has(change.leaving)
-    and not court.has(change.entering)
-    and not is_out(setup, earlier, side, change.entering)
+  is_made = last.action.is_substitution()
+    and last.team == side
+    and last.action.leavers().all(it => court.has(it))
+    and last.action.entrants().all(it => not court.has(it) and not is_out(setup, earlier, side, it))
 
-  if is_made {
-    court.map(it => if it == change.leaving { change.entering } else { it })
-  } else {
-    court
-  }
+  if is_made { changed(court, last.action) } else { court }
 }
 
 // What's wrong with this play's players, coming after those plays.
@@ -219,12 +216,12 @@ pub spec fn player_flags(setup: Setup, earlier: [Play], play: Play) -> [Flag] {
   flags_for(
     play,
     court_after(setup, earlier, play.team),
-    is_out(setup, earlier, play.team, staying(play)),
+    staying(play).any(it => is_out(setup, earlier, play.team, it)),
   )
 }
 
 pub spec fn is_possible(setup: Setup, earlier: [Play], play: Play) -> Bool {
-  play.action is not :substitution(_) or player_flags(setup, earlier, play).is_empty()
+  not play.action.is_substitution() or player_flags(setup, earlier, play).is_empty()
 }
 
 // A player who has fouled out and left the court is never on it again, whatever is played later.

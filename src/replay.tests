@@ -1,4 +1,4 @@
-import ./samples { basket, by_away, foul, in_period, small_game, substitution }
+import ./samples { basket, by_away, foul, in_period, lineup_change, small_game, substitution }
 
 test "points go to the player and to their own team" {
   game = replay(small_game(), [basket(590, "1"), by_away(basket(570, "1", 3)), basket(550, "2", 1)])
@@ -51,4 +51,14 @@ test "an impossible substitution is flagged and isn't made" {
   game = replay(small_game(), plays)
   expect game.home.on_court == ["1", "6", "3", "4", "5"]
   expect game.outcomes[3] == Outcome { flags: [flag], is_applied: false }
+}
+
+test "each entering player takes the place of the leaving one at the same position" {
+  game = replay(small_game(), [lineup_change(500, [5, 2], [6, 7])])
+  expect game.home.on_court == ["1", "7", "3", "4", "6"] and game.outcomes == [Outcome {}]
+}
+
+test "a lineup change has each flag once, however many of its players call for it" {
+  game = replay(small_game(), [lineup_change(500, [6, 7], [1, 2])])
+  expect game.outcomes == [Outcome { flags: [:not_on_court, :already_on_court], is_applied: false }]
 }

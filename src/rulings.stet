@@ -454,7 +454,7 @@ spec fn is_struck(before: Book, after: Book, id: Int) -> Bool {
 }
 
 spec fn is_plain(setup: Setup, play: Play) -> Bool {
-  play.action is not :substitution(_) and play.is_on_roster(setup)
+  not play.action.is_substitution() and play.is_on_roster(setup)
 }
 
 spec fn is_plainly_valid(setup: Setup, book: Book, ruling: Ruling) -> Bool {

@@ -1,5 +1,7 @@
 // Values that several modules' tests share.
-import ./play { Action, Basket, Foul, Period, Play, Points, SecondsLeft, Substitution }
+import ./play {
+  Action, Basket, Foul, LineupChange, Period, Play, Points, SecondsLeft, Substitution,
+}
 import ./setup { Jersey, Limits, Setup, Team }
 
 // The limits are low, so that a few plays reach them.
@@ -26,6 +28,16 @@ pub fn foul(clock: SecondsLeft, player: Jersey) -> Play { home_play(clock, :foul
 pub fn substitution(clock: SecondsLeft, leaving: Jersey, entering: Jersey) -> Play {
   home_play(clock, :substitution(Substitution { leaving, entering }))
 }
+
+pub fn lineup_change(clock: SecondsLeft, leaving: [Int], entering: [Int]) -> Play {
+  home_play(clock, :lineup_change(LineupChange {
+    leaving: jerseys(leaving),
+    entering: jerseys(entering),
+  }))
+}
+
+fn jersey(number: Int) -> Jersey { "{number}" }
+pub fn jerseys(numbers: [Int]) -> List<Jersey> { numbers.map(it => jersey(it)) }
 
 pub fn by_away(take play: Play) -> Play { Play { ..play, team: :away } }
 pub fn in_period(period: Period, take play: Play) -> Play { Play { ..play, period } }
