@@ -75,6 +75,9 @@ their clocks are at most 5 seconds apart. They pair off one to one, oldest first
 scorer's clock is the official one. An entry that arrives after the referee has made its play
 official joins that play.
 
+Two substitutions have the same action if the same players leave and the same players enter, in
+whatever order and form. That goes for disputes too. An entry is always shown as it was sent.
+
 A dispute is a `conflict` between two entries that look like one play, with their `differences`, or
 a single `unmatched` entry. Its `may_repeat` lists up to five official plays that it resembles:
 first those in the same period as one of its entries and within 15 seconds of it, and then the rest,

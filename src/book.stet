@@ -4,7 +4,7 @@ part recalls, rulings
 
 import json { Json }
 import server/store
-import ./play { Play, agreeing_seconds }
+import ./play { Play, agreeing_seconds, is_same_action }
 import ./replay { Outcome, is_bonus_foul, is_possible, replay }
 import ./scorers
 import ./setup { Setup }
@@ -89,7 +89,7 @@ spec fn is_in_turn(record: [Recorded]) -> Bool {
 spec fn is_same_play(a: Play, b: Play) -> Bool {
   a.period == b.period
     and a.team == b.team
-    and a.action == b.action
+    and is_same_action(a.action, b.action)
     and -5 <= a.clock - b.clock <= 5
 }
 

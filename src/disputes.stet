@@ -2,7 +2,7 @@
 // and a ruling names entries and not disputes.
 import json { Json }
 import ./book { Book, Entry, Recorded }
-import ./play { Play }
+import ./play { Play, is_same_action }
 
 const nearby_seconds = 15
 
@@ -21,7 +21,7 @@ spec fn resemble(a: Play, b: Play) -> Bool {
   is_one_kind = (a.action is :basket(_)) == (b.action is :basket(_))
     and (a.action is :foul(_)) == (b.action is :foul(_))
   (is_one_kind and a.period == b.period and -15 <= a.clock - b.clock <= 15)
-    or (a.team == b.team and a.action == b.action)
+    or (a.team == b.team and is_same_action(a.action, b.action))
 }
 
 spec fn are_rivals(a: Entry, b: Entry) -> Bool { a.seat != b.seat and resemble(a.play, b.play) }
@@ -72,7 +72,7 @@ fn differences(a: Play, b: Play) -> List<Difference> {
     :period => a.period != b.period
     :clock => a.clock != b.clock
     :team => a.team != b.team
-    :action => a.action != b.action
+    :action => not a.action.is_same_as(b.action)
   })
 }
 
@@ -148,7 +148,7 @@ pub fn repeated_by(book: Book, id: Int, play: Play) -> List<Int> {
         it => it.id != id
           and it.play.period == play.period
           and it.play.team == play.team
-          and it.play.action == play.action
+          and is_same_action(it.play.action, play.action)
           and -5 <= it.play.clock - play.clock <= 5
       )
       .map(it => it.id)

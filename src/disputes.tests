@@ -1,5 +1,5 @@
 import ./book { Accept, Add }
-import ./samples { basket, by_away, foul, in_period, small_game }
+import ./samples { basket, by_away, foul, in_period, lineup_change, small_game, substitution }
 
 fn book_of(by_lead: [Play], by_second: [Play]) -> Book {
   var book = Book()
@@ -114,4 +114,24 @@ test "an entry that was too far from an added play keeps waiting, and points to 
   _ = book.rule(small_game(), :add(Add { play: basket(500, "1"), before: none }))
   _ = book.enter(small_game(), :lead, basket(496, "1"))
   expect book.plays() == [basket(500, "1")] and list(book).map(it => it.may_repeat) == [[2]]
+}
+
+test "a substitution's two forms are one kind, and their order is no difference" {
+  (lead, second, difference) = each(
+    (substitution(500, "4", "6"), lineup_change(100, [4], [6]), Difference.clock),
+    (lineup_change(500, [4, 5], [6, 7]), lineup_change(100, [5, 4], [6, 7]), Difference.clock),
+    (substitution(500, "4", "6"), by_away(lineup_change(500, [4], [6])), Difference.team),
+    (substitution(500, "4", "6"), lineup_change(500, [6], [4]), Difference.action),
+    (lineup_change(500, [4, 5], [6, 7]), substitution(500, "4", "6"), Difference.action),
+  )
+
+  expect list(book_of([lead], [second])) is [only] and only.differences == [difference]
+}
+
+test "a substitution may repeat one in another order" {
+  var book = book_of([], [lineup_change(100, [4, 5], [7, 6])])
+  _ = book.rule(small_game(), :add(Add { play: lineup_change(500, [4, 5], [6, 7]), before: none }))
+  expect list(book).map(it => it.may_repeat) == [[2]]
+  expect repeated_by(book, 3, lineup_change(495, [5, 4], [6, 7])) == [2]
+  expect repeated_by(book, 3, substitution(495, "4", "6")).is_empty()
 }

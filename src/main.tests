@@ -496,6 +496,8 @@ fn Gym.has_on_court(self, numbers: [Int]) -> Bool {
   @read("scoreboard").json_at("home.on_court") == json.encode(samples.jerseys(numbers))
 }
 
+fn Gym.waiting(self) -> Int { @read("scoreboard").int_at("waiting_entries") }
+
 test "a lineup change needs lists of one length, from 1 to 5, of different players on the roster" {
   with_server(() => {
     gym = open_gym(league_game)
@@ -547,6 +549,29 @@ test "an impossible lineup change that both scorers report is recorded with all 
       and change.flags == [:not_on_court, :already_on_court, :fouled_out]
       and not change.is_applied
     expect gym.has_on_court([6, 2, 3, 4, 5])
+  })
+}
+
+test "substitutions agree in any order and form, and are shown as they were sent" {
+  with_server(() => {
+    gym = open_gym(league_game)
+    sent = [
+      lineup_change(300, [4, 5], [6, 7]),
+      lineup_change(297, [5, 4], [6, 7]),
+      substitution(200, "3", "8"),
+      lineup_change(200, [3], [8]),
+    ]
+
+    _ = gym.send(gym.lee, sent[0])
+    _ = gym.send(gym.sam, sent[1])
+    expect gym.has_on_court([1, 2, 3, 6, 7])
+    _ = gym.send(gym.lee, sent[2])
+    _ = gym.send(gym.sam, sent[3])
+    expect gym.plays().map(it => (it.id, it.play)) == [(1, sent[0]), (3, sent[2])]
+    expect gym.has_on_court([1, 2, 8, 6, 7]) and gym.waiting() == 0
+    for at, play in sent {
+      expect gym.read("entries").json_at("entries.{at}.play") == json.encode(play)
+    }
   })
 }
 

@@ -73,7 +73,20 @@ fn is_bonus_foul(earlier: [Play], play: Play) -> Bool {
 }
 
 fn are_near(a: Play, b: Play) -> Bool { a.period == b.period and -5 <= a.clock - b.clock <= 5 }
-fn agree(a: Play, b: Play) -> Bool { are_near(a, b) and a.team == b.team and a.action == b.action }
+
+fn agree(a: Play, b: Play) -> Bool {
+  are_near(a, b) and a.team == b.team and (a.action == b.action or move_same_players([a], [b]))
+}
+
+fn leaving_in(plays: [Play]) -> List<Jersey> { plays.filter_map(it => moves(it)?.0).flatten() }
+fn entering_in(plays: [Play]) -> List<Jersey> { plays.filter_map(it => moves(it)?.1).flatten() }
+
+fn move_same_players(a: [Play], b: [Play]) -> Bool {
+  not leaving_in(a).is_empty()
+    and leaving_in(a).sorted() == leaving_in(b).sorted()
+    and entering_in(a).sorted() == entering_in(b).sorted()
+}
+
 fn time_of(play: Play) -> (Int, Int) { (play.period, -play.clock) }
 fn is_free_throw(play: Play) -> Bool { play.action is :basket(shot) and shot.points == 1 }
 

@@ -46,6 +46,52 @@ pub spec fn Action.entrants(self) -> [Jersey] {
   }
 }
 
+fn Action.takes_off(self, player: Jersey) -> Bool {
+  match self {
+    :basket(_) | :foul(_) => false
+    :substitution(change) => change.leaving == player
+    :lineup_change(change) => change.leaving.has(player)
+  }
+}
+
+fn Action.brings_on(self, player: Jersey) -> Bool {
+  match self {
+    :basket(_) | :foul(_) => false
+    :substitution(change) => change.entering == player
+    :lineup_change(change) => change.entering.has(player)
+  }
+}
+
+// Both are substitutions, and whoever leaves or enters in the first does so in the second.
+pub spec fn is_among(part: Action, whole: Action) -> Bool {
+  part.is_substitution()
+    and whole.is_substitution()
+    and (every player in part.leavers() { whole.leavers().has(player) })
+    and (every player in part.entrants() { whole.entrants().has(player) })
+}
+
+pub fn Action.is_part_of(self, whole: Action) -> Bool {
+  claim result == is_among(self, whole)
+
+  whole.is_substitution() and match self {
+    :basket(_) | :foul(_) => false
+    :substitution(change) => whole.takes_off(change.leaving) and whole.brings_on(change.entering)
+    :lineup_change(change) => change.leaving.all(it => whole.takes_off(it))
+      and change.entering.all(it => whole.brings_on(it))
+  }
+}
+
+pub spec fn is_same_action(a: Action, b: Action) -> Bool {
+  if a.is_substitution() { is_among(a, b) and is_among(b, a) } else { a == b }
+}
+
+// Scorers can't see who came on for whom, so a substitution's order and form don't matter.
+pub fn Action.is_same_as(self, other: Action) -> Bool {
+  claim result == is_same_action(self, other)
+
+  if @is_substitution() { @is_part_of(other) and other.is_part_of(self) } else { self == other }
+}
+
 // `team` is the team of the players that the action names, so a foul's is the one that commits it.
 pub data Play is Json { period: Period, clock: SecondsLeft, team: Side, action: Action }
 
@@ -95,5 +141,5 @@ pub fn Play.is_within(self, seconds: Int, other: Play) -> Bool {
 }
 
 pub fn Play.has_same_action(self, other: Play) -> Bool {
-  @team == other.team and @action == other.action
+  @team == other.team and @action.is_same_as(other.action)
 }

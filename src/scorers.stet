@@ -1,5 +1,6 @@
 // All that a scorer may do to a book, for `State.rules` to hold every route to. It looks only at
-// the book before and after, and calls none of the code that it judges.
+// the book before and after, and calls none of the book's code. What it asks of an action has
+// claims of its own.
 import ./book { Book, Entry, Recorded, Seat }
 import ./play { Play }
 
@@ -17,7 +18,7 @@ fn is_newest(entry: Entry, book: Book, seat: Seat) -> Bool {
 fn agree(a: Play, b: Play) -> Bool {
   a.period == b.period
     and a.team == b.team
-    and a.action == b.action
+    and a.action.is_same_as(b.action)
     and -5 <= a.clock - b.clock <= 5
 }
 

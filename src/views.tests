@@ -9,7 +9,7 @@ import ./setup { Side }
 type Player = Int where 4 <= it <= 7
 type Tick = Int where 0 <= it <= 7
 type Shot = Int where 1 <= it <= 3
-type Move = scores(Shot) | fouls | leaves_for(Player)
+type Move = scores(Shot) | fouls | leaves_for(Player) | leaves_with(Player)
 data Sketch { tick: Tick, team: Side, player: Player, move: Move }
 
 fn Sketch.play(self) -> Play {
@@ -19,6 +19,11 @@ fn Sketch.play(self) -> Play {
     :fouls => samples.foul(clock, player)
     :leaves_for(other) =>
       samples.substitution(clock, player, if other == @player { "1" } else { "{other}" })
+    :leaves_with(other) => {
+      leaving: List<Int> = if other == @player { [other] } else { [@player, other] }
+      rest = [7, 6, 5, 4].filter(it => not leaving.has(it))
+      samples.lineup_change(clock, leaving, rest[..leaving.size])
+    }
   }
 
   Play { ..play, period: 1 + @tick / 4, team: @team }
