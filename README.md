@@ -78,6 +78,11 @@ official joins that play.
 Two substitutions have the same action if the same players leave and the same players enter, in
 whatever order and form. That goes for disputes too. An entry is always shown as it was sent.
 
+**A late report may come in parts.** A substitution entry also joins an official substitution of its
+team and period within 5 seconds if its leaving and entering players are among the play's, and none
+is named in an entry that the play already has from that scorer. That holds even after `over`. An
+entry joins the first play in the record that it can, and only pairs off if there's none.
+
 A dispute is a `conflict` between two entries that look like one play, with their `differences`, or
 a single `unmatched` entry. Its `may_repeat` lists up to five official plays that it resembles:
 first those in the same period as one of its entries and within 15 seconds of it, and then the rest,
@@ -94,10 +99,10 @@ each group in game order.
 | `{"type":"strike", "id":2}` | Removes an official play |
 
 **When you add a play in place of wrong entries, name them in `over`, and don't dismiss them.** They
-become its entries, so those scorers' later reports never join it. Without `over`, the play still
-awaits their reports. If it's a first free throw, their reports of the second are taken for those,
-and a point is lost with no warning. An id in `over` that isn't waiting, or is given twice,
-gets 409. Failing that, two entries from one scorer get 422.
+become its entries, so those scorers' later reports never join it, except as parts of a
+substitution. Without `over`, the play still awaits their reports. If it's a first free throw, their
+reports of the second are taken for those, and a point is lost with no warning. An id in `over` that
+isn't waiting, or is given twice, gets 409. Failing that, two entries from one scorer get 422.
 
 An added play counts even if it's official already, as a second free throw must. So the reply to
 `add` warns with `may_repeat`: the first five other official plays, in game order, that have the

@@ -4,7 +4,7 @@ part recalls, rulings
 
 import json { Json }
 import server/store
-import ./play { Play, agreeing_seconds, is_same_action }
+import ./play { Play, agreeing_seconds, is_among, is_same_action }
 import ./replay { Outcome, is_bonus_foul, is_possible, replay }
 import ./scorers
 import ./setup { Setup }
@@ -17,8 +17,8 @@ pub Seat is Json
 
 pub data Entry { id: Int, seat: Seat, play: Play }
 
-// A play in the official record, with each scorer's entry for it. It has the id of the entry whose
-// description it took, or a new one from the same series if the referee added it.
+// A play in the official record, with each scorer's entries for it. It has the id of the entry
+// whose description it took, or a new one from the same series if the referee added it.
 pub data Recorded {
   id: Int,
   play: Play,
@@ -53,8 +53,15 @@ pub type Book {
         and @record[at - 1].play.clock >= @record[at].play.clock)
   }
 
-  // No play has two entries from one scorer.
-  claim every recorded in @record { is_one_each(recorded.entries) }
+  // Only substitutions come in parts.
+  claim every recorded in @record { has_one_report_each(recorded.entries) }
+
+// Any entry that follows another from its scorer is a substitution.
+spec fn has_one_report_each(entries: [Entry]) -> Bool {
+  every at, entry in entries {
+    entry.play.action.is_substitution() or every i in 0..at { entries[i].seat != entry.seat }
+  }
+}
 
 fn is_one_each(entries: [Entry]) -> Bool {
   entries.size <= 1 or (entries.size == 2 and entries[0].seat != entries[1].seat)
@@ -98,12 +105,23 @@ spec fn Book.has_partner(self, seat: Seat, play: Play) -> Bool {
   any other in @waiting { other.seat != seat and is_same_play(other.play, play) }
 }
 
+// Whether this is some of an official substitution, and this scorer's entries there name none of
+// its players.
+spec fn is_missing_part(recorded: Recorded, seat: Seat, part: Play) -> Bool {
+  part.period == recorded.play.period
+    and part.team == recorded.play.team
+    and -5 <= part.clock - recorded.play.clock <= 5
+    and is_among(part.action, recorded.play.action)
+    and every entry in recorded.entries { entry.seat != seat or not part.shares_player(entry.play) }
+}
+
 // Whether this play is official already, and this scorer hasn't reported it yet.
 spec fn Book.awaits(self, seat: Seat, play: Play) -> Bool {
   any recorded in @record {
-    (every entry in recorded.entries { entry.seat != seat })
-      and (is_same_play(recorded.play, play)
-        or any entry in recorded.entries { is_same_play(entry.play, play) })
+    ((every entry in recorded.entries { entry.seat != seat })
+        and (is_same_play(recorded.play, play)
+          or any entry in recorded.entries { is_same_play(entry.play, play) }))
+      or is_missing_part(recorded, seat, play)
   }
 }
 
@@ -125,11 +143,23 @@ pub fn Book.is_blank(self) -> Bool { @last_id == 0 }
 
 pub fn Recorded.lacks(self, seat: Seat) -> Bool { not @entries.any(entry => entry.seat == seat) }
 
-// Returns whether this entry is a late report of this play. It may describe the play as it stands,
-// or as the other scorer did before it was corrected.
+// Returns whether this entry is a late report of this play, or of part of it.
 fn Recorded.is_confirmed_by(self, entry: Entry) -> Bool {
+  @awaits_whole(entry) or @awaits_part(entry)
+}
+
+// The entry may describe the play as it stands, or as the other scorer did before it was corrected.
+fn Recorded.awaits_whole(self, entry: Entry) -> Bool {
   @lacks(entry.seat)
     and (@play.agrees_with(entry.play) or @entries.any(it => it.play.agrees_with(entry.play)))
+}
+
+fn Recorded.awaits_part(self, entry: Entry) -> Bool {
+  part = entry.play
+  part.is_within(agreeing_seconds, @play)
+    and part.team == @play.team
+    and part.action.is_part_of(@play.action)
+    and not @entries.any(it => it.seat == entry.seat and part.shares_player(it.play))
 }
 
 fn Entry.pairs_with(self, other: Entry) -> Bool {
@@ -137,7 +167,7 @@ fn Entry.pairs_with(self, other: Entry) -> Bool {
 }
 
 fn Book.entries_from(self, seat: Seat) -> Int {
-  @record.count(it => not it.lacks(seat))
+  @record.sum(recorded => recorded.entries.count(it => it.seat == seat))
     + @waiting.count(it => it.seat == seat)
     + @dismissed.count(it => it.seat == seat)
 }

@@ -1,4 +1,4 @@
-import ./samples { basket, by_away, foul, in_period, small_game, substitution }
+import ./samples { basket, by_away, foul, in_period, lineup_change, small_game, substitution }
 
 fn Book.send(edit self, seat: Seat, plays: [Play]) {
   for play in plays { _ = @enter(small_game(), seat, play) }
@@ -207,6 +207,57 @@ test "a struck play's entries are dismissed" {
 test "a dismissed entry still counts toward its scorer's limit" {
   var book = book_of(List.filled(1_000, foul(9, "1")), [])
   book.decide(:dismiss(Dismiss { entry: 1 }))
+  expect book.enter(small_game(), :lead, foul(9, "1")) fails :too_many_entries
+}
+
+test "a part only joins its team's substitution within 5 seconds, if it's all in that play" {
+  (part, joins) = each(
+    (substitution(295, "4", "7"), true),
+    (lineup_change(305, [5], [6]), true),
+    (substitution(294, "4", "7"), false),
+    (substitution(306, "4", "7"), false),
+    (by_away(substitution(300, "4", "7")), false),
+    (in_period(2, substitution(300, "4", "7")), false),
+    (substitution(300, "7", "4"), false),
+    (lineup_change(300, [3, 4], [6, 7]), false),
+  )
+
+  var book = Book()
+  book.decide(adding(lineup_change(300, [4, 5], [6, 7])))
+  book.send(:second, [part])
+  expect book.waiting.is_empty() == joins
+}
+
+test "a part joins even after `over`, unless the losing entry has one of its numbers" {
+  (loser, joins) = each(
+    (substitution(300, "3", "6"), true),
+    (foul(300, "4"), true),
+    (substitution(300, "3", "7"), false),
+    (substitution(300, "7", "3"), false),
+    (foul(300, "5"), false),
+    (by_away(substitution(300, "5", "7")), false),
+  )
+
+  var book = book_of([lineup_change(300, [4, 5], [6, 7])], [loser])
+  book.decide(accepting(1, over: 2))
+  book.send(:second, [substitution(300, "5", "7")])
+  expect book.waiting.is_empty() == joins
+}
+
+test "a written play takes in the lead's parts and then the second scorer's, oldest first" {
+  whole = lineup_change(300, [4, 5], [6, 7])
+  var book = book_of([], [substitution(300, "4", "7"), substitution(299, "5", "6")])
+  book.send(:lead, [substitution(300, "4", "6"), whole, substitution(299, "5", "7")])
+  book.decide(adding(whole))
+  expect book.record[0].entries.map(it => it.id) == [3, 5, 1, 2]
+  expect book.waiting.map(it => it.play) == [whole]
+}
+
+test "each part counts toward its scorer's limit" {
+  var book = book_of(List.filled(998, foul(9, "1")), [])
+  book.decide(adding(lineup_change(300, [4, 5], [6, 7])))
+  book.send(:lead, [substitution(300, "4", "6"), substitution(300, "5", "7")])
+  expect book.record[0].entries.size == 2
   expect book.enter(small_game(), :lead, foul(9, "1")) fails :too_many_entries
 }
 

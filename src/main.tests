@@ -575,6 +575,20 @@ test "substitutions agree in any order and form, and are shown as they were sent
   })
 }
 
+test "a late report of a substitution may come in parts, and each joins it once" {
+  with_server(() => {
+    gym = open_gym(league_game)
+    _ = gym.send(gym.lee, lineup_change(300, [3, 4, 5], [6, 7, 8]))
+    _ = gym.send(gym.sam, substitution(298, "3", "8"))
+    _ = gym.rule(`{"type":"accept","entry":1}`)
+    expect gym.plays() is [accepted] and accepted.id == 1 and accepted.entries == [1, 2]
+
+    expect gym.send(gym.sam, lineup_change(298, [4, 5], [7, 6])).int_at("play_id") == 1
+    expect gym.send(gym.sam, substitution(298, "3", "8")).text_at("status") == "waiting"
+    expect gym.plays().map(it => it.entries) == [[1, 2, 3]] and gym.has_on_court([1, 2, 6, 7, 8])
+  })
+}
+
 // A play at any time in a game. Player 6 is on the home bench, and 7 isn't on a roster.
 type Number = Int where 5 <= it <= 7
 type Move = scores(Points) | fouls | comes_on

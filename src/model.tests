@@ -87,6 +87,14 @@ fn move_same_players(a: [Play], b: [Play]) -> Bool {
     and entering_in(a).sorted() == entering_in(b).sorted()
 }
 
+fn is_part(part: Play, whole: Play) -> Bool {
+  (leaving, entering) = moves(part) else return false
+  are_near(part, whole)
+    and part.team == whole.team
+    and leaving.all(it => leaving_in([whole]).has(it))
+    and entering.all(it => entering_in([whole]).has(it))
+}
+
 fn time_of(play: Play) -> (Int, Int) { (play.period, -play.clock) }
 fn is_free_throw(play: Play) -> Bool { play.action is :basket(shot) and shot.points == 1 }
 
@@ -135,6 +143,11 @@ fn Model.attach(edit self, entry_id: Int, play_id: Int) {
 
 fn Model.is_late_report(self, entry: EntryView, official: Official) -> Bool {
   behind = @behind(official.id)
+  said = behind.filter(it => it.seat == entry.seat).flat_map(it => named(it.play))
+  if is_part(entry.play, official.play) and not named(entry.play).any(it => said.has(it)) {
+    return true
+  }
+
   behind.all(it => it.seat != entry.seat)
     and (agree(official.play, entry.play) or behind.any(it => agree(it.play, entry.play)))
 }

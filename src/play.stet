@@ -102,12 +102,32 @@ pub fn Play.is_before(self, other: Play) -> Bool {
 
 pub fn Play.is_free_throw(self) -> Bool { @action is :basket(basket) and basket.points == 1 }
 
-spec fn Play.players(self) -> [Jersey] {
+pub spec fn Play.players(self) -> [Jersey] {
   match @action {
     :basket(basket) => [basket.player]
     :foul(foul) => [foul.player]
     :substitution(change) => [change.leaving, change.entering]
     :lineup_change(change) => change.leaving + change.entering
+  }
+}
+
+fn Play.names(self, player: Jersey) -> Bool {
+  match @action {
+    :basket(basket) => basket.player == player
+    :foul(foul) => foul.player == player
+    :substitution(_) | :lineup_change(_) => @action.takes_off(player) or @action.brings_on(player)
+  }
+}
+
+pub fn Play.shares_player(self, other: Play) -> Bool {
+  claim result == any player in @players() { other.players().has(player) }
+
+  match @action {
+    :basket(basket) => other.names(basket.player)
+    :foul(foul) => other.names(foul.player)
+    :substitution(change) => other.names(change.leaving) or other.names(change.entering)
+    :lineup_change(change) =>
+      change.leaving.any(it => other.names(it)) or change.entering.any(it => other.names(it))
   }
 }
 

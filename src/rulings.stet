@@ -233,7 +233,7 @@ fn Book.write(
   recalls: [Recall],
   kept_bonus: Bool? = none,
 ) {
-  proved require is_one_each(recorded.entries) and fits_at(@record, recorded.play, at)
+  proved require has_one_report_each(recorded.entries) and fits_at(@record, recorded.play, at)
   claim if succeeds {
     @record == (old @record)[..at] + [@record[at]] + (old @record)[at..]
       and is_written(
@@ -270,22 +270,28 @@ fn Book.write(
   if not outcome.is_applied { fail Refusal.impossible_substitution }
 
   // An entry that says the same thing mustn't be left to be accepted as a second play.
-  for done, seat in Seat.all {
-    invariant every entry in @waiting {
-      if Int(entry.seat) < done and is_same_play(recorded.play, entry.play) {
-        not recorded.lacks(entry.seat)
-      }
-    }
-
-    if @waiting.find_where(it => it.seat == seat and recorded.is_confirmed_by(it)) is some(found) {
-      recorded.entries.push(@waiting.remove(found))
-    }
-  }
+  recorded.take_in(edit @waiting, :lead)
+  recorded.take_in(edit @waiting, :second)
 
   usual = kept_bonus else outcome.earns_free_throws
   recorded.was_in_bonus = called_bonus(setup, recalls, recorded, usual)
   @recalls.retain(it => not it.is_for(recorded))
   @record.insert(at, recorded)
+}
+
+// Moves this scorer's waiting reports of the play to it, oldest first.
+fn Recorded.take_in(edit self, edit waiting: List<Entry>, seat: Seat) {
+  proved require has_one_report_each(@entries)
+  claim has_one_report_each(@entries) and (old @entries).is_prefix_of(@entries)
+  claim every entry in waiting { entry.seat != seat or not is_missing_from(self, entry) }
+  claim every entry: Entry {
+    waiting.count_of(entry) + @entries.count_of(entry)
+      == (old waiting).count_of(entry) + (old @entries).count_of(entry)
+  }
+
+  while waiting.find_where(it => it.seat == seat and @is_confirmed_by(it)) is some(at) {
+    @entries.push(waiting.remove(at))
+  }
 }
 
 // What each ruling has to do, for the claims above and for `State.rules`.
@@ -341,12 +347,16 @@ spec fn is_written(
     and not is_left_waiting(book.waiting, book.record[at])
 }
 
-// Whether a scorer's report of this play is still waiting, where it could be made a second play.
+// Whether a scorer's report of any of this play is still waiting, where it could be made a second
+// play.
 spec fn is_left_waiting(waiting: [Entry], recorded: Recorded) -> Bool {
-  any entry in waiting {
-    is_same_play(recorded.play, entry.play)
-      and every it in recorded.entries { it.seat != entry.seat }
-  }
+  any entry in waiting { is_missing_from(recorded, entry) }
+}
+
+spec fn is_missing_from(recorded: Recorded, entry: Entry) -> Bool {
+  (is_same_play(recorded.play, entry.play)
+      and every it in recorded.entries { it.seat != entry.seat })
+    or is_missing_part(recorded, entry.seat, entry.play)
 }
 
 // The play at `at` is where the referee put it, and is marked as placed just if they did.

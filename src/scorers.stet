@@ -15,12 +15,11 @@ fn is_newest(entry: Entry, book: Book, seat: Seat) -> Bool {
   entry.id == book.last_id and entry.seat == seat
 }
 
-fn agree(a: Play, b: Play) -> Bool {
-  a.period == b.period
-    and a.team == b.team
-    and a.action.is_same_as(b.action)
-    and -5 <= a.clock - b.clock <= 5
+fn are_close(a: Play, b: Play) -> Bool {
+  a.period == b.period and a.team == b.team and -5 <= a.clock - b.clock <= 5
 }
+
+fn agree(a: Play, b: Play) -> Bool { are_close(a, b) and a.action.is_same_as(b.action) }
 
 // Returns whether `longer` is `shorter` with one more item, at this position.
 fn has_extra_at<T: Equal>(longer: [T], shorter: [T], at: Size) -> Bool {
@@ -57,7 +56,18 @@ fn is_confirmed(was: Recorded, now: Recorded, own: Entry) -> Bool {
     and now.is_placed == was.is_placed
     and now.lead_turn == was.lead_turn
     and has_extra_at(now.entries, was.entries, was.entries.size)
+    and (is_first_report(was, own) or is_new_part(was, own))
+}
+
+fn is_first_report(was: Recorded, own: Entry) -> Bool {
+  was.entries.all(it => it.seat != own.seat)
     and (agree(was.play, own.play) or was.entries.any(it => agree(it.play, own.play)))
+}
+
+fn is_new_part(was: Recorded, own: Entry) -> Bool {
+  are_close(was.play, own.play)
+    and own.play.action.is_part_of(was.play.action)
+    and was.entries.all(it => it.seat != own.seat or not own.play.shares_player(it.play))
 }
 
 // The entry and one of the other scorer's, which was waiting and agrees with it, become a new play

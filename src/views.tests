@@ -185,7 +185,7 @@ test "after any entries and rulings, what's shown agrees with a plain model" (st
   }
 }
 
-test "an entry that's named in `over` belongs to that play, and its scorer has no other there" (
+test "an entry that's named in `over` belongs to that play, and its scorer has no other basket or foul there" (
   steps: List<Step>,
 ) {
   var twins = game_under_way(), owners = Map<Int, Int>()
@@ -201,7 +201,8 @@ test "an entry that's named in `over` belongs to that play, and its scorer has n
     shown = entries(twins.book)
     for id, owner in owners {
       seat = shown.first_where(it => it.id == id)?.seat
-      expect shown.filter(it => it.play_id == owner and it.seat == seat).map(it => it.id) == [id]
+      own = shown.filter(it => it.play_id == owner and it.seat == seat)
+      expect own.filter(it => it.id == id or model.moves(it.play) is none).map(it => it.id) == [id]
     }
   }
 }
