@@ -94,7 +94,7 @@ each group in game order.
 |-|-|
 | `{"type":"accept", "entry":2, "over":1}` | Makes entry 2 official. `over`, which is optional, is the other scorer's losing account |
 | `{"type":"dismiss", "entry":3}` | Drops a waiting entry |
-| `{"type":"add", "play":{…}, "over":[1,2]}` | Records a play that neither scorer got right. `over`, which is optional, lists their wrong entries for it, at most one from each |
+| `{"type":"add", "play":{…}, "over":[1,2]}` | Records a play that neither scorer got right. `over`, which is optional, lists their wrong entries for it, at most one from each, except as below |
 | `{"type":"correct", "id":2, "play":{…}}` | Replaces an official play. Only if it's sent unchanged, with no `before`, does it let a foul's changed bonus stand |
 | `{"type":"strike", "id":2}` | Removes an official play |
 
@@ -102,7 +102,9 @@ each group in game order.
 become its entries, so those scorers' later reports never join it, except as parts of a
 substitution. Without `over`, the play still awaits their reports. If it's a first free throw, their
 reports of the second are taken for those, and a point is lost with no warning. An id in `over` that
-isn't waiting, or is given twice, gets 409. Failing that, two entries from one scorer get 422.
+isn't waiting, or is given twice, gets 409. Failing that, two entries from one scorer get 422,
+unless the play and all that scorer's entries in `over` are substitutions. So one ruling settles a
+stoppage. A correction keeps all of a play's entries, and a strike dismisses them all.
 
 An added play counts even if it's official already, as a second free throw must. So the reply to
 `add` warns with `may_repeat`: the first five other official plays, in game order, that have the
@@ -111,8 +113,9 @@ same period, team and action and are within 5 seconds.
 An entry that's accepted `over` the lead scorer's takes the lead's clock, and that entry's turn
 among the plays at that time, if the two are in one period and at most 5 seconds apart. Otherwise it
 keeps its own. Either way the play has the accepted entry's id. A play that's added `over` a lead's
-entry takes that entry's turn, at the time that the referee gave. To override a turn, give `accept`,
-`add` or `correct` the id of the play at the same time that it comes `before`.
+entry takes that entry's turn, or the newest's if there are several, at the time that the referee
+gave. To override a turn, give `accept`, `add` or `correct` the id of the play at the same time that
+it comes `before`.
 
 A ruling that writes an impossible substitution gets 409. The reply lists every play that's now
 `flagged`. A flagged basket or foul still counts, but a flagged substitution isn't made.

@@ -63,10 +63,6 @@ spec fn has_one_report_each(entries: [Entry]) -> Bool {
   }
 }
 
-fn is_one_each(entries: [Entry]) -> Bool {
-  entries.size <= 1 or (entries.size == 2 and entries[0].seat != entries[1].seat)
-}
-
 // How many times the book has this entry, whether it's behind a play, waiting or dismissed.
 pub spec fn Book.copies(self, entry: Entry) -> Int {
   @record.sum(recorded => recorded.entries.count(it => it == entry))

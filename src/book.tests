@@ -261,6 +261,31 @@ test "each part counts toward its scorer's limit" {
   expect book.enter(small_game(), :lead, foul(9, "1")) fails :too_many_entries
 }
 
+fn adding_over(play: Play, over: List<Int>) -> Ruling { :add(Add { play, over, before: none }) }
+
+test "a scorer's several entries in `over` have to be substitutions, whatever the other's is" {
+  var book = book_of(
+    [substitution(300, "1", "6"), substitution(200, "2", "7"), foul(300, "1")],
+    [foul(300, "2")],
+  )
+
+  change = substitution(300, "3", "6")
+  expect book.decide(adding_over(change, [1, 3])) fails :same_scorer
+  expect book.decide(adding_over(change, [3, 1])) fails :same_scorer
+  book.decide(adding_over(change, [1, 4, 2]))
+  expect book.waiting.map(it => it.id) == [3]
+}
+
+test "an added stoppage takes the newest lead's turn, and a correction keeps its entries" {
+  shot = basket(300, "5", 1)
+  var book = book_of([substitution(300, "4", "6"), shot, substitution(300, "3", "7")], [shot])
+  book.decide(adding_over(lineup_change(300, [4, 5], [6, 7]), each([1, 3], [3, 1])))
+  expect book.record.map(it => it.id) == [2, 5]
+
+  book.decide(correcting(5, each(foul(200, "1"), substitution(200, "1", "6"))))
+  expect book.record[1].entries.map(it => it.id).sorted() == [1, 3]
+}
+
 // No method does any of this, so it takes a test that can reach the book's fields.
 test "the rule for scorers refuses an entry that comes with any other change" {
   var before = book_of([foul(500, "1"), foul(400, "2"), foul(300, "3"), foul(200, "4")], [])

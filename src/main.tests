@@ -589,6 +589,30 @@ test "a late report of a substitution may come in parts, and each joins it once"
   })
 }
 
+test "the referee settles a stoppage in one ruling, and a strike dismisses all its entries" {
+  with_server(() => {
+    gym = open_gym(league_game)
+    _ = gym.send(gym.lee, lineup_change(300, [4, 5], [6, 7]))
+    for play in [substitution(300, "4", "7"), substitution(300, "5", "8")] {
+      _ = gym.send(gym.sam, play)
+    }
+
+    expect gym.waiting() == 3
+    expect_refused(gym.add_over(basket(300, "4"), [2, 3]), :same_scorer)
+
+    expect gym.add_over(lineup_change(300, [4, 5], [6, 8]), [1, 2, 3]).int_at("play_id") == 4
+    expect gym.plays().map(it => it.entries) == [[1, 2, 3]]
+    expect gym.has_on_court([1, 2, 3, 6, 8]) and gym.waiting() == 0
+
+    _ = gym.rule(`{"type":"strike","id":4}`)
+    for at in 0..3 {
+      expect gym.read("entries").text_at("entries.{at}.status") == "dismissed"
+    }
+
+    expect gym.has_on_court([1, 2, 3, 4, 5])
+  })
+}
+
 // A play at any time in a game. Player 6 is on the home bench, and 7 isn't on a roster.
 type Number = Int where 5 <= it <= 7
 type Move = scores(Points) | fouls | comes_on

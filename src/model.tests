@@ -309,8 +309,13 @@ pub fn Model.ruled(self, ruling: Ruling) -> Model {
     :add(add) => {
       next.last_id += 1
       for id in add.over else [] { next.attach(next.waiting(id).id, next.last_id) }
-      seats = next.behind(next.last_id).map(it => it.seat)
-      if Set.of(seats).size < seats.size { fail Refusal.same_scorer }
+      for seat in Seat.all {
+        own = next.behind(next.last_id).filter(it => it.seat == seat).map(it => it.play)
+        if own.size > 1 and (own + [add.play]).any(it => moves(it) is none) {
+          fail Refusal.same_scorer
+        }
+      }
+
       for entry in next.behind(next.last_id) {
         if entry.seat is :lead { next.turns[next.last_id] = entry.id }
       }

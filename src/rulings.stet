@@ -60,10 +60,20 @@ fn Book.take_waiting(edit self, id: Int) -> Entry {
   @waiting.remove(at)
 }
 
-// Takes these entries as the scorers' accounts of one play.
-fn Book.take_accounts(edit self, ids: [Int]) -> List<Entry> {
+// A scorer may have several of these entries only if those and the play are all substitutions.
+fn can_be_one_play(entries: [Entry], play: Play) -> Bool {
+  every at, entry in entries {
+    (play.action.is_substitution() and entry.play.action.is_substitution())
+      or every i, other in entries { i == at or other.seat != entry.seat }
+  }
+}
+
+// Takes these entries as the scorers' accounts of this play.
+fn Book.take_accounts(edit self, ids: [Int], play: Play) -> List<Entry> {
   claim if succeeds {
-    is_one_each(result) and result.size == ids.size and starts_with_waiting(result, ids, old self)
+    can_be_one_play(result, play)
+      and result.size == ids.size
+      and starts_with_waiting(result, ids, old self)
   }
 
   claim if succeeds {
@@ -84,7 +94,7 @@ fn Book.take_accounts(edit self, ids: [Int]) -> List<Entry> {
     entries.push(@take_waiting(id))
   }
 
-  if not is_one_each(entries) { fail Refusal.same_scorer }
+  if not can_be_one_play(entries, play) { fail Refusal.same_scorer }
   entries
 }
 
@@ -133,13 +143,13 @@ fn Book.add(edit self, setup: Setup, add: Add) -> Int {
   claim if succeeds and is_in_turn(old @record) { is_in_turn(@record) }
   claim if is_plainly_valid(setup, old self, :add(add)) { succeeds }
 
-  entries = @take_accounts(add.over else [])
+  entries = @take_accounts(add.over else [], add.play)
   @last_id += 1
   recorded = Recorded {
     id: @last_id,
     play: add.play,
     is_placed: add.before is not none,
-    lead_turn: entries.first_where(it => it.seat is :lead)?.id,
+    lead_turn: entries.filter(it => it.seat is :lead).map(it => it.id).max(),
     entries,
   }
 
@@ -412,11 +422,12 @@ spec fn is_added(setup: Setup, before: Book, after: Book, add: Add) -> Bool {
   }
 }
 
-// The play has the turn of the lead's entry if that's one of those that were named, or else its
-// own.
+// The play has the turn of the lead's newest entry among those that were named, or else its own.
 spec fn has_lead_turn(new: Recorded, named: Size) -> Bool {
-  lead = new.entries.first_items(named).first_where(it => it.seat is :lead)
-  new.turn() == (lead?.id else new.id)
+  entries = new.entries.first_items(named)
+  if not entries.any(it => it.seat is :lead) { return new.turn() == new.id }
+  entries.any(it => it.seat is :lead and it.id == new.turn())
+    and entries.all(it => it.seat is :second or it.id <= new.turn())
 }
 
 // The first of these entries are the ones with these ids, which were waiting in this book.
