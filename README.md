@@ -83,6 +83,18 @@ team and period within 5 seconds if its leaving and entering players are among t
 is named in an entry that the play already has from that scorer. That holds even after `over`. An
 entry joins the first play in the record that it can, and only pairs off if there's none.
 
+**Whole accounts are compared.** A scorer's account of a stoppage is all their waiting substitutions
+with one team, period and exact clock. Two scorers' accounts agree if they have the same team and
+period, are at most 5 seconds apart, have the same players leaving and the same entering, five at
+most of each, and neither names a player twice. After each substitution entry has joined, paired or
+been left waiting, its scorer's account is compared with the other's, and the agreeing one with the
+oldest entry is taken. The two become one `lineup_change` with all their entries. It lists the
+lead's players in the order sent, and has the id, clock and turn of the lead's last entry in it.
+There are two limits:
+- A ruling never sets off this comparison. If dismissing a stray entry leaves two accounts that
+  agree, `add` the change `over` their entries.
+- One scorer's entries with different clocks are never one account, so send a stoppage at one clock.
+
 A dispute is a `conflict` between two entries that look like one play, with their `differences`, or
 a single `unmatched` entry. Its `may_repeat` lists up to five official plays that it resembles:
 first those in the same period as one of its entries and within 15 seconds of it, and then the rest,

@@ -1,13 +1,16 @@
 // A game's scorebook: the official record, and the entries that haven't reached it. An entry is
 // moved and never copied, so it can't stand behind two plays.
-part recalls, rulings
+part recalls, rulings, stoppages
 
 import json { Json }
 import server/store
-import ./play { Play, agreeing_seconds, is_among, is_same_action }
+import ./play {
+  Action, LineupChange, Play, agreeing_seconds, have_lineup_size, is_among, is_same_action,
+  name_nobody_twice,
+}
 import ./replay { Outcome, is_bonus_foul, is_possible, replay }
 import ./scorers
-import ./setup { Setup }
+import ./setup { Jersey, Setup, Side }
 
 // A real game has about a quarter as many.
 pub const max_entries_per_scorer = 1_000
@@ -187,32 +190,45 @@ pub fn Book.enter(edit self, setup: Setup, seat: Seat, play: Play) -> Int {
     result == @last_id and scorers.adds_own_entry(old self, self, seat)
   }
 
-  // A late report changes no play, an agreed one makes a single play out of two entries, and any
-  // other waits.
-  claim if succeeds {
-    if (old self).awaits(seat, play) {
-      @record.map(it => it.play) == (old @record).map(it => it.play) and @waiting == old @waiting
-    } else if (old self).has_partner(seat, play) {
-      @waiting.size == (old @waiting).size - 1 and any at, new in @record {
-        without(@record, at) == old @record
-          and new.entries.size == 2
-          and is_same_play(new.play, play)
-          and is_called_bonus(
-            setup,
-            old @recalls,
-            new.play,
-            new.entries,
-            is_bonus_foul(setup, plays_of(old @record)[..at], new.play),
-            new.was_in_bonus,
-          )
-      }
-    } else {
-      @record == old @record and @waiting.size == (old @waiting).size + 1
-    }
+  claim if succeeds and not play.action.is_substitution() {
+    is_matched(setup, old self, self, seat, play)
   }
 
   if not play.is_on_roster(setup) { fail Refusal.not_on_roster }
   if @entries_from(seat) >= max_entries_per_scorer { fail Refusal.too_many_entries }
+
+  @match_entry(setup, seat, play)
+  if play.action.is_substitution() { @compare_accounts(account_of(seat, play)) }
+  @last_id
+}
+
+// A late report changes no play, an agreed one makes a single play out of two entries, and any
+// other waits.
+spec fn is_matched(setup: Setup, before: Book, after: Book, seat: Seat, play: Play) -> Bool {
+  if before.awaits(seat, play) {
+    plays_of(after.record) == plays_of(before.record) and after.waiting == before.waiting
+  } else if before.has_partner(seat, play) {
+    after.waiting.size == before.waiting.size - 1 and any at, new in after.record {
+      without(after.record, at) == before.record
+        and new.entries.size == 2
+        and is_same_play(new.play, play)
+        and is_called_bonus(
+          setup,
+          before.recalls,
+          new.play,
+          new.entries,
+          is_bonus_foul(setup, plays_of(before.record)[..at], new.play),
+          new.was_in_bonus,
+        )
+    }
+  } else {
+    after.record == before.record and after.waiting.size == before.waiting.size + 1
+  }
+}
+
+// Has a new entry join a play, pair off or wait.
+fn Book.match_entry(edit self, setup: Setup, seat: Seat, play: Play) {
+  claim is_matched(setup, old self, self, seat, play)
 
   @last_id += 1
   entry = Entry { id: @last_id, seat, play }
@@ -232,8 +248,6 @@ pub fn Book.enter(edit self, setup: Setup, seat: Seat, play: Play) -> Int {
   } else {
     @waiting.push(entry)
   }
-
-  @last_id
 }
 
 // The lead scorer's clock is always the official one. A mix of two clocks could put a foul after

@@ -1,3 +1,4 @@
+import ./play { SecondsLeft }
 import ./samples { basket, by_away, foul, in_period, lineup_change, small_game, substitution }
 
 fn Book.send(edit self, seat: Seat, plays: [Play]) {
@@ -284,6 +285,92 @@ test "an added stoppage takes the newest lead's turn, and a correction keeps its
 
   book.decide(correcting(5, each(foul(200, "1"), substitution(200, "1", "6"))))
   expect book.record[1].entries.map(it => it.id).sorted() == [1, 3]
+}
+
+// These two pair the same players differently.
+fn straight(clock: SecondsLeft) -> List<Play> {
+  [substitution(clock, "4", "6"), substitution(clock, "5", "7")]
+}
+
+fn crossed(clock: SecondsLeft) -> List<Play> {
+  [substitution(clock, "5", "6"), substitution(clock, "4", "7")]
+}
+
+test "accounts only agree for one team and period, within 5 seconds" {
+  expect book_of(straight(300), crossed(each(295, 305))).plays()
+    == [lineup_change(300, [4, 5], [6, 7])]
+  other = each(
+    crossed(294),
+    crossed(306),
+    crossed(300).map(it => by_away(it)),
+    crossed(300).map(it => in_period(2, it)),
+  )
+  expect book_of(straight(300), other).waiting.size == 4
+}
+
+test "an account that names a player twice agrees with no other" {
+  expect book_of([substitution(300, "4", "6")] + straight(300), crossed(300)).record.is_empty()
+
+  by_lead = [substitution(300, "4", "6"), substitution(300, "6", "7"), substitution(300, "5", "1")]
+  by_second = [
+    substitution(300, "5", "6"),
+    substitution(300, "6", "1"),
+    substitution(300, "4", "7"),
+  ]
+  expect book_of(by_lead, by_second).record.is_empty()
+}
+
+test "an account has at most five players leaving" {
+  count = each(5, 6)
+  var setup = small_game(), book = Book()
+  setup.home.bench = List.filled_by(10, n => "{n + 6}")
+  for shift, seat in Seat.all {
+    for n in 0..count {
+      _ = book.enter(setup, seat, lineup_change(300, [n + 1], [7 + (n + shift) % count]))
+    }
+  }
+
+  expect book.waiting.size == if count == 5 { 0 } else { 12 }
+}
+
+test "of two accounts that agree, the one with the oldest entry is taken" {
+  (older, nearer) = (straight(each(296, 304)), straight(300))
+  book = book_of([older[0]] + nearer + [older[1]], crossed(300))
+  expect book.waiting.map(it => it.play) == nearer
+}
+
+test "a ruling doesn't compare accounts, but an entry that joins a play does" {
+  stray = substitution(300, "1", "2")
+  var book = book_of([stray] + straight(300), crossed(300))
+  book.decide(:dismiss(Dismiss { entry: 1 }))
+  book.decide(adding(substitution(300, "3", "6")))
+  book.send(:second, [foul(300, "1")])
+  expect book.waiting.size == 5
+
+  before = copy book
+  book.send(:second, [substitution(300, "3", "6")])
+  expect book.record.map(it => it.entries.map(entry => entry.id)) == [[2, 3, 4, 5], [8]]
+  expect scorers.adds_own_entry(before, book, :second)
+}
+
+test "the rule for scorers lets a stoppage be just what both of them said" {
+  before = book_of(straight(300) + [foul(200, "1")], crossed(300)[..1])
+  var after = copy before
+  after.send(:second, crossed(300)[1..])
+  expect scorers.adds_own_entry(before, after, :second)
+  expect not scorers.adds_own_entry(before, after, :lead)
+
+  match each(0..7) {
+    0 => after.waiting.clear()
+    1 => after.waiting = before.waiting
+    2 => after.record[0].play = lineup_change(300, [3, 4, 5], [2, 6, 7])
+    3 => after.record[0].play = lineup_change(300, [4], [6])
+    4 => after.record[0].play.clock = 299
+    5 => after.record[0].entries[3].play = substitution(300, "4", "6")
+    else => after.record[0].is_placed = true
+  }
+
+  expect not scorers.adds_own_entry(before, after, :second)
 }
 
 // No method does any of this, so it takes a test that can reach the book's fields.

@@ -613,6 +613,68 @@ test "the referee settles a stoppage in one ruling, and a strike dismisses all i
   })
 }
 
+fn Gym.send_all(self, scorer: TestClient, plays: [Play]) {
+  for play in plays { expect @send(scorer, play).status() == 201 }
+}
+
+test "an entry that pairs off can leave two accounts that agree" {
+  with_server(() => {
+    gym = open_gym(league_game)
+    last = substitution(300, "3", "8")
+    gym.send_all(gym.lee, [substitution(300, "1", "6"), substitution(300, "2", "7"), last])
+    gym.send_all(gym.sam, [substitution(298, "1", "7"), substitution(298, "2", "6")])
+    expect gym.waiting() == 5
+
+    expect gym.send(gym.sam, substitution(298, "3", "8")).int_at("play_id") == 3
+    expect gym.plays().map(it => (it.id, it.play))
+      == [(2, lineup_change(300, [1, 2], [6, 7])), (3, last)]
+    expect gym.plays().map(it => it.entries) == [[1, 2, 4, 5], [3, 6]]
+    expect gym.has_on_court([6, 7, 8, 4, 5]) and gym.waiting() == 0
+  })
+}
+
+test "a shooter who leaves after a free throw isn't flagged" {
+  with_server(() => {
+    gym = open_gym(league_game)
+    shot = basket(300, "5", 1)
+    _ = gym.agree(by_away(foul(300, "1")))
+    gym.send_all(gym.lee, [substitution(300, "4", "6"), shot, substitution(300, "5", "7")])
+    gym.send_all(gym.sam, [shot, lineup_change(300, [5, 4], [6, 7])])
+
+    shown = gym.plays()
+    expect shown.map(it => it.id) == [1, 4, 5]
+    expect shown[2].play == lineup_change(300, [4, 5], [6, 7]) and shown[2].entries == [3, 5, 7]
+    expect shown.all(it => it.flags.is_empty()) and gym.waiting() == 0
+  })
+}
+
+test "a scorer's entries with different clocks aren't one account" {
+  with_server(() => {
+    gym = open_gym(league_game)
+    gym.send_all(gym.lee, [substitution(300, "4", "6"), substitution(299, "5", "7")])
+    expect gym.send(gym.sam, lineup_change(300, [4, 5], [6, 7])).int_at("id") == 3
+    expect gym.waiting() == 3
+  })
+}
+
+test "a stoppage counts once when all its entries are sent at the same time" {
+  with_server(() => {
+    gym = open_gym(league_game)
+    sent = [
+      substitution(300, "4", "6"),
+      substitution(300, "5", "7"),
+      substitution(298, "4", "7"),
+      substitution(298, "5", "6"),
+    ]
+
+    _ = simulate(
+      only: [],
+      () => tasks.map_index(4, i => gym.send(if i < 2 { gym.lee } else { gym.sam }, sent[i])),
+    )
+    expect gym.plays().map(it => it.entries) == [[1, 2, 3, 4]] and gym.has_on_court([1, 2, 3, 6, 7])
+  })
+}
+
 // A play at any time in a game. Player 6 is on the home bench, and 7 isn't on a roster.
 type Number = Int where 5 <= it <= 7
 type Move = scores(Points) | fouls | comes_on

@@ -1,7 +1,7 @@
 // A slow, plain scorebook, written from README.md and NOTES.md for views.tests to compare with.
 // It shares only types with the real one, so that one slip can't change both.
 import ./book { Refusal, Ruling, Seat }
-import ./play { Play }
+import ./play { LineupChange, Play }
 import ./replay { Flag }
 import ./samples { small_game }
 import ./setup { Jersey, Side }
@@ -236,6 +236,47 @@ fn Model.follow_new_play(edit self, id: Int) {
 }
 
 pub fn Model.enter(edit self, seat: Seat, play: Play) {
+  @join_or_pair(seat, play)
+  if moves(play) is none { return }
+
+  own = @account(seat, play)
+  for entry in copy @entries {
+    if entry.seat == seat or entry.play.team != play.team or not are_near(entry.play, play) {
+      continue
+    }
+
+    theirs = @account(entry.seat, entry.play)
+    if theirs.has(entry) and accounts_agree(own.map(it => it.play), theirs.map(it => it.play)) {
+      return @merge(own + theirs)
+    }
+  }
+}
+
+fn Model.account(self, seat: Seat, play: Play) -> List<EntryView> {
+  @entries.filter(
+    it => it.status is :waiting
+      and it.seat == seat
+      and moves(it.play) is not none
+      and it.play.team == play.team
+      and time_of(it.play) == time_of(play)
+  )
+}
+
+fn accounts_agree(a: [Play], b: [Play]) -> Bool {
+  players = a.flat_map(it => named(it))
+  move_same_players(a, b) and players.size <= 10 and Set.of(players).size == players.size
+}
+
+fn Model.merge(edit self, entries: [EntryView]) {
+  leads = entries.filter(it => it.seat is :lead)
+  (last, sent) = (leads[leads.size - 1], leads.map(it => it.play))
+  change = LineupChange { leaving: leaving_in(sent), entering: entering_in(sent) }
+  play = Play { ..last.play, action: :lineup_change(change) }
+  for entry in entries { @attach(entry.id, last.id) }
+  @insert(@place(last.id, play, none), last.id, play)
+}
+
+fn Model.join_or_pair(edit self, seat: Seat, play: Play) {
   @last_id += 1
   new = EntryView { id: @last_id, seat, play, status: :waiting, play_id: none }
   @entries.push(new)

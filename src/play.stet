@@ -14,10 +14,16 @@ pub data Substitution { leaving: Jersey, entering: Jersey }
 
 // Several players are substituted at once.
 pub data LineupChange { leaving: List<Jersey>, entering: List<Jersey> }
-  where 1 <= leaving.size <= 5 and entering.size == leaving.size,
-    "needs 1 to 5 players leaving, and as many entering",
-    are_different(leaving) and are_different(entering) and not entering.any(it => leaving.has(it)),
-    "lists a number twice"
+  where have_lineup_size(leaving, entering), "needs 1 to 5 players leaving, and as many entering",
+    name_nobody_twice(leaving, entering), "lists a number twice"
+
+pub fn have_lineup_size(leaving: [Jersey], entering: [Jersey]) -> Bool {
+  1 <= leaving.size <= 5 and entering.size == leaving.size
+}
+
+pub fn name_nobody_twice(leaving: [Jersey], entering: [Jersey]) -> Bool {
+  are_different(leaving) and are_different(entering) and not entering.any(it => leaving.has(it))
+}
 
 pub type Action =
   | basket(Basket)
@@ -46,7 +52,7 @@ pub spec fn Action.entrants(self) -> [Jersey] {
   }
 }
 
-fn Action.takes_off(self, player: Jersey) -> Bool {
+pub fn Action.takes_off(self, player: Jersey) -> Bool {
   match self {
     :basket(_) | :foul(_) => false
     :substitution(change) => change.leaving == player
@@ -54,7 +60,7 @@ fn Action.takes_off(self, player: Jersey) -> Bool {
   }
 }
 
-fn Action.brings_on(self, player: Jersey) -> Bool {
+pub fn Action.brings_on(self, player: Jersey) -> Bool {
   match self {
     :basket(_) | :foul(_) => false
     :substitution(change) => change.entering == player

@@ -2,13 +2,28 @@
 // the book before and after, and calls none of the book's code. What it asks of an action has
 // claims of its own.
 import ./book { Book, Entry, Recorded, Seat }
-import ./play { Play }
+import ./play { LineupChange, Play }
 
 // Returns whether the book has gained one entry from this seat, and changed only as that calls for.
 pub fn adds_own_entry(before: Book, after: Book, seat: Seat) -> Bool {
   after.last_id > before.last_id
     and after.dismissed == before.dismissed
-    and (waits(before, after, seat) or joins(before, after, seat) or pairs(before, after, seat))
+    and (takes_entry(before, after, seat, after.record, [])
+      or settles_stoppage(before, after, seat))
+}
+
+// If the entry went on to settle a stoppage, `record` leaves that play out, and `settled` is its
+// entries.
+fn takes_entry(
+  before: Book,
+  after: Book,
+  seat: Seat,
+  record: [Recorded],
+  settled: [Entry],
+) -> Bool {
+  waits(before, after, seat, record, settled)
+    or joins(before, after, seat, record, settled)
+    or pairs(before, after, seat, record, settled)
 }
 
 fn is_newest(entry: Entry, book: Book, seat: Seat) -> Bool {
@@ -29,23 +44,33 @@ fn has_extra_at<T: Equal>(longer: [T], shorter: [T], at: Size) -> Bool {
     and longer[at + 1..] == shorter[at..]
 }
 
-fn waits(before: Book, after: Book, seat: Seat) -> Bool {
-  after.waiting.last() is some(own)
+// Returns whether each of the entries that were waiting is either settled or left, in its order.
+fn is_split(waiting: [Entry], settled: [Entry], left: [Entry]) -> Bool {
+  if settled.is_empty() { return left == waiting }
+  settled == waiting.filter(it => settled.has(it))
+    and left == waiting.filter(it => not settled.has(it))
+}
+
+fn waits(before: Book, after: Book, seat: Seat, record: [Recorded], settled: [Entry]) -> Bool {
+  (settled.last() else after.waiting.last()) is some(own)
     and is_newest(own, after, seat)
-    and has_extra_at(after.waiting, before.waiting, before.waiting.size)
-    and after.record == before.record
+    and is_split(before.waiting + [own], settled, after.waiting)
+    and record == before.record
     and after.recalls == before.recalls
 }
 
 // The entry is added to a play that was official already, and which is otherwise as it was.
-fn joins(before: Book, after: Book, seat: Seat) -> Bool {
-  if after.record.size != before.record.size or after.waiting != before.waiting { return false }
-  after.recalls == before.recalls and any at, now in after.record {
+fn joins(before: Book, after: Book, seat: Seat, record: [Recorded], settled: [Entry]) -> Bool {
+  if record.size != before.record.size or not is_split(before.waiting, settled, after.waiting) {
+    return false
+  }
+
+  after.recalls == before.recalls and any at, now in record {
     now.entries.last() is some(own)
       and is_newest(own, after, seat)
       and is_confirmed(before.record[at], now, own)
-      and after.record[..at] == before.record[..at]
-      and after.record[at + 1..] == before.record[at + 1..]
+      and record[..at] == before.record[..at]
+      and record[at + 1..] == before.record[at + 1..]
   }
 }
 
@@ -72,8 +97,8 @@ fn is_new_part(was: Recorded, own: Entry) -> Bool {
 
 // The entry and one of the other scorer's, which was waiting and agrees with it, become a new play
 // in the lead scorer's words.
-fn pairs(before: Book, after: Book, seat: Seat) -> Bool {
-  any at, new in after.record {
+fn pairs(before: Book, after: Book, seat: Seat, record: [Recorded], settled: [Entry]) -> Bool {
+  any at, new in record {
     new.entries is [theirs, own]
       and is_newest(own, after, seat)
       and not new.is_placed
@@ -81,9 +106,44 @@ fn pairs(before: Book, after: Book, seat: Seat) -> Bool {
       and theirs.seat != seat
       and agree(theirs.play, own.play)
       and new.entries.any(it => it.seat is :lead and it.id == new.id and it.play == new.play)
-      and has_extra_at(after.record, before.record, at)
+      and has_extra_at(record, before.record, at)
       and any from, entry in before.waiting {
-        entry == theirs and has_extra_at(before.waiting, after.waiting, from)
+        entry == theirs
+          and is_split(before.waiting[..from] + before.waiting[from + 1..], settled, after.waiting)
       }
   }
+}
+
+fn settles_stoppage(before: Book, after: Book, seat: Seat) -> Bool {
+  any at, new in after.record {
+    is_agreed_change(new)
+      and new.entries.any(it => before.waiting.has(it))
+      and takes_entry(before, after, seat, after.record[..at] + after.record[at + 1..], new.entries)
+  }
+}
+
+// The play is a lineup change at the lead's time, in which nobody leaves or comes on unless both
+// scorers said so.
+fn is_agreed_change(new: Recorded) -> Bool {
+  new.play.action is :lineup_change(change)
+    and not new.is_placed
+    and not new.was_in_bonus
+    and new.lead_turn is none
+    and new.entries.any(
+      it => it.seat is :lead and it.id == new.id and it.play.clock == new.play.clock
+    )
+    and new.entries.all(
+      it => are_close(it.play, new.play) and it.play.action.is_part_of(new.play.action)
+    )
+    and is_reported_by(:lead, change, new.entries)
+    and is_reported_by(:second, change, new.entries)
+}
+
+fn is_reported_by(seat: Seat, change: LineupChange, entries: [Entry]) -> Bool {
+  change.leaving.all(
+    player => entries.any(it => it.seat == seat and it.play.action.takes_off(player))
+  )
+    and change.entering.all(
+      player => entries.any(it => it.seat == seat and it.play.action.brings_on(player))
+    )
 }
