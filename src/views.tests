@@ -3,6 +3,7 @@ import ./book { Accept, Add, Correct, Dismiss, Refusal, Ruling, Strike }
 import ./disputes
 import ./model { Model }
 import ./samples { by_away, small_game }
+import ./scorers
 import ./setup { Side }
 
 // There are few players and few times, so that plays often collide and limits are reached.
@@ -100,7 +101,9 @@ data Twins { book: Book = Book(), plain: Model = Model(), last_ruling: Ruling? =
 
 fn Twins.enter(edit self, seats: [Seat], play: Play) {
   for seat in seats {
+    before = copy @book
     id = @book.enter(small_game(), seat, play)
+    expect scorers.adds_own_entry(before, @book, seat)
     @plain.enter(seat, play)
     expect id == @plain.entries.last()?.id
   }
@@ -171,18 +174,115 @@ fn game_under_way() -> Twins {
 }
 
 test "after any entries and rulings, what's shown agrees with a plain model" (steps: List<Step>) {
-  for start in [Twins {}, game_under_way()] {
-    var twins = copy start
-    for step in steps {
-      twins.take_step(step)
-      expect entries(twins.book) == twins.plain.entries
-      expect plays(small_game(), twins.book)
-          .map(it => PlayView { ..it, entries: it.entries.sorted() })
-        == twins.plain.plays()
-    }
+  for start in [Twins {}, game_under_way()] { expect_same_throughout(start, steps) }
+}
 
-    expect_consistent(twins.book)
+fn expect_same_throughout(take twins: Twins, steps: [Step]) {
+  for step in steps {
+    twins.take_step(step)
+    expect entries(twins.book) == twins.plain.entries
+    expect plays(small_game(), twins.book)
+        .map(it => PlayView { ..it, entries: it.entries.sorted() })
+      == twins.plain.plays()
   }
+
+  expect_consistent(twins.book)
+}
+
+// Some way of reporting that the home team's 4 and 5 leave for 6 and 7, or else a stray
+// substitution, so that parts often join and accounts often agree.
+fn Sketch.at_stoppage(self) -> Sketch {
+  player = 4 + @player % 2
+  move: Move = match @move {
+    :fouls => :leaves_for(6)
+    :scores(_) => :leaves_for(7)
+    :leaves_for(other) => :leaves_for(other)
+    :leaves_with(other) => :leaves_with(4 + other % 2)
+  }
+
+  Sketch { tick: if @tick < 6 { 1 } else { 2 * (@tick - 6) }, team: :home, player, move }
+}
+
+fn Step.at_stoppage(self) -> Step {
+  match self {
+    :enter(seat, sketch) => :enter(seat, sketch.at_stoppage())
+    :agree(sketch) => :agree(sketch.at_stoppage())
+    :add(sketch, before) => :add(sketch.at_stoppage(), before)
+    :add_over(sketch, over, before) => :add_over(sketch.at_stoppage(), over, before)
+    :correct(id, sketch, before) => :correct(id, sketch.at_stoppage(), before)
+    else => self
+  }
+}
+
+type Burst = List<(Seat, Sketch)> where it.size <= 4
+
+test "after any entries and rulings at a stoppage, what's shown agrees with a plain model" (
+  rounds: List<(Burst, Step)>,
+) {
+  var steps = List<Step>()
+  for (burst, step) in rounds {
+    for (seat, sketch) in burst { steps.push(:enter(seat, sketch)) }
+    steps.push(step)
+  }
+
+  expect_same_throughout(Twins {}, steps.map(it => it.at_stoppage()))
+}
+
+// How a scorer tells one of a stoppage's swaps: which of the remaining players they pair, and
+// whether it goes in the same entry as the next.
+data Swap { leaver: Id, entrant: Id, has_more: Bool }
+
+fn told(leavers: [Int], entrants: [Int], clock: Int, swaps: [Swap]) -> List<Play> {
+  var off = copy leavers, on = copy entrants
+  var sent = List<Play>(), leaving = List<Int>(), entering = List<Int>()
+  for swap in swaps[..leavers.size] {
+    leaving.push(off.remove(swap.leaver % off.size))
+    entering.push(on.remove(swap.entrant % on.size))
+    if swap.has_more and not off.is_empty() { continue }
+    sent.push(
+      if leaving.size == 1 and not swap.has_more {
+        samples.substitution(clock, "{leaving[0]}", "{entering[0]}")
+      } else {
+        samples.lineup_change(clock, leaving, entering)
+      }
+    )
+
+    leaving.clear()
+    entering.clear()
+  }
+
+  sent
+}
+
+type Count = Int where 1 <= it <= 5
+data Stoppage { count: Count, drift: Drift, by_lead: [Swap; 5], by_second: [Swap; 5] }
+type Stoppages = List<Stoppage> where it.size <= 100
+
+test "however the scorers pair, split and interleave their substitutions, each stoppage counts once" (
+  stoppages: Stoppages,
+  turns: List<Seat>,
+) {
+  var setup = small_game(), by_lead = List<Play>(), by_second = List<Play>()
+  setup.home.bench = samples.jerseys([6, 7, 8, 9, 10])
+  var lineup: List<Int> = [1, 2, 3, 4, 5, 6, 7, 8, 9, 10]  // The first five are on court.
+  for n, stoppage in stoppages {
+    (off, on, clock) = (lineup[..stoppage.count], lineup[5..5 + stoppage.count], 3000 - 20 * n)
+    by_lead.append(told(off, on, clock, stoppage.by_lead))
+    by_second.append(told(off, on, clock + stoppage.drift, stoppage.by_second))
+    lineup.rotate_left(stoppage.count)
+  }
+
+  var book = Book()
+  for seat in turns
+      + List.filled(by_second.size, Seat.second)
+      + List.filled(by_lead.size, Seat.lead) {
+    edit unsent = if seat is :lead { by_lead } else { by_second }
+    if not unsent.is_empty() { _ = book.enter(setup, seat, unsent.remove(0)) }
+  }
+
+  expect book.waiting.is_empty() and plays(setup, book).all(it => it.flags.is_empty())
+  expect book.plays().sum(it => model.named(it).size) == stoppages.sum(it => 2 * it.count)
+  expect Set.of(scoreboard(setup, book).home.on_court) == Set.of(samples.jerseys(lineup[..5]))
 }
 
 test "an entry that's named in `over` belongs to that play, and its scorer has no other basket or foul there" (
