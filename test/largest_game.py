@@ -47,6 +47,11 @@ def foul(period, clock, player):
     return {"period": period, "clock": clock, "team": "home", "action": action}
 
 
+def lineup_change(period, clock, leaving, entering):
+    action = {"type": "lineup_change", "leaving": leaving, "entering": entering}
+    return {"period": period, "clock": clock, "team": "home", "action": action}
+
+
 def read_all(token, game):
     shown = {}
     for part in PARTS:
@@ -66,12 +71,13 @@ try:
     )
     numbers = [str(n) for n in range(100)] + [f"0{n}" for n in range(10)]
     team = {"name": "x" * 200, "starters": numbers[:5], "bench": numbers[5:]}
-    game = "/games/" + call(LEAGUE, "/games", {
+    setup = {
         "home": team,
         "away": team,
         "limits": {"player_fouls": 5, "team_fouls": 4},
         "crew": {"lead_scorer": "lee", "second_scorer": "sam", "referee": "rita"},
-    })["id"]
+    }
+    game = "/games/" + call(LEAGUE, "/games", setup)["id"]
 
     # Nothing matches or looks alike, so every search goes to the end of its list.
     began = time.monotonic()
@@ -101,10 +107,35 @@ try:
     assert shown["scoreboard"]["home"]["points"] == RULINGS - 6
     assert len(shown["disputes"]["disputes"]) == 2 * ENTRIES - 2
 
+    # In another game, the entries are at one stoppage, and differ only in the last player.
+    crowded = "/games/" + call(LEAGUE, "/games", setup)["id"]
+    off, on, wrong = numbers[:5], numbers[5:10], numbers[5:9] + numbers[10:11]
+    began = time.monotonic()
+    for _ in range(ENTRIES - 5):
+        call(lee, f"{crowded}/entries", lineup_change(1, 300, off, on))
+        call(sam, f"{crowded}/entries", lineup_change(1, 300, off, wrong))
+
+    # A second later, their accounts agree.
+    for at in range(5):
+        call(lee, f"{crowded}/entries", lineup_change(1, 299, [on[at]], [off[at]]))
+        call(sam, f"{crowded}/entries", lineup_change(1, 299, [on[at]], [off[at - 1]]))
+    assert len(read_all(cal, crowded)["disputes"]["disputes"]) == ENTRIES - 5
+
+    over = list(range(1, 2 * (ENTRIES - 5) + 1))
+    change = lineup_change(1, 300, off, on)
+    call(rita, f"{crowded}/rulings", {"type": "add", "play": change, "over": over})
+    assert call(lee, f"{crowded}/entries", change, 409)["error"] == "too_many_entries"
+    print(f"filled in {time.monotonic() - began:.1f} s")
+
+    settled = read_all(cal, crowded)
+    assert [len(play["entries"]) for play in settled["plays"]["plays"]] == [len(over), 10]
+    assert settled["scoreboard"]["home"]["on_court"] == off
+
     server.kill()
     server.wait()
     server = start()
     assert read_all(cal, game) == shown
+    assert read_all(cal, crowded) == settled
 finally:
     server.kill()
     server.wait()
