@@ -95,7 +95,8 @@ pub spec fn is_same_action(a: Action, b: Action) -> Bool {
 pub fn Action.is_same_as(self, other: Action) -> Bool {
   claim result == is_same_action(self, other)
 
-  if @is_substitution() { @is_part_of(other) and other.is_part_of(self) } else { self == other }
+  if self is not :lineup_change(_) and other is not :lineup_change(_) { return self == other }
+  @is_part_of(other) and other.is_part_of(self)
 }
 
 // `team` is the team of the players that the action names, so a foul's is the one that commits it.
