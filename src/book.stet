@@ -79,6 +79,12 @@ spec fn without(record: [Recorded], at: Int) -> [Recorded] {
   if 0 <= at < record.size { record[..at] + record[at + 1..] } else { record }
 }
 
+spec fn is_in_game_order(record: [Recorded]) -> Bool {
+  every at, later in record {
+    every earlier in record[..at] { not later.play.is_before(earlier.play) }
+  }
+}
+
 // Plays at the same time are in turn, apart from those that the referee has placed. It isn't a
 // claim of Book, since a book that an earlier build saved may not meet it.
 spec fn is_in_turn(record: [Recorded]) -> Bool {
@@ -194,11 +200,21 @@ pub fn Book.enter(edit self, setup: Setup, seat: Seat, play: Play) -> Int {
     is_matched(setup, old self, self, seat, play)
   }
 
+  // After a substitution, its scorer's account is compared too.
+  claim if succeeds and play.action.is_substitution() {
+    any midway: Book {
+      is_matched(setup, old self, midway, seat, play)
+        and is_compared(midway, self, account_of(seat, play))
+    }
+  }
+
   if not play.is_on_roster(setup) { fail Refusal.not_on_roster }
   if @entries_from(seat) >= max_entries_per_scorer { fail Refusal.too_many_entries }
 
   @match_entry(setup, seat, play)
+  spec matched = self
   if play.action.is_substitution() { @compare_accounts(account_of(seat, play)) }
+  proof scorers.allows_settling(old self, matched, self, seat)
   @last_id
 }
 
@@ -208,27 +224,37 @@ spec fn is_matched(setup: Setup, before: Book, after: Book, seat: Seat, play: Pl
   if before.awaits(seat, play) {
     plays_of(after.record) == plays_of(before.record) and after.waiting == before.waiting
   } else if before.has_partner(seat, play) {
-    after.waiting.size == before.waiting.size - 1 and any at, new in after.record {
-      without(after.record, at) == before.record
-        and new.entries.size == 2
-        and is_same_play(new.play, play)
-        and is_called_bonus(
-          setup,
-          before.recalls,
-          new.play,
-          new.entries,
-          is_bonus_foul(setup, plays_of(before.record)[..at], new.play),
-          new.was_in_bonus,
-        )
-    }
+    is_paired(setup, before, after, play)
   } else {
     after.record == before.record and after.waiting.size == before.waiting.size + 1
+  }
+}
+
+spec fn is_paired(setup: Setup, before: Book, after: Book, play: Play) -> Bool {
+  after.waiting.size == before.waiting.size - 1 and any at, new in after.record {
+    without(after.record, at) == before.record
+      and new.entries.size == 2
+      and is_same_play(new.play, play)
+      and is_called_bonus(
+        setup,
+        before.recalls,
+        new.play,
+        new.entries,
+        is_bonus_foul(setup, plays_of(before.record)[..at], new.play),
+        new.was_in_bonus,
+      )
   }
 }
 
 // Has a new entry join a play, pair off or wait.
 fn Book.match_entry(edit self, setup: Setup, seat: Seat, play: Play) {
   claim is_matched(setup, old self, self, seat, play)
+  claim @last_id == old @last_id + 1 and @dismissed == old @dismissed
+  claim scorers.takes_entry(old self, self, seat, @record, [])
+  claim if is_in_turn(old @record) { is_in_turn(@record) }
+  claim every entry: Entry {
+    @copies(entry) == (old self).copies(entry) + Int(entry == Entry { id: @last_id, seat, play })
+  }
 
   @last_id += 1
   entry = Entry { id: @last_id, seat, play }
@@ -238,16 +264,33 @@ fn Book.match_entry(edit self, setup: Setup, seat: Seat, play: Play) {
   if @record.find_where(it => it.is_confirmed_by(entry)) is some(at) {
     @record[at].entries.push(entry)
   } else if @waiting.find_where(it => it.pairs_with(entry)) is some(at) {
-    var recorded = agreed(@waiting.remove(at), entry)
-    place = place_by_time(@record, recorded)
-    earns = outcome_after(setup, @record[..place], recorded.play).earns_free_throws
-    recorded.was_in_bonus = called_bonus(setup, @recalls, recorded, earns)
-    @recalls.retain(it => not it.is_for(recorded))
-    @record.insert(place, recorded)
-    count_in(edit @recalls, @waiting, @record, place)
+    @pair(setup, at, entry)
   } else {
     @waiting.push(entry)
   }
+}
+
+// Makes one play out of this entry and the waiting one at `from`.
+fn Book.pair(edit self, setup: Setup, from: Size, entry: Entry) {
+  proved require from < @waiting.size and @waiting[from].pairs_with(entry) and entry.id == @last_id
+  claim is_paired(setup, old self, self, entry.play)
+  claim scorers.pairs(old self, self, entry.seat, @record, [])
+  claim if is_in_turn(old @record) { is_in_turn(@record) }
+  claim every it: Entry { @copies(it) == (old self).copies(it) + Int(it == entry) }
+
+  var recorded = agreed(@waiting.remove(from), entry)
+  place = place_by_time(@record, recorded)
+  prove is_in_game_order(@record)
+  earns = outcome_after(setup, @record[..place], recorded.play).earns_free_throws
+  prove plays_of(@record[..place]) == plays_of(@record)[..place]
+  recorded.was_in_bonus = called_bonus(setup, @recalls, recorded, earns)
+  prove is_same_play(recorded.play, entry.play)
+  @recalls.retain(it => not it.is_for(recorded))
+  @insert(place, recorded)
+  count_in(edit @recalls, @waiting, @record, place)
+  prove @waiting == (old @waiting)[..from] + (old @waiting)[from + 1..]
+  prove @record[..place] == (old @record)[..place]
+    and @record[place + 1..] == (old @record)[place..]
 }
 
 // The lead scorer's clock is always the official one. A mix of two clocks could put a foul after
@@ -264,6 +307,10 @@ fn Recorded.is_due_before(self, other: Recorded) -> Bool {
 // A play that the referee placed may be out of turn, so the search starts after the last of the
 // others that the new one has to follow.
 fn place_by_time(record: [Recorded], new: Recorded) -> Size {
+  claim result <= record.size
+  claim if is_in_game_order(record) { fits_at(record, new.play, result) }
+  claim if is_in_game_order(record) and is_in_turn(record) { is_turn_of(record, new, result) }
+
   followed = record.find_last_where(it => not it.is_placed and it.is_due_before(new))
   start = if followed is some(at) { at + 1 } else { 0 }
   for at in start..record.size {
@@ -271,6 +318,18 @@ fn place_by_time(record: [Recorded], new: Recorded) -> Size {
   }
 
   record.size
+}
+
+fn Book.insert(edit self, at: Size, take new: Recorded) {
+  proved require has_one_report_each(new.entries) and fits_at(@record, new.play, at)
+  claim @record == (old @record)[..at] + [old new] + (old @record)[at..]
+  claim @record[at] == old new and without(@record, at) == old @record
+  claim if is_in_turn(old @record) and is_turn_of(old @record, old new, at) { is_in_turn(@record) }
+  claim every entry: Entry {
+    @copies(entry) == (old self).copies(entry) + (old new.entries).count_of(entry)
+  }
+
+  @record.insert(at, new)
 }
 
 fn outcome_after(setup: Setup, earlier: [Recorded], play: Play) -> Outcome {

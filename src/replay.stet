@@ -195,6 +195,8 @@ pub spec fn is_out(setup: Setup, plays: [Play], side: Side, player: Jersey) -> B
 
 // Each entering player takes the place of the leaving one at the same position.
 spec fn changed(court: [Jersey], action: Action) -> [Jersey] {
+  claim every player in result { court.has(player) or action.entrants().has(player) }
+
   court.map(it => if action.leavers().find(it) is some(at) { action.entrants()[at] } else { it })
 }
 
@@ -238,7 +240,9 @@ pub proof fn nobody_comes_back(
   claim not court_after(setup, plays, side).has(player)
 
   if done < plays.size {
-    nobody_comes_back(setup, plays[..plays.size - 1], done, side, player)
+    earlier = plays[..plays.size - 1]
+    nobody_comes_back(setup, earlier, done, side, player)
+    prove is_out(setup, earlier, side, player)
   }
 }
 

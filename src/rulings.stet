@@ -223,10 +223,7 @@ spec fn is_turn_of(record: [Recorded], new: Recorded, at: Int) -> Bool {
 }
 
 fn place_for(record: [Recorded], new: Recorded, before: Int?) -> Size {
-  proved require every at, later in record {
-    every earlier in record[..at] { not later.play.is_before(earlier.play) }
-  }
-
+  proved require is_in_game_order(record)
   claim if succeeds and before is none and is_in_turn(record) { is_turn_of(record, new, result) }
 
   id = before else return place_by_time(record, new)

@@ -9,12 +9,12 @@ pub fn adds_own_entry(before: Book, after: Book, seat: Seat) -> Bool {
   after.last_id > before.last_id
     and after.dismissed == before.dismissed
     and (takes_entry(before, after, seat, after.record, [])
-      or settles_stoppage(before, after, seat))
+      or any at in 0..after.record.size { settles_at(before, after, seat, at) })
 }
 
 // If the entry went on to settle a stoppage, `record` leaves that play out, and `settled` is its
 // entries.
-fn takes_entry(
+pub fn takes_entry(
   before: Book,
   after: Book,
   seat: Seat,
@@ -52,11 +52,23 @@ fn is_split(waiting: [Entry], settled: [Entry], left: [Entry]) -> Bool {
 }
 
 fn waits(before: Book, after: Book, seat: Seat, record: [Recorded], settled: [Entry]) -> Bool {
-  (settled.last() else after.waiting.last()) is some(own)
-    and is_newest(own, after, seat)
-    and is_split(before.waiting + [own], settled, after.waiting)
-    and record == before.record
+  record == before.record
     and after.recalls == before.recalls
+    and (is_left_waiting(before, after, seat, settled)
+      or is_settled_at_once(before, after, seat, settled))
+}
+
+fn is_left_waiting(before: Book, after: Book, seat: Seat, settled: [Entry]) -> Bool {
+  after.waiting.last() is some(own)
+    and is_newest(own, after, seat)
+    and is_split(before.waiting, settled, after.waiting[..after.waiting.size - 1])
+}
+
+fn is_settled_at_once(before: Book, after: Book, seat: Seat, settled: [Entry]) -> Bool {
+  settled.last() is some(own)
+    and is_newest(own, after, seat)
+    and settled[..settled.size - 1] == before.waiting.filter(it => settled.has(it))
+    and after.waiting == before.waiting.filter(it => not settled.has(it))
 }
 
 // The entry is added to a play that was official already, and which is otherwise as it was.
@@ -97,7 +109,7 @@ fn is_new_part(was: Recorded, own: Entry) -> Bool {
 
 // The entry and one of the other scorer's, which was waiting and agrees with it, become a new play
 // in the lead scorer's words.
-fn pairs(before: Book, after: Book, seat: Seat, record: [Recorded], settled: [Entry]) -> Bool {
+pub fn pairs(before: Book, after: Book, seat: Seat, record: [Recorded], settled: [Entry]) -> Bool {
   any at, new in record {
     new.entries is [theirs, own]
       and is_newest(own, after, seat)
@@ -114,17 +126,19 @@ fn pairs(before: Book, after: Book, seat: Seat, record: [Recorded], settled: [En
   }
 }
 
-fn settles_stoppage(before: Book, after: Book, seat: Seat) -> Bool {
-  any at, new in after.record {
-    is_agreed_change(new)
-      and new.entries.any(it => before.waiting.has(it))
-      and takes_entry(before, after, seat, after.record[..at] + after.record[at + 1..], new.entries)
-  }
+// The entry was taken, and then some waiting ones became the play at `at`.
+fn settles_at(before: Book, after: Book, seat: Seat, at: Size) -> Bool {
+  after.record.get(at) is some(new)
+    and is_agreed_change(new)
+    and new.entries.any(it => before.waiting.has(it))
+    and takes_entry(before, after, seat, after.record[..at] + after.record[at + 1..], new.entries)
 }
 
 // The play is a lineup change at the lead's time, in which nobody leaves or comes on unless both
 // scorers said so.
-fn is_agreed_change(new: Recorded) -> Bool {
+pub fn is_agreed_change(new: Recorded) -> Bool {
+  claim if result { not new.lacks(:lead) and not new.lacks(:second) }
+
   new.play.action is :lineup_change(change)
     and not new.is_placed
     and not new.was_in_bonus
@@ -140,10 +154,78 @@ fn is_agreed_change(new: Recorded) -> Bool {
 }
 
 fn is_reported_by(seat: Seat, change: LineupChange, entries: [Entry]) -> Bool {
+  claim if result { entries.any(it => it.seat == seat) }
+
+  prove change.leaving.has(change.leaving[0])
   change.leaving.all(
     player => entries.any(it => it.seat == seat and it.play.action.takes_off(player))
   )
     and change.entering.all(
       player => entries.any(it => it.seat == seat and it.play.action.brings_on(player))
     )
+}
+
+// The rest shows that `Book.enter` keeps to this rule when it compares accounts.
+
+// The book has gained a stoppage that both scorers reported, and is otherwise as it was.
+pub spec fn is_settled(before: Book, after: Book) -> Bool {
+  any at in 0..after.record.size { is_settled_at(before, after, at) }
+}
+
+pub spec fn is_settled_at(before: Book, after: Book, at: Int) -> Bool {
+  after.record.get(at) is some(new)
+    and is_agreed_change(new)
+    and after.record[..at] + after.record[at + 1..] == before.record
+    and new.entries == before.waiting.filter(it => new.entries.has(it))
+    and after.waiting == before.waiting.filter(it => not new.entries.has(it))
+    and after.last_id == before.last_id
+    and after.dismissed == before.dismissed
+    and after.recalls == before.recalls
+}
+
+pub proof fn allows_settling(before: Book, matched: Book, after: Book, seat: Seat) {
+  require matched.last_id > before.last_id and matched.dismissed == before.dismissed
+  require takes_entry(before, matched, seat, matched.record, [])
+  require after == matched or is_settled(matched, after)
+  claim adds_own_entry(before, after, seat)
+
+  prove every at in 0..after.record.size {
+    if is_settled_at(matched, after, at) { settles_at(before, after, seat, at) }
+  } by {
+    allows_settling_at(before, matched, after, seat, at)
+  }
+}
+
+proof fn allows_settling_at(before: Book, matched: Book, after: Book, seat: Seat, at: Size) {
+  require takes_entry(before, matched, seat, matched.record, [])
+    and is_settled_at(matched, after, at)
+  claim settles_at(before, after, seat, at)
+
+  settled = after.record[at].entries
+  others_were_waiting(before, matched, seat, settled)
+  still_takes_entry(before, matched, after, seat, settled)
+}
+
+proof fn others_were_waiting(before: Book, matched: Book, seat: Seat, settled: [Entry]) {
+  require takes_entry(before, matched, seat, matched.record, [])
+  require settled.any(it => it.seat != seat) and settled.all(it => matched.waiting.has(it))
+  claim settled.any(it => before.waiting.has(it))
+
+  prove every it in matched.waiting { it.seat == seat or before.waiting.has(it) }
+}
+
+proof fn still_takes_entry(before: Book, matched: Book, after: Book, seat: Seat, settled: [Entry]) {
+  require after.last_id == matched.last_id and after.recalls == matched.recalls
+  require not settled.is_empty() and is_split(matched.waiting, settled, after.waiting)
+  claim if waits(before, matched, seat, matched.record, []) {
+    waits(before, after, seat, matched.record, settled)
+  }
+
+  claim if joins(before, matched, seat, matched.record, []) {
+    joins(before, after, seat, matched.record, settled)
+  }
+
+  claim if pairs(before, matched, seat, matched.record, []) {
+    pairs(before, after, seat, matched.record, settled)
+  }
 }

@@ -10,6 +10,14 @@ fn account_of(seat: Seat, play: Play) -> Account {
 }
 
 fn Account.has(self, entry: Entry) -> Bool {
+  // The claims below call this too, so it needs one of its own.
+  claim result
+    == (entry.play.action.leavers().size > 0
+      and entry.seat == @seat
+      and entry.play.team == @team
+      and entry.play.period == @period
+      and entry.play.clock == @clock)
+
   entry.play.action.is_substitution() and account_of(entry.seat, entry.play) == self
 }
 
@@ -20,8 +28,13 @@ fn Account.other_at(self, clock: Int) -> Account {
 
 // Returns the account as one action, unless it's empty, too long or names a player twice.
 fn Account.combined(self, waiting: [Entry]) -> Action? {
+  claim (result is not none) == @is_one_change(waiting)
+  claim if result is some(action) { @is_combined_in(waiting, action) }
+
   var leaving = List<Jersey>(), entering = List<Jersey>()
-  for entry in waiting {
+  for done, entry in waiting {
+    invariant leaving == @leavers(waiting[..done]) and entering == @entrants(waiting[..done])
+
     if not @has(entry) { continue }
     if entry.play.action is :substitution(change) {
       leaving.push(change.leaving)
@@ -42,9 +55,15 @@ fn Account.combined(self, waiting: [Entry]) -> Action? {
 // Returns the other scorer's account that agrees with this one, or of several the one with the
 // oldest entry.
 fn Account.find_agreeing(self, waiting: [Entry]) -> Account? {
+  claim result == @oldest_agreeing(waiting)
+
   change = try @combined(waiting)
   var agreeing = List<Account>()
   for clock in @clock - agreeing_seconds..@clock + agreeing_seconds + 1 {
+    invariant every it: Account {
+      agreeing.has(it) == (it.clock < clock and accounts_agree(waiting, self, it))
+    }
+
     other = @other_at(clock)
     if other.combined(waiting) is some(theirs) and change.is_same_as(theirs) {
       agreeing.push(other)
@@ -57,19 +76,144 @@ fn Account.find_agreeing(self, waiting: [Entry]) -> Account? {
 
 // The play has the turn of the lead's last entry, since a shooter may leave after a free throw.
 fn agreed_stoppage(waiting: [Entry], lead: Account, second: Account) -> Recorded {
+  proved require lead.seat is :lead and accounts_agree(waiting, lead, second)
+  claim is_made_of(result, waiting, lead, second)
+  claim scorers.is_agreed_change(result)
+  claim result.entries == waiting.filter(it => result.entries.has(it))
+
+  proof has_entries_players(lead, waiting)
+  proof has_entries_players(second, waiting)
   action = lead.combined(waiting) else panic("an account that agrees is one action")
   last = waiting.last_where(it => lead.has(it)) else panic("an account that agrees has an entry")
-  Recorded {
-    id: last.id,
-    play: Play { ..last.play, action },
-    entries: waiting.filter(it => lead.has(it) or second.has(it)),
+  entries = waiting.filter(it => lead.has(it) or second.has(it))
+  proof filter_same(waiting, it => lead.has(it) or second.has(it), it => entries.has(it))
+  prove entries.has(last)
+  prove every entry in entries { is_among(entry.play.action, action) }
+  prove every player in action.leavers() {
+    any it in entries { it.seat is :lead and it.play.action.leavers().has(player) }
   }
+
+  prove every player in action.entrants() {
+    any it in entries { it.seat is :lead and it.play.action.entrants().has(player) }
+  }
+
+  prove every player in action.leavers() {
+    any it in entries { it.seat is :second and it.play.action.leavers().has(player) }
+  }
+
+  prove every player in action.entrants() {
+    any it in entries { it.seat is :second and it.play.action.entrants().has(player) }
+  }
+
+  Recorded { id: last.id, play: Play { ..last.play, action }, entries }
 }
 
 fn Book.compare_accounts(edit self, own: Account) {
+  claim is_compared(old self, self, own)
+  claim keeps_entries(old self, self)
+  claim if is_in_turn(old @record) { is_in_turn(@record) }
+  claim self == old self or scorers.is_settled(old self, self)
+
   other = own.find_agreeing(@waiting) else return
   (lead, second) = if own.seat is :lead { (own, other) } else { (other, own) }
   recorded = agreed_stoppage(@waiting, lead, second)
+  place = place_by_time(@record, recorded)
+  prove is_in_game_order(@record)
   @waiting.retain(it => not recorded.entries.has(it))
-  @record.insert(place_by_time(@record, recorded), recorded)
+  prove every entry: Entry {
+    @waiting.count_of(entry) + recorded.entries.count_of(entry) == (old @waiting).count_of(entry)
+  }
+
+  @insert(place, recorded)
+  prove scorers.is_settled_at(old self, self, place)
+}
+
+// What the comparison has to do, in the README's words.
+
+spec fn Account.leavers(self, waiting: [Entry]) -> [Jersey] {
+  waiting.filter(it => @has(it)).flat_map(it => it.play.action.leavers())
+}
+
+spec fn Account.entrants(self, waiting: [Entry]) -> [Jersey] {
+  waiting.filter(it => @has(it)).flat_map(it => it.play.action.entrants())
+}
+
+spec fn has_no_repeat(players: [Jersey]) -> Bool {
+  every i in 0..players.size {
+    every j in 0..i { players[i] != players[j] }
+  }
+}
+
+spec fn Account.is_one_change(self, waiting: [Entry]) -> Bool {
+  (leavers, entrants) = (@leavers(waiting), @entrants(waiting))
+  1 <= leavers.size <= 5
+    and entrants.size == leavers.size
+    and has_no_repeat(leavers)
+    and has_no_repeat(entrants)
+    and every player in entrants { not leavers.has(player) }
+}
+
+spec fn Account.is_combined_in(self, waiting: [Entry], action: Action) -> Bool {
+  action is :lineup_change(change)
+    and change.leaving == @leavers(waiting)
+    and change.entering == @entrants(waiting)
+}
+
+spec fn are_same_players(a: [Jersey], b: [Jersey]) -> Bool {
+  (every player in a { b.has(player) }) and (every player in b { a.has(player) })
+}
+
+spec fn accounts_agree(waiting: [Entry], a: Account, b: Account) -> Bool {
+  a.seat != b.seat
+    and a.team == b.team
+    and a.period == b.period
+    and -5 <= a.clock - b.clock <= 5
+    and a.is_one_change(waiting)
+    and b.is_one_change(waiting)
+    and are_same_players(a.leavers(waiting), b.leavers(waiting))
+    and are_same_players(a.entrants(waiting), b.entrants(waiting))
+}
+
+spec fn Account.oldest_agreeing(self, waiting: [Entry]) -> Account? {
+  oldest = try waiting.first_where(
+    it => it.play.action.is_substitution()
+      and accounts_agree(waiting, self, account_of(it.seat, it.play))
+  )
+
+  account_of(oldest.seat, oldest.play)
+}
+
+spec fn is_made_of(new: Recorded, waiting: [Entry], lead: Account, second: Account) -> Bool {
+  new.entries == waiting.filter(it => lead.has(it) or second.has(it))
+    and lead.is_combined_in(waiting, new.play.action)
+    and account_of(:lead, new.play) == lead
+    and new.id == waiting.last_where(it => lead.has(it))?.id
+    and new.turn() == new.id
+}
+
+// Two accounts that agree become one play, and nothing else changes.
+spec fn is_compared(before: Book, after: Book, own: Account) -> Bool {
+  other = own.oldest_agreeing(before.waiting) else return after == before
+  (lead, second) = if own.seat is :lead { (own, other) } else { (other, own) }
+  any at, new in after.record {
+    without(after.record, at) == before.record
+      and is_made_of(new, before.waiting, lead, second)
+      and after.waiting == before.waiting.filter(it => not new.entries.has(it))
+  }
+}
+
+proof fn has_entries_players(account: Account, waiting: [Entry]) {
+  claim every player: Jersey {
+    account.leavers(waiting).has(player) == any entry in waiting {
+      account.has(entry) and entry.play.action.leavers().has(player)
+    }
+  }
+
+  claim every player: Jersey {
+    account.entrants(waiting).has(player) == any entry in waiting {
+      account.has(entry) and entry.play.action.entrants().has(player)
+    }
+  }
+
+  if not waiting.is_empty() { has_entries_players(account, waiting[..waiting.size - 1]) }
 }
