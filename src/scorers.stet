@@ -156,7 +156,6 @@ pub fn is_agreed_change(new: Recorded) -> Bool {
 fn is_reported_by(seat: Seat, change: LineupChange, entries: [Entry]) -> Bool {
   claim if result { entries.any(it => it.seat == seat) }
 
-  prove change.leaving.has(change.leaving[0])
   change.leaving.all(
     player => entries.any(it => it.seat == seat and it.play.action.takes_off(player))
   )
@@ -210,8 +209,6 @@ proof fn others_were_waiting(before: Book, matched: Book, seat: Seat, settled: [
   require takes_entry(before, matched, seat, matched.record, [])
   require settled.any(it => it.seat != seat) and settled.all(it => matched.waiting.has(it))
   claim settled.any(it => before.waiting.has(it))
-
-  prove every it in matched.waiting { it.seat == seat or before.waiting.has(it) }
 }
 
 proof fn still_takes_entry(before: Book, matched: Book, after: Book, seat: Seat, settled: [Entry]) {
