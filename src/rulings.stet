@@ -268,7 +268,7 @@ fn Book.write(
 
   claim if succeeds {
     every entry: Entry {
-      @copies(entry) == (old self).copies(entry) + (old recorded.entries).count(it => it == entry)
+      @copies(entry) == (old self).copies(entry) + (old recorded.entries).count_of(entry)
     }
   }
 
@@ -283,7 +283,7 @@ fn Book.write(
   usual = kept_bonus else outcome.earns_free_throws
   recorded.was_in_bonus = called_bonus(setup, recalls, recorded, usual)
   @recalls.retain(it => not it.is_for(recorded))
-  @record.insert(at, recorded)
+  @insert(at, recorded)
 }
 
 // Moves this scorer's waiting reports of the play to it, oldest first.
