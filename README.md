@@ -159,7 +159,8 @@ The proofs hold for every input, of the calls that return.
   player's points and fouls, who has fouled out, who is on court and must leave, and each period's
   fouls and bonus. So after a correction, it's as if the record had been right all along.
 - A team's total is the sum of its players' points, and it has five different players on court. A
-  player who has fouled out and left is never on court later in the record.
+  player who has fouled out and left is never on court later in the record. No substitution is
+  partly made.
 - Each official play has just the flags that the table above gives it. Just the right fouls earn
   free throws or put a player out, and just the impossible substitutions aren't made.
 - Every entry is listed once, as waiting, dismissed or behind its play.
@@ -171,11 +172,14 @@ The proofs hold for every input, of the calls that return.
 **Proved of the book:**
 - An entry is refused just if its player isn't on the roster or its scorer is at the limit. Counting
   toward that limit is only tested.
-- An entry that agrees with an official play that its scorer hasn't reported is taken for a late
-  report, and makes no new play, even if it was really a second free throw. Any other entry makes
-  one play if it agrees with one of the other scorer's that's waiting, and otherwise waits. No entry
-  is ever lost or copied, and no play has two from one scorer. Which of several it pairs with is
-  only tested.
+- An entry that agrees with an official play that its scorer hasn't reported, or is a part of one as
+  described above, is taken for a late report, even if it was really a second free throw. Any other
+  entry makes one play if it agrees with one of the other scorer's that's waiting, and otherwise
+  waits. No entry is ever lost or copied, and any that a play has after a scorer's first is a
+  substitution. Which of several it joins or pairs with is only tested.
+- After a substitution entry, two accounts become one play just if they agree, and it has the
+  players, entries, id, clock and turn described above. Otherwise that step changes nothing. This
+  takes the waiting entries to be oldest first, which is only tested.
 - Each ruling writes or removes the play or entry that it names, and leaves the other plays as they
   were. A refused one changes nothing. An entry that's named in `over` was waiting, and is moved to
   the play that the ruling writes.
@@ -189,14 +193,16 @@ The proofs hold for every input, of the calls that return.
   leaves it as it was, unless that brings in a remembered one. That the right bonuses are
   remembered, kept and used only once is only tested, as is a tie between two.
 - The referee never writes an impossible substitution. A play that they write leaves no agreeing
-  entry waiting from a scorer that it lacks. That it takes in no others is only tested.
+  entry waiting from a scorer that it lacks, and no part that could join it. That it takes in no
+  others, and in what order, is only tested.
 - A ruling is carried out if its id exists, it has no `over` or `before`, and any play that it
   writes is a basket or a foul by a player on the roster. When others are refused is only tested.
 
 **Proved of every route,** taking the store library's word for how it keeps rows:
 - Only the league changes people or sets up a game, and only a game's crew changes its book.
 - A scorer can only add an entry of their own. That makes a play official only along with an
-  agreeing entry that the other scorer had waiting, and alters or drops no other play or entry.
+  agreeing entry that the other scorer had waiting, or as a `lineup_change` whose every player both
+  scorers reported leaving or entering. It alters or drops no other play or entry.
 - The referee can't change the book without adding to its rulings. Nobody else can add to those,
   and a ruling is never altered.
 - A ruling that's logged is the one that was made, and it loses or invents no entry.
@@ -208,8 +214,9 @@ rules, so these rest on tests:
 - That a route gives the book the play or ruling that it was sent, saves an entry that it
   acknowledges, and sends what the book shows, including a ruling's `flagged` and `may_repeat`.
   Generated requests are compared with a book that's kept beside the server.
-- That each play counts once however the scorers' reports interleave, and that no id is used twice.
-  Generated games are also compared, step by step, with a plain scorebook in src/model.tests.
+- That each play counts once however the scorers' reports interleave, as does each stoppage however
+  they pair and split it, and that no id is used twice. Generated games are also compared, step by
+  step, with a plain scorebook in src/model.tests.
 - Which of two equally close rivals a conflict picks, its `differences`, and the order of entries,
   disputes and players.
 - Sign-in, revoking a token even as it's being used, and that no reply tells anyone but the league

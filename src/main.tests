@@ -844,7 +844,8 @@ fn set_up_game(name: Str) -> Customer {
 
   gym = Gym { path: "/games/{league().post("/games", game).text_at("id")}", lee, sam, rita, coach }
 
-  // The access test varies the first entry, and can't make up a substitution's two players.
+  // The access test varies the first entry, and can't make up a substitution's two players. So
+  // it only tries one of the two forms as an entry.
   first = gym.agree(substitution(550, "1", "6"))
   _ = gym.agree(foul(500, "2"))
   _ = gym.agree(by_away(foul(300, "11")))
