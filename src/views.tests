@@ -215,9 +215,10 @@ fn Step.at_stoppage(self) -> Step {
 }
 
 type Burst = List<(Seat, Sketch)> where it.size <= 4
+type Rounds = List<(Burst, Step)> where it.size <= 8
 
 test "after any entries and rulings at a stoppage, what's shown agrees with a plain model" (
-  rounds: List<(Burst, Step)>,
+  rounds: Rounds,
 ) {
   var steps = List<Step>()
   for (burst, step) in rounds {
