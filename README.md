@@ -90,10 +90,13 @@ most of each, and neither names a player twice. After each substitution entry ha
 been left waiting, its scorer's account is compared with the other's, and the agreeing one with the
 oldest entry is taken. The two become one `lineup_change` with all their entries. It lists the
 lead's players in the order sent, and has the id, clock and turn of the lead's last entry in it.
-There are two limits:
+There are three limits:
 - A ruling never sets off this comparison. If dismissing a stray entry leaves two accounts that
   agree, `add` the change `over` their entries.
 - One scorer's entries with different clocks are never one account, so send a stoppage at one clock.
+- A player who comes on and shoots between two of the lead's substitutions that are then merged is
+  flagged `not_on_court`, since the change has the later one's turn. The referee can move the change
+  with `before`: `correct` it with the same play, and the shot's id as `before`.
 
 A dispute is a `conflict` between two entries that look like one play, with their `differences`, or
 a single `unmatched` entry. Its `may_repeat` lists up to five official plays that it resembles:

@@ -648,6 +648,19 @@ test "a shooter who leaves after a free throw isn't flagged" {
   })
 }
 
+test "a shot between two merged substitutions is flagged until the referee moves the change" {
+  with_server(() => {
+    gym = open_gym(league_game)
+    (shot, change) = (basket(300, "6"), lineup_change(300, [4, 5], [6, 7]))
+    gym.send_all(gym.lee, [substitution(300, "4", "6"), shot, substitution(300, "5", "7")])
+    gym.send_all(gym.sam, [shot, change])
+    expect gym.plays() is [first, _] and first.id == 2 and first.flags == [:not_on_court]
+
+    moved = gym.rule(json.encode(Ruling.correct(Correct { id: 3, play: change, before: 2 })))
+    expect moved.json_at("flagged") == "[]" and gym.plays().map(it => it.id) == [3, 2]
+  })
+}
+
 test "a scorer's entries with different clocks aren't one account" {
   with_server(() => {
     gym = open_gym(league_game)
