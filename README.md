@@ -46,6 +46,7 @@ call $rita $game/scoreboard
 | `POST`, `DELETE /people/:name/token` | league | Replaces or revokes their token |
 | `POST /games` | league | Sets up a game, with its rosters, limits and crew |
 | `POST /games/:id/entries` | its scorers | Reports a play |
+| `POST /games/:id/withdrawals` | its scorers | Takes back an entry of their own |
 | `POST /games/:id/rulings` | its referee | Settles a dispute, or corrects the record |
 | `GET /games`, `/games/:id` | signed in | Games, newest first. Pass `next` as `?from=` for more |
 | `GET /games/:id/scoreboard` | signed in | Points, fouls, bonuses and who is on court |

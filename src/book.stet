@@ -1,6 +1,6 @@
 // A game's scorebook: the official record, and the entries that haven't reached it. An entry is
 // moved and never copied, so it can't stand behind two plays.
-part recalls, rulings, stoppages
+part recalls, rulings, stoppages, withdrawals
 
 import json { Json }
 import server/store
@@ -48,6 +48,7 @@ pub type Book {
   pub readonly dismissed: List<Entry> = [],
   pub readonly last_id: Int = 0,
   pub readonly recalls: List<Recall> = [],
+  pub readonly withdrawn: List<Entry> = [],
 }
   // The record is in game order.
   claim every at in 1..@record.size {
@@ -66,11 +67,12 @@ spec fn has_one_report_each(entries: [Entry]) -> Bool {
   }
 }
 
-// How many times the book has this entry, whether it's behind a play, waiting or dismissed.
+// How many times the book has this entry, behind a play, waiting, dismissed or withdrawn.
 pub spec fn Book.copies(self, entry: Entry) -> Int {
   @record.sum(recorded => recorded.entries.count(it => it == entry))
     + @waiting.count(it => it == entry)
     + @dismissed.count(it => it == entry)
+    + @withdrawn.count(it => it == entry)
 }
 
 pub spec fn plays_of(record: [Recorded]) -> [Play] { record.map(it => it.play) }
@@ -141,6 +143,7 @@ pub type Refusal =
   | same_scorer
   | not_simultaneous
   | impossible_substitution
+  | not_own_entry
 
 pub fn Book.new() -> Book { Book {} }
 
@@ -171,11 +174,14 @@ fn Entry.pairs_with(self, other: Entry) -> Bool {
   @seat != other.seat and @play.agrees_with(other.play)
 }
 
-fn Book.entries_from(self, seat: Seat) -> Int {
-  @record.sum(recorded => recorded.entries.count(it => it.seat == seat))
-    + @waiting.count(it => it.seat == seat)
-    + @dismissed.count(it => it.seat == seat)
+fn Book.count_entries(self, is_wanted: fn(Entry) -> Bool) -> Int {
+  @record.sum(recorded => recorded.entries.count(is_wanted))
+    + @waiting.count(is_wanted)
+    + @dismissed.count(is_wanted)
+    + @withdrawn.count(is_wanted)
 }
+
+fn Book.entries_from(self, seat: Seat) -> Int { @count_entries(it => it.seat == seat) }
 
 // Takes a scorer's entry, and returns its id.
 pub fn Book.enter(edit self, setup: Setup, seat: Seat, play: Play) -> Int {

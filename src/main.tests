@@ -12,7 +12,7 @@ import ./play { Period, Play, Points, SecondsLeft }
 import ./samples { basket, by_away, foul, in_period, lineup_change, substitution }
 import ./setup { Setup }
 import ./state { LoggedRuling }
-import ./views { EntryView, PlayView }
+import ./views { EntryStatus, EntryView, PlayView }
 
 with scenarios
 
@@ -688,6 +688,110 @@ test "a stoppage counts once when all its entries are sent at the same time" {
   })
 }
 
+fn Gym.withdraw(self, scorer: TestClient, entry: Int) -> Reply {
+  scorer.post("{@path}/withdrawals", json.object().put("entry", entry).finish())
+}
+
+fn Gym.statuses(self) -> List<EntryStatus> {
+  json.decode<List<EntryView>>(@read("entries").json_at("entries")).map(it => it.status)
+}
+
+test "a scorer withdraws a slip and sends the right play, with no ruling" {
+  with_server(() => {
+    gym = open_gym(league_game)
+    slip = basket(300, "4")
+    _ = gym.send(gym.lee, slip)
+    _ = gym.send(gym.sam, basket(299, "5"))
+    reply = gym.withdraw(gym.lee, 1)
+    expect reply.status() == 201 and reply.body == gym.read("entries").json_at("entries.0")
+    expect json.decode<EntryView>(reply.body)
+      == EntryView { id: 1, seat: :lead, play: slip, status: :withdrawn, play_id: none }
+
+    listed = gym.read("disputes")
+    expect listed.int_at("disputes.size") == 1 and listed.int_at("disputes.0.entries.0.id") == 2
+    expect listed.text_at("disputes.0.kind") == "unmatched"
+
+    expect gym.send(gym.lee, basket(300, "5")).int_at("id") == 3
+    expect gym.plays() is [agreed] and agreed.id == 3 and agreed.entries == [2, 3]
+    expect gym.read("scoreboard").int_at("home.points") == 2 and gym.waiting() == 0
+    expect gym.read("rulings").int_at("rulings.size") == 0
+  })
+}
+
+test "a withdrawn entry never matches again, and can't be named in a ruling" {
+  with_server(() => {
+    gym = open_gym(league_game)
+    _ = gym.send(gym.lee, foul(400, "1"))
+    expect gym.withdraw(gym.lee, 1).status() == 201
+    expect gym.send(gym.sam, foul(400, "1")).text_at("status") == "waiting"
+    expect_refused(gym.rule(`{"type":"accept","entry":1}`), :not_waiting)
+    expect_refused(gym.rule(`{"type":"dismiss","entry":1}`), :not_waiting)
+    expect_refused(gym.rule(`{"type":"accept","entry":2,"over":1}`), :not_waiting)
+    expect_refused(gym.add_over(foul(400, "1"), [1]), :not_waiting)
+
+    expect gym.rule(`{"type":"accept","entry":2}`).int_at("play_id") == 2
+    expect gym.plays().map(it => it.entries) == [[2]] and gym.statuses() == [:withdrawn, :recorded]
+  })
+}
+
+test "a withdrawal and its idempotency key outlast a restart" {
+  with_server(() => {
+    gym = open_gym(league_game)
+    gym.send_all(gym.sam, [basket(500, "4"), basket(400, "4"), basket(300, "4")])
+    with_key = gym.sam.with_header("idempotency-key", "slip")
+    first = gym.withdraw(with_key, 1)
+
+    kill()
+    start([])
+    expect gym.statuses() == [:withdrawn, :waiting, :waiting] and gym.waiting() == 2
+    again = gym.withdraw(with_key, 1)
+    expect again.status() == 201 and again.body == first.body
+    expect_refused(gym.withdraw(gym.sam, 1), :not_waiting)
+  })
+}
+
+test "only its own scorer withdraws an entry, and not once it's dismissed" {
+  with_server(() => {
+    gym = open_gym(league_game)
+    _ = gym.send(gym.lee, basket(300, "4"))
+    for other in [gym.sam, gym.rita, gym.coach, enroll("otto", "scorer"), league()] {
+      expect gym.withdraw(other, 1).status() == 403
+    }
+
+    expect gym.withdraw(anonymous(), 1).status() == 401
+    expect gym.lee.post("{gym.path}/withdrawals", `{}`).status() == 400
+    expect_refused(gym.withdraw(gym.lee, 99), :not_waiting)
+    expect gym.statuses() == [:waiting]
+
+    expect gym.rule(`{"type":"dismiss","entry":1}`).status() == 201
+    expect_refused(gym.withdraw(gym.lee, 1), :not_waiting)
+    expect_refused(gym.withdraw(gym.sam, 1), :not_own_entry)
+    expect gym.statuses() == [:dismissed]
+  })
+}
+
+test "a scorer at the limit can withdraw an entry, which still counts toward it" {
+  set_time_limit(5m)
+  with_server(() => {
+    gym = open_gym(league_game)
+    gym.send_all(gym.lee, List.filled(1_000, basket(300, "4")))
+    expect gym.withdraw(gym.lee, 1_000).status() == 201 and gym.waiting() == 999
+    expect_refused(gym.send(gym.lee, basket(300, "4")), :too_many_entries)
+  })
+}
+
+test "whatever fails, an acknowledged withdrawal is kept, and its retry succeeds" {
+  set_time_limit(5m)
+  with_server(() => {
+    gym = open_gym()
+    _ = gym.send(gym.lee, basket(300, "4"))
+    with_key = gym.lee.with_header("idempotency-key", "slip")
+    reply = simulate(() => gym.withdraw(with_key, 1))
+    if reply.end is :status(201) { expect gym.statuses() == [:withdrawn] }
+    expect gym.withdraw(with_key, 1).status() == 201 and gym.statuses() == [:withdrawn]
+  })
+}
+
 // A play at any time in a game. Player 6 is on the home bench, and 7 isn't on a roster.
 type Number = Int where 5 <= it <= 7
 type Move = scores(Points) | fouls | comes_on
@@ -727,7 +831,11 @@ data Shadow { setup: Setup, book: Book = Book(), rulings: List<Ruling> = [] }
 
 fn expect_refused(reply: Reply, refusal: Refusal) {
   expect reply.text_at("error") == "{refusal}"
-  expect reply.status() == if refusal is :not_on_roster | :same_scorer { 422 } else { 409 }
+  expect reply.status() == match refusal {
+    :not_on_roster | :same_scorer => 422
+    :not_own_entry => 403
+    else => 409
+  }
 }
 
 fn Shadow.enter(edit self, gym: Gym, seat: Seat, play: Play) {
@@ -866,6 +974,7 @@ fn set_up_game(name: Str) -> Customer {
   _ = gym.send(sam, basket(400, "2"))
   change = lineup_change(550, [2, 3], [0, 6])
   expect gym.send(lee, change).status() == 201
+  expect gym.withdraw(lee, gym.send(lee, foul(100, "3")).int_at("id")).status() == 201
   expect gym.rule(`{"type":"accept","entry":7,"over":9}`).status() == 201
   for play in [foul(500, "2"), by_away(basket(500, "12")), change, substitution(550, "2", "0")] {
     expect gym.correct(first, play).status() == 201
@@ -880,6 +989,7 @@ fn set_up_game(name: Str) -> Customer {
       (lee, "POST /games/:id/rulings"),
       (sam, "POST /games/:id/rulings"),
       (rita, "POST /games/:id/entries"),
+      (rita, "POST /games/:id/withdrawals"),
     ],
   }
 }

@@ -4,10 +4,15 @@
 import ./book { Book, Entry, Recorded, Seat }
 import ./play { LineupChange, Play }
 
+pub fn may_change(before: Book, after: Book, seat: Seat) -> Bool {
+  adds_own_entry(before, after, seat) or withdraws_own_entry(before, after, seat)
+}
+
 // Returns whether the book has gained one entry from this seat, and changed only as that calls for.
 pub fn adds_own_entry(before: Book, after: Book, seat: Seat) -> Bool {
   after.last_id > before.last_id
     and after.dismissed == before.dismissed
+    and after.withdrawn == before.withdrawn
     and (takes_entry(before, after, seat, after.record, [])
       or any at in 0..after.record.size { settles_at(before, after, seat, at) })
 }
@@ -162,6 +167,21 @@ fn is_reported_by(seat: Seat, change: LineupChange, entries: [Entry]) -> Bool {
     and change.entering.all(
       player => entries.any(it => it.seat == seat and it.play.action.brings_on(player))
     )
+}
+
+// Returns whether one of this seat's entries has been withdrawn, and the book has changed only as
+// that calls for.
+pub fn withdraws_own_entry(before: Book, after: Book, seat: Seat) -> Bool {
+  after.withdrawn.last() is some(own)
+    and own.seat == seat
+    and has_extra_at(after.withdrawn, before.withdrawn, before.withdrawn.size)
+    and after.last_id == before.last_id
+    and after.dismissed == before.dismissed
+    and after.recalls == before.recalls
+    and after.record == before.record
+    and any from, entry in before.waiting {
+      entry == own and has_extra_at(before.waiting, after.waiting, from)
+    }
 }
 
 // The rest shows that `Book.enter` keeps to this rule when it compares accounts.

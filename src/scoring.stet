@@ -3,7 +3,7 @@ import error
 import json { Json }
 import server/http { Created, Request, Response, SignedIn }
 import server/verbs { Verbs }
-import ./book { Refusal, Ruling }
+import ./book { Book, Refusal, Ruling }
 import ./disputes { Dispute }
 import ./play { Play }
 import ./state { database, LoggedRuling }
@@ -14,6 +14,7 @@ const max_rulings = 3_000
 
 pub fn add_routes(edit router: http.Router<Text>) {
   router.write("POST /games/:id/entries", enter)
+  router.write("POST /games/:id/withdrawals", withdraw)
   router.write("POST /games/:id/rulings", rule)
   router.read("GET /games/:id/rulings", list_rulings)
   router.read("GET /games/:id/entries", list_entries)
@@ -33,7 +34,12 @@ fn error_for(refusal: Refusal) -> error.Error {
     :not_simultaneous => error.conflict("`before` has to be another play at the same time.", code)
     :impossible_substitution =>
       error.conflict("That substitution wouldn't leave five eligible players on court.", code)
+    :not_own_entry => error.new(403, "Only the scorer who sent an entry can withdraw it.", code)
   }
+}
+
+fn listed_entry(book: Book, id: Int) -> EntryView {
+  views.entries(book).first_where(it => it.id == id) else panic("a book keeps every entry")
 }
 
 fn enter(caller: SignedIn<Text>, request: Request, id: Str, play: Play) -> Response {
@@ -43,10 +49,22 @@ fn enter(caller: SignedIn<Text>, request: Request, id: Str, play: Play) -> Respo
       else fail error.forbidden("Only this game's scorers can send entries.")
 
     entry_id = game.book.enter(game.setup, seat, play) catch refusal { fail error_for(refusal) }
-    view = views.entries(game.book).first_where(it => it.id == entry_id) else {
-      panic("an entry that was taken is in the book")
-    }
+    view = listed_entry(game.book, entry_id)
+    state.games.put(id, game)
+    Created(view).respond()
+  })
+}
 
+data Withdrawal is Json { entry: Int }
+
+fn withdraw(caller: SignedIn<Text>, request: Request, id: Str, withdrawal: Withdrawal) -> Response {
+  database.write(request, caller, (state, tx) => {
+    var game = error.found(state.games.get(id))
+    seat = game.crew.seat_of(tx.user_id)
+      else fail error.forbidden("Only this game's scorers can withdraw entries.")
+
+    game.book.withdraw(seat, withdrawal.entry) catch refusal { fail error_for(refusal) }
+    view = listed_entry(game.book, withdrawal.entry)
     state.games.put(id, game)
     Created(view).respond()
   })

@@ -108,10 +108,12 @@ pub State is saved_state.Stored {
       earlier = was else return true
       game = now else return false
       crew = earlier.crew
-      (tx.user_id == crew.lead_scorer and scorers.adds_own_entry(earlier.book, game.book, :lead))
+      (tx.user_id == crew.lead_scorer and scorers.may_change(earlier.book, game.book, :lead))
         or (tx.user_id == crew.second_scorer
-          and scorers.adds_own_entry(earlier.book, game.book, :second))
-        or (tx.user_id == crew.referee and rulings.count_under(id) > before.rulings.count_under(id))
+          and scorers.may_change(earlier.book, game.book, :second))
+        or (tx.user_id == crew.referee
+          and rulings.count_under(id) > before.rulings.count_under(id)
+          and game.book.withdrawn == earlier.book.withdrawn)
     })
 
     kept_accounts =

@@ -126,6 +126,23 @@ test "a ruling is written by the referee, and only if it's logged" {
   }
 }
 
+fn withdrawn(book: Book, seat: Seat, id: Int) -> Book {
+  var next = copy book
+  next.withdraw(seat, id)
+  next
+}
+
+test "an entry is withdrawn by its scorer, and by nobody else" {
+  book = withdrawn(book_under_way(), :lead, 2)
+  expect may_write("lee", book)
+  for user in ["sam", "rita", "cal", ""] { expect not may_write(user, book) }
+  expect not may_write("league", book, rank: league_rank)
+
+  // Nor can it be slipped in along with a ruling or an entry.
+  expect not may_write("rita", book, logging: :dismiss(Dismiss { entry: 2 }))
+  expect not may_write("sam", entered(book, :second, foul(9, "1")))
+}
+
 test "a scorer can't make a play official alone, or empty the book" {
   alone = entered(book_under_way(), :second, foul(9, "1"))
   book = each(ruled(alone, accepting(3)), entered(alone, :lead, foul(9, "1")), Book())

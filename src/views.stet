@@ -9,7 +9,7 @@ import ./replay {
 import ./review
 import ./setup { Jersey, Setup, Side, Team, are_different }
 
-pub type EntryStatus = waiting | recorded | dismissed
+pub type EntryStatus = waiting | recorded | dismissed | withdrawn
 
 pub data EntryView is Json { id: Int, seat: Seat, play: Play, status: EntryStatus, play_id: Int? }
 
@@ -27,6 +27,7 @@ spec fn is_where_shown(book: Book, view: EntryView) -> Bool {
   match view.status {
     :waiting => book.waiting.has(view.entry())
     :dismissed => book.dismissed.has(view.entry())
+    :withdrawn => book.withdrawn.has(view.entry())
     :recorded => any recorded in book.record {
       view.play_id == recorded.id and recorded.entries.has(view.entry())
     }
@@ -49,11 +50,23 @@ pub fn entries(book: Book) -> List<EntryView> {
     views.push(entry_view(entry, :dismissed))
   }
 
+  for done, entry in book.withdrawn {
+    invariant every it: Entry {
+      times_shown(views, it)
+        == book.waiting.count_of(it)
+          + book.dismissed.count_of(it)
+          + book.withdrawn[..done].count_of(it)
+    }
+
+    views.push(entry_view(entry, :withdrawn))
+  }
+
   for at, recorded in book.record {
     invariant every it: Entry {
       times_shown(views, it)
         == book.waiting.count_of(it)
           + book.dismissed.count_of(it)
+          + book.withdrawn.count_of(it)
           + book.record[..at].sum(earlier => earlier.entries.count_of(it))
     }
 
