@@ -426,3 +426,39 @@ test "the rule for scorers makes a play official only on the other scorer's matc
     expect scorers.adds_own_entry(before, after, seat) == is_allowed
   }
 }
+
+test "a withdrawal only compares the account that its entry was in" {
+  stray = substitution(300, "1", "2")
+  slip =
+    each(stray, foul(300, "1"), substitution(299, "1", "2"), by_away(stray), in_period(2, stray))
+  var book = book_of([stray, slip] + straight(300), crossed(300))
+  book.decide(:dismiss(Dismiss { entry: 1 }))
+  book.withdraw(:lead, 2)
+  expect book.waiting.size == if slip == stray { 0 } else { 4 }
+}
+
+test "the rule for scorers refuses a withdrawal that comes with any other change" {
+  slips: List<Play> = [substitution(300, "1", "2"), foul(100, "1")]
+  others = [foul(500, "2"), foul(450, "3"), foul(400, "4"), foul(200, "5")]
+  var before = book_of(slips + others + straight(300), crossed(300))
+  before.decide(accepting(3))
+  before.decide(:dismiss(Dismiss { entry: 4 }))
+  before.withdraw(:lead, 5)
+  var after = copy before
+  after.withdraw(:lead, each(1, 2))
+  expect scorers.may_change(before, after, :lead) and not scorers.may_change(before, after, :second)
+
+  match each(0..9) {
+    0 => after.dismissed.clear()
+    1 => after.withdrawn.remove(0)
+    2 => after.withdrawn[1].play = foul(9, "1")
+    3 => after.waiting.push(after.withdrawn[1])
+    4 => after.waiting.retain(entry => entry.id != 6)
+    5 => after.record.remove(0)
+    6 => after.record[after.record.size - 1].play.clock += 1
+    7 => after.recalls.push(Recall { entry: 6, fouls_ahead: 9, last_id: 6 })
+    else => after.last_id += 1
+  }
+
+  expect not scorers.may_change(before, after, :lead)
+}

@@ -750,6 +750,23 @@ test "a withdrawal and its idempotency key outlast a restart" {
   })
 }
 
+test "withdrawing a stray substitution settles the accounts that it kept apart" {
+  with_server(() => {
+    gym = open_gym(league_game)
+    _ = gym.send(gym.sam, lineup_change(300, [4, 5], [7, 6]))
+    stray = substitution(300, "5", "8")
+    gym.send_all(gym.lee, [substitution(300, "4", "6"), stray, substitution(300, "5", "7")])
+    expect gym.waiting() == 4
+
+    expect gym.withdraw(gym.lee, 3).text_at("status") == "withdrawn"
+    expect gym.plays() is [change]
+      and change.id == 4
+      and change.play == lineup_change(300, [4, 5], [6, 7])
+      and change.entries == [1, 2, 4]
+    expect gym.has_on_court([1, 2, 3, 6, 7]) and gym.waiting() == 0
+  })
+}
+
 test "only its own scorer withdraws an entry, and not once it's dismissed" {
   with_server(() => {
     gym = open_gym(league_game)

@@ -124,19 +124,27 @@ pub fn pairs(before: Book, after: Book, seat: Seat, record: [Recorded], settled:
       and agree(theirs.play, own.play)
       and new.entries.any(it => it.seat is :lead and it.id == new.id and it.play == new.play)
       and has_extra_at(record, before.record, at)
-      and any from, entry in before.waiting {
-        entry == theirs
-          and is_split(before.waiting[..from] + before.waiting[from + 1..], settled, after.waiting)
-      }
+      and stops_waiting(before, after, theirs, settled)
+  }
+}
+
+// Returns whether this entry was waiting, and each of the others is either settled or left.
+fn stops_waiting(before: Book, after: Book, gone: Entry, settled: [Entry]) -> Bool {
+  any from, entry in before.waiting {
+    entry == gone
+      and is_split(before.waiting[..from] + before.waiting[from + 1..], settled, after.waiting)
   }
 }
 
 // The entry was taken, and then some waiting ones became the play at `at`.
 fn settles_at(before: Book, after: Book, seat: Seat, at: Size) -> Bool {
   after.record.get(at) is some(new)
-    and is_agreed_change(new)
-    and new.entries.any(it => before.waiting.has(it))
+    and is_new_stoppage(before, new)
     and takes_entry(before, after, seat, after.record[..at] + after.record[at + 1..], new.entries)
+}
+
+fn is_new_stoppage(before: Book, new: Recorded) -> Bool {
+  is_agreed_change(new) and new.entries.any(it => before.waiting.has(it))
 }
 
 // The play is a lineup change at the lead's time, in which nobody leaves or comes on unless both
@@ -178,10 +186,15 @@ pub fn withdraws_own_entry(before: Book, after: Book, seat: Seat) -> Bool {
     and after.last_id == before.last_id
     and after.dismissed == before.dismissed
     and after.recalls == before.recalls
-    and after.record == before.record
-    and any from, entry in before.waiting {
-      entry == own and has_extra_at(before.waiting, after.waiting, from)
-    }
+    and (gives_up(before, after, own, after.record, []) or any at, new in after.record {
+      is_new_stoppage(before, new)
+        and gives_up(before, after, own, after.record[..at] + after.record[at + 1..], new.entries)
+    })
+}
+
+// `record` and `settled` are as for `takes_entry`.
+fn gives_up(before: Book, after: Book, own: Entry, record: [Recorded], settled: [Entry]) -> Bool {
+  record == before.record and stops_waiting(before, after, own, settled)
 }
 
 // The rest shows that `Book.enter` keeps to this rule when it compares accounts.

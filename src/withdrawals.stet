@@ -6,4 +6,5 @@ pub fn Book.withdraw(edit self, seat: Seat, id: Int) {
 
   entry = @take_waiting(id)
   @withdrawn.push(entry)
+  if entry.play.action.is_substitution() { @compare_accounts(account_of(seat, entry.play)) }
 }
