@@ -144,6 +144,7 @@ pub type Refusal =
   | not_simultaneous
   | impossible_substitution
   | not_own_entry
+  | play_needs_entry
 
 pub fn Book.new() -> Book { Book {} }
 

@@ -433,7 +433,7 @@ test "a withdrawal only compares the account that its entry was in" {
     each(stray, foul(300, "1"), substitution(299, "1", "2"), by_away(stray), in_period(2, stray))
   var book = book_of([stray, slip] + straight(300), crossed(300))
   book.decide(:dismiss(Dismiss { entry: 1 }))
-  book.withdraw(:lead, 2)
+  book.withdraw(:lead, 2, [])
   expect book.waiting.size == if slip == stray { 0 } else { 4 }
 }
 
@@ -443,10 +443,12 @@ test "the rule for scorers refuses a withdrawal that comes with any other change
   var before = book_of(slips + others + straight(300), crossed(300))
   before.decide(accepting(3))
   before.decide(:dismiss(Dismiss { entry: 4 }))
-  before.withdraw(:lead, 5)
+  log = [LoggedRuling { at: Moment.epoch(), ruling: accepting(3), play_id: 3 }]
+  before.withdraw(:lead, 5, log)
   var after = copy before
-  after.withdraw(:lead, each(1, 2))
-  expect scorers.may_change(before, after, :lead) and not scorers.may_change(before, after, :second)
+  after.withdraw(:lead, each(1, 2, 3), log)
+  expect scorers.withdraws_own_entry(before, after, :lead, log)
+  expect not scorers.withdraws_own_entry(before, after, :second, log)
 
   match each(0..9) {
     0 => after.dismissed.clear()
@@ -460,5 +462,5 @@ test "the rule for scorers refuses a withdrawal that comes with any other change
     else => after.last_id += 1
   }
 
-  expect not scorers.may_change(before, after, :lead)
+  expect not scorers.withdraws_own_entry(before, after, :lead, log)
 }

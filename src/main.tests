@@ -6,12 +6,11 @@ import server/request_search
 import server/scenarios { Reply, TestClient, anonymous, as_user, kill, power_loss, start }
 import server/two_worlds
 
-import ./book { Accept, Add, Book, Correct, Dismiss, Refusal, Ruling, Seat, Strike }
+import ./book { Accept, Add, Book, Correct, Dismiss, LoggedRuling, Refusal, Ruling, Seat, Strike }
 import ./disputes
 import ./play { Period, Play, Points, SecondsLeft }
 import ./samples { basket, by_away, foul, in_period, lineup_change, substitution }
 import ./setup { Setup }
-import ./state { LoggedRuling }
 import ./views { EntryStatus, EntryView, PlayView }
 
 with scenarios
@@ -784,6 +783,77 @@ test "only its own scorer withdraws an entry, and not once it's dismissed" {
     expect_refused(gym.withdraw(gym.lee, 1), :not_waiting)
     expect_refused(gym.withdraw(gym.sam, 1), :not_own_entry)
     expect gym.statuses() == [:dismissed]
+  })
+}
+
+test "an entry that a play was agreed on stays, until the referee has corrected that play" {
+  with_server(() => {
+    gym = open_gym(league_game)
+    _ = gym.agree(basket(400, "4"))
+    gym.send_all(gym.lee, [substitution(300, "4", "6"), substitution(300, "5", "7")])
+    _ = gym.send(gym.sam, lineup_change(300, [4, 5], [6, 7]))
+    agreed = gym.plays()
+    for id in [1, 3, 4] { expect_refused(gym.withdraw(gym.lee, id), :play_needs_entry) }
+    for id in [2, 5] { expect_refused(gym.withdraw(gym.sam, id), :play_needs_entry) }
+    expect_refused(gym.withdraw(gym.sam, 1), :not_own_entry)
+    expect gym.plays() == agreed
+
+    _ = gym.correct(1, basket(400, "4", 3))
+    expect gym.withdraw(gym.lee, 1).status() == 201
+    expect_refused(gym.withdraw(gym.lee, 3), :play_needs_entry)
+    expect gym.plays().map(it => it.entries) == [[2], [3, 4, 5]]
+    expect gym.read("scoreboard").int_at("home.points") == 3
+  })
+}
+
+test "a play that the referee accepted or added stands when its entries are withdrawn" {
+  with_server(() => {
+    gym = open_gym(league_game)
+    shot = basket(300, "4")
+    _ = gym.send(gym.lee, shot)
+    ruled = if each(true, false) { gym.rule(`{"type":"accept","entry":1}`) } else { gym.add(shot) }
+    id = ruled.int_at("play_id")
+    late = gym.send(gym.sam, shot).int_at("id")
+    expect gym.withdraw(gym.lee, 1).status() == 201 and gym.withdraw(gym.sam, late).status() == 201
+    expect gym.plays() is [left] and left.id == id and left.play == shot and left.entries.is_empty()
+    expect_refused(gym.withdraw(gym.lee, id), :not_waiting)
+
+    // It still counts once if they report it again, and a strike only dismisses those reports.
+    expect gym.agree(shot) == id and gym.read("scoreboard").int_at("home.points") == 2
+    _ = gym.rule(json.encode(Ruling.strike(Strike { id })))
+    expect gym.statuses() == [:withdrawn, :withdrawn, :dismissed, :dismissed]
+  })
+}
+
+test "an entry that was named in `over` stays, so a second free throw still counts" {
+  with_server(() => {
+    gym = open_gym(league_game)
+    shot = basket(300, "4", 1)
+    _ = gym.send(gym.lee, basket(300, "2", 1))
+    _ = gym.send(gym.sam, shot)
+    accept = `{"type":"accept","entry":2,"over":1}`
+    _ = if each(true, false) { gym.rule(accept) } else { gym.add_over(shot, [1]) }
+    expect_refused(gym.withdraw(gym.lee, 1), :play_needs_entry)
+
+    _ = gym.agree(shot)
+    expect gym.read("scoreboard").int_at("home.points") == 2
+  })
+}
+
+test "an entry that's withdrawn just as the other scorer agrees with it goes one way or the other" {
+  with_server(() => {
+    gym = open_gym()
+    _ = gym.send(gym.lee, basket(500, "1"))
+    replies = simulate(only: [], () => tasks.map_index(3, i => {
+      if i == 0 { gym.send(gym.sam, basket(500, "1")) } else { gym.withdraw(gym.lee, 1) }
+    }))
+
+    answers = replies[1..].map(it => it.status()).sorted()
+    if gym.plays().is_empty() {
+      expect answers == [201, 409] and gym.statuses() == [:withdrawn, :waiting]
+    } else {
+      expect answers == [409, 409] and gym.statuses() == [:recorded, :recorded]
+    }
   })
 }
 

@@ -19,6 +19,18 @@ pub data Strike { id: Int }
 pub type Ruling = accept(Accept) | dismiss(Dismiss) | add(Add) | correct(Correct) | strike(Strike)
 pub Ruling is Json { tag = :member("type") }
 
+// Returns whether the ruling names this entry in `over`.
+pub fn Ruling.is_over(self, entry: Int) -> Bool {
+  match self {
+    :accept(accept) => accept.over == entry
+    :add(add) => add.over is some(ids) and ids.has(entry)
+    :dismiss(_) | :correct(_) | :strike(_) => false
+  }
+}
+
+// `play_id` is the play that the ruling wrote, if it wrote one.
+pub data LoggedRuling is Json { at: Moment, ruling: Ruling, play_id: Int? }
+
 // Carries out a ruling, and returns the id of the play that it wrote, if it wrote one. A ruling
 // that's refused changes nothing.
 pub fn Book.rule(edit self, setup: Setup, ruling: Ruling) -> Int? {

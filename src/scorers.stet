@@ -1,12 +1,8 @@
 // All that a scorer may do to a book, for `State.rules` to hold every route to. It looks only at
 // the book before and after, and calls none of the book's code. What it asks of an action has
 // claims of its own.
-import ./book { Book, Entry, Recorded, Seat }
+import ./book { Book, Entry, LoggedRuling, Recorded, Seat }
 import ./play { LineupChange, Play }
-
-pub fn may_change(before: Book, after: Book, seat: Seat) -> Bool {
-  adds_own_entry(before, after, seat) or withdraws_own_entry(before, after, seat)
-}
 
 // Returns whether the book has gained one entry from this seat, and changed only as that calls for.
 pub fn adds_own_entry(before: Book, after: Book, seat: Seat) -> Bool {
@@ -91,12 +87,16 @@ fn joins(before: Book, after: Book, seat: Seat, record: [Recorded], settled: [En
   }
 }
 
-fn is_confirmed(was: Recorded, now: Recorded, own: Entry) -> Bool {
+fn differ_only_in_entries(was: Recorded, now: Recorded) -> Bool {
   now.id == was.id
     and now.play == was.play
     and now.was_in_bonus == was.was_in_bonus
     and now.is_placed == was.is_placed
     and now.lead_turn == was.lead_turn
+}
+
+fn is_confirmed(was: Recorded, now: Recorded, own: Entry) -> Bool {
+  differ_only_in_entries(was, now)
     and has_extra_at(now.entries, was.entries, was.entries.size)
     and (is_first_report(was, own) or is_new_part(was, own))
 }
@@ -179,22 +179,53 @@ fn is_reported_by(seat: Seat, change: LineupChange, entries: [Entry]) -> Bool {
 
 // Returns whether one of this seat's entries has been withdrawn, and the book has changed only as
 // that calls for.
-pub fn withdraws_own_entry(before: Book, after: Book, seat: Seat) -> Bool {
+pub fn withdraws_own_entry(before: Book, after: Book, seat: Seat, log: [LoggedRuling]) -> Bool {
   after.withdrawn.last() is some(own)
     and own.seat == seat
     and has_extra_at(after.withdrawn, before.withdrawn, before.withdrawn.size)
     and after.last_id == before.last_id
     and after.dismissed == before.dismissed
     and after.recalls == before.recalls
-    and (gives_up(before, after, own, after.record, []) or any at, new in after.record {
+    and (gives_up(before, after, own, log, after.record, []) or any at, new in after.record {
       is_new_stoppage(before, new)
-        and gives_up(before, after, own, after.record[..at] + after.record[at + 1..], new.entries)
+        and gives_up(
+          before,
+          after,
+          own,
+          log,
+          after.record[..at] + after.record[at + 1..],
+          new.entries,
+        )
     })
 }
 
 // `record` and `settled` are as for `takes_entry`.
-fn gives_up(before: Book, after: Book, own: Entry, record: [Recorded], settled: [Entry]) -> Bool {
-  record == before.record and stops_waiting(before, after, own, settled)
+fn gives_up(
+  before: Book,
+  after: Book,
+  own: Entry,
+  log: [LoggedRuling],
+  record: [Recorded],
+  settled: [Entry],
+) -> Bool {
+  (record == before.record and stops_waiting(before, after, own, settled))
+    or (is_split(before.waiting, settled, after.waiting) and leaves_play(before, own, log, record))
+}
+
+// The entry wasn't named in `over`. Its play is one that the referee wrote, and is otherwise as it
+// was.
+fn leaves_play(before: Book, own: Entry, log: [LoggedRuling], record: [Recorded]) -> Bool {
+  if record.size != before.record.size or log.any(it => it.ruling.is_over(own.id)) { return false }
+  any at, was in before.record {
+    any from, entry in was.entries {
+      entry == own
+        and log.any(it => it.play_id == was.id)
+        and has_extra_at(was.entries, record[at].entries, from)
+        and differ_only_in_entries(was, record[at])
+        and record[..at] == before.record[..at]
+        and record[at + 1..] == before.record[at + 1..]
+    }
+  }
 }
 
 // The rest shows that `Book.enter` keeps to this rule when it compares accounts.

@@ -3,10 +3,10 @@ import error
 import json { Json }
 import server/http { Created, Request, Response, SignedIn }
 import server/verbs { Verbs }
-import ./book { Book, Refusal, Ruling }
+import ./book { Book, LoggedRuling, Refusal, Ruling }
 import ./disputes { Dispute }
 import ./play { Play }
-import ./state { database, LoggedRuling }
+import ./state { database }
 import ./views { EntryView, PlayView, Scoreboard }
 
 // A game needs a few dozen. This also limits how many plays the referee can add.
@@ -35,6 +35,10 @@ fn error_for(refusal: Refusal) -> error.Error {
     :impossible_substitution =>
       error.conflict("That substitution wouldn't leave five eligible players on court.", code)
     :not_own_entry => error.new(403, "Only the scorer who sent an entry can withdraw it.", code)
+    :play_needs_entry => error.conflict(
+      "An official play needs that entry. The referee can strike or correct it.",
+      code,
+    )
   }
 }
 
@@ -63,7 +67,10 @@ fn withdraw(caller: SignedIn<Text>, request: Request, id: Str, withdrawal: Withd
     seat = game.crew.seat_of(tx.user_id)
       else fail error.forbidden("Only this game's scorers can withdraw entries.")
 
-    game.book.withdraw(seat, withdrawal.entry) catch refusal { fail error_for(refusal) }
+    game.book.withdraw(seat, withdrawal.entry, state.log_of(id)) catch refusal {
+      fail error_for(refusal)
+    }
+
     view = listed_entry(game.book, withdrawal.entry)
     state.games.put(id, game)
     Created(view).respond()
@@ -106,7 +113,7 @@ data Rulings is Json { rulings: List<LoggedRuling> }
 fn list_rulings(_: SignedIn<Text>, request: Request, id: Str) -> Rulings {
   database.read(request, state => {
     if not state.games.has(id) { fail error.not_found() }
-    Rulings { rulings: state.rulings.all().under(id).values() }
+    Rulings { rulings: state.log_of(id) }
   })
 }
 

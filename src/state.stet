@@ -3,7 +3,7 @@ import error
 import json { Json }
 import server/saved_state { Tx }
 import server/store
-import ./book { Book, Ruling, Seat, is_ruled, keeps_entries }
+import ./book { Book, LoggedRuling, Seat, is_ruled, keeps_entries }
 import ./scorers
 import ./setup { Setup }
 
@@ -43,9 +43,6 @@ pub fn Crew.seat_of(self, name: Str) -> Seat? {
 
 pub data Game { setup: Setup, crew: Crew, book: Book = Book() }
 
-// `play_id` is the play that the ruling wrote, if it wrote one.
-pub data LoggedRuling is Json { at: Moment, ruling: Ruling, play_id: Int? }
-
 pub type State {
   pub people: store.Table<Text, Person, store.InMemory, PersonIndexes> = store.Table(),  // by name
   pub games: store.Table<Text, Game> = store.Table(),  // by id
@@ -61,6 +58,16 @@ pub fn State.is_qualified(self, crew: Crew) -> Bool {
   @people.get(crew.lead_scorer)?.role == :scorer
     and @people.get(crew.second_scorer)?.role == :scorer
     and @people.get(crew.referee)?.role == :referee
+}
+
+pub fn State.log_of(self, game_id: Str) -> List<LoggedRuling> {
+  @rulings.all().under(game_id).values()
+}
+
+// Returns whether this scorer may make this change to a game's book.
+fn State.lets_scorer(self, seat: Seat, game_id: Str, was: Book, now: Book) -> Bool {
+  scorers.adds_own_entry(was, now, seat)
+    or scorers.withdraws_own_entry(was, now, seat, @log_of(game_id))
 }
 
 pub State is saved_state.Stored {
@@ -108,9 +115,9 @@ pub State is saved_state.Stored {
       earlier = was else return true
       game = now else return false
       crew = earlier.crew
-      (tx.user_id == crew.lead_scorer and scorers.may_change(earlier.book, game.book, :lead))
+      (tx.user_id == crew.lead_scorer and before.lets_scorer(:lead, id, earlier.book, game.book))
         or (tx.user_id == crew.second_scorer
-          and scorers.may_change(earlier.book, game.book, :second))
+          and before.lets_scorer(:second, id, earlier.book, game.book))
         or (tx.user_id == crew.referee
           and rulings.count_under(id) > before.rulings.count_under(id)
           and game.book.withdrawn == earlier.book.withdrawn)
