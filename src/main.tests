@@ -903,6 +903,7 @@ type Ids = List<Id> where it.size <= 3
 type Step =
   | enter(Seat, Sketch)
   | agree(Sketch)
+  | withdraw(Seat, Id)
   | accept(Id, Id?)
   | dismiss(Id)
   | add(Sketch, Ids?)
@@ -914,7 +915,7 @@ type Step =
 type Steps = List<Step> where it.size <= 12
 
 // What the server should have, going by the requests that it was sent.
-data Shadow { setup: Setup, book: Book = Book(), rulings: List<Ruling> = [] }
+data Shadow { setup: Setup, book: Book = Book(), log: List<LoggedRuling> = [] }
 
 fn expect_refused(reply: Reply, refusal: Refusal) {
   expect reply.text_at("error") == "{refusal}"
@@ -928,6 +929,12 @@ fn expect_refused(reply: Reply, refusal: Refusal) {
 fn Shadow.enter(edit self, gym: Gym, seat: Seat, play: Play) {
   reply = gym.send(if seat is :lead { gym.lee } else { gym.sam }, play)
   id = @book.enter(@setup, seat, play) catch refusal { return expect_refused(reply, refusal) }
+  expect views.entries(@book).first_where(it => it.id == id) == json.decode<EntryView>(reply.body)
+}
+
+fn Shadow.withdraw(edit self, gym: Gym, seat: Seat, id: Int) {
+  reply = gym.withdraw(if seat is :lead { gym.lee } else { gym.sam }, id)
+  @book.withdraw(seat, id, @log) catch refusal { return expect_refused(reply, refusal) }
   expect views.entries(@book).first_where(it => it.id == id) == json.decode<EntryView>(reply.body)
 }
 
@@ -945,7 +952,7 @@ fn Shadow.rule(edit self, gym: Gym, ruling: Ruling) {
     expect not reply.body.contains("may_repeat")
   }
 
-  @rulings.push(ruling)
+  @log.push(LoggedRuling { at: Moment.epoch(), ruling, play_id })
 }
 
 fn Shadow.expect_shown(self, gym: Gym) {
@@ -954,7 +961,7 @@ fn Shadow.expect_shown(self, gym: Gym) {
   expect gym.read("entries").json_at("entries") == json.encode(views.entries(@book))
   expect gym.read("disputes").json_at("disputes") == json.encode(disputes.list(@book))
   logged = json.decode<List<LoggedRuling>>(gym.read("rulings").json_at("rulings"))
-  expect logged.map(it => it.ruling) == @rulings
+  expect logged.map(it => LoggedRuling { ..it, at: Moment.epoch() }) == @log
 }
 
 // The claims stop at the book. This covers the routes that feed it and that send what it shows.
@@ -969,6 +976,7 @@ test "the server keeps just what it was sent, in the game that it was sent for" 
       match step {
         :enter(seat, sketch) => shadow.enter(gym, seat, sketch.play())
         :agree(sketch) => for seat in Seat.all { shadow.enter(gym, seat, sketch.play()) }
+        :withdraw(seat, id) => shadow.withdraw(gym, seat, id)
         :accept(entry, over) => shadow.rule(gym, :accept(Accept { entry, over, before: none }))
         :dismiss(entry) => shadow.rule(gym, :dismiss(Dismiss { entry }))
         :add(sketch, named) => {

@@ -1,5 +1,5 @@
 // Generated games, checked against a plain model and against the same game played without mistakes.
-import ./book { Accept, Add, Correct, Dismiss, Refusal, Ruling, Strike }
+import ./book { Accept, Add, Correct, Dismiss, LoggedRuling, Refusal, Ruling, Strike }
 import ./disputes
 import ./model { Model }
 import ./samples { by_away, small_game }
@@ -72,7 +72,7 @@ fn expect_like_model(board: TeamBoard, plays: [Play], side: Side, other: Side) {
 type Id = Int where 1 <= it <= 8
 type Drift = Int where -5 <= it <= 5
 
-// A ruling names any id, or else one of those that it could act on, which chance seldom hits.
+// A step names any id, or else one of those that it could act on, which chance seldom hits.
 type Target = any_id(Id) | nth(Id)
 
 fn Target.among(self, ids: [Int]) -> Int {
@@ -88,6 +88,7 @@ type Step =
   | enter(Seat, Sketch)
   | agree(Sketch)
   | echo(Seat, Id, Drift)  // A scorer reports what an earlier entry said.
+  | withdraw(Seat, Target)
   | accept(Target, Target?, Target?)
   | dismiss(Target)
   | add(Sketch, Target?)
@@ -97,7 +98,12 @@ type Step =
   | strike(Target)
 
 // The real book and the model, which are given the same steps.
-data Twins { book: Book = Book(), plain: Model = Model(), last_ruling: Ruling? = none }
+data Twins {
+  book: Book = Book(),
+  plain: Model = Model(),
+  log: List<LoggedRuling> = [],
+  last_ruling: Ruling? = none,
+}
 
 fn Twins.enter(edit self, seats: [Seat], play: Play) {
   for seat in seats {
@@ -112,10 +118,27 @@ fn Twins.enter(edit self, seats: [Seat], play: Play) {
 // A refused ruling is a step like any other, and both have to refuse it for the same reason.
 fn Twins.rule(edit self, ruling: Ruling) {
   var refused: Refusal? = none, wanted: Refusal? = none
-  _ = @book.rule(small_game(), ruling) catch refusal { refused = refusal }
+  {
+    play_id = @book.rule(small_game(), ruling)
+    @log.push(LoggedRuling { at: Moment.epoch(), ruling, play_id })
+  } catch refusal {
+    refused = refusal
+  }
+
   { @plain = @plain.ruled(ruling) } catch refusal { wanted = refusal }
   expect refused == wanted
   if refused is none { @last_ruling = ruling }
+}
+
+fn Twins.withdraw(edit self, seat: Seat, id: Int) {
+  before = copy @book
+  var refused: Refusal? = none, wanted: Refusal? = none
+  @book.withdraw(seat, id, @log) catch refusal { refused = refusal }
+  @plain.withdraw(seat, id) catch refusal { wanted = refusal }
+  expect refused == wanted
+  if refused is none {
+    expect scorers.withdraws_own_entry(before, @book, seat, @log)
+  }
 }
 
 fn Twins.take_step(edit self, step: Step) {
@@ -126,6 +149,10 @@ fn Twins.take_step(edit self, step: Step) {
     :agree(sketch) => @enter(Seat.all, sketch.play())
     :echo(seat, n, drift) => if @plain.entries.last_items(n).first() is some(earlier) {
       @enter([seat], Play { ..earlier.play, clock: (earlier.play.clock + drift).clamp(0, 3600) })
+    }
+    :withdraw(seat, entry) => {
+      recent = @plain.entries.filter(it => it.seat == seat).last_items(4).map(it => it.id)
+      @withdraw(seat, entry.among(recent))
     }
     :accept(entry, over, before) => @rule(:accept(Accept {
       entry: entry.among(waiting),
@@ -229,6 +256,24 @@ test "after any entries and rulings at a stoppage, what's shown agrees with a pl
   expect_same_throughout(Twins {}, steps.map(it => it.at_stoppage()))
 }
 
+type Few = List<Step> where it.size <= 4
+
+test "withdrawing a stray substitution agrees with a plain model, whatever came between" (
+  seat: Seat,
+  between: Few,
+) {
+  var twins = Twins {}
+  for (leaving, entering) in [("3", "7"), ("4", "6"), ("5", "7")] {
+    twins.enter([seat], samples.substitution(296, leaving, entering))
+  }
+
+  twins.enter(Seat.all.filter(it => it != seat), samples.lineup_change(296, [4, 5], [7, 6]))
+  expect_same_throughout(
+    twins,
+    between.map(it => it.at_stoppage()) + [Step.withdraw(seat, :any_id(1))],
+  )
+}
+
 // How a scorer tells one of a stoppage's swaps: which of the remaining players they pair, and
 // whether it goes in the same entry as the next.
 data Swap { leaver: Id, entrant: Id, has_more: Bool }
@@ -304,6 +349,23 @@ test "an entry that's named in `over` belongs to that play, and its scorer has n
       seat = shown.first_where(it => it.id == id)?.seat
       own = shown.filter(it => it.play_id == owner and it.seat == seat)
       expect own.filter(it => it.id == id or model.moves(it.play) is none).map(it => it.id) == [id]
+    }
+  }
+}
+
+test "a withdrawn entry stays listed and behind no play, and no play rests on one scorer" (
+  steps: List<Step>,
+) {
+  var twins = game_under_way(), gone = List<EntryView>()
+  for step in steps {
+    twins.take_step(step)
+    shown = entries(twins.book)
+    expect gone.all(it => shown.has(it))
+    gone = shown.filter(it => it.status is :withdrawn)
+    for play in plays(small_game(), twins.book) {
+      expect not gone.any(it => play.entries.has(it.id))
+      seats = Set.of(shown.filter(it => play.entries.has(it.id)).map(it => it.seat))
+      expect seats.size == 2 or twins.log.any(it => it.play_id == play.id)
     }
   }
 }
