@@ -107,6 +107,14 @@ try:
     assert shown["scoreboard"]["home"]["points"] == RULINGS - 6
     assert len(shown["disputes"]["disputes"]) == 2 * ENTRIES - 2
 
+    # Both limits have been reached, and a scorer can still withdraw an entry that no play needs.
+    began = time.monotonic()
+    assert call(sam, f"{game}/withdrawals", {"entry": 2 * ENTRIES})["status"] == "withdrawn"
+    print(f"withdrawal: {(time.monotonic() - began) * 1000:.0f} ms")
+    assert call(lee, f"{game}/withdrawals", {"entry": 1}, 409)["error"] == "play_needs_entry"
+    shown = read_all(cal, game)
+    assert shown["scoreboard"]["waiting_entries"] == 2 * ENTRIES - 3
+
     # In another game, the entries are at one stoppage, and differ only in the last player.
     crowded = "/games/" + call(LEAGUE, "/games", setup)["id"]
     off, on, wrong = numbers[:5], numbers[5:10], numbers[5:9] + numbers[10:11]
