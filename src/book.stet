@@ -256,7 +256,9 @@ spec fn is_paired(setup: Setup, before: Book, after: Book, play: Play) -> Bool {
 // Has a new entry join a play, pair off or wait.
 fn Book.match_entry(edit self, setup: Setup, seat: Seat, play: Play) {
   claim is_matched(setup, old self, self, seat, play)
-  claim @last_id == old @last_id + 1 and @dismissed == old @dismissed
+  claim @last_id == old @last_id + 1
+    and @dismissed == old @dismissed
+    and @withdrawn == old @withdrawn
   claim scorers.takes_entry(old self, self, seat, @record, [])
   claim if is_in_turn(old @record) { is_in_turn(@record) }
   claim every entry: Entry {
@@ -296,6 +298,8 @@ fn Book.pair(edit self, setup: Setup, from: Size, entry: Entry) {
   @insert(place, recorded)
   count_in(edit @recalls, @waiting, @record, place)
   prove @waiting == (old @waiting)[..from] + (old @waiting)[from + 1..]
+  prove scorers.stops_waiting(old self, self, (old @waiting)[from], [])
+  prove @record[place].entries == [(old @waiting)[from], entry]
   prove @record[..place] == (old @record)[..place]
     and @record[place + 1..] == (old @record)[place..]
 }

@@ -21,6 +21,11 @@ pub Ruling is Json { tag = :member("type") }
 
 // Returns whether the ruling names this entry in `over`.
 pub fn Ruling.is_over(self, entry: Int) -> Bool {
+  // The claims on a withdrawal call this too, so it needs one of its own.
+  claim result
+    == ((self is :accept(accept) and accept.over is some(loser) and loser == entry)
+      or (self is :add(add) and add.over is some(losers) and any id in losers { id == entry }))
+
   match self {
     :accept(accept) => accept.over == entry
     :add(add) => add.over is some(ids) and ids.has(entry)
@@ -36,8 +41,9 @@ pub data LoggedRuling is Json { at: Moment, ruling: Ruling, play_id: Int? }
 pub fn Book.rule(edit self, setup: Setup, ruling: Ruling) -> Int? {
   claim if fails { self == old self }
 
-  // No entry is lost or copied.
+  // No entry is lost or copied, and none is withdrawn or brought back.
   claim keeps_entries(old self, self)
+  claim @withdrawn == old @withdrawn
 
   claim if is_in_turn(old @record) { is_in_turn(@record) }
 

@@ -129,7 +129,7 @@ pub fn pairs(before: Book, after: Book, seat: Seat, record: [Recorded], settled:
 }
 
 // Returns whether this entry was waiting, and each of the others is either settled or left.
-fn stops_waiting(before: Book, after: Book, gone: Entry, settled: [Entry]) -> Bool {
+pub fn stops_waiting(before: Book, after: Book, gone: Entry, settled: [Entry]) -> Bool {
   any from, entry in before.waiting {
     entry == gone
       and is_split(before.waiting[..from] + before.waiting[from + 1..], settled, after.waiting)
@@ -228,7 +228,8 @@ fn leaves_play(before: Book, own: Entry, log: [LoggedRuling], record: [Recorded]
   }
 }
 
-// The rest shows that `Book.enter` keeps to this rule when it compares accounts.
+// The rest shows that `Book.enter` and `Book.withdraw` keep to these rules when they compare
+// accounts.
 
 // The book has gained a stoppage that both scorers reported, and is otherwise as it was.
 pub spec fn is_settled(before: Book, after: Book) -> Bool {
@@ -243,11 +244,13 @@ pub spec fn is_settled_at(before: Book, after: Book, at: Int) -> Bool {
     and after.waiting == before.waiting.filter(it => not new.entries.has(it))
     and after.last_id == before.last_id
     and after.dismissed == before.dismissed
+    and after.withdrawn == before.withdrawn
     and after.recalls == before.recalls
 }
 
 pub proof fn allows_settling(before: Book, matched: Book, after: Book, seat: Seat) {
   require matched.last_id > before.last_id and matched.dismissed == before.dismissed
+  require matched.withdrawn == before.withdrawn
   require takes_entry(before, matched, seat, matched.record, [])
   require after == matched or is_settled(matched, after)
   claim adds_own_entry(before, after, seat)
@@ -289,4 +292,47 @@ proof fn still_takes_entry(before: Book, matched: Book, after: Book, seat: Seat,
   claim if pairs(before, matched, seat, matched.record, []) {
     pairs(before, after, seat, matched.record, settled)
   }
+}
+
+// The entry has been withdrawn, and the book is otherwise as it was.
+pub spec fn is_given_up(before: Book, after: Book, own: Entry, log: [LoggedRuling]) -> Bool {
+  after.withdrawn == before.withdrawn + [own]
+    and after.last_id == before.last_id
+    and after.dismissed == before.dismissed
+    and after.recalls == before.recalls
+    and gives_up(before, after, own, log, after.record, [])
+}
+
+pub proof fn allows_withdrawal(
+  before: Book,
+  midway: Book,
+  after: Book,
+  own: Entry,
+  log: [LoggedRuling],
+) {
+  require is_given_up(before, midway, own, log)
+  require after == midway or is_settled(midway, after)
+  claim withdraws_own_entry(before, after, own.seat, log)
+
+  prove every at, new in after.record {
+    if is_settled_at(midway, after, at) {
+      is_new_stoppage(before, new) and gives_up(before, after, own, log, midway.record, new.entries)
+    }
+  } by {
+    still_gives_up(before, midway, after, own, log, new.entries)
+  }
+}
+
+proof fn still_gives_up(
+  before: Book,
+  midway: Book,
+  after: Book,
+  own: Entry,
+  log: [LoggedRuling],
+  settled: [Entry],
+) {
+  require gives_up(before, midway, own, log, midway.record, [])
+  require not settled.is_empty() and is_split(midway.waiting, settled, after.waiting)
+  claim gives_up(before, after, own, log, midway.record, settled)
+  claim before.waiting.has(settled[0])
 }

@@ -34,6 +34,13 @@ spec fn is_where_shown(book: Book, view: EntryView) -> Bool {
   }
 }
 
+fn all_as(listed: [Entry], status: EntryStatus) -> List<EntryView> {
+  claim every entry: Entry { times_shown(result, entry) == listed.count_of(entry) }
+  claim every view in result { view.status == status and listed.has(view.entry()) }
+
+  listed.map(entry => entry_view(entry, status))
+}
+
 // Returns every entry, oldest first, with what became of it.
 pub fn entries(book: Book) -> List<EntryView> {
   // Each entry in the book is shown, and is shown where it is.
@@ -41,27 +48,12 @@ pub fn entries(book: Book) -> List<EntryView> {
 
   claim every view in result { is_where_shown(book, view) }
 
-  var views = book.waiting.map(entry => entry_view(entry, :waiting))
-  for done, entry in book.dismissed {
-    invariant every it: Entry {
-      times_shown(views, it) == book.waiting.count_of(it) + book.dismissed[..done].count_of(it)
-    }
-
-    views.push(entry_view(entry, :dismissed))
-  }
-
-  for done, entry in book.withdrawn {
-    invariant every it: Entry {
-      times_shown(views, it)
-        == book.waiting.count_of(it)
-          + book.dismissed.count_of(it)
-          + book.withdrawn[..done].count_of(it)
-    }
-
-    views.push(entry_view(entry, :withdrawn))
-  }
-
+  var views = all_as(book.waiting, :waiting)
+    + all_as(book.dismissed, :dismissed)
+    + all_as(book.withdrawn, :withdrawn)
+  prove every view in views { is_where_shown(book, view) }
   for at, recorded in book.record {
+    invariant every view in views { is_where_shown(book, view) }
     invariant every it: Entry {
       times_shown(views, it)
         == book.waiting.count_of(it)
@@ -72,6 +64,7 @@ pub fn entries(book: Book) -> List<EntryView> {
 
     spec so_far = views
     for done, entry in recorded.entries {
+      invariant every view in views { is_where_shown(book, view) }
       invariant every it: Entry {
         times_shown(views, it) == times_shown(so_far, it) + recorded.entries[..done].count_of(it)
       }
@@ -80,6 +73,7 @@ pub fn entries(book: Book) -> List<EntryView> {
     }
   }
 
+  prove every entry: Entry { times_shown(views, entry) == book.copies(entry) }
   views.sort_by_int(view => view.id)
   views
 }
