@@ -41,6 +41,33 @@ fn all_as(listed: [Entry], status: EntryStatus) -> List<EntryView> {
   listed.map(entry => entry_view(entry, status))
 }
 
+fn recorded_entries(book: Book) -> List<EntryView> {
+  claim every entry: Entry {
+    times_shown(result, entry)
+      == book.record.sum(recorded => recorded.entries.count(it => it == entry))
+  }
+
+  claim every view in result { is_where_shown(book, view) }
+
+  var views = List<EntryView>()
+  for at, recorded in book.record {
+    invariant every it: Entry {
+      times_shown(views, it) == book.record[..at].sum(earlier => earlier.entries.count_of(it))
+    }
+
+    spec so_far = views
+    for done, entry in recorded.entries {
+      invariant every it: Entry {
+        times_shown(views, it) == times_shown(so_far, it) + recorded.entries[..done].count_of(it)
+      }
+
+      views.push(entry_view(entry, :recorded, recorded.id))
+    }
+  }
+
+  views
+}
+
 // Returns every entry, oldest first, with what became of it.
 pub fn entries(book: Book) -> List<EntryView> {
   // Each entry in the book is shown, and is shown where it is.
@@ -51,29 +78,7 @@ pub fn entries(book: Book) -> List<EntryView> {
   var views = all_as(book.waiting, :waiting)
     + all_as(book.dismissed, :dismissed)
     + all_as(book.withdrawn, :withdrawn)
-  prove every view in views { is_where_shown(book, view) }
-  for at, recorded in book.record {
-    invariant every view in views { is_where_shown(book, view) }
-    invariant every it: Entry {
-      times_shown(views, it)
-        == book.waiting.count_of(it)
-          + book.dismissed.count_of(it)
-          + book.withdrawn.count_of(it)
-          + book.record[..at].sum(earlier => earlier.entries.count_of(it))
-    }
-
-    spec so_far = views
-    for done, entry in recorded.entries {
-      invariant every view in views { is_where_shown(book, view) }
-      invariant every it: Entry {
-        times_shown(views, it) == times_shown(so_far, it) + recorded.entries[..done].count_of(it)
-      }
-
-      views.push(entry_view(entry, :recorded, recorded.id))
-    }
-  }
-
-  prove every entry: Entry { times_shown(views, entry) == book.copies(entry) }
+    + recorded_entries(book)
   views.sort_by_int(view => view.id)
   views
 }
