@@ -104,6 +104,24 @@ a single `unmatched` entry. Its `may_repeat` lists up to five official plays tha
 first those in the same period as one of its entries and within 15 seconds of it, and then the rest,
 each group in game order.
 
+### Withdrawals
+
+A scorer takes back an entry of their own, however old, by sending `{"entry":3}`. The reply is 201,
+with the entry as it was sent and the status `withdrawn`. Like a dismissed entry, it stays listed,
+is in no dispute, never matches again, can't be named in a ruling, and still counts toward its
+scorer's limit. A withdrawal uses no id, isn't a ruling, and is allowed at the limit. Once a
+substitution is withdrawn, what's left of its account is compared, just as after an entry.
+
+**A withdrawal never strikes or corrects a play.** One that the referee accepted, added or corrected
+loses the entry, but still counts. It then awaits that scorer's report again, as if it had been
+added without `over`, so their report of a second free throw would be taken for the first.
+
+| Refusal | When |
+|-|-|
+| 403 `not_own_entry` | It's the other scorer's entry, whatever its status |
+| 409 `not_waiting` | The id isn't an entry's, or the entry is already withdrawn or dismissed |
+| 409 `play_needs_entry` | Its play is official only because the scorers agreed, or it was named in `over`. Ask the referee to strike or correct the play |
+
 ### Rulings
 
 | Ruling | What it does |
@@ -167,7 +185,7 @@ The proofs hold for every input, of the calls that return.
   partly made.
 - Each official play has just the flags that the table above gives it. Just the right fouls earn
   free throws or put a player out, and just the impossible substitutions aren't made.
-- Every entry is listed once, as waiting, dismissed or behind its play.
+- Every entry is listed once, as waiting, dismissed, withdrawn or behind its play.
 - Every waiting entry is in one dispute. A conflict is two scorers' entries that look alike. Two
   such entries are only kept apart if one of them is in a conflict that's at least as close a fit.
   `may_repeat` is the first five plays that it could be, with those within 15 seconds first.
@@ -184,6 +202,10 @@ The proofs hold for every input, of the calls that return.
 - After a substitution entry, two accounts become one play just if they agree, and it has the
   players, entries, id, clock and turn described above. Otherwise that step changes nothing. This
   takes the waiting entries to be oldest first, which is only tested.
+- A withdrawal is refused just in the cases above, and then changes nothing. Which refusal it gets
+  is only tested. Otherwise it moves the entry that it names to the withdrawn ones, loses or copies
+  none, and compares a substitution's account as an entry does. If every play had both scorers'
+  entries or a ruling behind it, every play still has.
 - Each ruling writes or removes the play or entry that it names, and leaves the other plays as they
   were. A refused one changes nothing. An entry that's named in `over` was waiting, and is moved to
   the play that the ruling writes.
@@ -204,23 +226,27 @@ The proofs hold for every input, of the calls that return.
 
 **Proved of every route,** taking the store library's word for how it keeps rows:
 - Only the league changes people or sets up a game, and only a game's crew changes its book.
-- A scorer can only add an entry of their own. That makes a play official only along with an
-  agreeing entry that the other scorer had waiting, or as a `lineup_change` whose every player both
-  scorers reported leaving or entering. It alters or drops no other play or entry.
+- A scorer can only add or withdraw an entry of their own. That makes a play official only along
+  with an agreeing entry that the other scorer had waiting, or as a `lineup_change` whose every
+  player both scorers reported leaving or entering. It alters or drops no other play or entry.
+- Nobody else can withdraw their entry, and a withdrawn one is never altered or removed. It can only
+  leave a play that a logged ruling wrote, and not if it was named in `over`.
 - The referee can't change the book without adding to its rulings. Nobody else can add to those,
   and a ruling is never altered.
 - A ruling that's logged is the one that was made, and it loses or invents no entry.
 
-All but the last of those four are also checked on every write.
+All but the last of those five are also checked on every write.
 
 **Only tested.** The proofs stop at the functions that change and show a book, and at the stored
 rules, so these rest on tests:
-- That a route gives the book the play or ruling that it was sent, saves an entry that it
+- That a route gives the book the play, withdrawal or ruling that it was sent, saves what it
   acknowledges, and sends what the book shows, including a ruling's `flagged` and `may_repeat`.
   Generated requests are compared with a book that's kept beside the server.
 - That each play counts once however the scorers' reports interleave, as does each stoppage however
   they pair and split it, and that no id is used twice. Generated games are also compared, step by
   step, with a plain scorebook in src/model.tests.
+- That no play ever has a withdrawn entry, over a whole game. The proofs show that each step moves
+  entries and never copies them, but not that their ids differ.
 - Which of two equally close rivals a conflict picks, its `differences`, and the order of entries,
   disputes and players.
 - Sign-in, revoking a token even as it's being used, and that no reply tells anyone but the league
