@@ -50,11 +50,7 @@ fn recorded_entries(book: Book) -> List<EntryView> {
   claim every view in result { is_where_shown(book, view) }
 
   var views = List<EntryView>()
-  for at, recorded in book.record {
-    invariant every it: Entry {
-      times_shown(views, it) == book.record[..at].sum(earlier => earlier.entries.count_of(it))
-    }
-
+  for recorded in book.record {
     spec so_far = views
     for done, entry in recorded.entries {
       invariant every it: Entry {
