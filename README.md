@@ -183,54 +183,62 @@ The proofs hold for every input, of the calls that return.
 - A team's total is the sum of its players' points, and it has five different players on court. A
   player who has fouled out and left is never on court later in the record. No substitution is
   partly made.
-- Each official play has just the flags that the table above gives it. Just the right fouls earn
-  free throws or put a player out, and just the impossible substitutions aren't made.
+- Just the right fouls earn free throws or put a player out, and just the impossible substitutions
+  aren't made.
+- Each official play has just the flags that the table above gives it. For `bonus_gained` and
+  `bonus_lost`, that's going by the bonus that was noted for the foul, which is only partly proved
+  (see below).
 - Every entry is listed once, as waiting, dismissed, withdrawn or behind its play.
 - Every waiting entry is in one dispute. A conflict is two scorers' entries that look alike. Two
   such entries are only kept apart if one of them is in a conflict that's at least as close a fit.
-  `may_repeat` is the first five plays that it could be, with those within 15 seconds first.
+  Its `may_repeat` is the first five plays that resemble one of its entries and have none from that
+  scorer, with those within 15 seconds first.
 - An added play's `may_repeat` is just the plays described above.
 
 **Proved of the book:**
 - An entry is refused just if its player isn't on the roster or its scorer is at the limit. Counting
   toward that limit is only tested.
-- An entry that agrees with an official play that its scorer hasn't reported, or is a part of one as
-  described above, is taken for a late report, even if it was really a second free throw. Any other
-  entry makes one play if it agrees with one of the other scorer's that's waiting, and otherwise
-  waits. No entry is ever lost or copied, and any that a play has after a scorer's first is a
-  substitution. Which of several it joins or pairs with is only tested.
-- After a substitution entry, two accounts become one play just if they agree, and it has the
-  players, entries, id, clock and turn described above. Otherwise that step changes nothing. This
-  takes the waiting entries to be oldest first, which is only tested.
+- An entry joins an official play that has none from its scorer, if it agrees with that play or with
+  one of its entries. That holds even if it was really for another play, such as a second free
+  throw. A part of a substitution joins as described above.
+- Any other entry makes one play with an agreeing entry that the other scorer has waiting, or else
+  waits. Which of several it joins or pairs with is only tested.
+- No entry is ever lost or copied. A scorer's further entries for one play are all substitutions.
+- After a substitution entry, its scorer's account at that clock becomes a play just if it agrees
+  with one of the other scorer's. The play is as described above, given that waiting entries are
+  kept oldest first, which is only tested. No other account is compared, so two can agree and still
+  wait.
 - A withdrawal is refused just in the cases above, and then changes nothing. Which refusal it gets
-  is only tested. Otherwise it moves the entry that it names to the withdrawn ones, loses or copies
-  none, and compares a substitution's account as an entry does. If every play had both scorers'
-  entries or a ruling behind it, every play still has.
+  is only tested. Otherwise it withdraws just the entry that it names, and compares a substitution's
+  account as an entry does. Every play still has both scorers or a ruling behind it.
 - Each ruling writes or removes the play or entry that it names, and leaves the other plays as they
   were. A refused one changes nothing. An entry that's named in `over` was waiting, and is moved to
   the play that the ruling writes.
-- The record stays in game order. Plays at the same time stay in the order that they were entered,
-  and one that's ruled `over` the lead's entry takes its clock or turn just as described above. The
-  exceptions are those that the referee has placed with `before`. That's obeyed, and a correction
-  that keeps its time keeps its place. Where a later play goes beside a placed one is only tested.
-- When a foul enters the record, its bonus is noted as it was remembered for one of its entries for
-  that team, or else from just the plays before it, as it is when it's sent again unchanged. That's
-  what `bonus_gained` and `bonus_lost` compare with. Correcting the foul's player, team or time
-  leaves it as it was, unless that brings in a remembered one. That the right bonuses are
-  remembered, kept and used only once is only tested, as is a tie between two.
+- The record stays in game order, and plays at the same time keep their turns. An agreed play's turn
+  is when the lead sent its entry, and one that's ruled `over` the lead's entry takes its clock or
+  turn as described above.
+- A ruling's `before` is obeyed, and a correction that keeps its time keeps its place. Where a later
+  play goes beside one that was placed with `before` is only tested.
+- When a foul becomes official, its bonus is noted from the official plays before it, unless one was
+  remembered while it waited. Correcting its player, team or time keeps that note, unless it brings
+  in a remembered one. Sending it unchanged notes it afresh.
+  **It isn't proved that the right bonus is remembered,** or used only once, or which of two wins a
+  tie. That's only tested, and REVIEWS.md has cases where a changed bonus goes unflagged.
 - The referee never writes an impossible substitution. A play that they write leaves no agreeing
   entry waiting from a scorer that it lacks, and no part that could join it. That it takes in no
   others, and in what order, is only tested.
-- A ruling is carried out if its id exists, it has no `over` or `before`, and any play that it
-  writes is a basket or a foul by a player on the roster. When others are refused is only tested.
+- Up to the game's limit on rulings, one is carried out if any entry that it names is waiting, any
+  play that it names is official, it has no `over` or `before`, and any play that it writes is a
+  basket or a foul by a player on the roster. When others are refused is only tested.
 
 **Proved of every route,** taking the store library's word for how it keeps rows:
 - Only the league changes people or sets up a game, and only a game's crew changes its book.
 - A scorer can only add or withdraw an entry of their own. That makes a play official only along
   with an agreeing entry that the other scorer had waiting, or as a `lineup_change` whose every
   player both scorers reported leaving or entering. It alters or drops no other play or entry.
-- Nobody else can withdraw their entry, and a withdrawn one is never altered or removed. It can only
-  leave a play that a logged ruling wrote, and not if it was named in `over`.
+- Only its sender can withdraw an entry, and a withdrawn one is never altered or removed. An entry
+  can only be withdrawn from a play that the referee accepted, added or corrected, and not if it was
+  named in `over`. That play still counts.
 - The referee can't change the book without adding to its rulings. Nobody else can add to those,
   and a ruling is never altered.
 - A ruling that's logged is the one that was made, and it loses or invents no entry.
