@@ -78,3 +78,102 @@ first.
    coming on for 4. The second scorer reports 3→8, 4→7 and 5→6 at 299. The lead reports 3→8 at 297,
    which pairs off. The four that are left agree, but are shown as two conflicts, since only the
    sender's account at 297 is compared. That's the ticket's procedure, but rule 1 promises more.
+
+## 2027-01-07, at 8860e3e
+Two more bugs, and eight more cases for the owner to decide. Each was seen through the built server.
+The code hasn't changed since the review above, so its findings stand, and aren't repeated.
+
+The games are set up as above. "4→6" is 6 coming on for 4, and a basket has two points. "The four
+fouls" are the three fouls and an away foul by 4 at 350, which both report (play 7).
+
+### What was tried
+- Upgrades: 40 random games from each of four earlier builds, opened by this one and played on.
+  Entries, rulings, scoreboards and idempotency keys were kept. The two oldest builds' games showed
+  some disputes and flags differently, as expected after later changes to those rules. Each earlier
+  build then refused the new data, and left it intact.
+- 2,500 random endgames with no slips, and with stoppages 1 to 6 seconds apart. The score and the
+  team fouls were always right, but 14 left substitutions waiting. Bug 1 is cut down from those.
+- Corrections that are repeated or undone, slips that are sent again, and the gaps that NOTES.md
+  names.
+- 200 races of a withdrawal, an `accept` and an entry with its retry. Each ended as some order of
+  them would. A replaced token and a changed league secret stopped working.
+- A data file that can't grow gets 507, and a retry then counts once. With the data replaced or
+  removed while in use, writes get 503, though /healthz still says ok. When the folder was swapped
+  for a copy, one more entry was acknowledged first, and was saved only in the folder that was moved.
+- A season of 300 games and 120,000 entries took 80 MB of memory, and restarted in 0.6 s. In a full
+  game of lineup changes, the disputes took 0.7 s, and 16 readers at once didn't hold up a write.
+  README.md's example runs.
+
+### Bug 1: with a scorer behind, a substitution pairs off with one from another stoppage
+**Input.** A team swaps players back and forth late in a game. Neither scorer makes a slip, and
+their clocks are the same. They only pair the first stoppage's players differently.
+1. The lead reports 4→7 and 5→6 at 20, 6→4 at 18, and 4→6 at 16 (entries 1 to 4).
+2. The second scorer reports 4→6 and 5→7 at 20, 6→4 at 18, and 4→6 at 16 (entries 5 to 8).
+
+**Right answer.** Three plays, with nothing waiting or flagged, and 1, 2, 3, 6 and 7 on court. That's
+what the same entries give if the scorers take turns. Rule 1 in NOTES.md, which was the stoppages
+ticket's "must hold", says that a stoppage whose accounts agree counts once, "however the scorers
+paired, split or interleaved their entries". The program does follow README.md's "pair off one to
+one, oldest first", so the two can't both stand as they're written.
+
+**What it did.** The stoppage at 20 isn't in the record. Play 4, at 16, has entries 4 and 5. The
+right 6→4 is flagged and not made, four right entries wait as two conflicts, and 1, 2, 3, 5 and 6
+are on court. If the scorers swap lists and the lead is behind, the same four wait, and 4→6 is
+official at 20 and not at 16. It takes stoppages within 5 seconds of each other.
+
+### Bug 2: a slip that's been dismissed or withdrawn still changes a later foul's bonus flag
+**Input.** After the three fouls:
+1. The lead reports an away foul by 4 at 380 that never happened (entry 7), and then an away foul by
+   5 and a free throw by 4, both at 300 (entries 8 and 9).
+2. The referee strikes play 1, and dismisses entry 7.
+3. The referee adds away fouls by 2 at 480 and by 4 at 350. The foul at 300 would now be the fifth.
+4. The referee strikes play 3, which makes it the fourth.
+5. The second scorer reports the foul and the free throw at 300. They become plays 8 and 9.
+
+**Right answer.** Plays 8 and 9 have `bonus_lost`. README.md says that if a strike changes whether a
+waiting foul would earn free throws, "what it would have earned before the first such ruling is
+remembered". The first such ruling is step 4, and NOTES.md counts a scorer's waiting fouls only
+"once they're agreed, accepted or added". Both plays are flagged if entry 7 is never sent.
+
+**What it did.** Nothing is flagged and nothing waits, so the point stands with no warning. Without
+step 4, play 8 has `bonus_gained`, which it doesn't have if entry 7 is never sent. Both go the same
+way if the lead withdraws entry 7. It takes several rulings while one foul waits, so it will be rare.
+
+### For the owner to decide
+README.md, NOTES.md or a ticket allows each of these, or doesn't say, but each could hurt a user.
+The worst come first.
+
+1. **A slip that's mended by both the referee and the scorers counts twice.** Both report a basket
+   by 4 at 300, a slip for 5. The lead tries to withdraw it, and is told to ask the referee, who
+   corrects it to 5. Both scorers also send the basket by 5, before that or after. Home has 4 points
+   for one basket, with no flag or dispute. Only `add` warns with `may_repeat`. A second free throw
+   has to count, but should one player's two field goals at one clock be flagged?
+2. **An entry that's sent again after losing a dispute looks like a new play.** At 300, the lead
+   reports a basket by 4 and the second scorer one by 5, and the referee accepts 1 over 2. The second
+   scorer sends it again, by 4. It's `unmatched` with an empty `may_repeat`, though the very same
+   play is official. Accepting it gives home 4 points, with no warning.
+3. **Adding a missed foul gives no `bonus_gained` if a scorer is behind.** After the three fouls, the
+   lead reports an away foul by 5 at 300. The referee adds a missed one at 350, and the second scorer
+   then reports the one at 300. It earns free throws that were never given, and has no flag. It's
+   flagged if the second scorer's report comes before the `add`. Should an `add` be remembered, as a
+   strike is?
+4. **Adding a missed second free throw can add no point.** Both report an away foul at 300, and the
+   lead reports 4's first free throw, which waits. The referee adds the second, which both missed. It
+   takes in the lead's entry, so home has 1 point and nothing waits. The reply's `may_repeat` is
+   empty, and it doesn't say that an entry was taken in.
+5. **A `bonus_lost` can be cleared by accident.** After the four fouls, both report an away foul by 5
+   at 300 (play 9) and its free throw. Striking play 1 flags both. Each of these clears both flags,
+   and the point stands: sending a correction of the fouler twice with no `idempotency-key`,
+   correcting play 9 to a basket and back, and striking it and adding it with the right fouler.
+6. **A correction can make free throws due with no flag.** After the four fouls, both report an away
+   basket by 5 at 300, and the referee corrects it to a foul. It earns free throws that nobody took,
+   and `flagged` is empty. The same goes for a bonus foul that's corrected to the other team when
+   both teams are in the bonus, if no free throw was made for it.
+7. **A correction that changes who fouled out can flag nothing.** Both report four fouls by 1, a foul
+   by 2 at 350, and 1→6 at 100. The referee corrects the foul at 350 to 1, who so played 250 seconds
+   after fouling out. That foul has `disqualifies`, but `flagged` and `must_leave` are empty. Nor is
+   anything flagged when a correction shows that a player who was sent off had only four fouls.
+8. **A losing entry in the wrong period can give a false `bonus_lost`.** After the four fouls, an away
+   foul at 300 in period 2 is reported rightly by the second scorer, and in period 1 by the lead.
+   Both report its free throw. The referee strikes play 1, and accepts the second scorer's entry over
+   the lead's. The team's first foul of period 2 and its free throw both have `bonus_lost`.
