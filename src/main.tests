@@ -825,6 +825,24 @@ test "a play that the referee accepted or added stands when its entries are with
   })
 }
 
+test "withdrawing the entries of a corrected free throw can't lose the second one" {
+  with_server(() => {
+    gym = open_gym(league_game)
+    shot = basket(300, "4", 1)
+    _ = gym.agree(by_away(foul(300, "1")))
+    _ = gym.correct(gym.agree(basket(300, "5", 1)), shot)
+    replies = [gym.withdraw(gym.lee, 3), gym.withdraw(gym.sam, 4)]
+    second = gym.agree(shot)
+    expect gym.read("scoreboard").int_at("home.points") == 2 and second == 5
+    for reply in replies { expect_refused(reply, :play_needs_entry) }
+
+    _ = gym.send(gym.lee, basket(200, "4"))
+    expect gym.rule(`{"type":"accept","entry":7}`).status() == 201
+    expect_refused(gym.withdraw(gym.lee, 7), :play_needs_entry)
+    expect_refused(gym.withdraw(gym.sam, 7), :not_own_entry)
+  })
+}
+
 test "an entry that was named in `over` stays, so a second free throw still counts" {
   with_server(() => {
     gym = open_gym(league_game)
