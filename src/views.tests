@@ -370,6 +370,18 @@ test "a withdrawn entry stays listed and behind no play, and no play rests on on
   }
 }
 
+test "a withdrawal leaves every official play as it was" (steps: List<Step>) {
+  var twins = game_under_way()
+  for step in steps {
+    twins.take_step(step)
+    for entry in entries(twins.book) {
+      var book = copy twins.book
+      book.withdraw(entry.seat, entry.id, twins.log) catch _ {}
+      expect twins.book.record.all(it => book.record.has(it))
+    }
+  }
+}
+
 fn fouls_shown(book: Book) -> List<PlayView> {
   plays(small_game(), book).filter(it => it.play.action is :foul(_))
 }

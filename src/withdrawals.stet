@@ -13,6 +13,9 @@ pub fn Book.withdraw(edit self, seat: Seat, id: Int, log: [LoggedRuling]) {
   // It does no more than a scorer may.
   claim if succeeds { scorers.withdraws_own_entry(old self, self, seat, log) }
 
+  // It never alters an official play.
+  claim every recorded in old @record { @record.has(recorded) }
+
   // It leaves no play on one scorer's word.
   claim if is_vouched_for(old @record, log) { is_vouched_for(@record, log) }
 
