@@ -1,17 +1,5 @@
 # Notes
 
-## Open question
-**Should a scorer be able to withdraw an entry that an official play rests on?** The ticket lets
-them withdraw any of their own, "however old it is", but leaves striking plays to the referee. Two
-kinds of entry can't go without breaking a rule below, so for now they get 409, `play_needs_entry`:
-- One behind a play that the scorers agreed on, and that the referee has never corrected. The play
-  would be left on one scorer's word, against rule 2.
-- One that the referee named in `over`, which belongs to its play by rule 1. The play would take
-  that scorer's next like report for its own, so a second free throw could be lost.
-
-The scorer has to ask the referee to strike or correct the play. Any other entry behind a play that
-the referee accepted, added or corrected can be withdrawn, and the play stands on the referee's word.
-
 ## What must always hold
 1. A play that both scorers report counts once, and an entry that's named in `over` belongs to that
    play and no other. A stoppage whose accounts agree counts once, however the scorers paired, split
@@ -27,7 +15,8 @@ the referee accepted, added or corrected can be withdrawn, and the play stands o
 6. Only a game's own scorers and referee can change it. A coach can only read.
 7. An entry or a ruling that was acknowledged is never lost, and every change by the referee is
    logged.
-8. Only the scorer who sent an entry can withdraw it.
+8. Only the scorer who sent an entry can withdraw it, and a withdrawal never alters an official
+   play.
 9. A withdrawn entry stays listed, and never counts toward any play.
 
 ## Other rules
@@ -38,8 +27,6 @@ the referee accepted, added or corrected can be withdrawn, and the play stands o
 - An `idempotency-key` belongs to its sender for a day, across all games. Using it for a different
   request gets 409, and so does repeating a request that showed a token.
 - A malformed withdrawal gets 400 from anyone who's signed in, as an entry or a ruling does.
-- A play that loses an entry to a withdrawal keeps its id, clock, turn and bonus, and awaits that
-  report again. It doesn't take in an entry that was waiting already.
 - An entry or a ruling that names a player who isn't on the roster gets 422.
 - Jersey numbers are text of one or two digits, so 0 and 00 are different players.
 - Periods run from 1 to 99, and the clock from 3,600 seconds to 0.

@@ -46,7 +46,7 @@ call $rita $game/scoreboard
 | `POST`, `DELETE /people/:name/token` | league | Replaces or revokes their token |
 | `POST /games` | league | Sets up a game, with its rosters, limits and crew |
 | `POST /games/:id/entries` | its scorers | Reports a play |
-| `POST /games/:id/withdrawals` | its scorers | Takes back an entry of their own |
+| `POST /games/:id/withdrawals` | its scorers | Takes back a waiting entry of their own |
 | `POST /games/:id/rulings` | its referee | Settles a dispute, or corrects the record |
 | `GET /games`, `/games/:id` | signed in | Games, newest first. Pass `next` as `?from=` for more |
 | `GET /games/:id/scoreboard` | signed in | Points, fouls, bonuses and who is on court |
@@ -106,21 +106,18 @@ each group in game order.
 
 ### Withdrawals
 
-A scorer takes back an entry of their own, however old, by sending `{"entry":3}`. The reply is 201,
-with the entry as it was sent and the status `withdrawn`. Like a dismissed entry, it stays listed,
-is in no dispute, never matches again, can't be named in a ruling, and still counts toward its
-scorer's limit. A withdrawal uses no id, isn't a ruling, and is allowed at the limit. Once a
-substitution is withdrawn, what's left of its account is compared, just as after an entry.
-
-**A withdrawal never strikes or corrects a play.** One that the referee accepted, added or corrected
-loses the entry, but still counts. It then awaits that scorer's report again, as if it had been
-added without `over`, so their report of a second free throw would be taken for the first.
+A scorer takes back a waiting entry of their own, however old, by sending `{"entry":3}`. The reply
+is 201, with the entry as it was sent and the status `withdrawn`. Like a dismissed entry, it stays
+listed, is in no dispute, never matches again, can't be named in a ruling, and still counts toward
+its scorer's limit. A withdrawal uses no id, isn't a ruling, and is allowed at the limit. It never
+alters an official play. Once a substitution is withdrawn, what's left of its account is compared,
+just as after an entry.
 
 | Refusal | When |
 |-|-|
 | 403 `not_own_entry` | It's the other scorer's entry, whatever its status |
 | 409 `not_waiting` | The id isn't an entry's, or the entry is already withdrawn or dismissed |
-| 409 `play_needs_entry` | Its play is official only because the scorers agreed, or it was named in `over`. Ask the referee to strike or correct the play |
+| 409 `play_needs_entry` | The entry is behind an official play. Ask the referee to strike or correct the play |
 
 ### Rulings
 
@@ -210,7 +207,7 @@ The proofs hold for every input, of the calls that return.
   wait.
 - A withdrawal is refused just in the cases above, and then changes nothing. Which refusal it gets
   is only tested. Otherwise it withdraws just the entry that it names, and compares a substitution's
-  account as an entry does. Every play still has both scorers or a ruling behind it.
+  account as an entry does. It alters no official play.
 - Each ruling writes or removes the play or entry that it names, and leaves the other plays as they
   were. A refused one changes nothing. An entry that's named in `over` was waiting, and is moved to
   the play that the ruling writes.
@@ -236,9 +233,8 @@ The proofs hold for every input, of the calls that return.
 - A scorer can only add or withdraw an entry of their own. That makes a play official only along
   with an agreeing entry that the other scorer had waiting, or as a `lineup_change` whose every
   player both scorers reported leaving or entering. It alters or drops no other play or entry.
-- Only its sender can withdraw an entry, and a withdrawn one is never altered or removed. An entry
-  can only be withdrawn from a play that the referee accepted, added or corrected, and not if it was
-  named in `over`. That play still counts.
+- Only its sender can withdraw an entry, and only while it waits. A withdrawn one is never altered
+  or removed.
 - The referee can't change the book without adding to its rulings. Nobody else can add to those,
   and a ruling is never altered.
 - A ruling that's logged is the one that was made, and it loses or invents no entry.

@@ -433,7 +433,7 @@ test "a withdrawal only compares the account that its entry was in" {
     each(stray, foul(300, "1"), substitution(299, "1", "2"), by_away(stray), in_period(2, stray))
   var book = book_of([stray, slip] + straight(300), crossed(300))
   book.decide(:dismiss(Dismiss { entry: 1 }))
-  book.withdraw(:lead, 2, [])
+  book.withdraw(:lead, 2)
   expect book.waiting.size == if slip == stray { 0 } else { 4 }
 }
 
@@ -443,12 +443,11 @@ test "the rule for scorers refuses a withdrawal that comes with any other change
   var before = book_of(slips + others + straight(300), crossed(300))
   before.decide(accepting(3))
   before.decide(:dismiss(Dismiss { entry: 4 }))
-  log = [LoggedRuling { at: Moment.epoch(), ruling: accepting(3), play_id: 3 }]
-  before.withdraw(:lead, 5, log)
+  before.withdraw(:lead, 5)
   var after = copy before
-  after.withdraw(:lead, each(1, 2, 3), log)
-  expect scorers.withdraws_own_entry(before, after, :lead, log)
-  expect not scorers.withdraws_own_entry(before, after, :second, log)
+  after.withdraw(:lead, each(1, 2))
+  expect scorers.withdraws_own_entry(before, after, :lead)
+  expect not scorers.withdraws_own_entry(before, after, :second)
 
   match each(0..9) {
     0 => after.dismissed.clear()
@@ -462,5 +461,13 @@ test "the rule for scorers refuses a withdrawal that comes with any other change
     else => after.last_id += 1
   }
 
-  expect not scorers.withdraws_own_entry(before, after, :lead, log)
+  expect not scorers.withdraws_own_entry(before, after, :lead)
+}
+
+test "the rule for scorers refuses a withdrawal from behind a play" {
+  var before = book_of([foul(500, "1")], each(List<Play>(), [foul(500, "1")]))
+  before.decide(if before.record.is_empty() { accepting(1) } else { correcting(1, foul(500, "2")) })
+  var after = copy before
+  after.withdrawn.push(after.record[0].entries.remove(0))
+  expect not scorers.withdraws_own_entry(before, after, :lead)
 }

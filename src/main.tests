@@ -786,7 +786,7 @@ test "only its own scorer withdraws an entry, and not once it's dismissed" {
   })
 }
 
-test "an entry that a play was agreed on stays, until the referee has corrected that play" {
+test "an entry that a play was agreed on stays, even once the referee has corrected that play" {
   with_server(() => {
     gym = open_gym(league_game)
     _ = gym.agree(basket(400, "4"))
@@ -799,14 +799,13 @@ test "an entry that a play was agreed on stays, until the referee has corrected 
     expect gym.plays() == agreed
 
     _ = gym.correct(1, basket(400, "4", 3))
-    expect gym.withdraw(gym.lee, 1).status() == 201
-    expect_refused(gym.withdraw(gym.lee, 3), :play_needs_entry)
-    expect gym.plays().map(it => it.entries) == [[2], [3, 4, 5]]
+    for id in [1, 3] { expect_refused(gym.withdraw(gym.lee, id), :play_needs_entry) }
+    expect gym.plays().map(it => it.entries) == [[1, 2], [3, 4, 5]]
     expect gym.read("scoreboard").int_at("home.points") == 3
   })
 }
 
-test "a play that the referee accepted or added stands when its entries are withdrawn" {
+test "a play that the referee accepted or added keeps its entries" {
   with_server(() => {
     gym = open_gym(league_game)
     shot = basket(300, "4")
@@ -814,14 +813,17 @@ test "a play that the referee accepted or added stands when its entries are with
     ruled = if each(true, false) { gym.rule(`{"type":"accept","entry":1}`) } else { gym.add(shot) }
     id = ruled.int_at("play_id")
     late = gym.send(gym.sam, shot).int_at("id")
-    expect gym.withdraw(gym.lee, 1).status() == 201 and gym.withdraw(gym.sam, late).status() == 201
-    expect gym.plays() is [left] and left.id == id and left.play == shot and left.entries.is_empty()
-    expect_refused(gym.withdraw(gym.lee, id), :not_waiting)
+    expect_refused(gym.withdraw(gym.lee, 1), :play_needs_entry)
+    expect_refused(gym.withdraw(gym.sam, late), :play_needs_entry)
+    expect gym.plays() is [kept]
+      and kept.id == id
+      and kept.play == shot
+      and kept.entries == [1, late]
+    if id != 1 { expect_refused(gym.withdraw(gym.lee, id), :not_waiting) }
 
-    // It still counts once if they report it again, and a strike only dismisses those reports.
-    expect gym.agree(shot) == id and gym.read("scoreboard").int_at("home.points") == 2
     _ = gym.rule(json.encode(Ruling.strike(Strike { id })))
-    expect gym.statuses() == [:withdrawn, :withdrawn, :dismissed, :dismissed]
+    expect_refused(gym.withdraw(gym.lee, 1), :not_waiting)
+    expect gym.statuses() == [:dismissed, :dismissed]
   })
 }
 
@@ -952,7 +954,7 @@ fn Shadow.enter(edit self, gym: Gym, seat: Seat, play: Play) {
 
 fn Shadow.withdraw(edit self, gym: Gym, seat: Seat, id: Int) {
   reply = gym.withdraw(if seat is :lead { gym.lee } else { gym.sam }, id)
-  @book.withdraw(seat, id, @log) catch refusal { return expect_refused(reply, refusal) }
+  @book.withdraw(seat, id) catch refusal { return expect_refused(reply, refusal) }
   expect views.entries(@book).first_where(it => it.id == id) == json.decode<EntryView>(reply.body)
 }
 

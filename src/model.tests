@@ -127,8 +127,6 @@ pub type Model {
   placed: Set<Int> = Set(),            // the plays that the referee has put before another
   turns: Map<Int, Int> = Map(),        // the plays that took the turn of one of the lead's entries
   memories: Map<Int, Memory> = Map(),  // by entry
-  vouched: Set<Int> = Set(),           // the plays that the referee has written
-  overruled: Set<Int> = Set(),         // the entries that were named in `over`
   last_id: Int = 0,
 }
 
@@ -311,7 +309,6 @@ fn Model.find(self, id: Int) -> Size {
 fn Model.write(edit self, at: Size, id: Int, play: Play) {
   if is_impossible(@before(at), play) { fail Refusal.impossible_substitution }
   @insert(at, id, play)
-  @vouched.add(id)
   for seat in [Seat.lead, Seat.second] {
     for entry in copy @entries {
       if entry.status is :waiting and entry.seat == seat and @is_late_report(entry, @record[at]) {
@@ -334,9 +331,7 @@ pub fn Model.withdraw(edit self, seat: Seat, id: Int) {
   entry = copy @entries[at]
   if entry.seat != seat { fail Refusal.not_own_entry }
   if entry.status is :withdrawn | :dismissed { fail Refusal.not_waiting }
-  if @overruled.has(id) or (entry.play_id is some(play_id) and not @vouched.has(play_id)) {
-    fail Refusal.play_needs_entry
-  }
+  if entry.status is :recorded { fail Refusal.play_needs_entry }
 
   @entries[at] = EntryView { ..entry, status: :withdrawn, play_id: none }
   @compare(seat, entry.play)
@@ -354,7 +349,6 @@ pub fn Model.ruled(self, ruling: Ruling) -> Model {
         loser = next.waiting(id)
         if loser.seat == winner.seat { fail Refusal.same_scorer }
         next.attach(id, winner.id)
-        next.overruled.add(id)
         if winner.seat is :second and are_near(play, loser.play) {
           play.clock = loser.play.clock
           next.turns[winner.id] = id
@@ -371,7 +365,6 @@ pub fn Model.ruled(self, ruling: Ruling) -> Model {
     :add(add) => {
       next.last_id += 1
       for id in add.over else [] { next.attach(next.waiting(id).id, next.last_id) }
-      next.overruled.extend(add.over else [])
       for seat in Seat.all {
         own = next.behind(next.last_id).filter(it => it.seat == seat).map(it => it.play)
         if own.size > 1 and (own + [add.play]).any(it => moves(it) is none) {

@@ -19,20 +19,6 @@ pub data Strike { id: Int }
 pub type Ruling = accept(Accept) | dismiss(Dismiss) | add(Add) | correct(Correct) | strike(Strike)
 pub Ruling is Json { tag = :member("type") }
 
-// Returns whether the ruling names this entry in `over`.
-pub fn Ruling.is_over(self, entry: Int) -> Bool {
-  // The claims on a withdrawal call this too, so it needs one of its own.
-  claim result
-    == ((self is :accept(accept) and accept.over is some(loser) and loser == entry)
-      or (self is :add(add) and add.over is some(losers) and any id in losers { id == entry }))
-
-  match self {
-    :accept(accept) => accept.over == entry
-    :add(add) => add.over is some(ids) and ids.has(entry)
-    :dismiss(_) | :correct(_) | :strike(_) => false
-  }
-}
-
 // `play_id` is the play that the ruling wrote, if it wrote one.
 pub data LoggedRuling is Json { at: Moment, ruling: Ruling, play_id: Int? }
 

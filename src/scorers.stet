@@ -1,7 +1,7 @@
 // All that a scorer may do to a book, for `State.rules` to hold every route to. It looks only at
 // the book before and after, and calls none of the book's code. What it asks of an action has
 // claims of its own.
-import ./book { Book, Entry, LoggedRuling, Recorded, Seat }
+import ./book { Book, Entry, Recorded, Seat }
 import ./play { LineupChange, Play }
 
 // Returns whether the book has gained one entry from this seat, and changed only as that calls for.
@@ -87,16 +87,12 @@ fn joins(before: Book, after: Book, seat: Seat, record: [Recorded], settled: [En
   }
 }
 
-fn differ_only_in_entries(was: Recorded, now: Recorded) -> Bool {
+fn is_confirmed(was: Recorded, now: Recorded, own: Entry) -> Bool {
   now.id == was.id
     and now.play == was.play
     and now.was_in_bonus == was.was_in_bonus
     and now.is_placed == was.is_placed
     and now.lead_turn == was.lead_turn
-}
-
-fn is_confirmed(was: Recorded, now: Recorded, own: Entry) -> Bool {
-  differ_only_in_entries(was, now)
     and has_extra_at(now.entries, was.entries, was.entries.size)
     and (is_first_report(was, own) or is_new_part(was, own))
 }
@@ -177,55 +173,21 @@ fn is_reported_by(seat: Seat, change: LineupChange, entries: [Entry]) -> Bool {
     )
 }
 
-// Returns whether one of this seat's entries has been withdrawn, and the book has changed only as
-// that calls for.
-pub fn withdraws_own_entry(before: Book, after: Book, seat: Seat, log: [LoggedRuling]) -> Bool {
+// Returns whether one of this seat's waiting entries has been withdrawn, and the book has changed
+// only as that calls for. The plays that were official are as they were.
+pub fn withdraws_own_entry(before: Book, after: Book, seat: Seat) -> Bool {
   after.withdrawn.last() is some(own)
     and own.seat == seat
     and has_extra_at(after.withdrawn, before.withdrawn, before.withdrawn.size)
     and after.last_id == before.last_id
     and after.dismissed == before.dismissed
     and after.recalls == before.recalls
-    and (gives_up(before, after, own, log, after.record, []) or any at, new in after.record {
-      is_new_stoppage(before, new)
-        and gives_up(
-          before,
-          after,
-          own,
-          log,
-          after.record[..at] + after.record[at + 1..],
-          new.entries,
-        )
-    })
-}
-
-// `record` and `settled` are as for `takes_entry`.
-fn gives_up(
-  before: Book,
-  after: Book,
-  own: Entry,
-  log: [LoggedRuling],
-  record: [Recorded],
-  settled: [Entry],
-) -> Bool {
-  (record == before.record and stops_waiting(before, after, own, settled))
-    or (is_split(before.waiting, settled, after.waiting) and leaves_play(before, own, log, record))
-}
-
-// The entry wasn't named in `over`. Its play is one that the referee wrote, and is otherwise as it
-// was.
-fn leaves_play(before: Book, own: Entry, log: [LoggedRuling], record: [Recorded]) -> Bool {
-  if record.size != before.record.size or log.any(it => it.ruling.is_over(own.id)) { return false }
-  any at, was in before.record {
-    any from, entry in was.entries {
-      entry == own
-        and log.any(it => it.play_id == was.id)
-        and has_extra_at(was.entries, record[at].entries, from)
-        and differ_only_in_entries(was, record[at])
-        and record[..at] == before.record[..at]
-        and record[at + 1..] == before.record[at + 1..]
-    }
-  }
+    and ((after.record == before.record and stops_waiting(before, after, own, []))
+      or any at, new in after.record {
+        is_new_stoppage(before, new)
+          and has_extra_at(after.record, before.record, at)
+          and stops_waiting(before, after, own, new.entries)
+      })
 }
 
 // The rest shows that `Book.enter` and `Book.withdraw` keep to these rules when they compare
@@ -295,44 +257,40 @@ proof fn still_takes_entry(before: Book, matched: Book, after: Book, seat: Seat,
 }
 
 // The entry has been withdrawn, and the book is otherwise as it was.
-pub spec fn is_given_up(before: Book, after: Book, own: Entry, log: [LoggedRuling]) -> Bool {
+pub spec fn is_given_up(before: Book, after: Book, own: Entry) -> Bool {
   after.withdrawn == before.withdrawn + [own]
     and after.last_id == before.last_id
     and after.dismissed == before.dismissed
     and after.recalls == before.recalls
-    and gives_up(before, after, own, log, after.record, [])
+    and after.record == before.record
+    and stops_waiting(before, after, own, [])
 }
 
-pub proof fn allows_withdrawal(
-  before: Book,
-  midway: Book,
-  after: Book,
-  own: Entry,
-  log: [LoggedRuling],
-) {
-  require is_given_up(before, midway, own, log)
+pub proof fn allows_withdrawal(before: Book, midway: Book, after: Book, own: Entry) {
+  require is_given_up(before, midway, own)
   require after == midway or is_settled(midway, after)
-  claim withdraws_own_entry(before, after, own.seat, log)
+  claim withdraws_own_entry(before, after, own.seat)
 
   prove every at, new in after.record {
     if is_settled_at(midway, after, at) {
-      is_new_stoppage(before, new) and gives_up(before, after, own, log, midway.record, new.entries)
+      is_new_stoppage(before, new)
+        and has_extra_at(after.record, before.record, at)
+        and stops_waiting(before, after, own, new.entries)
     }
   } by {
-    still_gives_up(before, midway, after, own, log, new.entries)
+    still_stops_waiting(before, midway, after, own, new.entries)
   }
 }
 
-proof fn still_gives_up(
+proof fn still_stops_waiting(
   before: Book,
   midway: Book,
   after: Book,
   own: Entry,
-  log: [LoggedRuling],
   settled: [Entry],
 ) {
-  require gives_up(before, midway, own, log, midway.record, [])
+  require stops_waiting(before, midway, own, [])
   require not settled.is_empty() and is_split(midway.waiting, settled, after.waiting)
-  claim gives_up(before, after, own, log, midway.record, settled)
+  claim stops_waiting(before, after, own, settled)
   claim before.waiting.has(settled[0])
 }

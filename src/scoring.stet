@@ -67,9 +67,7 @@ fn withdraw(caller: SignedIn<Text>, request: Request, id: Str, withdrawal: Withd
     seat = game.crew.seat_of(tx.user_id)
       else fail error.forbidden("Only this game's scorers can withdraw entries.")
 
-    game.book.withdraw(seat, withdrawal.entry, state.log_of(id)) catch refusal {
-      fail error_for(refusal)
-    }
+    game.book.withdraw(seat, withdrawal.entry) catch refusal { fail error_for(refusal) }
 
     view = listed_entry(game.book, withdrawal.entry)
     state.games.put(id, game)
@@ -113,7 +111,7 @@ data Rulings is Json { rulings: List<LoggedRuling> }
 fn list_rulings(_: SignedIn<Text>, request: Request, id: Str) -> Rulings {
   database.read(request, state => {
     if not state.games.has(id) { fail error.not_found() }
-    Rulings { rulings: state.log_of(id) }
+    Rulings { rulings: state.rulings.all().under(id).values() }
   })
 }
 

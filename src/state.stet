@@ -60,14 +60,9 @@ pub fn State.is_qualified(self, crew: Crew) -> Bool {
     and @people.get(crew.referee)?.role == :referee
 }
 
-pub fn State.log_of(self, game_id: Str) -> List<LoggedRuling> {
-  @rulings.all().under(game_id).values()
-}
-
 // Returns whether this scorer may make this change to a game's book.
-fn State.lets_scorer(self, seat: Seat, game_id: Str, was: Book, now: Book) -> Bool {
-  scorers.adds_own_entry(was, now, seat)
-    or scorers.withdraws_own_entry(was, now, seat, @log_of(game_id))
+fn lets_scorer(seat: Seat, was: Book, now: Book) -> Bool {
+  scorers.adds_own_entry(was, now, seat) or scorers.withdraws_own_entry(was, now, seat)
 }
 
 pub State is saved_state.Stored {
@@ -115,9 +110,8 @@ pub State is saved_state.Stored {
       earlier = was else return true
       game = now else return false
       crew = earlier.crew
-      (tx.user_id == crew.lead_scorer and before.lets_scorer(:lead, id, earlier.book, game.book))
-        or (tx.user_id == crew.second_scorer
-          and before.lets_scorer(:second, id, earlier.book, game.book))
+      (tx.user_id == crew.lead_scorer and lets_scorer(:lead, earlier.book, game.book))
+        or (tx.user_id == crew.second_scorer and lets_scorer(:second, earlier.book, game.book))
         or (tx.user_id == crew.referee
           and rulings.count_under(id) > before.rulings.count_under(id)
           and game.book.withdrawn == earlier.book.withdrawn)

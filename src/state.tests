@@ -126,14 +126,9 @@ test "a ruling is written by the referee, and only if it's logged" {
   }
 }
 
-fn withdrawn(book: Book, seat: Seat, id: Int, log: [LoggedRuling]) -> Book {
-  var next = copy book
-  next.withdraw(seat, id, log)
-  next
-}
-
 test "an entry is withdrawn by its scorer, and by nobody else" {
-  book = withdrawn(book_under_way(), :lead, 2, [])
+  var book = book_under_way()
+  book.withdraw(:lead, 2)
   expect may_write("lee", book)
   for user in ["sam", "rita", "cal", ""] { expect not may_write(user, book) }
   expect not may_write("league", book, rank: league_rank)
@@ -141,28 +136,6 @@ test "an entry is withdrawn by its scorer, and by nobody else" {
   // Nor can it be slipped in along with a ruling or an entry.
   expect not may_write("rita", book, logging: :dismiss(Dismiss { entry: 2 }))
   expect not may_write("sam", entered(book, :second, foul(9, "1")))
-}
-
-test "an entry only leaves a play that its game's referee wrote, and not if it was named in `over`" {
-  accepted = LoggedRuling { at: Moment.epoch(), ruling: accepting(1), play_id: 1 }
-  overruled = LoggedRuling {
-    ..accepted,
-    ruling: :accept(Accept { entry: 1, over: 3, before: none }),
-  }
-
-  (game_id, logged, is_allowed) = each(
-    ("g", accepted, true),
-    ("other", accepted, false),
-    ("g", LoggedRuling { ..accepted, play_id: 2 }, false),
-    ("g", overruled, false),
-  )
-
-  book = entered(book_under_way(), :second, basket(500, "1"))
-  var before = state_with_game()
-  before.games.put("g", Game { ..sample_game(), book })
-  before.rulings.insert((game_id, 0), logged)
-  changed = Game { ..sample_game(), book: withdrawn(book, :second, 3, [accepted]) }
-  expect allows(before, "sam", 0, state => state.games.put("g", changed)) == is_allowed
 }
 
 test "a scorer can't make a play official alone, or empty the book" {

@@ -133,12 +133,10 @@ fn Twins.rule(edit self, ruling: Ruling) {
 fn Twins.withdraw(edit self, seat: Seat, id: Int) {
   before = copy @book
   var refused: Refusal? = none, wanted: Refusal? = none
-  @book.withdraw(seat, id, @log) catch refusal { refused = refusal }
+  @book.withdraw(seat, id) catch refusal { refused = refusal }
   @plain.withdraw(seat, id) catch refusal { wanted = refusal }
   expect refused == wanted
-  if refused is none {
-    expect scorers.withdraws_own_entry(before, @book, seat, @log)
-  }
+  if refused is none { expect scorers.withdraws_own_entry(before, @book, seat) }
 }
 
 fn Twins.take_step(edit self, step: Step) {
@@ -376,7 +374,7 @@ test "a withdrawal leaves every official play as it was" (steps: List<Step>) {
     twins.take_step(step)
     for entry in entries(twins.book) {
       var book = copy twins.book
-      book.withdraw(entry.seat, entry.id, twins.log) catch _ {}
+      book.withdraw(entry.seat, entry.id) catch _ {}
       expect twins.book.record.all(it => book.record.has(it))
     }
   }

@@ -107,7 +107,7 @@ try:
     assert shown["scoreboard"]["home"]["points"] == RULINGS - 6
     assert len(shown["disputes"]["disputes"]) == 2 * ENTRIES - 2
 
-    # Both limits have been reached, and a scorer can still withdraw an entry that no play needs.
+    # Both limits have been reached, and a scorer can still withdraw a waiting entry.
     began = time.monotonic()
     assert call(sam, f"{game}/withdrawals", {"entry": 2 * ENTRIES})["status"] == "withdrawn"
     print(f"withdrawal: {(time.monotonic() - began) * 1000:.0f} ms")
