@@ -687,6 +687,45 @@ test "a stoppage counts once when all its entries are sent at the same time" {
   })
 }
 
+// Each flagged play's id, with its flags as they're sent.
+fn Gym.flags(self) -> List<(Int, Text)> {
+  @plays().filter(it => not it.flags.is_empty()).map(it => (it.id, json.encode(it.flags)))
+}
+
+test "a basket that's mended by both the referee and the scorers is flagged until it's struck" {
+  with_server(() => {
+    gym = open_gym(league_game)
+    shot = basket(300, "5")
+    _ = gym.correct(gym.agree(basket(300, "4")), shot)
+    expect gym.agree(shot) == 3 and gym.read("scoreboard").int_at("home.points") == 4
+    expect gym.flags() == [(3, `["double_basket"]`)]
+
+    expect gym.correct(3, shot).json_at("flagged") == "[3]"
+    expect gym.rule(`{"type":"strike","id":3}`).json_at("flagged") == "[]"
+    expect gym.read("scoreboard").int_at("home.points") == 2
+  })
+}
+
+test "accepting both sides of a conflict flags the later basket, but no foul or free throw" {
+  with_server(() => {
+    gym = open_gym(league_game)
+    _ = gym.send(gym.lee, basket(300, "1"))
+    _ = gym.send(gym.sam, basket(295, "1", 3))
+    _ = gym.rule(`{"type":"accept","entry":1}`)
+    expect gym.rule(`{"type":"accept","entry":2}`).json_at("flagged") == "[2]"
+    expect gym.correct(2, basket(294, "1", 3)).json_at("flagged") == "[]"
+
+    shot = basket(300, "1", 1)
+    _ = gym.add(by_away(basket(300, "1")))
+    for play in [by_away(foul(300, "1")), shot, shot] {
+      expect gym.add(play).json_at("flagged") == "[]"
+    }
+
+    expect gym.add(basket(300, "6")).json_at("flagged") == "[7]"
+    expect gym.flags() == [(7, `["not_on_court","double_basket"]`)]
+  })
+}
+
 fn Gym.withdraw(self, scorer: TestClient, entry: Int) -> Reply {
   scorer.post("{@path}/withdrawals", json.object().put("entry", entry).finish())
 }
