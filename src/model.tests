@@ -97,6 +97,7 @@ fn is_part(part: Play, whole: Play) -> Bool {
 
 fn time_of(play: Play) -> (Int, Int) { (play.period, -play.clock) }
 fn is_free_throw(play: Play) -> Bool { play.action is :basket(shot) and shot.points == 1 }
+fn is_field_goal(play: Play) -> Bool { play.action is :basket(shot) and shot.points != 1 }
 
 fn is_shot_for(shot: Play, foul: Play) -> Bool {
   is_free_throw(shot)
@@ -425,6 +426,11 @@ fn Model.shown_at(self, at: Size) -> PlayView {
       some(cause) => if @has_lost_bonus(cause) { flags.push(:bonus_lost) }
       none => flags.push(:no_foul)
     }
+  }
+
+  if is_field_goal(play)
+      and earlier.any(it => is_field_goal(it) and it.team == play.team and are_near(it, play)) {
+    flags.push(:double_basket)
   }
 
   PlayView {

@@ -4,8 +4,16 @@ import json { Json }
 import ./play { Action, Period, Play }
 import ./setup { Jersey, Limits, Setup, Side, Team, are_different }
 
-// Why a play looks wrong. The last three come from review.stet.
-pub type Flag = not_on_court | already_on_court | fouled_out | bonus_gained | bonus_lost | no_foul
+// Why a play looks wrong. The last four come from review.stet.
+pub type Flag =
+  | not_on_court
+  | already_on_court
+  | fouled_out
+  | bonus_gained
+  | bonus_lost
+  | no_foul
+  | double_basket
+
 pub Flag is Json
 
 // What a play came to, given the plays before it.

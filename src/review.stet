@@ -55,12 +55,26 @@ spec fn free_throw_flags(setup: Setup, record: [Recorded], play: Play) -> [Flag]
   flag_if(not has_foul, :no_foul) + flag_if(has_lost, :bonus_lost)
 }
 
+spec fn is_double_of(play: Play, other: Play) -> Bool {
+  (play.action is :basket(basket) and basket.points >= 2)
+    and (other.action is :basket(first) and first.points >= 2)
+    and other.team == play.team
+    and other.period == play.period
+    and -5 <= other.clock - play.clock <= 5
+}
+
+spec fn basket_flags(record: [Recorded], at: Int) -> [Flag] {
+  recorded = record.get(at) else return []
+  flag_if(record[..at].any(it => is_double_of(recorded.play, it.play)), :double_basket)
+}
+
 // Every flag in README.md's table that this play should have.
 pub spec fn flags_at(setup: Setup, record: [Recorded], at: Int) -> [Flag] {
   recorded = record.get(at) else return []
   player_flags(setup, plays_of(record)[..at], recorded.play)
     + foul_flags(setup, record, at)
     + free_throw_flags(setup, record, recorded.play)
+    + basket_flags(record, at)
 }
 
 // Returns an outcome for each play in the record.

@@ -380,6 +380,22 @@ test "a withdrawal leaves every official play as it was" (steps: List<Step>) {
   }
 }
 
+test "however they became official, no two unflagged baskets could be the same one" (
+  steps: List<Step>,
+) {
+  var twins = Twins {}
+  for step in steps {
+    twins.take_step(step)
+    trusted = plays(small_game(), twins.book)
+      .filter(it => it.play.action is :basket(shot) and shot.points > 1)
+      .filter(it => it.flags.all(flag => flag is :not_on_court | :fouled_out))
+      .map(it => it.play)
+    for shot in trusted {
+      expect trusted.count(it => it.team == shot.team and it.is_within(5, shot)) == 1
+    }
+  }
+}
+
 fn fouls_shown(book: Book) -> List<PlayView> {
   plays(small_game(), book).filter(it => it.play.action is :foul(_))
 }
