@@ -18,6 +18,7 @@
 8. Only the scorer who sent an entry can withdraw it, and a withdrawal never alters an official
    play.
 9. A withdrawn entry stays listed, and never counts toward any play.
+10. A basket of two or three points that may be counting twice is flagged.
 
 ## Other rules
 - A person's name and role never change, and a name is never given to anyone else.

@@ -159,6 +159,11 @@ A ruling that writes an impossible substitution gets 409. The reply lists every 
 | `bonus_gained` | This foul earns free throws, and didn't when it was called or last let stand |
 | `bonus_lost` | This foul no longer earns free throws, or this free throw belongs to such a foul |
 | `no_foul` | This free throw has no foul by the other team within 5 seconds |
+| `double_basket` | This basket has two or three points, and its team has another such earlier in the record, in that period and within 5 seconds |
+
+A play's flags come in that order. The referee can't let a `double_basket` stand, so it lasts until
+one of the two baskets is struck or corrected. It has two limits: two real quick baskets are flagged
+too, and a repeated foul or free throw isn't.
 
 A free throw belongs to one foul: the other team's nearest on the clock within 5 seconds, or on a
 tie the earliest in the record. That goes only by the clock, so striking one of two quick fouls may

@@ -108,6 +108,7 @@ pub fn Play.is_before(self, other: Play) -> Bool {
 }
 
 pub fn Play.is_free_throw(self) -> Bool { @action is :basket(basket) and basket.points == 1 }
+pub fn Play.is_field_goal(self) -> Bool { @action is :basket(basket) and basket.points > 1 }
 
 pub spec fn Play.players(self) -> [Jersey] {
   match @action {

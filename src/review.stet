@@ -1,5 +1,6 @@
 // Finds the official plays that look wrong. The replay flags players who shouldn't be playing, and
-// this adds the free throws that shouldn't have been taken, or that should have been.
+// this adds the free throws that shouldn't have been taken, or that should have been, and the
+// baskets that may count twice.
 import ./book { Book, Recorded, plays_of }
 import ./play { Play, agreeing_seconds }
 import ./replay {
@@ -133,7 +134,34 @@ pub fn outcomes(setup: Setup, book: Book) -> List<Outcome> {
     if has_lost { reviewed[at].flags.push(:bonus_lost) }
   }
 
+  spec with_free_throws = reviewed
+  for at in 0..book.record.size {
+    invariant reviewed.size == with_free_throws.size
+    invariant every i in 0..with_free_throws.size {
+      is_with(
+        reviewed[i],
+        with_free_throws[i],
+        if i < at { basket_flags(book.record, i) } else { [] },
+      )
+    }
+
+    if is_double_basket(book, at) { reviewed[at].flags.push(:double_basket) }
+  }
+
   reviewed
+}
+
+// The record is in game order, so the team's previous field goal is the nearest.
+fn is_double_basket(book: Book, at: Size) -> Bool {
+  proved require at < book.record.size
+  claim basket_flags(book.record, at) == flag_if(result, :double_basket)
+
+  shot = book.record[at].play
+  if not shot.is_field_goal() { return false }
+  previous = book.record[..at].last_where(
+    it => it.play.is_field_goal() and it.play.team == shot.team
+  ) else return false
+  previous.play.is_within(agreeing_seconds, shot)
 }
 
 data Whistle { against: Side, period: Int, clock: Int }
