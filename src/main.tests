@@ -380,9 +380,15 @@ test "a play is only added over waiting entries, and one from each scorer" {
   })
 }
 
-// These become plays 1, 3, 5 and 7, and put the home team in the bonus.
+// These become plays 1, 3 and 5.
+fn Gym.agree_three_fouls(self) {
+  for at, player in ["1", "2", "3"] { _ = @agree(by_away(foul(500 - 50 * at, player))) }
+}
+
+// The fourth is play 7, and puts the home team in the bonus.
 fn Gym.agree_four_fouls(self) {
-  for at, player in ["1", "2", "3", "4"] { _ = @agree(by_away(foul(500 - 50 * at, player))) }
+  @agree_three_fouls()
+  _ = @agree(by_away(foul(350, "4")))
 }
 
 test "a foul that lost its bonus while in dispute is flagged, even after a restart" {
@@ -723,6 +729,35 @@ test "accepting both sides of a conflict flags the later basket, but no foul or 
 
     expect gym.add(basket(300, "6")).json_at("flagged") == "[7]"
     expect gym.flags() == [(7, `["not_on_court","double_basket"]`)]
+  })
+}
+
+// The away team's fourth and fifth fouls, seconds apart, and the free throw for the fifth.
+fn quick_fouls(clock: SecondsLeft) -> List<Play> {
+  [by_away(foul(clock, "4")), by_away(foul(clock - 3, "5")), basket(clock - 3, "4", 1)]
+}
+
+test "with the lead behind, the second of two quick fouls is flagged when it loses its bonus" {
+  with_server(() => {
+    gym = open_gym(league_game)
+    gym.agree_three_fouls()
+    gym.send_all(gym.sam, quick_fouls(24))
+    _ = gym.rule(`{"type":"strike","id":1}`)
+    gym.send_all(gym.lee, quick_fouls(20))
+    expect gym.flags() == [(11, `["bonus_lost"]`), (12, `["bonus_lost"]`)]
+  })
+}
+
+test "with the lead behind and no strike, two quick fouls aren't flagged" {
+  with_server(() => {
+    gym = open_gym(league_game)
+    gym.agree_three_fouls()
+    (by_lead, by_second, ahead) = (quick_fouls(20), quick_fouls(24), each(1, 3))
+    gym.send_all(gym.sam, by_second[..ahead])
+    _ = gym.send(gym.lee, by_lead[0])
+    gym.send_all(gym.sam, by_second[ahead..])
+    gym.send_all(gym.lee, by_lead[1..])
+    expect gym.flags().is_empty() and gym.waiting() == 0
   })
 }
 
