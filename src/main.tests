@@ -761,6 +761,35 @@ test "with the lead behind and no strike, two quick fouls aren't flagged" {
   })
 }
 
+test "a foul that's agreed while an earlier one is in dispute keeps the bonus that was called" {
+  with_server(() => {
+    gym = open_gym(league_game)
+    gym.agree_three_fouls()
+    _ = gym.send(gym.lee, by_away(foul(350, "4")))
+    _ = gym.send(gym.sam, by_away(foul(350, "5")))
+    for play in [by_away(foul(300, "5")), basket(300, "4", 1)] { _ = gym.agree(play) }
+    in_dispute = gym.flags()
+    expect gym.rule(`{"type":"accept","entry":7,"over":8}`).json_at("flagged") == "[]"
+    expect gym.rule(`{"type":"strike","id":1}`).json_at("flagged") == "[9,11]"
+    expect in_dispute == [(9, `["bonus_lost"]`), (11, `["bonus_lost"]`)]
+  })
+}
+
+test "a withdrawn foul can leave a false bonus flag, but a losing entry in another period can't" {
+  with_server(() => {
+    gym = open_gym(league_game)
+    gym.agree_three_fouls()
+    _ = gym.send(gym.lee, by_away(foul(380, "4")))
+    expect gym.agree(by_away(foul(300, "5"))) == 8 and gym.withdraw(gym.lee, 7).status() == 201
+    expect gym.flags() == [(8, `["bonus_lost"]`)]
+    expect gym.correct(8, by_away(foul(300, "5"))).json_at("flagged") == "[]"
+
+    _ = gym.send(gym.lee, by_away(foul(200, "1")))
+    _ = gym.send(gym.sam, in_period(2, by_away(foul(200, "1"))))
+    expect gym.rule(`{"type":"accept","entry":11,"over":10}`).json_at("flagged") == "[]"
+  })
+}
+
 fn Gym.withdraw(self, scorer: TestClient, entry: Int) -> Reply {
   scorer.post("{@path}/withdrawals", json.object().put("entry", entry).finish())
 }
