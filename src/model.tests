@@ -118,16 +118,12 @@ pub fn foul_for(shot: Play, plays: [Play]) -> Size? {
 
 data Official { id: Int, play: Play, was_in_bonus: Bool = false }
 
-// What a waiting foul had ahead of it when a ruling put its bonus in doubt, and the entries that
-// had been sent by then.
-data Memory { fouls: Int, sent_up_to: Int }
-
 pub type Model {
   pub readonly entries: List<EntryView> = [],  // oldest first
   record: List<Official> = [],
   placed: Set<Int> = Set(),            // the plays that the referee has put before another
   turns: Map<Int, Int> = Map(),        // the plays that took the turn of one of the lead's entries
-  memories: Map<Int, Memory> = Map(),  // by entry
+  bonus_calls: Set<Int> = Set(),       // the foul entries that were called in the bonus
   last_id: Int = 0,
 }
 
@@ -178,62 +174,22 @@ fn Model.insert(edit self, at: Size, id: Int, play: Play) {
   @record.insert(at, Official { id, play, was_in_bonus: is_bonus_foul(@before(at), play) })
 }
 
-fn Model.waiting_fouls(self) -> List<EntryView> {
-  @entries.filter(it => it.status is :waiting and it.play.action is :foul(_))
+fn Model.is_called_in_bonus(self, seat: Seat, play: Play) -> Bool {
+  own = @entries.filter(it => it.status is :waiting and it.seat == seat).map(it => it.play)
+  known = (@record.map(it => it.play) + own).filter(it => not (play.clock - it.clock > 5))
+  is_bonus_foul(known, play)
 }
 
-// The ids of its team's official fouls in the period that this entry would come after.
-fn Model.fouls_ahead_of(self, entry: EntryView) -> List<Int> {
-  var trial = copy self
-  at = trial.place(entry.id, entry.play, none)
-  @record[..at]
-    .filter(it => team_fouls([it.play], entry.play.team, entry.play.period) == 1)
-    .map(it => it.id)
-}
-
-fn Model.remember_changes(edit self, earlier: Model) {
-  for entry in @waiting_fouls() {
-    (was, now) = (earlier.fouls_ahead_of(entry).size, @fouls_ahead_of(entry).size)
-    backlog = @waiting_fouls()
-      .filter(
-        it => it.seat == entry.seat and (time_of(it.play), it.id) < (time_of(entry.play), entry.id)
-      )
-      .map(it => it.play)
-
-    for real in 0..=team_fouls(backlog, entry.play.team, entry.play.period) {
-      if (was + real >= team_limit) != (now + real >= team_limit) and not @memories.has(entry.id) {
-        @memories[entry.id] = Memory { fouls: was, sent_up_to: @last_id }
-      }
-    }
-  }
-}
-
-// Gives a play the bonus that was remembered for its entries before the id `since` was given out.
-fn Model.use_memories(edit self, id: Int, since: Int? = none) {
+// If this play is a foul, it takes the bonus of its oldest entry for that foul.
+fn Model.use_call(edit self, id: Int) {
   at = @record.find_where(it => it.id == id) else return
   play = @record[at].play
   if play.action is not :foul(_) { return }
-  var found = List<(Int, Bool, Int)>()
-  for entry in @behind(id).filter(it => it.play.team == play.team) {
-    memory = @memories.swap_remove(entry.id) else continue
-    if since is some(first) and memory.sent_up_to >= first { continue }
-    found.push((memory.sent_up_to, entry.id != id, memory.fouls))
-  }
+  oldest = @behind(id).first_where(
+    it => it.play.action is :foul(_) and it.play.team == play.team and are_near(it.play, play)
+  )
 
-  if found.min_by(it => (it.0, it.1)) is some(first) {
-    @record[at].was_in_bonus = first.2 >= team_limit
-  }
-}
-
-fn Model.follow_new_play(edit self, id: Int) {
-  @use_memories(id)
-  for entry in @waiting_fouls() {
-    memory = copy (@memories.get(entry.id) else continue)
-    was_sent = @behind(id).any(it => it.seat == entry.seat and it.id <= memory.sent_up_to)
-    if was_sent and @fouls_ahead_of(entry).has(id) {
-      @memories[entry.id] = Memory { ..memory, fouls: memory.fouls + 1 }
-    }
-  }
+  if oldest is some(entry) { @record[at].was_in_bonus = @bonus_calls.has(entry.id) }
 }
 
 pub fn Model.enter(edit self, seat: Seat, play: Play) {
@@ -284,6 +240,7 @@ fn Model.merge(edit self, entries: [EntryView]) {
 fn Model.join_or_pair(edit self, seat: Seat, play: Play) {
   @last_id += 1
   new = EntryView { id: @last_id, seat, play, status: :waiting, play_id: none }
+  if @is_called_in_bonus(seat, play) { @bonus_calls.add(new.id) }
   @entries.push(new)
   if @record.first_where(it => @is_late_report(new, it)) is some(official) {
     return @attach(new.id, official.id)
@@ -296,7 +253,7 @@ fn Model.join_or_pair(edit self, seat: Seat, play: Play) {
   lead = if seat is :lead { new } else { partner }
   for id in [partner.id, new.id] { @attach(id, lead.id) }
   @insert(@place(lead.id, lead.play, none), lead.id, lead.play)
-  @follow_new_play(lead.id)
+  @use_call(lead.id)
 }
 
 fn Model.waiting(self, id: Int) -> EntryView {
@@ -357,7 +314,7 @@ pub fn Model.ruled(self, ruling: Ruling) -> Model {
       }
 
       next.write(next.place(winner.id, play, accept.before), winner.id, play)
-      next.follow_new_play(winner.id)
+      next.use_call(winner.id)
     }
     :dismiss(dismiss) => {
       id = next.waiting(dismiss.entry).id
@@ -378,7 +335,7 @@ pub fn Model.ruled(self, ruling: Ruling) -> Model {
       }
 
       next.write(next.place(next.last_id, add.play, add.before), next.last_id, add.play)
-      next.follow_new_play(next.last_id)
+      next.use_call(next.last_id)
     }
     :correct(correct) => {
       var at = next.find(correct.id)
@@ -389,22 +346,15 @@ pub fn Model.ruled(self, ruling: Ruling) -> Model {
 
       next.write(at, correct.id, correct.play)
       is_changed = correct.play != was.play or correct.before is not none
-      if is_changed and [was.play, correct.play].all(it => it.action is :foul(_)) {
+      if was.play.action is not :foul(_) {
+        next.use_call(correct.id)
+      } else if is_changed and correct.play.action is :foul(_) {
         next.record[at].was_in_bonus = was.was_in_bonus
       }
-
-      if was.play.action is :foul(_) and was.play.team == correct.play.team {
-        next.use_memories(correct.id, since: if is_changed { correct.id } else { 0 })
-      } else {
-        next.use_memories(correct.id)
-      }
-
-      next.remember_changes(self)
     }
     :strike(strike) => {
       next.record.remove(next.find(strike.id))
       next.dismiss_where(it => it.play_id == strike.id)
-      next.remember_changes(self)
     }
   }
 

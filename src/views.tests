@@ -621,6 +621,94 @@ test "however disputes over who did it are settled, the plays stay in the lead s
   expect book.plays() == in_game_order(played)
 }
 
+// A game of home fouls, each by a player of its own, and what was called on court for each.
+data Floor {
+  setup: Setup,
+  drift: Drift,  // of the second scorer's clock
+  book: Book = Book(),
+  fouls: List<(Play, Settling)> = [],
+  called_in_bonus: Set<Jersey> = Set(),
+  annulled: Int = 0,                // how many of the fouls have been struck, or are now baskets
+  sent: [List<Int>; 2] = [[], []],  // each scorer's entries
+  disputes: List<Ruling> = [],      // the rulings that are still to be made
+}
+
+fn Floor.send_next(edit self, seat: Seat) {
+  n = @sent[Int(seat)].size
+  (play, settling) = copy (@fouls.get(n) else return)
+  is_right = settling is :agreed
+    or settling == if seat is :lead { :lead_wins } else { :second_wins }
+  player = if is_right { n + 10 } else { n + 40 + 30 * Int(seat) }
+  clock = if seat is :lead { play.clock } else { play.clock + @drift }
+  id = @book.enter(@setup, seat, samples.foul(clock, "{player}"))
+  @sent[Int(seat)].push(id)
+
+  (lead, second) = (@sent[0].get(n) else return, @sent[1].get(n) else return)
+  @disputes.push(match settling {
+    :agreed => return
+    :lead_wins => :accept(Accept { entry: lead, over: second, before: none })
+    :second_wins => :accept(Accept { entry: second, over: lead, before: none })
+    :added => :add(Add { play, over: [lead, second], before: none })
+  })
+}
+
+fn Floor.catch_up(edit self, seat: Seat) {
+  while @sent[Int(seat)].size < @fouls.size { @send_next(seat) }
+}
+
+type Event =
+  | foul(Seat, Tick, Settling)  // who reports it at once, and the seconds since the last one
+  | late_report(Seat)
+  | settle(Id)
+  | strike(Id)
+  | toggle(Id)  // The referee corrects a foul to a basket, or back.
+
+fn Floor.play_out(edit self, event: Event) {
+  match event {
+    :foul(seat, gap, settling) => {
+      player = "{@fouls.size + 10}"
+      if @fouls.size - @annulled >= 2 { @called_in_bonus.add(player) }
+      @fouls.push((samples.foul((@fouls.last()?.0.clock else 600) - gap, player), settling))
+      @catch_up(seat)
+    }
+    :late_report(seat) => @send_next(seat)
+    :settle(n) => if not @disputes.is_empty() {
+      _ = @book.rule(@setup, @disputes.remove(n % @disputes.size))
+    }
+    :strike(n) | :toggle(n) => if not @book.record.is_empty() {
+      Recorded { id, play, .. } = copy @book.record[n % @book.record.size]
+      (clock, player) = (play.clock, model.named(play)[0])
+      is_foul = play.action is :foul(_)
+      toggled = if is_foul { samples.basket(clock, player) } else { samples.foul(clock, player) }
+      if is_foul { @annulled += 1 } else if event is :toggle(_) { @annulled -= 1 }
+      _ = @book.rule(@setup, match event {
+        :strike(_) => :strike(Strike { id })
+        else => :correct(Correct { id, play: toggled, before: none })
+      })
+    }
+  }
+}
+
+type Events = List<Event> where it.size <= 30
+
+test "a foul is flagged just if its bonus isn't what was called on court, whoever is behind" (
+  drift: Drift,
+  events: Events,
+) {
+  var floor = Floor { setup: small_game(), drift }
+  floor.setup.home.bench = List.filled_by(90, n => "{n + 10}")
+  for event in events { floor.play_out(event) }
+  for seat in Seat.all { floor.catch_up(seat) }
+  while not floor.disputes.is_empty() { floor.play_out(:settle(1)) }
+
+  expect floor.book.waiting.is_empty()
+  for foul in plays(floor.setup, floor.book).filter(it => it.play.action is :foul(_)) {
+    was_due = floor.called_in_bonus.has(model.named(foul.play)[0])
+    expect foul.flags.has(:bonus_gained) == (foul.earns_free_throws and not was_due)
+    expect foul.flags.has(:bonus_lost) == (was_due and not foul.earns_free_throws)
+  }
+}
+
 test "a corrected game comes out as if it had been right all along" (
   earlier: List<Sketch>,
   mistake: Sketch,
