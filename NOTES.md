@@ -1,5 +1,14 @@
 # Notes
 
+## Open questions
+- **Should a correction that gives a foul an older entry take that entry's bonus?** The referee
+  strikes an early foul, adds a waiting bonus foul with the wrong player or team and no `over`, and
+  then corrects it, which takes the entry in. For now the correction keeps the added foul's bonus,
+  as any correction of a foul does, so its lost bonus isn't flagged.
+- **When does a saved waiting foul with no remembered bonus go by the official fouls before it?**
+  For now it's when it becomes official, even if the other scorer's newer entry has a count. So a
+  strike between the upgrade and then doesn't flag it.
+
 ## What must always hold
 1. A play that both scorers report counts once, and an entry that's named in `over` belongs to that
    play and no other. A stoppage whose accounts agree counts once, however the scorers paired, split
@@ -10,8 +19,8 @@
 4. A team always has five different players on court, and one who has fouled out never comes back.
    No substitution is ever partly made.
 5. After a correction, fouls, disqualifications and bonuses are as if the play had been right all
-   along, and later plays that now look wrong are flagged. A foul whose bonus a strike or a
-   correction changed is flagged, whether it was official or waiting at the time.
+   along, and later plays that now look wrong are flagged. A foul whose bonus differs from how it
+   was called is flagged, whichever scorer is behind.
 6. Only a game's own scorers and referee can change it. A coach can only read.
 7. An entry or a ruling that was acknowledged is never lost, and every change by the referee is
    logged.
@@ -58,15 +67,10 @@
   the other's single basket or foul.
 - Disputes set single entries against each other, and not accounts. A dispute's `may_repeat` leaves
   out a play that has any entry from that scorer, even a part.
-- What a waiting foul would earn goes by the official fouls ahead of it. Those that its scorer had
-  waiting ahead of it count too, once they're agreed, accepted or added. So a strike or a correction
-  flags the same fouls when one scorer is behind, once they've caught up.
-- If both entries of a foul have a remembered bonus, the earlier counts, or the accepted one's if no
-  entry or added play came between the two rulings.
-- A correction can make a team's official foul take in a waiting entry. That entry's bonus only
-  replaces the foul's own if it was remembered before the foul was reported or added.
-- A remembered bonus follows its entry, so it's lost if that's dismissed or withdrawn while it
-  waits, and not named in `over`.
+- A late report of an official foul counts that foul among those before it. That only matters if
+  it's the play's oldest entry, and the play is corrected to something else and back.
+- A saved foul's remembered bonus also counts the earlier fouls that its scorer had waiting at that
+  ruling and still has when the game is opened, even if they're dismissed later.
 - The referee can't let a `no_foul` stand. It lasts until there's a foul near the free throw.
 - Striking a play dismisses its entries, and a dismissed entry never matches again.
 - The scoreboard's period, and so its `in_bonus`, is that of the last official play.

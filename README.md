@@ -169,10 +169,23 @@ A free throw belongs to one foul: the other team's nearest on the clock within 5
 tie the earliest in the record. That goes only by the clock, so striking one of two quick fouls may
 not flag its free throws, which then belong to the other.
 
-A foul's bonus counts as called when it becomes official. But if a strike or a correction changes
-whether a waiting foul would earn free throws, what it would have earned before the first such
-ruling is remembered. Once it's official for that team, by any route and on either scorer's account,
-`bonus_gained` and `bonus_lost` compare with that.
+`bonus_gained` and `bonus_lost` compare the record with how a foul was called:
+- When a foul entry arrives, its team's fouls in that period are counted, if they're official or its
+  scorer has them waiting, and aren't more than 5 seconds later in the game. It was called in the
+  bonus if that count reaches the limit. Nothing changes that afterwards, even dismissing or
+  withdrawing a foul that was counted.
+- When a play becomes an official foul, by any route, it goes by its oldest entry that's a foul of
+  its team and period within 5 seconds of it. With none, it goes by the official fouls before it.
+- Correcting a foul keeps that, and sending it unchanged notes it afresh, from the official fouls
+  before it.
+
+So a bonus foul has `bonus_lost` while a foul that it needs is in dispute. The entries can't always
+tell what was called on court: **a foul that one scorer missed, made up or withdrew can give a false
+bonus flag, or hide one.**
+
+A game that an earlier build saved opens with the bonuses that it had noted or remembered, and a
+foul that was waiting with none goes by the official fouls before it. To go back to that build, you
+need a backup.
 
 ## What's proved, and what's tested
 
@@ -188,8 +201,7 @@ The proofs hold for every input, of the calls that return.
 - Just the right fouls earn free throws or put a player out, and just the impossible substitutions
   aren't made.
 - Each official play has just the flags that the table above gives it. For `bonus_gained` and
-  `bonus_lost`, that's going by the bonus that was noted for the foul, which is only partly proved
-  (see below).
+  `bonus_lost`, that's going by the bonus that was noted for the foul, as described below.
 - Every entry is listed once, as waiting, dismissed, withdrawn or behind its play.
 - Every waiting entry is in one dispute. A conflict is two scorers' entries that look alike. Two
   such entries are only kept apart if one of them is in a conflict that's at least as close a fit.
@@ -205,7 +217,7 @@ The proofs hold for every input, of the calls that return.
   throw. A part of a substitution joins as described above.
 - Any other entry makes one play with an agreeing entry that the other scorer has waiting, or else
   waits. Which of several it joins or pairs with is only tested.
-- No entry is ever lost or copied. A scorer's further entries for one play are all substitutions.
+- No entry is ever lost, copied or changed. A scorer's further entries for one play are all substitutions.
 - After a substitution entry, its scorer's account at that clock becomes a play just if it agrees
   with one of the other scorer's. The play is as described above, given that waiting entries are
   kept oldest first, which is only tested. No other account is compared, so two can agree and still
@@ -221,11 +233,9 @@ The proofs hold for every input, of the calls that return.
   turn as described above.
 - A ruling's `before` is obeyed, and a correction that keeps its time keeps its place. Where a later
   play goes beside one that was placed with `before` is only tested.
-- When a foul becomes official, its bonus is noted from the official plays before it, unless one was
-  remembered while it waited. Correcting its player, team or time keeps that note, unless it brings
-  in a remembered one. Sending it unchanged notes it afresh.
-  **It isn't proved that the right bonus is remembered,** or used only once, or which of two wins a
-  tie. That's only tested, and REVIEWS.md has cases where a changed bonus goes unflagged.
+- A foul entry's count, and the bonus that's noted when a play becomes an official foul or is
+  corrected, follow the three rules above. That this comes to what was called on court, whichever
+  scorer is behind, is only tested.
 - The referee never writes an impossible substitution. A play that they write leaves no agreeing
   entry waiting from a scorer that it lacks, and no part that could join it. That it takes in no
   others, and in what order, is only tested.
@@ -261,4 +271,5 @@ rules, so these rest on tests:
 - Sign-in, revoking a token even as it's being used, and that no reply tells anyone but the league
   who has been added or whose token has been revoked.
 - That acknowledged writes survive crashes and disk faults, and that a retry doesn't count twice.
+- That a game from an earlier build keeps its plays and bonuses.
 - The largest game, through the built server.

@@ -1,6 +1,6 @@
 // A game's scorebook: the official record, and the entries that haven't reached it. An entry is
 // moved and never copied, so it can't stand behind two plays.
-part recalls, rulings, stoppages, withdrawals
+part bonuses, rulings, stoppages, upgrade, withdrawals
 
 import json { Json }
 import server/store
@@ -18,7 +18,18 @@ pub const max_entries_per_scorer = 1_000
 pub type Seat = lead | second
 pub Seat is Json
 
-pub data Entry { id: Int, seat: Seat, play: Play }
+pub data Entry {
+  id: Int,
+  seat: Seat,
+  play: Play,
+
+  // For a foul, how many of its team's its scorer knew of when it arrived, which says whether it
+  // was called in the bonus. A foul that an earlier build saved may have none.
+  fouls_before: Int? = none,
+}
+
+pub Entry is Json { skip fouls_before }
+pub Entry is store.Row
 
 // A play in the official record, with each scorer's entries for it. It has the id of the entry
 // whose description it took, or a new one from the same series if the referee added it.
@@ -27,9 +38,8 @@ pub data Recorded {
   play: Play,
   entries: List<Entry>,
 
-  // Whether it earned bonus free throws when it became an official foul, or by its recall, or when
-  // it was last let stand. That's what the players acted on, so the play is flagged if a replay now
-  // says otherwise.
+  // Whether it was called as a bonus foul, or was one when it was last let stand. That's what the
+  // players acted on, so the play is flagged if a replay now says otherwise.
   was_in_bonus: Bool = false,
 
   // Whether the referee chose its place among the plays at the same time, with `before`.
@@ -47,7 +57,6 @@ pub type Book {
   pub readonly waiting: List<Entry> = [],    // oldest first
   pub readonly dismissed: List<Entry> = [],
   pub readonly last_id: Int = 0,
-  pub readonly recalls: List<Recall> = [],
   pub readonly withdrawn: List<Entry> = [],
 }
   // The record is in game order.
@@ -132,7 +141,6 @@ spec fn Book.awaits(self, seat: Seat, play: Play) -> Bool {
   }
 }
 
-pub Book is store.Row
 pub Book is Equal
 
 pub type Refusal =
@@ -189,10 +197,10 @@ pub fn Book.enter(edit self, setup: Setup, seat: Seat, play: Play) -> Int {
   claim fails
     == (not play.is_on_roster(setup) or (old self).entries_from(seat) >= max_entries_per_scorer)
 
-  // The entry is kept once, and no other is lost or copied.
+  // The entry is kept once, with its count of fouls, and no other is lost, copied or changed.
   claim if succeeds {
     every entry: Entry {
-      @copies(entry) == (old self).copies(entry) + Int(entry == Entry { id: result, seat, play })
+      @copies(entry) == (old self).copies(entry) + Int(is_new_entry(entry, old self, seat, play))
     }
   }
 
@@ -225,6 +233,13 @@ pub fn Book.enter(edit self, setup: Setup, seat: Seat, play: Play) -> Int {
   @last_id
 }
 
+spec fn is_new_entry(entry: Entry, before: Book, seat: Seat, play: Play) -> Bool {
+  entry.id == before.last_id + 1
+    and entry.seat == seat
+    and entry.play == play
+    and has_right_count(entry, before)
+}
+
 // A late report changes no play, an agreed one makes a single play out of two entries, and any
 // other waits.
 spec fn is_matched(setup: Setup, before: Book, after: Book, seat: Seat, play: Play) -> Bool {
@@ -244,7 +259,6 @@ spec fn is_paired(setup: Setup, before: Book, after: Book, play: Play) -> Bool {
       and is_same_play(new.play, play)
       and is_called_bonus(
         setup,
-        before.recalls,
         new.play,
         new.entries,
         is_bonus_foul(setup, plays_of(before.record)[..at], new.play),
@@ -262,11 +276,12 @@ fn Book.match_entry(edit self, setup: Setup, seat: Seat, play: Play) {
   claim scorers.takes_entry(old self, self, seat, @record, [])
   claim if is_in_turn(old @record) { is_in_turn(@record) }
   claim every entry: Entry {
-    @copies(entry) == (old self).copies(entry) + Int(entry == Entry { id: @last_id, seat, play })
+    @copies(entry) == (old self).copies(entry) + Int(is_new_entry(entry, old self, seat, play))
   }
 
   @last_id += 1
-  entry = Entry { id: @last_id, seat, play }
+  fouls_before = if play.action is :foul(_) { some(@fouls_before(seat, play)) } else { none }
+  entry = Entry { id: @last_id, seat, play, fouls_before }
 
   // Entries pair off oldest first. Taking the nearest clock instead could pair one scorer's first
   // free throw with the other's second, and strand the remaining two.
@@ -292,11 +307,9 @@ fn Book.pair(edit self, setup: Setup, from: Size, entry: Entry) {
   prove is_in_game_order(@record)
   earns = outcome_after(setup, @record[..place], recorded.play).earns_free_throws
   prove plays_of(@record[..place]) == plays_of(@record)[..place]
-  recorded.was_in_bonus = called_bonus(setup, @recalls, recorded, earns)
+  recorded.was_in_bonus = called_bonus(setup, recorded, earns)
   prove is_same_play(recorded.play, entry.play)
-  @recalls.retain(it => not it.is_for(recorded))
   @insert(place, recorded)
-  count_in(edit @recalls, @waiting, @record, place)
   prove @waiting == (old @waiting)[..from] + (old @waiting)[from + 1..]
   prove scorers.stops_waiting(old self, self, (old @waiting)[from], [])
   prove @record[place].entries == [(old @waiting)[from], entry]

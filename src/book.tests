@@ -382,7 +382,7 @@ test "the rule for scorers refuses an entry that comes with any other change" {
   after.send(:second, [each(foul(500, "1"), foul(300, "3"), foul(100, "5"))])
   expect scorers.adds_own_entry(before, after, :second)
 
-  match each(0..8) {
+  match each(0..9) {
     0 => after.dismissed.clear()
     1 => after.waiting.retain(entry => entry.id != 4)
     2 => after.waiting.push(Entry { id: 2, seat: :lead, play: foul(9, "1") })
@@ -390,18 +390,10 @@ test "the rule for scorers refuses an entry that comes with any other change" {
     4 => after.record[0].entries.remove(0)
     5 => after.record[0].is_placed = true
     6 => after.record[after.record.size - 1].lead_turn = 9
+    7 => after.waiting[0].fouls_before = 9
     else => after.record[after.record.size - 1].play = foul(9, "1")
   }
 
-  expect not scorers.adds_own_entry(before, after, :second)
-}
-
-test "the rule for scorers keeps the recalls, unless a play becomes official" {
-  var before = book_of([foul(500, "1")], [])
-  before.decide(accepting(1))
-  var after = copy before
-  after.send(:second, [each(foul(500, "1"), foul(100, "5"))])
-  after.recalls.push(Recall { entry: 2, fouls_ahead: 9, last_id: 2 })
   expect not scorers.adds_own_entry(before, after, :second)
 }
 
@@ -457,7 +449,7 @@ test "the rule for scorers refuses a withdrawal that comes with any other change
     4 => after.waiting.retain(entry => entry.id != 6)
     5 => after.record.remove(0)
     6 => after.record[after.record.size - 1].play.clock += 1
-    7 => after.recalls.push(Recall { entry: 6, fouls_ahead: 9, last_id: 6 })
+    7 => after.waiting[0].fouls_before = 9
     else => after.last_id += 1
   }
 
@@ -470,4 +462,56 @@ test "the rule for scorers refuses a withdrawal from behind a play" {
   var after = copy before
   after.withdrawn.push(after.record[0].entries.remove(0))
   expect not scorers.withdraws_own_entry(before, after, :lead)
+}
+
+// A book as an earlier build had it.
+fn saved(book: Book, recalls: List<Recall>) -> BookV1 {
+  BookV1 {
+    record: book.record.map(it => Recorded { ..it, entries: without_counts(it.entries) }),
+    waiting: without_counts(book.waiting),
+    dismissed: book.dismissed,
+    last_id: book.last_id,
+    recalls,
+    withdrawn: book.withdrawn,
+  }
+}
+
+fn without_counts(entries: [Entry]) -> List<Entry> {
+  entries.map(it => Entry { ..it, fouls_before: none })
+}
+
+test "a saved book opens with its plays and entries, and the bonuses that it had noted" {
+  fouls = [foul(500, "1"), foul(400, "2"), foul(300, "3")]
+  var book = book_of(fouls + [basket(200, "1"), basket(100, "1")], fouls)
+  book.decide(:strike(Strike { id: 1 }))
+  book.withdraw(:lead, 4)
+  opened = Book.upgrade(saved(book, []))
+  expect saved(opened, []) == saved(book, [])
+  expect opened.record.map(it => it.was_in_bonus) == [false, true]
+}
+
+test "a saved foul keeps its remembered bonus, counting those that its scorer had waiting" {
+  var book = book_of([foul(500, "1"), foul(400, "2"), foul(300, "3")], [foul(500, "1")])
+  book.decide(:strike(Strike { id: 1 }))
+  book.send(:lead, [foul(450, "4")])
+  is_basket = each(false, true)
+  if is_basket { book.decide(adding_over(basket(300, "3"), [3])) }
+
+  book = Book.upgrade(saved(book, [Recall { entry: 3, fouls_ahead: 1, last_id: 4 }]))
+  book.decide(if is_basket { correcting(6, foul(300, "3")) } else { accepting(3) })
+  expect book.record is [only] and only.was_in_bonus and only.entries[0].fouls_before == 2
+}
+
+test "a saved waiting foul with no remembered bonus goes by the official fouls before it" {
+  fouls = [foul(500, "1"), foul(400, "2"), foul(300, "3")]
+  var book = Book.upgrade(saved(book_of(fouls, []), []))
+  is_in_order = each(true, false)
+  if is_in_order {
+    book.send(:second, fouls)
+  } else {
+    // These entries wait, so they count toward the second scorer's later one.
+    book.send(:second, [foul(500, "4"), foul(400, "5"), fouls[2]])
+  }
+
+  expect book.record.last()?.was_in_bonus == is_in_order
 }

@@ -218,6 +218,8 @@ test "conflicting and unmatched entries are listed as disputes, and don't count"
     expect listed.text_at("disputes.0.kind") == "conflict"
     expect listed.int_at("disputes.0.entries.1.id") == 3
     expect listed.text_at("disputes.1.kind") == "unmatched"
+    expect listed.json_at("disputes.1.entries.0")
+      == json.object().put("id", 2).put("seat", "second").put("play", foul(450, "2")).finish()
     expect gym.read("plays").int_at("plays.size") == 0
   })
 }

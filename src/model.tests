@@ -121,9 +121,9 @@ data Official { id: Int, play: Play, was_in_bonus: Bool = false }
 pub type Model {
   pub readonly entries: List<EntryView> = [],  // oldest first
   record: List<Official> = [],
-  placed: Set<Int> = Set(),            // the plays that the referee has put before another
-  turns: Map<Int, Int> = Map(),        // the plays that took the turn of one of the lead's entries
-  bonus_calls: Set<Int> = Set(),       // the foul entries that were called in the bonus
+  placed: Set<Int> = Set(),       // the plays that the referee has put before another
+  turns: Map<Int, Int> = Map(),   // the plays that took the turn of one of the lead's entries
+  bonus_calls: Set<Int> = Set(),  // the foul entries that were called in the bonus
   last_id: Int = 0,
 }
 

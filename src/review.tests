@@ -108,17 +108,65 @@ test "a foul that lost its bonus while it waited is flagged, however it becomes 
     3 => _ = book.decide(adding(right))
     4 => _ = book.decide(adding(other, over: [5]))
     5 => {
-      _ = book.decide(adding(each(other, by_away(other), basket(300, "3"))))
+      _ = book.decide(adding(basket(300, "3")))
       _ = book.decide(correcting(6, right))
     }
     else => {
-      _ = book.decide(adding(each(by_away(other), basket(300, "3")), over: [5]))
+      _ = book.decide(adding(basket(300, "3"), over: [5]))
       expect flags(book).last() == some([])
       _ = book.decide(correcting(6, other))
     }
   }
 
   expect flags(book).last() == some([:bonus_lost]) and book.waiting.is_empty()
+}
+
+test "correcting a foul keeps its bonus, even if that makes an older entry its own" {
+  var book = lost_while_waiting()
+  wrong = each(foul(299, "4"), by_away(foul(299, "4")))
+  _ = book.decide(
+    if wrong.team is :away { each(adding(wrong), adding(wrong, over: [5])) } else { adding(wrong) }
+  )
+  _ = book.decide(correcting(6, foul(300, "3")))
+  expect flags(book).last() == some([]) and book.waiting.is_empty()
+}
+
+test "a foul that's corrected to a basket and back goes by its entry again" {
+  var book = lost_while_waiting()
+  _ = book.decide(accepting(5))
+  for play in [basket(300, "3"), foul(300, "3")] { _ = book.decide(correcting(5, play)) }
+  expect flags(book).last() == some([:bonus_lost])
+}
+
+test "a foul only goes by an entry that's its team's foul, in its period and within 5 seconds" {
+  (play, is_flagged) = each(
+    (foul(305, "4"), true),
+    (foul(295, "4"), true),
+    (foul(306, "4"), false),
+    (foul(294, "4"), false),
+    (by_away(foul(300, "3")), false),
+    (in_period(2, foul(300, "3")), false),
+  )
+
+  var book = lost_while_waiting()
+  _ = book.decide(adding(play, over: [5]))
+  expect flags(book).last() == some(if is_flagged { [:bonus_lost] } else { [] })
+}
+
+test "an entry counts the official fouls and its scorer's, up to 5 seconds later in the game" {
+  (other, counts) = each(
+    (foul(295, "2"), true),
+    (foul(294, "2"), false),
+    (by_away(foul(400, "2")), false),
+    (in_period(2, foul(400, "2")), false),
+    (basket(400, "2"), false),
+  )
+
+  var book = agreed_book([foul(500, "1")])
+  seats = each([Seat.lead][..], [Seat.second][..], Seat.all[..])
+  for seat in seats { _ = book.send(seat, other) }
+  _ = book.send(:lead, foul(300, "3"))
+  expect book.waiting.last()?.fouls_before == 1 + Int(counts and seats.has(:lead))
 }
 
 test "once the referee lets a waiting foul's lost bonus stand, it stays unflagged" {
@@ -130,7 +178,7 @@ test "once the referee lets a waiting foul's lost bonus stand, it stays unflagge
   }
 }
 
-test "a waiting foul is compared with what it would have earned before the first ruling" {
+test "a waiting foul is compared with how it was called, whatever is ruled meanwhile" {
   var book = agreed_book([basket(500, "1"), foul(400, "2")])
   _ = book.send(:lead, foul(300, "3"))
   _ = book.decide(correcting(1, foul(500, "1")))
@@ -141,7 +189,7 @@ test "a waiting foul is compared with what it would have earned before the first
   expect flags(book).last() == some(if is_undone { [] } else { [:bonus_gained] })
 }
 
-test "if one ruling changes both accounts of a foul, the accepted one's bonus counts" {
+test "of two accounts of a foul in different periods, the accepted one's bonus counts" {
   later = in_period(2, foul(500, "4"))
   var book = agreed_book([foul(500, "1"), foul(400, "2"), later])
   _ = book.send(:lead, foul(300, "3"))
@@ -161,23 +209,27 @@ test "a second account of a foul that was official already doesn't change its bo
   expect flags(book) == [[]] and book.waiting.is_empty()
 }
 
-test "a foul that was waiting ahead of another only counts toward its bonus if it's real" {
+test "a foul that was waiting ahead of another counts toward its bonus, even if it's dismissed" {
   var book = agreed_book([foul(500, "1")])
   for play in [foul(400, "2"), foul(300, "3")] { _ = book.send(:lead, play) }
   _ = book.decide(:strike(Strike { id: 1 }))
   is_real = each(true, false)
   _ = book.decide(if is_real { accepting(3) } else { :dismiss(Dismiss { entry: 3 }) })
   _ = book.decide(accepting(4))
-  expect flags(book) == if is_real { [[], [:bonus_lost]] } else { [[]] }
+  expect flags(book) == if is_real { [[], [:bonus_lost]] } else { [[:bonus_lost]] }
 }
 
-test "a strike that leaves a waiting foul's bonus as it was causes no flag" {
+test "a waiting foul is flagged if added fouls put it in the bonus, and not for a strike alone" {
   var book = agreed_book([foul(500, "1")])
   _ = book.send(:lead, foul(300, "3"))
   _ = book.decide(:strike(Strike { id: 1 }))
-  for play in [foul(450, "1"), foul(400, "2")] { _ = book.decide(adding(play)) }
+  are_missed = each(false, true)
+  if are_missed {
+    for play in [foul(450, "1"), foul(400, "2")] { _ = book.decide(adding(play)) }
+  }
+
   _ = book.decide(accepting(3))
-  expect flags(book) == [[], [], []]
+  expect flags(book) == if are_missed { [[], [], [:bonus_gained]] } else { [[]] }
 }
 
 test "a free throw belongs to the nearest foul, or on a tie the earliest" {

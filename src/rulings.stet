@@ -54,7 +54,6 @@ pub fn Book.rule(edit self, setup: Setup, ruling: Ruling) -> Int? {
     }
   }
 
-  if ruling is :correct(_) | :strike(_) { draft.recalls.append(draft.new_recalls(setup, @record)) }
   self = draft
   written
 }
@@ -128,8 +127,7 @@ fn Book.accept(edit self, setup: Setup, accept: Accept) -> Int {
   }
 
   at = place_for(@record, recorded, accept.before)
-  @write(setup, recorded, at, @recalls)
-  count_in(edit @recalls, @waiting, @record, at)
+  @write(setup, recorded, at)
   winner.id
 }
 
@@ -158,8 +156,7 @@ fn Book.add(edit self, setup: Setup, add: Add) -> Int {
   }
 
   at = place_for(@record, recorded, add.before)
-  @write(setup, recorded, at, @recalls)
-  count_in(edit @recalls, @waiting, @record, at)
+  @write(setup, recorded, at)
   @last_id
 }
 
@@ -180,28 +177,24 @@ fn Book.correct(edit self, setup: Setup, correct: Correct) -> Int {
   var recorded = @record.remove(was_at)
   prove if is_in_turn(old @record) { is_in_turn(@record) }
   keeps_place = correct.before is none and recorded.play.is_within(0, correct.play)
-  kept_bonus = bonus_kept_by(correct, recorded)
-  recalls = @recalls.filter(it => it.outranks(recorded, correct))
+  stays_foul = recorded.play.action is :foul(_) and correct.play.action is :foul(_)
+  is_unchanged = correct.play == recorded.play and correct.before is none
   recorded.play = correct.play
   if not keeps_place { recorded.is_placed = correct.before is not none }
   at = if keeps_place { was_at } else { place_for(@record, recorded, correct.before) }
-  @write(setup, recorded, at, recalls, kept_bonus)
+
+  // Mending a foul's details doesn't undo the free throws that were taken for it, or weren't. The
+  // referee lets those stand by sending the foul unchanged.
+  bonus: Bool? = if not stays_foul {
+    none
+  } else if is_unchanged {
+    outcome_after(setup, @record[..at], correct.play).earns_free_throws
+  } else {
+    recorded.was_in_bonus
+  }
+
+  @write(setup, recorded, at, bonus)
   correct.id
-}
-
-// Mending a foul's details doesn't undo the free throws that were taken for it, or weren't. The
-// referee lets those stand by sending the foul unchanged.
-fn bonus_kept_by(correct: Correct, was: Recorded) -> Bool? {
-  if was.play.action is not :foul(_) or correct.play.action is not :foul(_) { return none }
-  if correct.play == was.play and correct.before is none { return none }
-  was.was_in_bonus
-}
-
-// A play that's already this team's foul has a bonus of its own, so a recall only counts if it's
-// older than the play, and the referee isn't letting the play stand.
-fn Recall.outranks(self, was: Recorded, correct: Correct) -> Bool {
-  if was.play.action is not :foul(_) or was.play.team != correct.play.team { return true }
-  @last_id < was.id and (correct.play != was.play or correct.before is not none)
 }
 
 fn Book.strike(edit self, id: Int) {
@@ -235,28 +228,12 @@ fn place_for(record: [Recorded], new: Recorded, before: Int?) -> Size {
     else fail Refusal.not_simultaneous
 }
 
-// Puts a play into the record on the referee's word.
-fn Book.write(
-  edit self,
-  setup: Setup,
-  take recorded: Recorded,
-  at: Size,
-  recalls: [Recall],
-  kept_bonus: Bool? = none,
-) {
+// Puts a play into the record on the referee's word. `bonus` is for one that was a foul already.
+fn Book.write(edit self, setup: Setup, take recorded: Recorded, at: Size, bonus: Bool? = none) {
   proved require has_one_report_each(recorded.entries) and fits_at(@record, recorded.play, at)
   claim if succeeds {
     @record == (old @record)[..at] + [@record[at]] + (old @record)[at..]
-      and is_written(
-        setup,
-        old @record,
-        self,
-        at,
-        old recorded.id,
-        old recorded.play,
-        recalls,
-        kept_bonus,
-      )
+      and is_written(setup, old @record, self, at, old recorded.id, old recorded.play, bonus)
       and (old recorded.entries).is_prefix_of(@record[at].entries)
       and @record[at].is_placed == old recorded.is_placed
       and @record[at].lead_turn == old recorded.lead_turn
@@ -284,9 +261,7 @@ fn Book.write(
   recorded.take_in(edit @waiting, :lead)
   recorded.take_in(edit @waiting, :second)
 
-  usual = kept_bonus else outcome.earns_free_throws
-  recorded.was_in_bonus = called_bonus(setup, recalls, recorded, usual)
-  @recalls.retain(it => not it.is_for(recorded))
+  recorded.was_in_bonus = bonus else called_bonus(setup, recorded, outcome.earns_free_throws)
   @insert(at, recorded)
 }
 
@@ -329,8 +304,7 @@ pub spec fn is_ruled(
 }
 
 // The book's record is `others`, with this play put in at `at`. It isn't an impossible
-// substitution. Unless it has one of these recalls or a `kept_bonus`, its bonus is noted as it
-// stands there, so it isn't flagged until something changes.
+// substitution. Unless it's given a `bonus`, it has the one that was called.
 spec fn is_written(
   setup: Setup,
   others: [Recorded],
@@ -338,22 +312,24 @@ spec fn is_written(
   at: Int,
   id: Int,
   play: Play,
-  recalls: [Recall],
-  kept_bonus: Bool?,
+  bonus: Bool?,
 ) -> Bool {
   0 <= at <= others.size
     and book.record.size == others.size + 1
     and without(book.record, at) == others
     and book.record[at].id == id
     and book.record[at].play == play
-    and is_called_bonus(
-      setup,
-      recalls,
-      play,
-      book.record[at].entries,
-      kept_bonus else is_bonus_foul(setup, plays_of(others[..at]), play),
-      book.record[at].was_in_bonus,
-    )
+    and (if bonus is some(given) {
+      book.record[at].was_in_bonus == given
+    } else {
+      is_called_bonus(
+        setup,
+        play,
+        book.record[at].entries,
+        is_bonus_foul(setup, plays_of(others[..at]), play),
+        book.record[at].was_in_bonus,
+      )
+    })
     and is_possible(setup, plays_of(others[..at]), play)
     and not is_left_waiting(book.waiting, book.record[at])
 }
@@ -378,7 +354,7 @@ spec fn goes_before(record: [Recorded], at: Int, next: Int?) -> Bool {
 
 spec fn is_accepted(setup: Setup, before: Book, after: Book, accept: Accept) -> Bool {
   after.dismissed == before.dismissed and any at, new in after.record {
-    is_written(setup, before.record, after, at, accept.entry, new.play, before.recalls, none)
+    is_written(setup, before.record, after, at, accept.entry, new.play, none)
       and goes_before(after.record, at, accept.before)
       and (new.entries.first() is some(winner)
         and before.waiting.has(winner)
@@ -415,7 +391,7 @@ spec fn is_dismissed(before: Book, after: Book, id: Int) -> Bool {
 
 spec fn is_added(setup: Setup, before: Book, after: Book, add: Add) -> Bool {
   after.dismissed == before.dismissed and any at in 0..after.record.size {
-    is_written(setup, before.record, after, at, before.last_id + 1, add.play, before.recalls, none)
+    is_written(setup, before.record, after, at, before.last_id + 1, add.play, none)
       and after.last_id == before.last_id + 1
       and goes_before(after.record, at, add.before)
       and has_lead_turn(after.record[at], (add.over?.size else 0))
@@ -439,7 +415,7 @@ spec fn starts_with_waiting(entries: [Entry], ids: [Int], book: Book) -> Bool {
 
 // The play keeps its entries and its turn, and its place too unless it's given a new time or a
 // `before`. While it's a foul, the bonus that was called for it is only forgotten if it's sent
-// unchanged, or gives way to an entry's recall.
+// unchanged, and it then has the one that it earns where it stands.
 spec fn is_corrected(setup: Setup, before: Book, after: Book, correct: Correct) -> Bool {
   after.dismissed == before.dismissed and any from, was in before.record {
     any to, now in after.record {
@@ -448,14 +424,16 @@ spec fn is_corrected(setup: Setup, before: Book, after: Book, correct: Correct) 
         or was.play.clock != now.play.clock
       stays_foul = was.play.action is :foul(_) and correct.play.action is :foul(_)
       is_unchanged = correct.play == was.play and correct.before is none
-      kept_bonus = if stays_foul and not is_unchanged { some(was.was_in_bonus) } else { none }
-      is_same_team_foul = was.play.action is :foul(_) and was.play.team == correct.play.team
-      recalls = before.recalls.filter(
-        it => not is_same_team_foul or (it.last_id < was.id and not is_unchanged)
-      )
       others = without(before.record, from)
+      earns = is_bonus_foul(setup, plays_of(others.first_items(to)), correct.play)
+      bonus = if stays_foul {
+        some(if is_unchanged { earns } else { was.was_in_bonus })
+      } else {
+        none
+      }
+
       was.id == correct.id
-        and is_written(setup, others, after, to, correct.id, correct.play, recalls, kept_bonus)
+        and is_written(setup, others, after, to, correct.id, correct.play, bonus)
         and was.entries.is_prefix_of(now.entries)
         and now.turn() == was.turn()
         and if is_moved {

@@ -54,7 +54,6 @@ fn is_split(waiting: [Entry], settled: [Entry], left: [Entry]) -> Bool {
 
 fn waits(before: Book, after: Book, seat: Seat, record: [Recorded], settled: [Entry]) -> Bool {
   record == before.record
-    and after.recalls == before.recalls
     and (is_left_waiting(before, after, seat, settled)
       or is_settled_at_once(before, after, seat, settled))
 }
@@ -78,7 +77,7 @@ fn joins(before: Book, after: Book, seat: Seat, record: [Recorded], settled: [En
     return false
   }
 
-  after.recalls == before.recalls and any at, now in record {
+  any at, now in record {
     now.entries.last() is some(own)
       and is_newest(own, after, seat)
       and is_confirmed(before.record[at], now, own)
@@ -181,7 +180,6 @@ pub fn withdraws_own_entry(before: Book, after: Book, seat: Seat) -> Bool {
     and has_extra_at(after.withdrawn, before.withdrawn, before.withdrawn.size)
     and after.last_id == before.last_id
     and after.dismissed == before.dismissed
-    and after.recalls == before.recalls
     and ((after.record == before.record and stops_waiting(before, after, own, []))
       or any at, new in after.record {
         is_new_stoppage(before, new)
@@ -207,7 +205,6 @@ pub spec fn is_settled_at(before: Book, after: Book, at: Int) -> Bool {
     and after.last_id == before.last_id
     and after.dismissed == before.dismissed
     and after.withdrawn == before.withdrawn
-    and after.recalls == before.recalls
 }
 
 pub proof fn allows_settling(before: Book, matched: Book, after: Book, seat: Seat) {
@@ -241,7 +238,7 @@ proof fn others_were_waiting(before: Book, matched: Book, seat: Seat, settled: [
 }
 
 proof fn still_takes_entry(before: Book, matched: Book, after: Book, seat: Seat, settled: [Entry]) {
-  require after.last_id == matched.last_id and after.recalls == matched.recalls
+  require after.last_id == matched.last_id
   require not settled.is_empty() and is_split(matched.waiting, settled, after.waiting)
   claim if waits(before, matched, seat, matched.record, []) {
     waits(before, after, seat, matched.record, settled)
@@ -261,7 +258,6 @@ pub spec fn is_given_up(before: Book, after: Book, own: Entry) -> Bool {
   after.withdrawn == before.withdrawn + [own]
     and after.last_id == before.last_id
     and after.dismissed == before.dismissed
-    and after.recalls == before.recalls
     and after.record == before.record
     and stops_waiting(before, after, own, [])
 }

@@ -23,28 +23,32 @@ spec fn times_shown(views: [EntryView], entry: Entry) -> Int {
   views.count(view => view.entry() == entry)
 }
 
+// An entry is shown as it was sent, without its count of fouls.
+spec fn times_in(entries: [Entry], sent: Entry) -> Int {
+  entries.count(it => Entry { id: it.id, seat: it.seat, play: it.play } == sent)
+}
+
 spec fn is_where_shown(book: Book, view: EntryView) -> Bool {
   match view.status {
-    :waiting => book.waiting.has(view.entry())
-    :dismissed => book.dismissed.has(view.entry())
-    :withdrawn => book.withdrawn.has(view.entry())
+    :waiting => times_in(book.waiting, view.entry()) > 0
+    :dismissed => times_in(book.dismissed, view.entry()) > 0
+    :withdrawn => times_in(book.withdrawn, view.entry()) > 0
     :recorded => any recorded in book.record {
-      view.play_id == recorded.id and recorded.entries.has(view.entry())
+      view.play_id == recorded.id and times_in(recorded.entries, view.entry()) > 0
     }
   }
 }
 
 fn all_as(listed: [Entry], status: EntryStatus) -> List<EntryView> {
-  claim every entry: Entry { times_shown(result, entry) == listed.count_of(entry) }
-  claim every view in result { view.status == status and listed.has(view.entry()) }
+  claim every entry: Entry { times_shown(result, entry) == times_in(listed, entry) }
+  claim every view in result { view.status == status and times_in(listed, view.entry()) > 0 }
 
   listed.map(entry => entry_view(entry, status))
 }
 
 fn recorded_entries(book: Book) -> List<EntryView> {
   claim every entry: Entry {
-    times_shown(result, entry)
-      == book.record.sum(recorded => recorded.entries.count(it => it == entry))
+    times_shown(result, entry) == book.record.sum(recorded => times_in(recorded.entries, entry))
   }
 
   claim every view in result { is_where_shown(book, view) }
@@ -54,7 +58,7 @@ fn recorded_entries(book: Book) -> List<EntryView> {
     spec so_far = views
     for done, entry in recorded.entries {
       invariant every it: Entry {
-        times_shown(views, it) == times_shown(so_far, it) + recorded.entries[..done].count_of(it)
+        times_shown(views, it) == times_shown(so_far, it) + times_in(recorded.entries[..done], it)
       }
 
       views.push(entry_view(entry, :recorded, recorded.id))
@@ -67,7 +71,13 @@ fn recorded_entries(book: Book) -> List<EntryView> {
 // Returns every entry, oldest first, with what became of it.
 pub fn entries(book: Book) -> List<EntryView> {
   // Each entry in the book is shown, and is shown where it is.
-  claim every entry: Entry { times_shown(result, entry) == book.copies(entry) }
+  claim every entry: Entry {
+    times_shown(result, entry)
+      == book.record.sum(recorded => times_in(recorded.entries, entry))
+        + times_in(book.waiting, entry)
+        + times_in(book.dismissed, entry)
+        + times_in(book.withdrawn, entry)
+  }
 
   claim every view in result { is_where_shown(book, view) }
 

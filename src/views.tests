@@ -428,12 +428,11 @@ fn expect_changes_flagged(steps: [Step]) {
   for step in steps.flat_map(it => it.requests()) {
     earlier = fouls_shown(twins.book)
     called = Map.of(earlier, it => (it.id, called.get(it.id) else it.earns_free_throws))
-    recalled = twins.book.recalls.map(it => it.entry)
     twins.take_step(step)
 
-    // A foul that has just used up an entry's recall starts from that. The next tests check it.
+    // A new foul starts from its entry's call. The next tests check that.
     for foul in fouls_shown(twins.book) {
-      if foul.entries.any(id => recalled.has(id) and twins.book.recalls.all(it => it.entry != id)) {
+      if not called.has(foul.id) and not foul.entries.is_empty() {
         is_flagged = foul.flags.any(it => it is :bonus_gained | :bonus_lost)
         called[foul.id] = foul.earns_free_throws != is_flagged
       }
@@ -488,7 +487,7 @@ fn made_official(take book: Book, entry: Entry, route: Route) -> PlayView {
   plays(setup, book).first_where(it => it.entries.has(entry.id)) else panic("it's now official")
 }
 
-test "a waiting foul is flagged just if strikes and corrections have changed its bonus" (
+test "a waiting foul is flagged just if its bonus isn't what it was called with, by any route" (
   played: List<Sketch>,
   seat: Seat,
   clock: Tick,
@@ -498,7 +497,7 @@ test "a waiting foul is flagged just if strikes and corrections have changed its
   var book = agreed_book(played.last_items(4).map(it => it.near_bonus().play()))
   _ = book.enter(small_game(), seat, samples.foul(300 - 2 * clock, "2"))
   entry = copy book.waiting[0]
-  was_due = made_official(book, entry, :accepted).earns_free_throws
+  was_due = is_called_in_bonus(book.plays(), entry.play)
   for change in changes { rewrite(edit book, change) }
 
   foul = made_official(book, entry, route)
@@ -762,10 +761,9 @@ fn expect_put_right(earlier: [Sketch], mistake: Sketch, truth: Sketch, later: [S
   expect plays(small_game(), book) == with_history(wanted, sent, judged_afresh)
 }
 
-// Whether the play with this id was a bonus foul, going by the plays that had been sent by then.
-fn was_called_in_bonus(sent: [Play], id: Int) -> Bool {
-  play = sent[id / 2]
-  ahead = sent[..id / 2].filter(it => it.clock >= play.clock)
+// Whether this was a bonus foul, going by the plays that had been sent by then.
+fn is_called_in_bonus(sent: [Play], play: Play) -> Bool {
+  ahead = sent.filter(it => it.clock >= play.clock - 5)
   play.action is :foul(_) and model.team_fouls(ahead, play.team, play.period) >= 2
 }
 
@@ -773,7 +771,8 @@ fn was_called_in_bonus(sent: [Play], id: Int) -> Bool {
 // gives a clean game the ones that it should have if `sent` was played and one play was corrected.
 fn with_history(clean: [PlayView], sent: [Play], judged_afresh: Int?) -> List<PlayView> {
   changed = clean.filter(
-    it => it.id != judged_afresh and it.earns_free_throws != was_called_in_bonus(sent, it.id)
+    it => it.id != judged_afresh
+      and it.earns_free_throws != is_called_in_bonus(sent[..it.id / 2], sent[it.id / 2])
   )
 
   clean.map(view => {
