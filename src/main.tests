@@ -695,6 +695,42 @@ test "a stoppage counts once when all its entries are sent at the same time" {
   })
 }
 
+fn Gym.expect_settled(self, record: [(Int, List<Int>)], on_court: [Int]) {
+  expect @plays().map(it => (it.id, it.entries)) == record
+  expect @waiting() == 0 and @flags().is_empty() and @has_on_court(on_court)
+}
+
+test "with a scorer behind, a substitution doesn't pair off with one from the next stoppage" {
+  with_server(() => {
+    gym = open_gym(league_game)
+    later = [substitution(18, "6", "4"), substitution(16, "4", "6")]
+    gym.send_all(gym.lee, [substitution(20, "4", "7"), substitution(20, "5", "6")] + later)
+    gym.send_all(gym.sam, [substitution(20, "4", "6"), substitution(20, "5", "7")] + later)
+    gym.expect_settled([(2, [1, 2, 5, 6]), (3, [3, 7]), (4, [4, 8])], [1, 2, 3, 7, 6])
+  })
+}
+
+test "a substitution that's waiting isn't taken by one from the next stoppage" {
+  with_server(() => {
+    gym = open_gym(league_game)
+    _ = gym.send(gym.lee, substitution(47, "5", "6"))
+    _ = gym.send(gym.sam, substitution(45, "5", "7"))
+    gym.send_all(gym.lee, [
+      substitution(47, "4", "7"),
+      substitution(42, "7", "5"),
+      substitution(40, "5", "7"),
+    ])
+    expect gym.waiting() == 5
+
+    gym.send_all(gym.sam, [
+      substitution(45, "4", "6"),
+      substitution(40, "7", "5"),
+      substitution(38, "5", "7"),
+    ])
+    gym.expect_settled([(3, [1, 2, 3, 6]), (4, [4, 7]), (5, [5, 8])], [1, 2, 3, 7, 6])
+  })
+}
+
 // Each flagged play's id, with its flags as they're sent.
 fn Gym.flags(self) -> List<(Int, Text)> {
   @plays().filter(it => not it.flags.is_empty()).map(it => (it.id, json.encode(it.flags)))
