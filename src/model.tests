@@ -207,7 +207,7 @@ fn Model.compare(edit self, seat: Seat, play: Play) {
     }
 
     theirs = @account(entry.seat, entry.play)
-    if theirs.has(entry) and accounts_agree(own.map(it => it.play), theirs.map(it => it.play)) {
+    if theirs.has(entry) and accounts_agree(own.map(it => it.play), theirs.map(it => it.play)) and not @is_held_back(own, theirs) {
       return @merge(own + theirs)
     }
   }
@@ -221,6 +221,24 @@ fn Model.account(self, seat: Seat, play: Play) -> List<EntryView> {
       and it.play.team == play.team
       and time_of(it.play) == time_of(play)
   )
+}
+
+// Each of these is one entry or a whole account.
+fn Model.is_held_back(self, a: [EntryView], b: [EntryView]) -> Bool {
+  @fits_earlier(a, b[0]) or @fits_earlier(b, a[0])
+}
+
+fn Model.fits_earlier(self, own: [EntryView], other: EntryView) -> Bool {
+  sent = own.map(it => it.play)
+  moves(sent[0]) is not none and @entries.any(entry => {
+    account = @account(entry.seat, entry.play).map(it => it.play)
+    entry.seat == other.seat
+      and time_of(entry.play) < time_of(other.play)
+      and entry.play.team == sent[0].team
+      and are_near(entry.play, sent[0])
+      and leaving_in(sent).all(it => leaving_in(account).has(it))
+      and entering_in(sent).all(it => entering_in(account).has(it))
+  })
 }
 
 fn accounts_agree(a: [Play], b: [Play]) -> Bool {
@@ -247,7 +265,7 @@ fn Model.join_or_pair(edit self, seat: Seat, play: Play) {
   }
 
   partner = @entries.first_where(
-    it => it.status is :waiting and it.seat != seat and agree(it.play, play)
+    it => it.status is :waiting and it.seat != seat and agree(it.play, play) and not @is_held_back([it], [new])
   ) else return
 
   lead = if seat is :lead { new } else { partner }

@@ -298,6 +298,24 @@ fn told(leavers: [Int], entrants: [Int], clock: Int, swaps: [Swap]) -> List<Play
   sent
 }
 
+// The scorers send their plays in these turns, and then whatever they have left.
+fn interleaved(
+  setup: Setup,
+  take by_lead: List<Play>,
+  take by_second: List<Play>,
+  turns: [Seat],
+) -> Book {
+  var book = Book()
+  for seat in turns
+      + List.filled(by_second.size, Seat.second)
+      + List.filled(by_lead.size, Seat.lead) {
+    edit unsent = if seat is :lead { by_lead } else { by_second }
+    if not unsent.is_empty() { _ = book.enter(setup, seat, unsent.remove(0)) }
+  }
+
+  book
+}
+
 type Count = Int where 1 <= it <= 5
 data Stoppage { count: Count, drift: Drift, by_lead: [Swap; 5], by_second: [Swap; 5] }
 type Stoppages = List<Stoppage> where it.size <= 100
@@ -316,17 +334,52 @@ test "however the scorers pair, split and interleave their substitutions, each s
     lineup.rotate_left(stoppage.count)
   }
 
-  var book = Book()
-  for seat in turns
-      + List.filled(by_second.size, Seat.second)
-      + List.filled(by_lead.size, Seat.lead) {
-    edit unsent = if seat is :lead { by_lead } else { by_second }
-    if not unsent.is_empty() { _ = book.enter(setup, seat, unsent.remove(0)) }
-  }
-
+  book = interleaved(setup, by_lead, by_second, turns)
   expect book.waiting.is_empty() and plays(setup, book).all(it => it.flags.is_empty())
   expect book.plays().sum(it => model.named(it).size) == stoppages.sum(it => 2 * it.count)
   expect Set.of(scoreboard(setup, book).home.on_court) == Set.of(samples.jerseys(lineup[..5]))
+}
+
+type Gap = Int where 1 <= it <= 6
+
+// Two of the players 4 to 7 are on court, and one or both are swapped.
+data Flurry { gap: Gap, drift: Drift, only: (Id, Id)?, by_lead: [Swap; 2], by_second: [Swap; 2] }
+type Flurries = List<Flurry> where it.size <= 40
+
+test "stoppages that are seconds apart each count once, however far a scorer is behind" (
+  flurries: Flurries,
+  turns: List<Seat>,
+) {
+  var by_lead = List<Play>(), by_second = List<Play>(), played = List<(Int, List<Jersey>)>()
+  var playing: List<Int> = [4, 5], resting: List<Int> = [6, 7]
+  var clock = 600, second_clock = 605
+  for flurry in flurries {
+    clock -= flurry.gap
+    second_clock = min(clock + flurry.drift, second_clock - 1)
+    var off = copy playing, on = copy resting
+    if flurry.only is some((i, j)) {
+      off = [playing[i % 2]]
+      on = [resting[j % 2]]
+    }
+
+    by_lead.append(told(off, on, clock, flurry.by_lead))
+    by_second.append(told(off, on, second_clock, flurry.by_second))
+    played.push((clock, samples.jerseys(off + on).sorted()))
+    playing = playing.filter(it => not off.has(it)) + on
+    resting = resting.filter(it => not on.has(it)) + off
+  }
+
+  for order in [turns, List.filled(by_lead.size, Seat.lead), turns.flat_map(it => [it, it, it])] {
+    book = interleaved(small_game(), by_lead, by_second, order)
+    expect book.waiting.is_empty() and plays(small_game(), book).all(it => it.flags.is_empty())
+    for (time, players) in played {
+      expect book.plays().filter(it => it.clock == time).flat_map(it => model.named(it)).sorted()
+        == players
+    }
+
+    expect Set.of(scoreboard(small_game(), book).home.on_court)
+      == Set.of(samples.jerseys([1, 2, 3] + playing))
+  }
 }
 
 test "an entry that's named in `over` belongs to that play, and its scorer has no other basket or foul there" (
