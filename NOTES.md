@@ -1,6 +1,10 @@
 # Notes
 
 ## Open questions
+- **Should substitutions that were held back pair off once the earlier stoppage is settled?** For
+  now nothing looks at them again, unless an entry or a withdrawal compares one of their accounts.
+  So if both scorers send two quick stoppages out of order, the later can wait for the referee,
+  though they agree on it.
 - **Should a correction that gives a foul an older entry take that entry's bonus?** The referee
   strikes an early foul, adds a waiting bonus foul with the wrong player or team and no `over`, and
   then corrects it, which takes the entry in. For now the correction keeps the added foul's bonus,
@@ -11,8 +15,8 @@
 
 ## What must always hold
 1. A play that both scorers report counts once, and an entry that's named in `over` belongs to that
-   play and no other. A stoppage whose accounts agree counts once, however the scorers paired, split
-   or interleaved their entries.
+   play and no other. With no slips, stoppages that are sent in order, each at its own clock, count
+   once, however the scorers paired or split their entries and however far one is behind.
 2. Nothing is official on one scorer's word. It takes both scorers, or the referee. So without the
    referee, nobody leaves or comes on unless both scorers said so.
 3. A team's total is the sum of its players' points.
@@ -60,6 +64,8 @@
 - A play that the referee writes takes in the waiting entries that would join it as late reports:
   the lead's and then the second scorer's, oldest first. So if a scorer sent a part and then the
   whole substitution, the part is taken in, and the whole keeps waiting.
+- Holding back doesn't apply to a late report, which joins the first official play that it can, even
+  if the referee wrote that for the next quick stoppage.
 - A part is kept out of a play by any entry there from its scorer that has one of its numbers. That
   includes a basket, a foul or an entry for the other team that was named in `over`.
 - A player who comes on and leaves again in one account is named twice, so it agrees with no other.

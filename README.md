@@ -72,9 +72,9 @@ A `lineup_change` has two lists of one length, from 1 to 5, with no number twice
 and in `on_court` each entering player takes the place of the leaving one at the same position.
 
 Two entries agree if they come from different scorers, have the same period, team and action, and
-their clocks are at most 5 seconds apart. They pair off one to one, oldest first, and the lead
-scorer's clock is the official one. An entry that arrives after the referee has made its play
-official joins that play.
+their clocks are at most 5 seconds apart. They pair off one to one, oldest first, unless they're
+substitutions that are held back, as below. The lead scorer's clock is the official one. An entry
+that arrives after the referee has made its play official joins that play.
 
 Two substitutions have the same action if the same players leave and the same players enter, in
 whatever order and form. That goes for disputes too. An entry is always shown as it was sent.
@@ -88,8 +88,8 @@ entry joins the first play in the record that it can, and only pairs off if ther
 with one team, period and exact clock. Two scorers' accounts agree if they have the same team and
 period, are at most 5 seconds apart, have the same players leaving and the same entering, five at
 most of each, and neither names a player twice. After each substitution entry has joined, paired or
-been left waiting, its scorer's account is compared with the other's, and the agreeing one with the
-oldest entry is taken. The two become one `lineup_change` with all their entries. It lists the
+been left waiting, its scorer's account is compared with the other's, and the agreeing one that isn't
+held back is taken. The two become one `lineup_change` with all their entries. It lists the
 lead's players in the order sent, and has the id, clock and turn of the lead's last entry in it.
 There are three limits:
 - A ruling never sets off this comparison. If dismissing a stray entry leaves two accounts that
@@ -98,6 +98,14 @@ There are three limits:
 - A player who comes on and shoots between two of the lead's substitutions that are then merged is
   flagged `not_on_court`, since the change has the later one's turn. The referee can move the change
   with `before`: `correct` it with the same play, and the shot's id as `before`.
+
+**An earlier stoppage comes first.** Two substitutions don't pair off, and two accounts aren't
+merged, while either one fits an account that the other's scorer has waiting at an earlier game time
+than the other. It fits if that account has its team and period, is within 5 seconds of it, and
+includes its leaving and entering players respectively. So with no slips, stoppages that are sent in
+order, each at its own clock, count once however far one scorer is behind. The limit is that **a
+slip can leave the next quick stoppage waiting too,** as can sending stoppages out of order. Settling
+the earlier one doesn't release it, so the referee has to `accept` or `add` it.
 
 A dispute is a `conflict` between two entries that look like one play, with their `differences`, or
 a single `unmatched` entry. Its `may_repeat` lists up to five official plays that it resembles:
@@ -215,13 +223,13 @@ The proofs hold for every input, of the calls that return.
 - An entry joins an official play that has none from its scorer, if it agrees with that play or with
   one of its entries. That holds even if it was really for another play, such as a second free
   throw. A part of a substitution joins as described above.
-- Any other entry makes one play with an agreeing entry that the other scorer has waiting, or else
-  waits. Which of several it joins or pairs with is only tested.
+- Any other entry makes one play with an agreeing entry that the other scorer has waiting, and that
+  isn't held back, or else waits. Which of several it joins or pairs with is only tested.
 - No entry is ever lost, copied or changed. A scorer's further entries for one play are all substitutions.
 - After a substitution entry, its scorer's account at that clock becomes a play just if it agrees
-  with one of the other scorer's. The play is as described above, given that waiting entries are
-  kept oldest first, which is only tested. No other account is compared, so two can agree and still
-  wait.
+  with one of the other scorer's, and they aren't held back. The play is as described above, given
+  that waiting entries are kept oldest first, which is only tested. No other account is compared, so
+  two can agree and still wait.
 - A withdrawal is refused just in the cases above, and then changes nothing. Which refusal it gets
   is only tested. Otherwise it withdraws just the entry that it names, and compares a substitution's
   account as an entry does. It alters no official play.
@@ -261,9 +269,10 @@ rules, so these rest on tests:
 - That a route gives the book the play, withdrawal or ruling that it was sent, saves what it
   acknowledges, and sends what the book shows, including a ruling's `flagged` and `may_repeat`.
   Generated requests are compared with a book that's kept beside the server.
-- That each play counts once however the scorers' reports interleave, as does each stoppage however
-  they pair and split it, and that no id is used twice. Generated games are also compared, step by
-  step, with a plain scorebook in src/model.tests.
+- That each basket and foul counts once however the scorers' reports interleave, as does each
+  stoppage that's sent in order, however they pair and split it and however soon the next one comes,
+  and that no id is used twice. Generated games are also compared, step by step, with a plain
+  scorebook in src/model.tests.
 - That no play ever has a withdrawn entry, over a whole game. The proofs show that each step moves
   entries and never copies them, but not that their ids differ.
 - Which of two equally close rivals a conflict picks, its `differences`, and the order of entries,

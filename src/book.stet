@@ -116,9 +116,29 @@ spec fn is_same_play(a: Play, b: Play) -> Bool {
     and -5 <= a.clock - b.clock <= 5
 }
 
-// Whether the other scorer has an entry waiting that says the same.
+// Whether this waiting entry is the other scorer's and says the same, and neither is held back.
+spec fn is_partner(waiting: [Entry], other: Entry, seat: Seat, play: Play) -> Bool {
+  other.seat != seat
+    and is_same_play(other.play, play)
+    and not is_for_earlier(waiting, play, other.seat, other.play)
+    and not is_for_earlier(waiting, other.play, seat, play)
+}
+
+// Whether this is a substitution that fits an account which that scorer has waiting before `other`.
+spec fn is_for_earlier(waiting: [Entry], play: Play, seat: Seat, other: Play) -> Bool {
+  action = play.action
+  action.is_substitution()
+    and fits_earlier(
+      waiting,
+      action.leavers(),
+      action.entrants(),
+      play.clock,
+      account_of(seat, other),
+    )
+}
+
 spec fn Book.has_partner(self, seat: Seat, play: Play) -> Bool {
-  any other in @waiting { other.seat != seat and is_same_play(other.play, play) }
+  any other in @waiting { is_partner(@waiting, other, seat, play) }
 }
 
 // Whether this is some of an official substitution, and this scorer's entries there name none of
@@ -246,16 +266,17 @@ spec fn is_matched(setup: Setup, before: Book, after: Book, seat: Seat, play: Pl
   if before.awaits(seat, play) {
     plays_of(after.record) == plays_of(before.record) and after.waiting == before.waiting
   } else if before.has_partner(seat, play) {
-    is_paired(setup, before, after, play)
+    is_paired(setup, before, after, seat, play)
   } else {
     after.record == before.record and after.waiting.size == before.waiting.size + 1
   }
 }
 
-spec fn is_paired(setup: Setup, before: Book, after: Book, play: Play) -> Bool {
+spec fn is_paired(setup: Setup, before: Book, after: Book, seat: Seat, play: Play) -> Bool {
   after.waiting.size == before.waiting.size - 1 and any at, new in after.record {
     without(after.record, at) == before.record
-      and new.entries.size == 2
+      and new.entries is [theirs, _]
+      and is_partner(before.waiting, theirs, seat, play)
       and is_same_play(new.play, play)
       and is_called_bonus(
         setup,
@@ -283,21 +304,38 @@ fn Book.match_entry(edit self, setup: Setup, seat: Seat, play: Play) {
   fouls_before = if play.action is :foul(_) { some(@fouls_before(seat, play)) } else { none }
   entry = Entry { id: @last_id, seat, play, fouls_before }
 
-  // Entries pair off oldest first. Taking the nearest clock instead could pair one scorer's first
-  // free throw with the other's second, and strand the remaining two.
   if @record.find_where(it => it.is_confirmed_by(entry)) is some(at) {
     @record[at].entries.push(entry)
-  } else if @waiting.find_where(it => it.pairs_with(entry)) is some(at) {
+  } else if find_partner(@waiting, entry) is some(at) {
     @pair(setup, at, entry)
   } else {
     @waiting.push(entry)
   }
 }
 
+// Entries pair off oldest first. Taking the nearest clock instead could pair one scorer's first
+// free throw with the other's second, and strand the remaining two.
+fn find_partner(waiting: [Entry], entry: Entry) -> Size? {
+  claim result == waiting.find_where(it => is_partner(waiting, it, entry.seat, entry.play))
+
+  change = entry.play.action
+  if not change.is_substitution() { return waiting.find_where(it => it.pairs_with(entry)) }
+
+  // The earliest substitution that agrees holds back any later one, so no other needs a look.
+  earliest = try waiting
+    .filter_map(it => if it.pairs_with(entry) { some(it.play.clock) } else { none })
+    .max()
+  own = account_of(entry.seat, entry.play)
+  if is_held_back(waiting, change, own, own.other_at(earliest)) { return none }
+  waiting.find_where(it => it.pairs_with(entry) and it.play.clock == earliest)
+}
+
 // Makes one play out of this entry and the waiting one at `from`.
 fn Book.pair(edit self, setup: Setup, from: Size, entry: Entry) {
-  proved require from < @waiting.size and @waiting[from].pairs_with(entry) and entry.id == @last_id
-  claim is_paired(setup, old self, self, entry.play)
+  proved require from < @waiting.size
+    and is_partner(@waiting, @waiting[from], entry.seat, entry.play)
+  proved require entry.id == @last_id
+  claim is_paired(setup, old self, self, entry.seat, entry.play)
   claim scorers.pairs(old self, self, entry.seat, @record, [])
   claim if is_in_turn(old @record) { is_in_turn(@record) }
   claim every it: Entry { @copies(it) == (old self).copies(it) + Int(it == entry) }

@@ -333,10 +333,49 @@ test "an account has at most five players leaving" {
   expect book.waiting.size == if count == 5 { 0 } else { 12 }
 }
 
-test "of two accounts that agree, the one with the oldest entry is taken" {
+test "of two accounts that agree, the earlier in the game is taken" {
   (older, nearer) = (straight(each(296, 304)), straight(300))
   book = book_of([older[0]] + nearer + [older[1]], crossed(300))
-  expect book.waiting.map(it => it.play) == nearer
+  expect book.waiting.map(it => it.play) == if older[0].clock == 304 { nearer } else { older }
+}
+
+test "of like substitutions, the earliest in the game pairs off first, and then the oldest" {
+  change = substitution(300, "4", "6")
+  book = book_of([substitution(298, "4", "6"), change, change], [substitution(298, "4", "6")])
+  expect book.record.map(it => it.id) == [2]
+}
+
+test "a substitution is held back just by an earlier account that it fits" {
+  (account, is_held) = each(
+    (crossed(305), true),
+    (crossed(299), true),
+    (crossed(305) + crossed(305), true),
+    (crossed(306), false),
+    (crossed(298), false),
+    (crossed(297), false),
+    (crossed(305)[..1] + crossed(304)[1..], false),
+    (List.filled(1, lineup_change(305, [6, 7], [4, 5])), false),
+    (crossed(305).map(it => by_away(it)), false),
+    (crossed(305).map(it => in_period(2, it)), false),
+  )
+
+  (ahead, behind) = each((Seat.lead, Seat.second), (Seat.second, Seat.lead))
+  reports = [(ahead, substitution(298, "4", "6")), (behind, substitution(300, "4", "6"))]
+  var book = Book()
+  book.send(ahead, account)
+  for (seat, play) in each(reports, [reports[1], reports[0]]) { book.send(seat, [play]) }
+  expect book.record.is_empty() == is_held
+}
+
+test "a substitution that's sent before an earlier one that it fits waits for the referee" {
+  sent = [substitution(296, "4", "7"), lineup_change(300, [4, 5], [6, 7])]
+  expect book_of(sent, sent).waiting.map(it => it.id) == [1, 3]
+}
+
+test "a slip leaves the next quick stoppage waiting too, even once it's withdrawn" {
+  var book = book_of([lineup_change(300, [3, 4, 5], [1, 6, 7])] + straight(297), crossed(297))
+  book.withdraw(:lead, 1)
+  expect book.record.is_empty() and book.waiting.size == 4
 }
 
 test "a ruling doesn't compare accounts, but an entry that joins a play does" {

@@ -207,7 +207,9 @@ fn Model.compare(edit self, seat: Seat, play: Play) {
     }
 
     theirs = @account(entry.seat, entry.play)
-    if theirs.has(entry) and accounts_agree(own.map(it => it.play), theirs.map(it => it.play)) and not @is_held_back(own, theirs) {
+    if theirs.has(entry)
+        and accounts_agree(own.map(it => it.play), theirs.map(it => it.play))
+        and not @is_held_back(own, theirs) {
       return @merge(own + theirs)
     }
   }
@@ -265,7 +267,10 @@ fn Model.join_or_pair(edit self, seat: Seat, play: Play) {
   }
 
   partner = @entries.first_where(
-    it => it.status is :waiting and it.seat != seat and agree(it.play, play) and not @is_held_back([it], [new])
+    it => it.status is :waiting
+      and it.seat != seat
+      and agree(it.play, play)
+      and not @is_held_back([it], [new])
   ) else return
 
   lead = if seat is :lead { new } else { partner }

@@ -26,10 +26,9 @@ fn Account.other_at(self, clock: Int) -> Account {
   Account { ..self, seat: if @seat is :lead { :second } else { :lead }, clock }
 }
 
-// Returns the account as one action, unless it's empty, too long or names a player twice.
-fn Account.combined(self, waiting: [Entry]) -> Action? {
-  claim (result is not none) == @is_one_change(waiting)
-  claim if result is some(action) { @is_combined_in(waiting, action) }
+// Returns who leaves and who enters, in the order sent.
+fn Account.players(self, waiting: [Entry]) -> (List<Jersey>, List<Jersey>) {
+  claim result.0 == @leavers(waiting) and result.1 == @entrants(waiting)
 
   var leaving = List<Jersey>(), entering = List<Jersey>()
   for done, entry in waiting {
@@ -45,6 +44,15 @@ fn Account.combined(self, waiting: [Entry]) -> Action? {
     }
   }
 
+  (leaving, entering)
+}
+
+// Returns the account as one action, unless it's empty, too long or names a player twice.
+fn Account.combined(self, waiting: [Entry]) -> Action? {
+  claim (result is not none) == @is_one_change(waiting)
+  claim if result is some(action) { @is_combined_in(waiting, action) }
+
+  (leaving, entering) = @players(waiting)
   if not (have_lineup_size(leaving, entering) and name_nobody_twice(leaving, entering)) {
     return none
   }
@@ -52,26 +60,65 @@ fn Account.combined(self, waiting: [Entry]) -> Action? {
   :lineup_change(LineupChange { leaving, entering })
 }
 
-// Returns the other scorer's account that agrees with this one, or of several the one with the
-// oldest entry.
+fn Account.includes(self, waiting: [Entry], action: Action) -> Bool {
+  claim result
+    == (action.is_substitution() and @has_players(waiting, action.leavers(), action.entrants()))
+
+  (leaving, entering) = @players(waiting)
+  match action {
+    :basket(_) | :foul(_) => false
+    :substitution(change) => leaving.has(change.leaving) and entering.has(change.entering)
+    :lineup_change(change) =>
+      change.leaving.all(it => leaving.has(it)) and change.entering.all(it => entering.has(it))
+  }
+}
+
+// Two scorers have both reported this change, in these accounts. If one of them has it waiting at
+// an earlier time too, the other may be behind, and reporting that stoppage.
+fn is_held_back(waiting: [Entry], change: Action, a: Account, b: Account) -> Bool {
+  proved require change.is_substitution() and -5 <= a.clock - b.clock <= 5
+  claim result
+    == (fits_earlier(waiting, change.leavers(), change.entrants(), a.clock, b)
+      or fits_earlier(waiting, change.leavers(), change.entrants(), b.clock, a))
+
+  a.is_preceded_by(waiting, change, b.clock + agreeing_seconds)
+    or b.is_preceded_by(waiting, change, a.clock + agreeing_seconds)
+}
+
+// Returns whether its scorer has an earlier account with this change, back as far as that clock.
+fn Account.is_preceded_by(self, waiting: [Entry], change: Action, earliest: Int) -> Bool {
+  proved require change.is_substitution()
+  claim result == any clock in @clock + 1..earliest + 1 {
+    Account { ..self, clock }.has_players(waiting, change.leavers(), change.entrants())
+  }
+
+  for clock in @clock + 1..earliest + 1 {
+    if Account { ..self, clock }.includes(waiting, change) { return true }
+  }
+
+  false
+}
+
+// Returns the other scorer's account that agrees with this one, and isn't held back.
 fn Account.find_agreeing(self, waiting: [Entry]) -> Account? {
-  claim result == @oldest_agreeing(waiting)
+  claim if result is some(other) { can_merge(waiting, self, other) }
+  claim if result is none {
+    every other: Account { not can_merge(waiting, self, other) }
+  }
 
   change = try @combined(waiting)
-  var agreeing = List<Account>()
   for clock in @clock - agreeing_seconds..@clock + agreeing_seconds + 1 {
-    invariant every it: Account {
-      agreeing.has(it) == (it.clock < clock and accounts_agree(waiting, self, it))
-    }
+    invariant every it: Account { it.clock >= clock or not can_merge(waiting, self, it) }
 
     other = @other_at(clock)
-    if other.combined(waiting) is some(theirs) and change.is_same_as(theirs) {
-      agreeing.push(other)
+    if other.combined(waiting) is some(theirs)
+        and change.is_same_as(theirs)
+        and not is_held_back(waiting, change, self, other) {
+      return other
     }
   }
 
-  oldest = try waiting.first_where(entry => agreeing.any(it => it.has(entry)))
-  account_of(oldest.seat, oldest.play)
+  none
 }
 
 // The play has the turn of the lead's last entry, since a shooter may leave after a free throw.
@@ -174,13 +221,30 @@ spec fn accounts_agree(waiting: [Entry], a: Account, b: Account) -> Bool {
     and are_same_players(a.entrants(waiting), b.entrants(waiting))
 }
 
-spec fn Account.oldest_agreeing(self, waiting: [Entry]) -> Account? {
-  oldest = try waiting.first_where(
-    it => it.play.action.is_substitution()
-      and accounts_agree(waiting, self, account_of(it.seat, it.play))
-  )
+spec fn Account.has_players(self, waiting: [Entry], leavers: [Jersey], entrants: [Jersey]) -> Bool {
+  (every player in leavers { @leavers(waiting).has(player) })
+    and (every player in entrants { @entrants(waiting).has(player) })
+}
 
-  account_of(oldest.seat, oldest.play)
+// These players, reported at this clock, fit an earlier account from the scorer of `other`.
+spec fn fits_earlier(
+  waiting: [Entry],
+  leavers: [Jersey],
+  entrants: [Jersey],
+  reported: Int,
+  other: Account,
+) -> Bool {
+  any clock: Int {
+    clock > other.clock
+      and -5 <= clock - reported <= 5
+      and Account { ..other, clock }.has_players(waiting, leavers, entrants)
+  }
+}
+
+spec fn can_merge(waiting: [Entry], a: Account, b: Account) -> Bool {
+  accounts_agree(waiting, a, b)
+    and not fits_earlier(waiting, a.leavers(waiting), a.entrants(waiting), a.clock, b)
+    and not fits_earlier(waiting, b.leavers(waiting), b.entrants(waiting), b.clock, a)
 }
 
 spec fn is_made_of(new: Recorded, waiting: [Entry], lead: Account, second: Account) -> Bool {
@@ -191,15 +255,23 @@ spec fn is_made_of(new: Recorded, waiting: [Entry], lead: Account, second: Accou
     and new.turn() == new.id
 }
 
-// Two accounts that agree become one play, and nothing else changes.
+// Two accounts that can be merged become one play, and nothing else changes.
 spec fn is_compared(before: Book, after: Book, own: Account) -> Bool {
-  other = own.oldest_agreeing(before.waiting) else return after == before
-  (lead, second) = if own.seat is :lead { (own, other) } else { (other, own) }
-  any at, new in after.record {
-    without(after.record, at) == before.record
-      and is_made_of(new, before.waiting, lead, second)
-      and after.waiting == before.waiting.filter(it => not new.entries.has(it))
+  if every other: Account { not can_merge(before.waiting, own, other) } { return after == before }
+  any other: Account {
+    (lead, second) = if own.seat is :lead { (own, other) } else { (other, own) }
+    can_merge(before.waiting, own, other) and any at, new in after.record {
+      without(after.record, at) == before.record
+        and is_made_of(new, before.waiting, lead, second)
+        and after.waiting == before.waiting.filter(it => not new.entries.has(it))
+    }
   }
+}
+
+// There's never a choice of accounts, since the earliest that agrees holds the others back.
+pub proof fn merges_one_way(waiting: [Entry], own: Account, a: Account, b: Account) {
+  require can_merge(waiting, own, a) and can_merge(waiting, own, b)
+  claim a == b
 }
 
 proof fn has_entries_players(account: Account, waiting: [Entry]) {

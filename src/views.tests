@@ -620,22 +620,35 @@ fn expect_consistent(book: Book) {
   expect groups.is_sorted() and groups.all(ids => ids.is_sorted())
 }
 
-test "however two scorers' reports interleave, each play counts once" (
+fn drifted(play: Play, drift: Drift) -> Play { Play { ..play, clock: play.clock + drift } }
+
+test "however two scorers' reports interleave, no play is lost or counts twice" (
   reports: List<(Sketch, Drift)>,
   turns: List<Seat>,
 ) {
   played = reports.map(it => it.0.play())
-  var by_lead = played.reversed()
-  var by_second = reports
-    .map(((sketch, drift)) => Play { ..sketch.play(), clock: sketch.play().clock + drift })
-    .reversed()
-  var book = Book()
-  for seat in turns + List.filled(played.size, Seat.second) + List.filled(played.size, Seat.lead) {
-    next = if seat is :lead { by_lead.pop() } else { by_second.pop() }
-    if next is some(play) { _ = book.enter(small_game(), seat, play) }
-  }
+  by_second = reports.map(((sketch, drift)) => drifted(sketch.play(), drift))
+  book = interleaved(small_game(), played, by_second, turns)
+  expect book.plays().filter(it => model.moves(it) is none)
+    == in_game_order(played).filter(it => model.moves(it) is none)
 
-  expect book.plays() == in_game_order(played) and book.waiting.is_empty()
+  // Substitutions that are sent out of order may be left for the referee.
+  expect book.waiting.all(it => model.moves(it.play) is not none)
+  for seat in Seat.all {
+    held = book.waiting.filter(it => it.seat == seat).map(it => it.play)
+    expect (book.plays() + held).flat_map(it => model.named(it)).sorted()
+      == played.flat_map(it => model.named(it)).sorted()
+  }
+}
+
+test "however two scorers' reports interleave, each play counts once if they're sent in order" (
+  sketches: List<Sketch>,
+  drift: Drift,
+  turns: List<Seat>,
+) {
+  played = in_game_order(sketches.map(it => it.play()))
+  book = interleaved(small_game(), played, played.map(it => drifted(it, drift)), turns)
+  expect book.plays() == played and book.waiting.is_empty()
 }
 
 type Settling = agreed | lead_wins | second_wins | added

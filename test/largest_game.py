@@ -93,10 +93,10 @@ try:
     for clock in range(RULINGS - 7):
         rule(type="add", play=basket(99, clock, "3", 1))
 
-    # The strike takes the bonus from the lead's waiting fouls, and a play is added over one.
+    # The lead's sixth foul was called in the bonus, and the play that's added over it isn't in it.
     early = [rule(type="add", play=foul(1, 3600, player))["play_id"] for player in "0123"]
     rule(type="strike", id=early[0])
-    late = rule(type="add", play=foul(1, 0, "4"), over=[1, 2])
+    late = rule(type="add", play=foul(1, 5, "4"), over=[11, 2])
     assert late["play_id"] in late["flagged"]
     assert len(rule(type="add", play=basket(99, 100, "3", 1))["may_repeat"]) == 5
     refused = call(rita, f"{game}/rulings", {"type": "dismiss", "entry": 1}, 409)
@@ -111,7 +111,7 @@ try:
     began = time.monotonic()
     assert call(sam, f"{game}/withdrawals", {"entry": 2 * ENTRIES})["status"] == "withdrawn"
     print(f"withdrawal: {(time.monotonic() - began) * 1000:.0f} ms")
-    assert call(lee, f"{game}/withdrawals", {"entry": 1}, 409)["error"] == "play_needs_entry"
+    assert call(lee, f"{game}/withdrawals", {"entry": 11}, 409)["error"] == "play_needs_entry"
     shown = read_all(cal, game)
     assert shown["scoreboard"]["waiting_entries"] == 2 * ENTRIES - 3
 
@@ -138,6 +138,19 @@ try:
     settled = read_all(cal, crowded)
     assert [len(play["entries"]) for play in settled["plays"]["plays"]] == [len(over), 10]
     assert settled["scoreboard"]["home"]["on_court"] == off
+
+    # In a third, every pair agrees, and is held back by an account ten seconds from the lead's.
+    held = "/games/" + call(LEAGUE, "/games", setup)["id"]
+    began = time.monotonic()
+    for clock in range(301, 310):
+        call(lee, f"{held}/entries", lineup_change(1, clock, off, wrong))
+    for entering in [numbers[5:9] + numbers[11:12], numbers[6:10] + numbers[11:12]]:
+        call(lee, f"{held}/entries", lineup_change(1, 310, off, entering))
+    for _ in range(ENTRIES - 11):
+        call(lee, f"{held}/entries", lineup_change(1, 300, off, on))
+        call(sam, f"{held}/entries", lineup_change(1, 305, off, on))
+    print(f"filled in {time.monotonic() - began:.1f} s")
+    assert call(cal, f"{held}/scoreboard")["waiting_entries"] == 2 * ENTRIES - 11
 
     server.kill()
     server.wait()
