@@ -326,7 +326,23 @@ fn find_partner(waiting: [Entry], entry: Entry) -> Size? {
     .filter_map(it => if it.pairs_with(entry) { some(it.play.clock) } else { none })
     .max()
   own = account_of(entry.seat, entry.play)
-  if is_held_back(waiting, change, own, own.other_at(earliest)) { return none }
+  is_held = is_held_back(waiting, change, own, own.other_at(earliest))
+  spec first =
+    waiting.first_where(it => it.pairs_with(entry) and it.play.clock == earliest) else entry
+  prove waiting.has(first) and first.pairs_with(entry) and first.play.clock == earliest
+  prove own.other_at(earliest) == account_of(first.seat, first.play)
+  prove is_held == not is_partner(waiting, first, entry.seat, entry.play) by {
+    fit_alike(waiting, first.play, entry.play)
+  }
+
+  prove every it in waiting {
+    is_partner(waiting, it, entry.seat, entry.play)
+      == (not is_held and it.pairs_with(entry) and it.play.clock == earliest)
+  } by {
+    only_earliest_pairs(waiting, first, it, entry)
+  }
+
+  if is_held { return none }
   waiting.find_where(it => it.pairs_with(entry) and it.play.clock == earliest)
 }
 

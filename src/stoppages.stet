@@ -289,3 +289,28 @@ proof fn has_entries_players(account: Account, waiting: [Entry]) {
 
   if not waiting.is_empty() { has_entries_players(account, waiting[..waiting.size - 1]) }
 }
+
+proof fn only_earliest_pairs(waiting: [Entry], first: Entry, other: Entry, new: Entry) {
+  require new.play.action.is_substitution() and waiting.has(first) and first.pairs_with(new)
+  require not other.pairs_with(new) or other.play.clock <= first.play.clock
+  claim is_partner(waiting, other, new.seat, new.play)
+    == (is_partner(waiting, first, new.seat, new.play)
+      and other.pairs_with(new)
+      and other.play.clock == first.play.clock)
+
+  account = account_of(first.seat, first.play)
+  has_entries_players(account, waiting)
+  prove account.has_players(waiting, new.play.action.leavers(), new.play.action.entrants())
+  if other.pairs_with(new) {
+    fit_alike(waiting, first.play, other.play)
+    prove account == Account { ..account_of(other.seat, other.play), clock: first.play.clock }
+  }
+}
+
+proof fn fit_alike(waiting: [Entry], a: Play, b: Play) {
+  require is_among(a.action, b.action) and is_among(b.action, a.action)
+  claim every account: Account {
+    account.has_players(waiting, a.action.leavers(), a.action.entrants())
+      == account.has_players(waiting, b.action.leavers(), b.action.entrants())
+  }
+}

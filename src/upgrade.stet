@@ -31,6 +31,9 @@ type BookV1 {
 
   claim every recorded in @record { has_one_report_each(recorded.entries) }
 
+  // It's a count of plays, so it fits in a Size.
+  claim every recall in @recalls { 0 <= recall.fouls_ahead <= 1 << 56 }
+
 pub BookV1 is store.Row
 
 // How many official fouls were ahead of an entry before that ruling, and the book's last id then.
