@@ -329,8 +329,6 @@ fn find_partner(waiting: [Entry], entry: Entry) -> Size? {
   is_held = is_held_back(waiting, change, own, own.other_at(earliest))
   spec first =
     waiting.first_where(it => it.pairs_with(entry) and it.play.clock == earliest) else entry
-  prove waiting.has(first) and first.pairs_with(entry) and first.play.clock == earliest
-  prove own.other_at(earliest) == account_of(first.seat, first.play)
   prove is_held == not is_partner(waiting, first, entry.seat, entry.play) by {
     fit_alike(waiting, first.play, entry.play)
   }

@@ -301,10 +301,7 @@ proof fn only_earliest_pairs(waiting: [Entry], first: Entry, other: Entry, new: 
   account = account_of(first.seat, first.play)
   has_entries_players(account, waiting)
   prove account.has_players(waiting, new.play.action.leavers(), new.play.action.entrants())
-  if other.pairs_with(new) {
-    fit_alike(waiting, first.play, other.play)
-    prove account == Account { ..account_of(other.seat, other.play), clock: first.play.clock }
-  }
+  if other.pairs_with(new) { fit_alike(waiting, first.play, other.play) }
 }
 
 proof fn fit_alike(waiting: [Entry], a: Play, b: Play) {

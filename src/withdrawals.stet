@@ -37,7 +37,6 @@ pub fn Book.withdraw(edit self, seat: Seat, id: Int) {
 
   entry = @give_up(id)
   spec given_up = self
-  prove entry.seat == seat
   if entry.play.action.is_substitution() { @compare_accounts(account_of(seat, entry.play)) }
   proof scorers.allows_withdrawal(old self, given_up, self, entry)
 }
