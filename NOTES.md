@@ -31,7 +31,7 @@
 8. Only the scorer who sent an entry can withdraw it, and a withdrawal never alters an official
    play.
 9. A withdrawn entry stays listed, and never counts toward any play.
-10. A basket of two or three points that may be counting twice is flagged.
+10. If a team has two baskets of two or three points within 5 seconds, the later is flagged.
 
 ## Other rules
 - A person's name and role never change, and a name is never given to anyone else.
@@ -41,6 +41,8 @@
 - An `idempotency-key` belongs to its sender for a day, across all games. Using it for a different
   request gets 409, and so does repeating a request that showed a token.
 - A malformed withdrawal gets 400 from anyone who's signed in, as an entry or a ruling does.
+- A saved play that lost an entry to a withdrawal, as an earlier build allowed, still awaits that
+  report.
 - An entry or a ruling that names a player who isn't on the roster gets 422.
 - Jersey numbers are text of one or two digits, so 0 and 00 are different players.
 - Periods run from 1 to 99, and the clock from 3,600 seconds to 0.

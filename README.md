@@ -88,8 +88,8 @@ entry joins the first play in the record that it can, and only pairs off if ther
 with one team, period and exact clock. Two scorers' accounts agree if they have the same team and
 period, are at most 5 seconds apart, have the same players leaving and the same entering, five at
 most of each, and neither names a player twice. After each substitution entry has joined, paired or
-been left waiting, its scorer's account is compared with the other's, and the agreeing one that isn't
-held back is taken. The two become one `lineup_change` with all their entries. It lists the
+been left waiting, its scorer's account is compared with the other's, and the agreeing one that
+isn't held back is taken. The two become one `lineup_change` with all their entries. It lists the
 lead's players in the order sent, and has the id, clock and turn of the lead's last entry in it.
 There are three limits:
 - A ruling never sets off this comparison. If dismissing a stray entry leaves two accounts that
@@ -104,8 +104,8 @@ merged, while either one fits an account that the other's scorer has waiting at 
 than the other. It fits if that account has its team and period, is within 5 seconds of it, and
 includes its leaving and entering players respectively. So with no slips, stoppages that are sent in
 order, each at its own clock, count once however far one scorer is behind. The limit is that **a
-slip can leave the next quick stoppage waiting too,** as can sending stoppages out of order. Settling
-the earlier one doesn't release it, so the referee has to `accept` or `add` it.
+slip can leave the next quick stoppage waiting too,** as can sending stoppages out of order.
+Settling the earlier one doesn't release it, so the referee has to `accept` or `add` it.
 
 A dispute is a `conflict` between two entries that look like one play, with their `differences`, or
 a single `unmatched` entry. Its `may_repeat` lists up to five official plays that it resembles:
@@ -225,7 +225,8 @@ The proofs hold for every input, of the calls that return.
   throw. A part of a substitution joins as described above.
 - Any other entry makes one play with an agreeing entry that the other scorer has waiting, and that
   isn't held back, or else waits. Which of several it joins or pairs with is only tested.
-- No entry is ever lost, copied or changed. A scorer's further entries for one play are all substitutions.
+- No entry is ever lost, copied or changed. A scorer's further entries for one play are all
+  substitutions.
 - After a substitution entry, its scorer's account at that clock becomes a play just if it agrees
   with one of the other scorer's, and they aren't held back. The play is as described above, given
   that waiting entries are kept oldest first, which is only tested. No other account is compared, so
@@ -243,7 +244,7 @@ The proofs hold for every input, of the calls that return.
   play goes beside one that was placed with `before` is only tested.
 - A foul entry's count, and the bonus that's noted when a play becomes an official foul or is
   corrected, follow the three rules above. That this comes to what was called on court, whichever
-  scorer is behind, is only tested.
+  scorer is behind, is only tested, on games in which no foul is missed, made up or withdrawn.
 - The referee never writes an impossible substitution. A play that they write leaves no agreeing
   entry waiting from a scorer that it lacks, and no part that could join it. That it takes in no
   others, and in what order, is only tested.
