@@ -304,6 +304,9 @@ fn Book.match_entry(edit self, setup: Setup, seat: Seat, play: Play) {
   fouls_before = if play.action is :foul(_) { some(@fouls_before(seat, play)) } else { none }
   entry = Entry { id: @last_id, seat, play, fouls_before }
 
+  // The proof is found without this step, but takes several times as long.
+  prove every it: Entry { is_new_entry(it, old self, seat, play) == (it == entry) }
+
   if @record.find_where(it => it.is_confirmed_by(entry)) is some(at) {
     @record[at].entries.push(entry)
   } else if find_partner(@waiting, entry) is some(at) {
