@@ -1,18 +1,5 @@
 # Notes
 
-## Open questions
-- **Should substitutions that were held back pair off once the earlier stoppage is settled?** For
-  now nothing looks at them again, unless an entry or a withdrawal compares one of their accounts.
-  So if both scorers send two quick stoppages out of order, the later can wait for the referee,
-  though they agree on it.
-- **Should a correction that gives a foul an older entry take that entry's bonus?** The referee
-  strikes an early foul, adds a waiting bonus foul with the wrong player or team and no `over`, and
-  then corrects it, which takes the entry in. For now the correction keeps the added foul's bonus,
-  as any correction of a foul does, so its lost bonus isn't flagged.
-- **When does a saved waiting foul with no remembered bonus go by the official fouls before it?**
-  For now it's when it becomes official, even if the other scorer's newer entry has a count. So a
-  strike between the upgrade and then doesn't flag it.
-
 ## What must always hold
 1. A play that both scorers report counts once, and an entry that's named in `over` belongs to that
    play and no other. With no slips, stoppages that are sent in order, each at its own clock, count
@@ -34,6 +21,10 @@
 10. If a team has two baskets of two or three points within 5 seconds, the later is flagged.
 
 ## Other rules
+- Held-back substitutions aren't looked at again when the earlier stoppage is settled.
+- Correcting a foul keeps its bonus, even if that takes in an older entry.
+- A saved waiting foul with no remembered bonus goes by the official fouls before it when it becomes
+  official.
 - A person's name and role never change, and a name is never given to anyone else.
 - A game's rosters, limits and crew can't be changed once it's set up, and a game is never closed or
   deleted. To hand a job to a stand-in, the league replaces that person's token.
