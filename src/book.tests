@@ -1,21 +1,13 @@
 import ./play { SecondsLeft }
-import ./samples { basket, by_away, foul, in_period, lineup_change, small_game, substitution }
-
-fn Book.send(edit self, seat: Seat, plays: [Play]) {
-  for play in plays { _ = @enter(small_game(), seat, play) }
-}
-
-fn book_of(by_lead: [Play], by_second: [Play]) -> Book {
-  var book = Book()
-  book.send(:lead, by_lead)
-  book.send(:second, by_second)
-  book
+import ./samples {
+  accepting, adding, basket, book_of, by_away, correcting, decide, dismissing, foul, in_period,
+  lineup_change, send, small_game, striking, substitution,
 }
 
 test "entries that agree become one play, at the lead scorer's time" {
   var book = Book()
   reports = [(Seat.lead, basket(500, "1")), (Seat.second, basket(each(495, 500, 505), "1"))]
-  for (seat, play) in each(reports, [reports[1], reports[0]]) { book.send(seat, [play]) }
+  for (seat, play) in each(reports, [reports[1], reports[0]]) { send(edit book, seat, [play]) }
   expect book.plays() == [basket(500, "1")] and book.waiting.is_empty()
 }
 
@@ -64,59 +56,55 @@ test "an entry has to name players on the roster" {
 test "one scorer can't use up the other's entries" {
   var book = book_of(List.filled(max_entries_per_scorer, foul(9, "1")), [foul(9, "1")])
   expect book.enter(small_game(), :lead, foul(9, "1")) fails :too_many_entries
-  book.send(:second, [foul(9, "1")])
+  send(edit book, :second, [foul(9, "1")])
   expect book.record.size == 2
 }
 
-fn Book.decide(edit self, ruling: Ruling) { _ = @rule(small_game(), ruling) }
-
-fn accepting(entry: Int, over: Int? = none, before: Int? = none) -> Ruling {
-  :accept(Accept { entry, over, before })
-}
-
-fn adding(play: Play) -> Ruling { :add(Add { play, before: none }) }
-fn correcting(id: Int, play: Play) -> Ruling { :correct(Correct { id, play, before: none }) }
-
 test "accepting one side of a conflict settles both" {
   var book = book_of([basket(500, "1")], [basket(500, "2")])
-  book.decide(accepting(2, over: 1))
+  decide(edit book, accepting(2, over: 1))
   expect book.plays() == [basket(500, "2")] and book.waiting.is_empty()
-  expect book.decide(accepting(each(1, 2))) fails :not_waiting
+  expect decide(edit book, accepting(each(1, 2))) fails :not_waiting
 }
 
 test "a late report of an accepted play doesn't count again" {
   var book = book_of([basket(500, "1")], [])
-  book.decide(accepting(1))
-  book.send(:second, [basket(497, "1")])
+  decide(edit book, accepting(1))
+  send(edit book, :second, [basket(497, "1")])
   expect book.plays() == [basket(500, "1")] and book.waiting.is_empty()
 }
 
 test "a dismissed entry no longer matches" {
   var book = book_of([basket(500, "1")], [])
-  book.decide(:dismiss(Dismiss { entry: 1 }))
-  book.send(:second, [basket(500, "1")])
+  decide(edit book, dismissing(1))
+  send(edit book, :second, [basket(500, "1")])
   expect book.record.is_empty() and book.waiting.size == 1
 }
 
 test "the referee can order plays at the same time" {
   var book = book_of([substitution(300, "2", "6")], [substitution(300, "2", "6"), foul(300, "2")])
-  book.decide(accepting(3, before: 1))
+  decide(edit book, accepting(3, before: 1))
   expect book.plays() == [foul(300, "2"), substitution(300, "2", "6")]
 }
 
 test "a play that the referee slips in doesn't upset the order of two substitutions" {
   (off, back_on) = (substitution(300, "1", "6"), substitution(300, "2", "1"))
   var book = book_of([off, back_on], [off])
-  book.decide(:add(Add { play: foul(300, "1"), before: 1 }))
-  if each(true, false) { book.send(:second, [back_on]) } else { book.decide(accepting(2)) }
+  decide(edit book, adding(foul(300, "1"), before: 1))
+  if each(true, false) {
+    send(edit book, :second, [back_on])
+  } else {
+    decide(edit book, accepting(2))
+  }
+
   expect book.plays() == [foul(300, "1"), off, back_on]
 }
 
 test "a play that the referee moves later doesn't take another along" {
   sent = [foul(300, "1"), foul(300, "2"), foul(300, "3"), foul(300, "4")]
   var book = book_of(sent, [sent[0], sent[2], sent[3]])
-  book.decide(:correct(Correct { id: 1, play: sent[0], before: 4 }))
-  book.send(:second, [sent[1]])
+  decide(edit book, correcting(1, sent[0], before: 4))
+  send(edit book, :second, [sent[1]])
   expect book.record.map(it => it.id) == [2, 3, 1, 4]
 }
 
@@ -125,30 +113,30 @@ test "a play that's added over the lead's entry takes its turn, at the referee's
   var book = book_of([foul(200, "4"), change], [change, foul(200, "3")])
   (over, ids) =
     each(([1, 4][..], [5, 2]), ([4, 1][..], [5, 2]), ([1][..], [5, 2]), ([4][..], [2, 5]))
-  book.decide(:add(Add { play: foul(300, "5"), over: copy over, before: none }))
+  decide(edit book, adding(foul(300, "5"), over: copy over))
   expect book.record.map(it => it.id) == ids and book.record.all(it => it.play.clock == 300)
 }
 
 test "a play keeps the lead's turn when others come later, and when its time is corrected" {
   change = substitution(300, "5", "6")
   var book = book_of([foul(300, "4"), change], [foul(298, "5")])
-  book.decide(accepting(3, over: 1))
-  book.send(:second, [change])
+  decide(edit book, accepting(3, over: 1))
+  send(edit book, :second, [change])
   expect book.record.map(it => it.id) == [3, 2]
-  for clock in [200, 300] { book.decide(correcting(3, foul(clock, "5"))) }
+  for clock in [200, 300] { decide(edit book, correcting(3, foul(clock, "5"))) }
   expect book.record.map(it => it.id) == [3, 2]
 }
 
 test "`before` overrides the lead's turn, at the lead's time" {
   var book = book_of([foul(300, "1"), foul(300, "2")], [foul(300, "1"), foul(298, "3")])
-  book.decide(accepting(4, over: 2, before: 1))
+  decide(edit book, accepting(4, over: 2, before: 1))
   expect book.plays() == [foul(300, "3"), foul(300, "1")]
 }
 
 test "an entry that's accepted over the lead's in another period keeps its own time and turn" {
   change = substitution(300, "5", "6")
   var book = book_of([in_period(2, foul(300, "5")), change], [change, foul(300, "5")])
-  book.decide(accepting(4, over: 1))
+  decide(edit book, accepting(4, over: 1))
   expect book.plays() == [change, foul(300, "5")]
 }
 
@@ -163,12 +151,12 @@ test "a refused ruling changes nothing" {
     (correcting(1, foul(9, "99")), Refusal.not_on_roster),
     (correcting(1, substitution(9, "1", "2")), Refusal.impossible_substitution),
     (correcting(2, foul(9, "1")), Refusal.no_such_play),
-    (Ruling.strike(Strike { id: 2 }), Refusal.no_such_play),
+    (striking(2), Refusal.no_such_play),
   )
 
   before = book_of([foul(500, "1"), foul(400, "2"), substitution(300, "6", "7")], [foul(500, "1")])
   var book = copy before
-  expect book.decide(ruling) fails e and e == refusal
+  expect decide(edit book, ruling) fails e and e == refusal
   expect book == before
 }
 
@@ -176,38 +164,38 @@ test "a play that the referee adds counts once, whenever the scorers report it" 
   shot = basket(500, "1")
   var book = book_of(each(List<Play>(), [shot]), [])
   is_lead_late = book.waiting.is_empty()
-  book.decide(adding(shot))
-  if is_lead_late { book.send(:lead, [shot]) }
-  book.send(:second, [shot])
+  decide(edit book, adding(shot))
+  if is_lead_late { send(edit book, :lead, [shot]) }
+  send(edit book, :second, [shot])
   expect book.plays() == [shot] and book.waiting.is_empty()
 }
 
 test "a late report neither repeats a corrected play nor undoes the correction" {
   var book = book_of([basket(500, "1")], [])
-  book.decide(accepting(1))
-  book.decide(correcting(1, basket(500, "2")))
-  book.send(:second, [basket(500, each("1", "2"))])
+  decide(edit book, accepting(1))
+  decide(edit book, correcting(1, basket(500, "2")))
+  send(edit book, :second, [basket(500, each("1", "2"))])
   expect book.plays() == [basket(500, "2")] and book.waiting.is_empty()
 }
 
 test "a corrected play only moves if its time changes" {
   var book = book_of([foul(300, "1")], [foul(300, "1"), foul(300, "2")])
-  book.decide(accepting(3, before: 1))
-  book.decide(correcting(3, foul(300, "3")))
+  decide(edit book, accepting(3, before: 1))
+  decide(edit book, correcting(3, foul(300, "3")))
   expect book.plays() == [foul(300, "3"), foul(300, "1")]
-  book.decide(correcting(3, foul(299, "3")))
+  decide(edit book, correcting(3, foul(299, "3")))
   expect book.plays() == [foul(300, "1"), foul(299, "3")]
 }
 
 test "a struck play's entries are dismissed" {
   var book = book_of([foul(300, "1")], [foul(300, "1")])
-  book.decide(:strike(Strike { id: 1 }))
+  decide(edit book, striking(1))
   expect book.record.is_empty() and book.waiting.is_empty() and book.dismissed.size == 2
 }
 
 test "a dismissed entry still counts toward its scorer's limit" {
   var book = book_of(List.filled(1_000, foul(9, "1")), [])
-  book.decide(:dismiss(Dismiss { entry: 1 }))
+  decide(edit book, dismissing(1))
   expect book.enter(small_game(), :lead, foul(9, "1")) fails :too_many_entries
 }
 
@@ -224,8 +212,8 @@ test "a part only joins its team's substitution within 5 seconds, if it's all in
   )
 
   var book = Book()
-  book.decide(adding(lineup_change(300, [4, 5], [6, 7])))
-  book.send(:second, [part])
+  decide(edit book, adding(lineup_change(300, [4, 5], [6, 7])))
+  send(edit book, :second, [part])
   expect book.waiting.is_empty() == joins
 }
 
@@ -240,29 +228,27 @@ test "a part joins even after `over`, unless the losing entry has one of its num
   )
 
   var book = book_of([lineup_change(300, [4, 5], [6, 7])], [loser])
-  book.decide(accepting(1, over: 2))
-  book.send(:second, [substitution(300, "5", "7")])
+  decide(edit book, accepting(1, over: 2))
+  send(edit book, :second, [substitution(300, "5", "7")])
   expect book.waiting.is_empty() == joins
 }
 
 test "a written play takes in the lead's parts and then the second scorer's, oldest first" {
   whole = lineup_change(300, [4, 5], [6, 7])
   var book = book_of([], [substitution(300, "4", "7"), substitution(299, "5", "6")])
-  book.send(:lead, [substitution(300, "4", "6"), whole, substitution(299, "5", "7")])
-  book.decide(adding(whole))
+  send(edit book, :lead, [substitution(300, "4", "6"), whole, substitution(299, "5", "7")])
+  decide(edit book, adding(whole))
   expect book.record[0].entries.map(it => it.id) == [3, 5, 1, 2]
   expect book.waiting.map(it => it.play) == [whole]
 }
 
 test "each part counts toward its scorer's limit" {
   var book = book_of(List.filled(998, foul(9, "1")), [])
-  book.decide(adding(lineup_change(300, [4, 5], [6, 7])))
-  book.send(:lead, [substitution(300, "4", "6"), substitution(300, "5", "7")])
+  decide(edit book, adding(lineup_change(300, [4, 5], [6, 7])))
+  send(edit book, :lead, [substitution(300, "4", "6"), substitution(300, "5", "7")])
   expect book.record[0].entries.size == 2
   expect book.enter(small_game(), :lead, foul(9, "1")) fails :too_many_entries
 }
-
-fn adding_over(play: Play, over: List<Int>) -> Ruling { :add(Add { play, over, before: none }) }
 
 test "a scorer's several entries in `over` have to be substitutions, whatever the other's is" {
   var book = book_of(
@@ -271,19 +257,19 @@ test "a scorer's several entries in `over` have to be substitutions, whatever th
   )
 
   change = substitution(300, "3", "6")
-  expect book.decide(adding_over(change, [1, 3])) fails :same_scorer
-  expect book.decide(adding_over(change, [3, 1])) fails :same_scorer
-  book.decide(adding_over(change, [1, 4, 2]))
+  expect decide(edit book, adding(change, over: [1, 3])) fails :same_scorer
+  expect decide(edit book, adding(change, over: [3, 1])) fails :same_scorer
+  decide(edit book, adding(change, over: [1, 4, 2]))
   expect book.waiting.map(it => it.id) == [3]
 }
 
 test "an added stoppage takes the newest lead's turn, and a correction keeps its entries" {
   shot = basket(300, "5", 1)
   var book = book_of([substitution(300, "4", "6"), shot, substitution(300, "3", "7")], [shot])
-  book.decide(adding_over(lineup_change(300, [4, 5], [6, 7]), each([1, 3], [3, 1])))
+  decide(edit book, adding(lineup_change(300, [4, 5], [6, 7]), over: each([1, 3], [3, 1])))
   expect book.record.map(it => it.id) == [2, 5]
 
-  book.decide(correcting(5, each(foul(200, "1"), substitution(200, "1", "6"))))
+  decide(edit book, correcting(5, each(foul(200, "1"), substitution(200, "1", "6"))))
   expect book.record[1].entries.map(it => it.id).sorted() == [1, 3]
 }
 
@@ -362,8 +348,8 @@ test "a substitution is held back just by an earlier account that it fits" {
   (ahead, behind) = each((Seat.lead, Seat.second), (Seat.second, Seat.lead))
   reports = [(ahead, substitution(298, "4", "6")), (behind, substitution(300, "4", "6"))]
   var book = Book()
-  book.send(ahead, account)
-  for (seat, play) in each(reports, [reports[1], reports[0]]) { book.send(seat, [play]) }
+  send(edit book, ahead, account)
+  for (seat, play) in each(reports, [reports[1], reports[0]]) { send(edit book, seat, [play]) }
   expect book.record.is_empty() == is_held
 }
 
@@ -381,13 +367,13 @@ test "a slip leaves the next quick stoppage waiting too, even once it's withdraw
 test "a ruling doesn't compare accounts, but an entry that joins a play does" {
   stray = substitution(300, "1", "2")
   var book = book_of([stray] + straight(300), crossed(300))
-  book.decide(:dismiss(Dismiss { entry: 1 }))
-  book.decide(adding(substitution(300, "3", "6")))
-  book.send(:second, [foul(300, "1")])
+  decide(edit book, dismissing(1))
+  decide(edit book, adding(substitution(300, "3", "6")))
+  send(edit book, :second, [foul(300, "1")])
   expect book.waiting.size == 5
 
   before = copy book
-  book.send(:second, [substitution(300, "3", "6")])
+  send(edit book, :second, [substitution(300, "3", "6")])
   expect book.record.map(it => it.entries.map(entry => entry.id)) == [[2, 3, 4, 5], [8]]
   expect scorers.adds_own_entry(before, book, :second)
 }
@@ -395,7 +381,7 @@ test "a ruling doesn't compare accounts, but an entry that joins a play does" {
 test "the rule for scorers lets a stoppage be just what both of them said" {
   before = book_of(straight(300) + [foul(200, "1")], crossed(300)[..1])
   var after = copy before
-  after.send(:second, crossed(300)[1..])
+  send(edit after, :second, crossed(300)[1..])
   expect scorers.adds_own_entry(before, after, :second)
   expect not scorers.adds_own_entry(before, after, :lead)
 
@@ -415,10 +401,10 @@ test "the rule for scorers lets a stoppage be just what both of them said" {
 // No method does any of this, so it takes a test that can reach the book's fields.
 test "the rule for scorers refuses an entry that comes with any other change" {
   var before = book_of([foul(500, "1"), foul(400, "2"), foul(300, "3"), foul(200, "4")], [])
-  before.decide(accepting(1))
-  before.decide(:dismiss(Dismiss { entry: 2 }))
+  decide(edit before, accepting(1))
+  decide(edit before, dismissing(2))
   var after = copy before
-  after.send(:second, [each(foul(500, "1"), foul(300, "3"), foul(100, "5"))])
+  send(edit after, :second, [each(foul(500, "1"), foul(300, "3"), foul(100, "5"))])
   expect scorers.adds_own_entry(before, after, :second)
 
   match each(0..9) {
@@ -452,7 +438,7 @@ test "the rule for scorers makes a play official only on the other scorer's matc
   expect scorers.adds_own_entry(before, after, seat) == is_allowed
 
   // The same goes for joining a play that's official already.
-  before.decide(accepting(1))
+  decide(edit before, accepting(1))
   if seat is :second {
     expect scorers.adds_own_entry(before, after, seat) == is_allowed
   }
@@ -463,7 +449,7 @@ test "a withdrawal only compares the account that its entry was in" {
   slip =
     each(stray, foul(300, "1"), substitution(299, "1", "2"), by_away(stray), in_period(2, stray))
   var book = book_of([stray, slip] + straight(300), crossed(300))
-  book.decide(:dismiss(Dismiss { entry: 1 }))
+  decide(edit book, dismissing(1))
   book.withdraw(:lead, 2)
   expect book.waiting.size == if slip == stray { 0 } else { 4 }
 }
@@ -472,8 +458,8 @@ test "the rule for scorers refuses a withdrawal that comes with any other change
   slips: List<Play> = [substitution(300, "1", "2"), foul(100, "1")]
   others = [foul(500, "2"), foul(450, "3"), foul(400, "4"), foul(200, "5")]
   var before = book_of(slips + others + straight(300), crossed(300))
-  before.decide(accepting(3))
-  before.decide(:dismiss(Dismiss { entry: 4 }))
+  decide(edit before, accepting(3))
+  decide(edit before, dismissing(4))
   before.withdraw(:lead, 5)
   var after = copy before
   after.withdraw(:lead, each(1, 2))
@@ -497,7 +483,10 @@ test "the rule for scorers refuses a withdrawal that comes with any other change
 
 test "the rule for scorers refuses a withdrawal from behind a play" {
   var before = book_of([foul(500, "1")], each(List<Play>(), [foul(500, "1")]))
-  before.decide(if before.record.is_empty() { accepting(1) } else { correcting(1, foul(500, "2")) })
+  decide(
+    edit before,
+    if before.record.is_empty() { accepting(1) } else { correcting(1, foul(500, "2")) },
+  )
   var after = copy before
   after.withdrawn.push(after.record[0].entries.remove(0))
   expect not scorers.withdraws_own_entry(before, after, :lead)
@@ -522,7 +511,7 @@ fn without_counts(entries: [Entry]) -> List<Entry> {
 test "a saved book opens with its plays and entries, and the bonuses that it had noted" {
   fouls = [foul(500, "1"), foul(400, "2"), foul(300, "3")]
   var book = book_of(fouls + [basket(200, "1"), basket(100, "1")], fouls)
-  book.decide(:strike(Strike { id: 1 }))
+  decide(edit book, striking(1))
   book.withdraw(:lead, 4)
   opened = Book.upgrade(saved(book, []))
   expect saved(opened, []) == saved(book, [])
@@ -531,13 +520,13 @@ test "a saved book opens with its plays and entries, and the bonuses that it had
 
 test "a saved foul keeps its remembered bonus, counting those that its scorer had waiting" {
   var book = book_of([foul(500, "1"), foul(400, "2"), foul(300, "3")], [foul(500, "1")])
-  book.decide(:strike(Strike { id: 1 }))
-  book.send(:lead, [foul(450, "4")])
+  decide(edit book, striking(1))
+  send(edit book, :lead, [foul(450, "4")])
   is_basket = each(false, true)
-  if is_basket { book.decide(adding_over(basket(300, "3"), [3])) }
+  if is_basket { decide(edit book, adding(basket(300, "3"), over: [3])) }
 
   book = Book.upgrade(saved(book, [Recall { entry: 3, fouls_ahead: 1, last_id: 4 }]))
-  book.decide(if is_basket { correcting(6, foul(300, "3")) } else { accepting(3) })
+  decide(edit book, if is_basket { correcting(6, foul(300, "3")) } else { accepting(3) })
   expect book.record is [only] and only.was_in_bonus and only.entries[0].fouls_before == 2
 }
 
@@ -546,10 +535,10 @@ test "a saved waiting foul with no remembered bonus goes by the official fouls b
   var book = Book.upgrade(saved(book_of(fouls, []), []))
   is_in_order = each(true, false)
   if is_in_order {
-    book.send(:second, fouls)
+    send(edit book, :second, fouls)
   } else {
     // These entries wait, so they count toward the second scorer's later one.
-    book.send(:second, [foul(500, "4"), foul(400, "5"), fouls[2]])
+    send(edit book, :second, [foul(500, "4"), foul(400, "5"), fouls[2]])
   }
 
   expect book.record.last()?.was_in_bonus == is_in_order

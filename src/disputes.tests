@@ -1,11 +1,6 @@
-import ./book { Accept, Add }
-import ./samples { basket, by_away, foul, in_period, lineup_change, small_game, substitution }
-
-fn book_of(by_lead: [Play], by_second: [Play]) -> Book {
-  var book = Book()
-  for play in by_lead { _ = book.enter(small_game(), :lead, play) }
-  for play in by_second { _ = book.enter(small_game(), :second, play) }
-  book
+import ./samples {
+  accepting, adding, basket, book_of, by_away, decide, foul, in_period, lineup_change, send,
+  substitution,
 }
 
 fn groups(book: Book) -> List<List<Int>> { list(book).map(it => it.entries.map(entry => entry.id)) }
@@ -74,20 +69,18 @@ test "a full book pairs off when all its entries are rivals, and the oldest are 
 
 test "a late and different account of an accepted play points to that play" {
   var book = book_of([basket(500, "1")], [])
-  _ = book.rule(small_game(), :accept(Accept { entry: 1, over: none, before: none }))
-  _ = book.enter(small_game(), :second, basket(500, "2"))
-  _ = book.enter(small_game(), :lead, basket(100, "1"))
+  decide(edit book, accepting(1))
+  send(edit book, :second, [basket(500, "2")])
+  send(edit book, :lead, [basket(100, "1")])
   expect list(book).map(it => it.may_repeat) == [[1], []]
 }
 
 test "a dispute lists the first five official plays that it may repeat" {
   count = each(4, 5, 6)
   var book = book_of(List.filled(count, basket(500, "1")), [])
-  for entry in 1..=count {
-    _ = book.rule(small_game(), :accept(Accept { entry, over: none, before: none }))
-  }
+  for entry in 1..=count { decide(edit book, accepting(entry)) }
 
-  _ = book.enter(small_game(), :second, basket(100, "1"))
+  send(edit book, :second, [basket(100, "1")])
   expect list(book).map(it => it.may_repeat)
     == [if count == 4 { [1, 2, 3, 4] } else { [1, 2, 3, 4, 5] }]
 }
@@ -101,18 +94,18 @@ test "plays within 15 seconds of either entry in a conflict come first, in game 
     basket(110, "1"),
     in_period(2, basket(100, "1")),
   ] {
-    _ = book.rule(small_game(), :add(Add { play, before: none }))
+    decide(edit book, adding(play))
   }
 
-  _ = book.enter(small_game(), :lead, basket(400, "1"))
-  _ = book.enter(small_game(), :second, basket(100, "1"))
+  send(edit book, :lead, [basket(400, "1")])
+  send(edit book, :second, [basket(100, "1")])
   expect list(book).map(it => it.may_repeat) == [[2, 4, 1, 3, 5]]
 }
 
 test "an entry that was too far from an added play keeps waiting, and points to that play" {
   var book = book_of([], [basket(492, "1")])
-  _ = book.rule(small_game(), :add(Add { play: basket(500, "1"), before: none }))
-  _ = book.enter(small_game(), :lead, basket(496, "1"))
+  decide(edit book, adding(basket(500, "1")))
+  send(edit book, :lead, [basket(496, "1")])
   expect book.plays() == [basket(500, "1")] and list(book).map(it => it.may_repeat) == [[2]]
 }
 
@@ -130,7 +123,7 @@ test "a substitution's two forms are one kind, and their order is no difference"
 
 test "a substitution may repeat one in another order" {
   var book = book_of([], [lineup_change(100, [4, 5], [7, 6])])
-  _ = book.rule(small_game(), :add(Add { play: lineup_change(500, [4, 5], [6, 7]), before: none }))
+  decide(edit book, adding(lineup_change(500, [4, 5], [6, 7])))
   expect list(book).map(it => it.may_repeat) == [[2]]
   expect repeated_by(book, 3, lineup_change(495, [5, 4], [6, 7])) == [2]
   expect repeated_by(book, 3, substitution(495, "4", "6")).is_empty()

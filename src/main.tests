@@ -5,11 +5,13 @@ import server/access_test { Customer }
 import server/request_search
 import server/scenarios { Reply, TestClient, anonymous, as_user, kill, power_loss, start }
 import server/two_worlds
-
-import ./book { Accept, Add, Book, Correct, Dismiss, LoggedRuling, Refusal, Ruling, Seat, Strike }
+import ./book { Book, LoggedRuling, Refusal, Ruling, Seat }
 import ./disputes
 import ./play { Period, Play, Points, SecondsLeft }
-import ./samples { basket, by_away, foul, in_period, lineup_change, substitution }
+import ./samples {
+  accepting, adding, basket, by_away, correcting, dismissing, foul, in_period, lineup_change,
+  striking, substitution,
+}
 import ./setup { Setup }
 import ./views { EntryStatus, EntryView, PlayView }
 
@@ -663,7 +665,7 @@ test "a shot between two merged substitutions is flagged until the referee moves
     gym.send_all(gym.sam, [shot, change])
     expect gym.plays() is [first, _] and first.id == 2 and first.flags == [:not_on_court]
 
-    moved = gym.rule(json.encode(Ruling.correct(Correct { id: 3, play: change, before: 2 })))
+    moved = gym.rule(json.encode(correcting(3, change, before: 2)))
     expect moved.json_at("flagged") == "[]" and gym.plays().map(it => it.id) == [3, 2]
   })
 }
@@ -962,7 +964,7 @@ test "a play that the referee accepted or added keeps its entries" {
       and kept.entries == [1, late]
     if id != 1 { expect_refused(gym.withdraw(gym.lee, id), :not_waiting) }
 
-    _ = gym.rule(json.encode(Ruling.strike(Strike { id })))
+    _ = gym.rule(json.encode(striking(id)))
     expect_refused(gym.withdraw(gym.lee, 1), :not_waiting)
     expect gym.statuses() == [:dismissed, :dismissed]
   })
@@ -1138,19 +1140,18 @@ test "the server keeps just what it was sent, in the game that it was sent for" 
         :enter(seat, sketch) => shadow.enter(gym, seat, sketch.play())
         :agree(sketch) => for seat in Seat.all { shadow.enter(gym, seat, sketch.play()) }
         :withdraw(seat, id) => shadow.withdraw(gym, seat, id)
-        :accept(entry, over) => shadow.rule(gym, :accept(Accept { entry, over, before: none }))
-        :dismiss(entry) => shadow.rule(gym, :dismiss(Dismiss { entry }))
+        :accept(entry, over) => shadow.rule(gym, accepting(entry, over: over))
+        :dismiss(entry) => shadow.rule(gym, dismissing(entry))
         :add(sketch, named) => {
           over = named.map(ids => ids.map(id => Int(id)))
-          shadow.rule(gym, :add(Add { play: sketch.play(), over, before: none }))
+          shadow.rule(gym, adding(sketch.play(), over: over))
         }
         :add_again(nth, drift) => if shadow.book.plays().first_items(nth).last() is some(last) {
           play = Play { ..last, clock: (last.clock - drift).abs() }
-          shadow.rule(gym, :add(Add { play, before: none }))
+          shadow.rule(gym, adding(play))
         }
-        :correct(id, sketch) =>
-          shadow.rule(gym, :correct(Correct { id, play: sketch.play(), before: none }))
-        :strike(id) => shadow.rule(gym, :strike(Strike { id }))
+        :correct(id, sketch) => shadow.rule(gym, correcting(id, sketch.play()))
+        :strike(id) => shadow.rule(gym, striking(id))
         :lose_power => {
           power_loss()
           start([])

@@ -1,14 +1,7 @@
-import ./book { Accept, Add, Correct, Dismiss, Ruling, Seat, Strike }
-import ./samples { basket, by_away, foul, in_period, small_game }
-
-// The plays get the ids 1, 3, 5 and so on.
-fn agreed_book(plays: [Play]) -> Book {
-  var book = Book()
-  for play in plays {
-    for seat in Seat.all { _ = book.enter(small_game(), seat, play) }
-  }
-
-  book
+import ./book { Seat }
+import ./samples {
+  accepting, adding, agreed_book, basket, by_away, correcting, decide, dismissing, foul, in_period,
+  ruled, send, small_game, striking,
 }
 
 fn flags(book: Book) -> List<List<Flag>> { outcomes(small_game(), book).map(it => it.flags) }
@@ -17,46 +10,41 @@ test "striking an early foul flags the later one that's out of the bonus, and it
   var book =
     agreed_book([foul(500, "1"), foul(400, "2"), foul(300, "3"), by_away(basket(300, "1", 1))])
   expect flags(book) == [[], [], [], []]
-  _ = book.rule(small_game(), :strike(Strike { id: 1 }))
+  decide(edit book, striking(1))
   expect flags(book) == [[], [:bonus_lost], [:bonus_lost]]
 
   // The referee lets it stand, as they would a foul on a shooter.
-  _ = book.rule(small_game(), :correct(Correct { id: 5, play: foul(300, "3"), before: none }))
+  decide(edit book, correcting(5, foul(300, "3")))
   expect flags(book) == [[], [], []]
 }
 
 test "adding an early foul flags the later one that should have earned free throws" {
   var book = agreed_book([foul(400, "2"), foul(300, "3"), foul(200, "4")])
-  _ = book.rule(small_game(), :add(Add { play: foul(500, "1"), before: none }))
+  decide(edit book, adding(foul(500, "1")))
   expect flags(book) == [[], [], [:bonus_gained], []]
-  _ = book.rule(small_game(), :strike(Strike { id: 7 }))
+  decide(edit book, striking(7))
   expect flags(book) == [[], [], []]
-}
-
-fn corrected(take book: Book, id: Int, play: Play) -> Book {
-  _ = book.rule(small_game(), :correct(Correct { id, play, before: none }))
-  book
 }
 
 test "giving a foul to another player doesn't hide that its free throw wasn't due" {
   book = agreed_book([foul(500, "1"), foul(400, "2"), foul(300, "3"), by_away(basket(300, "1", 1))])
-  early_first = corrected(corrected(book, 1, basket(500, "1")), 5, foul(300, "4"))
-  late_first = corrected(corrected(book, 5, foul(300, "4")), 1, basket(500, "1"))
+  early_first = ruled(ruled(book, correcting(1, basket(500, "1"))), correcting(5, foul(300, "4")))
+  late_first = ruled(ruled(book, correcting(5, foul(300, "4"))), correcting(1, basket(500, "1")))
   expect flags(each(late_first, early_first)) == [[], [], [:bonus_lost], [:bonus_lost]]
 }
 
 test "a foul that's corrected out of the bonus is flagged, and so is its own free throw" {
   shot = by_away(basket(300, "1", 1))
   book = agreed_book([foul(500, "1"), foul(302, "2"), foul(300, "3"), shot])
-  moved = corrected(book, 5, foul(304, "3"))
+  moved = ruled(book, correcting(5, foul(304, "3")))
   expect flags(moved) == [[], [:bonus_lost], [:bonus_gained], []]
-  expect flags(corrected(moved, 7, Play { ..shot, clock: 304 }))
+  expect flags(ruled(moved, correcting(7, Play { ..shot, clock: 304 })))
     == [[], [:bonus_lost], [:bonus_lost], [:bonus_gained]]
 }
 
 test "a foul that's corrected into the bonus is flagged" {
   book = agreed_book([foul(500, "1"), foul(400, "2"), by_away(foul(300, "3"))])
-  expect flags(corrected(book, 5, foul(300, "3"))) == [[], [], [:bonus_gained]]
+  expect flags(ruled(book, correcting(5, foul(300, "3")))) == [[], [], [:bonus_gained]]
 }
 
 test "a new foul that the referee writes isn't flagged, whether or not it's in the bonus" {
@@ -64,13 +52,9 @@ test "a new foul that the referee writes isn't flagged, whether or not it's in t
   (clock, is_in_bonus) = each((450, false), (300, true))
   play = foul(clock, "3")
   entry = book.enter(small_game(), :lead, play)
-  ruling = each(
-    Ruling.accept(Accept { entry, over: none, before: none }),
-    Ruling.add(Add { play, before: none }),
-    Ruling.correct(Correct { id: 5, play, before: none }),
-  )
+  ruling = each(accepting(entry), adding(play), correcting(5, play))
 
-  _ = book.rule(small_game(), ruling)
+  decide(edit book, ruling)
   expect outcomes(small_game(), book)[if is_in_bonus { 2 } else { 1 }]
     == Outcome { earns_free_throws: is_in_bonus }
 }
@@ -80,21 +64,11 @@ test "a foul that's agreed late is judged by the plays before it, and flags the 
   expect flags(book) == [[], [], [:bonus_gained]]
 }
 
-fn Book.send(edit self, seat: Seat, play: Play) -> Int { @enter(small_game(), seat, play) }
-fn Book.decide(edit self, ruling: Ruling) -> Int? { @rule(small_game(), ruling) }
-
-fn accepting(entry: Int, over: Int? = none) -> Ruling {
-  :accept(Accept { entry, over, before: none })
-}
-
-fn adding(play: Play, over: List<Int>? = none) -> Ruling { :add(Add { play, over, before: none }) }
-fn correcting(id: Int, play: Play) -> Ruling { :correct(Correct { id, play, before: none }) }
-
 // The third foul, which is the lead's entry 5, lost its bonus while it waited.
 fn lost_while_waiting() -> Book {
   var book = agreed_book([foul(500, "1"), foul(400, "2")])
-  _ = book.send(:lead, foul(300, "3"))
-  _ = book.decide(each(Ruling.strike(Strike { id: 1 }), correcting(1, by_away(foul(500, "1")))))
+  send(edit book, :lead, [foul(300, "3")])
+  decide(edit book, each(striking(1), correcting(1, by_away(foul(500, "1")))))
   book
 }
 
@@ -102,19 +76,22 @@ test "a foul that lost its bonus while it waited is flagged, however it becomes 
   var book = lost_while_waiting()
   (right, other) = (foul(300, "3"), foul(299, "4"))
   match each(0..7) {
-    0 => _ = book.send(:second, right)
-    1 => _ = book.decide(accepting(5))
-    2 => _ = book.decide(accepting(book.send(:second, other), over: 5))
-    3 => _ = book.decide(adding(right))
-    4 => _ = book.decide(adding(other, over: [5]))
+    0 => send(edit book, :second, [right])
+    1 => decide(edit book, accepting(5))
+    2 => {
+      send(edit book, :second, [other])
+      decide(edit book, accepting(6, over: 5))
+    }
+    3 => decide(edit book, adding(right))
+    4 => decide(edit book, adding(other, over: [5]))
     5 => {
-      _ = book.decide(adding(basket(300, "3")))
-      _ = book.decide(correcting(6, right))
+      decide(edit book, adding(basket(300, "3")))
+      decide(edit book, correcting(6, right))
     }
     else => {
-      _ = book.decide(adding(basket(300, "3"), over: [5]))
+      decide(edit book, adding(basket(300, "3"), over: [5]))
       expect flags(book).last() == some([])
-      _ = book.decide(correcting(6, other))
+      decide(edit book, correcting(6, other))
     }
   }
 
@@ -124,17 +101,18 @@ test "a foul that lost its bonus while it waited is flagged, however it becomes 
 test "correcting a foul keeps its bonus, even if that makes an older entry its own" {
   var book = lost_while_waiting()
   wrong = each(foul(299, "4"), by_away(foul(299, "4")))
-  _ = book.decide(
-    if wrong.team is :away { each(adding(wrong), adding(wrong, over: [5])) } else { adding(wrong) }
+  decide(
+    edit book,
+    if wrong.team is :away { each(adding(wrong), adding(wrong, over: [5])) } else { adding(wrong) },
   )
-  _ = book.decide(correcting(6, foul(300, "3")))
+  decide(edit book, correcting(6, foul(300, "3")))
   expect flags(book).last() == some([]) and book.waiting.is_empty()
 }
 
 test "a foul that's corrected to a basket and back goes by its entry again" {
   var book = lost_while_waiting()
-  _ = book.decide(accepting(5))
-  for play in [basket(300, "3"), foul(300, "3")] { _ = book.decide(correcting(5, play)) }
+  decide(edit book, accepting(5))
+  for play in [basket(300, "3"), foul(300, "3")] { decide(edit book, correcting(5, play)) }
   expect flags(book).last() == some([:bonus_lost])
 }
 
@@ -149,7 +127,7 @@ test "a foul only goes by an entry that's its team's foul, in its period and wit
   )
 
   var book = lost_while_waiting()
-  _ = book.decide(adding(play, over: [5]))
+  decide(edit book, adding(play, over: [5]))
   expect flags(book).last() == some(if is_flagged { [:bonus_lost] } else { [] })
 }
 
@@ -164,71 +142,71 @@ test "an entry counts the official fouls and its scorer's, up to 5 seconds later
 
   var book = agreed_book([foul(500, "1")])
   seats = each([Seat.lead][..], [Seat.second][..], Seat.all[..])
-  for seat in seats { _ = book.send(seat, other) }
-  _ = book.send(:lead, foul(300, "3"))
+  for seat in seats { send(edit book, seat, [other]) }
+  send(edit book, :lead, [foul(300, "3")])
   expect book.waiting.last()?.fouls_before == 1 + Int(counts and seats.has(:lead))
 }
 
 test "once the referee lets a waiting foul's lost bonus stand, it stays unflagged" {
   var book = lost_while_waiting()
-  _ = book.decide(adding(foul(300, "3")))
+  decide(edit book, adding(foul(300, "3")))
   for play in [foul(300, "3"), foul(300, "4"), by_away(foul(300, "4")), foul(300, "4")] {
-    _ = book.decide(correcting(6, play))
+    decide(edit book, correcting(6, play))
     expect flags(book).last() == some([])
   }
 }
 
 test "a waiting foul is compared with how it was called, whatever is ruled meanwhile" {
   var book = agreed_book([basket(500, "1"), foul(400, "2")])
-  _ = book.send(:lead, foul(300, "3"))
-  _ = book.decide(correcting(1, foul(500, "1")))
-  _ = book.send(:second, foul(300, "4"))
+  send(edit book, :lead, [foul(300, "3")])
+  decide(edit book, correcting(1, foul(500, "1")))
+  send(edit book, :second, [foul(300, "4")])
   is_undone = each(false, true)
-  if is_undone { _ = book.decide(:strike(Strike { id: 1 })) }
-  _ = book.decide(each(accepting(5, over: 6), accepting(6, over: 5)))
+  if is_undone { decide(edit book, striking(1)) }
+  decide(edit book, each(accepting(5, over: 6), accepting(6, over: 5)))
   expect flags(book).last() == some(if is_undone { [] } else { [:bonus_gained] })
 }
 
 test "of two accounts of a foul in different periods, the accepted one's bonus counts" {
   later = in_period(2, foul(500, "4"))
   var book = agreed_book([foul(500, "1"), foul(400, "2"), later])
-  _ = book.send(:lead, foul(300, "3"))
-  _ = book.send(:second, in_period(2, foul(300, "3")))
-  _ = book.decide(correcting(1, in_period(2, foul(550, "1"))))
+  send(edit book, :lead, [foul(300, "3")])
+  send(edit book, :second, [in_period(2, foul(300, "3"))])
+  decide(edit book, correcting(1, in_period(2, foul(550, "1"))))
   (winner, loser, flag) = each((7, 8, Flag.bonus_lost), (8, 7, Flag.bonus_gained))
-  _ = book.decide(accepting(winner, over: loser))
+  decide(edit book, accepting(winner, over: loser))
   expect flags(book).flat_map(it => it) == [flag]
 }
 
 test "a second account of a foul that was official already doesn't change its bonus" {
   var book = agreed_book([foul(500, "1")])
-  _ = book.decide(adding(foul(300, "2")))
-  _ = book.send(:second, foul(300, "3"))
-  _ = book.decide(:strike(Strike { id: 1 }))
-  _ = book.decide(correcting(3, foul(300, "3")))
+  decide(edit book, adding(foul(300, "2")))
+  send(edit book, :second, [foul(300, "3")])
+  decide(edit book, striking(1))
+  decide(edit book, correcting(3, foul(300, "3")))
   expect flags(book) == [[]] and book.waiting.is_empty()
 }
 
 test "a foul that was waiting ahead of another counts toward its bonus, even if it's dismissed" {
   var book = agreed_book([foul(500, "1")])
-  for play in [foul(400, "2"), foul(300, "3")] { _ = book.send(:lead, play) }
-  _ = book.decide(:strike(Strike { id: 1 }))
+  for play in [foul(400, "2"), foul(300, "3")] { send(edit book, :lead, [play]) }
+  decide(edit book, striking(1))
   is_real = each(true, false)
-  _ = book.decide(if is_real { accepting(3) } else { :dismiss(Dismiss { entry: 3 }) })
-  _ = book.decide(accepting(4))
+  decide(edit book, if is_real { accepting(3) } else { dismissing(3) })
+  decide(edit book, accepting(4))
   expect flags(book) == if is_real { [[], [:bonus_lost]] } else { [[:bonus_lost]] }
 }
 
 test "a waiting foul is flagged if added fouls put it in the bonus, and not for a strike alone" {
   var book = agreed_book([foul(500, "1")])
-  _ = book.send(:lead, foul(300, "3"))
-  _ = book.decide(:strike(Strike { id: 1 }))
+  send(edit book, :lead, [foul(300, "3")])
+  decide(edit book, striking(1))
   are_missed = each(false, true)
   if are_missed {
-    for play in [foul(450, "1"), foul(400, "2")] { _ = book.decide(adding(play)) }
+    for play in [foul(450, "1"), foul(400, "2")] { decide(edit book, adding(play)) }
   }
 
-  _ = book.decide(accepting(3))
+  decide(edit book, accepting(3))
   expect flags(book) == if are_missed { [[], [], [:bonus_gained]] } else { [[]] }
 }
 
@@ -244,7 +222,7 @@ test "a free throw belongs to the nearest foul, or on a tie the earliest" {
     by_away(basket(shot, "1", 1)),
   ])
 
-  _ = book.decide(:strike(Strike { id: 1 }))
+  decide(edit book, striking(1))
   at = book.record.find_where(it => it.id == 9) else panic("the free throw is official")
   expect flags(book)[at] == if is_flagged { [:bonus_lost] } else { [] }
 }

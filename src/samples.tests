@@ -1,4 +1,5 @@
-// Values that several modules' tests share.
+// The plays, rulings and books that the tests are written with.
+import ./book { Accept, Add, Book, Correct, Dismiss, Ruling, Seat, Strike }
 import ./play {
   Action, Basket, Foul, LineupChange, Period, Play, Points, SecondsLeft, Substitution,
 }
@@ -41,3 +42,48 @@ pub fn jerseys(numbers: [Int]) -> List<Jersey> { numbers.map(it => jersey(it)) }
 
 pub fn by_away(take play: Play) -> Play { Play { ..play, team: :away } }
 pub fn in_period(period: Period, take play: Play) -> Play { Play { ..play, period } }
+
+pub fn accepting(entry: Int, over: Int? = none, before: Int? = none) -> Ruling {
+  :accept(Accept { entry, over, before })
+}
+
+pub fn adding(play: Play, over: List<Int>? = none, before: Int? = none) -> Ruling {
+  :add(Add { play, over, before })
+}
+
+pub fn correcting(id: Int, play: Play, before: Int? = none) -> Ruling {
+  :correct(Correct { id, play, before })
+}
+
+pub fn dismissing(entry: Int) -> Ruling { :dismiss(Dismiss { entry }) }
+pub fn striking(id: Int) -> Ruling { :strike(Strike { id }) }
+
+// These act on the book of a small game.
+pub fn send(edit book: Book, seat: Seat, plays: [Play]) {
+  for play in plays { _ = book.enter(small_game(), seat, play) }
+}
+
+pub fn decide(edit book: Book, ruling: Ruling) { _ = book.rule(small_game(), ruling) }
+
+pub fn ruled(take book: Book, ruling: Ruling) -> Book {
+  decide(edit book, ruling)
+  book
+}
+
+// The lead scorer sends all their plays first.
+pub fn book_of(by_lead: [Play], by_second: [Play]) -> Book {
+  var book = Book()
+  send(edit book, :lead, by_lead)
+  send(edit book, :second, by_second)
+  book
+}
+
+// Both scorers report each play in turn, so the plays get the ids 1, 3, 5 and so on.
+pub fn agreed_book(plays: [Play]) -> Book {
+  var book = Book()
+  for play in plays {
+    for seat in Seat.all { send(edit book, seat, [play]) }
+  }
+
+  book
+}

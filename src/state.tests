@@ -1,7 +1,9 @@
 // Each test breaks a rule in `State.rules` on purpose, so that it's noticed if one is weakened.
-import ./book { Accept, Add, Correct, Dismiss, Ruling, Strike }
+import ./book { Ruling }
 import ./play { Play }
-import ./samples { basket, foul, small_game }
+import ./samples {
+  accepting, adding, basket, correcting, dismissing, foul, ruled, send, small_game, striking,
+}
 
 fn allows(before: State, user: Str, rank: Int, change: fn(edit State)) -> Bool {
   var after = copy before, tx = saved_state.fake_tx(user, Moment.epoch(), rank)
@@ -63,17 +65,9 @@ test "the league sets a game up once, with a qualified crew" {
 
 fn entered(book: Book, seat: Seat, play: Play) -> Book {
   var next = copy book
-  _ = next.enter(small_game(), seat, play)
+  send(edit next, seat, [play])
   next
 }
-
-fn ruled(book: Book, ruling: Ruling) -> Book {
-  var next = copy book
-  _ = next.rule(small_game(), ruling)
-  next
-}
-
-fn accepting(entry: Int) -> Ruling { :accept(Accept { entry, over: none, before: none }) }
 
 // Play 1 is official on the lead scorer's entry alone, and their entry 2 is waiting.
 fn book_under_way() -> Book {
@@ -104,10 +98,10 @@ test "a scorer's entry is written by that scorer, and by nobody else" {
 test "a ruling is written by the referee, and only if it's logged" {
   ruling = each(
     accepting(2),
-    Ruling.dismiss(Dismiss { entry: 2 }),
-    Ruling.add(Add { play: foul(9, "1"), before: none }),
-    Ruling.correct(Correct { id: 1, play: foul(9, "1"), before: none }),
-    Ruling.strike(Strike { id: 1 }),
+    dismissing(2),
+    adding(foul(9, "1")),
+    correcting(1, foul(9, "1")),
+    striking(1),
   )
 
   book = ruled(book_under_way(), ruling)
@@ -134,7 +128,7 @@ test "an entry is withdrawn by its scorer, and by nobody else" {
   expect not may_write("league", book, rank: league_rank)
 
   // Nor can it be slipped in along with a ruling or an entry.
-  expect not may_write("rita", book, logging: :dismiss(Dismiss { entry: 2 }))
+  expect not may_write("rita", book, logging: dismissing(2))
   expect not may_write("sam", entered(book, :second, foul(9, "1")))
 }
 
@@ -145,11 +139,7 @@ test "a scorer can't make a play official alone, or empty the book" {
 }
 
 test "only a game's referee adds rulings, and none is ever changed" {
-  logged = LoggedRuling {
-    at: Moment.epoch(),
-    ruling: :dismiss(Dismiss { entry: 1 }),
-    play_id: none,
-  }
+  logged = LoggedRuling { at: Moment.epoch(), ruling: dismissing(1), play_id: none }
 
   var before = state_with_game()
   before.rulings.insert(("g", 0), logged)

@@ -1,10 +1,12 @@
 // Generated games, checked against a plain model and against the same game played without mistakes.
-import ./book { Accept, Add, Correct, Dismiss, LoggedRuling, Refusal, Ruling, Strike }
+import ./book { LoggedRuling, Refusal, Ruling }
 import ./disputes
 import ./model { Model }
-import ./samples { by_away, small_game }
+import ./samples {
+  accepting, adding, agreed_book, by_away, correcting, decide, dismissing, foul, send, small_game,
+  striking,
+}
 import ./scorers
-import ./setup { Side }
 
 // There are few players and few times, so that plays often collide and limits are reached.
 type Player = Int where 4 <= it <= 7
@@ -32,15 +34,6 @@ fn Sketch.play(self) -> Play {
 
 fn in_game_order(plays: [Play]) -> List<Play> {
   plays.sorted_by(play => (play.period, -play.clock))
-}
-
-fn agreed_book(plays: [Play]) -> Book {
-  var book = Book()
-  for play in plays {
-    for seat in Seat.all { _ = book.enter(small_game(), seat, play) }
-  }
-
-  book
 }
 
 fn expect_like_model(board: TeamBoard, plays: [Play], side: Side, other: Side) {
@@ -152,29 +145,31 @@ fn Twins.take_step(edit self, step: Step) {
       recent = @plain.entries.filter(it => it.seat == seat).last_items(4).map(it => it.id)
       @withdraw(seat, entry.among(recent))
     }
-    :accept(entry, over, before) => @rule(:accept(Accept {
-      entry: entry.among(waiting),
-      over: over.map(it => it.among(waiting)),
-      before: before.map(it => it.among(official)),
-    }))
-    :dismiss(entry) => @rule(:dismiss(Dismiss { entry: entry.among(waiting) }))
+    :accept(entry, over, before) => @rule(
+      accepting(
+        entry.among(waiting),
+        over: over.map(it => it.among(waiting)),
+        before: before.map(it => it.among(official)),
+      )
+    )
+    :dismiss(entry) => @rule(dismissing(entry.among(waiting)))
     :add(sketch, before) =>
-      @rule(:add(Add { play: sketch.play(), before: before.map(it => it.among(official)) }))
-    :add_over(sketch, over, before) => @rule(:add(Add {
-      play: sketch.play(),
-      over: over.map(it => it.among(waiting)),
-      before: before.map(it => it.among(official)),
-    }))
-    :correct(id, sketch, before) => @rule(:correct(Correct {
-      id: id.among(official),
-      play: sketch.play(),
-      before: before.map(it => it.among(official)),
-    }))
+      @rule(adding(sketch.play(), before: before.map(it => it.among(official))))
+    :add_over(sketch, over, before) => @rule(
+      adding(
+        sketch.play(),
+        over: over.map(it => it.among(waiting)),
+        before: before.map(it => it.among(official)),
+      )
+    )
+    :correct(id, sketch, before) => @rule(
+      correcting(id.among(official), sketch.play(), before: before.map(it => it.among(official)))
+    )
     :confirm(target) => if @book.record.first_where(it => it.id == target.among(official))
         is some(it) {
-      @rule(:correct(Correct { id: it.id, play: it.play, before: none }))
+      @rule(correcting(it.id, it.play))
     }
-    :strike(id) => @rule(:strike(Strike { id: id.among(official) }))
+    :strike(id) => @rule(striking(id.among(official)))
   }
 }
 
@@ -492,9 +487,7 @@ fn expect_changes_flagged(steps: [Step]) {
     }
 
     for foul in earlier {
-      if twins.last_ruling == :correct(Correct { id: foul.id, play: foul.play, before: none }) {
-        _ = called.swap_remove(foul.id)
-      }
+      if twins.last_ruling == correcting(foul.id, foul.play) { _ = called.swap_remove(foul.id) }
     }
 
     for foul in fouls_shown(twins.book) {
@@ -511,12 +504,11 @@ type Rewrite = strike(Id) | correct(Id, Sketch)
 fn rewrite(edit book: Book, change: Rewrite) {
   official = book.record.map(it => it.id)
   ruling = match change {
-    :strike(n) => Ruling.strike(Strike { id: Target.nth(n).among(official) })
-    :correct(n, sketch) =>
-      :correct(Correct { id: Target.nth(n).among(official), play: sketch.play(), before: none })
+    :strike(n) => striking(Target.nth(n).among(official))
+    :correct(n, sketch) => correcting(Target.nth(n).among(official), sketch.play())
   }
 
-  _ = book.rule(small_game(), ruling) catch _ {}
+  decide(edit book, ruling) catch _ {}
 }
 
 type Route = agreed | accepted | outvoted | added | added_over
@@ -527,14 +519,13 @@ fn made_official(take book: Book, entry: Entry, route: Route) -> PlayView {
   setup = small_game()
   _ = match route {
     :agreed => some(book.enter(setup, other_seat, entry.play))
-    :accepted => book.rule(setup, :accept(Accept { entry: entry.id, over: none, before: none }))
+    :accepted => book.rule(setup, accepting(entry.id))
     :outvoted => {
       rival = book.enter(setup, other_seat, other_account)
-      book.rule(setup, :accept(Accept { entry: rival, over: entry.id, before: none }))
+      book.rule(setup, accepting(rival, over: entry.id))
     }
-    :added => book.rule(setup, :add(Add { play: entry.play, before: none }))
-    :added_over =>
-      book.rule(setup, :add(Add { play: other_account, over: [entry.id], before: none }))
+    :added => book.rule(setup, adding(entry.play))
+    :added_over => book.rule(setup, adding(other_account, over: [entry.id]))
   }
 
   plays(setup, book).first_where(it => it.entries.has(entry.id)) else panic("it's now official")
@@ -548,7 +539,7 @@ test "a waiting foul is flagged just if its bonus isn't what it was called with,
   route: Route,
 ) {
   var book = agreed_book(played.last_items(4).map(it => it.near_bonus().play()))
-  _ = book.enter(small_game(), seat, samples.foul(300 - 2 * clock, "2"))
+  send(edit book, seat, [samples.foul(300 - 2 * clock, "2")])
   entry = copy book.waiting[0]
   was_due = is_called_in_bonus(book.plays(), entry.play)
   for change in changes { rewrite(edit book, change) }
@@ -568,9 +559,9 @@ type Beat = play(Bool) | catch_up | strike(Id) | correct(Id, Bool)
 type Beats = List<Beat> where it.size <= 300
 
 fn Beat.ruling_on(self, recorded: Recorded) -> Ruling {
-  :correct(_, is_foul) = self else return :strike(Strike { id: recorded.id })
+  :correct(_, is_foul) = self else return striking(recorded.id)
   play = Play { ..recorded.play, action: nth_play(0, is_foul).action }
-  :correct(Correct { id: recorded.id, play, before: none })
+  correcting(recorded.id, play)
 }
 
 test "a scorer who's behind changes no flag, whatever is struck or corrected meanwhile" (
@@ -674,9 +665,9 @@ test "however disputes over who did it are settled, the plays stay in the lead s
         report.settled_at,
         match settling {
           :agreed => continue
-          :lead_wins => :accept(Accept { entry: lead, over: second, before: none })
-          :second_wins => :accept(Accept { entry: second, over: lead, before: none })
-          :added => :add(Add { play, over: [second, lead], before: none })
+          :lead_wins => accepting(lead, over: second)
+          :second_wins => accepting(second, over: lead)
+          :added => adding(play, over: [second, lead])
         },
       )
     )
@@ -711,9 +702,9 @@ fn Floor.send_next(edit self, seat: Seat) {
   (lead, second) = (@sent[0].get(n) else return, @sent[1].get(n) else return)
   @disputes.push(match settling {
     :agreed => return
-    :lead_wins => :accept(Accept { entry: lead, over: second, before: none })
-    :second_wins => :accept(Accept { entry: second, over: lead, before: none })
-    :added => :add(Add { play, over: [lead, second], before: none })
+    :lead_wins => accepting(lead, over: second)
+    :second_wins => accepting(second, over: lead)
+    :added => adding(play, over: [lead, second])
   })
 }
 
@@ -747,8 +738,8 @@ fn Floor.play_out(edit self, event: Event) {
       toggled = if is_foul { samples.basket(clock, player) } else { samples.foul(clock, player) }
       if is_foul { @annulled += 1 } else if event is :toggle(_) { @annulled -= 1 }
       _ = @book.rule(@setup, match event {
-        :strike(_) => :strike(Strike { id })
-        else => :correct(Correct { id, play: toggled, before: none })
+        :strike(_) => striking(id)
+        else => correcting(id, toggled)
       })
     }
   }
@@ -812,10 +803,7 @@ fn expect_put_right(earlier: [Sketch], mistake: Sketch, truth: Sketch, later: [S
   var book = agreed_book(sent)
   id = 2 * earlier.size + 1
   wanted = plays(small_game(), right)
-  _ = book.rule(
-    small_game(),
-    :correct(Correct { id, play: truth.play(), before: none }),
-  ) catch refusal {
+  decide(edit book, correcting(id, truth.play())) catch refusal {
     expect refusal is :impossible_substitution
       and wanted.any(it => it.id == id and not it.is_applied)
     return
