@@ -3,38 +3,27 @@ import json
 import tasks
 import server/access_test { Customer }
 import server/request_search
-import server/scenarios { Reply, TestClient, anonymous, as_user, kill, power_loss, start }
+import server/scenarios { Reply, TestClient, anonymous, kill, power_loss, start }
 import server/two_worlds
-import ./book { Book, LoggedRuling, Refusal, Ruling, Seat }
+import ./book { Book, LoggedRuling, Ruling, Seat }
 import ./disputes
+import ./gym {
+  Gym, add_person, bearing, enroll, expect_refused, league, league_game, new_game, open_gym,
+}
 import ./play { Period, Play, Points, SecondsLeft }
 import ./samples {
   accepting, adding, basket, by_away, correcting, dismissing, foul, in_period, lineup_change,
   striking, substitution,
 }
 import ./setup { Setup }
-import ./views { EntryStatus, EntryView, PlayView }
+import ./views { EntryView }
 
 with scenarios
 
-const league_secret = "the-league-token-for-tests"
+pub const league_secret = "the-league-token-for-tests"
 
-fn with_server(scene: fn()) {
+pub fn with_server(scene: fn()) {
   scenarios.run(main, settings: ["LEAGUE_TOKEN={league_secret}"], scene)
-}
-
-fn bearing(name: Str, token: Str) -> TestClient {
-  as_user(name).with_header("authorization", "Bearer {token}")
-}
-
-fn league() -> TestClient { bearing("league", league_secret) }
-
-fn add_person(by: TestClient, name: Str, role: Str) -> Reply {
-  by.post("/people", json.object().put("name", name).put("role", role).finish())
-}
-
-fn enroll(name: Str, role: Str) -> TestClient {
-  bearing(name, add_person(league(), name, role).text_at("token"))
 }
 
 test "only the league adds people, and each name only once" {
@@ -65,23 +54,6 @@ test "a token stops working once it's replaced or revoked" {
     expect league().get("/people/rita").json_at("has_token") == "false"
     expect league().delete("/people/nobody/token").status() == 404
   })
-}
-
-const new_game = """
-  \{"home": \{"name": "Hawks", "starters": ["1","2","3","4","5"], "bench": ["6","0","00"]},
-   "away": \{"name": "Owls", "starters": ["11","12","13","14","15"], "bench": ["16"]},
-   "limits": \{"player_fouls": 2, "team_fouls": 2},
-   "crew": \{"lead_scorer": "lee", "second_scorer": "sam", "referee": "rita"}}
-  """
-
-// A game that has been set up, and the people at it. `path` is the game's.
-data Gym { path: Text, lee: TestClient, sam: TestClient, rita: TestClient, coach: TestClient }
-
-fn open_gym(game: Str = new_game) -> Gym {
-  (lee, sam) = (enroll("lee", "scorer"), enroll("sam", "scorer"))
-  (rita, coach) = (enroll("rita", "referee"), enroll("cal", "coach"))
-  id = league().post("/games", game).text_at("id")
-  Gym { path: "/games/{id}", lee, sam, rita, coach }
 }
 
 test "the league sets up games, which anyone who's signed in can read" {
@@ -121,18 +93,6 @@ test "a game needs five starters, different numbers, limits and a proper crew" {
     }
   })
 }
-
-fn Gym.send(self, scorer: TestClient, play: Play) -> Reply {
-  scorer.post("{@path}/entries", json.encode(play))
-}
-
-// Has both scorers report a play, and returns its id in the record.
-fn Gym.agree(self, play: Play) -> Int {
-  expect @send(@lee, play).status() == 201
-  @send(@sam, play).int_at("play_id")
-}
-
-fn Gym.read(self, part: Str) -> Reply { @coach.get("{@path}/{part}") }
 
 test "a basket counts once both scorers have sent it" {
   with_server(() => {
@@ -226,8 +186,6 @@ test "conflicting and unmatched entries are listed as disputes, and don't count"
   })
 }
 
-fn Gym.rule(self, ruling: Str) -> Reply { @rita.post("{@path}/rulings", ruling) }
-
 test "only the game's referee settles disputes, and each ruling is logged" {
   with_server(() => {
     gym = open_gym()
@@ -239,13 +197,38 @@ test "only the game's referee settles disputes, and each ruling is logged" {
       expect outsider.post("{gym.path}/rulings", accept).status() == 403
     }
 
-    expect_refused(gym.rule(`{"type":"accept","entry":2,"over":3}`), :same_scorer)
-    expect gym.rule(accept).int_at("play_id") == 2
-    expect gym.rule(`{"type":"dismiss","entry":3}`).status() == 201
+    expect_refused(gym.rule(accepting(2, over: 3)), :same_scorer)
+    expect gym.rule_by_json(accept).int_at("play_id") == 2
+    expect gym.rule(dismissing(3)).status() == 201
     expect gym.read("scoreboard").int_at("home.points") == 3
     expect gym.read("disputes").int_at("disputes.size") == 0
     expect gym.read("entries").text_at("entries.2.status") == "dismissed"
     expect gym.read("rulings").json_at("rulings.0.ruling") == accept
+  })
+}
+
+// The other tests encode a Ruling, so they wouldn't notice if its JSON changed.
+test "each ruling is read and logged in the form that README.md gives" {
+  play = json.encode(foul(300, "3"))
+  (body, ruling) = each(
+    (`{"type":"accept","entry":3}`, accepting(3)),
+    (`{"type":"accept","entry":3,"over":4,"before":1}`, accepting(3, over: 4, before: 1)),
+    (`{"type":"dismiss","entry":3}`, dismissing(3)),
+    (`{"type":"add","play":PLAY}`, adding(foul(300, "3"))),
+    (`{"type":"add","play":PLAY,"over":[3,4],"before":1}`, adding(foul(300, "3"), [3, 4], 1)),
+    (`{"type":"correct","id":1,"play":PLAY}`, correcting(1, foul(300, "3"))),
+    (`{"type":"strike","id":1}`, striking(1)),
+  )
+
+  sent = body.replace("PLAY", play)
+  expect json.decode<Ruling>(sent) == ruling
+  with_server(() => {
+    gym = open_gym()
+    _ = gym.agree(basket(300, "1"))
+    _ = gym.send(gym.lee, foul(300, "1"))
+    _ = gym.send(gym.sam, foul(300, "2"))
+    expect gym.rule_by_json(sent).status() == 201
+    expect gym.read("rulings").json_at("rulings.0.ruling") == sent
   })
 }
 
@@ -254,20 +237,12 @@ test "a play counts once when the referee accepts it just as the second scorer r
     gym = open_gym()
     _ = gym.send(gym.lee, basket(500, "1"))
     _ = simulate(only: [], () => tasks.map_index(3, i => {
-      if i == 0 {
-        gym.send(gym.sam, basket(500, "1"))
-      } else {
-        gym.rule(`{"type":"accept","entry":1}`)
-      }
+      if i == 0 { gym.send(gym.sam, basket(500, "1")) } else { gym.rule(accepting(1)) }
     }))
 
     board = gym.read("scoreboard")
     expect (board.int_at("home.points"), board.int_at("waiting_entries")) == (2, 0)
   })
-}
-
-fn Gym.correct(self, id: Int, play: Play) -> Reply {
-  @rule(json.object().put("type", "correct").put("id", id).put("play", play).finish())
 }
 
 test "moving a foul to another player moves the disqualification and the flags" {
@@ -277,12 +252,12 @@ test "moving a foul to another player moves the disqualification and the flags" 
     _ = gym.agree(foul(500, "2"))
     later = gym.agree(basket(400, "2"))
 
-    expect gym.correct(first, foul(550, "2")).json_at("flagged") == "[{later}]"
+    expect gym.rule(correcting(first, foul(550, "2"))).json_at("flagged") == "[{later}]"
     expect gym.read("plays").json_at("plays.1.disqualifies") == "true"
     expect gym.read("plays").json_at("plays.2.flags") == `["fouled_out"]`
     expect gym.read("scoreboard").json_at("home.must_leave") == `["2"]`
 
-    expect gym.correct(first, foul(550, "1")).json_at("flagged") == "[]"
+    expect gym.rule(correcting(first, foul(550, "1"))).json_at("flagged") == "[]"
     expect gym.read("scoreboard").json_at("home.must_leave") == "[]"
   })
 }
@@ -292,13 +267,14 @@ test "five stay on court when a correction undercuts a later substitution" {
     gym = open_gym()
     first = gym.agree(substitution(500, "1", "6"))
     second = gym.agree(substitution(400, "6", "1"))
-    expect gym.correct(first, substitution(500, "1", "2")).status() == 409
+    expect gym.rule(correcting(first, substitution(500, "1", "2"))).status() == 409
 
-    expect gym.correct(first, substitution(500, "1", "0")).json_at("flagged") == "[{second}]"
+    expect gym.rule(correcting(first, substitution(500, "1", "0"))).json_at("flagged")
+      == "[{second}]"
     expect gym.read("plays").json_at("plays.1.is_applied") == "false"
     expect gym.read("scoreboard").json_at("home.on_court") == `["0","2","3","4","5"]`
 
-    expect gym.correct(second, substitution(400, "0", "1")).json_at("flagged") == "[]"
+    expect gym.rule(correcting(second, substitution(400, "0", "1"))).json_at("flagged") == "[]"
     expect gym.read("scoreboard").json_at("home.on_court") == `["1","2","3","4","5"]`
   })
 }
@@ -309,12 +285,12 @@ test "whatever fails, an acknowledged correction is kept, and is logged once" {
     var gym = open_gym()
     gym.rita = gym.rita.with_header("idempotency-key", "three")
     id = gym.agree(basket(500, "1", 2))
-    reply = simulate(() => gym.correct(id, basket(500, "1", 3)))
+    reply = simulate(() => gym.rule(correcting(id, basket(500, "1", 3))))
     points = gym.read("scoreboard").int_at("home.points")
     expect points == 2 + gym.read("rulings").int_at("rulings.size")
     if reply.end is :status(201) { expect points == 3 }
 
-    expect gym.correct(id, basket(500, "1", 3)).status() == 201
+    expect gym.rule(correcting(id, basket(500, "1", 3))).status() == 201
     expect gym.read("rulings").int_at("rulings.size") == 1
   })
 }
@@ -325,31 +301,16 @@ test "a bonus that a ruling changes is flagged, even after a restart" {
     first = gym.agree(foul(500, "1"))
     _ = gym.agree(foul(400, "2"))
     _ = gym.send(gym.lee, foul(300, "3"))
-    expect gym.rule(`{"type":"accept","entry":5}`).json_at("flagged") == "[]"
+    expect gym.rule(accepting(5)).json_at("flagged") == "[]"
     shot = gym.agree(by_away(basket(300, "11", 1)))
 
     kill()
     start([])
-    expect gym.correct(first, basket(500, "1")).json_at("flagged") == "[5,{shot}]"
+    expect gym.rule(correcting(first, basket(500, "1"))).json_at("flagged") == "[5,{shot}]"
     for at in [2, 3] {
       expect gym.read("plays").json_at("plays.{at}.flags") == `["bonus_lost"]`
     }
   })
-}
-
-const league_game = """
-  \{"home": \{"name": "Hawks", "starters": ["1","2","3","4","5"], "bench": ["6","7","8","9","10"]},
-   "away": \{"name": "Owls", "starters": ["1","2","3","4","5"], "bench": ["6","7","8","9","10"]},
-   "limits": \{"player_fouls": 5, "team_fouls": 4},
-   "crew": \{"lead_scorer": "lee", "second_scorer": "sam", "referee": "rita"}}
-  """
-
-fn Gym.add(self, play: Play) -> Reply {
-  @rule(json.object().put("type", "add").put("play", play).finish())
-}
-
-fn Gym.add_over(self, play: Play, over: List<Int>) -> Reply {
-  @rule(json.object().put("type", "add").put("play", play).put("over", over).finish())
 }
 
 test "a second free throw counts after the first was added over two wrong entries" {
@@ -357,7 +318,7 @@ test "a second free throw counts after the first was added over two wrong entrie
     gym = open_gym(league_game)
     _ = gym.send(gym.lee, basket(300, "2", 1))
     _ = gym.send(gym.sam, basket(300, "3", 1))
-    expect gym.add_over(basket(300, "4", 1), [1, 2]).int_at("play_id") == 3
+    expect gym.rule(adding(basket(300, "4", 1), over: [1, 2])).int_at("play_id") == 3
     expect gym.read("plays").json_at("plays.0.entries") == "[1,2]"
     expect gym.read("scoreboard").int_at("waiting_entries") == 0
 
@@ -373,26 +334,15 @@ test "a play is only added over waiting entries, and one from each scorer" {
     gym = open_gym(league_game)
     for player in ["2", "3"] { _ = gym.send(gym.lee, basket(300, player, 1)) }
     shot = basket(300, "4", 1)
-    expect_refused(gym.add_over(shot, [1, 2]), :same_scorer)
-    expect_refused(gym.add_over(shot, [1, 9]), :not_waiting)
-    expect_refused(gym.add_over(shot, [1, 1]), :not_waiting)
-    expect_refused(gym.add_over(shot, [1, 2, 9]), :not_waiting)
+    expect_refused(gym.rule(adding(shot, over: [1, 2])), :same_scorer)
+    expect_refused(gym.rule(adding(shot, over: [1, 9])), :not_waiting)
+    expect_refused(gym.rule(adding(shot, over: [1, 1])), :not_waiting)
+    expect_refused(gym.rule(adding(shot, over: [1, 2, 9])), :not_waiting)
 
     board = gym.read("scoreboard")
     expect (board.int_at("home.points"), board.int_at("waiting_entries")) == (0, 2)
     expect gym.read("rulings").int_at("rulings.size") == 0
   })
-}
-
-// These become plays 1, 3 and 5.
-fn Gym.agree_three_fouls(self) {
-  for at, player in ["1", "2", "3"] { _ = @agree(by_away(foul(500 - 50 * at, player))) }
-}
-
-// The fourth is play 7, and puts the home team in the bonus.
-fn Gym.agree_four_fouls(self) {
-  @agree_three_fouls()
-  _ = @agree(by_away(foul(350, "4")))
 }
 
 test "a foul that lost its bonus while in dispute is flagged, even after a restart" {
@@ -402,11 +352,11 @@ test "a foul that lost its bonus while in dispute is flagged, even after a resta
     _ = gym.send(gym.lee, by_away(foul(300, "5")))
     _ = gym.send(gym.sam, by_away(foul(300, "1")))
     _ = gym.agree(basket(300, "4", 1))
-    expect gym.rule(`{"type":"strike","id":1}`).status() == 201
+    expect gym.rule(striking(1)).status() == 201
 
     kill()
     start([])
-    expect gym.rule(`{"type":"accept","entry":9,"over":10}`).json_at("flagged") == "[9,11]"
+    expect gym.rule(accepting(9, over: 10)).json_at("flagged") == "[9,11]"
     for at in [3, 4] {
       expect gym.read("plays").json_at("plays.{at}.flags") == `["bonus_lost"]`
     }
@@ -434,7 +384,7 @@ test "a foul that's accepted over the lead's takes its time and turn, if the clo
     clock = each(298, 295, 305, 294)
     for play in [foul(300, "4"), substitution(300, "5", "6")] { _ = gym.send(gym.lee, play) }
     for play in [foul(clock, "5"), substitution(298, "5", "6")] { _ = gym.send(gym.sam, play) }
-    flagged = gym.rule(`{"type":"accept","entry":3,"over":1}`).json_at("flagged")
+    flagged = gym.rule(accepting(3, over: 1)).json_at("flagged")
 
     shown = gym.read("plays")
     ids = [shown.int_at("plays.0.id"), shown.int_at("plays.1.id")]
@@ -452,9 +402,9 @@ test "adding a play that's official already counts, with a warning" {
   with_server(() => {
     gym = open_gym(league_game)
     _ = gym.agree(basket(300, "4"))
-    expect gym.add(basket(302, "4")).json_at("may_repeat") == "[1]"
+    expect gym.rule(adding(basket(302, "4"))).json_at("may_repeat") == "[1]"
     expect gym.read("scoreboard").int_at("home.points") == 4
-    expect gym.add(basket(200, "4")).json_at("may_repeat") == "[]"
+    expect gym.rule(adding(basket(200, "4"))).json_at("may_repeat") == "[]"
   })
 }
 
@@ -463,11 +413,11 @@ test "the warning lists the first five like plays within 5 seconds, in game orde
     gym = open_gym(league_game)
     shot = basket(305, "4")
     for other in [basket(306, "4"), basket(305, "3"), by_away(shot), in_period(2, shot)] {
-      _ = gym.add(other)
+      _ = gym.rule(adding(other))
     }
 
-    for clock in [295, 296, 297, 298, 299, 305] { _ = gym.add(basket(clock, "4")) }
-    expect gym.add(basket(300, "4")).json_at("may_repeat") == "[10,9,8,7,6]"
+    for clock in [295, 296, 297, 298, 299, 305] { _ = gym.rule(adding(basket(clock, "4"))) }
+    expect gym.rule(adding(basket(300, "4"))).json_at("may_repeat") == "[10,9,8,7,6]"
   })
 }
 
@@ -484,28 +434,18 @@ test "of two quick fouls, the one that loses its bonus flags only its own free t
       _ = gym.agree(play)
     }
 
-    expect gym.rule(`{"type":"strike","id":1}`).json_at("flagged") == "[9,11]"
+    expect gym.rule(striking(1)).json_at("flagged") == "[9,11]"
   })
 }
 
 test "a dispute lists the play that's seconds away before five earlier ones" {
   with_server(() => {
     gym = open_gym(league_game)
-    for clock in [550, 500, 450, 400, 350, 300] { _ = gym.add(basket(clock, "4")) }
+    for clock in [550, 500, 450, 400, 350, 300] { _ = gym.rule(adding(basket(clock, "4"))) }
     _ = gym.send(gym.sam, basket(292, "4"))
     expect gym.read("disputes").json_at("disputes.0.may_repeat") == "[6,1,2,3,4]"
   })
 }
-
-fn Gym.plays(self) -> List<PlayView> {
-  json.decode<List<PlayView>>(@read("plays").json_at("plays"))
-}
-
-fn Gym.has_on_court(self, numbers: [Int]) -> Bool {
-  @read("scoreboard").json_at("home.on_court") == json.encode(samples.jerseys(numbers))
-}
-
-fn Gym.waiting(self) -> Int { @read("scoreboard").int_at("waiting_entries") }
 
 test "a lineup change needs lists of one length, from 1 to 5, of different players on the roster" {
   with_server(() => {
@@ -524,7 +464,7 @@ test "a lineup change needs lists of one length, from 1 to 5, of different playe
     ] {
       play = sample.replace(`["4"],"entering":["6"]`, lists)
       expect gym.lee.post("{gym.path}/entries", play).status() == status
-      expect gym.rule(`{"type":"add","play":` + play + "}").status() == status
+      expect gym.rule_by_json(`{"type":"add","play":` + play + "}").status() == status
     }
 
     expect gym.plays().map(it => it.entries) == [[1]] and gym.has_on_court([6, 7, 8, 9, 10])
@@ -536,14 +476,14 @@ test "a lineup change that a correction undercuts isn't made, even in part" {
     gym = open_gym(league_game)
     expect gym.agree(substitution(400, "1", "6")) == 1
     expect gym.agree(lineup_change(300, [4, 5], [7, 8])) == 3
-    expect gym.correct(1, substitution(400, "1", "8")).json_at("flagged") == "[3]"
+    expect gym.rule(correcting(1, substitution(400, "1", "8"))).json_at("flagged") == "[3]"
     expect gym.plays() is [_, change]
       and change.flags == [:already_on_court]
       and not change.is_applied
     expect gym.has_on_court([8, 2, 3, 4, 5])
-    expect_refused(gym.add(lineup_change(200, [1, 2], [9, 10])), :impossible_substitution)
+    expect_refused(gym.rule(adding(lineup_change(200, [1, 2], [9, 10]))), :impossible_substitution)
 
-    expect gym.correct(1, substitution(400, "1", "6")).json_at("flagged") == "[]"
+    expect gym.rule(correcting(1, substitution(400, "1", "6"))).json_at("flagged") == "[]"
     expect gym.has_on_court([6, 2, 3, 7, 8])
   })
 }
@@ -589,7 +529,7 @@ test "a late report of a substitution may come in parts, and each joins it once"
     gym = open_gym(league_game)
     _ = gym.send(gym.lee, lineup_change(300, [3, 4, 5], [6, 7, 8]))
     _ = gym.send(gym.sam, substitution(298, "3", "8"))
-    _ = gym.rule(`{"type":"accept","entry":1}`)
+    _ = gym.rule(accepting(1))
     expect gym.plays() is [accepted] and accepted.id == 1 and accepted.entries == [1, 2]
 
     expect gym.send(gym.sam, lineup_change(298, [4, 5], [7, 6])).int_at("play_id") == 1
@@ -607,23 +547,20 @@ test "the referee settles a stoppage in one ruling, and a strike dismisses all i
     }
 
     expect gym.waiting() == 3
-    expect_refused(gym.add_over(basket(300, "4"), [2, 3]), :same_scorer)
+    expect_refused(gym.rule(adding(basket(300, "4"), over: [2, 3])), :same_scorer)
 
-    expect gym.add_over(lineup_change(300, [4, 5], [6, 8]), [1, 2, 3]).int_at("play_id") == 4
+    expect gym.rule(adding(lineup_change(300, [4, 5], [6, 8]), over: [1, 2, 3])).int_at("play_id")
+      == 4
     expect gym.plays().map(it => it.entries) == [[1, 2, 3]]
     expect gym.has_on_court([1, 2, 3, 6, 8]) and gym.waiting() == 0
 
-    _ = gym.rule(`{"type":"strike","id":4}`)
+    _ = gym.rule(striking(4))
     for at in 0..3 {
       expect gym.read("entries").text_at("entries.{at}.status") == "dismissed"
     }
 
     expect gym.has_on_court([1, 2, 3, 4, 5])
   })
-}
-
-fn Gym.send_all(self, scorer: TestClient, plays: [Play]) {
-  for play in plays { expect @send(scorer, play).status() == 201 }
 }
 
 test "an entry that pairs off can leave two accounts that agree" {
@@ -665,7 +602,7 @@ test "a shot between two merged substitutions is flagged until the referee moves
     gym.send_all(gym.sam, [shot, change])
     expect gym.plays() is [first, _] and first.id == 2 and first.flags == [:not_on_court]
 
-    moved = gym.rule(json.encode(correcting(3, change, before: 2)))
+    moved = gym.rule(correcting(3, change, before: 2))
     expect moved.json_at("flagged") == "[]" and gym.plays().map(it => it.id) == [3, 2]
   })
 }
@@ -733,21 +670,16 @@ test "a substitution that's waiting isn't taken by one from the next stoppage" {
   })
 }
 
-// Each flagged play's id, with its flags as they're sent.
-fn Gym.flags(self) -> List<(Int, Text)> {
-  @plays().filter(it => not it.flags.is_empty()).map(it => (it.id, json.encode(it.flags)))
-}
-
 test "a basket that's mended by both the referee and the scorers is flagged until it's struck" {
   with_server(() => {
     gym = open_gym(league_game)
     shot = basket(300, "5")
-    _ = gym.correct(gym.agree(basket(300, "4")), shot)
+    _ = gym.rule(correcting(gym.agree(basket(300, "4")), shot))
     expect gym.agree(shot) == 3 and gym.read("scoreboard").int_at("home.points") == 4
     expect gym.flags() == [(3, `["double_basket"]`)]
 
-    expect gym.correct(3, shot).json_at("flagged") == "[3]"
-    expect gym.rule(`{"type":"strike","id":3}`).json_at("flagged") == "[]"
+    expect gym.rule(correcting(3, shot)).json_at("flagged") == "[3]"
+    expect gym.rule(striking(3)).json_at("flagged") == "[]"
     expect gym.read("scoreboard").int_at("home.points") == 2
   })
 }
@@ -757,17 +689,17 @@ test "accepting both sides of a conflict flags the later basket, but no foul or 
     gym = open_gym(league_game)
     _ = gym.send(gym.lee, basket(300, "1"))
     _ = gym.send(gym.sam, basket(295, "1", 3))
-    _ = gym.rule(`{"type":"accept","entry":1}`)
-    expect gym.rule(`{"type":"accept","entry":2}`).json_at("flagged") == "[2]"
-    expect gym.correct(2, basket(294, "1", 3)).json_at("flagged") == "[]"
+    _ = gym.rule(accepting(1))
+    expect gym.rule(accepting(2)).json_at("flagged") == "[2]"
+    expect gym.rule(correcting(2, basket(294, "1", 3))).json_at("flagged") == "[]"
 
     shot = basket(300, "1", 1)
-    _ = gym.add(by_away(basket(300, "1")))
+    _ = gym.rule(adding(by_away(basket(300, "1"))))
     for play in [by_away(foul(300, "1")), shot, shot] {
-      expect gym.add(play).json_at("flagged") == "[]"
+      expect gym.rule(adding(play)).json_at("flagged") == "[]"
     }
 
-    expect gym.add(basket(300, "6")).json_at("flagged") == "[7]"
+    expect gym.rule(adding(basket(300, "6"))).json_at("flagged") == "[7]"
     expect gym.flags() == [(7, `["not_on_court","double_basket"]`)]
   })
 }
@@ -782,7 +714,7 @@ test "with the lead behind, the second of two quick fouls is flagged when it los
     gym = open_gym(league_game)
     gym.agree_three_fouls()
     gym.send_all(gym.sam, quick_fouls(24))
-    _ = gym.rule(`{"type":"strike","id":1}`)
+    _ = gym.rule(striking(1))
     gym.send_all(gym.lee, quick_fouls(20))
     expect gym.flags() == [(11, `["bonus_lost"]`), (12, `["bonus_lost"]`)]
   })
@@ -809,8 +741,8 @@ test "a foul that's agreed while an earlier one is in dispute keeps the bonus th
     _ = gym.send(gym.sam, by_away(foul(350, "5")))
     for play in [by_away(foul(300, "5")), basket(300, "4", 1)] { _ = gym.agree(play) }
     in_dispute = gym.flags()
-    expect gym.rule(`{"type":"accept","entry":7,"over":8}`).json_at("flagged") == "[]"
-    expect gym.rule(`{"type":"strike","id":1}`).json_at("flagged") == "[9,11]"
+    expect gym.rule(accepting(7, over: 8)).json_at("flagged") == "[]"
+    expect gym.rule(striking(1)).json_at("flagged") == "[9,11]"
     expect in_dispute == [(9, `["bonus_lost"]`), (11, `["bonus_lost"]`)]
   })
 }
@@ -822,20 +754,12 @@ test "a withdrawn foul can leave a false bonus flag, but a losing entry in anoth
     _ = gym.send(gym.lee, by_away(foul(380, "4")))
     expect gym.agree(by_away(foul(300, "5"))) == 8 and gym.withdraw(gym.lee, 7).status() == 201
     expect gym.flags() == [(8, `["bonus_lost"]`)]
-    expect gym.correct(8, by_away(foul(300, "5"))).json_at("flagged") == "[]"
+    expect gym.rule(correcting(8, by_away(foul(300, "5")))).json_at("flagged") == "[]"
 
     _ = gym.send(gym.lee, by_away(foul(200, "1")))
     _ = gym.send(gym.sam, in_period(2, by_away(foul(200, "1"))))
-    expect gym.rule(`{"type":"accept","entry":11,"over":10}`).json_at("flagged") == "[]"
+    expect gym.rule(accepting(11, over: 10)).json_at("flagged") == "[]"
   })
-}
-
-fn Gym.withdraw(self, scorer: TestClient, entry: Int) -> Reply {
-  scorer.post("{@path}/withdrawals", json.object().put("entry", entry).finish())
-}
-
-fn Gym.statuses(self) -> List<EntryStatus> {
-  json.decode<List<EntryView>>(@read("entries").json_at("entries")).map(it => it.status)
 }
 
 test "a scorer withdraws a slip and sends the right play, with no ruling" {
@@ -866,12 +790,12 @@ test "a withdrawn entry never matches again, and can't be named in a ruling" {
     _ = gym.send(gym.lee, foul(400, "1"))
     expect gym.withdraw(gym.lee, 1).status() == 201
     expect gym.send(gym.sam, foul(400, "1")).text_at("status") == "waiting"
-    expect_refused(gym.rule(`{"type":"accept","entry":1}`), :not_waiting)
-    expect_refused(gym.rule(`{"type":"dismiss","entry":1}`), :not_waiting)
-    expect_refused(gym.rule(`{"type":"accept","entry":2,"over":1}`), :not_waiting)
-    expect_refused(gym.add_over(foul(400, "1"), [1]), :not_waiting)
+    expect_refused(gym.rule(accepting(1)), :not_waiting)
+    expect_refused(gym.rule(dismissing(1)), :not_waiting)
+    expect_refused(gym.rule(accepting(2, over: 1)), :not_waiting)
+    expect_refused(gym.rule(adding(foul(400, "1"), over: [1])), :not_waiting)
 
-    expect gym.rule(`{"type":"accept","entry":2}`).int_at("play_id") == 2
+    expect gym.rule(accepting(2)).int_at("play_id") == 2
     expect gym.plays().map(it => it.entries) == [[2]] and gym.statuses() == [:withdrawn, :recorded]
   })
 }
@@ -922,7 +846,7 @@ test "only its own scorer withdraws an entry, and not once it's dismissed" {
     expect_refused(gym.withdraw(gym.lee, 99), :not_waiting)
     expect gym.statuses() == [:waiting]
 
-    expect gym.rule(`{"type":"dismiss","entry":1}`).status() == 201
+    expect gym.rule(dismissing(1)).status() == 201
     expect_refused(gym.withdraw(gym.lee, 1), :not_waiting)
     expect_refused(gym.withdraw(gym.sam, 1), :not_own_entry)
     expect gym.statuses() == [:dismissed]
@@ -941,7 +865,7 @@ test "an entry that a play was agreed on stays, even once the referee has correc
     expect_refused(gym.withdraw(gym.sam, 1), :not_own_entry)
     expect gym.plays() == agreed
 
-    _ = gym.correct(1, basket(400, "4", 3))
+    _ = gym.rule(correcting(1, basket(400, "4", 3)))
     for id in [1, 3] { expect_refused(gym.withdraw(gym.lee, id), :play_needs_entry) }
     expect gym.plays().map(it => it.entries) == [[1, 2], [3, 4, 5]]
     expect gym.read("scoreboard").int_at("home.points") == 3
@@ -953,8 +877,7 @@ test "a play that the referee accepted or added keeps its entries" {
     gym = open_gym(league_game)
     shot = basket(300, "4")
     _ = gym.send(gym.lee, shot)
-    ruled = if each(true, false) { gym.rule(`{"type":"accept","entry":1}`) } else { gym.add(shot) }
-    id = ruled.int_at("play_id")
+    id = gym.rule(each(accepting(1), adding(shot))).int_at("play_id")
     late = gym.send(gym.sam, shot).int_at("id")
     expect_refused(gym.withdraw(gym.lee, 1), :play_needs_entry)
     expect_refused(gym.withdraw(gym.sam, late), :play_needs_entry)
@@ -964,7 +887,7 @@ test "a play that the referee accepted or added keeps its entries" {
       and kept.entries == [1, late]
     if id != 1 { expect_refused(gym.withdraw(gym.lee, id), :not_waiting) }
 
-    _ = gym.rule(json.encode(striking(id)))
+    _ = gym.rule(striking(id))
     expect_refused(gym.withdraw(gym.lee, 1), :not_waiting)
     expect gym.statuses() == [:dismissed, :dismissed]
   })
@@ -975,14 +898,14 @@ test "withdrawing the entries of a corrected free throw can't lose the second on
     gym = open_gym(league_game)
     shot = basket(300, "4", 1)
     _ = gym.agree(by_away(foul(300, "1")))
-    _ = gym.correct(gym.agree(basket(300, "5", 1)), shot)
+    _ = gym.rule(correcting(gym.agree(basket(300, "5", 1)), shot))
     replies = [gym.withdraw(gym.lee, 3), gym.withdraw(gym.sam, 4)]
     second = gym.agree(shot)
     expect gym.read("scoreboard").int_at("home.points") == 2 and second == 5
     for reply in replies { expect_refused(reply, :play_needs_entry) }
 
     _ = gym.send(gym.lee, basket(200, "4"))
-    expect gym.rule(`{"type":"accept","entry":7}`).status() == 201
+    expect gym.rule(accepting(7)).status() == 201
     expect_refused(gym.withdraw(gym.lee, 7), :play_needs_entry)
     expect_refused(gym.withdraw(gym.sam, 7), :not_own_entry)
   })
@@ -994,8 +917,7 @@ test "an entry that was named in `over` stays, so a second free throw still coun
     shot = basket(300, "4", 1)
     _ = gym.send(gym.lee, basket(300, "2", 1))
     _ = gym.send(gym.sam, shot)
-    accept = `{"type":"accept","entry":2,"over":1}`
-    _ = if each(true, false) { gym.rule(accept) } else { gym.add_over(shot, [1]) }
+    _ = gym.rule(each(accepting(2, over: 1), adding(shot, over: [1])))
     expect_refused(gym.withdraw(gym.lee, 1), :play_needs_entry)
 
     _ = gym.agree(shot)
@@ -1080,15 +1002,6 @@ type Steps = List<Step> where it.size <= 12
 // What the server should have, going by the requests that it was sent.
 data Shadow { setup: Setup, book: Book = Book(), log: List<LoggedRuling> = [] }
 
-fn expect_refused(reply: Reply, refusal: Refusal) {
-  expect reply.text_at("error") == "{refusal}"
-  expect reply.status() == match refusal {
-    :not_on_roster | :same_scorer => 422
-    :not_own_entry => 403
-    else => 409
-  }
-}
-
 fn Shadow.enter(edit self, gym: Gym, seat: Seat, play: Play) {
   reply = gym.send(if seat is :lead { gym.lee } else { gym.sam }, play)
   id = @book.enter(@setup, seat, play) catch refusal { return expect_refused(reply, refusal) }
@@ -1102,7 +1015,7 @@ fn Shadow.withdraw(edit self, gym: Gym, seat: Seat, id: Int) {
 }
 
 fn Shadow.rule(edit self, gym: Gym, ruling: Ruling) {
-  reply = gym.rule(json.encode(ruling))
+  reply = gym.rule(ruling)
   earlier = views.plays(@setup, @book)
   play_id = @book.rule(@setup, ruling) catch refusal { return expect_refused(reply, refusal) }
   flagged = views.plays(@setup, @book).filter(it => it.flags.size > 0).map(it => it.id)
@@ -1169,7 +1082,7 @@ test "a ruling's reply lists a play with several flags, and the log has the ruli
     gym = open_gym()
     id = gym.agree(basket(500, "6", 1))
     sent_at = Clock.now()
-    expect gym.correct(id, basket(400, "6", 1)).json_at("flagged") == "[{id}]"
+    expect gym.rule(correcting(id, basket(400, "6", 1))).json_at("flagged") == "[{id}]"
     expect gym.read("plays").json_at("plays.0.flags") == `["not_on_court","no_foul"]`
     logged = json.decode<LoggedRuling>(gym.read("rulings").json_at("rulings.0"))
     expect sent_at.ms() <= logged.at.ms() <= Clock.now().ms()
@@ -1232,9 +1145,9 @@ fn set_up_game(name: Str) -> Customer {
   change = lineup_change(550, [2, 3], [0, 6])
   expect gym.send(lee, change).status() == 201
   expect gym.withdraw(lee, gym.send(lee, foul(100, "3")).int_at("id")).status() == 201
-  expect gym.rule(`{"type":"accept","entry":7,"over":9}`).status() == 201
+  expect gym.rule(accepting(7, over: 9)).status() == 201
   for play in [foul(500, "2"), by_away(basket(500, "12")), change, substitution(550, "2", "0")] {
-    expect gym.correct(first, play).status() == 201
+    expect gym.rule(correcting(first, play)).status() == 201
   }
 
   Customer {
