@@ -1,4 +1,4 @@
-// A slow, plain scorebook, written from README.md and NOTES.md for views.tests to compare with.
+// A slow, plain scorebook, written from README.md and NOTES.md for twins.tests to compare with.
 // It shares only types with the real one, so that one slip can't change both.
 import ./book { Refusal, Ruling, Seat }
 import ./play { LineupChange, Play }

@@ -1,213 +1,12 @@
 // Generated games, checked against a plain model and against the same game played without mistakes.
-import ./book { LoggedRuling, Refusal, Ruling }
-import ./disputes
-import ./model { Model }
+import ./book { Ruling }
+import ./model
 import ./samples {
-  accepting, adding, agreed_book, by_away, correcting, decide, dismissing, foul, send, small_game,
-  striking,
+  accepting, adding, agreed_book, basket, correcting, decide, foul, jerseys, lineup_change, send,
+  small_game, striking, substitution,
 }
-import ./scorers
-
-// There are few players and few times, so that plays often collide and limits are reached.
-type Player = Int where 4 <= it <= 7
-type Tick = Int where 0 <= it <= 7
-type Shot = Int where 1 <= it <= 3
-type Move = scores(Shot) | fouls | leaves_for(Player) | leaves_with(Player)
-data Sketch { tick: Tick, team: Side, player: Player, move: Move }
-
-fn Sketch.play(self) -> Play {
-  (clock, player) = (300 - @tick % 4 * 4, "{@player}")
-  play = match @move {
-    :scores(points) => samples.basket(clock, player, points)
-    :fouls => samples.foul(clock, player)
-    :leaves_for(other) =>
-      samples.substitution(clock, player, if other == @player { "1" } else { "{other}" })
-    :leaves_with(other) => {
-      leaving: List<Int> = if other == @player { [other] } else { [@player, other] }
-      rest = [7, 6, 5, 4].filter(it => not leaving.has(it))
-      samples.lineup_change(clock, leaving, rest[..leaving.size])
-    }
-  }
-
-  Play { ..play, period: 1 + @tick / 4, team: @team }
-}
-
-fn in_game_order(plays: [Play]) -> List<Play> {
-  plays.sorted_by(play => (play.period, -play.clock))
-}
-
-fn expect_like_model(board: TeamBoard, plays: [Play], side: Side, other: Side) {
-  expect board.players.map(it => it.number) == ["1", "2", "3", "4", "5", "6", "7"]
-  for line in board.players {
-    expect line.points == plays.sum(play => {
-      if play.team == side and play.action is :basket(shot) and shot.player == line.number {
-        Int(shot.points)
-      } else {
-        0
-      }
-    })
-
-    expect line.fouls == model.fouls(plays, side, line.number)
-    expect line.fouled_out == (line.fouls >= 2)
-    expect board.must_leave.has(line.number)
-      == (line.fouled_out and board.on_court.has(line.number))
-  }
-
-  expect Set.of(board.on_court) == model.court(plays, side)
-  expect board.periods.size == (plays.map(it => Int(it.period)).max() else 1)
-  expect board.periods.last()?.in_bonus == board.in_bonus
-  for line in board.periods {
-    expect line.fouls == model.team_fouls(plays, side, line.period)
-    expect line.in_bonus == (model.team_fouls(plays, other, line.period) >= 2)
-  }
-}
-
-type Id = Int where 1 <= it <= 8
-type Drift = Int where -5 <= it <= 5
-
-// A step names any id, or else one of those that it could act on, which chance seldom hits.
-type Target = any_id(Id) | nth(Id)
-
-fn Target.among(self, ids: [Int]) -> Int {
-  match self {
-    :any_id(id) => id
-    :nth(n) => if ids.is_empty() { n } else { ids[n % ids.size] }
-  }
-}
-
-type Targets = List<Target> where it.size <= 3
-
-type Step =
-  | enter(Seat, Sketch)
-  | agree(Sketch)
-  | echo(Seat, Id, Drift)  // A scorer reports what an earlier entry said.
-  | withdraw(Seat, Target)
-  | accept(Target, Target?, Target?)
-  | dismiss(Target)
-  | add(Sketch, Target?)
-  | add_over(Sketch, Targets, Target?)
-  | correct(Target, Sketch, Target?)
-  | confirm(Target)  // The referee sends a play again, unchanged.
-  | strike(Target)
-
-// The real book and the model, which are given the same steps.
-data Twins {
-  book: Book = Book(),
-  plain: Model = Model(),
-  log: List<LoggedRuling> = [],
-  last_ruling: Ruling? = none,
-}
-
-fn Twins.enter(edit self, seats: [Seat], play: Play) {
-  for seat in seats {
-    before = copy @book
-    id = @book.enter(small_game(), seat, play)
-    expect scorers.adds_own_entry(before, @book, seat)
-    @plain.enter(seat, play)
-    expect id == @plain.entries.last()?.id
-  }
-}
-
-// A refused ruling is a step like any other, and both have to refuse it for the same reason.
-fn Twins.rule(edit self, ruling: Ruling) {
-  var refused: Refusal? = none, wanted: Refusal? = none
-  {
-    play_id = @book.rule(small_game(), ruling)
-    @log.push(LoggedRuling { at: Moment.epoch(), ruling, play_id })
-  } catch refusal {
-    refused = refusal
-  }
-
-  { @plain = @plain.ruled(ruling) } catch refusal { wanted = refusal }
-  expect refused == wanted
-  if refused is none { @last_ruling = ruling }
-}
-
-fn Twins.withdraw(edit self, seat: Seat, id: Int) {
-  before = copy @book
-  var refused: Refusal? = none, wanted: Refusal? = none
-  @book.withdraw(seat, id) catch refusal { refused = refusal }
-  @plain.withdraw(seat, id) catch refusal { wanted = refusal }
-  expect refused == wanted
-  if refused is none { expect scorers.withdraws_own_entry(before, @book, seat) }
-}
-
-fn Twins.take_step(edit self, step: Step) {
-  @last_ruling = none
-  (waiting, official) = (@book.waiting.map(it => it.id), @book.record.map(it => it.id))
-  match step {
-    :enter(seat, sketch) => @enter([seat], sketch.play())
-    :agree(sketch) => @enter(Seat.all, sketch.play())
-    :echo(seat, n, drift) => if @plain.entries.last_items(n).first() is some(earlier) {
-      @enter([seat], Play { ..earlier.play, clock: (earlier.play.clock + drift).clamp(0, 3600) })
-    }
-    :withdraw(seat, entry) => {
-      recent = @plain.entries.filter(it => it.seat == seat).last_items(4).map(it => it.id)
-      @withdraw(seat, entry.among(recent))
-    }
-    :accept(entry, over, before) => @rule(
-      accepting(
-        entry.among(waiting),
-        over: over.map(it => it.among(waiting)),
-        before: before.map(it => it.among(official)),
-      )
-    )
-    :dismiss(entry) => @rule(dismissing(entry.among(waiting)))
-    :add(sketch, before) =>
-      @rule(adding(sketch.play(), before: before.map(it => it.among(official))))
-    :add_over(sketch, over, before) => @rule(
-      adding(
-        sketch.play(),
-        over: over.map(it => it.among(waiting)),
-        before: before.map(it => it.among(official)),
-      )
-    )
-    :correct(id, sketch, before) => @rule(
-      correcting(id.among(official), sketch.play(), before: before.map(it => it.among(official)))
-    )
-    :confirm(target) => if @book.record.first_where(it => it.id == target.among(official))
-        is some(it) {
-      @rule(correcting(it.id, it.play))
-    }
-    :strike(id) => @rule(striking(id.among(official)))
-  }
-}
-
-// Generated steps seldom reach the bonus by themselves. Here one team is in it, the other is a foul
-// short, and a foul by each is waiting.
-fn game_under_way() -> Twins {
-  var twins = Twins {}
-  for play in [
-    samples.foul(300, "4"),
-    samples.foul(296, "5"),
-    by_away(samples.foul(296, "5")),
-    samples.foul(292, "4"),
-    by_away(samples.basket(292, "4", 1)),
-    by_away(samples.foul(288, "4")),
-  ] {
-    twins.enter(Seat.all, play)
-  }
-
-  twins.enter([:lead], samples.foul(288, "5"))
-  twins.enter([:second], by_away(samples.foul(300, "4")))
-  twins
-}
-
-test "after any entries and rulings, what's shown agrees with a plain model" (steps: List<Step>) {
-  for start in [Twins {}, game_under_way()] { expect_same_throughout(start, steps) }
-}
-
-fn expect_same_throughout(take twins: Twins, steps: [Step]) {
-  for step in steps {
-    twins.take_step(step)
-    expect entries(twins.book) == twins.plain.entries
-    expect plays(small_game(), twins.book)
-        .map(it => PlayView { ..it, entries: it.entries.sorted() })
-      == twins.plain.plays()
-  }
-
-  expect_consistent(twins.book)
-}
+import ./sketches { Drift, Id, Move, Sketch, Tick, in_game_order, interleaved }
+import ./twins { Step, Target, Twins, expect_same_throughout, game_under_way }
 
 // Some way of reporting that the home team's 4 and 5 leave for 6 and 7, or else a stray
 // substitution, so that parts often join and accounts often agree.
@@ -257,10 +56,10 @@ test "withdrawing a stray substitution agrees with a plain model, whatever came 
 ) {
   var twins = Twins {}
   for (leaving, entering) in [("3", "7"), ("4", "6"), ("5", "7")] {
-    twins.enter([seat], samples.substitution(296, leaving, entering))
+    twins.enter([seat], substitution(296, leaving, entering))
   }
 
-  twins.enter(Seat.all.filter(it => it != seat), samples.lineup_change(296, [4, 5], [7, 6]))
+  twins.enter(Seat.all.filter(it => it != seat), lineup_change(296, [4, 5], [7, 6]))
   expect_same_throughout(
     twins,
     between.map(it => it.at_stoppage()) + [Step.withdraw(seat, :any_id(1))],
@@ -280,9 +79,9 @@ fn told(leavers: [Int], entrants: [Int], clock: Int, swaps: [Swap]) -> List<Play
     if swap.has_more and not off.is_empty() { continue }
     sent.push(
       if leaving.size == 1 and not swap.has_more {
-        samples.substitution(clock, "{leaving[0]}", "{entering[0]}")
+        substitution(clock, "{leaving[0]}", "{entering[0]}")
       } else {
-        samples.lineup_change(clock, leaving, entering)
+        lineup_change(clock, leaving, entering)
       }
     )
 
@@ -291,24 +90,6 @@ fn told(leavers: [Int], entrants: [Int], clock: Int, swaps: [Swap]) -> List<Play
   }
 
   sent
-}
-
-// The scorers send their plays in these turns, and then whatever they have left.
-fn interleaved(
-  setup: Setup,
-  take by_lead: List<Play>,
-  take by_second: List<Play>,
-  turns: [Seat],
-) -> Book {
-  var book = Book()
-  for seat in turns
-      + List.filled(by_second.size, Seat.second)
-      + List.filled(by_lead.size, Seat.lead) {
-    edit unsent = if seat is :lead { by_lead } else { by_second }
-    if not unsent.is_empty() { _ = book.enter(setup, seat, unsent.remove(0)) }
-  }
-
-  book
 }
 
 type Count = Int where 1 <= it <= 5
@@ -320,7 +101,7 @@ test "however the scorers pair, split and interleave their substitutions, each s
   turns: List<Seat>,
 ) {
   var setup = small_game(), by_lead = List<Play>(), by_second = List<Play>()
-  setup.home.bench = samples.jerseys([6, 7, 8, 9, 10])
+  setup.home.bench = jerseys([6, 7, 8, 9, 10])
   var lineup: List<Int> = [1, 2, 3, 4, 5, 6, 7, 8, 9, 10]  // The first five are on court.
   for n, stoppage in stoppages {
     (off, on, clock) = (lineup[..stoppage.count], lineup[5..5 + stoppage.count], 3000 - 20 * n)
@@ -332,7 +113,7 @@ test "however the scorers pair, split and interleave their substitutions, each s
   book = interleaved(setup, by_lead, by_second, turns)
   expect book.waiting.is_empty() and plays(setup, book).all(it => it.flags.is_empty())
   expect book.plays().sum(it => model.named(it).size) == stoppages.sum(it => 2 * it.count)
-  expect Set.of(scoreboard(setup, book).home.on_court) == Set.of(samples.jerseys(lineup[..5]))
+  expect Set.of(scoreboard(setup, book).home.on_court) == Set.of(jerseys(lineup[..5]))
 }
 
 type Gap = Int where 1 <= it <= 6
@@ -359,7 +140,7 @@ test "stoppages that are seconds apart each count once, however far a scorer is 
 
     by_lead.append(told(off, on, clock, flurry.by_lead))
     by_second.append(told(off, on, second_clock, flurry.by_second))
-    played.push((clock, samples.jerseys(off + on).sorted()))
+    played.push((clock, jerseys(off + on).sorted()))
     playing = playing.filter(it => not off.has(it)) + on
     resting = resting.filter(it => not on.has(it)) + off
   }
@@ -373,7 +154,7 @@ test "stoppages that are seconds apart each count once, however far a scorer is 
     }
 
     expect Set.of(scoreboard(small_game(), book).home.on_court)
-      == Set.of(samples.jerseys([1, 2, 3] + playing))
+      == Set.of(jerseys([1, 2, 3] + playing))
   }
 }
 
@@ -458,11 +239,11 @@ test "a foul whose bonus has changed is flagged until the referee lets it stand"
 // Each of the last two entries pairs with a different one, and the second pair puts the first in
 // the bonus.
 test "a bonus that changes between two scorers' like entries is flagged" {
-  foul = Sketch { tick: 0, team: :away, player: 5, move: :fouls }
+  away_foul = Sketch { tick: 0, team: :away, player: 5, move: :fouls }
   expect_changes_flagged([
-    :enter(:lead, foul),
-    :enter(:second, Sketch { ..foul, tick: 2 }),
-    :agree(Sketch { ..foul, tick: 1 }),
+    :enter(:lead, away_foul),
+    :enter(:second, Sketch { ..away_foul, tick: 2 }),
+    :agree(Sketch { ..away_foul, tick: 1 }),
   ])
 }
 
@@ -479,21 +260,23 @@ fn expect_changes_flagged(steps: [Step]) {
     twins.take_step(step)
 
     // A new foul starts from its entry's call. The next tests check that.
-    for foul in fouls_shown(twins.book) {
-      if not called.has(foul.id) and not foul.entries.is_empty() {
-        is_flagged = foul.flags.any(it => it is :bonus_gained | :bonus_lost)
-        called[foul.id] = foul.earns_free_throws != is_flagged
+    for whistle in fouls_shown(twins.book) {
+      if not called.has(whistle.id) and not whistle.entries.is_empty() {
+        is_flagged = whistle.flags.any(it => it is :bonus_gained | :bonus_lost)
+        called[whistle.id] = whistle.earns_free_throws != is_flagged
       }
     }
 
-    for foul in earlier {
-      if twins.last_ruling == correcting(foul.id, foul.play) { _ = called.swap_remove(foul.id) }
+    for whistle in earlier {
+      if twins.last_ruling == correcting(whistle.id, whistle.play) {
+        _ = called.swap_remove(whistle.id)
+      }
     }
 
-    for foul in fouls_shown(twins.book) {
-      was_due = called.get(foul.id) else foul.earns_free_throws
-      expect foul.flags.has(:bonus_gained) == (foul.earns_free_throws and not was_due)
-      expect foul.flags.has(:bonus_lost) == (was_due and not foul.earns_free_throws)
+    for whistle in fouls_shown(twins.book) {
+      was_due = called.get(whistle.id) else whistle.earns_free_throws
+      expect whistle.flags.has(:bonus_gained) == (whistle.earns_free_throws and not was_due)
+      expect whistle.flags.has(:bonus_lost) == (was_due and not whistle.earns_free_throws)
     }
   }
 }
@@ -515,7 +298,7 @@ type Route = agreed | accepted | outvoted | added | added_over
 
 fn made_official(take book: Book, entry: Entry, route: Route) -> PlayView {
   other_seat = if entry.seat is :lead { Seat.second } else { Seat.lead }
-  other_account = Play { ..entry.play, action: samples.foul(0, "1").action }
+  other_account = Play { ..entry.play, action: foul(0, "1").action }
   setup = small_game()
   _ = match route {
     :agreed => some(book.enter(setup, other_seat, entry.play))
@@ -539,20 +322,20 @@ test "a waiting foul is flagged just if its bonus isn't what it was called with,
   route: Route,
 ) {
   var book = agreed_book(played.last_items(4).map(it => it.near_bonus().play()))
-  send(edit book, seat, [samples.foul(300 - 2 * clock, "2")])
+  send(edit book, seat, [foul(300 - 2 * clock, "2")])
   entry = copy book.waiting[0]
   was_due = is_called_in_bonus(book.plays(), entry.play)
   for change in changes { rewrite(edit book, change) }
 
-  foul = made_official(book, entry, route)
-  expect foul.flags.has(:bonus_gained) == (foul.earns_free_throws and not was_due)
-  expect foul.flags.has(:bonus_lost) == (was_due and not foul.earns_free_throws)
+  whistle = made_official(book, entry, route)
+  expect whistle.flags.has(:bonus_gained) == (whistle.earns_free_throws and not was_due)
+  expect whistle.flags.has(:bonus_lost) == (was_due and not whistle.earns_free_throws)
 }
 
 // The plays are too far apart to be mistaken for each other.
 fn nth_play(n: Int, is_foul: Bool) -> Play {
   clock = 3600 - 10 * n
-  if is_foul { samples.foul(clock, "4") } else { samples.basket(clock, "4") }
+  if is_foul { foul(clock, "4") } else { basket(clock, "4") }
 }
 
 type Beat = play(Bool) | catch_up | strike(Id) | correct(Id, Bool)
@@ -590,25 +373,6 @@ test "a scorer who's behind changes no flag, whatever is struck or corrected mea
 
   for entry in copy behind.waiting { _ = behind.enter(setup, slow, entry.play) }
   expect plays(setup, behind).map(it => it.flags) == plays(setup, in_step).map(it => it.flags)
-}
-
-fn expect_consistent(book: Book) {
-  shown = plays(small_game(), book)
-  official = shown.map(it => it.play)
-  board = scoreboard(small_game(), book)
-  expect official == in_game_order(official)
-  expect_like_model(board.home, official, :home, :away)
-  expect_like_model(board.away, official, :away, :home)
-
-  // Ids are never shared, and each waiting entry is in one dispute.
-  expect Set.of(shown.map(it => it.id)).size == shown.size
-  expect Set.of(entries(book).map(it => it.id)).size == entries(book).size
-  groups = disputes.list(book).map(dispute => dispute.entries.map(it => it.id))
-  expect groups.flat_map(ids => ids).sorted()
-    == entries(book).filter(it => it.status is :waiting).map(it => it.id)
-
-  // The oldest come first.
-  expect groups.is_sorted() and groups.all(ids => ids.is_sorted())
 }
 
 fn drifted(play: Play, drift: Drift) -> Play { Play { ..play, clock: play.clock + drift } }
@@ -656,9 +420,9 @@ test "however disputes over who did it are settled, the plays stay in the lead s
     (right, settling) = ("{n + 10}", report.settling)
     by_lead = if settling is :agreed | :lead_wins { right } else { "{n + 40}" }
     by_second = if settling is :agreed | :second_wins { right } else { "{n + 70}" }
-    lead = book.enter(setup, :lead, samples.foul(clock, by_lead))
-    second = book.enter(setup, :second, samples.foul(clock + report.drift, by_second))
-    play = samples.foul(clock, right)
+    lead = book.enter(setup, :lead, foul(clock, by_lead))
+    second = book.enter(setup, :second, foul(clock + report.drift, by_second))
+    play = foul(clock, right)
     played.push(play)
     rulings.push(
       (
@@ -696,7 +460,7 @@ fn Floor.send_next(edit self, seat: Seat) {
     or settling == if seat is :lead { :lead_wins } else { :second_wins }
   player = if is_right { n + 10 } else { n + 40 + 30 * Int(seat) }
   clock = if seat is :lead { play.clock } else { play.clock + @drift }
-  id = @book.enter(@setup, seat, samples.foul(clock, "{player}"))
+  id = @book.enter(@setup, seat, foul(clock, "{player}"))
   @sent[Int(seat)].push(id)
 
   (lead, second) = (@sent[0].get(n) else return, @sent[1].get(n) else return)
@@ -724,7 +488,7 @@ fn Floor.play_out(edit self, event: Event) {
     :foul(seat, gap, settling) => {
       player = "{@fouls.size + 10}"
       if @fouls.size - @annulled >= 2 { @called_in_bonus.add(player) }
-      @fouls.push((samples.foul((@fouls.last()?.0.clock else 600) - gap, player), settling))
+      @fouls.push((foul((@fouls.last()?.0.clock else 600) - gap, player), settling))
       @catch_up(seat)
     }
     :late_report(seat) => @send_next(seat)
@@ -735,7 +499,7 @@ fn Floor.play_out(edit self, event: Event) {
       Recorded { id, play, .. } = copy @book.record[n % @book.record.size]
       (clock, player) = (play.clock, model.named(play)[0])
       is_foul = play.action is :foul(_)
-      toggled = if is_foul { samples.basket(clock, player) } else { samples.foul(clock, player) }
+      toggled = if is_foul { basket(clock, player) } else { foul(clock, player) }
       if is_foul { @annulled += 1 } else if event is :toggle(_) { @annulled -= 1 }
       _ = @book.rule(@setup, match event {
         :strike(_) => striking(id)
@@ -758,10 +522,10 @@ test "a foul is flagged just if its bonus isn't what was called on court, whoeve
   while not floor.disputes.is_empty() { floor.play_out(:settle(1)) }
 
   expect floor.book.waiting.is_empty()
-  for foul in plays(floor.setup, floor.book).filter(it => it.play.action is :foul(_)) {
-    was_due = floor.called_in_bonus.has(model.named(foul.play)[0])
-    expect foul.flags.has(:bonus_gained) == (foul.earns_free_throws and not was_due)
-    expect foul.flags.has(:bonus_lost) == (was_due and not foul.earns_free_throws)
+  for whistle in plays(floor.setup, floor.book).filter(it => it.play.action is :foul(_)) {
+    was_due = floor.called_in_bonus.has(model.named(whistle.play)[0])
+    expect whistle.flags.has(:bonus_gained) == (whistle.earns_free_throws and not was_due)
+    expect whistle.flags.has(:bonus_lost) == (was_due and not whistle.earns_free_throws)
   }
 }
 
@@ -772,15 +536,6 @@ test "a corrected game comes out as if it had been right all along" (
   later: List<Sketch>,
 ) {
   expect_put_right(earlier, mistake, truth, later)
-}
-
-// A home foul or an away free throw in the first period, so that the bonus is soon at stake.
-fn Sketch.near_bonus(self) -> Sketch {
-  if @move is :scores(_) {
-    Sketch { ..self, tick: @tick % 4, team: :away, move: :scores(1) }
-  } else {
-    Sketch { ..self, tick: @tick % 4, team: :home, move: :fouls }
-  }
 }
 
 test "a correction flags just the fouls and free throws whose bonus it changes" (
@@ -832,10 +587,10 @@ fn with_history(clean: [PlayView], sent: [Play], judged_afresh: Int?) -> List<Pl
   clean.map(view => {
     var flags = view.flags.filter(it => it is not (:bonus_gained | :bonus_lost))
     cause = model.foul_for(view.play, clean.map(it => it.play)).map(at => clean[at].id)
-    for foul in changed {
-      if foul.id == view.id {
-        flags.push(if foul.earns_free_throws { :bonus_gained } else { :bonus_lost })
-      } else if not foul.earns_free_throws and cause == foul.id {
+    for whistle in changed {
+      if whistle.id == view.id {
+        flags.push(if whistle.earns_free_throws { :bonus_gained } else { :bonus_lost })
+      } else if not whistle.earns_free_throws and cause == whistle.id {
         flags.push(:bonus_lost)
       }
     }
