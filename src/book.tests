@@ -1,7 +1,6 @@
-import ./play { SecondsLeft }
 import ./samples {
-  accepting, adding, basket, book_of, by_away, correcting, decide, dismissing, foul, in_period,
-  lineup_change, send, small_game, striking, substitution,
+  accepting, adding, basket, book_of, by_away, correcting, crossed, decide, dismissing, foul,
+  in_period, lineup_change, send, small_game, straight, striking, substitution,
 }
 
 test "entries that agree become one play, at the lead scorer's time" {
@@ -199,183 +198,12 @@ test "a dismissed entry still counts toward its scorer's limit" {
   expect book.enter(small_game(), :lead, foul(9, "1")) fails :too_many_entries
 }
 
-test "a part only joins its team's substitution within 5 seconds, if it's all in that play" {
-  (part, joins) = each(
-    (substitution(295, "4", "7"), true),
-    (lineup_change(305, [5], [6]), true),
-    (substitution(294, "4", "7"), false),
-    (substitution(306, "4", "7"), false),
-    (by_away(substitution(300, "4", "7")), false),
-    (in_period(2, substitution(300, "4", "7")), false),
-    (substitution(300, "7", "4"), false),
-    (lineup_change(300, [3, 4], [6, 7]), false),
-  )
-
-  var book = Book()
-  decide(edit book, adding(lineup_change(300, [4, 5], [6, 7])))
-  send(edit book, :second, [part])
-  expect book.waiting.is_empty() == joins
-}
-
-test "a part joins even after `over`, unless the losing entry has one of its numbers" {
-  (loser, joins) = each(
-    (substitution(300, "3", "6"), true),
-    (foul(300, "4"), true),
-    (substitution(300, "3", "7"), false),
-    (substitution(300, "7", "3"), false),
-    (foul(300, "5"), false),
-    (by_away(substitution(300, "5", "7")), false),
-  )
-
-  var book = book_of([lineup_change(300, [4, 5], [6, 7])], [loser])
-  decide(edit book, accepting(1, over: 2))
-  send(edit book, :second, [substitution(300, "5", "7")])
-  expect book.waiting.is_empty() == joins
-}
-
-test "a written play takes in the lead's parts and then the second scorer's, oldest first" {
-  whole = lineup_change(300, [4, 5], [6, 7])
-  var book = book_of([], [substitution(300, "4", "7"), substitution(299, "5", "6")])
-  send(edit book, :lead, [substitution(300, "4", "6"), whole, substitution(299, "5", "7")])
-  decide(edit book, adding(whole))
-  expect book.record[0].entries.map(it => it.id) == [3, 5, 1, 2]
-  expect book.waiting.map(it => it.play) == [whole]
-}
-
 test "each part counts toward its scorer's limit" {
   var book = book_of(List.filled(998, foul(9, "1")), [])
   decide(edit book, adding(lineup_change(300, [4, 5], [6, 7])))
   send(edit book, :lead, [substitution(300, "4", "6"), substitution(300, "5", "7")])
   expect book.record[0].entries.size == 2
   expect book.enter(small_game(), :lead, foul(9, "1")) fails :too_many_entries
-}
-
-test "a scorer's several entries in `over` have to be substitutions, whatever the other's is" {
-  var book = book_of(
-    [substitution(300, "1", "6"), substitution(200, "2", "7"), foul(300, "1")],
-    [foul(300, "2")],
-  )
-
-  change = substitution(300, "3", "6")
-  expect decide(edit book, adding(change, over: [1, 3])) fails :same_scorer
-  expect decide(edit book, adding(change, over: [3, 1])) fails :same_scorer
-  decide(edit book, adding(change, over: [1, 4, 2]))
-  expect book.waiting.map(it => it.id) == [3]
-}
-
-test "an added stoppage takes the newest lead's turn, and a correction keeps its entries" {
-  shot = basket(300, "5", 1)
-  var book = book_of([substitution(300, "4", "6"), shot, substitution(300, "3", "7")], [shot])
-  decide(edit book, adding(lineup_change(300, [4, 5], [6, 7]), over: each([1, 3], [3, 1])))
-  expect book.record.map(it => it.id) == [2, 5]
-
-  decide(edit book, correcting(5, each(foul(200, "1"), substitution(200, "1", "6"))))
-  expect book.record[1].entries.map(it => it.id).sorted() == [1, 3]
-}
-
-// These two pair the same players differently.
-fn straight(clock: SecondsLeft) -> List<Play> {
-  [substitution(clock, "4", "6"), substitution(clock, "5", "7")]
-}
-
-fn crossed(clock: SecondsLeft) -> List<Play> {
-  [substitution(clock, "5", "6"), substitution(clock, "4", "7")]
-}
-
-test "accounts only agree for one team and period, within 5 seconds" {
-  expect book_of(straight(300), crossed(each(295, 305))).plays()
-    == [lineup_change(300, [4, 5], [6, 7])]
-  other = each(
-    crossed(294),
-    crossed(306),
-    crossed(300).map(it => by_away(it)),
-    crossed(300).map(it => in_period(2, it)),
-  )
-  expect book_of(straight(300), other).waiting.size == 4
-}
-
-test "an account that names a player twice agrees with no other" {
-  expect book_of([substitution(300, "4", "6")] + straight(300), crossed(300)).record.is_empty()
-
-  by_lead = [substitution(300, "4", "6"), substitution(300, "6", "7"), substitution(300, "5", "1")]
-  by_second = [
-    substitution(300, "5", "6"),
-    substitution(300, "6", "1"),
-    substitution(300, "4", "7"),
-  ]
-  expect book_of(by_lead, by_second).record.is_empty()
-}
-
-test "an account has at most five players leaving" {
-  count = each(5, 6)
-  var setup = small_game(), book = Book()
-  setup.home.bench = List.filled_by(10, n => "{n + 6}")
-  for shift, seat in Seat.all {
-    for n in 0..count {
-      _ = book.enter(setup, seat, lineup_change(300, [n + 1], [7 + (n + shift) % count]))
-    }
-  }
-
-  expect book.waiting.size == if count == 5 { 0 } else { 12 }
-}
-
-test "of two accounts that agree, the earlier in the game is taken" {
-  (older, nearer) = (straight(each(296, 304)), straight(300))
-  book = book_of([older[0]] + nearer + [older[1]], crossed(300))
-  expect book.waiting.map(it => it.play) == if older[0].clock == 304 { nearer } else { older }
-}
-
-test "of like substitutions, the earliest in the game pairs off first, and then the oldest" {
-  change = substitution(300, "4", "6")
-  book = book_of([substitution(298, "4", "6"), change, change], [substitution(298, "4", "6")])
-  expect book.record.map(it => it.id) == [2]
-}
-
-test "a substitution is held back just by an earlier account that it fits" {
-  (account, is_held) = each(
-    (crossed(305), true),
-    (crossed(299), true),
-    (crossed(305) + crossed(305), true),
-    (crossed(306), false),
-    (crossed(298), false),
-    (crossed(297), false),
-    (crossed(305)[..1] + crossed(304)[1..], false),
-    (List.filled(1, lineup_change(305, [6, 7], [4, 5])), false),
-    (crossed(305).map(it => by_away(it)), false),
-    (crossed(305).map(it => in_period(2, it)), false),
-  )
-
-  (ahead, behind) = each((Seat.lead, Seat.second), (Seat.second, Seat.lead))
-  reports = [(ahead, substitution(298, "4", "6")), (behind, substitution(300, "4", "6"))]
-  var book = Book()
-  send(edit book, ahead, account)
-  for (seat, play) in each(reports, [reports[1], reports[0]]) { send(edit book, seat, [play]) }
-  expect book.record.is_empty() == is_held
-}
-
-test "a substitution that's sent before an earlier one that it fits waits for the referee" {
-  sent = [substitution(296, "4", "7"), lineup_change(300, [4, 5], [6, 7])]
-  expect book_of(sent, sent).waiting.map(it => it.id) == [1, 3]
-}
-
-test "a slip leaves the next quick stoppage waiting too, even once it's withdrawn" {
-  var book = book_of([lineup_change(300, [3, 4, 5], [1, 6, 7])] + straight(297), crossed(297))
-  book.withdraw(:lead, 1)
-  expect book.record.is_empty() and book.waiting.size == 4
-}
-
-test "a ruling doesn't compare accounts, but an entry that joins a play does" {
-  stray = substitution(300, "1", "2")
-  var book = book_of([stray] + straight(300), crossed(300))
-  decide(edit book, dismissing(1))
-  decide(edit book, adding(substitution(300, "3", "6")))
-  send(edit book, :second, [foul(300, "1")])
-  expect book.waiting.size == 5
-
-  before = copy book
-  send(edit book, :second, [substitution(300, "3", "6")])
-  expect book.record.map(it => it.entries.map(entry => entry.id)) == [[2, 3, 4, 5], [8]]
-  expect scorers.adds_own_entry(before, book, :second)
 }
 
 test "the rule for scorers lets a stoppage be just what both of them said" {
@@ -442,16 +270,6 @@ test "the rule for scorers makes a play official only on the other scorer's matc
   if seat is :second {
     expect scorers.adds_own_entry(before, after, seat) == is_allowed
   }
-}
-
-test "a withdrawal only compares the account that its entry was in" {
-  stray = substitution(300, "1", "2")
-  slip =
-    each(stray, foul(300, "1"), substitution(299, "1", "2"), by_away(stray), in_period(2, stray))
-  var book = book_of([stray, slip] + straight(300), crossed(300))
-  decide(edit book, dismissing(1))
-  book.withdraw(:lead, 2)
-  expect book.waiting.size == if slip == stray { 0 } else { 4 }
 }
 
 test "the rule for scorers refuses a withdrawal that comes with any other change" {

@@ -447,30 +447,6 @@ test "a dispute lists the play that's seconds away before five earlier ones" {
   })
 }
 
-test "a lineup change needs lists of one length, from 1 to 5, of different players on the roster" {
-  with_server(() => {
-    gym = open_gym(league_game)
-    sample = json.encode(lineup_change(300, [4], [6]))
-    for (lists, status) in [
-      (`[],"entering":[]`, 400),
-      (`["4","5"],"entering":["6"]`, 400),
-      (`["4","4"],"entering":["6","7"]`, 400),
-      (`["4","5"],"entering":["6","6"]`, 400),
-      (`["4","5"],"entering":["5","6"]`, 400),
-      (`["1","2","3","4","5","11"],"entering":["6","7","8","9","10","12"]`, 400),
-      (`["4","5"],"entering":["6","77"]`, 422),
-      (`["4","77"],"entering":["6","7"]`, 422),
-      (`["1","2","3","4","5"],"entering":["6","7","8","9","10"]`, 201),
-    ] {
-      play = sample.replace(`["4"],"entering":["6"]`, lists)
-      expect gym.lee.post("{gym.path}/entries", play).status() == status
-      expect gym.rule_by_json(`{"type":"add","play":` + play + "}").status() == status
-    }
-
-    expect gym.plays().map(it => it.entries) == [[1]] and gym.has_on_court([6, 7, 8, 9, 10])
-  })
-}
-
 test "a lineup change that a correction undercuts isn't made, even in part" {
   with_server(() => {
     gym = open_gym(league_game)
@@ -498,175 +474,6 @@ test "an impossible lineup change that both scorers report is recorded with all 
       and change.flags == [:not_on_court, :already_on_court, :fouled_out]
       and not change.is_applied
     expect gym.has_on_court([6, 2, 3, 4, 5])
-  })
-}
-
-test "substitutions agree in any order and form, and are shown as they were sent" {
-  with_server(() => {
-    gym = open_gym(league_game)
-    sent = [
-      lineup_change(300, [4, 5], [6, 7]),
-      lineup_change(297, [5, 4], [6, 7]),
-      substitution(200, "3", "8"),
-      lineup_change(200, [3], [8]),
-    ]
-
-    _ = gym.send(gym.lee, sent[0])
-    _ = gym.send(gym.sam, sent[1])
-    expect gym.has_on_court([1, 2, 3, 6, 7])
-    _ = gym.send(gym.lee, sent[2])
-    _ = gym.send(gym.sam, sent[3])
-    expect gym.plays().map(it => (it.id, it.play)) == [(1, sent[0]), (3, sent[2])]
-    expect gym.has_on_court([1, 2, 8, 6, 7]) and gym.waiting() == 0
-    for at, play in sent {
-      expect gym.read("entries").json_at("entries.{at}.play") == json.encode(play)
-    }
-  })
-}
-
-test "a late report of a substitution may come in parts, and each joins it once" {
-  with_server(() => {
-    gym = open_gym(league_game)
-    _ = gym.send(gym.lee, lineup_change(300, [3, 4, 5], [6, 7, 8]))
-    _ = gym.send(gym.sam, substitution(298, "3", "8"))
-    _ = gym.rule(accepting(1))
-    expect gym.plays() is [accepted] and accepted.id == 1 and accepted.entries == [1, 2]
-
-    expect gym.send(gym.sam, lineup_change(298, [4, 5], [7, 6])).int_at("play_id") == 1
-    expect gym.send(gym.sam, substitution(298, "3", "8")).text_at("status") == "waiting"
-    expect gym.plays().map(it => it.entries) == [[1, 2, 3]] and gym.has_on_court([1, 2, 6, 7, 8])
-  })
-}
-
-test "the referee settles a stoppage in one ruling, and a strike dismisses all its entries" {
-  with_server(() => {
-    gym = open_gym(league_game)
-    _ = gym.send(gym.lee, lineup_change(300, [4, 5], [6, 7]))
-    for play in [substitution(300, "4", "7"), substitution(300, "5", "8")] {
-      _ = gym.send(gym.sam, play)
-    }
-
-    expect gym.waiting() == 3
-    expect_refused(gym.rule(adding(basket(300, "4"), over: [2, 3])), :same_scorer)
-
-    expect gym.rule(adding(lineup_change(300, [4, 5], [6, 8]), over: [1, 2, 3])).int_at("play_id")
-      == 4
-    expect gym.plays().map(it => it.entries) == [[1, 2, 3]]
-    expect gym.has_on_court([1, 2, 3, 6, 8]) and gym.waiting() == 0
-
-    _ = gym.rule(striking(4))
-    for at in 0..3 {
-      expect gym.read("entries").text_at("entries.{at}.status") == "dismissed"
-    }
-
-    expect gym.has_on_court([1, 2, 3, 4, 5])
-  })
-}
-
-test "an entry that pairs off can leave two accounts that agree" {
-  with_server(() => {
-    gym = open_gym(league_game)
-    last = substitution(300, "3", "8")
-    gym.send_all(gym.lee, [substitution(300, "1", "6"), substitution(300, "2", "7"), last])
-    gym.send_all(gym.sam, [substitution(298, "1", "7"), substitution(298, "2", "6")])
-    expect gym.waiting() == 5
-
-    expect gym.send(gym.sam, substitution(298, "3", "8")).int_at("play_id") == 3
-    expect gym.plays().map(it => (it.id, it.play))
-      == [(2, lineup_change(300, [1, 2], [6, 7])), (3, last)]
-    expect gym.plays().map(it => it.entries) == [[1, 2, 4, 5], [3, 6]]
-    expect gym.has_on_court([6, 7, 8, 4, 5]) and gym.waiting() == 0
-  })
-}
-
-test "a shooter who leaves after a free throw isn't flagged" {
-  with_server(() => {
-    gym = open_gym(league_game)
-    shot = basket(300, "5", 1)
-    _ = gym.agree(by_away(foul(300, "1")))
-    gym.send_all(gym.lee, [substitution(300, "4", "6"), shot, substitution(300, "5", "7")])
-    gym.send_all(gym.sam, [shot, lineup_change(300, [5, 4], [6, 7])])
-
-    shown = gym.plays()
-    expect shown.map(it => it.id) == [1, 4, 5]
-    expect shown[2].play == lineup_change(300, [4, 5], [6, 7]) and shown[2].entries == [3, 5, 7]
-    expect shown.all(it => it.flags.is_empty()) and gym.waiting() == 0
-  })
-}
-
-test "a shot between two merged substitutions is flagged until the referee moves the change" {
-  with_server(() => {
-    gym = open_gym(league_game)
-    (shot, change) = (basket(300, "6"), lineup_change(300, [4, 5], [6, 7]))
-    gym.send_all(gym.lee, [substitution(300, "4", "6"), shot, substitution(300, "5", "7")])
-    gym.send_all(gym.sam, [shot, change])
-    expect gym.plays() is [first, _] and first.id == 2 and first.flags == [:not_on_court]
-
-    moved = gym.rule(correcting(3, change, before: 2))
-    expect moved.json_at("flagged") == "[]" and gym.plays().map(it => it.id) == [3, 2]
-  })
-}
-
-test "a scorer's entries with different clocks aren't one account" {
-  with_server(() => {
-    gym = open_gym(league_game)
-    gym.send_all(gym.lee, [substitution(300, "4", "6"), substitution(299, "5", "7")])
-    expect gym.send(gym.sam, lineup_change(300, [4, 5], [6, 7])).int_at("id") == 3
-    expect gym.waiting() == 3
-  })
-}
-
-test "a stoppage counts once when all its entries are sent at the same time" {
-  with_server(() => {
-    gym = open_gym(league_game)
-    sent = [
-      substitution(300, "4", "6"),
-      substitution(300, "5", "7"),
-      substitution(298, "4", "7"),
-      substitution(298, "5", "6"),
-    ]
-
-    _ = simulate(
-      only: [],
-      () => tasks.map_index(4, i => gym.send(if i < 2 { gym.lee } else { gym.sam }, sent[i])),
-    )
-    expect gym.plays().map(it => it.entries) == [[1, 2, 3, 4]] and gym.has_on_court([1, 2, 3, 6, 7])
-  })
-}
-
-fn Gym.expect_settled(self, record: [(Int, List<Int>)], on_court: [Int]) {
-  expect @plays().map(it => (it.id, it.entries)) == record
-  expect @waiting() == 0 and @flags().is_empty() and @has_on_court(on_court)
-}
-
-test "with a scorer behind, a substitution doesn't pair off with one from the next stoppage" {
-  with_server(() => {
-    gym = open_gym(league_game)
-    later = [substitution(18, "6", "4"), substitution(16, "4", "6")]
-    gym.send_all(gym.lee, [substitution(20, "4", "7"), substitution(20, "5", "6")] + later)
-    gym.send_all(gym.sam, [substitution(20, "4", "6"), substitution(20, "5", "7")] + later)
-    gym.expect_settled([(2, [1, 2, 5, 6]), (3, [3, 7]), (4, [4, 8])], [1, 2, 3, 7, 6])
-  })
-}
-
-test "a substitution that's waiting isn't taken by one from the next stoppage" {
-  with_server(() => {
-    gym = open_gym(league_game)
-    _ = gym.send(gym.lee, substitution(47, "5", "6"))
-    _ = gym.send(gym.sam, substitution(45, "5", "7"))
-    gym.send_all(gym.lee, [
-      substitution(47, "4", "7"),
-      substitution(42, "7", "5"),
-      substitution(40, "5", "7"),
-    ])
-    expect gym.waiting() == 5
-
-    gym.send_all(gym.sam, [
-      substitution(45, "4", "6"),
-      substitution(40, "7", "5"),
-      substitution(38, "5", "7"),
-    ])
-    gym.expect_settled([(3, [1, 2, 3, 6]), (4, [4, 7]), (5, [5, 8])], [1, 2, 3, 7, 6])
   })
 }
 
@@ -813,23 +620,6 @@ test "a withdrawal and its idempotency key outlast a restart" {
     again = gym.withdraw(with_key, 1)
     expect again.status() == 201 and again.body == first.body
     expect_refused(gym.withdraw(gym.sam, 1), :not_waiting)
-  })
-}
-
-test "withdrawing a stray substitution settles the accounts that it kept apart" {
-  with_server(() => {
-    gym = open_gym(league_game)
-    _ = gym.send(gym.sam, lineup_change(300, [4, 5], [7, 6]))
-    stray = substitution(300, "5", "8")
-    gym.send_all(gym.lee, [substitution(300, "4", "6"), stray, substitution(300, "5", "7")])
-    expect gym.waiting() == 4
-
-    expect gym.withdraw(gym.lee, 3).text_at("status") == "withdrawn"
-    expect gym.plays() is [change]
-      and change.id == 4
-      and change.play == lineup_change(300, [4, 5], [6, 7])
-      and change.entries == [1, 2, 4]
-    expect gym.has_on_court([1, 2, 3, 6, 7]) and gym.waiting() == 0
   })
 }
 

@@ -43,6 +43,15 @@ pub fn jerseys(numbers: [Int]) -> List<Jersey> { numbers.map(it => jersey(it)) }
 pub fn by_away(take play: Play) -> Play { Play { ..play, team: :away } }
 pub fn in_period(period: Period, take play: Play) -> Play { Play { ..play, period } }
 
+// At these two stoppages, 4 and 5 leave for 6 and 7, but are paired differently.
+pub fn straight(clock: SecondsLeft) -> List<Play> {
+  [substitution(clock, "4", "6"), substitution(clock, "5", "7")]
+}
+
+pub fn crossed(clock: SecondsLeft) -> List<Play> {
+  [substitution(clock, "5", "6"), substitution(clock, "4", "7")]
+}
+
 pub fn accepting(entry: Int, over: Int? = none, before: Int? = none) -> Ruling {
   :accept(Accept { entry, over, before })
 }

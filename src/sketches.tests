@@ -62,3 +62,29 @@ pub fn interleaved(
 
   book
 }
+
+// How a scorer tells one of a stoppage's swaps: which of the remaining players they pair, and
+// whether it goes in the same entry as the next.
+pub data Swap { leaver: Id, entrant: Id, has_more: Bool }
+
+pub fn told(leavers: [Int], entrants: [Int], clock: Int, swaps: [Swap]) -> List<Play> {
+  var off = copy leavers, on = copy entrants
+  var sent = List<Play>(), leaving = List<Int>(), entering = List<Int>()
+  for swap in swaps[..leavers.size] {
+    leaving.push(off.remove(swap.leaver % off.size))
+    entering.push(on.remove(swap.entrant % on.size))
+    if swap.has_more and not off.is_empty() { continue }
+    sent.push(
+      if leaving.size == 1 and not swap.has_more {
+        substitution(clock, "{leaving[0]}", "{entering[0]}")
+      } else {
+        lineup_change(clock, leaving, entering)
+      }
+    )
+
+    leaving.clear()
+    entering.clear()
+  }
+
+  sent
+}

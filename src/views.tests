@@ -2,161 +2,10 @@
 import ./book { Ruling }
 import ./model
 import ./samples {
-  accepting, adding, agreed_book, basket, correcting, decide, foul, jerseys, lineup_change, send,
-  small_game, striking, substitution,
+  accepting, adding, agreed_book, basket, correcting, decide, foul, send, small_game, striking,
 }
-import ./sketches { Drift, Id, Move, Sketch, Tick, in_game_order, interleaved }
-import ./twins { Step, Target, Twins, expect_same_throughout, game_under_way }
-
-// Some way of reporting that the home team's 4 and 5 leave for 6 and 7, or else a stray
-// substitution, so that parts often join and accounts often agree.
-fn Sketch.at_stoppage(self) -> Sketch {
-  player = 4 + @player % 2
-  move: Move = match @move {
-    :fouls => :leaves_for(6)
-    :scores(_) => :leaves_for(7)
-    :leaves_for(other) => :leaves_for(other)
-    :leaves_with(other) => :leaves_with(4 + other % 2)
-  }
-
-  Sketch { tick: if @tick < 6 { 1 } else { 2 * (@tick - 6) }, team: :home, player, move }
-}
-
-fn Step.at_stoppage(self) -> Step {
-  match self {
-    :enter(seat, sketch) => :enter(seat, sketch.at_stoppage())
-    :agree(sketch) => :agree(sketch.at_stoppage())
-    :add(sketch, before) => :add(sketch.at_stoppage(), before)
-    :add_over(sketch, over, before) => :add_over(sketch.at_stoppage(), over, before)
-    :correct(id, sketch, before) => :correct(id, sketch.at_stoppage(), before)
-    else => self
-  }
-}
-
-type Burst = List<(Seat, Sketch)> where it.size <= 4
-type Rounds = List<(Burst, Step)> where it.size <= 8
-
-test "after any entries and rulings at a stoppage, what's shown agrees with a plain model" (
-  rounds: Rounds,
-) {
-  var steps = List<Step>()
-  for (burst, step) in rounds {
-    for (seat, sketch) in burst { steps.push(:enter(seat, sketch)) }
-    steps.push(step)
-  }
-
-  expect_same_throughout(Twins {}, steps.map(it => it.at_stoppage()))
-}
-
-type Few = List<Step> where it.size <= 4
-
-test "withdrawing a stray substitution agrees with a plain model, whatever came between" (
-  seat: Seat,
-  between: Few,
-) {
-  var twins = Twins {}
-  for (leaving, entering) in [("3", "7"), ("4", "6"), ("5", "7")] {
-    twins.enter([seat], substitution(296, leaving, entering))
-  }
-
-  twins.enter(Seat.all.filter(it => it != seat), lineup_change(296, [4, 5], [7, 6]))
-  expect_same_throughout(
-    twins,
-    between.map(it => it.at_stoppage()) + [Step.withdraw(seat, :any_id(1))],
-  )
-}
-
-// How a scorer tells one of a stoppage's swaps: which of the remaining players they pair, and
-// whether it goes in the same entry as the next.
-data Swap { leaver: Id, entrant: Id, has_more: Bool }
-
-fn told(leavers: [Int], entrants: [Int], clock: Int, swaps: [Swap]) -> List<Play> {
-  var off = copy leavers, on = copy entrants
-  var sent = List<Play>(), leaving = List<Int>(), entering = List<Int>()
-  for swap in swaps[..leavers.size] {
-    leaving.push(off.remove(swap.leaver % off.size))
-    entering.push(on.remove(swap.entrant % on.size))
-    if swap.has_more and not off.is_empty() { continue }
-    sent.push(
-      if leaving.size == 1 and not swap.has_more {
-        substitution(clock, "{leaving[0]}", "{entering[0]}")
-      } else {
-        lineup_change(clock, leaving, entering)
-      }
-    )
-
-    leaving.clear()
-    entering.clear()
-  }
-
-  sent
-}
-
-type Count = Int where 1 <= it <= 5
-data Stoppage { count: Count, drift: Drift, by_lead: [Swap; 5], by_second: [Swap; 5] }
-type Stoppages = List<Stoppage> where it.size <= 100
-
-test "however the scorers pair, split and interleave their substitutions, each stoppage counts once" (
-  stoppages: Stoppages,
-  turns: List<Seat>,
-) {
-  var setup = small_game(), by_lead = List<Play>(), by_second = List<Play>()
-  setup.home.bench = jerseys([6, 7, 8, 9, 10])
-  var lineup: List<Int> = [1, 2, 3, 4, 5, 6, 7, 8, 9, 10]  // The first five are on court.
-  for n, stoppage in stoppages {
-    (off, on, clock) = (lineup[..stoppage.count], lineup[5..5 + stoppage.count], 3000 - 20 * n)
-    by_lead.append(told(off, on, clock, stoppage.by_lead))
-    by_second.append(told(off, on, clock + stoppage.drift, stoppage.by_second))
-    lineup.rotate_left(stoppage.count)
-  }
-
-  book = interleaved(setup, by_lead, by_second, turns)
-  expect book.waiting.is_empty() and plays(setup, book).all(it => it.flags.is_empty())
-  expect book.plays().sum(it => model.named(it).size) == stoppages.sum(it => 2 * it.count)
-  expect Set.of(scoreboard(setup, book).home.on_court) == Set.of(jerseys(lineup[..5]))
-}
-
-type Gap = Int where 1 <= it <= 6
-
-// Two of the players 4 to 7 are on court, and one or both are swapped.
-data Flurry { gap: Gap, drift: Drift, only: (Id, Id)?, by_lead: [Swap; 2], by_second: [Swap; 2] }
-type Flurries = List<Flurry> where it.size <= 40
-
-test "stoppages that are seconds apart each count once, however far a scorer is behind" (
-  flurries: Flurries,
-  turns: List<Seat>,
-) {
-  var by_lead = List<Play>(), by_second = List<Play>(), played = List<(Int, List<Jersey>)>()
-  var playing: List<Int> = [4, 5], resting: List<Int> = [6, 7]
-  var clock = 600, second_clock = 605
-  for flurry in flurries {
-    clock -= flurry.gap
-    second_clock = min(clock + flurry.drift, second_clock - 1)
-    var off = copy playing, on = copy resting
-    if flurry.only is some((i, j)) {
-      off = [playing[i % 2]]
-      on = [resting[j % 2]]
-    }
-
-    by_lead.append(told(off, on, clock, flurry.by_lead))
-    by_second.append(told(off, on, second_clock, flurry.by_second))
-    played.push((clock, jerseys(off + on).sorted()))
-    playing = playing.filter(it => not off.has(it)) + on
-    resting = resting.filter(it => not on.has(it)) + off
-  }
-
-  for order in [turns, List.filled(by_lead.size, Seat.lead), turns.flat_map(it => [it, it, it])] {
-    book = interleaved(small_game(), by_lead, by_second, order)
-    expect book.waiting.is_empty() and plays(small_game(), book).all(it => it.flags.is_empty())
-    for (time, players) in played {
-      expect book.plays().filter(it => it.clock == time).flat_map(it => model.named(it)).sorted()
-        == players
-    }
-
-    expect Set.of(scoreboard(small_game(), book).home.on_court)
-      == Set.of(jerseys([1, 2, 3] + playing))
-  }
-}
+import ./sketches { Drift, Id, Sketch, Tick, in_game_order, interleaved }
+import ./twins { Step, Target, Twins, game_under_way }
 
 test "an entry that's named in `over` belongs to that play, and its scorer has no other basket or foul there" (
   steps: List<Step>,
