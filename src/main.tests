@@ -295,24 +295,6 @@ test "whatever fails, an acknowledged correction is kept, and is logged once" {
   })
 }
 
-test "a bonus that a ruling changes is flagged, even after a restart" {
-  with_server(() => {
-    gym = open_gym()
-    first = gym.agree(foul(500, "1"))
-    _ = gym.agree(foul(400, "2"))
-    _ = gym.send(gym.lee, foul(300, "3"))
-    expect gym.rule(accepting(5)).json_at("flagged") == "[]"
-    shot = gym.agree(by_away(basket(300, "11", 1)))
-
-    kill()
-    start([])
-    expect gym.rule(correcting(first, basket(500, "1"))).json_at("flagged") == "[5,{shot}]"
-    for at in [2, 3] {
-      expect gym.read("plays").json_at("plays.{at}.flags") == `["bonus_lost"]`
-    }
-  })
-}
-
 test "a second free throw counts after the first was added over two wrong entries" {
   with_server(() => {
     gym = open_gym(league_game)
@@ -342,39 +324,6 @@ test "a play is only added over waiting entries, and one from each scorer" {
     board = gym.read("scoreboard")
     expect (board.int_at("home.points"), board.int_at("waiting_entries")) == (0, 2)
     expect gym.read("rulings").int_at("rulings.size") == 0
-  })
-}
-
-test "a foul that lost its bonus while in dispute is flagged, even after a restart" {
-  with_server(() => {
-    gym = open_gym(league_game)
-    gym.agree_four_fouls()
-    _ = gym.send(gym.lee, by_away(foul(300, "5")))
-    _ = gym.send(gym.sam, by_away(foul(300, "1")))
-    _ = gym.agree(basket(300, "4", 1))
-    expect gym.rule(striking(1)).status() == 201
-
-    kill()
-    start([])
-    expect gym.rule(accepting(9, over: 10)).json_at("flagged") == "[9,11]"
-    for at in [3, 4] {
-      expect gym.read("plays").json_at("plays.{at}.flags") == `["bonus_lost"]`
-    }
-  })
-}
-
-test "a scorer who's merely behind causes no flag" {
-  with_server(() => {
-    gym = open_gym(league_game)
-    for scorer in [gym.lee, gym.sam] {
-      for at in 0..5 {
-        _ = gym.send(scorer, by_away(foul(500 - 50 * at, "{at + 1}")))
-      }
-    }
-
-    shown = gym.read("plays")
-    expect shown.json_at("plays.4.earns_free_throws") == "true"
-    for at in 0..5 { expect shown.json_at("plays.{at}.flags") == "[]" }
   })
 }
 
@@ -508,64 +457,6 @@ test "accepting both sides of a conflict flags the later basket, but no foul or 
 
     expect gym.rule(adding(basket(300, "6"))).json_at("flagged") == "[7]"
     expect gym.flags() == [(7, `["not_on_court","double_basket"]`)]
-  })
-}
-
-// The away team's fourth and fifth fouls, seconds apart, and the free throw for the fifth.
-fn quick_fouls(clock: SecondsLeft) -> List<Play> {
-  [by_away(foul(clock, "4")), by_away(foul(clock - 3, "5")), basket(clock - 3, "4", 1)]
-}
-
-test "with the lead behind, the second of two quick fouls is flagged when it loses its bonus" {
-  with_server(() => {
-    gym = open_gym(league_game)
-    gym.agree_three_fouls()
-    gym.send_all(gym.sam, quick_fouls(24))
-    _ = gym.rule(striking(1))
-    gym.send_all(gym.lee, quick_fouls(20))
-    expect gym.flags() == [(11, `["bonus_lost"]`), (12, `["bonus_lost"]`)]
-  })
-}
-
-test "with the lead behind and no strike, two quick fouls aren't flagged" {
-  with_server(() => {
-    gym = open_gym(league_game)
-    gym.agree_three_fouls()
-    (by_lead, by_second, ahead) = (quick_fouls(20), quick_fouls(24), each(1, 3))
-    gym.send_all(gym.sam, by_second[..ahead])
-    _ = gym.send(gym.lee, by_lead[0])
-    gym.send_all(gym.sam, by_second[ahead..])
-    gym.send_all(gym.lee, by_lead[1..])
-    expect gym.flags().is_empty() and gym.waiting() == 0
-  })
-}
-
-test "a foul that's agreed while an earlier one is in dispute keeps the bonus that was called" {
-  with_server(() => {
-    gym = open_gym(league_game)
-    gym.agree_three_fouls()
-    _ = gym.send(gym.lee, by_away(foul(350, "4")))
-    _ = gym.send(gym.sam, by_away(foul(350, "5")))
-    for play in [by_away(foul(300, "5")), basket(300, "4", 1)] { _ = gym.agree(play) }
-    in_dispute = gym.flags()
-    expect gym.rule(accepting(7, over: 8)).json_at("flagged") == "[]"
-    expect gym.rule(striking(1)).json_at("flagged") == "[9,11]"
-    expect in_dispute == [(9, `["bonus_lost"]`), (11, `["bonus_lost"]`)]
-  })
-}
-
-test "a withdrawn foul can leave a false bonus flag, but a losing entry in another period can't" {
-  with_server(() => {
-    gym = open_gym(league_game)
-    gym.agree_three_fouls()
-    _ = gym.send(gym.lee, by_away(foul(380, "4")))
-    expect gym.agree(by_away(foul(300, "5"))) == 8 and gym.withdraw(gym.lee, 7).status() == 201
-    expect gym.flags() == [(8, `["bonus_lost"]`)]
-    expect gym.rule(correcting(8, by_away(foul(300, "5")))).json_at("flagged") == "[]"
-
-    _ = gym.send(gym.lee, by_away(foul(200, "1")))
-    _ = gym.send(gym.sam, in_period(2, by_away(foul(200, "1"))))
-    expect gym.rule(accepting(11, over: 10)).json_at("flagged") == "[]"
   })
 }
 

@@ -72,6 +72,12 @@ fn is_bonus_foul(earlier: [Play], play: Play) -> Bool {
   play.action is :foul(_) and team_fouls(earlier, play.team, play.period) >= team_limit
 }
 
+// Whether this was a bonus foul, going by the plays that had been sent by then.
+pub fn is_called_in_bonus(sent: [Play], play: Play) -> Bool {
+  ahead = sent.filter(it => it.clock >= play.clock - 5)
+  play.action is :foul(_) and team_fouls(ahead, play.team, play.period) >= 2
+}
+
 fn are_near(a: Play, b: Play) -> Bool { a.period == b.period and -5 <= a.clock - b.clock <= 5 }
 
 fn agree(a: Play, b: Play) -> Bool {

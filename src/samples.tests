@@ -3,6 +3,8 @@ import ./book { Accept, Add, Book, Correct, Dismiss, Ruling, Seat, Strike }
 import ./play {
   Action, Basket, Foul, LineupChange, Period, Play, Points, SecondsLeft, Substitution,
 }
+import ./replay { Flag }
+import ./review
 import ./setup { Jersey, Limits, Setup, Team }
 
 // The limits are low, so that a few plays reach them.
@@ -95,4 +97,9 @@ pub fn agreed_book(plays: [Play]) -> Book {
   }
 
   book
+}
+
+// Each official play's flags, in game order.
+pub fn flags_in(book: Book) -> List<List<Flag>> {
+  review.outcomes(small_game(), book).map(it => it.flags)
 }

@@ -41,6 +41,9 @@ pub fn Sketch.near_bonus(self) -> Sketch {
 pub type Id = Int where 1 <= it <= 8
 pub type Drift = Int where -5 <= it <= 5
 
+// How a play that the scorers may dispute becomes official.
+pub type Settling = agreed | lead_wins | second_wins | added
+
 pub fn in_game_order(plays: [Play]) -> List<Play> {
   plays.sorted_by(play => (play.period, -play.clock))
 }

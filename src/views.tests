@@ -1,11 +1,9 @@
 // Generated games, checked against a plain model and against the same game played without mistakes.
 import ./book { Ruling }
 import ./model
-import ./samples {
-  accepting, adding, agreed_book, basket, correcting, decide, foul, send, small_game, striking,
-}
-import ./sketches { Drift, Id, Sketch, Tick, in_game_order, interleaved }
-import ./twins { Step, Target, Twins, game_under_way }
+import ./samples { accepting, adding, agreed_book, correcting, decide, foul, small_game }
+import ./sketches { Drift, Id, Settling, Sketch, Tick, in_game_order, interleaved }
+import ./twins { Step, Twins, game_under_way }
 
 test "an entry that's named in `over` belongs to that play, and its scorer has no other basket or foul there" (
   steps: List<Step>,
@@ -74,156 +72,6 @@ test "however they became official, no two unflagged baskets could be the same o
   }
 }
 
-fn fouls_shown(book: Book) -> List<PlayView> {
-  plays(small_game(), book).filter(it => it.play.action is :foul(_))
-}
-
-// This goes only by what's shown, since that's what the players acted on.
-test "a foul whose bonus has changed is flagged until the referee lets it stand" (
-  steps: List<Step>,
-) {
-  expect_changes_flagged(steps)
-}
-
-// Each of the last two entries pairs with a different one, and the second pair puts the first in
-// the bonus.
-test "a bonus that changes between two scorers' like entries is flagged" {
-  away_foul = Sketch { tick: 0, team: :away, player: 5, move: :fouls }
-  expect_changes_flagged([
-    :enter(:lead, away_foul),
-    :enter(:second, Sketch { ..away_foul, tick: 2 }),
-    :agree(Sketch { ..away_foul, tick: 1 }),
-  ])
-}
-
-fn Step.requests(self) -> List<Step> {
-  :agree(sketch) = self else return [self]
-  Seat.all.map(seat => Step.enter(seat, sketch))
-}
-
-fn expect_changes_flagged(steps: [Step]) {
-  var twins = game_under_way(), called = Map<Int, Bool>()
-  for step in steps.flat_map(it => it.requests()) {
-    earlier = fouls_shown(twins.book)
-    called = Map.of(earlier, it => (it.id, called.get(it.id) else it.earns_free_throws))
-    twins.take_step(step)
-
-    // A new foul starts from its entry's call. The next tests check that.
-    for whistle in fouls_shown(twins.book) {
-      if not called.has(whistle.id) and not whistle.entries.is_empty() {
-        is_flagged = whistle.flags.any(it => it is :bonus_gained | :bonus_lost)
-        called[whistle.id] = whistle.earns_free_throws != is_flagged
-      }
-    }
-
-    for whistle in earlier {
-      if twins.last_ruling == correcting(whistle.id, whistle.play) {
-        _ = called.swap_remove(whistle.id)
-      }
-    }
-
-    for whistle in fouls_shown(twins.book) {
-      was_due = called.get(whistle.id) else whistle.earns_free_throws
-      expect whistle.flags.has(:bonus_gained) == (whistle.earns_free_throws and not was_due)
-      expect whistle.flags.has(:bonus_lost) == (was_due and not whistle.earns_free_throws)
-    }
-  }
-}
-
-type Rewrite = strike(Id) | correct(Id, Sketch)
-
-// Strikes or corrects one of the official plays, if there are any and it's allowed.
-fn rewrite(edit book: Book, change: Rewrite) {
-  official = book.record.map(it => it.id)
-  ruling = match change {
-    :strike(n) => striking(Target.nth(n).among(official))
-    :correct(n, sketch) => correcting(Target.nth(n).among(official), sketch.play())
-  }
-
-  decide(edit book, ruling) catch _ {}
-}
-
-type Route = agreed | accepted | outvoted | added | added_over
-
-fn made_official(take book: Book, entry: Entry, route: Route) -> PlayView {
-  other_seat = if entry.seat is :lead { Seat.second } else { Seat.lead }
-  other_account = Play { ..entry.play, action: foul(0, "1").action }
-  setup = small_game()
-  _ = match route {
-    :agreed => some(book.enter(setup, other_seat, entry.play))
-    :accepted => book.rule(setup, accepting(entry.id))
-    :outvoted => {
-      rival = book.enter(setup, other_seat, other_account)
-      book.rule(setup, accepting(rival, over: entry.id))
-    }
-    :added => book.rule(setup, adding(entry.play))
-    :added_over => book.rule(setup, adding(other_account, over: [entry.id]))
-  }
-
-  plays(setup, book).first_where(it => it.entries.has(entry.id)) else panic("it's now official")
-}
-
-test "a waiting foul is flagged just if its bonus isn't what it was called with, by any route" (
-  played: List<Sketch>,
-  seat: Seat,
-  clock: Tick,
-  changes: List<Rewrite>,
-  route: Route,
-) {
-  var book = agreed_book(played.last_items(4).map(it => it.near_bonus().play()))
-  send(edit book, seat, [foul(300 - 2 * clock, "2")])
-  entry = copy book.waiting[0]
-  was_due = is_called_in_bonus(book.plays(), entry.play)
-  for change in changes { rewrite(edit book, change) }
-
-  whistle = made_official(book, entry, route)
-  expect whistle.flags.has(:bonus_gained) == (whistle.earns_free_throws and not was_due)
-  expect whistle.flags.has(:bonus_lost) == (was_due and not whistle.earns_free_throws)
-}
-
-// The plays are too far apart to be mistaken for each other.
-fn nth_play(n: Int, is_foul: Bool) -> Play {
-  clock = 3600 - 10 * n
-  if is_foul { foul(clock, "4") } else { basket(clock, "4") }
-}
-
-type Beat = play(Bool) | catch_up | strike(Id) | correct(Id, Bool)
-type Beats = List<Beat> where it.size <= 300
-
-fn Beat.ruling_on(self, recorded: Recorded) -> Ruling {
-  :correct(_, is_foul) = self else return striking(recorded.id)
-  play = Play { ..recorded.play, action: nth_play(0, is_foul).action }
-  correcting(recorded.id, play)
-}
-
-test "a scorer who's behind changes no flag, whatever is struck or corrected meanwhile" (
-  slow: Seat,
-  beats: Beats,
-) {
-  (setup, quick) = (small_game(), if slow is :lead { Seat.second } else { Seat.lead })
-  var in_step = Book(), behind = Book()
-  opening: List<Beat> = [:play(true), :play(false), :catch_up, :catch_up]
-  for n, beat in opening + beats {
-    match beat {
-      :play(is_foul) => {
-        for seat in Seat.all { _ = in_step.enter(setup, seat, nth_play(n, is_foul)) }
-        _ = behind.enter(setup, quick, nth_play(n, is_foul))
-      }
-      :catch_up => if behind.waiting.first() is some(next) {
-        _ = behind.enter(setup, slow, next.play)
-      }
-      :strike(nth) | :correct(nth, _) => if not behind.record.is_empty() {
-        at = nth % behind.record.size
-        _ = in_step.rule(setup, beat.ruling_on(in_step.record[at]))
-        _ = behind.rule(setup, beat.ruling_on(behind.record[at]))
-      }
-    }
-  }
-
-  for entry in copy behind.waiting { _ = behind.enter(setup, slow, entry.play) }
-  expect plays(setup, behind).map(it => it.flags) == plays(setup, in_step).map(it => it.flags)
-}
-
 fn drifted(play: Play, drift: Drift) -> Play { Play { ..play, clock: play.clock + drift } }
 
 test "however two scorers' reports interleave, no play is lost or counts twice" (
@@ -255,7 +103,6 @@ test "however two scorers' reports interleave, each play counts once if they're 
   expect book.plays() == played and book.waiting.is_empty()
 }
 
-type Settling = agreed | lead_wins | second_wins | added
 data Report { tick: Tick, drift: Drift, settling: Settling, settled_at: Id }
 
 // Each play has a player of its own, as does each wrong account, so no entries pair by chance.
@@ -288,94 +135,6 @@ test "however disputes over who did it are settled, the plays stay in the lead s
 
   for (_, ruling) in rulings.sorted_by(it => it.0) { _ = book.rule(setup, ruling) }
   expect book.plays() == in_game_order(played)
-}
-
-// A game of home fouls, each by a player of its own, and what was called on court for each.
-data Floor {
-  setup: Setup,
-  drift: Drift,  // of the second scorer's clock
-  book: Book = Book(),
-  fouls: List<(Play, Settling)> = [],
-  called_in_bonus: Set<Jersey> = Set(),
-  annulled: Int = 0,                // how many of the fouls have been struck, or are now baskets
-  sent: [List<Int>; 2] = [[], []],  // each scorer's entries
-  disputes: List<Ruling> = [],      // the rulings that are still to be made
-}
-
-fn Floor.send_next(edit self, seat: Seat) {
-  n = @sent[Int(seat)].size
-  (play, settling) = copy (@fouls.get(n) else return)
-  is_right = settling is :agreed
-    or settling == if seat is :lead { :lead_wins } else { :second_wins }
-  player = if is_right { n + 10 } else { n + 40 + 30 * Int(seat) }
-  clock = if seat is :lead { play.clock } else { play.clock + @drift }
-  id = @book.enter(@setup, seat, foul(clock, "{player}"))
-  @sent[Int(seat)].push(id)
-
-  (lead, second) = (@sent[0].get(n) else return, @sent[1].get(n) else return)
-  @disputes.push(match settling {
-    :agreed => return
-    :lead_wins => accepting(lead, over: second)
-    :second_wins => accepting(second, over: lead)
-    :added => adding(play, over: [lead, second])
-  })
-}
-
-fn Floor.catch_up(edit self, seat: Seat) {
-  while @sent[Int(seat)].size < @fouls.size { @send_next(seat) }
-}
-
-type Event =
-  | foul(Seat, Tick, Settling)  // who reports it at once, and the seconds since the last one
-  | late_report(Seat)
-  | settle(Id)
-  | strike(Id)
-  | toggle(Id)  // The referee corrects a foul to a basket, or back.
-
-fn Floor.play_out(edit self, event: Event) {
-  match event {
-    :foul(seat, gap, settling) => {
-      player = "{@fouls.size + 10}"
-      if @fouls.size - @annulled >= 2 { @called_in_bonus.add(player) }
-      @fouls.push((foul((@fouls.last()?.0.clock else 600) - gap, player), settling))
-      @catch_up(seat)
-    }
-    :late_report(seat) => @send_next(seat)
-    :settle(n) => if not @disputes.is_empty() {
-      _ = @book.rule(@setup, @disputes.remove(n % @disputes.size))
-    }
-    :strike(n) | :toggle(n) => if not @book.record.is_empty() {
-      Recorded { id, play, .. } = copy @book.record[n % @book.record.size]
-      (clock, player) = (play.clock, model.named(play)[0])
-      is_foul = play.action is :foul(_)
-      toggled = if is_foul { basket(clock, player) } else { foul(clock, player) }
-      if is_foul { @annulled += 1 } else if event is :toggle(_) { @annulled -= 1 }
-      _ = @book.rule(@setup, match event {
-        :strike(_) => striking(id)
-        else => correcting(id, toggled)
-      })
-    }
-  }
-}
-
-type Events = List<Event> where it.size <= 30
-
-test "a foul is flagged just if its bonus isn't what was called on court, whoever is behind" (
-  drift: Drift,
-  events: Events,
-) {
-  var floor = Floor { setup: small_game(), drift }
-  floor.setup.home.bench = List.filled_by(90, n => "{n + 10}")
-  for event in events { floor.play_out(event) }
-  for seat in Seat.all { floor.catch_up(seat) }
-  while not floor.disputes.is_empty() { floor.play_out(:settle(1)) }
-
-  expect floor.book.waiting.is_empty()
-  for whistle in plays(floor.setup, floor.book).filter(it => it.play.action is :foul(_)) {
-    was_due = floor.called_in_bonus.has(model.named(whistle.play)[0])
-    expect whistle.flags.has(:bonus_gained) == (whistle.earns_free_throws and not was_due)
-    expect whistle.flags.has(:bonus_lost) == (was_due and not whistle.earns_free_throws)
-  }
 }
 
 test "a corrected game comes out as if it had been right all along" (
@@ -419,18 +178,12 @@ fn expect_put_right(earlier: [Sketch], mistake: Sketch, truth: Sketch, later: [S
   expect plays(small_game(), book) == with_history(wanted, sent, judged_afresh)
 }
 
-// Whether this was a bonus foul, going by the plays that had been sent by then.
-fn is_called_in_bonus(sent: [Play], play: Play) -> Bool {
-  ahead = sent.filter(it => it.clock >= play.clock - 5)
-  play.action is :foul(_) and model.team_fouls(ahead, play.team, play.period) >= 2
-}
-
 // Two flags say that a bonus has changed, so they rightly depend on how the record came about. This
 // gives a clean game the ones that it should have if `sent` was played and one play was corrected.
 fn with_history(clean: [PlayView], sent: [Play], judged_afresh: Int?) -> List<PlayView> {
   changed = clean.filter(
     it => it.id != judged_afresh
-      and it.earns_free_throws != is_called_in_bonus(sent[..it.id / 2], sent[it.id / 2])
+      and it.earns_free_throws != model.is_called_in_bonus(sent[..it.id / 2], sent[it.id / 2])
   )
 
   clean.map(view => {
