@@ -1,7 +1,13 @@
+// How waiting entries are shown to the referee, and the plays that they may repeat.
+import server/scenarios
+import ./gym { league_game, open_gym }
+import ./main { with_server }
 import ./samples {
   accepting, adding, basket, book_of, by_away, decide, foul, in_period, lineup_change, send,
   substitution,
 }
+
+// ## In the book
 
 fn groups(book: Book) -> List<List<Int>> { list(book).map(it => it.entries.map(entry => entry.id)) }
 
@@ -22,7 +28,7 @@ test "entries of different kinds, far apart or from one scorer are unmatched" {
   expect groups(book_of([basket(500, "1"), basket(500, "2")], [])) == [[1], [2]]
 }
 
-test "different accounts are a conflict up to 15 seconds apart, and no further" {
+test "different reports are a conflict up to 15 seconds apart, and no further" {
   expect groups(book_of([basket(500, "1")], [basket(each(485, 515), "2")])) == [[1, 2]]
   expect groups(book_of([basket(500, "1")], [basket(each(484, 516), "2")])) == [[1], [2]]
 }
@@ -36,7 +42,7 @@ test "an entry is set against the likeliest rival" {
   expect groups(book_of([foul(500, "1")], [second, by_away(foul(498, "2"))])) == [[1, 3], [2]]
 }
 
-test "an old unmatched entry doesn't split two accounts of a later play" {
+test "an old unmatched entry doesn't split two reports of a later play" {
   stale =
     each(basket(500, "1"), in_period(3, basket(212, "4")), in_period(3, by_away(basket(200, "4"))))
   book = book_of([stale, in_period(3, basket(200, "2"))], [in_period(3, basket(200, "1"))])
@@ -67,7 +73,7 @@ test "a full book pairs off when all its entries are rivals, and the oldest are 
   expect pairs.size == 1_000 and pairs.all(ids => ids is [lead, second] and second == lead + 1_000)
 }
 
-test "a late and different account of an accepted play points to that play" {
+test "a late and different report of an accepted play points to that play" {
   var book = book_of([basket(500, "1")], [])
   decide(edit book, accepting(1))
   send(edit book, :second, [basket(500, "2")])
@@ -127,4 +133,54 @@ test "a substitution may repeat one in another order" {
   expect list(book).map(it => it.may_repeat) == [[2]]
   expect repeated_by(book, 3, lineup_change(495, [5, 4], [6, 7])) == [2]
   expect repeated_by(book, 3, substitution(495, "4", "6")).is_empty()
+}
+
+// ## Through the server
+
+test "conflicting and unmatched entries are listed as disputes, and don't count" with scenarios {
+  with_server(() => {
+    gym = open_gym()
+    _ = gym.send(gym.lee, basket(500, "1", 2))
+    _ = gym.send(gym.sam, foul(450, "2"))
+    _ = gym.send(gym.sam, basket(500, "1", 3))
+    listed = gym.read("disputes")
+    expect listed.text_at("disputes.0.kind") == "conflict"
+    expect listed.int_at("disputes.0.entries.1.id") == 3
+    expect listed.text_at("disputes.1.kind") == "unmatched"
+    expect listed.json_at("disputes.1.entries.0")
+      == json.object().put("id", 2).put("seat", "second").put("play", foul(450, "2")).finish()
+    expect gym.read("plays").int_at("plays.size") == 0
+  })
+}
+
+test "a dispute lists the play that's seconds away before five earlier ones" with scenarios {
+  with_server(() => {
+    gym = open_gym(league_game)
+    for clock in [550, 500, 450, 400, 350, 300] { _ = gym.rule(adding(basket(clock, "4"))) }
+    _ = gym.send(gym.sam, basket(292, "4"))
+    expect gym.read("disputes").json_at("disputes.0.may_repeat") == "[6,1,2,3,4]"
+  })
+}
+
+test "adding a play that's official already counts, with a warning" with scenarios {
+  with_server(() => {
+    gym = open_gym(league_game)
+    _ = gym.agree(basket(300, "4"))
+    expect gym.rule(adding(basket(302, "4"))).json_at("may_repeat") == "[1]"
+    expect gym.read("scoreboard").int_at("home.points") == 4
+    expect gym.rule(adding(basket(200, "4"))).json_at("may_repeat") == "[]"
+  })
+}
+
+test "the warning lists the first five like plays within 5 seconds, in game order" with scenarios {
+  with_server(() => {
+    gym = open_gym(league_game)
+    shot = basket(305, "4")
+    for other in [basket(306, "4"), basket(305, "3"), by_away(shot), in_period(2, shot)] {
+      _ = gym.rule(adding(other))
+    }
+
+    for clock in [295, 296, 297, 298, 299, 305] { _ = gym.rule(adding(basket(clock, "4"))) }
+    expect gym.rule(adding(basket(300, "4"))).json_at("may_repeat") == "[10,9,8,7,6]"
+  })
 }

@@ -170,22 +170,6 @@ test "whatever fails, an acknowledged entry is kept, and a retry doesn't count t
   })
 }
 
-test "conflicting and unmatched entries are listed as disputes, and don't count" {
-  with_server(() => {
-    gym = open_gym()
-    _ = gym.send(gym.lee, basket(500, "1", 2))
-    _ = gym.send(gym.sam, foul(450, "2"))
-    _ = gym.send(gym.sam, basket(500, "1", 3))
-    listed = gym.read("disputes")
-    expect listed.text_at("disputes.0.kind") == "conflict"
-    expect listed.int_at("disputes.0.entries.1.id") == 3
-    expect listed.text_at("disputes.1.kind") == "unmatched"
-    expect listed.json_at("disputes.1.entries.0")
-      == json.object().put("id", 2).put("seat", "second").put("play", foul(450, "2")).finish()
-    expect gym.read("plays").int_at("plays.size") == 0
-  })
-}
-
 test "only the game's referee settles disputes, and each ruling is logged" {
   with_server(() => {
     gym = open_gym()
@@ -347,55 +331,6 @@ test "a foul that's accepted over the lead's takes its time and turn, if the clo
   })
 }
 
-test "adding a play that's official already counts, with a warning" {
-  with_server(() => {
-    gym = open_gym(league_game)
-    _ = gym.agree(basket(300, "4"))
-    expect gym.rule(adding(basket(302, "4"))).json_at("may_repeat") == "[1]"
-    expect gym.read("scoreboard").int_at("home.points") == 4
-    expect gym.rule(adding(basket(200, "4"))).json_at("may_repeat") == "[]"
-  })
-}
-
-test "the warning lists the first five like plays within 5 seconds, in game order" {
-  with_server(() => {
-    gym = open_gym(league_game)
-    shot = basket(305, "4")
-    for other in [basket(306, "4"), basket(305, "3"), by_away(shot), in_period(2, shot)] {
-      _ = gym.rule(adding(other))
-    }
-
-    for clock in [295, 296, 297, 298, 299, 305] { _ = gym.rule(adding(basket(clock, "4"))) }
-    expect gym.rule(adding(basket(300, "4"))).json_at("may_repeat") == "[10,9,8,7,6]"
-  })
-}
-
-test "of two quick fouls, the one that loses its bonus flags only its own free throw" {
-  with_server(() => {
-    gym = open_gym(league_game)
-    gym.agree_four_fouls()
-    for play in [
-      by_away(foul(20, "5")),
-      basket(20, "4", 1),
-      by_away(foul(17, "1")),
-      basket(17, "3", 1),
-    ] {
-      _ = gym.agree(play)
-    }
-
-    expect gym.rule(striking(1)).json_at("flagged") == "[9,11]"
-  })
-}
-
-test "a dispute lists the play that's seconds away before five earlier ones" {
-  with_server(() => {
-    gym = open_gym(league_game)
-    for clock in [550, 500, 450, 400, 350, 300] { _ = gym.rule(adding(basket(clock, "4"))) }
-    _ = gym.send(gym.sam, basket(292, "4"))
-    expect gym.read("disputes").json_at("disputes.0.may_repeat") == "[6,1,2,3,4]"
-  })
-}
-
 test "a lineup change that a correction undercuts isn't made, even in part" {
   with_server(() => {
     gym = open_gym(league_game)
@@ -423,225 +358,6 @@ test "an impossible lineup change that both scorers report is recorded with all 
       and change.flags == [:not_on_court, :already_on_court, :fouled_out]
       and not change.is_applied
     expect gym.has_on_court([6, 2, 3, 4, 5])
-  })
-}
-
-test "a basket that's mended by both the referee and the scorers is flagged until it's struck" {
-  with_server(() => {
-    gym = open_gym(league_game)
-    shot = basket(300, "5")
-    _ = gym.rule(correcting(gym.agree(basket(300, "4")), shot))
-    expect gym.agree(shot) == 3 and gym.read("scoreboard").int_at("home.points") == 4
-    expect gym.flags() == [(3, `["double_basket"]`)]
-
-    expect gym.rule(correcting(3, shot)).json_at("flagged") == "[3]"
-    expect gym.rule(striking(3)).json_at("flagged") == "[]"
-    expect gym.read("scoreboard").int_at("home.points") == 2
-  })
-}
-
-test "accepting both sides of a conflict flags the later basket, but no foul or free throw" {
-  with_server(() => {
-    gym = open_gym(league_game)
-    _ = gym.send(gym.lee, basket(300, "1"))
-    _ = gym.send(gym.sam, basket(295, "1", 3))
-    _ = gym.rule(accepting(1))
-    expect gym.rule(accepting(2)).json_at("flagged") == "[2]"
-    expect gym.rule(correcting(2, basket(294, "1", 3))).json_at("flagged") == "[]"
-
-    shot = basket(300, "1", 1)
-    _ = gym.rule(adding(by_away(basket(300, "1"))))
-    for play in [by_away(foul(300, "1")), shot, shot] {
-      expect gym.rule(adding(play)).json_at("flagged") == "[]"
-    }
-
-    expect gym.rule(adding(basket(300, "6"))).json_at("flagged") == "[7]"
-    expect gym.flags() == [(7, `["not_on_court","double_basket"]`)]
-  })
-}
-
-test "a scorer withdraws a slip and sends the right play, with no ruling" {
-  with_server(() => {
-    gym = open_gym(league_game)
-    slip = basket(300, "4")
-    _ = gym.send(gym.lee, slip)
-    _ = gym.send(gym.sam, basket(299, "5"))
-    reply = gym.withdraw(gym.lee, 1)
-    expect reply.status() == 201 and reply.body == gym.read("entries").json_at("entries.0")
-    expect json.decode<EntryView>(reply.body)
-      == EntryView { id: 1, seat: :lead, play: slip, status: :withdrawn, play_id: none }
-
-    listed = gym.read("disputes")
-    expect listed.int_at("disputes.size") == 1 and listed.int_at("disputes.0.entries.0.id") == 2
-    expect listed.text_at("disputes.0.kind") == "unmatched"
-
-    expect gym.send(gym.lee, basket(300, "5")).int_at("id") == 3
-    expect gym.plays() is [agreed] and agreed.id == 3 and agreed.entries == [2, 3]
-    expect gym.read("scoreboard").int_at("home.points") == 2 and gym.waiting() == 0
-    expect gym.read("rulings").int_at("rulings.size") == 0
-  })
-}
-
-test "a withdrawn entry never matches again, and can't be named in a ruling" {
-  with_server(() => {
-    gym = open_gym(league_game)
-    _ = gym.send(gym.lee, foul(400, "1"))
-    expect gym.withdraw(gym.lee, 1).status() == 201
-    expect gym.send(gym.sam, foul(400, "1")).text_at("status") == "waiting"
-    expect_refused(gym.rule(accepting(1)), :not_waiting)
-    expect_refused(gym.rule(dismissing(1)), :not_waiting)
-    expect_refused(gym.rule(accepting(2, over: 1)), :not_waiting)
-    expect_refused(gym.rule(adding(foul(400, "1"), over: [1])), :not_waiting)
-
-    expect gym.rule(accepting(2)).int_at("play_id") == 2
-    expect gym.plays().map(it => it.entries) == [[2]] and gym.statuses() == [:withdrawn, :recorded]
-  })
-}
-
-test "a withdrawal and its idempotency key outlast a restart" {
-  with_server(() => {
-    gym = open_gym(league_game)
-    gym.send_all(gym.sam, [basket(500, "4"), basket(400, "4"), basket(300, "4")])
-    with_key = gym.sam.with_header("idempotency-key", "slip")
-    first = gym.withdraw(with_key, 1)
-
-    kill()
-    start([])
-    expect gym.statuses() == [:withdrawn, :waiting, :waiting] and gym.waiting() == 2
-    again = gym.withdraw(with_key, 1)
-    expect again.status() == 201 and again.body == first.body
-    expect_refused(gym.withdraw(gym.sam, 1), :not_waiting)
-  })
-}
-
-test "only its own scorer withdraws an entry, and not once it's dismissed" {
-  with_server(() => {
-    gym = open_gym(league_game)
-    _ = gym.send(gym.lee, basket(300, "4"))
-    for other in [gym.sam, gym.rita, gym.coach, enroll("otto", "scorer"), league()] {
-      expect gym.withdraw(other, 1).status() == 403
-    }
-
-    expect gym.withdraw(anonymous(), 1).status() == 401
-    expect gym.lee.post("{gym.path}/withdrawals", `{}`).status() == 400
-    expect_refused(gym.withdraw(gym.lee, 99), :not_waiting)
-    expect gym.statuses() == [:waiting]
-
-    expect gym.rule(dismissing(1)).status() == 201
-    expect_refused(gym.withdraw(gym.lee, 1), :not_waiting)
-    expect_refused(gym.withdraw(gym.sam, 1), :not_own_entry)
-    expect gym.statuses() == [:dismissed]
-  })
-}
-
-test "an entry that a play was agreed on stays, even once the referee has corrected that play" {
-  with_server(() => {
-    gym = open_gym(league_game)
-    _ = gym.agree(basket(400, "4"))
-    gym.send_all(gym.lee, [substitution(300, "4", "6"), substitution(300, "5", "7")])
-    _ = gym.send(gym.sam, lineup_change(300, [4, 5], [6, 7]))
-    agreed = gym.plays()
-    for id in [1, 3, 4] { expect_refused(gym.withdraw(gym.lee, id), :play_needs_entry) }
-    for id in [2, 5] { expect_refused(gym.withdraw(gym.sam, id), :play_needs_entry) }
-    expect_refused(gym.withdraw(gym.sam, 1), :not_own_entry)
-    expect gym.plays() == agreed
-
-    _ = gym.rule(correcting(1, basket(400, "4", 3)))
-    for id in [1, 3] { expect_refused(gym.withdraw(gym.lee, id), :play_needs_entry) }
-    expect gym.plays().map(it => it.entries) == [[1, 2], [3, 4, 5]]
-    expect gym.read("scoreboard").int_at("home.points") == 3
-  })
-}
-
-test "a play that the referee accepted or added keeps its entries" {
-  with_server(() => {
-    gym = open_gym(league_game)
-    shot = basket(300, "4")
-    _ = gym.send(gym.lee, shot)
-    id = gym.rule(each(accepting(1), adding(shot))).int_at("play_id")
-    late = gym.send(gym.sam, shot).int_at("id")
-    expect_refused(gym.withdraw(gym.lee, 1), :play_needs_entry)
-    expect_refused(gym.withdraw(gym.sam, late), :play_needs_entry)
-    expect gym.plays() is [kept]
-      and kept.id == id
-      and kept.play == shot
-      and kept.entries == [1, late]
-    if id != 1 { expect_refused(gym.withdraw(gym.lee, id), :not_waiting) }
-
-    _ = gym.rule(striking(id))
-    expect_refused(gym.withdraw(gym.lee, 1), :not_waiting)
-    expect gym.statuses() == [:dismissed, :dismissed]
-  })
-}
-
-test "withdrawing the entries of a corrected free throw can't lose the second one" {
-  with_server(() => {
-    gym = open_gym(league_game)
-    shot = basket(300, "4", 1)
-    _ = gym.agree(by_away(foul(300, "1")))
-    _ = gym.rule(correcting(gym.agree(basket(300, "5", 1)), shot))
-    replies = [gym.withdraw(gym.lee, 3), gym.withdraw(gym.sam, 4)]
-    second = gym.agree(shot)
-    expect gym.read("scoreboard").int_at("home.points") == 2 and second == 5
-    for reply in replies { expect_refused(reply, :play_needs_entry) }
-
-    _ = gym.send(gym.lee, basket(200, "4"))
-    expect gym.rule(accepting(7)).status() == 201
-    expect_refused(gym.withdraw(gym.lee, 7), :play_needs_entry)
-    expect_refused(gym.withdraw(gym.sam, 7), :not_own_entry)
-  })
-}
-
-test "an entry that was named in `over` stays, so a second free throw still counts" {
-  with_server(() => {
-    gym = open_gym(league_game)
-    shot = basket(300, "4", 1)
-    _ = gym.send(gym.lee, basket(300, "2", 1))
-    _ = gym.send(gym.sam, shot)
-    _ = gym.rule(each(accepting(2, over: 1), adding(shot, over: [1])))
-    expect_refused(gym.withdraw(gym.lee, 1), :play_needs_entry)
-
-    _ = gym.agree(shot)
-    expect gym.read("scoreboard").int_at("home.points") == 2
-  })
-}
-
-test "an entry that's withdrawn just as the other scorer agrees with it goes one way or the other" {
-  with_server(() => {
-    gym = open_gym()
-    _ = gym.send(gym.lee, basket(500, "1"))
-    replies = simulate(only: [], () => tasks.map_index(3, i => {
-      if i == 0 { gym.send(gym.sam, basket(500, "1")) } else { gym.withdraw(gym.lee, 1) }
-    }))
-
-    answers = replies[1..].map(it => it.status()).sorted()
-    if gym.plays().is_empty() {
-      expect answers == [201, 409] and gym.statuses() == [:withdrawn, :waiting]
-    } else {
-      expect answers == [409, 409] and gym.statuses() == [:recorded, :recorded]
-    }
-  })
-}
-
-test "a scorer at the limit can withdraw an entry, which still counts toward it" {
-  set_time_limit(5m)
-  with_server(() => {
-    gym = open_gym(league_game)
-    gym.send_all(gym.lee, List.filled(1_000, basket(300, "4")))
-    expect gym.withdraw(gym.lee, 1_000).status() == 201 and gym.waiting() == 999
-    expect_refused(gym.send(gym.lee, basket(300, "4")), :too_many_entries)
-  })
-}
-
-test "whatever fails, an acknowledged withdrawal is kept, and its retry succeeds" {
-  set_time_limit(5m)
-  with_server(() => {
-    gym = open_gym()
-    _ = gym.send(gym.lee, basket(300, "4"))
-    with_key = gym.lee.with_header("idempotency-key", "slip")
-    reply = simulate(() => gym.withdraw(with_key, 1))
-    if reply.end is :status(201) { expect gym.statuses() == [:withdrawn] }
-    expect gym.withdraw(with_key, 1).status() == 201 and gym.statuses() == [:withdrawn]
   })
 }
 

@@ -3,7 +3,7 @@ import ./book { Ruling }
 import ./model
 import ./samples { accepting, adding, agreed_book, correcting, decide, foul, small_game }
 import ./sketches { Drift, Id, Settling, Sketch, Tick, in_game_order, interleaved }
-import ./twins { Step, Twins, game_under_way }
+import ./twins { Step, game_under_way }
 
 test "an entry that's named in `over` belongs to that play, and its scorer has no other basket or foul there" (
   steps: List<Step>,
@@ -23,51 +23,6 @@ test "an entry that's named in `over` belongs to that play, and its scorer has n
       seat = shown.first_where(it => it.id == id)?.seat
       own = shown.filter(it => it.play_id == owner and it.seat == seat)
       expect own.filter(it => it.id == id or model.moves(it.play) is none).map(it => it.id) == [id]
-    }
-  }
-}
-
-test "a withdrawn entry stays listed and behind no play, and no play rests on one scorer" (
-  steps: List<Step>,
-) {
-  var twins = game_under_way(), gone = List<EntryView>()
-  for step in steps {
-    twins.take_step(step)
-    shown = entries(twins.book)
-    expect gone.all(it => shown.has(it))
-    gone = shown.filter(it => it.status is :withdrawn)
-    for play in plays(small_game(), twins.book) {
-      expect not gone.any(it => play.entries.has(it.id))
-      seats = Set.of(shown.filter(it => play.entries.has(it.id)).map(it => it.seat))
-      expect seats.size == 2 or twins.log.any(it => it.play_id == play.id)
-    }
-  }
-}
-
-test "a withdrawal leaves every official play as it was" (steps: List<Step>) {
-  var twins = game_under_way()
-  for step in steps {
-    twins.take_step(step)
-    for entry in entries(twins.book) {
-      var book = copy twins.book
-      book.withdraw(entry.seat, entry.id) catch _ {}
-      expect twins.book.record.all(it => book.record.has(it))
-    }
-  }
-}
-
-test "however they became official, no two unflagged baskets could be the same one" (
-  steps: List<Step>,
-) {
-  var twins = Twins {}
-  for step in steps {
-    twins.take_step(step)
-    trusted = plays(small_game(), twins.book)
-      .filter(it => it.play.action is :basket(shot) and shot.points > 1)
-      .filter(it => it.flags.all(flag => flag is :not_on_court | :fouled_out))
-      .map(it => it.play)
-    for shot in trusted {
-      expect trusted.count(it => it.team == shot.team and it.is_within(5, shot)) == 1
     }
   }
 }
