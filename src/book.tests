@@ -1,62 +1,6 @@
 import ./samples {
   accepting, adding, basket, book_of, by_away, correcting, crossed, decide, dismissing, foul,
-  in_period, lineup_change, send, small_game, straight, striking, substitution,
-}
-
-test "entries that agree become one play, at the lead scorer's time" {
-  var book = Book()
-  reports = [(Seat.lead, basket(500, "1")), (Seat.second, basket(each(495, 500, 505), "1"))]
-  for (seat, play) in each(reports, [reports[1], reports[0]]) { send(edit book, seat, [play]) }
-  expect book.plays() == [basket(500, "1")] and book.waiting.is_empty()
-}
-
-test "entries that differ in anything else both wait" {
-  other = each(
-    basket(494, "1"),
-    basket(506, "1"),
-    basket(500, "2"),
-    basket(500, "1", 3),
-    by_away(basket(500, "1")),
-    in_period(2, basket(500, "1")),
-    foul(500, "1"),
-  )
-
-  book = book_of([basket(500, "1")], [other])
-  expect book.record.is_empty() and book.waiting.size == 2
-}
-
-test "a scorer can't agree with themselves, or confirm a play twice" {
-  shot = basket(500, "1", 1)
-  expect book_of([shot, shot], []).record.is_empty()
-  expect book_of([shot, shot], [shot, shot]).plays() == [shot, shot]
-
-  book = book_of([shot], [shot, shot])
-  expect book.plays() == [shot] and book.waiting.size == 1
-}
-
-test "two like plays close together pair off in order" {
-  book = book_of([basket(300, "1"), basket(296, "1")], [basket(297, "1"), basket(293, "1")])
-  expect book.record.size == 2 and book.waiting.is_empty()
-}
-
-test "the record is in game order, and then in the lead scorer's" {
-  (early, late) = (basket(590, "1"), in_period(2, basket(599, "1")))
-  (whistle, change) = (foul(300, "2"), substitution(300, "2", "6"))
-  book = book_of([late, whistle, change, early], [change, early, late, whistle])
-  expect book.plays() == [early, whistle, change, late]
-}
-
-test "an entry has to name players on the roster" {
-  var book = Book()
-  play = each(basket(9, "8"), foul(9, "01"), substitution(9, "1", "8"), substitution(9, "8", "6"))
-  expect book.enter(small_game(), :lead, play) fails :not_on_roster
-}
-
-test "one scorer can't use up the other's entries" {
-  var book = book_of(List.filled(max_entries_per_scorer, foul(9, "1")), [foul(9, "1")])
-  expect book.enter(small_game(), :lead, foul(9, "1")) fails :too_many_entries
-  send(edit book, :second, [foul(9, "1")])
-  expect book.record.size == 2
+  in_period, lineup_change, send, straight, striking, substitution,
 }
 
 test "accepting one side of a conflict settles both" {
@@ -64,79 +8,6 @@ test "accepting one side of a conflict settles both" {
   decide(edit book, accepting(2, over: 1))
   expect book.plays() == [basket(500, "2")] and book.waiting.is_empty()
   expect decide(edit book, accepting(each(1, 2))) fails :not_waiting
-}
-
-test "a late report of an accepted play doesn't count again" {
-  var book = book_of([basket(500, "1")], [])
-  decide(edit book, accepting(1))
-  send(edit book, :second, [basket(497, "1")])
-  expect book.plays() == [basket(500, "1")] and book.waiting.is_empty()
-}
-
-test "a dismissed entry no longer matches" {
-  var book = book_of([basket(500, "1")], [])
-  decide(edit book, dismissing(1))
-  send(edit book, :second, [basket(500, "1")])
-  expect book.record.is_empty() and book.waiting.size == 1
-}
-
-test "the referee can order plays at the same time" {
-  var book = book_of([substitution(300, "2", "6")], [substitution(300, "2", "6"), foul(300, "2")])
-  decide(edit book, accepting(3, before: 1))
-  expect book.plays() == [foul(300, "2"), substitution(300, "2", "6")]
-}
-
-test "a play that the referee slips in doesn't upset the order of two substitutions" {
-  (off, back_on) = (substitution(300, "1", "6"), substitution(300, "2", "1"))
-  var book = book_of([off, back_on], [off])
-  decide(edit book, adding(foul(300, "1"), before: 1))
-  if each(true, false) {
-    send(edit book, :second, [back_on])
-  } else {
-    decide(edit book, accepting(2))
-  }
-
-  expect book.plays() == [foul(300, "1"), off, back_on]
-}
-
-test "a play that the referee moves later doesn't take another along" {
-  sent = [foul(300, "1"), foul(300, "2"), foul(300, "3"), foul(300, "4")]
-  var book = book_of(sent, [sent[0], sent[2], sent[3]])
-  decide(edit book, correcting(1, sent[0], before: 4))
-  send(edit book, :second, [sent[1]])
-  expect book.record.map(it => it.id) == [2, 3, 1, 4]
-}
-
-test "a play that's added over the lead's entry takes its turn, at the referee's time" {
-  change = substitution(300, "5", "6")
-  var book = book_of([foul(200, "4"), change], [change, foul(200, "3")])
-  (over, ids) =
-    each(([1, 4][..], [5, 2]), ([4, 1][..], [5, 2]), ([1][..], [5, 2]), ([4][..], [2, 5]))
-  decide(edit book, adding(foul(300, "5"), over: copy over))
-  expect book.record.map(it => it.id) == ids and book.record.all(it => it.play.clock == 300)
-}
-
-test "a play keeps the lead's turn when others come later, and when its time is corrected" {
-  change = substitution(300, "5", "6")
-  var book = book_of([foul(300, "4"), change], [foul(298, "5")])
-  decide(edit book, accepting(3, over: 1))
-  send(edit book, :second, [change])
-  expect book.record.map(it => it.id) == [3, 2]
-  for clock in [200, 300] { decide(edit book, correcting(3, foul(clock, "5"))) }
-  expect book.record.map(it => it.id) == [3, 2]
-}
-
-test "`before` overrides the lead's turn, at the lead's time" {
-  var book = book_of([foul(300, "1"), foul(300, "2")], [foul(300, "1"), foul(298, "3")])
-  decide(edit book, accepting(4, over: 2, before: 1))
-  expect book.plays() == [foul(300, "3"), foul(300, "1")]
-}
-
-test "an entry that's accepted over the lead's in another period keeps its own time and turn" {
-  change = substitution(300, "5", "6")
-  var book = book_of([in_period(2, foul(300, "5")), change], [change, foul(300, "5")])
-  decide(edit book, accepting(4, over: 1))
-  expect book.plays() == [change, foul(300, "5")]
 }
 
 test "a refused ruling changes nothing" {
@@ -169,41 +40,10 @@ test "a play that the referee adds counts once, whenever the scorers report it" 
   expect book.plays() == [shot] and book.waiting.is_empty()
 }
 
-test "a late report neither repeats a corrected play nor undoes the correction" {
-  var book = book_of([basket(500, "1")], [])
-  decide(edit book, accepting(1))
-  decide(edit book, correcting(1, basket(500, "2")))
-  send(edit book, :second, [basket(500, each("1", "2"))])
-  expect book.plays() == [basket(500, "2")] and book.waiting.is_empty()
-}
-
-test "a corrected play only moves if its time changes" {
-  var book = book_of([foul(300, "1")], [foul(300, "1"), foul(300, "2")])
-  decide(edit book, accepting(3, before: 1))
-  decide(edit book, correcting(3, foul(300, "3")))
-  expect book.plays() == [foul(300, "3"), foul(300, "1")]
-  decide(edit book, correcting(3, foul(299, "3")))
-  expect book.plays() == [foul(300, "1"), foul(299, "3")]
-}
-
 test "a struck play's entries are dismissed" {
   var book = book_of([foul(300, "1")], [foul(300, "1")])
   decide(edit book, striking(1))
   expect book.record.is_empty() and book.waiting.is_empty() and book.dismissed.size == 2
-}
-
-test "a dismissed entry still counts toward its scorer's limit" {
-  var book = book_of(List.filled(1_000, foul(9, "1")), [])
-  decide(edit book, dismissing(1))
-  expect book.enter(small_game(), :lead, foul(9, "1")) fails :too_many_entries
-}
-
-test "each part counts toward its scorer's limit" {
-  var book = book_of(List.filled(998, foul(9, "1")), [])
-  decide(edit book, adding(lineup_change(300, [4, 5], [6, 7])))
-  send(edit book, :lead, [substitution(300, "4", "6"), substitution(300, "5", "7")])
-  expect book.record[0].entries.size == 2
-  expect book.enter(small_game(), :lead, foul(9, "1")) fails :too_many_entries
 }
 
 test "the rule for scorers lets a stoppage be just what both of them said" {

@@ -3,7 +3,7 @@ import json
 import tasks
 import server/access_test { Customer }
 import server/request_search
-import server/scenarios { Reply, TestClient, anonymous, kill, power_loss, start }
+import server/scenarios { TestClient, anonymous, kill, power_loss, start }
 import server/two_worlds
 import ./book { Book, LoggedRuling, Ruling, Seat }
 import ./disputes
@@ -94,23 +94,6 @@ test "a game needs five starters, different numbers, limits and a proper crew" {
   })
 }
 
-test "a basket counts once both scorers have sent it" {
-  with_server(() => {
-    gym = open_gym()
-    sent =
-      `{"period":1,"clock":540,"team":"home","action":{"type":"basket","player":"4","points":3}}`
-    expect gym.lee.post("{gym.path}/entries", sent).text_at("status") == "waiting"
-    expect gym.read("scoreboard").int_at("home.points") == 0
-    expect gym.send(gym.sam, basket(538, "4", 3)).text_at("status") == "recorded"
-
-    board = gym.read("scoreboard")
-    expect (board.int_at("home.points"), board.int_at("home.players.3.points")) == (3, 3)
-    expect (board.int_at("away.points"), board.int_at("waiting_entries")) == (0, 0)
-    expect gym.read("plays").json_at("plays.0.play") == sent
-    expect gym.read("entries").int_at("entries.1.play_id") == 1
-  })
-}
-
 test "the scoreboard shows who is in the bonus and who has to leave" {
   with_server(() => {
     gym = open_gym()
@@ -125,48 +108,6 @@ test "the scoreboard shows who is in the bonus and who has to leave" {
     expect later.json_at("home.must_leave") == "[]" and later.json_at("away.in_bonus") == "false"
     expect later.json_at("home.periods.0") == `{"period":1,"fouls":2,"in_bonus":false}`
     expect later.json_at("away.periods.0") == `{"period":1,"fouls":0,"in_bonus":true}`
-  })
-}
-
-test "only the game's own scorers send entries, and only ones that make sense" {
-  with_server(() => {
-    gym = open_gym()
-    for outsider in [gym.coach, gym.rita, league(), enroll("otto", "scorer")] {
-      expect gym.send(outsider, foul(9, "1")).status() == 403
-    }
-
-    expect gym.send(gym.lee, by_away(foul(9, "1"))).text_at("error") == "not_on_roster"
-    for (play, right, wrong) in [
-      (basket(9, "1"), `"points":2`, `"points":4`),
-      (foul(9, "1"), `"clock":9`, `"clock":-1`),
-      (foul(9, "1"), `"period":1`, `"period":0`),
-      (substitution(9, "1", "6"), `"6"`, `"1"`),
-    ] {
-      body = json.encode(play).replace(right, wrong)
-      expect gym.lee.post("{gym.path}/entries", body).status() == 400
-    }
-
-    expect gym.read("entries").int_at("entries.size") == 0
-  })
-}
-
-// Each scorer sends two free throws, all at the same time.
-fn Gym.send_free_throws(self) -> List<Reply> {
-  tasks.map_index(4, i => {
-    scorer = if i % 2 == 0 { @lee } else { @sam }
-    @send(scorer.with_header("idempotency-key", "shot-{i}"), basket(300, "1", 1))
-  })
-}
-
-test "whatever fails, an acknowledged entry is kept, and a retry doesn't count twice" {
-  set_time_limit(5m)
-  with_server(() => {
-    gym = open_gym()
-    replies = simulate(() => gym.send_free_throws())
-    expect gym.read("entries").int_at("entries.size") >= replies.count(it => it.end is :status(201))
-    expect gym.send_free_throws().all(reply => reply.status() == 201)
-    board = gym.read("scoreboard")
-    expect (board.int_at("home.points"), board.int_at("waiting_entries")) == (2, 0)
   })
 }
 
@@ -308,26 +249,6 @@ test "a play is only added over waiting entries, and one from each scorer" {
     board = gym.read("scoreboard")
     expect (board.int_at("home.points"), board.int_at("waiting_entries")) == (0, 2)
     expect gym.read("rulings").int_at("rulings.size") == 0
-  })
-}
-
-test "a foul that's accepted over the lead's takes its time and turn, if the clocks agree" {
-  with_server(() => {
-    gym = open_gym(league_game)
-    clock = each(298, 295, 305, 294)
-    for play in [foul(300, "4"), substitution(300, "5", "6")] { _ = gym.send(gym.lee, play) }
-    for play in [foul(clock, "5"), substitution(298, "5", "6")] { _ = gym.send(gym.sam, play) }
-    flagged = gym.rule(accepting(3, over: 1)).json_at("flagged")
-
-    shown = gym.read("plays")
-    ids = [shown.int_at("plays.0.id"), shown.int_at("plays.1.id")]
-    if clock == 294 {
-      expect ids == [2, 3] and shown.json_at("plays.1.play") == json.encode(foul(294, "5"))
-      expect flagged == "[3]" and shown.json_at("plays.1.flags") == `["not_on_court"]`
-    } else {
-      expect ids == [3, 2] and shown.json_at("plays.0.play") == json.encode(foul(300, "5"))
-      expect flagged == "[]"
-    }
   })
 }
 

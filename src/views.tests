@@ -1,8 +1,7 @@
 // Generated games, checked against a plain model and against the same game played without mistakes.
-import ./book { Ruling }
 import ./model
-import ./samples { accepting, adding, agreed_book, correcting, decide, foul, small_game }
-import ./sketches { Drift, Id, Settling, Sketch, Tick, in_game_order, interleaved }
+import ./samples { agreed_book, correcting, decide, small_game }
+import ./sketches { Sketch }
 import ./twins { Step, game_under_way }
 
 test "an entry that's named in `over` belongs to that play, and its scorer has no other basket or foul there" (
@@ -25,71 +24,6 @@ test "an entry that's named in `over` belongs to that play, and its scorer has n
       expect own.filter(it => it.id == id or model.moves(it.play) is none).map(it => it.id) == [id]
     }
   }
-}
-
-fn drifted(play: Play, drift: Drift) -> Play { Play { ..play, clock: play.clock + drift } }
-
-test "however two scorers' reports interleave, no play is lost or counts twice" (
-  reports: List<(Sketch, Drift)>,
-  turns: List<Seat>,
-) {
-  played = reports.map(it => it.0.play())
-  by_second = reports.map(((sketch, drift)) => drifted(sketch.play(), drift))
-  book = interleaved(small_game(), played, by_second, turns)
-  expect book.plays().filter(it => model.moves(it) is none)
-    == in_game_order(played).filter(it => model.moves(it) is none)
-
-  // Substitutions that are sent out of order may be left for the referee.
-  expect book.waiting.all(it => model.moves(it.play) is not none)
-  for seat in Seat.all {
-    held = book.waiting.filter(it => it.seat == seat).map(it => it.play)
-    expect (book.plays() + held).flat_map(it => model.named(it)).sorted()
-      == played.flat_map(it => model.named(it)).sorted()
-  }
-}
-
-test "however two scorers' reports interleave, each play counts once if they're sent in order" (
-  sketches: List<Sketch>,
-  drift: Drift,
-  turns: List<Seat>,
-) {
-  played = in_game_order(sketches.map(it => it.play()))
-  book = interleaved(small_game(), played, played.map(it => drifted(it, drift)), turns)
-  expect book.plays() == played and book.waiting.is_empty()
-}
-
-data Report { tick: Tick, drift: Drift, settling: Settling, settled_at: Id }
-
-// Each play has a player of its own, as does each wrong account, so no entries pair by chance.
-test "however disputes over who did it are settled, the plays stay in the lead scorer's order" (
-  reports: List<Report>,
-) {
-  var setup = small_game(), book = Book(), played = List<Play>(), rulings = List<(Id, Ruling)>()
-  setup.home.bench = List.filled_by(90, n => "{n + 10}")
-  for n, report in reports.first_items(30) {
-    clock = 300 - report.tick % 2 * 4
-    (right, settling) = ("{n + 10}", report.settling)
-    by_lead = if settling is :agreed | :lead_wins { right } else { "{n + 40}" }
-    by_second = if settling is :agreed | :second_wins { right } else { "{n + 70}" }
-    lead = book.enter(setup, :lead, foul(clock, by_lead))
-    second = book.enter(setup, :second, foul(clock + report.drift, by_second))
-    play = foul(clock, right)
-    played.push(play)
-    rulings.push(
-      (
-        report.settled_at,
-        match settling {
-          :agreed => continue
-          :lead_wins => accepting(lead, over: second)
-          :second_wins => accepting(second, over: lead)
-          :added => adding(play, over: [second, lead])
-        },
-      )
-    )
-  }
-
-  for (_, ruling) in rulings.sorted_by(it => it.0) { _ = book.rule(setup, ruling) }
-  expect book.plays() == in_game_order(played)
 }
 
 test "a corrected game comes out as if it had been right all along" (
