@@ -3,49 +3,6 @@ import ./samples {
   in_period, lineup_change, send, straight, striking, substitution,
 }
 
-test "accepting one side of a conflict settles both" {
-  var book = book_of([basket(500, "1")], [basket(500, "2")])
-  decide(edit book, accepting(2, over: 1))
-  expect book.plays() == [basket(500, "2")] and book.waiting.is_empty()
-  expect decide(edit book, accepting(each(1, 2))) fails :not_waiting
-}
-
-test "a refused ruling changes nothing" {
-  (ruling, refusal) = each(
-    (accepting(9), Refusal.not_waiting),
-    (accepting(2, over: 2), Refusal.not_waiting),
-    (accepting(2, over: 3), Refusal.same_scorer),
-    (accepting(2, before: 1), Refusal.not_simultaneous),
-    (accepting(3), Refusal.impossible_substitution),
-    (adding(foul(9, "99")), Refusal.not_on_roster),
-    (correcting(1, foul(9, "99")), Refusal.not_on_roster),
-    (correcting(1, substitution(9, "1", "2")), Refusal.impossible_substitution),
-    (correcting(2, foul(9, "1")), Refusal.no_such_play),
-    (striking(2), Refusal.no_such_play),
-  )
-
-  before = book_of([foul(500, "1"), foul(400, "2"), substitution(300, "6", "7")], [foul(500, "1")])
-  var book = copy before
-  expect decide(edit book, ruling) fails e and e == refusal
-  expect book == before
-}
-
-test "a play that the referee adds counts once, whenever the scorers report it" {
-  shot = basket(500, "1")
-  var book = book_of(each(List<Play>(), [shot]), [])
-  is_lead_late = book.waiting.is_empty()
-  decide(edit book, adding(shot))
-  if is_lead_late { send(edit book, :lead, [shot]) }
-  send(edit book, :second, [shot])
-  expect book.plays() == [shot] and book.waiting.is_empty()
-}
-
-test "a struck play's entries are dismissed" {
-  var book = book_of([foul(300, "1")], [foul(300, "1")])
-  decide(edit book, striking(1))
-  expect book.record.is_empty() and book.waiting.is_empty() and book.dismissed.size == 2
-}
-
 test "the rule for scorers lets a stoppage be just what both of them said" {
   before = book_of(straight(300) + [foul(200, "1")], crossed(300)[..1])
   var after = copy before

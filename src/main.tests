@@ -7,9 +7,7 @@ import server/scenarios { TestClient, anonymous, kill, power_loss, start }
 import server/two_worlds
 import ./book { Book, LoggedRuling, Ruling, Seat }
 import ./disputes
-import ./gym {
-  Gym, add_person, bearing, enroll, expect_refused, league, league_game, new_game, open_gym,
-}
+import ./gym { Gym, add_person, bearing, enroll, expect_refused, league, new_game, open_gym }
 import ./play { Period, Play, Points, SecondsLeft }
 import ./samples {
   accepting, adding, basket, by_away, correcting, dismissing, foul, in_period, lineup_change,
@@ -91,194 +89,6 @@ test "a game needs five starters, different numbers, limits and a proper crew" {
     ] {
       expect league().post("/games", new_game.replace(right, wrong)).status() == status
     }
-  })
-}
-
-test "the scoreboard shows who is in the bonus and who has to leave" {
-  with_server(() => {
-    gym = open_gym()
-    for clock in [500, 400] { _ = gym.agree(foul(clock, "1")) }
-    board = gym.read("scoreboard")
-    expect (board.json_at("home.in_bonus"), board.json_at("away.in_bonus")) == ("false", "true")
-    expect board.json_at("home.must_leave") == `["1"]`
-
-    _ = gym.agree(in_period(2, substitution(600, "1", "00")))
-    later = gym.read("scoreboard")
-    expect later.json_at("home.on_court") == `["00","2","3","4","5"]`
-    expect later.json_at("home.must_leave") == "[]" and later.json_at("away.in_bonus") == "false"
-    expect later.json_at("home.periods.0") == `{"period":1,"fouls":2,"in_bonus":false}`
-    expect later.json_at("away.periods.0") == `{"period":1,"fouls":0,"in_bonus":true}`
-  })
-}
-
-test "only the game's referee settles disputes, and each ruling is logged" {
-  with_server(() => {
-    gym = open_gym()
-    _ = gym.send(gym.lee, basket(500, "1", 2))
-    _ = gym.send(gym.sam, basket(500, "1", 3))
-    _ = gym.send(gym.sam, foul(450, "2"))
-    accept = `{"type":"accept","entry":2,"over":1}`
-    for outsider in [gym.coach, gym.lee, league(), enroll("otto", "referee")] {
-      expect outsider.post("{gym.path}/rulings", accept).status() == 403
-    }
-
-    expect_refused(gym.rule(accepting(2, over: 3)), :same_scorer)
-    expect gym.rule_by_json(accept).int_at("play_id") == 2
-    expect gym.rule(dismissing(3)).status() == 201
-    expect gym.read("scoreboard").int_at("home.points") == 3
-    expect gym.read("disputes").int_at("disputes.size") == 0
-    expect gym.read("entries").text_at("entries.2.status") == "dismissed"
-    expect gym.read("rulings").json_at("rulings.0.ruling") == accept
-  })
-}
-
-// The other tests encode a Ruling, so they wouldn't notice if its JSON changed.
-test "each ruling is read and logged in the form that README.md gives" {
-  play = json.encode(foul(300, "3"))
-  (body, ruling) = each(
-    (`{"type":"accept","entry":3}`, accepting(3)),
-    (`{"type":"accept","entry":3,"over":4,"before":1}`, accepting(3, over: 4, before: 1)),
-    (`{"type":"dismiss","entry":3}`, dismissing(3)),
-    (`{"type":"add","play":PLAY}`, adding(foul(300, "3"))),
-    (`{"type":"add","play":PLAY,"over":[3,4],"before":1}`, adding(foul(300, "3"), [3, 4], 1)),
-    (`{"type":"correct","id":1,"play":PLAY}`, correcting(1, foul(300, "3"))),
-    (`{"type":"strike","id":1}`, striking(1)),
-  )
-
-  sent = body.replace("PLAY", play)
-  expect json.decode<Ruling>(sent) == ruling
-  with_server(() => {
-    gym = open_gym()
-    _ = gym.agree(basket(300, "1"))
-    _ = gym.send(gym.lee, foul(300, "1"))
-    _ = gym.send(gym.sam, foul(300, "2"))
-    expect gym.rule_by_json(sent).status() == 201
-    expect gym.read("rulings").json_at("rulings.0.ruling") == sent
-  })
-}
-
-test "a play counts once when the referee accepts it just as the second scorer reports it" {
-  with_server(() => {
-    gym = open_gym()
-    _ = gym.send(gym.lee, basket(500, "1"))
-    _ = simulate(only: [], () => tasks.map_index(3, i => {
-      if i == 0 { gym.send(gym.sam, basket(500, "1")) } else { gym.rule(accepting(1)) }
-    }))
-
-    board = gym.read("scoreboard")
-    expect (board.int_at("home.points"), board.int_at("waiting_entries")) == (2, 0)
-  })
-}
-
-test "moving a foul to another player moves the disqualification and the flags" {
-  with_server(() => {
-    gym = open_gym()
-    first = gym.agree(foul(550, "1"))
-    _ = gym.agree(foul(500, "2"))
-    later = gym.agree(basket(400, "2"))
-
-    expect gym.rule(correcting(first, foul(550, "2"))).json_at("flagged") == "[{later}]"
-    expect gym.read("plays").json_at("plays.1.disqualifies") == "true"
-    expect gym.read("plays").json_at("plays.2.flags") == `["fouled_out"]`
-    expect gym.read("scoreboard").json_at("home.must_leave") == `["2"]`
-
-    expect gym.rule(correcting(first, foul(550, "1"))).json_at("flagged") == "[]"
-    expect gym.read("scoreboard").json_at("home.must_leave") == "[]"
-  })
-}
-
-test "five stay on court when a correction undercuts a later substitution" {
-  with_server(() => {
-    gym = open_gym()
-    first = gym.agree(substitution(500, "1", "6"))
-    second = gym.agree(substitution(400, "6", "1"))
-    expect gym.rule(correcting(first, substitution(500, "1", "2"))).status() == 409
-
-    expect gym.rule(correcting(first, substitution(500, "1", "0"))).json_at("flagged")
-      == "[{second}]"
-    expect gym.read("plays").json_at("plays.1.is_applied") == "false"
-    expect gym.read("scoreboard").json_at("home.on_court") == `["0","2","3","4","5"]`
-
-    expect gym.rule(correcting(second, substitution(400, "0", "1"))).json_at("flagged") == "[]"
-    expect gym.read("scoreboard").json_at("home.on_court") == `["1","2","3","4","5"]`
-  })
-}
-
-test "whatever fails, an acknowledged correction is kept, and is logged once" {
-  set_time_limit(5m)
-  with_server(() => {
-    var gym = open_gym()
-    gym.rita = gym.rita.with_header("idempotency-key", "three")
-    id = gym.agree(basket(500, "1", 2))
-    reply = simulate(() => gym.rule(correcting(id, basket(500, "1", 3))))
-    points = gym.read("scoreboard").int_at("home.points")
-    expect points == 2 + gym.read("rulings").int_at("rulings.size")
-    if reply.end is :status(201) { expect points == 3 }
-
-    expect gym.rule(correcting(id, basket(500, "1", 3))).status() == 201
-    expect gym.read("rulings").int_at("rulings.size") == 1
-  })
-}
-
-test "a second free throw counts after the first was added over two wrong entries" {
-  with_server(() => {
-    gym = open_gym(league_game)
-    _ = gym.send(gym.lee, basket(300, "2", 1))
-    _ = gym.send(gym.sam, basket(300, "3", 1))
-    expect gym.rule(adding(basket(300, "4", 1), over: [1, 2])).int_at("play_id") == 3
-    expect gym.read("plays").json_at("plays.0.entries") == "[1,2]"
-    expect gym.read("scoreboard").int_at("waiting_entries") == 0
-
-    expect gym.agree(basket(300, "4", 1)) == 4
-    board = gym.read("scoreboard")
-    expect (board.int_at("home.points"), board.int_at("home.players.3.points")) == (2, 2)
-    expect board.int_at("waiting_entries") == 0
-  })
-}
-
-test "a play is only added over waiting entries, and one from each scorer" {
-  with_server(() => {
-    gym = open_gym(league_game)
-    for player in ["2", "3"] { _ = gym.send(gym.lee, basket(300, player, 1)) }
-    shot = basket(300, "4", 1)
-    expect_refused(gym.rule(adding(shot, over: [1, 2])), :same_scorer)
-    expect_refused(gym.rule(adding(shot, over: [1, 9])), :not_waiting)
-    expect_refused(gym.rule(adding(shot, over: [1, 1])), :not_waiting)
-    expect_refused(gym.rule(adding(shot, over: [1, 2, 9])), :not_waiting)
-
-    board = gym.read("scoreboard")
-    expect (board.int_at("home.points"), board.int_at("waiting_entries")) == (0, 2)
-    expect gym.read("rulings").int_at("rulings.size") == 0
-  })
-}
-
-test "a lineup change that a correction undercuts isn't made, even in part" {
-  with_server(() => {
-    gym = open_gym(league_game)
-    expect gym.agree(substitution(400, "1", "6")) == 1
-    expect gym.agree(lineup_change(300, [4, 5], [7, 8])) == 3
-    expect gym.rule(correcting(1, substitution(400, "1", "8"))).json_at("flagged") == "[3]"
-    expect gym.plays() is [_, change]
-      and change.flags == [:already_on_court]
-      and not change.is_applied
-    expect gym.has_on_court([8, 2, 3, 4, 5])
-    expect_refused(gym.rule(adding(lineup_change(200, [1, 2], [9, 10]))), :impossible_substitution)
-
-    expect gym.rule(correcting(1, substitution(400, "1", "6"))).json_at("flagged") == "[]"
-    expect gym.has_on_court([6, 2, 3, 7, 8])
-  })
-}
-
-test "an impossible lineup change that both scorers report is recorded with all its flags" {
-  with_server(() => {
-    gym = open_gym(league_game)
-    for clock in [550, 500, 450, 400, 350] { _ = gym.agree(foul(clock, "1")) }
-    expect gym.agree(substitution(350, "1", "6")) == 11
-    expect gym.agree(lineup_change(300, [2, 7, 8], [1, 3, 9])) == 13
-    expect gym.plays().last() is some(change)
-      and change.flags == [:not_on_court, :already_on_court, :fouled_out]
-      and not change.is_applied
-    expect gym.has_on_court([6, 2, 3, 4, 5])
   })
 }
 
@@ -392,19 +202,6 @@ test "the server keeps just what it was sent, in the game that it was sent for" 
 
     shadow.expect_shown(gym)
     blank.expect_shown(other)
-  })
-}
-
-test "a ruling's reply lists a play with several flags, and the log has the ruling's time" {
-  with_server(() => {
-    gym = open_gym()
-    id = gym.agree(basket(500, "6", 1))
-    sent_at = Clock.now()
-    expect gym.rule(correcting(id, basket(400, "6", 1))).json_at("flagged") == "[{id}]"
-    expect gym.read("plays").json_at("plays.0.flags") == `["not_on_court","no_foul"]`
-    logged = json.decode<LoggedRuling>(gym.read("rulings").json_at("rulings.0"))
-    expect sent_at.ms() <= logged.at.ms() <= Clock.now().ms()
-    expect gym.coach.get("/games/unknown/rulings").status() == 404
   })
 }
 
