@@ -1,6 +1,6 @@
 // Whether a foul was called in the bonus, and its flag when the record says otherwise.
 import server/scenarios { kill, start }
-import ./gym { league_game, open_gym }
+import ./gym { Gym, league_game, open_gym, with_key }
 import ./main { with_server }
 import ./model
 import ./play { SecondsLeft }
@@ -331,6 +331,33 @@ test "a withdrawn foul can leave a false bonus flag, but a losing entry in anoth
     _ = gym.send(gym.lee, by_away(foul(200, "1")))
     _ = gym.send(gym.sam, in_period(2, by_away(foul(200, "1"))))
     expect gym.rule(accepting(11, over: 10)).json_at("flagged") == "[]"
+  })
+}
+
+// Play 9 is a foul that has lost its bonus, and play 11 is its free throw.
+fn gym_with_lost_bonus() -> Gym {
+  gym = open_gym(league_game)
+  gym.agree_four_fouls()
+  for play in [by_away(foul(300, "5")), basket(300, "4", 1)] { _ = gym.agree(play) }
+  expect gym.rule(striking(1)).json_at("flagged") == "[9,11]"
+  gym
+}
+
+test "a correction that's sent again clears a lost bonus, unless it has its key" with scenarios {
+  with_server(() => {
+    gym = gym_with_lost_bonus()
+    keyed = Gym { ..gym, rita: with_key(gym.rita, "fouler") }
+    correction = correcting(9, by_away(foul(300, "4")))
+    for _ in 0..2 { expect keyed.rule(correction).json_at("flagged") == "[9,11]" }
+    expect gym.rule(correction).json_at("flagged") == "[]"
+  })
+}
+
+test "striking a foul and adding it again clears its lost bonus" with scenarios {
+  with_server(() => {
+    gym = gym_with_lost_bonus()
+    expect gym.rule(striking(9)).json_at("flagged") == "[11]"
+    expect gym.rule(adding(by_away(foul(300, "4")))).json_at("flagged") == "[]"
   })
 }
 

@@ -5,7 +5,8 @@ import ./main { with_server }
 import ./model
 import ./play { Play }
 import ./samples {
-  adding, agreed_book, basket, correcting, decide, foul, lineup_change, small_game, substitution,
+  adding, agreed_book, basket, by_away, correcting, decide, foul, lineup_change, small_game,
+  substitution,
 }
 import ./sketches { Sketch }
 import ./views { PlayView }
@@ -60,6 +61,28 @@ test "a lineup change that a correction undercuts isn't made, even in part" with
 
     expect gym.rule(correcting(1, substitution(400, "1", "6"))).json_at("flagged") == "[]"
     expect gym.has_on_court([6, 2, 3, 7, 8])
+  })
+}
+
+test "a basket that's corrected to a bonus foul isn't flagged" with scenarios {
+  with_server(() => {
+    gym = open_gym(league_game)
+    gym.agree_four_fouls()
+    expect gym.agree(by_away(basket(300, "5"))) == 9
+    expect gym.rule(correcting(9, by_away(foul(300, "5")))).json_at("flagged") == "[]"
+    expect gym.plays().last() is some(last) and last.id == 9 and last.earns_free_throws
+  })
+}
+
+test "a correction that puts a player out flags nothing if they only left later" with scenarios {
+  with_server(() => {
+    gym = open_gym(league_game)
+    for clock in [550, 500, 450, 400] { _ = gym.agree(foul(clock, "1")) }
+    expect gym.agree(foul(350, "2")) == 9
+    _ = gym.agree(substitution(100, "1", "6"))
+    expect gym.rule(correcting(9, foul(350, "1"))).json_at("flagged") == "[]"
+    expect gym.plays().filter(it => it.disqualifies).map(it => it.id) == [9]
+    expect gym.read("scoreboard").json_at("home.must_leave") == "[]"
   })
 }
 

@@ -162,6 +162,22 @@ test "a dispute lists the play that's seconds away before five earlier ones" wit
   })
 }
 
+test "an entry that's sent again after losing a dispute looks new" with scenarios {
+  with_server(() => {
+    gym = open_gym(league_game)
+    _ = gym.send(gym.lee, basket(300, "4"))
+    _ = gym.send(gym.sam, basket(300, "5"))
+    _ = gym.rule(accepting(1, over: 2))
+    expect gym.send(gym.sam, basket(300, "4")).int_at("id") == 3
+    listed = gym.read("disputes")
+    expect listed.text_at("disputes.0.kind") == "unmatched"
+    expect listed.json_at("disputes.0.may_repeat") == "[]"
+
+    expect gym.rule(accepting(3)).json_at("flagged") == "[3]"
+    expect gym.read("scoreboard").int_at("home.points") == 4
+  })
+}
+
 test "adding a play that's official already counts, with a warning" with scenarios {
   with_server(() => {
     gym = open_gym(league_game)

@@ -13,6 +13,10 @@ pub fn bearing(name: Str, token: Str) -> TestClient {
 
 pub fn league() -> TestClient { bearing("league", league_secret) }
 
+pub fn with_key(client: TestClient, key: Str) -> TestClient {
+  client.with_header("idempotency-key", key)
+}
+
 pub fn add_person(by: TestClient, name: Str, role: Str) -> Reply {
   by.post("/people", json.object().put("name", name).put("role", role).finish())
 }
@@ -45,6 +49,11 @@ pub fn open_gym(game: Str = new_game) -> Gym {
   (rita, coach) = (enroll("rita", "referee"), enroll("cal", "coach"))
   id = league().post("/games", game).text_at("id")
   Gym { path: "/games/{id}", lee, sam, rita, coach }
+}
+
+// The same people, at a second game.
+pub fn Gym.with_another_game(self, game: Str) -> Gym {
+  Gym { ..self, path: "/games/{league().post("/games", game).text_at("id")}" }
 }
 
 pub fn Gym.send(self, scorer: TestClient, play: Play) -> Reply {

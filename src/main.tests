@@ -1,8 +1,8 @@
 // Tests of the server as a whole. A scene runs it on a simulated network, disk and clock.
 import server/access_test { Customer }
 import server/request_search
-import server/scenarios
-import ./gym { Gym, enroll, league, new_game }
+import server/scenarios { anonymous, main_host, run_command, start }
+import ./gym { Gym, add_person, enroll, league, league_game, new_game, open_gym, with_key }
 import ./samples { accepting, basket, by_away, correcting, foul, lineup_change, substitution }
 
 with scenarios
@@ -11,6 +11,41 @@ pub const league_secret = "the-league-token-for-tests"
 
 pub fn with_server(scene: fn()) {
   scenarios.run(main, settings: ["LEAGUE_TOKEN={league_secret}"], scene)
+}
+
+test "the server only starts with a league token of 16 bytes or more" {
+  scenarios.run(main, autostart: false, settings: ["DATA=new_folder"], () => {
+    refused = run_command(each("", "LEAGUE_TOKEN=123456789012345"))
+    expect refused.exit_code == 2 and refused.stderr.contains("LEAGUE_TOKEN")
+    expect not has_data_folder()
+
+    start(["LEAGUE_TOKEN=1234567890123456"])
+    expect anonymous().get("/healthz").status() == 200 and has_data_folder()
+  })
+}
+
+fn has_data_folder() -> Bool {
+  main_host().edit_disk(disk => disk.folders.has("new_folder"))
+}
+
+test "an idempotency key is its sender's in every game, and never shows a token again" {
+  with_server(() => {
+    gym = open_gym(league_game)
+    other = gym.with_another_game(league_game)
+    (lee, sam) = (with_key(gym.lee, "k"), with_key(gym.sam, "k"))
+    expect gym.send(lee, basket(300, "4")).status() == 201
+    reused = other.send(lee, basket(300, "4"))
+    expect reused.status() == 409 and reused.text_at("error") == "key_reused"
+    expect other.statuses().is_empty()
+
+    agreed = gym.send(sam, basket(300, "4"))
+    expect (agreed.status(), agreed.int_at("id"), agreed.int_at("play_id")) == (201, 2, 1)
+
+    added = add_person(with_key(league(), "k"), "otto", "coach")
+    again = add_person(with_key(league(), "k"), "otto", "coach")
+    expect added.status() == 201 and again.status() == 409
+    expect not again.contains(added.text_at("token")) and not again.body.contains(`"token":`)
+  })
 }
 
 // A game under way, with a crew and a coach of its own.

@@ -3,7 +3,7 @@ import json
 import tasks
 import server/scenarios { Reply }
 import ./book { Book, Seat, max_entries_per_scorer }
-import ./gym { Gym, enroll, league, open_gym }
+import ./gym { Gym, enroll, league, open_gym, with_key }
 import ./main { with_server }
 import ./model
 import ./play { Play }
@@ -145,7 +145,7 @@ test "only the game's own scorers send entries, and only ones that make sense" w
 fn Gym.send_free_throws(self) -> List<Reply> {
   tasks.map_index(4, i => {
     scorer = if i % 2 == 0 { @lee } else { @sam }
-    @send(scorer.with_header("idempotency-key", "shot-{i}"), basket(300, "1", 1))
+    @send(with_key(scorer, "shot-{i}"), basket(300, "1", 1))
   })
 }
 

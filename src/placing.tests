@@ -111,6 +111,22 @@ test "a foul that's accepted over the lead's takes its time and turn, if the clo
   })
 }
 
+test "an entry that the lead sends again loses its turn, until the referee moves it"
+    with scenarios {
+  with_server(() => {
+    gym = open_gym(league_game)
+    (whistle, change) = (foul(300, "4"), substitution(300, "4", "6"))
+    gym.send_all(gym.lee, [foul(300, "3"), change])
+    gym.send_all(gym.sam, [whistle, change])
+    _ = gym.withdraw(gym.lee, 1)
+    _ = gym.send(gym.lee, whistle)
+    expect gym.plays().map(it => it.id) == [2, 5] and gym.flags() == [(5, `["not_on_court"]`)]
+
+    expect gym.rule(correcting(5, whistle, before: 2)).json_at("flagged") == "[]"
+    expect gym.plays().map(it => it.id) == [5, 2]
+  })
+}
+
 // ## In generated games
 
 data Report { tick: Tick, drift: Drift, settling: Settling, settled_at: Id }

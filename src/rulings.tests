@@ -1,11 +1,11 @@
 // The referee settles disputes. corrections.tests has what a ruling does to the plays after it.
 import tasks
 import server/scenarios
-import ./gym { enroll, expect_refused, league, league_game, open_gym }
+import ./gym { enroll, expect_refused, league, league_game, open_gym, with_key }
 import ./main { with_server }
 import ./model
 import ./samples {
-  accepting, adding, basket, book_of, correcting, decide, dismissing, foul, send, striking,
+  accepting, adding, basket, book_of, by_away, correcting, decide, dismissing, foul, send, striking,
   substitution,
 }
 import ./twins { Step, game_under_way }
@@ -134,6 +134,23 @@ test "a second free throw counts after the first was added over two wrong entrie
   })
 }
 
+test "adding a missed second free throw takes in a first that's waiting" with scenarios {
+  with_server(() => {
+    gym = open_gym(league_game)
+    shot = basket(300, "4", 1)
+    _ = gym.agree(by_away(foul(300, "1")))
+    _ = gym.send(gym.lee, shot)
+    first = gym.rule(adding(shot))
+    expect first.int_at("play_id") == 4 and first.json_at("may_repeat") == "[]"
+    expect gym.plays().map(it => (it.id, it.entries)) == [(1, [1, 2]), (4, [3])]
+    expect gym.read("scoreboard").int_at("home.points") == 1 and gym.waiting() == 0
+
+    second = gym.rule(adding(shot))
+    expect second.int_at("play_id") == 5 and second.json_at("may_repeat") == "[4]"
+    expect gym.read("scoreboard").int_at("home.points") == 2
+  })
+}
+
 test "a play is only added over waiting entries, and one from each scorer" with scenarios {
   with_server(() => {
     gym = open_gym(league_game)
@@ -168,7 +185,7 @@ test "whatever fails, an acknowledged correction is kept, and is logged once" wi
   set_time_limit(5m)
   with_server(() => {
     var gym = open_gym()
-    gym.rita = gym.rita.with_header("idempotency-key", "three")
+    gym.rita = with_key(gym.rita, "three")
     id = gym.agree(basket(500, "1", 2))
     reply = simulate(() => gym.rule(correcting(id, basket(500, "1", 3))))
     points = gym.read("scoreboard").int_at("home.points")

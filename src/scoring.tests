@@ -1,7 +1,7 @@
 // Generated requests go to the server, and to a book that's kept beside it.
 import server/scenarios { power_loss, start }
 import ./book { Seat }
-import ./gym { Gym, expect_refused, league, new_game, open_gym }
+import ./gym { Gym, expect_refused, new_game, open_gym }
 import ./main { with_server }
 import ./play { Period, Points, SecondsLeft }
 import ./samples {
@@ -93,7 +93,7 @@ test "the server keeps just what it was sent, in the game that it was sent for" 
   set_time_limit(5m)
   with_server(() => {
     gym = open_gym()
-    other = Gym { ..gym, path: "/games/{league().post("/games", new_game).text_at("id")}" }
+    other = gym.with_another_game(new_game)
     blank = Shadow { setup: json.decode<Setup>(new_game) }
     var shadow = copy blank
     for call in calls {

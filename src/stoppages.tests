@@ -221,6 +221,24 @@ test "an entry that pairs off can leave two accounts that agree" with scenarios 
   })
 }
 
+test "two accounts can agree and still wait, until the referee adds their change" with scenarios {
+  with_server(() => {
+    gym = open_gym(league_game)
+    gym.send_all(gym.lee, straight(300))
+    gym.send_all(gym.sam, [
+      substitution(299, "3", "8"),
+      substitution(299, "4", "7"),
+      substitution(299, "5", "6"),
+    ])
+    expect gym.send(gym.lee, substitution(297, "3", "8")).int_at("play_id") == 6
+    expect gym.waiting() == 4
+
+    change = lineup_change(300, [4, 5], [6, 7])
+    expect gym.rule(adding(change, over: [1, 2, 4, 5])).int_at("play_id") == 7
+    expect gym.waiting() == 0 and gym.flags().is_empty() and gym.has_on_court([1, 2, 8, 6, 7])
+  })
+}
+
 test "a scorer's entries with different clocks aren't one account" with scenarios {
   with_server(() => {
     gym = open_gym(league_game)

@@ -1,7 +1,7 @@
 // A scorer takes back a waiting entry. stoppages.tests has what that does to an account.
 import tasks
 import server/scenarios { anonymous, kill, start }
-import ./gym { enroll, expect_refused, league, league_game, open_gym }
+import ./gym { enroll, expect_refused, league, league_game, open_gym, with_key }
 import ./main { with_server }
 import ./samples {
   accepting, adding, basket, by_away, correcting, dismissing, foul, lineup_change, small_game,
@@ -175,13 +175,13 @@ test "a withdrawal and its idempotency key outlast a restart" with scenarios {
   with_server(() => {
     gym = open_gym(league_game)
     gym.send_all(gym.sam, [basket(500, "4"), basket(400, "4"), basket(300, "4")])
-    with_key = gym.sam.with_header("idempotency-key", "slip")
-    first = gym.withdraw(with_key, 1)
+    keyed = with_key(gym.sam, "slip")
+    first = gym.withdraw(keyed, 1)
 
     kill()
     start([])
     expect gym.statuses() == [:withdrawn, :waiting, :waiting] and gym.waiting() == 2
-    again = gym.withdraw(with_key, 1)
+    again = gym.withdraw(keyed, 1)
     expect again.status() == 201 and again.body == first.body
     expect_refused(gym.withdraw(gym.sam, 1), :not_waiting)
   })
@@ -192,10 +192,10 @@ test "whatever fails, an acknowledged withdrawal is kept, and its retry succeeds
   with_server(() => {
     gym = open_gym()
     _ = gym.send(gym.lee, basket(300, "4"))
-    with_key = gym.lee.with_header("idempotency-key", "slip")
-    reply = simulate(() => gym.withdraw(with_key, 1))
+    keyed = with_key(gym.lee, "slip")
+    reply = simulate(() => gym.withdraw(keyed, 1))
     if reply.end is :status(201) { expect gym.statuses() == [:withdrawn] }
-    expect gym.withdraw(with_key, 1).status() == 201 and gym.statuses() == [:withdrawn]
+    expect gym.withdraw(keyed, 1).status() == 201 and gym.statuses() == [:withdrawn]
   })
 }
 
