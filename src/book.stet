@@ -1,6 +1,6 @@
 // A game's scorebook: the official record, and the entries that haven't reached it. An entry is
 // moved and never copied, so it can't stand behind two plays.
-part bonuses, rulings, stoppages, upgrade, withdrawals
+part bonuses, placing, rulings, stoppages, upgrade, withdrawals
 
 import json { Json }
 import server/store
@@ -49,9 +49,6 @@ pub data Recorded {
   lead_turn: Int? = none,
 }
 
-// Plays at the same time go in this order.
-fn Recorded.turn(self) -> Int { @lead_turn else @id }
-
 pub type Book {
   pub readonly record: List<Recorded> = [],  // in the order that they happened
   pub readonly waiting: List<Entry> = [],    // oldest first
@@ -88,24 +85,6 @@ pub spec fn plays_of(record: [Recorded]) -> [Play] { record.map(it => it.play) }
 
 spec fn without(record: [Recorded], at: Int) -> [Recorded] {
   if 0 <= at < record.size { record[..at] + record[at + 1..] } else { record }
-}
-
-spec fn is_in_game_order(record: [Recorded]) -> Bool {
-  every at, later in record {
-    every earlier in record[..at] { not later.play.is_before(earlier.play) }
-  }
-}
-
-// Plays at the same time are in turn, apart from those that the referee has placed. It isn't a
-// claim of Book, since a book that an earlier build saved may not meet it.
-spec fn is_in_turn(record: [Recorded]) -> Bool {
-  every at, later in record {
-    every earlier in record[..at] {
-      if earlier.play.period == later.play.period and earlier.play.clock == later.play.clock {
-        earlier.is_placed or later.is_placed or earlier.turn() <= later.turn()
-      }
-    }
-  }
 }
 
 // The rule for matching, in the README's words.
@@ -377,38 +356,6 @@ fn Book.pair(edit self, setup: Setup, from: Size, entry: Entry) {
 fn agreed(take earlier: Entry, take later: Entry) -> Recorded {
   lead = if earlier.seat is :lead { earlier } else { later }
   Recorded { id: lead.id, play: lead.play, entries: [earlier, later] }
-}
-
-fn Recorded.is_due_before(self, other: Recorded) -> Bool {
-  @play.is_before(other.play) or (not other.play.is_before(@play) and @turn() < other.turn())
-}
-
-// A play that the referee placed may be out of turn, so the search starts after the last of the
-// others that the new one has to follow.
-fn place_by_time(record: [Recorded], new: Recorded) -> Size {
-  claim result <= record.size
-  claim if is_in_game_order(record) { fits_at(record, new.play, result) }
-  claim if is_in_game_order(record) and is_in_turn(record) { is_turn_of(record, new, result) }
-
-  followed = record.find_last_where(it => not it.is_placed and it.is_due_before(new))
-  start = if followed is some(at) { at + 1 } else { 0 }
-  for at in start..record.size {
-    if new.is_due_before(record[at]) { return at }
-  }
-
-  record.size
-}
-
-fn Book.insert(edit self, at: Size, take new: Recorded) {
-  proved require has_one_report_each(new.entries) and fits_at(@record, new.play, at)
-  claim @record == (old @record)[..at] + [old new] + (old @record)[at..]
-  claim @record[at] == old new and without(@record, at) == old @record
-  claim if is_in_turn(old @record) and is_turn_of(old @record, old new, at) { is_in_turn(@record) }
-  claim every entry: Entry {
-    @copies(entry) == (old self).copies(entry) + (old new.entries).count_of(entry)
-  }
-
-  @record.insert(at, new)
 }
 
 fn outcome_after(setup: Setup, earlier: [Recorded], play: Play) -> Outcome {

@@ -1,10 +1,7 @@
 // Where a play goes in the record, and above all among the plays at the same time.
-import json
 import server/scenarios
-import ./book { Book, Ruling }
 import ./gym { league_game, open_gym }
 import ./main { with_server }
-import ./play { Play }
 import ./samples {
   accepting, adding, basket, book_of, correcting, decide, foul, in_period, send, small_game,
   substitution,

@@ -205,29 +205,6 @@ fn Book.strike(edit self, id: Int) {
   @dismissed.append(struck.entries)
 }
 
-spec fn fits_at(record: [Recorded], play: Play, at: Int) -> Bool {
-  0 <= at <= record.size
-    and (at == 0 or not play.is_before(record[at - 1].play))
-    and (at == record.size or not record[at].play.is_before(play))
-}
-
-spec fn is_turn_of(record: [Recorded], new: Recorded, at: Int) -> Bool {
-  new.is_placed or every i, it in record {
-    if not it.is_placed and it.play.is_within(0, new.play) {
-      if i < at { it.turn() <= new.turn() } else { new.turn() <= it.turn() }
-    }
-  }
-}
-
-fn place_for(record: [Recorded], new: Recorded, before: Int?) -> Size {
-  proved require is_in_game_order(record)
-  claim if succeeds and before is none and is_in_turn(record) { is_turn_of(record, new, result) }
-
-  id = before else return place_by_time(record, new)
-  record.find_where(it => it.id == id and it.play.is_within(0, new.play))
-    else fail Refusal.not_simultaneous
-}
-
 // Puts a play into the record on the referee's word. `bonus` is for one that was a foul already.
 fn Book.write(edit self, setup: Setup, take recorded: Recorded, at: Size, bonus: Bool? = none) {
   proved require has_one_report_each(recorded.entries) and fits_at(@record, recorded.play, at)
@@ -344,12 +321,6 @@ spec fn is_missing_from(recorded: Recorded, entry: Entry) -> Bool {
   (is_same_play(recorded.play, entry.play)
       and every it in recorded.entries { it.seat != entry.seat })
     or is_missing_part(recorded, entry.seat, entry.play)
-}
-
-// The play at `at` is where the referee put it, and is marked as placed just if they did.
-spec fn goes_before(record: [Recorded], at: Int, next: Int?) -> Bool {
-  record.get(at)?.is_placed == (next is not none)
-    and (next is none or record.get(at + 1)?.id == next)
 }
 
 spec fn is_accepted(setup: Setup, before: Book, after: Book, accept: Accept) -> Bool {
