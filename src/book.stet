@@ -1,6 +1,6 @@
 // A game's scorebook: the official record, and the entries that haven't reached it. An entry is
 // moved and never copied, so it can't stand behind two plays.
-part bonuses, placing, rulings, stoppages, upgrade, withdrawals
+part bonuses, holding_back, placing, rulings, stoppages, upgrade, withdrawals
 
 import json { Json }
 import server/store
@@ -101,19 +101,6 @@ spec fn is_partner(waiting: [Entry], other: Entry, seat: Seat, play: Play) -> Bo
     and is_same_play(other.play, play)
     and not is_for_earlier(waiting, play, other.seat, other.play)
     and not is_for_earlier(waiting, other.play, seat, play)
-}
-
-// Whether this is a substitution that fits an account which that scorer has waiting before `other`.
-spec fn is_for_earlier(waiting: [Entry], play: Play, seat: Seat, other: Play) -> Bool {
-  action = play.action
-  action.is_substitution()
-    and fits_earlier(
-      waiting,
-      action.leavers(),
-      action.entrants(),
-      play.clock,
-      account_of(seat, other),
-    )
 }
 
 spec fn Book.has_partner(self, seat: Seat, play: Play) -> Bool {
@@ -300,30 +287,8 @@ fn Book.match_entry(edit self, setup: Setup, seat: Seat, play: Play) {
 fn find_partner(waiting: [Entry], entry: Entry) -> Size? {
   claim result == waiting.find_where(it => is_partner(waiting, it, entry.seat, entry.play))
 
-  change = entry.play.action
-  if not change.is_substitution() { return waiting.find_where(it => it.pairs_with(entry)) }
-
-  // The earliest substitution that agrees holds back any later one, so no other needs a look.
-  earliest = try waiting
-    .filter_map(it => if it.pairs_with(entry) { some(it.play.clock) } else { none })
-    .max()
-  own = account_of(entry.seat, entry.play)
-  is_held = is_held_back(waiting, change, own, own.other_at(earliest))
-  spec first =
-    waiting.first_where(it => it.pairs_with(entry) and it.play.clock == earliest) else entry
-  prove is_held == not is_partner(waiting, first, entry.seat, entry.play) by {
-    fit_alike(waiting, first.play, entry.play)
-  }
-
-  prove every it in waiting {
-    is_partner(waiting, it, entry.seat, entry.play)
-      == (not is_held and it.pairs_with(entry) and it.play.clock == earliest)
-  } by {
-    only_earliest_pairs(waiting, first, it, entry)
-  }
-
-  if is_held { return none }
-  waiting.find_where(it => it.pairs_with(entry) and it.play.clock == earliest)
+  if entry.play.action.is_substitution() { return find_substitution_partner(waiting, entry) }
+  waiting.find_where(it => it.pairs_with(entry))
 }
 
 // Makes one play out of this entry and the waiting one at `from`.

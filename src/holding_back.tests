@@ -1,15 +1,12 @@
 // A substitution doesn't pair off while it may belong to an earlier stoppage.
 import server/scenarios
-import ./book { Book, Seat }
 import ./gym { Gym, league_game, open_gym }
 import ./main { with_server }
 import ./model
-import ./play { Play }
 import ./samples {
   book_of, by_away, crossed, in_period, jerseys, lineup_change, send, small_game, straight,
   substitution,
 }
-import ./setup { Jersey }
 import ./sketches { Drift, Id, Swap, interleaved, told }
 import ./views
 

@@ -60,45 +60,6 @@ fn Account.combined(self, waiting: [Entry]) -> Action? {
   :lineup_change(LineupChange { leaving, entering })
 }
 
-fn Account.includes(self, waiting: [Entry], action: Action) -> Bool {
-  claim result
-    == (action.is_substitution() and @has_players(waiting, action.leavers(), action.entrants()))
-
-  (leaving, entering) = @players(waiting)
-  match action {
-    :basket(_) | :foul(_) => false
-    :substitution(change) => leaving.has(change.leaving) and entering.has(change.entering)
-    :lineup_change(change) =>
-      change.leaving.all(it => leaving.has(it)) and change.entering.all(it => entering.has(it))
-  }
-}
-
-// Two scorers have both reported this change, in these accounts. If one of them has it waiting at
-// an earlier time too, the other may be behind, and reporting that stoppage.
-fn is_held_back(waiting: [Entry], change: Action, a: Account, b: Account) -> Bool {
-  proved require change.is_substitution() and -5 <= a.clock - b.clock <= 5
-  claim result
-    == (fits_earlier(waiting, change.leavers(), change.entrants(), a.clock, b)
-      or fits_earlier(waiting, change.leavers(), change.entrants(), b.clock, a))
-
-  a.is_preceded_by(waiting, change, b.clock + agreeing_seconds)
-    or b.is_preceded_by(waiting, change, a.clock + agreeing_seconds)
-}
-
-// Returns whether its scorer has an earlier account with this change, back as far as that clock.
-fn Account.is_preceded_by(self, waiting: [Entry], change: Action, earliest: Int) -> Bool {
-  proved require change.is_substitution()
-  claim result == any clock in @clock + 1..earliest + 1 {
-    Account { ..self, clock }.has_players(waiting, change.leavers(), change.entrants())
-  }
-
-  for clock in @clock + 1..earliest + 1 {
-    if Account { ..self, clock }.includes(waiting, change) { return true }
-  }
-
-  false
-}
-
 // Returns the other scorer's account that agrees with this one, and isn't held back.
 fn Account.find_agreeing(self, waiting: [Entry]) -> Account? {
   claim if result is some(other) { can_merge(waiting, self, other) }
@@ -221,26 +182,6 @@ spec fn accounts_agree(waiting: [Entry], a: Account, b: Account) -> Bool {
     and are_same_players(a.entrants(waiting), b.entrants(waiting))
 }
 
-spec fn Account.has_players(self, waiting: [Entry], leavers: [Jersey], entrants: [Jersey]) -> Bool {
-  (every player in leavers { @leavers(waiting).has(player) })
-    and (every player in entrants { @entrants(waiting).has(player) })
-}
-
-// These players, reported at this clock, fit an earlier account from the scorer of `other`.
-spec fn fits_earlier(
-  waiting: [Entry],
-  leavers: [Jersey],
-  entrants: [Jersey],
-  reported: Int,
-  other: Account,
-) -> Bool {
-  any clock: Int {
-    clock > other.clock
-      and -5 <= clock - reported <= 5
-      and Account { ..other, clock }.has_players(waiting, leavers, entrants)
-  }
-}
-
 spec fn can_merge(waiting: [Entry], a: Account, b: Account) -> Bool {
   accounts_agree(waiting, a, b)
     and not fits_earlier(waiting, a.leavers(waiting), a.entrants(waiting), a.clock, b)
@@ -274,6 +215,7 @@ pub proof fn merges_one_way(waiting: [Entry], own: Account, a: Account, b: Accou
   claim a == b
 }
 
+// Shows that an account's players are just those of its entries.
 proof fn has_entries_players(account: Account, waiting: [Entry]) {
   claim every player: Jersey {
     account.leavers(waiting).has(player) == any entry in waiting {
@@ -288,26 +230,4 @@ proof fn has_entries_players(account: Account, waiting: [Entry]) {
   }
 
   if not waiting.is_empty() { has_entries_players(account, waiting[..waiting.size - 1]) }
-}
-
-proof fn only_earliest_pairs(waiting: [Entry], first: Entry, other: Entry, new: Entry) {
-  require new.play.action.is_substitution() and waiting.has(first) and first.pairs_with(new)
-  require not other.pairs_with(new) or other.play.clock <= first.play.clock
-  claim is_partner(waiting, other, new.seat, new.play)
-    == (is_partner(waiting, first, new.seat, new.play)
-      and other.pairs_with(new)
-      and other.play.clock == first.play.clock)
-
-  account = account_of(first.seat, first.play)
-  has_entries_players(account, waiting)
-  prove account.has_players(waiting, new.play.action.leavers(), new.play.action.entrants())
-  if other.pairs_with(new) { fit_alike(waiting, first.play, other.play) }
-}
-
-proof fn fit_alike(waiting: [Entry], a: Play, b: Play) {
-  require is_among(a.action, b.action) and is_among(b.action, a.action)
-  claim every account: Account {
-    account.has_players(waiting, a.action.leavers(), a.action.entrants())
-      == account.has_players(waiting, b.action.leavers(), b.action.entrants())
-  }
 }
