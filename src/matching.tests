@@ -1,12 +1,9 @@
 // A scorer's entry joins an official play, pairs off with the other scorer's, or waits.
-import json
 import tasks
 import server/scenarios { Reply }
-import ./book { Book, Seat, max_entries_per_scorer }
 import ./gym { Gym, enroll, league, open_gym, with_key }
 import ./main { with_server }
 import ./model
-import ./play { Play }
 import ./samples {
   accepting, adding, basket, book_of, by_away, correcting, decide, dismissing, foul, in_period,
   lineup_change, send, small_game, substitution,
