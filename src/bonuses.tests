@@ -4,7 +4,7 @@ import ./gym { Gym, league_game, open_gym, with_key }
 import ./main { with_server }
 import ./model
 import ./play { SecondsLeft }
-import ./replay { Flag }
+import ./replay { Flag, Outcome }
 import ./review
 import ./samples {
   accepting, adding, agreed_book, basket, by_away, correcting, decide, dismissing, flags_in, foul,

@@ -9,7 +9,7 @@ import ./play {
   Action, LineupChange, Play, agreeing_seconds, have_lineup_size, is_among, is_same_action,
   name_nobody_twice,
 }
-import ./replay { Outcome, is_bonus_foul, is_possible, replay }
+import ./replay { is_bonus_foul, is_possible, replay }
 import ./scorers
 import ./setup { Jersey, Setup, Side }
 
@@ -21,8 +21,8 @@ pub data Entry {
   seat: Seat,
   play: Play,
 
-  // For a foul, how many of its team's its scorer knew of when it arrived, which says whether it
-  // was called in the bonus. A foul that an earlier build saved may have none.
+  // For a foul, the number of its team's fouls in that period that its scorer knew of on sending
+  // it. It's none for any other play, and may be for a foul that an earlier build saved.
   fouls_before: Int? = none,
 }
 
@@ -36,8 +36,8 @@ pub data Recorded {
   play: Play,
   entries: List<Entry>,
 
-  // Whether it was called as a bonus foul, or was one when it was last let stand. That's what the
-  // players acted on, so the play is flagged if a replay now says otherwise.
+  // Whether it's a foul that earned free throws when it was called, or when the referee last let it
+  // stand. bonuses.stet works that out.
   was_in_bonus: Bool = false,
 
   // Whether the referee chose its place among the plays at the same time, with `before`.
@@ -89,15 +89,6 @@ fn Book.count_entries(self, is_wanted: fn(Entry) -> Bool) -> Int {
     + @waiting.count(is_wanted)
     + @dismissed.count(is_wanted)
     + @withdrawn.count(is_wanted)
-}
-
-fn outcome_after(setup: Setup, earlier: [Recorded], play: Play) -> Outcome {
-  claim result.earns_free_throws == is_bonus_foul(setup, plays_of(earlier), play)
-  claim result.is_applied == is_possible(setup, plays_of(earlier), play)
-
-  var plays = earlier.map(it => it.play)
-  plays.push(play)
-  replay(setup, plays).outcomes[earlier.size]
 }
 
 // Terms that the parts' claims share.

@@ -61,8 +61,7 @@ fn Book.match_entry(edit self, setup: Setup, seat: Seat, play: Play) {
   }
 
   @last_id += 1
-  fouls_before = if play.action is :foul(_) { some(@fouls_before(seat, play)) } else { none }
-  entry = Entry { id: @last_id, seat, play, fouls_before }
+  entry = Entry { id: @last_id, seat, play, fouls_before: @count_known_fouls(seat, play) }
 
   // The proof is found without this step, but takes several times as long.
   prove every it: Entry { is_new_entry(it, old self, seat, play) == (it == entry) }
@@ -121,9 +120,8 @@ fn Book.pair(edit self, setup: Setup, from: Size, entry: Entry) {
   var recorded = agreed(@waiting.remove(from), entry)
   place = place_by_time(@record, recorded)
   prove is_in_game_order(@record)
-  earns = outcome_after(setup, @record[..place], recorded.play).earns_free_throws
   prove plays_of(@record[..place]) == plays_of(@record)[..place]
-  recorded.was_in_bonus = called_bonus(setup, recorded, earns)
+  recorded.note_bonus(setup, @record[..place])
   prove is_same_play(recorded.play, entry.play)
   @insert(place, recorded)
   prove @waiting == (old @waiting)[..from] + (old @waiting)[from + 1..]
@@ -206,12 +204,6 @@ spec fn is_paired(setup: Setup, before: Book, after: Book, seat: Seat, play: Pla
       and new.entries is [theirs, _]
       and is_partner(before.waiting, theirs, seat, play)
       and is_same_play(new.play, play)
-      and is_called_bonus(
-        setup,
-        new.play,
-        new.entries,
-        is_bonus_foul(setup, plays_of(before.record)[..at], new.play),
-        new.was_in_bonus,
-      )
+      and has_called_bonus(setup, plays_of(before.record)[..at], new)
   }
 }

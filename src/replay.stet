@@ -20,7 +20,7 @@ pub Flag is Json
 pub data Outcome {
   flags: List<Flag> = [],
   is_applied: Bool = true,          // This is false for a substitution that couldn't be made.
-  earns_free_throws: Bool = false,  // It's a foul on a team that was in the bonus.
+  earns_free_throws: Bool = false,  // It's a foul, and the other team was in the bonus.
   disqualifies: Bool = false,       // It's the foul that put its player out.
 }
 

@@ -177,23 +177,12 @@ fn Book.correct(edit self, setup: Setup, correct: Correct) -> Int {
   var recorded = @record.remove(was_at)
   prove if is_in_turn(old @record) { is_in_turn(@record) }
   keeps_place = correct.before is none and recorded.play.is_within(0, correct.play)
-  stays_foul = recorded.play.action is :foul(_) and correct.play.action is :foul(_)
-  is_unchanged = correct.play == recorded.play and correct.before is none
-  recorded.play = correct.play
+  was = replace(edit recorded.play, correct.play)
   if not keeps_place { recorded.is_placed = correct.before is not none }
   at = if keeps_place { was_at } else { place_for(@record, recorded, correct.before) }
-
-  // Mending a foul's details doesn't undo the free throws that were taken for it, or weren't. The
-  // referee lets those stand by sending the foul unchanged.
-  bonus: Bool? = if not stays_foul {
-    none
-  } else if is_unchanged {
-    outcome_after(setup, @record[..at], correct.play).earns_free_throws
-  } else {
-    recorded.was_in_bonus
-  }
-
-  @write(setup, recorded, at, bonus)
+  @prepare(setup, edit recorded, at)
+  recorded.note_corrected_bonus(setup, @record[..at], was, correct)
+  @insert(at, recorded)
   correct.id
 }
 
@@ -205,12 +194,13 @@ fn Book.strike(edit self, id: Int) {
   @dismissed.append(struck.entries)
 }
 
-// Puts a play into the record on the referee's word. `bonus` is for one that was a foul already.
-fn Book.write(edit self, setup: Setup, take recorded: Recorded, at: Size, bonus: Bool? = none) {
+// Puts a new play into the record on the referee's word.
+fn Book.write(edit self, setup: Setup, take recorded: Recorded, at: Size) {
   proved require has_one_report_each(recorded.entries) and fits_at(@record, recorded.play, at)
   claim if succeeds {
     @record == (old @record)[..at] + [@record[at]] + (old @record)[at..]
-      and is_written(setup, old @record, self, at, old recorded.id, old recorded.play, bonus)
+      and is_written(setup, old @record, self, at, old recorded.id, old recorded.play)
+      and has_called_bonus(setup, plays_of((old @record)[..at]), @record[at])
       and (old recorded.entries).is_prefix_of(@record[at].entries)
       and @record[at].is_placed == old recorded.is_placed
       and @record[at].lead_turn == old recorded.lead_turn
@@ -230,16 +220,41 @@ fn Book.write(edit self, setup: Setup, take recorded: Recorded, at: Size, bonus:
     }
   }
 
-  if not recorded.play.is_on_roster(setup) { fail Refusal.not_on_roster }
-  outcome = outcome_after(setup, @record[..at], recorded.play)
-  if not outcome.is_applied { fail Refusal.impossible_substitution }
+  @prepare(setup, edit recorded, at)
+  recorded.note_bonus(setup, @record[..at])
+  @insert(at, recorded)
+}
 
-  // An entry that says the same thing mustn't be left to be accepted as a second play.
+// Checks that the referee may write this play at `at`, and gives it the waiting entries that say
+// the same thing. Those mustn't be left to be accepted as a second play.
+fn Book.prepare(edit self, setup: Setup, edit recorded: Recorded, at: Size) {
+  proved require has_one_report_each(recorded.entries) and at <= @record.size
+  claim if succeeds {
+    is_possible(setup, plays_of(@record[..at]), recorded.play)
+      and not is_left_waiting(@waiting, recorded)
+      and has_one_report_each(recorded.entries)
+      and (old recorded.entries).is_prefix_of(recorded.entries)
+  }
+
+  claim if is_plain(setup, recorded.play) { succeeds }
+  claim every entry: Entry {
+    @waiting.count_of(entry) + recorded.entries.count_of(entry)
+      == (old @waiting).count_of(entry) + (old recorded.entries).count_of(entry)
+  }
+
+  if not recorded.play.is_on_roster(setup) { fail Refusal.not_on_roster }
+  if not can_follow(setup, @record[..at], recorded.play) { fail Refusal.impossible_substitution }
   recorded.take_in(edit @waiting, :lead)
   recorded.take_in(edit @waiting, :second)
+}
 
-  recorded.was_in_bonus = bonus else called_bonus(setup, recorded, outcome.earns_free_throws)
-  @insert(at, recorded)
+fn can_follow(setup: Setup, earlier: [Recorded], play: Play) -> Bool {
+  claim result == is_possible(setup, plays_of(earlier), play)
+
+  if not play.action.is_substitution() { return true }
+  var plays = earlier.map(it => it.play)
+  plays.push(play)
+  replay(setup, plays).outcomes[earlier.size].is_applied
 }
 
 // Moves this scorer's waiting reports of the play to it, oldest first.
@@ -281,7 +296,7 @@ pub spec fn is_ruled(
 }
 
 // The book's record is `others`, with this play put in at `at`. It isn't an impossible
-// substitution. Unless it's given a `bonus`, it has the one that was called.
+// substitution.
 spec fn is_written(
   setup: Setup,
   others: [Recorded],
@@ -289,24 +304,12 @@ spec fn is_written(
   at: Int,
   id: Int,
   play: Play,
-  bonus: Bool?,
 ) -> Bool {
   0 <= at <= others.size
     and book.record.size == others.size + 1
     and without(book.record, at) == others
     and book.record[at].id == id
     and book.record[at].play == play
-    and (if bonus is some(given) {
-      book.record[at].was_in_bonus == given
-    } else {
-      is_called_bonus(
-        setup,
-        play,
-        book.record[at].entries,
-        is_bonus_foul(setup, plays_of(others[..at]), play),
-        book.record[at].was_in_bonus,
-      )
-    })
     and is_possible(setup, plays_of(others[..at]), play)
     and not is_left_waiting(book.waiting, book.record[at])
 }
@@ -325,7 +328,8 @@ spec fn is_missing_from(recorded: Recorded, entry: Entry) -> Bool {
 
 spec fn is_accepted(setup: Setup, before: Book, after: Book, accept: Accept) -> Bool {
   after.dismissed == before.dismissed and any at, new in after.record {
-    is_written(setup, before.record, after, at, accept.entry, new.play, none)
+    is_written(setup, before.record, after, at, accept.entry, new.play)
+      and has_called_bonus(setup, plays_of(before.record[..at]), new)
       and goes_before(after.record, at, accept.before)
       and (new.entries.first() is some(winner)
         and before.waiting.has(winner)
@@ -362,7 +366,8 @@ spec fn is_dismissed(before: Book, after: Book, id: Int) -> Bool {
 
 spec fn is_added(setup: Setup, before: Book, after: Book, add: Add) -> Bool {
   after.dismissed == before.dismissed and any at in 0..after.record.size {
-    is_written(setup, before.record, after, at, before.last_id + 1, add.play, none)
+    is_written(setup, before.record, after, at, before.last_id + 1, add.play)
+      and has_called_bonus(setup, plays_of(before.record[..at]), after.record[at])
       and after.last_id == before.last_id + 1
       and goes_before(after.record, at, add.before)
       and has_lead_turn(after.record[at], (add.over?.size else 0))
@@ -385,26 +390,18 @@ spec fn starts_with_waiting(entries: [Entry], ids: [Int], book: Book) -> Bool {
 }
 
 // The play keeps its entries and its turn, and its place too unless it's given a new time or a
-// `before`. While it's a foul, the bonus that was called for it is only forgotten if it's sent
-// unchanged, and it then has the one that it earns where it stands.
+// `before`.
 spec fn is_corrected(setup: Setup, before: Book, after: Book, correct: Correct) -> Bool {
   after.dismissed == before.dismissed and any from, was in before.record {
     any to, now in after.record {
       is_moved = correct.before is not none
         or was.play.period != now.play.period
         or was.play.clock != now.play.clock
-      stays_foul = was.play.action is :foul(_) and correct.play.action is :foul(_)
-      is_unchanged = correct.play == was.play and correct.before is none
       others = without(before.record, from)
-      earns = is_bonus_foul(setup, plays_of(others.first_items(to)), correct.play)
-      bonus = if stays_foul {
-        some(if is_unchanged { earns } else { was.was_in_bonus })
-      } else {
-        none
-      }
-
+      earlier = plays_of(others.first_items(to))
       was.id == correct.id
-        and is_written(setup, others, after, to, correct.id, correct.play, bonus)
+        and is_written(setup, others, after, to, correct.id, correct.play)
+        and has_corrected_bonus(setup, earlier, was.play, was.was_in_bonus, correct, now)
         and was.entries.is_prefix_of(now.entries)
         and now.turn() == was.turn()
         and if is_moved {
