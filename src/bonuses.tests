@@ -1,10 +1,11 @@
 // Whether a foul was called in the bonus, and its flag when the record says otherwise.
 import server/scenarios { kill, start }
+import ./flag { Flag }
 import ./gym { Gym, league_game, open_gym, with_key }
 import ./main { with_server }
 import ./model
 import ./play { SecondsLeft }
-import ./replay { Flag, Outcome }
+import ./replay { Outcome }
 import ./review
 import ./samples {
   accepting, adding, agreed_book, basket, by_away, correcting, decide, dismissing, flags_in, foul,

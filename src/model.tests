@@ -1,8 +1,8 @@
 // A slow, plain scorebook, written from README.md and NOTES.md for twins.tests to compare with.
 // It shares only types with the real one, so that one slip can't change both.
 import ./book { Refusal, Ruling, Seat }
+import ./flag { Flag }
 import ./play { LineupChange, Play }
-import ./replay { Flag }
 import ./samples { small_game }
 import ./setup { Jersey, Side }
 import ./views { EntryView, PlayView }

@@ -49,7 +49,7 @@ fn Book.insert(edit self, at: Size, take new: Recorded) {
 
 // What placing has to do.
 
-spec fn is_in_game_order(record: [Recorded]) -> Bool {
+pub spec fn is_in_game_order(record: [Recorded]) -> Bool {
   every at, later in record {
     every earlier in record[..at] { not later.play.is_before(earlier.play) }
   }

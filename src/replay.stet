@@ -1,20 +1,8 @@
 // Works out the score, the fouls and the lineups from a list of plays. None of this is stored, so
 // it can't be out of date after a correction.
-import json { Json }
+import ./flag { Flag, flag_if }
 import ./play { Action, Period, Play }
 import ./setup { Jersey, Limits, Setup, Side, Team, are_different }
-
-// Why a play looks wrong. The last four come from review.stet.
-pub type Flag =
-  | not_on_court
-  | already_on_court
-  | fouled_out
-  | bonus_gained
-  | bonus_lost
-  | no_foul
-  | double_basket
-
-pub Flag is Json
 
 // What a play came to, given the plays before it.
 pub data Outcome {
@@ -185,10 +173,6 @@ spec fn playing(play: Play) -> [Jersey] {
 // The players who mustn't have fouled out before this play.
 spec fn staying(play: Play) -> [Jersey] {
   if actor(play) is some(player) { [player] } else { play.action.entrants() }
-}
-
-pub spec fn flag_if(holds: Bool, flag: Flag) -> [Flag] {
-  if holds { [flag] } else { [] }
 }
 
 spec fn flags_for(play: Play, court: [Jersey], is_out: Bool) -> [Flag] {

@@ -1,9 +1,9 @@
 // The plays, rulings and books that the tests are written with.
 import ./book { Accept, Add, Book, Correct, Dismiss, Ruling, Seat, Strike }
+import ./flag { Flag }
 import ./play {
   Action, Basket, Foul, LineupChange, Period, Play, Points, SecondsLeft, Substitution,
 }
-import ./replay { Flag }
 import ./review
 import ./setup { Jersey, Limits, Setup, Team }
 

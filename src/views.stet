@@ -1,9 +1,10 @@
 // How a scorebook is shown.
 import json { Json }
 import ./book { Book, Entry, Recorded, Seat, plays_of }
+import ./flag { Flag }
 import ./play { Play }
 import ./replay {
-  Flag, Outcome, PlayerLine, Tally, court_after, fouls_by, is_bonus_foul, is_last_foul, is_out,
+  Outcome, PlayerLine, Tally, court_after, fouls_by, is_bonus_foul, is_last_foul, is_out,
   is_possible, points_by, replay, team_fouls, team_points,
 }
 import ./review
