@@ -42,7 +42,7 @@ pub fn Book.enter(edit self, setup: Setup, seat: Seat, play: Play) -> Int {
   @match_entry(setup, seat, play)
   spec matched = self
   if play.action.is_substitution() { @compare_accounts(account_of(seat, play)) }
-  proof scorers.allows_settling(old self, matched, self, seat)
+  proof scorers.allows_entry(old self, matched, self, seat)
   @last_id
 }
 
@@ -54,7 +54,7 @@ fn Book.match_entry(edit self, setup: Setup, seat: Seat, play: Play) {
   claim @last_id == old @last_id + 1
     and @dismissed == old @dismissed
     and @withdrawn == old @withdrawn
-  claim scorers.takes_entry(old self, self, seat, @record, [])
+  claim scorers.only_takes_entry(old self, self, seat)
   claim if is_in_turn(old @record) { is_in_turn(@record) }
   claim every entry: Entry {
     @copies(entry) == (old self).copies(entry) + Int(is_new_entry(entry, old self, seat, play))
@@ -113,7 +113,7 @@ fn Book.pair(edit self, setup: Setup, from: Size, entry: Entry) {
     and is_partner(@waiting, @waiting[from], entry.seat, entry.play)
   proved require entry.id == @last_id
   claim is_paired(setup, old self, self, entry.seat, entry.play)
-  claim scorers.pairs(old self, self, entry.seat, @record, [])
+  claim scorers.only_pairs(old self, self, entry.seat)
   claim if is_in_turn(old @record) { is_in_turn(@record) }
   claim every it: Entry { @copies(it) == (old self).copies(it) + Int(it == entry) }
 
@@ -125,7 +125,7 @@ fn Book.pair(edit self, setup: Setup, from: Size, entry: Entry) {
   prove is_same_play(recorded.play, entry.play)
   @insert(place, recorded)
   prove @waiting == (old @waiting)[..from] + (old @waiting)[from + 1..]
-  prove scorers.stops_waiting(old self, self, (old @waiting)[from], [])
+  prove scorers.stops_waiting(old self, self, (old @waiting)[from])
   prove @record[place].entries == [(old @waiting)[from], entry]
   prove @record[..place] == (old @record)[..place]
     and @record[place + 1..] == (old @record)[place..]

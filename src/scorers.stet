@@ -1,6 +1,11 @@
 // All that a scorer may do to a book, for `State.rules` to hold every route to. It looks only at
 // the book before and after, and calls none of the book's code. What it asks of an action has
-// claims of its own.
+// claims of its own. Its tests are in book.tests.
+//
+// A scorer's request has up to two steps. First their entry is taken or withdrawn, and then two
+// accounts of a stoppage may be merged into one play.
+part scorer_proofs
+
 import ./book { Book, Entry, Recorded, Seat }
 import ./play { LineupChange, Play }
 
@@ -9,77 +14,53 @@ pub fn adds_own_entry(before: Book, after: Book, seat: Seat) -> Bool {
   after.last_id > before.last_id
     and after.dismissed == before.dismissed
     and after.withdrawn == before.withdrawn
-    and (takes_entry(before, after, seat, after.record, [])
-      or any at in 0..after.record.size { settles_at(before, after, seat, at) })
+    and (takes_entry(before, midway_of(after), seat)
+      or any at in 0..after.record.size { takes_entry_and_merges(before, after, seat, at) })
 }
 
-// If the entry went on to settle a stoppage, `record` leaves that play out, and `settled` is its
-// entries.
-pub fn takes_entry(
-  before: Book,
-  after: Book,
-  seat: Seat,
-  record: [Recorded],
-  settled: [Entry],
-) -> Bool {
-  waits(before, after, seat, record, settled)
-    or joins(before, after, seat, record, settled)
-    or pairs(before, after, seat, record, settled)
+// Returns whether one of this seat's waiting entries has been withdrawn, and the book has changed
+// only as that calls for. The plays that were official are as they were.
+pub fn withdraws_own_entry(before: Book, after: Book, seat: Seat) -> Bool {
+  after.withdrawn.last() is some(own)
+    and own.seat == seat
+    and has_extra_at(after.withdrawn, before.withdrawn, before.withdrawn.size)
+    and after.last_id == before.last_id
+    and after.dismissed == before.dismissed
+    and (withdraws(before, midway_of(after), own)
+      or any at in 0..after.record.size { withdraws_and_merges(before, after, own, at) })
 }
 
-fn is_newest(entry: Entry, book: Book, seat: Seat) -> Bool {
-  entry.id == book.last_id and entry.seat == seat
+// The book between the two steps, as far as the book after them shows it. Each entry that was
+// waiting then has since been `merged`, or else is `left`.
+data Midway { record: [Recorded], last_id: Int, merged: [Entry], left: [Entry] }
+
+// With no second step, that's just the book after.
+fn midway_of(book: Book) -> Midway {
+  Midway { record: book.record, last_id: book.last_id, merged: [], left: book.waiting }
 }
 
-fn are_close(a: Play, b: Play) -> Bool {
-  a.period == b.period and a.team == b.team and -5 <= a.clock - b.clock <= 5
+// ## The first step
+
+fn withdraws(before: Book, midway: Midway, own: Entry) -> Bool {
+  midway.record == before.record and midway.has_all_waiting_but(before.waiting, own)
 }
 
-fn agree(a: Play, b: Play) -> Bool { are_close(a, b) and a.action.is_same_as(b.action) }
-
-// Returns whether `longer` is `shorter` with one more item, at this position.
-fn has_extra_at<T: Equal>(longer: [T], shorter: [T], at: Size) -> Bool {
-  longer.size == shorter.size + 1
-    and at < longer.size
-    and longer[..at] == shorter[..at]
-    and longer[at + 1..] == shorter[at..]
+fn takes_entry(before: Book, midway: Midway, seat: Seat) -> Bool {
+  waits(before, midway, seat) or joins(before, midway, seat) or pairs(before, midway, seat)
 }
 
-// Returns whether each of the entries that were waiting is either settled or left, in its order.
-fn is_split(waiting: [Entry], settled: [Entry], left: [Entry]) -> Bool {
-  if settled.is_empty() { return left == waiting }
-  settled == waiting.filter(it => settled.has(it))
-    and left == waiting.filter(it => not settled.has(it))
-}
-
-fn waits(before: Book, after: Book, seat: Seat, record: [Recorded], settled: [Entry]) -> Bool {
-  record == before.record
-    and (is_left_waiting(before, after, seat, settled)
-      or is_settled_at_once(before, after, seat, settled))
-}
-
-fn is_left_waiting(before: Book, after: Book, seat: Seat, settled: [Entry]) -> Bool {
-  after.waiting.last() is some(own)
-    and is_newest(own, after, seat)
-    and is_split(before.waiting, settled, after.waiting[..after.waiting.size - 1])
-}
-
-fn is_settled_at_once(before: Book, after: Book, seat: Seat, settled: [Entry]) -> Bool {
-  settled.last() is some(own)
-    and is_newest(own, after, seat)
-    and settled[..settled.size - 1] == before.waiting.filter(it => settled.has(it))
-    and after.waiting == before.waiting.filter(it => not settled.has(it))
+fn waits(before: Book, midway: Midway, seat: Seat) -> Bool {
+  midway.record == before.record and midway.has_one_more_waiting(before.waiting, seat)
 }
 
 // The entry is added to a play that was official already, and which is otherwise as it was.
-fn joins(before: Book, after: Book, seat: Seat, record: [Recorded], settled: [Entry]) -> Bool {
-  if record.size != before.record.size or not is_split(before.waiting, settled, after.waiting) {
-    return false
-  }
+fn joins(before: Book, midway: Midway, seat: Seat) -> Bool {
+  record = midway.record
+  if record.size != before.record.size or not midway.has_waiting(before.waiting) { return false }
 
   any at, now in record {
     now.entries.last() is some(own)
-      and is_newest(own, after, seat)
+      and midway.is_newest(own, seat)
       and is_confirmed(before.record[at], now, own)
       and record[..at] == before.record[..at]
       and record[at + 1..] == before.record[at + 1..]
@@ -109,36 +90,59 @@ fn is_new_part(was: Recorded, own: Entry) -> Bool {
 
 // The entry and one of the other scorer's, which was waiting and agrees with it, become a new play
 // in the lead scorer's words.
-pub fn pairs(before: Book, after: Book, seat: Seat, record: [Recorded], settled: [Entry]) -> Bool {
-  any at, new in record {
+fn pairs(before: Book, midway: Midway, seat: Seat) -> Bool {
+  any at, new in midway.record {
     new.entries is [theirs, own]
-      and is_newest(own, after, seat)
+      and midway.is_newest(own, seat)
       and not new.is_placed
       and new.lead_turn is none
       and theirs.seat != seat
       and agree(theirs.play, own.play)
       and new.entries.any(it => it.seat is :lead and it.id == new.id and it.play == new.play)
-      and has_extra_at(record, before.record, at)
-      and stops_waiting(before, after, theirs, settled)
+      and has_extra_at(midway.record, before.record, at)
+      and midway.has_all_waiting_but(before.waiting, theirs)
   }
 }
 
-// Returns whether this entry was waiting, and each of the others is either settled or left.
-pub fn stops_waiting(before: Book, after: Book, gone: Entry, settled: [Entry]) -> Bool {
-  any from, entry in before.waiting {
-    entry == gone
-      and is_split(before.waiting[..from] + before.waiting[from + 1..], settled, after.waiting)
-  }
+fn are_close(a: Play, b: Play) -> Bool {
+  a.period == b.period and a.team == b.team and -5 <= a.clock - b.clock <= 5
 }
 
-// The entry was taken, and then some waiting ones became the play at `at`.
-fn settles_at(before: Book, after: Book, seat: Seat, at: Size) -> Bool {
-  after.record.get(at) is some(new)
-    and is_new_stoppage(before, new)
-    and takes_entry(before, after, seat, after.record[..at] + after.record[at + 1..], new.entries)
+fn agree(a: Play, b: Play) -> Bool { are_close(a, b) and a.action.is_same_as(b.action) }
+
+// Returns whether `longer` is `shorter` with one more item, at this position.
+fn has_extra_at<T: Equal>(longer: [T], shorter: [T], at: Size) -> Bool {
+  longer.size == shorter.size + 1
+    and at < longer.size
+    and longer[..at] == shorter[..at]
+    and longer[at + 1..] == shorter[at..]
 }
 
-fn is_new_stoppage(before: Book, new: Recorded) -> Bool {
+// ## The second step
+
+// In these two, the play at `at` is the one that the merge made.
+fn takes_entry_and_merges(before: Book, after: Book, seat: Seat, at: Size) -> Bool {
+  new = after.record.get(at) else return false
+  is_newly_merged(before, new)
+    and takes_entry(
+      before,
+      Midway {
+        ..midway_of(after),
+        record: after.record[..at] + after.record[at + 1..],
+        merged: new.entries,
+      },
+      seat,
+    )
+}
+
+fn withdraws_and_merges(before: Book, after: Book, own: Entry, at: Size) -> Bool {
+  new = after.record.get(at) else return false
+  is_newly_merged(before, new)
+    and has_extra_at(after.record, before.record, at)
+    and Midway { ..midway_of(after), merged: new.entries }.has_all_waiting_but(before.waiting, own)
+}
+
+fn is_newly_merged(before: Book, new: Recorded) -> Bool {
   is_agreed_change(new) and new.entries.any(it => before.waiting.has(it))
 }
 
@@ -172,121 +176,30 @@ fn is_reported_by(seat: Seat, change: LineupChange, entries: [Entry]) -> Bool {
     )
 }
 
-// Returns whether one of this seat's waiting entries has been withdrawn, and the book has changed
-// only as that calls for. The plays that were official are as they were.
-pub fn withdraws_own_entry(before: Book, after: Book, seat: Seat) -> Bool {
-  after.withdrawn.last() is some(own)
-    and own.seat == seat
-    and has_extra_at(after.withdrawn, before.withdrawn, before.withdrawn.size)
-    and after.last_id == before.last_id
-    and after.dismissed == before.dismissed
-    and ((after.record == before.record and stops_waiting(before, after, own, []))
-      or any at, new in after.record {
-        is_new_stoppage(before, new)
-          and has_extra_at(after.record, before.record, at)
-          and stops_waiting(before, after, own, new.entries)
-      })
+fn Midway.is_newest(self, entry: Entry, seat: Seat) -> Bool {
+  entry.id == @last_id and entry.seat == seat
 }
 
-// The rest shows that `Book.enter` and `Book.withdraw` keep to these rules when they compare
-// accounts.
-
-// The book has gained a stoppage that both scorers reported, and is otherwise as it was.
-pub spec fn is_settled(before: Book, after: Book) -> Bool {
-  any at in 0..after.record.size { is_settled_at(before, after, at) }
+// Returns whether just these entries were waiting, in this order.
+fn Midway.has_waiting(self, entries: [Entry]) -> Bool {
+  if @merged.is_empty() { return @left == entries }
+  @merged == entries.filter(it => @merged.has(it))
+    and @left == entries.filter(it => not @merged.has(it))
 }
 
-pub spec fn is_settled_at(before: Book, after: Book, at: Int) -> Bool {
-  after.record.get(at) is some(new)
-    and is_agreed_change(new)
-    and after.record[..at] + after.record[at + 1..] == before.record
-    and new.entries == before.waiting.filter(it => new.entries.has(it))
-    and after.waiting == before.waiting.filter(it => not new.entries.has(it))
-    and after.last_id == before.last_id
-    and after.dismissed == before.dismissed
-    and after.withdrawn == before.withdrawn
-}
-
-pub proof fn allows_settling(before: Book, matched: Book, after: Book, seat: Seat) {
-  require matched.last_id > before.last_id and matched.dismissed == before.dismissed
-  require matched.withdrawn == before.withdrawn
-  require takes_entry(before, matched, seat, matched.record, [])
-  require after == matched or is_settled(matched, after)
-  claim adds_own_entry(before, after, seat)
-
-  prove every at in 0..after.record.size {
-    if is_settled_at(matched, after, at) { settles_at(before, after, seat, at) }
-  } by {
-    allows_settling_at(before, matched, after, seat, at)
+fn Midway.has_all_waiting_but(self, entries: [Entry], gone: Entry) -> Bool {
+  any at, entry in entries {
+    entry == gone and @has_waiting(entries[..at] + entries[at + 1..])
   }
 }
 
-proof fn allows_settling_at(before: Book, matched: Book, after: Book, seat: Seat, at: Size) {
-  require takes_entry(before, matched, seat, matched.record, [])
-    and is_settled_at(matched, after, at)
-  claim settles_at(before, after, seat, at)
-
-  settled = after.record[at].entries
-  others_were_waiting(before, matched, seat, settled)
-  still_takes_entry(before, matched, after, seat, settled)
-}
-
-proof fn others_were_waiting(before: Book, matched: Book, seat: Seat, settled: [Entry]) {
-  require takes_entry(before, matched, seat, matched.record, [])
-  require settled.any(it => it.seat != seat) and settled.all(it => matched.waiting.has(it))
-  claim settled.any(it => before.waiting.has(it))
-}
-
-proof fn still_takes_entry(before: Book, matched: Book, after: Book, seat: Seat, settled: [Entry]) {
-  require after.last_id == matched.last_id
-  require not settled.is_empty() and is_split(matched.waiting, settled, after.waiting)
-  claim if waits(before, matched, seat, matched.record, []) {
-    waits(before, after, seat, matched.record, settled)
-  }
-
-  claim if joins(before, matched, seat, matched.record, []) {
-    joins(before, after, seat, matched.record, settled)
-  }
-
-  claim if pairs(before, matched, seat, matched.record, []) {
-    pairs(before, after, seat, matched.record, settled)
-  }
-}
-
-// The entry has been withdrawn, and the book is otherwise as it was.
-pub spec fn is_given_up(before: Book, after: Book, own: Entry) -> Bool {
-  after.withdrawn == before.withdrawn + [own]
-    and after.last_id == before.last_id
-    and after.dismissed == before.dismissed
-    and after.record == before.record
-    and stops_waiting(before, after, own, [])
-}
-
-pub proof fn allows_withdrawal(before: Book, midway: Book, after: Book, own: Entry) {
-  require is_given_up(before, midway, own)
-  require after == midway or is_settled(midway, after)
-  claim withdraws_own_entry(before, after, own.seat)
-
-  prove every at, new in after.record {
-    if is_settled_at(midway, after, at) {
-      is_new_stoppage(before, new)
-        and has_extra_at(after.record, before.record, at)
-        and stops_waiting(before, after, own, new.entries)
-    }
-  } by {
-    still_stops_waiting(before, midway, after, own, new.entries)
-  }
-}
-
-proof fn still_stops_waiting(
-  before: Book,
-  midway: Book,
-  after: Book,
-  own: Entry,
-  settled: [Entry],
-) {
-  require stops_waiting(before, midway, own, [])
-  require not settled.is_empty() and is_split(midway.waiting, settled, after.waiting)
-  claim stops_waiting(before, after, own, settled)
-  claim before.waiting.has(settled[0])
+// Returns whether these entries were waiting, and after them the newest, from this seat.
+fn Midway.has_one_more_waiting(self, entries: [Entry], seat: Seat) -> Bool {
+  (@left.last() is some(own)
+      and @is_newest(own, seat)
+      and Midway { ..self, left: @left[..@left.size - 1] }.has_waiting(entries))
+    or (@merged.last() is some(own)
+      and @is_newest(own, seat)
+      and @merged[..@merged.size - 1] == entries.filter(it => @merged.has(it))
+      and @left == entries.filter(it => not @merged.has(it)))
 }

@@ -120,7 +120,7 @@ fn Book.compare_accounts(edit self, own: Account) {
   claim is_compared(old self, self, own)
   claim keeps_entries(old self, self)
   claim if is_in_turn(old @record) { is_in_turn(@record) }
-  claim self == old self or scorers.is_settled(old self, self)
+  claim self == old self or scorers.only_merges(old self, self)
 
   other = own.find_agreeing(@waiting) else return
   (lead, second) = if own.seat is :lead { (own, other) } else { (other, own) }
@@ -133,7 +133,7 @@ fn Book.compare_accounts(edit self, own: Account) {
   }
 
   @insert(place, recorded)
-  prove scorers.is_settled_at(old self, self, place)
+  prove scorers.only_merges_at(old self, self, place)
 }
 
 // What the comparison has to do, in the README's words.

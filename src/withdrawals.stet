@@ -20,7 +20,7 @@ pub fn Book.withdraw(edit self, seat: Seat, id: Int) {
   // It withdraws the entry that was named, and compares what's left of a substitution's account.
   claim if succeeds {
     @withdrawn.last() is some(own) and own.id == id and any midway: Book {
-      scorers.is_given_up(old self, midway, own)
+      scorers.only_withdraws(old self, midway, own)
         and if own.play.action.is_substitution() {
           is_compared(midway, self, account_of(seat, own.play))
         } else {
@@ -59,7 +59,7 @@ fn Book.give_up(edit self, id: Int) -> Entry {
   claim succeeds == (old @waiting).any(it => it.id == id)
   claim if fails { self == old self }
   claim if succeeds {
-    result.id == id and scorers.is_given_up(old self, self, result)
+    result.id == id and scorers.only_withdraws(old self, self, result)
   }
 
   claim keeps_entries(old self, self)
