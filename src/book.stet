@@ -91,6 +91,11 @@ fn Book.count_entries(self, is_wanted: fn(Entry) -> Bool) -> Int {
     + @withdrawn.count(is_wanted)
 }
 
+fn Book.take_waiting(edit self, id: Int) -> Entry {
+  at = @waiting.find_where(entry => entry.id == id) else fail Refusal.not_waiting
+  @waiting.remove(at)
+}
+
 // Terms that the parts' claims share.
 
 // Any entry that follows another from its scorer is a substitution.

@@ -13,7 +13,7 @@ pub data Dispute is Json {
   kind: Kind,
   entries: List<Entry>,
   differences: List<Difference> = [],
-  may_repeat: List<Int>,  // the ids of official plays that an entry may be another account of
+  may_repeat: List<Int>,  // the ids of official plays that an entry may be another report of
 }
 
 // The rule for a conflict, in the words of NOTES.md.

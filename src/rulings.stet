@@ -1,13 +1,13 @@
 // What the referee can do to a scorebook.
 part of book
 
-// Makes a waiting entry official. `over` is the other scorer's losing account of the same play.
+// Makes a waiting entry official. `over` is the other scorer's losing entry for the same play.
 // Here and below, `before` is an official play at the same time that this one has to precede.
 pub data Accept { entry: Int, over: Int?, before: Int? }
 
 pub data Dismiss { entry: Int }
 
-// Records a play that neither scorer got right. `over` is their waiting accounts of it.
+// Records a play that neither scorer got right. `over` is their waiting entries for it.
 pub data Add { play: Play, over: List<Int>? = none, before: Int? }
 
 // Replaces an official play's description.
@@ -58,11 +58,6 @@ pub fn Book.rule(edit self, setup: Setup, ruling: Ruling) -> Int? {
   written
 }
 
-fn Book.take_waiting(edit self, id: Int) -> Entry {
-  at = @waiting.find_where(entry => entry.id == id) else fail Refusal.not_waiting
-  @waiting.remove(at)
-}
-
 // A scorer may have several of these entries only if those and the play are all substitutions.
 fn can_be_one_play(entries: [Entry], play: Play) -> Bool {
   every at, entry in entries {
@@ -71,8 +66,8 @@ fn can_be_one_play(entries: [Entry], play: Play) -> Bool {
   }
 }
 
-// Takes these entries as the scorers' accounts of this play.
-fn Book.take_accounts(edit self, ids: [Int], play: Play) -> List<Entry> {
+// Takes the waiting entries that this play is added `over`.
+fn Book.take_entries_for(edit self, ids: [Int], play: Play) -> List<Entry> {
   claim if succeeds {
     can_be_one_play(result, play)
       and result.size == ids.size
@@ -145,7 +140,7 @@ fn Book.add(edit self, setup: Setup, add: Add) -> Int {
   claim if succeeds and is_in_turn(old @record) { is_in_turn(@record) }
   claim if is_plainly_valid(setup, old self, :add(add)) { succeeds }
 
-  entries = @take_accounts(add.over else [], add.play)
+  entries = @take_entries_for(add.over else [], add.play)
   @last_id += 1
   recorded = Recorded {
     id: @last_id,
@@ -231,7 +226,7 @@ fn Book.prepare(edit self, setup: Setup, edit recorded: Recorded, at: Size) {
   proved require has_one_report_each(recorded.entries) and at <= @record.size
   claim if succeeds {
     is_possible(setup, plays_of(@record[..at]), recorded.play)
-      and not is_left_waiting(@waiting, recorded)
+      and not has_report_waiting(@waiting, recorded)
       and has_one_report_each(recorded.entries)
       and (old recorded.entries).is_prefix_of(recorded.entries)
   }
@@ -311,12 +306,12 @@ spec fn is_written(
     and book.record[at].id == id
     and book.record[at].play == play
     and is_possible(setup, plays_of(others[..at]), play)
-    and not is_left_waiting(book.waiting, book.record[at])
+    and not has_report_waiting(book.waiting, book.record[at])
 }
 
 // Whether a scorer's report of any of this play is still waiting, where it could be made a second
 // play.
-spec fn is_left_waiting(waiting: [Entry], recorded: Recorded) -> Bool {
+spec fn has_report_waiting(waiting: [Entry], recorded: Recorded) -> Bool {
   any entry in waiting { is_missing_from(recorded, entry) }
 }
 

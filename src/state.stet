@@ -106,7 +106,7 @@ pub State is saved_state.Stored {
     kept_books = tx.keeps_rule("only a game's crew writes in its book", by_crew)
     proved require kept_books
 
-    accounted_for = games.all_changes(before.games, (id, was, now) => {
+    books_in_order = games.all_changes(before.games, (id, was, now) => {
       earlier = was else return true
       game = now else return false
       crew = earlier.crew
@@ -117,9 +117,11 @@ pub State is saved_state.Stored {
           and game.book.withdrawn == earlier.book.withdrawn)
     })
 
-    kept_accounts =
-      tx.keeps_rule("a book changes only by a scorer's own entry or a logged ruling", accounted_for)
-    proved require kept_accounts
+    kept_changes = tx.keeps_rule(
+      "a book changes only by a scorer's own entry or withdrawal, or a logged ruling",
+      books_in_order,
+    )
+    proved require kept_changes
 
     by_referee = rulings.all_changes(before.rulings, ((game_id, _), was, _) => {
       was is none and before.games.get(game_id)?.crew.referee == tx.user_id

@@ -321,7 +321,7 @@ test "the referee settles a stoppage in one ruling, and a strike dismisses all i
   })
 }
 
-test "withdrawing a stray substitution settles the accounts that it kept apart" with scenarios {
+test "withdrawing a stray substitution merges the accounts that it kept apart" with scenarios {
   with_server(() => {
     gym = open_gym(league_game)
     _ = gym.send(gym.sam, lineup_change(300, [4, 5], [7, 6]))

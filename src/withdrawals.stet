@@ -35,10 +35,10 @@ pub fn Book.withdraw(edit self, seat: Seat, id: Int) {
     fail if is_official { Refusal.play_needs_entry } else { Refusal.not_waiting }
   }
 
-  entry = @give_up(id)
-  spec given_up = self
+  entry = @move_to_withdrawn(id)
+  spec after_withdrawal = self
   if entry.play.action.is_substitution() { @compare_accounts(account_of(seat, entry.play)) }
-  proof scorers.allows_withdrawal(old self, given_up, self, entry)
+  proof scorers.allows_withdrawal(old self, after_withdrawal, self, entry)
 }
 
 spec fn Book.is_others(self, seat: Seat, id: Int) -> Bool {
@@ -55,7 +55,7 @@ fn Book.is_from_other(self, seat: Seat, id: Int) -> Bool {
 }
 
 // Moves a waiting entry to the withdrawn ones, and returns it.
-fn Book.give_up(edit self, id: Int) -> Entry {
+fn Book.move_to_withdrawn(edit self, id: Int) -> Entry {
   claim succeeds == (old @waiting).any(it => it.id == id)
   claim if fails { self == old self }
   claim if succeeds {
