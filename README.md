@@ -1,43 +1,108 @@
 # Scorer Table Reconciler
 
-An HTTP service that reconciles two basketball scorers' live entries into one official record.
-Entries that agree become official, and the rest wait for the referee. The score, fouls,
-disqualifications, bonuses and lineups are replayed from the record on every read, so a correction
-reaches everything after it.
+At a basketball game, two scorers each write down every basket, foul and substitution. This HTTP
+service turns their entries into one official record. An entry becomes official when the other
+scorer's agrees with it, and the rest wait for the referee. When the referee corrects a play, the
+score, fouls, disqualifications, bonuses and lineups come out as if it had been right all along, and
+later plays that now look wrong are flagged.
 
-## Running it
+Start with [the example](#try-it) and [everyday use](#everyday-use). After those come
+[the limits](#limits), [the fine print](#the-fine-print) and
+[what's proved](#whats-proved-and-whats-tested).
 
-`stet build` writes the server to tmp/main. Choose a secret of at least 16 bytes for the league:
+## Try it
+
+You need Stet and curl. Run `stet build`, which writes the server to tmp/main, and then paste these
+blocks into one shell. The first starts the server on an empty folder, with its log in server.log.
 
 ```sh
 export LEAGUE_TOKEN=$(od -An -N16 -tx1 /dev/urandom | tr -d ' ')
-tmp/main &
+DATA=$(mktemp -d) tmp/main > server.log 2>&1 &
+server=$!
+curl -s --retry 10 --retry-connrefused -o /dev/null 127.0.0.1:8080/healthz
 ```
 
-It listens on `HOST` and `PORT` (127.0.0.1 and 8080), and saves to the folder `DATA` (data). Then:
+The league adds two scorers and a referee, and sets up a game. Here two fouls put a player out, to
+keep the example short. This prints nothing.
 
 ```sh
-call() { curl -s "127.0.0.1:8080$2" -H "authorization: Bearer $1" ${3:+--json} ${3:+"$3"}; echo; }
+get() { curl -s "127.0.0.1:8080$2" -H "authorization: Bearer $1"; echo; }
+post() {
+  curl -s "127.0.0.1:8080$2" -H "authorization: Bearer $1" \
+    -H 'content-type: application/json' -d "$3"
+  echo
+}
 field() { sed "s/.*\"$1\":\"\([^\"]*\)\".*/\1/"; }
 
-lee=$(call $LEAGUE_TOKEN /people '{"name":"lee","role":"scorer"}' | field token)
-sam=$(call $LEAGUE_TOKEN /people '{"name":"sam","role":"scorer"}' | field token)
-rita=$(call $LEAGUE_TOKEN /people '{"name":"rita","role":"referee"}' | field token)
-game=/games/$(call $LEAGUE_TOKEN /games '{
+lee=$(post $LEAGUE_TOKEN /people '{"name":"lee","role":"scorer"}' | field token)
+sam=$(post $LEAGUE_TOKEN /people '{"name":"sam","role":"scorer"}' | field token)
+rita=$(post $LEAGUE_TOKEN /people '{"name":"rita","role":"referee"}' | field token)
+game=/games/$(post $LEAGUE_TOKEN /games '{
   "home": {"name":"Hawks", "starters":["1","2","3","4","5"], "bench":["6","00"]},
   "away": {"name":"Owls", "starters":["11","12","13","14","15"], "bench":["16"]},
-  "limits": {"player_fouls":5, "team_fouls":4},
+  "limits": {"player_fouls":2, "team_fouls":4},
   "crew": {"lead_scorer":"lee", "second_scorer":"sam", "referee":"rita"}}' | field id)
-
-# The scorers disagree about a shot, and the referee gives the three.
-call $lee $game/entries '{"period":1,"clock":540,"team":"home","action":{"type":"basket","player":"4","points":2}}'
-call $sam $game/entries '{"period":1,"clock":538,"team":"home","action":{"type":"basket","player":"4","points":3}}'
-call $rita $game/disputes
-call $rita $game/rulings '{"type":"accept","entry":2,"over":1}'
-call $rita $game/scoreboard
 ```
 
-## Routes
+Both scorers report a foul by 1, and then a foul by 2. Lee's entry waits each time, until Sam's
+makes it official. The two fouls become plays 1 and 3.
+
+```sh
+play() { echo "{\"period\":1,\"clock\":$1,\"team\":\"home\",\"action\":$2}"; }
+report() { post $1 $game/entries "$(play $2 $3)" | grep -o '"status.*[^}]'; }
+
+report $lee 550 '{"type":"foul","player":"1"}'
+report $sam 549 '{"type":"foul","player":"1"}'
+report $lee 500 '{"type":"foul","player":"2"}'
+report $sam 500 '{"type":"foul","player":"2"}'
+```
+```text
+"status":"waiting"
+"status":"recorded","play_id":1
+"status":"waiting"
+"status":"recorded","play_id":3
+```
+
+Next they disagree on whether a basket by 2 was worth two points or three, so entries 5 and 6 both
+wait, as a conflict. The referee accepts the three, which becomes play 6.
+
+```sh
+report $lee 400 '{"type":"basket","player":"2","points":2}'
+report $sam 400 '{"type":"basket","player":"2","points":3}'
+get $rita $game/disputes | field kind
+post $rita $game/rulings '{"type":"accept","entry":6,"over":5}'
+```
+```text
+"status":"waiting"
+"status":"waiting"
+conflict
+{"play_id":6,"flagged":[]}
+```
+
+Then the referee finds that the first foul was really by 2, and corrects it. So 2 had fouled out
+before scoring. The basket still counts, but it's flagged, and the scoreboard says that 2 must
+leave.
+
+```sh
+fix=$(play 550 '{"type":"foul","player":"2"}')
+post $rita $game/rulings '{"type":"correct","id":1,"play":'"$fix"'}'
+get $rita $game/plays | grep -o '"flags":[^}]*'
+get $rita $game/scoreboard | grep -o '"name":"Hawks".*"must_leave":\["2"]'
+kill $server
+```
+```text
+{"play_id":1,"flagged":[6]}
+"flags":[]
+"flags":[]
+"flags":["fouled_out"]
+"name":"Hawks","points":3,"in_bonus":false,"on_court":["1","2","3","4","5"],"must_leave":["2"]
+```
+
+## Everyday use
+
+The server listens on `HOST` and `PORT` (127.0.0.1 and 8080), and saves to the folder `DATA` (data).
+`LEAGUE_TOKEN` is the league's secret, and the server won't start unless it has at least 16 bytes.
+Everyone signs in by sending their token as `authorization: Bearer TOKEN`.
 
 | Route | Who | What it does |
 |-|-|-|
@@ -55,10 +120,10 @@ call $rita $game/scoreboard
 | `GET /games/:id/entries`, `/rulings` | signed in | Every entry with what became of it, and every ruling |
 | `GET /healthz` | anyone | Whether the server is up |
 
-**Send an `idempotency-key` header with each write, and repeat it on a retry.** Without one, a
-repeated entry is taken for another play, since two free throws look just the same.
+**Send a new `idempotency-key` header with each write, and repeat it on a retry.** The retry then
+gets the first reply, and doesn't count again.
 
-### Plays and matching
+### Reporting a play
 
 A play has a `period`, the seconds left on its `clock`, a `team` (`home` or `away`) and an `action`:
 
@@ -68,96 +133,45 @@ A play has a `period`, the seconds left on its `clock`, a `team` (`home` or `awa
     {"type":"lineup_change", "leaving":["4","5"], "entering":["6","7"]}
 
 A `lineup_change` has two lists of one length, from 1 to 5, with no number twice. Below,
-"substitution" means either form. It's made whole or not at all, judged by the court just before it,
-and in `on_court` each entering player takes the place of the leaving one at the same position.
+"substitution" means either form.
 
 Two entries agree if they come from different scorers, have the same period, team and action, and
-their clocks are at most 5 seconds apart. They pair off one to one, oldest first, unless they're
-substitutions that are held back, as below. The lead scorer's clock is the official one. An entry
-that arrives after the referee has made its play official joins that play.
+their clocks are at most 5 seconds apart. They then become one official play, at the lead scorer's
+clock. An entry that arrives after the referee has made its play official joins that play. Any other
+entry waits, and doesn't count yet.
 
-Two substitutions have the same action if the same players leave and the same players enter, in
-whatever order and form. That goes for disputes too. An entry is always shown as it was sent.
+At a stoppage, the scorers needn't agree on who came on for whom, or send the same number of
+entries. It's enough that they report the same players leaving and the same entering, and that each
+sends the whole stoppage at one clock.
 
-**A late report may come in parts.** A substitution entry also joins an official substitution of its
-team and period within 5 seconds if its leaving and entering players are among the play's, and none
-is named in an entry that the play already has from that scorer. That holds even after `over`. An
-entry joins the first play in the record that it can, and only pairs off if there's none.
+### Taking an entry back
 
-**Whole accounts are compared.** A scorer's account of a stoppage is all their waiting substitutions
-with one team, period and exact clock. Two scorers' accounts agree if they have the same team and
-period, are at most 5 seconds apart, have the same players leaving and the same entering, five at
-most of each, and neither names a player twice. After each substitution entry has joined, paired or
-been left waiting, its scorer's account is compared with the other's, and the agreeing one that
-isn't held back is taken. The two become one `lineup_change` with all their entries. It lists the
-lead's players in the order sent, and has the id, clock and turn of the lead's last entry in it.
-There are three limits:
-- A ruling never sets off this comparison. If dismissing a stray entry leaves two accounts that
-  agree, `add` the change `over` their entries.
-- One scorer's entries with different clocks are never one account, so send a stoppage at one clock.
-- A player who comes on and shoots between two of the lead's substitutions that are then merged is
-  flagged `not_on_court`, since the change has the later one's turn. The referee can move the change
-  with `before`: `correct` it with the same play, and the shot's id as `before`.
+A scorer withdraws a waiting entry of their own, however old, by sending `{"entry":3}`, and can then
+send the right one. Once an entry is behind an official play, they have to ask the referee to strike
+or correct that play.
 
-**An earlier stoppage comes first.** Two substitutions don't pair off, and two accounts aren't
-merged, while either one fits an account that the other's scorer has waiting at an earlier game time
-than the other. It fits if that account has its team and period, is within 5 seconds of it, and
-includes its leaving and entering players respectively. So with no slips, stoppages that are sent in
-order, each at its own clock, count once however far one scorer is behind. The limit is that **a
-slip can leave the next quick stoppage waiting too,** as can sending stoppages out of order.
-Settling the earlier one doesn't release it, so the referee has to `accept` or `add` it.
+### Settling and correcting
 
-A dispute is a `conflict` between two entries that look like one play, with their `differences`, or
-a single `unmatched` entry. Its `may_repeat` lists up to five official plays that it resembles:
-first those in the same period as one of its entries and within 15 seconds of it, and then the rest,
-each group in game order.
-
-### Withdrawals
-
-A scorer takes back a waiting entry of their own, however old, by sending `{"entry":3}`. The reply
-is 201, with the entry as it was sent and the status `withdrawn`. Like a dismissed entry, it stays
-listed, is in no dispute, never matches again, can't be named in a ruling, and still counts toward
-its scorer's limit. A withdrawal uses no id, isn't a ruling, and is allowed at the limit. It never
-alters an official play. Once a substitution is withdrawn, what's left of its account is compared,
-just as after an entry.
-
-| Refusal | When |
-|-|-|
-| 403 `not_own_entry` | It's the other scorer's entry, whatever its status |
-| 409 `not_waiting` | The id isn't an entry's, or the entry is already withdrawn or dismissed |
-| 409 `play_needs_entry` | The entry is behind an official play. Ask the referee to strike or correct the play |
-
-### Rulings
+The referee finds the waiting entries under `disputes`. A dispute is a `conflict` between two
+entries that look like one play, with their `differences`, or a single `unmatched` entry. Its
+`may_repeat` lists official plays that it resembles. The referee can make five rulings:
 
 | Ruling | What it does |
 |-|-|
-| `{"type":"accept", "entry":2, "over":1}` | Makes entry 2 official. `over`, which is optional, is the other scorer's losing account |
+| `{"type":"accept", "entry":2, "over":1}` | Makes entry 2 official. `over`, which is optional, is the other scorer's losing entry |
 | `{"type":"dismiss", "entry":3}` | Drops a waiting entry |
-| `{"type":"add", "play":{…}, "over":[1,2]}` | Records a play that neither scorer got right. `over`, which is optional, lists their wrong entries for it, at most one from each, except as below |
-| `{"type":"correct", "id":2, "play":{…}}` | Replaces an official play. Only if it's sent unchanged, with no `before`, does it let a foul's changed bonus stand |
-| `{"type":"strike", "id":2}` | Removes an official play |
+| `{"type":"add", "play":{…}, "over":[1,2]}` | Records a play that neither scorer got right. `over`, which is optional, lists their wrong entries for it |
+| `{"type":"correct", "id":2, "play":{…}}` | Replaces an official play, which keeps its entries |
+| `{"type":"strike", "id":2}` | Removes an official play, and dismisses its entries |
 
-**When you add a play in place of wrong entries, name them in `over`, and don't dismiss them.** They
-become its entries, so those scorers' later reports never join it, except as parts of a
-substitution. Without `over`, the play still awaits their reports. If it's a first free throw, their
-reports of the second are taken for those, and a point is lost with no warning. An id in `over` that
-isn't waiting, or is given twice, gets 409. Failing that, two entries from one scorer get 422,
-unless the play and all that scorer's entries in `over` are substitutions. So one ruling settles a
-stoppage. A correction keeps all of a play's entries, and a strike dismisses them all.
+Plays at the same time go in the order that the lead scorer sent them, which is their *turn*. To
+override a play's turn, give `accept`, `add` or `correct` the id of the play at the same time that
+it comes `before`. A ruling that writes an impossible substitution gets 409.
 
-An added play counts even if it's official already, as a second free throw must. So the reply to
-`add` warns with `may_repeat`: the first five other official plays, in game order, that have the
-same period, team and action and are within 5 seconds.
+### Flags
 
-An entry that's accepted `over` the lead scorer's takes the lead's clock, and that entry's turn
-among the plays at that time, if the two are in one period and at most 5 seconds apart. Otherwise it
-keeps its own. Either way the play has the accepted entry's id. A play that's added `over` a lead's
-entry takes that entry's turn, or the newest's if there are several, at the time that the referee
-gave. To override a turn, give `accept`, `add` or `correct` the id of the play at the same time that
-it comes `before`.
-
-A ruling that writes an impossible substitution gets 409. The reply lists every play that's now
-`flagged`. A flagged basket or foul still counts, but a flagged substitution isn't made.
+The reply to a ruling lists every play that's now `flagged`, and `plays` shows why. A flagged basket
+or foul still counts, but a flagged substitution isn't made. A play's flags come in this order:
 
 | Flag | Meaning |
 |-|-|
@@ -169,13 +183,146 @@ A ruling that writes an impossible substitution gets 409. The reply lists every 
 | `no_foul` | This free throw has no foul by the other team within 5 seconds |
 | `double_basket` | This basket has two or three points, and its team has another such earlier in the record, in that period and within 5 seconds |
 
-A play's flags come in that order. The referee can't let a `double_basket` stand, so it lasts until
-one of the two baskets is struck or corrected. It has two limits: two real quick baskets are flagged
-too, and a repeated foul or free throw isn't.
+A flag lasts until the record no longer calls for it, so the referee clears one by adding, striking
+or correcting a play. Only a foul's changed bonus can be let stand, by sending `correct` with the
+foul unchanged and no `before`.
+
+## Limits
+
+These are the cases in which the program can't tell what happened, or doesn't warn you.
+
+**Scores**
+- Without an `idempotency-key`, a repeated entry is taken for another play, since two free throws
+  look just the same. Always send one.
+- A play that's added without `over` still awaits the scorers' reports. If it's a first free throw,
+  their reports of the second are taken for those, and a point is lost with no warning. So when you
+  add a play in place of wrong entries, name them in `over`, and don't dismiss them.
+- Adding a missed second free throw takes in a first that's still waiting, so only one counts, and
+  `may_repeat` is empty. Accept the first before you add the second, or else add it again.
+- An added play counts even if it's official already, as a second free throw must. Read `may_repeat`
+  in the reply, and strike the new play if it's a repeat.
+- An entry that's sent again after losing a dispute looks new. It's `unmatched`, its `may_repeat` is
+  empty, and accepting it counts the play twice. Look at `plays` first, and dismiss the entry.
+- An entry keeps waiting if it's too far from an official play, even if it agrees with a late report
+  that joins that play. Accepting it would count the play twice, so dismiss it.
+- `double_basket` also flags two real quick baskets, and lasts until one is struck or corrected. If
+  both are real, leave the flag, since both count.
+- A repeated foul or free throw isn't flagged as a repeat. Look for it in `plays`, and strike it.
+
+**Substitutions, and plays at the same time**
+- An entry that the lead scorer withdraws and sends again loses its turn. A foul can then follow the
+  substitution that took its player off, and be flagged `not_on_court`. `correct` it with the same
+  play, and the substitution's id as `before`.
+- A player who comes on and shoots between two of the lead's substitutions that are then merged is
+  flagged `not_on_court`, since the change has the later one's turn. `correct` the change with the
+  same play, and the shot's id as `before`.
+- One scorer's substitutions with different clocks are never taken together. Send a stoppage at one
+  clock, or have the referee `add` the change `over` its entries.
+- The scorers can agree on a stoppage that still waits. That happens if the stray entry that kept
+  them apart is dismissed, or pairs off with one that the other scorer sends at another clock. `add`
+  the change `over` their entries.
+- A slip can leave the next quick stoppage waiting too, as can sending stoppages out of order.
+  Settling the earlier one doesn't release it, so the referee has to `accept` or `add` it.
+- A late report joins the first official play that it can, even if the referee wrote that for the
+  next quick stoppage. Let a scorer catch up before you rule on stoppages that are seconds apart.
+
+**Fouls and bonuses**
+- A foul that one scorer missed, made up or withdrew can give a false bonus flag, or hide one. Check
+  that team's later fouls in the period against the free throws that were taken, and let a foul
+  stand if its flag is false.
+- A `bonus_lost` can be cleared by accident. Sending a foul's correction twice lets it stand, unless
+  the retry has the same `idempotency-key`. Striking the foul and adding it again clears it too. So
+  mend a foul with `correct` and a key, and deal with its free throws while they're flagged.
+- Correcting a foul keeps its bonus, even if that takes in an older entry. So if you add a foul
+  wrongly, and then correct it to one that was waiting, a lost bonus isn't flagged. Accept the
+  waiting entry instead, and correct that if it needs it.
+- Some corrections flag nothing. A basket that's corrected to a foul isn't flagged for earning free
+  throws, and a player who turns out to have fouled out isn't flagged just for staying on court
+  until they were substituted. After a correction, read `earns_free_throws` and `disqualifies` in
+  `plays`.
+- A free throw is tied to its foul only by the clock. Striking one of two quick fouls may not flag
+  its free throws, which then belong to the other, so check them and strike any that weren't due.
+- There are no kinds of foul, such as technical ones, and each counts against its player and its
+  team. Keep a foul that shouldn't count out of the record, and ignore `no_foul` on its free throws.
+
+**Games and saved data**
+- A game takes 1,000 entries from each scorer, counting dismissed and withdrawn ones, and 3,000
+  rulings. Any more get 409. A real game needs far fewer. If a scorer runs out, the referee can
+  accept the other's entries.
+- A game's rosters, limits and crew can't be changed, and it's never closed or deleted. If they're
+  wrong, set up another game. To hand a job to a stand-in, the league replaces that person's token.
+- An earlier build may refuse the data once this one has opened it. Take a backup before you
+  upgrade, in case you need to go back.
+
+## The fine print
+
+NOTES.md has the rules that must always hold, and the smaller ones that aren't here.
+
+### Matching
+
+An entry joins the first play in the record that it can, and only pairs off if there's none. Entries
+pair off one to one, oldest first, unless they're substitutions that are held back.
+
+Two substitutions have the same action if the same players leave and the same players enter, in
+whatever order and form. That goes for disputes too. An entry is always shown as it was sent. A
+substitution is made whole or not at all, judged by the court just before it, and in `on_court` each
+entering player takes the place of the leaving one at the same position.
+
+**A late report may come in parts.** A substitution entry also joins an official substitution of its
+team and period within 5 seconds if its leaving and entering players are among the play's, and none
+is named in an entry that the play already has from that scorer. That holds even after `over`.
+
+**Whole accounts are compared.** A scorer's account of a stoppage is all their waiting substitutions
+with one team, period and exact clock. Two scorers' accounts agree if they have the same team and
+period, are at most 5 seconds apart, have the same players leaving and the same entering, five at
+most of each, and neither names a player twice. After each substitution entry has joined, paired or
+been left waiting, its scorer's account is compared with the other's, and the agreeing one that
+isn't held back is taken. The two are merged into one `lineup_change` with all their entries. It
+lists the lead's players in the order sent, and has the id, clock and turn of the lead's last entry
+in it. No other account is compared, and a ruling never sets off a comparison.
+
+**An earlier stoppage comes first.** Two substitutions don't pair off, and two accounts aren't
+merged, while either one fits an account that the other's scorer has waiting at an earlier game time
+than the other. It fits if that account has its team and period, is within 5 seconds of it, and
+includes its leaving and entering players respectively. So with no slips, stoppages that are sent in
+order, each at its own clock, count once however far one scorer is behind.
+
+### Withdrawals
+
+The reply to a withdrawal is 201, with the entry as it was sent and the status `withdrawn`. Like a
+dismissed entry, it stays listed, is in no dispute, never matches again and can't be named in a
+ruling. A withdrawal uses no id, isn't a ruling, and is allowed when its scorer is at the limit. It
+never alters an official play. Once a substitution is withdrawn, what's left of its account is
+compared, just as after an entry.
+
+| Refusal | When |
+|-|-|
+| 403 `not_own_entry` | It's the other scorer's entry, whatever its status |
+| 409 `not_waiting` | The id isn't an entry's, or the entry is already withdrawn or dismissed |
+| 409 `play_needs_entry` | The entry is behind an official play |
+
+### Rulings and disputes
+
+The entries in `over` become the play's own, so those scorers' later reports never join it, except
+as parts of a substitution. An id in `over` that isn't waiting, or is given twice, gets 409. Failing
+that, two entries from one scorer get 422, unless the play and all that scorer's entries in `over`
+are substitutions. So one ruling can settle a whole stoppage.
+
+An entry that's accepted `over` the lead scorer's takes the lead's clock, and that entry's turn
+among the plays at that time, if the two are in one period and at most 5 seconds apart. Otherwise it
+keeps its own. Either way the play has the accepted entry's id. A play that's added `over` a lead's
+entry takes that entry's turn, or the newest's if there are several, at the time that the referee
+gave.
+
+In the reply to `add`, `may_repeat` is the first five other official plays, in game order, that have
+the same period, team and action and are within 5 seconds. A dispute's lists up to five official
+plays that it resembles: first those in the same period as one of its entries and within 15 seconds
+of it, and then the rest, each group in game order.
+
+### Bonuses
 
 A free throw belongs to one foul: the other team's nearest on the clock within 5 seconds, or on a
-tie the earliest in the record. That goes only by the clock, so striking one of two quick fouls may
-not flag its free throws, which then belong to the other.
+tie the earliest in the record.
 
 `bonus_gained` and `bonus_lost` compare the record with how a foul was called:
 - When a foul entry arrives, its team's fouls in that period are counted, if they're official or its
@@ -187,17 +334,17 @@ not flag its free throws, which then belong to the other.
 - Correcting a foul keeps that, and sending it unchanged notes it afresh, from the official fouls
   before it.
 
-So a bonus foul has `bonus_lost` while a foul that it needs is in dispute. The entries can't always
-tell what was called on court: **a foul that one scorer missed, made up or withdrew can give a false
-bonus flag, or hide one.**
+So a bonus foul has `bonus_lost` while a foul that it needs is in dispute.
 
-A game that an earlier build saved opens with the bonuses that it had noted or remembered, and a
-foul that was waiting with none goes by the official fouls before it. To go back to that build, you
-need a backup.
+A game that an earlier build saved opens with the bonuses that it had noted or remembered. A waiting
+foul with no remembered bonus goes by the official fouls before it when it becomes official.
 
 ## What's proved, and what's tested
 
-The proofs hold for every input, of the calls that return.
+Most of the rules for scoring, flagging, matching and correcting are proved, and so is who may
+change a game. A proof holds for every input, of the calls that return. Signing in, passing requests
+to the game and surviving a crash are only tested. Below, a game's *book* is its official record
+with all its entries. Run `stet prove` for the proofs, and `stet test --scripts` for the tests.
 
 **Proved of what's shown,** for any book:
 - The scoreboard is what the official plays come to, however they came to be official: each
@@ -208,8 +355,8 @@ The proofs hold for every input, of the calls that return.
   partly made.
 - Just the right fouls earn free throws or put a player out, and just the impossible substitutions
   aren't made.
-- Each official play has just the flags that the table above gives it. For `bonus_gained` and
-  `bonus_lost`, that's going by the bonus that was noted for the foul, as described below.
+- Each official play has just the flags that the table of flags gives it. For `bonus_gained` and
+  `bonus_lost`, that's going by the bonus that was noted for the foul.
 - Every entry is listed once, as waiting, dismissed, withdrawn or behind its play.
 - Every waiting entry is in one dispute. A conflict is two scorers' entries that look alike. Two
   such entries are only kept apart if one of them is in a conflict that's at least as close a fit.
@@ -282,4 +429,4 @@ rules, so these rest on tests:
   who has been added or whose token has been revoked.
 - That acknowledged writes survive crashes and disk faults, and that a retry doesn't count twice.
 - That a game from an earlier build keeps its plays and bonuses.
-- The largest game, through the built server.
+- The largest game, and the example above, through the built server.
