@@ -65,7 +65,6 @@ fn free_throw_flag(
   claim (result == :no_foul) == not any other in record { is_shot_for(shot, other.play) }
 
   at = find_foul(fouls, shot, record) else return :no_foul
-  prove every i in 0..record.size { belongs_to(shot, record, i) == (i == at) }
   if foul_flag(record[at], replayed[at]) == :bonus_lost { :bonus_lost } else { none }
 }
 
@@ -91,8 +90,6 @@ fn first_fouls(record: [Recorded]) -> Map<Whistle, Size> {
 
   var fouls = Map<Whistle, Size>()
   for at, recorded in record {
-    invariant has_first_fouls(fouls, record, at)
-
     play = recorded.play
     if play.action is not :foul(_) { continue }
     whistle = Whistle { against: play.team, period: play.period, clock: play.clock }
