@@ -46,6 +46,8 @@ These are the ones that neither SPEC.md nor README.md gives.
 - A play that the referee writes takes in the waiting entries that would join it as late reports:
   the lead's and then the second scorer's, oldest first. So if a scorer sent a part and then the
   whole substitution, the part is taken in, and the whole keeps waiting.
+- An entry that was named in `over` keeps its scorer's parts out of that play by jersey number, even
+  if it's a basket, a foul or for the other team.
 - A late report of an official foul counts that foul among those before it. That only matters if
   it's the play's oldest entry, and the play is corrected to something else and back.
 
