@@ -1,12 +1,11 @@
 // The plays that generated tests are made of.
-// There are few players and few times, so that plays often collide and limits are reached.
 import ./book { Book, Seat }
 import ./play { Play }
 import ./samples { basket, foul, lineup_change, substitution }
 import ./setup { Setup, Side }
 
+// There are few players and few times, so that plays often collide and limits are reached.
 pub type Player = Int where 4 <= it <= 7
-
 pub type Tick = Int where 0 <= it <= 7
 pub type Shot = Int where 1 <= it <= 3
 pub type Move = scores(Shot) | fouls | leaves_for(Player) | leaves_with(Player)
